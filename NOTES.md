@@ -1,0 +1,15 @@
+# Notes
+
+## Open questions about the spec
+- **How large is a "large" rectangle?** Here, 2 by 2 pixels is enough. A straight line never rises by more than one pixel at a step, so any taller turn is taken as a corner.
+- **May a protected pixel's color spread to its neighbors?** Here it may not, or a mask that fits the letters tightly would still leave a blur around them.
+- **What is a pixel?** Here it's a u32 with four 8-bit channels, in any order. All four are compared and blended alike, as they're stored, with no gamma curve.
+
+## What must always hold
+1. A pixel that I protected never changes, and its color doesn't spread.
+2. A flat area never changes: a pixel that looks like its four neighbors stays as it is.
+3. An upright rectangle keeps its square corners and straight sides, whatever is behind it.
+4. I get exactly the same picture in place, in bands or in a separate buffer.
+5. A slanted edge ends up closer to the line that I meant to draw.
+6. Smoothing invents no color: each channel stays within those of the pixel and its four neighbors.
+7. Nothing outside my frame is touched, and a call that's refused changes nothing.
