@@ -1,0 +1,47 @@
+import ./sketch { breaks_of }
+
+// Lists the risers in a drawing whose rows are separated by spaces.
+fn risers_in(drawing: Str) -> Text {
+  breaks = breaks_of(drawing.words().list())
+  var found = List<Text>()
+  for y in 0..breaks.across.lines {
+    for x in 0..breaks.across.length {
+      risers = find_risers(breaks, y, x / 64)
+      if (risers.falling >> (x % 64)) & 1 == 1 { found.push("falls at {x},{y}") }
+      if (risers.rising >> (x % 64)) & 1 == 1 { found.push("rises at {x},{y}") }
+    }
+  }
+
+  found.join(" and ")
+}
+
+test "a step of one pixel is a riser" {
+  expect risers_in("..... ##... #####") == "falls at 2,1"
+  expect risers_in("..... ...## #####") == "rises at 3,1"
+  expect risers_in("..... .###. #####") == "rises at 1,1 and falls at 4,1"
+}
+
+test "both sides of a thin line have risers, even between two different colors" {
+  expect risers_in(".... ##.. ..## ....") == "falls at 2,1 and falls at 2,2"
+  expect risers_in(".... ..## ##oo oooo") == "rises at 2,1 and rises at 2,2"
+}
+
+test "a riser is found on either side of a word's boundary" {
+  x = each(63, 64, 65)
+  rows = [".".repeat(70), "#".repeat(x).pad_end(70, '.'), "#".repeat(70)]
+  expect risers_in(rows.join(" ")) == "falls at {x},1"
+}
+
+test "what's drawn upright has no risers" {
+  drawing = each(
+    "..... ##... ##... #####",        // A step of two pixels
+    "..... .###. .....",              // A dash
+    "... .#. ...",                    // A dot
+    "#.#. .#.# #.#. .#.#",            // A checkerboard
+    "##.. ##.. ..## ..##",            // Squares that touch
+    "..... ##... ##ooo",              // Bars of two colors
+    "..... .###. ..#.. ..#.. .....",  // The letter T
+  )
+
+  expect risers_in(drawing) == ""
+}
