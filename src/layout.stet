@@ -8,8 +8,10 @@ pub fn Layout.fits(self, pixels: [u32]) -> Bool {
   @height == 0 or i128(@height - 1) * i128(@stride) + i128(@width) <= i128(pixels.size)
 }
 
+pub inline fn Layout.start_of(self, y: Int) -> Int { y * @stride }
+
 pub inline fn Layout.row(self, pixels: [u32], y: Int) -> [u32] {
   from pixels
 
-  pixels[y * @stride..][..@width]
+  pixels[@start_of(y)..][..@width]
 }

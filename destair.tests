@@ -1,0 +1,41 @@
+// Smooths a drawing in which # is 255 and a period is 0, and returns the rows.
+fn smoothed(rows: [Str]) -> List<List<u32>> {
+  frame = rows.flat_map(row => row.bytes.map(symbol => u32(if symbol == '#' { 255 } else { 0 })))
+  var output = List.filled(frame.size, u32(1)), smoother = Smoother(rows[0].size, rows.size)
+  smoother.smooth_into(frame, edit output)
+  output.chunks(rows[0].size).map(row => copy row)
+}
+
+test "a shallow stair becomes an even slope" {
+  rows = smoothed(["............", "####........", "########....", "############"])
+  expect rows[1] == [255, 255, 223, 159, 96, 32, 0, 0, 0, 0, 0, 0]
+  expect rows[2] == [255, 255, 255, 255, 255, 255, 223, 159, 96, 32, 0, 0]
+}
+
+test "a steep stair does too" {
+  rows = smoothed(["#..", "#..", "#..", "#..", "##.", "##.", "##.", "##."])
+  expect rows.map(row => row[1]) == [0, 0, 32, 96, 159, 223, 255, 255]
+}
+
+test "a diagonal cuts an eighth from each pixel beside it" {
+  rows = smoothed(["#.....", "##....", "###...", "####..", "#####."])
+  expect rows[2] == [255, 255, 223, 32, 0, 0]
+}
+
+test "a thin line keeps its brightness" {
+  rows = smoothed(["............", "####........", "....####....", "........####", "............"])
+  for x in 0..12 { expect rows.sum(row => Int(row[x])) == 255 }
+  expect rows[2] == [0, 0, 32, 96, 159, 223, 223, 159, 96, 32, 0, 0]
+}
+
+test "a size that doesn't fit is refused, and nothing is written" {
+  expect Smoother(3, 2, stride: 2) fails :stride_too_small
+  var smoother = Smoother(3, 2, stride: 4), output = List.filled(7, u32(1))
+  frame = List.filled(7, u32(9))
+  expect smoother.smooth_into(frame[..6], edit output) fails :frame_too_small
+  expect smoother.smooth_into(frame, edit output[..6]) fails :output_too_small
+  expect output == [1, 1, 1, 1, 1, 1, 1]
+
+  smoother.smooth_into(frame, edit output)
+  expect output == [9, 9, 9, 1, 9, 9, 9]
+}

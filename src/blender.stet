@@ -1,0 +1,106 @@
+// Works out a frame's new colors, a row at a time. It never writes to the frame.
+import masks
+import ./areas
+import ./breaks { Breaks }
+import ./color { Neighbors, Weights }
+import ./layout { Layout }
+import ./saved_row { SavedRow }
+import ./stairs { Stair }
+import ./sweep { Sweep }
+import ./turns
+
+pub type Blender { rows: Breaks, columns: Breaks, sweep: Sweep, row: RowWeights }
+
+// The weights of one row's pixels, with a bit for each pixel that has any. It's blank between rows.
+type RowWeights { weights: List<Weights>, touched: List<u64> }
+
+pub fn Blender.new(width: Size, height: Size) -> Blender {
+  Blender {
+    rows: Breaks(width, height),
+    columns: Breaks(height, width),
+    sweep: Sweep(width, height),
+    row: RowWeights {
+      weights: List.filled(width, Weights {}),
+      touched: List.filled(width.ceil_div(64), u64(0)),
+    },
+  }
+}
+
+// Finds a frame's breaks, and gets ready to blend its rows from `top` down.
+pub fn Blender.start(edit self, pixels: [u32], layout: Layout, threshold: u8, top: Int) {
+  @rows.scan(pixels, layout, threshold)
+  @columns.transpose_from(@rows)
+  @sweep.start(@columns, top)
+}
+
+// Puts the new colors of row y in `saved`. It has to be called for each row in turn. The only
+// pixels that it reads are in that row and the two next to it.
+pub simd fn Blender.blend_row(
+  edit self,
+  pixels: [u32],
+  layout: Layout,
+  y: Int,
+  edit saved: SavedRow,
+) {
+  @row.add_own_stairs(@rows, y)
+  @sweep.visit_row(@columns, y, (x, stair) => @row.add_column_stair(x, y, stair))
+
+  // There's no break at the frame's border, so a neighbor that's missing has no weight, and any
+  // color can stand in for it.
+  above = layout.row(pixels, max(y - 1, 0))
+  row = layout.row(pixels, y)
+  below = layout.row(pixels, min(y + 1, layout.height - 1))
+
+  saved.clear()
+  for word in 0..@row.touched.size {
+    var touched = replace(edit @row.touched[word], 0)
+    while touched != 0 {
+      x = 64 * word + masks.first_set_bit(touched)
+      touched = masks.clear_first_set_bit(touched)
+      weights = replace(edit @row.weights[x], Weights {})
+      neighbors = Neighbors {
+        above: above[x],
+        below: below[x],
+        left: row[max(x - 1, 0)],
+        right: row[min(x + 1, row.size - 1)],
+      }
+
+      saved.add(x, color.mix(row[x], neighbors, weights))
+    }
+  }
+}
+
+// Adds the stairs whose treads run along row y.
+inline fn RowWeights.add_own_stairs(edit self, rows: Breaks, y: Int) {
+  for word in 0..@touched.size {
+    var risers = turns.find_risers(rows, y, word)
+    while stairs.take_stair(rows, y, word, edit risers) is some(stair) {
+      for x in stair.start()..stair.end() {
+        (is_above, weight) = share(stair, x)
+        edit weights = @touch(x)
+        if is_above { weights.above += weight } else { weights.below += weight }
+      }
+    }
+  }
+}
+
+// Adds row y's part of a stair whose treads run down column x.
+inline fn RowWeights.add_column_stair(edit self, x: Int, y: Int, stair: Stair) {
+  (is_left, weight) = share(stair, y)
+  edit weights = @touch(x)
+  if is_left { weights.left += weight } else { weights.right += weight }
+}
+
+inline fn RowWeights.touch(edit self, x: Int) -> edit Weights {
+  @touched[x >> 6] |= u64(1) << (x & 63)
+  @weights[x]
+}
+
+// Returns whether a stair blends a pixel with the previous line, and not the next, and by how much.
+inline fn share(stair: Stair, position: Int) -> (Bool, u8) {
+  if position < stair.at {
+    (stair.falls, areas.weight(stair.before, stair.at - 1 - position))
+  } else {
+    (not stair.falls, areas.weight(stair.after, position - stair.at))
+  }
+}
