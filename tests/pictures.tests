@@ -1,0 +1,69 @@
+// Makes frames for the tests.
+import destair { Smoother }
+import random { Rng }
+
+pub data Picture { width: Size, height: Size, pixels: List<u32> }
+
+pub fn paint(width: Size, height: Size, color_at: fn(Int, Int) -> u32) -> Picture {
+  Picture {
+    width,
+    height,
+    pixels: List.filled_by(width * height, i => color_at(i % width, i / width)),
+  }
+}
+
+pub fn Picture.at(self, x: Int, y: Int) -> u32 { @pixels[y * @width + x] }
+
+pub fn Picture.contains(self, x: Int, y: Int) -> Bool { 0 <= x < @width and 0 <= y < @height }
+
+pub fn Picture.smoothed(self, threshold: u8 = destair.default_threshold) -> Picture {
+  var output = List.filled(@pixels.size, u32(0)), smoother = Smoother(@width, @height, threshold)
+  smoother.smooth_into(@pixels, edit output)
+  Picture { width: @width, height: @height, pixels: output }
+}
+
+pub fn channel(color: u32, k: Int) -> Int { Int(color >> (8 * k)) % 256 }
+
+// Returns a frame of overlapping shapes. One side is often longer than two words, or nearly a whole
+// number of them, and the other is short so that the tests stay quick.
+pub fn any_picture(edit rng: Rng) -> Picture {
+  long =
+    [rng.below(12), rng.between(62, 67), rng.between(126, 131), rng.between(70, 220)][rng.below(4)]
+  short = rng.below(20)
+  if rng.chance(0.5) { shapes(long, short, edit rng) } else { shapes(short, long, edit rng) }
+}
+
+pub fn shapes(width: Size, height: Size, edit rng: Rng) -> Picture {
+  // A background that shades slowly has breaks at a low threshold, and none at a high one.
+  shading = rng.below(3)
+  var picture = paint(width, height, (x, y) => u32((shading * (x + 2 * y) / 4) % 256))
+  for _ in 0..rng.between(1, 6) { add_shape(edit picture, edit rng) }
+  picture
+}
+
+type Shape = half_plane | line | ring | speckles
+
+fn add_shape(edit picture: Picture, edit rng: Rng) {
+  shape = Shape.all[rng.below(Shape.all.size)]
+  color = u32.wrap(rng.next())
+  center_x = rng.float() * F64(picture.width)
+  center_y = rng.float() * F64(picture.height)
+  slope = (2.0 * rng.float() - 1.0) * [1.0, 0.2, 0.03][rng.below(3)]
+  thickness = [1.0, 1.0, 1.5, 2.0, 6.0][rng.below(5)]
+  radius = 40.0 * rng.float()
+
+  for i in 0..picture.pixels.size {
+    dx = F64(i % picture.width) - center_x
+    dy = F64(i / picture.width) - center_y
+    offset = if picture.width > picture.height { dy - slope * dx } else { dx - slope * dy }
+    distance = (dx * dx + dy * dy).sqrt()
+    is_covered = match shape {
+      :half_plane => offset > 0.0
+      :line => 0.0 <= offset < thickness
+      :ring => radius <= distance < radius + thickness
+      :speckles => distance < radius and rng.chance(0.5)
+    }
+
+    if is_covered { picture.pixels[i] = color }
+  }
+}
