@@ -24,7 +24,13 @@ Error is Shown {
 }
 
 // Holds the working memory for frames of one size. Nothing carries over from one call to the next.
-pub type Smoother { layout: Layout, threshold: u8, blender: Blender, saved: SavedRow }
+pub type Smoother {
+  layout: Layout,
+  threshold: u8,
+  blender: Blender,
+  current: SavedRow,
+  previous: SavedRow,
+}
 
 // Neighboring pixels have an edge between them if a channel differs by more than `threshold`. The
 // stride is the number of pixels from the start of one row to the next, if that isn't the width.
@@ -40,7 +46,25 @@ pub fn Smoother.new(
     layout: Layout { width, height, stride: row_step },
     threshold,
     blender: Blender(width, height),
-    saved: SavedRow(width),
+    current: SavedRow(width),
+    previous: SavedRow(width),
+  }
+}
+
+// Smooths a frame in place.
+pub fn Smoother.smooth(edit self, edit frame: [u32]) fails Error {
+  if not @layout.fits(frame) { fail :frame_too_small }
+
+  // A row is written only once the next has been blended, which is the last that reads it. So every
+  // color that's mixed is an original one.
+  @blender.start(frame, @layout, @threshold, 0)
+  for y in 0..=@layout.height {
+    if y < @layout.height { @blender.blend_row(frame, @layout, y, edit @current) }
+    if y > 0 {
+      @previous.write_to(edit frame[@layout.start_of(y - 1)..][..@layout.width])
+    }
+
+    swap(edit @previous, edit @current)
   }
 }
 
@@ -51,9 +75,9 @@ pub fn Smoother.smooth_into(edit self, frame: [u32], edit output: [u32]) fails E
 
   @blender.start(frame, @layout, @threshold, 0)
   for y in 0..@layout.height {
-    @blender.blend_row(frame, @layout, y, edit @saved)
+    @blender.blend_row(frame, @layout, y, edit @current)
     edit row = output[@layout.start_of(y)..][..@layout.width]
     row.copy_from(@layout.row(frame, y))
-    @saved.write_to(edit row)
+    @current.write_to(edit row)
   }
 }

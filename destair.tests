@@ -34,6 +34,7 @@ test "a size that doesn't fit is refused, and nothing is written" {
   frame = List.filled(7, u32(9))
   expect smoother.smooth_into(frame[..6], edit output) fails :frame_too_small
   expect smoother.smooth_into(frame, edit output[..6]) fails :output_too_small
+  expect smoother.smooth(edit output[..6]) fails :frame_too_small
   expect output == [1, 1, 1, 1, 1, 1, 1]
 
   smoother.smooth_into(frame, edit output)
