@@ -6,12 +6,16 @@ pub module
 
 import ./src/blender { Blender }
 import ./src/layout { Layout }
+import ./src/mask
 import ./src/saved_row { SavedRow }
+
+// A protected pixel never changes, and its color is never mixed into its neighbors.
+pub type Mask = mask.Mask
 
 pub const default_threshold: u8 = 16
 
 // Why a call was refused. It then changes nothing.
-pub type Error = stride_too_small | frame_too_small | output_too_small
+pub type Error = stride_too_small | frame_too_small | output_too_small | wrong_mask_size
 
 Error is Shown {
   fn text(self) -> Text {
@@ -19,6 +23,7 @@ Error is Shown {
       :stride_too_small => "the stride is less than the width"
       :frame_too_small => "the frame's buffer is too small for its rows"
       :output_too_small => "the output buffer is too small for its rows"
+      :wrong_mask_size => "the mask isn't the same size as the frame"
     }
   }
 }
@@ -52,14 +57,17 @@ pub fn Smoother.new(
 }
 
 // Smooths a frame in place.
-pub fn Smoother.smooth(edit self, edit frame: [u32]) fails Error {
-  if not @layout.fits(frame) { fail :frame_too_small }
+pub fn Smoother.smooth(edit self, edit frame: [u32], protected: read Mask? = none) fails Error {
+  @check(frame, protected)
 
   // A row is written only once the next has been blended, which is the last that reads it. So every
   // color that's mixed is an original one.
   @blender.start(frame, @layout, @threshold, 0)
   for y in 0..=@layout.height {
-    if y < @layout.height { @blender.blend_row(frame, @layout, y, edit @current) }
+    if y < @layout.height {
+      @blender.blend_row(frame, @layout, protected, y, edit @current)
+    }
+
     if y > 0 {
       @previous.write_to(edit frame[@layout.start_of(y - 1)..][..@layout.width])
     }
@@ -69,15 +77,28 @@ pub fn Smoother.smooth(edit self, edit frame: [u32]) fails Error {
 }
 
 // Writes the smoothed frame to `output`, which has the same stride.
-pub fn Smoother.smooth_into(edit self, frame: [u32], edit output: [u32]) fails Error {
-  if not @layout.fits(frame) { fail :frame_too_small }
+pub fn Smoother.smooth_into(
+  edit self,
+  frame: [u32],
+  edit output: [u32],
+  protected: read Mask? = none,
+) fails Error {
+  @check(frame, protected)
   if not @layout.fits(output) { fail :output_too_small }
 
   @blender.start(frame, @layout, @threshold, 0)
   for y in 0..@layout.height {
-    @blender.blend_row(frame, @layout, y, edit @current)
+    @blender.blend_row(frame, @layout, protected, y, edit @current)
     edit row = output[@layout.start_of(y)..][..@layout.width]
     row.copy_from(@layout.row(frame, y))
     @current.write_to(edit row)
+  }
+}
+
+fn Smoother.check(self, frame: [u32], protected: read Mask?) fails Error {
+  if not @layout.fits(frame) { fail :frame_too_small }
+  if protected is some(given)
+      and (given.width() != @layout.width or given.height() != @layout.height) {
+    fail :wrong_mask_size
   }
 }

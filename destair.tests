@@ -35,6 +35,8 @@ test "a size that doesn't fit is refused, and nothing is written" {
   expect smoother.smooth_into(frame[..6], edit output) fails :frame_too_small
   expect smoother.smooth_into(frame, edit output[..6]) fails :output_too_small
   expect smoother.smooth(edit output[..6]) fails :frame_too_small
+  expect smoother.smooth(edit output, Mask(4, 2)) fails :wrong_mask_size
+  expect smoother.smooth_into(frame, edit output, Mask(3, 1)) fails :wrong_mask_size
   expect output == [1, 1, 1, 1, 1, 1, 1]
 
   smoother.smooth_into(frame, edit output)

@@ -44,6 +44,16 @@ pub inline fn Bitmap.has(self, line: Int, position: Int) -> Bool {
   (@word(line, position >> 6) >> (position & 63)) & 1 == 1
 }
 
+// Sets a line's bits from `start` up to `end`.
+pub fn Bitmap.set_range(edit self, line: Int, start: Size, end: Int) {
+  var at = start
+  while at < end {
+    count = min(64 - at % 64, end - at)
+    @words[@index(line, at / 64)] |= (u64.max_value() >> (64 - count)) << (at % 64)
+    at += count
+  }
+}
+
 // Returns the 64 bits that begin at a position, which may be as low as -64.
 pub inline fn Bitmap.window(self, line: Int, position: Int) -> u64 {
   at = @index(line, position >> 6)

@@ -4,6 +4,7 @@ import ./areas
 import ./breaks { Breaks }
 import ./color { Neighbors, Weights }
 import ./layout { Layout }
+import ./mask { Mask }
 import ./saved_row { SavedRow }
 import ./stairs { Stair }
 import ./sweep { Sweep }
@@ -39,11 +40,13 @@ pub simd fn Blender.blend_row(
   edit self,
   pixels: [u32],
   layout: Layout,
+  protected: read Mask?,
   y: Int,
   edit saved: SavedRow,
 ) {
   @row.add_own_stairs(@rows, y)
   @sweep.visit_row(@columns, y, (x, stair) => @row.add_column_stair(x, y, stair))
+  if protected is some(given) { @row.leave_out(given, y) }
 
   // There's no break at the frame's border, so a neighbor that's missing has no weight, and any
   // color can stand in for it.
@@ -53,10 +56,7 @@ pub simd fn Blender.blend_row(
 
   saved.clear()
   for word in 0..@row.touched.size {
-    var touched = replace(edit @row.touched[word], 0)
-    while touched != 0 {
-      x = 64 * word + masks.first_set_bit(touched)
-      touched = masks.clear_first_set_bit(touched)
+    each_pixel(word, replace(edit @row.touched[word], 0), x => {
       weights = replace(edit @row.weights[x], Weights {})
       neighbors = Neighbors {
         above: above[x],
@@ -66,7 +66,7 @@ pub simd fn Blender.blend_row(
       }
 
       saved.add(x, color.mix(row[x], neighbors, weights))
-    }
+    })
   }
 }
 
@@ -91,6 +91,22 @@ inline fn RowWeights.add_column_stair(edit self, x: Int, y: Int, stair: Stair) {
   if is_left { weights.left += weight } else { weights.right += weight }
 }
 
+// Drops the weights of protected pixels, and those that would spread a protected pixel's color.
+inline fn RowWeights.leave_out(edit self, protected: Mask, y: Int) {
+  for word in 0..@touched.size {
+    touched = @touched[word]
+    if touched == 0 { continue }
+
+    near = mask.surroundings(protected, y, word)
+    each_pixel(word, touched & near.own, x => { @weights[x] = Weights {} })
+    each_pixel(word, touched & near.above, x => { @weights[x].above = 0 })
+    each_pixel(word, touched & near.below, x => { @weights[x].below = 0 })
+    each_pixel(word, touched & near.left, x => { @weights[x].left = 0 })
+    each_pixel(word, touched & near.right, x => { @weights[x].right = 0 })
+    @touched[word] = touched & ~near.own
+  }
+}
+
 inline fn RowWeights.touch(edit self, x: Int) -> edit Weights {
   @touched[x >> 6] |= u64(1) << (x & 63)
   @weights[x]
@@ -102,5 +118,13 @@ inline fn share(stair: Stair, position: Int) -> (Bool, u8) {
     (stair.falls, areas.weight(stair.before, stair.at - 1 - position))
   } else {
     (not stair.falls, areas.weight(stair.after, position - stair.at))
+  }
+}
+
+inline fn each_pixel(word: Int, bits: u64, visit: fn(Int)) {
+  var rest = bits
+  while rest != 0 {
+    visit(64 * word + masks.first_set_bit(rest))
+    rest = masks.clear_first_set_bit(rest)
   }
 }

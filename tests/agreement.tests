@@ -8,6 +8,8 @@ test "a separate output matches the plain version" (seed: u64, threshold: u8) {
   var rng = random.new(seed)
   picture = pictures.any_picture(edit rng)
   expect picture.smoothed(threshold) == plain.smoothed(picture, threshold)
+  mask = pictures.any_mask(picture, edit rng)
+  expect picture.smoothed(threshold, mask) == plain.smoothed(picture, threshold, mask)
 }
 
 test "so does a frame that's several words long in both directions" {
@@ -40,8 +42,9 @@ test "in place matches a separate output, and the padding is left alone" (seed: 
   stride = picture.width + padding % 4
   var smoother = Smoother(picture.width, picture.height, stride: stride)
   var frame = padded(picture, stride)
-  smoother.smooth(edit frame)
-  expect frame == padded(picture.smoothed(), stride)
+  mask = pictures.any_mask(picture, edit rng)
+  smoother.smooth(edit frame, mask)
+  expect frame == padded(picture.smoothed(mask: mask), stride)
 }
 
 test "nothing carries over from one frame to the next" (seed: u64) {
@@ -49,7 +52,8 @@ test "nothing carries over from one frame to the next" (seed: u64) {
   for _ in 0..3 {
     picture = pictures.shapes(70, 66, edit rng)
     var frame = copy picture.pixels
-    smoother.smooth(edit frame)
-    expect frame == picture.smoothed().pixels
+    mask = pictures.any_mask(picture, edit rng)
+    smoother.smooth(edit frame, mask)
+    expect frame == picture.smoothed(mask: mask).pixels
   }
 }

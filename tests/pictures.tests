@@ -1,5 +1,5 @@
 // Makes frames for the tests.
-import destair { Smoother }
+import destair { Mask, Smoother }
 import random { Rng }
 
 pub data Picture { width: Size, height: Size, pixels: List<u32> }
@@ -16,9 +16,13 @@ pub fn Picture.at(self, x: Int, y: Int) -> u32 { @pixels[y * @width + x] }
 
 pub fn Picture.contains(self, x: Int, y: Int) -> Bool { 0 <= x < @width and 0 <= y < @height }
 
-pub fn Picture.smoothed(self, threshold: u8 = destair.default_threshold) -> Picture {
+pub fn Picture.smoothed(
+  self,
+  threshold: u8 = destair.default_threshold,
+  mask: read Mask? = none,
+) -> Picture {
   var output = List.filled(@pixels.size, u32(0)), smoother = Smoother(@width, @height, threshold)
-  smoother.smooth_into(@pixels, edit output)
+  smoother.smooth_into(@pixels, edit output, mask)
   Picture { width: @width, height: @height, pixels: output }
 }
 
@@ -39,6 +43,25 @@ pub fn shapes(width: Size, height: Size, edit rng: Rng) -> Picture {
   var picture = paint(width, height, (x, y) => u32((shading * (x + 2 * y) / 4) % 256))
   for _ in 0..rng.between(1, 6) { add_shape(edit picture, edit rng) }
   picture
+}
+
+// Returns a mask with a few rectangles, and single pixels all over.
+pub fn any_mask(picture: Picture, edit rng: Rng) -> Mask {
+  var mask = Mask(picture.width, picture.height)
+  for _ in 0..rng.below(3) {
+    mask.protect_rectangle(
+      rng.between(-5, picture.width),
+      rng.between(-5, picture.height),
+      rng.below(30),
+      rng.below(30),
+    )
+  }
+
+  for _ in 0..picture.pixels.size / 8 {
+    mask.protect(rng.below(picture.width), rng.below(picture.height))
+  }
+
+  mask
 }
 
 type Shape = half_plane | line | ring | speckles

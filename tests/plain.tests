@@ -1,5 +1,6 @@
 // A slow and obvious smoother, which says what the right answer is. It looks at one pixel at a
 // time, walks along the edges that touch it, and shares no code with the package.
+import destair { Mask }
 import ./pictures { Picture, channel }
 
 // A pixel's position, or a step to one of its neighbors.
@@ -16,10 +17,10 @@ const sides = [
   Point { x: 1, y: 0 },
 ]
 
-type Original { picture: read Picture, threshold: u8 }
+type Original { picture: read Picture, threshold: u8, mask: read Mask? }
 
-pub fn smoothed(picture: Picture, threshold: u8) -> Picture {
-  original = Original { picture, threshold }
+pub fn smoothed(picture: Picture, threshold: u8, mask: read Mask? = none) -> Picture {
+  original = Original { picture, threshold, mask }
   pictures.paint(picture.width, picture.height, (x, y) => original.new_color(Point { x, y }))
 }
 
@@ -27,8 +28,8 @@ fn Original.new_color(self, pixel: Point) -> u32 {
   own = @picture.at(pixel.x, pixel.y)
   var sums = [0; 4]
   for side in sides {
-    if not @has_break(pixel, side) { continue }
     other = pixel.plus(side)
+    if not @has_break(pixel, side) or @is_protected(pixel) or @is_protected(other) { continue }
     forward = Point { x: side.y, y: side.x }
     weight = @weight(pixel, side, forward) + @weight(pixel, side, forward.back())
     for k in 0..4 {
@@ -101,6 +102,10 @@ fn Original.breaks_at_corner(self, pixel: Point, side: Point, forward: Point) ->
     + Int(@has_break(pixel, forward))
     + Int(@has_break(pixel.plus(side), forward))
     + Int(@has_break(pixel.plus(forward), side))
+}
+
+fn Original.is_protected(self, pixel: Point) -> Bool {
+  @mask is some(mask) and mask.is_protected(pixel.x, pixel.y)
 }
 
 fn Original.has_break(self, pixel: Point, side: Point) -> Bool {
