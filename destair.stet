@@ -15,7 +15,7 @@ pub type Mask = mask.Mask
 pub const default_threshold: u8 = 16
 
 // Why a call was refused. It then changes nothing.
-pub type Error = stride_too_small | frame_too_small | output_too_small | wrong_mask_size
+pub type Error = stride_too_small | frame_too_small | output_too_small | wrong_mask_size | bad_band
 
 Error is Shown {
   fn text(self) -> Text {
@@ -24,6 +24,7 @@ Error is Shown {
       :frame_too_small => "the frame's buffer is too small for its rows"
       :output_too_small => "the output buffer is too small for its rows"
       :wrong_mask_size => "the mask isn't the same size as the frame"
+      :bad_band => "the band's rows aren't a range within the frame"
     }
   }
 }
@@ -59,10 +60,11 @@ pub fn Smoother.new(
 // Smooths a frame in place.
 pub fn Smoother.smooth(edit self, edit frame: [u32], protected: read Mask? = none) fails Error {
   @check(frame, protected)
+  if @layout.height == 0 { return }
 
   // A row is written only once the next has been blended, which is the last that reads it. So every
   // color that's mixed is an original one.
-  @blender.start(frame, @layout, @threshold, 0)
+  @blender.start(frame, @layout, @threshold, 0, @layout.height)
   for y in 0..=@layout.height {
     if y < @layout.height {
       @blender.blend_row(frame, @layout, protected, y, edit @current)
@@ -83,13 +85,29 @@ pub fn Smoother.smooth_into(
   edit output: [u32],
   protected: read Mask? = none,
 ) fails Error {
-  @check(frame, protected)
-  if not @layout.fits(output) { fail :output_too_small }
+  @smooth_band(frame, 0, @layout.height, edit output, protected)
+}
 
-  @blender.start(frame, @layout, @threshold, 0)
-  for y in 0..@layout.height {
+// Writes the smoothed frame's rows from `top` up to `bottom` to the start of `output`, which has
+// the same stride. Bands can be made in any order, or on several threads with a Smoother for each.
+pub fn Smoother.smooth_band(
+  edit self,
+  frame: [u32],
+  top: Int,
+  bottom: Int,
+  edit output: [u32],
+  protected: read Mask? = none,
+) fails Error {
+  @check(frame, protected)
+  if not (0 <= top <= bottom <= @layout.height) { fail :bad_band }
+  band = Layout { ..@layout, height: bottom - top }
+  if not band.fits(output) { fail :output_too_small }
+  if top == bottom { return }
+
+  @blender.start(frame, @layout, @threshold, top, bottom)
+  for y in top..bottom {
     @blender.blend_row(frame, @layout, protected, y, edit @current)
-    edit row = output[@layout.start_of(y)..][..@layout.width]
+    edit row = output[band.start_of(y - top)..][..band.width]
     row.copy_from(@layout.row(frame, y))
     @current.write_to(edit row)
   }

@@ -37,6 +37,11 @@ test "a size that doesn't fit is refused, and nothing is written" {
   expect smoother.smooth(edit output[..6]) fails :frame_too_small
   expect smoother.smooth(edit output, Mask(4, 2)) fails :wrong_mask_size
   expect smoother.smooth_into(frame, edit output, Mask(3, 1)) fails :wrong_mask_size
+  expect smoother.smooth_band(frame, 1, 2, edit output[..2]) fails :output_too_small
+  for (top, bottom) in [(-1, 1), (1, 0), (1, 3)] {
+    expect smoother.smooth_band(frame, top, bottom, edit output) fails :bad_band
+  }
+
   expect output == [1, 1, 1, 1, 1, 1, 1]
 
   smoother.smooth_into(frame, edit output)

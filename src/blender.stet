@@ -10,13 +10,19 @@ import ./stairs { Stair }
 import ./sweep { Sweep }
 import ./turns
 
-pub type Blender { rows: Breaks, columns: Breaks, sweep: Sweep, row: RowWeights }
+// No pixel's new color depends on one that's more than this many rows away. The farthest that
+// matter are at the other end of its own tread, and one ramp's length past its riser.
+const reach = areas.max_tread
+
+// The breaks cover only the rows that matter to the band, and count them from `first_row`.
+pub type Blender { first_row: Int, rows: Breaks, columns: Breaks, sweep: Sweep, row: RowWeights }
 
 // The weights of one row's pixels, with a bit for each pixel that has any. It's blank between rows.
 type RowWeights { weights: List<Weights>, touched: List<u64> }
 
 pub fn Blender.new(width: Size, height: Size) -> Blender {
   Blender {
+    first_row: 0,
     rows: Breaks(width, height),
     columns: Breaks(height, width),
     sweep: Sweep(width, height),
@@ -27,11 +33,22 @@ pub fn Blender.new(width: Size, height: Size) -> Blender {
   }
 }
 
-// Finds a frame's breaks, and gets ready to blend its rows from `top` down.
-pub fn Blender.start(edit self, pixels: [u32], layout: Layout, threshold: u8, top: Int) {
-  @rows.scan(pixels, layout, threshold)
+// Finds a frame's breaks, and gets ready to blend the band of its rows from `top` up to `bottom`.
+pub fn Blender.start(
+  edit self,
+  pixels: [u32],
+  layout: Layout,
+  threshold: u8,
+  top: Size,
+  bottom: Size,
+) {
+  require top < bottom <= layout.height
+
+  @first_row = max(top - reach, 0)
+  nearby = Layout { ..layout, height: min(bottom + reach, layout.height) - @first_row }
+  @rows.scan(pixels[layout.start_of(@first_row)..], nearby, threshold)
   @columns.transpose_from(@rows)
-  @sweep.start(@columns, top)
+  @sweep.start(@columns, top - @first_row)
 }
 
 // Puts the new colors of row y in `saved`. It has to be called for each row in turn. The only
@@ -44,8 +61,9 @@ pub simd fn Blender.blend_row(
   y: Int,
   edit saved: SavedRow,
 ) {
-  @row.add_own_stairs(@rows, y)
-  @sweep.visit_row(@columns, y, (x, stair) => @row.add_column_stair(x, y, stair))
+  line = y - @first_row
+  @row.add_own_stairs(@rows, line)
+  @sweep.visit_row(@columns, line, (x, stair) => @row.add_column_stair(x, line, stair))
   if protected is some(given) { @row.leave_out(given, y) }
 
   // There's no break at the frame's border, so a neighbor that's missing has no weight, and any

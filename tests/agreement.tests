@@ -57,3 +57,50 @@ test "nothing carries over from one frame to the next" (seed: u64) {
     expect frame == picture.smoothed(mask: mask).pixels
   }
 }
+
+test "any band matches the same rows of the whole frame" (seed: u64) {
+  var rng = random.new(seed)
+  picture = pictures.shapes(rng.between(1, 12), rng.between(1, 300), edit rng)
+  mask = pictures.any_mask(picture, edit rng)
+  stride = picture.width + rng.below(3)
+  frame = padded(picture, stride)
+  whole = picture.smoothed(mask: mask)
+  var smoother = Smoother(picture.width, picture.height, stride: stride)
+  for _ in 0..6 {
+    top = rng.between(0, picture.height)
+    bottom = min(top + rng.below(40), picture.height)
+    var band = List.filled((bottom - top) * stride, u32(7))
+    smoother.smooth_band(frame, top, bottom, edit band, mask)
+    expected = pictures.paint(stride, bottom - top, (x, y) => if x < picture.width {
+      whole.at(x, top + y)
+    } else {
+      7
+    })
+
+    expect band == expected.pixels
+  }
+}
+
+test "a band of one row sees far enough to measure the longest treads" {
+  upper = each(31, 32, 62, 63, 64, 65)
+  lower = each(31, 32, 62, 63, 64, 65)
+  picture = pictures.paint(3, upper + lower, (x, y) => if x <= Int(y >= upper) { 255 } else { 0 })
+  var smoother = Smoother(3, picture.height), output = List.filled(picture.pixels.size, u32(0))
+  for y in reverse 0..picture.height {
+    smoother.smooth_band(picture.pixels, y, y + 1, edit output[3 * y..])
+  }
+
+  expect output == plain.smoothed(picture, 16).pixels
+}
+
+test "threads can make the bands of one frame at the same time" {
+  var rng = random.new(5)
+  picture = pictures.shapes(40, 200, edit rng)
+  var output = List.filled(picture.pixels.size, u32(0))
+  output.parallel_chunks(30 * 40, (start, edit band) => {
+    var smoother = Smoother(40, 200)
+    smoother.smooth_band(picture.pixels, start / 40, (start + band.size) / 40, edit band)
+  })
+
+  expect output == picture.smoothed().pixels
+}
