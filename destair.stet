@@ -24,7 +24,7 @@ Error is Shown {
       :frame_too_small => "the frame's buffer is too small for its rows"
       :output_too_small => "the output buffer is too small for its rows"
       :wrong_mask_size => "the mask isn't the same size as the frame"
-      :bad_band => "the band's rows aren't a range within the frame"
+      :bad_band => "the band's rows or its height are out of range"
     }
   }
 }
@@ -35,7 +35,7 @@ pub type Smoother {
   threshold: u8,
   blender: Blender,
   current: SavedRow,
-  previous: SavedRow,
+  next: SavedRow,
 }
 
 // Neighboring pixels have an edge between them if a channel differs by more than `threshold`. The
@@ -53,28 +53,47 @@ pub fn Smoother.new(
     threshold,
     blender: Blender(width, height),
     current: SavedRow(width),
-    previous: SavedRow(width),
+    next: SavedRow(width),
   }
 }
 
 // Smooths a frame in place.
 pub fn Smoother.smooth(edit self, edit frame: [u32], protected: read Mask? = none) fails Error {
+  @smooth_in_bands(edit frame, max(@layout.height, 1), (_, _) => {}, protected)
+}
+
+// Smooths a frame in place from the top down, and calls `finished` with each band's first row
+// number and its pixels as soon as they're final. The last band may be shorter. If `finished`
+// fails, the rows after its band are left as they were.
+pub fn Smoother.smooth_in_bands<E>(
+  edit self,
+  edit frame: [u32],
+  band_height: Int,
+  finished: fn(Int, [u32]) fails E,
+  protected: read Mask? = none,
+) fails Error | E {
   @check(frame, protected)
+  if band_height < 1 { fail Error.bad_band }
   if @layout.height == 0 { return }
 
-  // A row is written only once the next has been blended, which is the last that reads it. So every
-  // color that's mixed is an original one.
   @blender.start(frame, @layout, @threshold, 0, @layout.height)
-  for y in 0..=@layout.height {
-    if y < @layout.height {
-      @blender.blend_row(frame, @layout, protected, y, edit @current)
+  @blender.blend_row(frame, @layout, protected, 0, edit @current)
+  var top = 0
+  for y in 0..@layout.height {
+    // A row is written only once the next has been blended, which is the last that reads it. So
+    // every color that's mixed is an original one.
+    is_last = y + 1 == @layout.height
+    if not is_last {
+      @blender.blend_row(frame, @layout, protected, y + 1, edit @next)
     }
 
-    if y > 0 {
-      @previous.write_to(edit frame[@layout.start_of(y - 1)..][..@layout.width])
-    }
+    @current.write_to(edit frame[@layout.start_of(y)..][..@layout.width])
+    swap(edit @current, edit @next)
 
-    swap(edit @previous, edit @current)
+    if is_last or y + 1 - top == band_height {
+      finished(top, @layout.band(frame, top, y + 1))
+      top = y + 1
+    }
   }
 }
 

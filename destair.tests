@@ -38,6 +38,7 @@ test "a size that doesn't fit is refused, and nothing is written" {
   expect smoother.smooth(edit output, Mask(4, 2)) fails :wrong_mask_size
   expect smoother.smooth_into(frame, edit output, Mask(3, 1)) fails :wrong_mask_size
   expect smoother.smooth_band(frame, 1, 2, edit output[..2]) fails :output_too_small
+  expect smoother.smooth_in_bands(edit output, 0, (_, _) => {}) fails :bad_band
   for (top, bottom) in [(-1, 1), (1, 0), (1, 3)] {
     expect smoother.smooth_band(frame, top, bottom, edit output) fails :bad_band
   }
@@ -46,4 +47,11 @@ test "a size that doesn't fit is refused, and nothing is written" {
 
   smoother.smooth_into(frame, edit output)
   expect output == [9, 9, 9, 1, 9, 9, 9]
+}
+
+test "a frame with no pixels is accepted" {
+  (width, height) = each((0, 0), (0, 5), (5, 0))
+  var smoother = Smoother(width, height), frame = List<u32>()
+  expect smoother.smooth(edit frame, Mask(width, height)) succeeds
+  expect smoother.smooth_into([], edit frame) succeeds
 }

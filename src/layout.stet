@@ -10,6 +10,14 @@ pub fn Layout.fits(self, pixels: [u32]) -> Bool {
 
 pub inline fn Layout.start_of(self, y: Int) -> Int { y * @stride }
 
+// Returns the rows from `top` up to `bottom`, without the padding after the last.
+pub fn Layout.band(self, pixels: [u32], top: Size, bottom: Size) -> [u32] {
+  from pixels
+  require top < bottom
+
+  pixels[@start_of(top)..@start_of(bottom - 1) + @width]
+}
+
 pub inline fn Layout.row(self, pixels: [u32], y: Int) -> [u32] {
   from pixels
 

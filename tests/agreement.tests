@@ -104,3 +104,38 @@ test "threads can make the bands of one frame at the same time" {
 
   expect output == picture.smoothed().pixels
 }
+
+test "in place, each band is final when it's handed over" (seed: u64) {
+  var rng = random.new(seed)
+  picture = pictures.any_picture(edit rng)
+  mask = pictures.any_mask(picture, edit rng)
+  band_height = [1, 2, 7, 64, Int.max_value()][rng.below(5)]
+  stride = picture.width + rng.below(3)
+  expected = padded(picture.smoothed(mask: mask), stride)
+  var smoother = Smoother(picture.width, picture.height, stride: stride)
+  var frame = padded(picture, stride), rows_seen = 0
+  smoother.smooth_in_bands(edit frame, band_height, (top, band) => {
+    expect top == rows_seen and top < picture.height
+    rows_seen += min(band_height, picture.height - top)
+    expect band == expected[top * stride..(rows_seen - 1) * stride + picture.width]
+  }, mask)
+
+  expect rows_seen == picture.height and frame == expected
+}
+
+data DisplayBusy {}
+
+test "a band that fails stops the frame there, and doesn't spoil the next frame" {
+  picture = pictures.paint(20, 30, (x, y) => if 3 * x < 2 * y { 255 } else { 0 })
+  expected = picture.smoothed().pixels
+  var smoother = Smoother(20, 30), frame = copy picture.pixels
+  expect smoother.smooth_in_bands(edit frame, 8, (top, _) => if top == 8 {
+    fail DisplayBusy {}
+  }) fails DisplayBusy {}
+
+  expect frame == expected[..16 * 20] + picture.pixels[16 * 20..]
+
+  frame = picture.pixels
+  smoother.smooth(edit frame)
+  expect frame == expected
+}
