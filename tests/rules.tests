@@ -1,0 +1,124 @@
+// The promises that a user relies on, tested without the plain version, which could share a
+// mistake.
+import destair { Mask }
+import random
+import ./pictures { Picture, channel, paint }
+
+// Returns a pixel's color, and those of its neighbors that aren't protected.
+fn colors_near(picture: Picture, mask: Mask, x: Int, y: Int) -> List<u32> {
+  [(x, y), (x - 1, y), (x + 1, y), (x, y - 1), (x, y + 1)]
+    .filter(((u, v)) => picture.contains(u, v) and not mask.is_protected(u, v))
+    .map(((u, v)) => picture.at(u, v))
+}
+
+test "protected pixels and flat areas never change, and no color is invented or spread" (
+  seed: u64,
+  threshold: u8,
+) {
+  var rng = random.new(seed)
+  picture = pictures.any_picture(edit rng)
+  mask = if rng.chance(0.5) {
+    pictures.any_mask(picture, edit rng)
+  } else {
+    Mask(picture.width, picture.height)
+  }
+
+  output = picture.smoothed(threshold, mask)
+  for i, old_color in picture.pixels {
+    new_color = output.pixels[i]
+    if new_color == old_color { continue }
+
+    (x, y) = (i % picture.width, i / picture.width)
+    near = colors_near(picture, mask, x, y)
+    expect not mask.is_protected(x, y)
+    expect near.any(
+      other => [0, 1, 2, 3].any(k => (channel(other, k) - channel(old_color, k)).abs() > threshold)
+    )
+    for k in 0..4 {
+      expect near.any(other => channel(other, k) <= channel(new_color, k))
+      expect near.any(other => channel(other, k) >= channel(new_color, k))
+    }
+  }
+}
+
+test "an upright rectangle stays sharp on any background" (seed: u64) {
+  var rng = random.new(seed)
+  (width, height) = (rng.between(2, 90), rng.between(2, 24))
+  background = pictures.shapes(width, height, edit rng)
+  left = rng.between(0, width - 2)
+  top = rng.between(0, height - 2)
+  right = rng.between(left + 2, width)
+  bottom = rng.between(top + 2, height)
+
+  // Only the rectangle has any of the top channel, so that shows where its color ends up.
+  picture = paint(width, height, (x, y) => {
+    if left <= x < right and top <= y < bottom {
+      0xff80_8080
+    } else {
+      background.at(x, y) & 0x00ff_ffff
+    }
+  })
+
+  for i, color in picture.smoothed().pixels {
+    if picture.pixels[i] == 0xff80_8080 {
+      expect color == 0xff80_8080
+    } else {
+      expect color >> 24 == 0
+    }
+  }
+}
+
+test "a square stays sharp whatever touches its corner" {
+  for bits in 0..1 << 12 {
+    picture = paint(4, 4, (x, y) => {
+      if x >= 2 and y >= 2 { return 0xff00 }
+      u32(255 * ((bits >> (if y < 2 { 4 * y + x } else { 4 + 2 * y + x })) & 1))
+    })
+
+    expect picture.smoothed().pixels.map(color => color >> 8)
+      == picture.pixels.map(color => color >> 8)
+  }
+}
+
+test "upright letters, rules and dithering stay sharp with no mask" {
+  rows = [
+    "...............................",
+    ".####.#..#.#...#####.####.#.#.#",
+    ".#....#..#.#.....#...#..#......",
+    ".###..####.#.....#...#..#.####.",
+    ".#....#..#.#.....#...#..#......",
+    ".####.#..#.###...#...####......",
+    "...............................",
+  ]
+
+  letters = paint(31, 7, (x, y) => if rows[y][x] == '#' { 255 } else { 0 })
+  expect letters.smoothed() == letters
+  dither = paint(70, 70, (x, y) => u32(255 * ((x + y) % 2)))
+  expect dither.smoothed() == dither
+}
+
+test "a letter with steps of one pixel needs the mask" {
+  rows = [".....", ".###.", "..#..", "..#..", "..#..", "....."]
+  letter = paint(5, 6, (x, y) => if rows[y][x] == '#' { 255 } else { 0 })
+  var mask = Mask(5, 6)
+  for i, color in letter.pixels {
+    if color != 0 { mask.protect(i % 5, i / 5) }
+  }
+
+  expect letter.smoothed() != letter and letter.smoothed(mask: mask) == letter
+}
+
+test "no direction is favored" (seed: u64) {
+  var rng = random.new(seed)
+  picture = pictures.any_picture(edit rng)
+  expect mirrored(picture).smoothed() == mirrored(picture.smoothed())
+  expect transposed(picture).smoothed() == transposed(picture.smoothed())
+}
+
+fn mirrored(picture: Picture) -> Picture {
+  paint(picture.width, picture.height, (x, y) => picture.at(picture.width - 1 - x, y))
+}
+
+fn transposed(picture: Picture) -> Picture {
+  paint(picture.height, picture.width, (x, y) => picture.at(y, x))
+}
