@@ -72,9 +72,13 @@ pub simd fn Blender.blend_row(
   row = layout.row(pixels, y)
   below = layout.row(pixels, min(y + 1, layout.height - 1))
 
+  // An edge usually carries on into the rows below, which have left the cache since the scan.
+  ahead = layout.start_of(y + 3)
+
   saved.clear()
   for word in 0..@row.touched.size {
     each_pixel(word, replace(edit @row.touched[word], 0), x => {
+      pixels.prefetch(ahead + x)
       weights = replace(edit @row.weights[x], Weights {})
       neighbors = Neighbors {
         above: above[x],

@@ -23,21 +23,22 @@ type Turns { left_down: u64, right_down: u64, left_up: u64, right_up: u64, cross
 pub inline fn find_risers(breaks: Breaks, line: Int, word: Int) -> Risers {
   if breaks.across.word(line, word) == 0 { return Risers { falling: 0, rising: 0 } }
 
-  higher = turns(breaks, line - 1, word)
   top = turns(breaks, line, word)
   bottom = turns(breaks, line + 1, word)
-  lower = turns(breaks, line + 2, word)
+  var falling = top.left_down & bottom.right_up, rising = top.right_down & bottom.left_up
 
   // The two sides of a line that's one pixel thick touch at each step, so they appear to cross.
   // That counts only if both sides bend right away, which a checkerboard's and a rectangle's don't.
-  Risers {
-    falling: (top.left_down & bottom.right_up)
-      | (top.left_down & bottom.crossing & lower.right_up)
-      | (higher.left_down & top.crossing & bottom.right_up),
-    rising: (top.right_down & bottom.left_up)
-      | (top.right_down & bottom.crossing & lower.left_up)
-      | (higher.right_down & top.crossing & bottom.left_up),
+  if top.crossing | bottom.crossing != 0 {
+    higher = turns(breaks, line - 1, word)
+    lower = turns(breaks, line + 2, word)
+    falling |= top.left_down & bottom.crossing & lower.right_up
+    falling |= higher.left_down & top.crossing & bottom.right_up
+    rising |= top.right_down & bottom.crossing & lower.left_up
+    rising |= higher.right_down & top.crossing & bottom.left_up
   }
+
+  Risers { falling, rising }
 }
 
 inline fn turns(breaks: Breaks, line: Int, word: Int) -> Turns {
