@@ -59,6 +59,10 @@ pub fn Smoother.new(
 
 // Smooths a frame in place.
 pub fn Smoother.smooth(edit self, edit frame: [u32], protected: read Mask? = none) fails Error {
+  claim never allocates
+  claim fails == not @accepts(old frame, protected)
+  claim if fails { frame == old frame }
+
   @smooth_in_bands(edit frame, max(@layout.height, 1), (_, _) => {}, protected)
 }
 
@@ -72,6 +76,8 @@ pub fn Smoother.smooth_in_bands<E>(
   finished: fn(Int, [u32]) fails E,
   protected: read Mask? = none,
 ) fails Error | E {
+  claim if band_height < 1 or not @accepts(old frame, protected) { fails and frame == old frame }
+
   @check(frame, protected)
   if band_height < 1 { fail Error.bad_band }
   if @layout.height == 0 { return }
@@ -104,6 +110,10 @@ pub fn Smoother.smooth_into(
   edit output: [u32],
   protected: read Mask? = none,
 ) fails Error {
+  claim never allocates
+  claim fails == not (@accepts(frame, protected) and @holds(old output, @layout.height))
+  claim if fails { output == old output }
+
   @smooth_band(frame, 0, @layout.height, edit output, protected)
 }
 
@@ -117,6 +127,13 @@ pub fn Smoother.smooth_band(
   edit output: [u32],
   protected: read Mask? = none,
 ) fails Error {
+  claim never allocates
+  claim succeeds
+    == (@accepts(frame, protected)
+      and 0 <= top <= bottom <= @layout.height
+      and @holds(old output, bottom - top))
+  claim if fails { output == old output }
+
   @check(frame, protected)
   if not (0 <= top <= bottom <= @layout.height) { fail :bad_band }
   band = Layout { ..@layout, height: bottom - top }
@@ -138,4 +155,19 @@ fn Smoother.check(self, frame: [u32], protected: read Mask?) fails Error {
       and (given.width() != @layout.width or given.height() != @layout.height) {
     fail :wrong_mask_size
   }
+}
+
+// The claims above are written in terms of these definitions, which are never compiled.
+
+spec fn Smoother.accepts(self, frame: [u32], protected: read Mask?) -> Bool {
+  @holds(frame, @layout.height)
+    and if protected is some(given) {
+      given.width() == @layout.width and given.height() == @layout.height
+    } else {
+      true
+    }
+}
+
+spec fn Smoother.holds(self, buffer: [u32], rows: Int) -> Bool {
+  rows == 0 or (rows - 1) * @layout.stride + @layout.width <= buffer.size
 }
