@@ -17,6 +17,8 @@ pub fn Breaks.new(length: Size, lines: Size) -> Breaks {
 // Records the breaks in a frame's rows. Two pixels differ if a channel does by more than the
 // threshold. The frame's own border isn't a break.
 pub simd fn Breaks.scan(edit self, pixels: [u32], layout: Layout, threshold: u8) {
+  require layout.fits(pixels)
+
   @along.reset(layout.width, layout.height)
   @across.reset(layout.width, layout.height)
   if layout.width == 0 { return }
