@@ -1,0 +1,34 @@
+// Smooths 4K frames, and very long thin ones, in every way that the package offers.
+import destair { Mask, Smoother }
+import random
+import ../demo/dashboard
+
+fn main() {
+  (frame, text) = dashboard.draw(3840, 2160)
+  check("dashboard", frame, text)
+
+  var rng = random.new(1)
+  for (width, height) in [(3840, 2160), (200_000, 5), (5, 200_000)] {
+    noise = List.filled_by(width * height, _ => if rng.chance(0.3) { u32.max_value() } else { 0 })
+    check("noise, {width} by {height}", noise, Mask(width, height))
+  }
+}
+
+fn check(name: Str, drawn: [u32], mask: Mask) {
+  (width, height) = (mask.width(), mask.height())
+  var smoother = Smoother(width, height), separate = List.filled(drawn.size, u32(1))
+  smoother.smooth_into(drawn, edit separate, mask)
+  if separate == drawn { panic("{name}: nothing was smoothed") }
+
+  var in_place = copy drawn
+  smoother.smooth(edit in_place, mask)
+  if in_place != separate { panic("{name}: in place differs") }
+
+  var banded = List.filled(drawn.size, u32(1))
+  banded.parallel_chunks(height.ceil_div(7) * width, (start, edit band) => {
+    var own = Smoother(width, height)
+    own.smooth_band(drawn, start / width, (start + band.size) / width, edit band, mask)
+  })
+
+  if banded != separate { panic("{name}: the bands differ") }
+}
