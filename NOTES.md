@@ -17,7 +17,7 @@
 ## Other rules that a user would notice
 - A step is blended for half its length, and for at most 32 pixels on each side, so a line within about one degree of level keeps some flat stretches.
 - A step is also blended no farther than the step next to it is long, so a rounded button's flat sides stay flat.
-- A step where three colors meet is left as it is, so an edge over a busy texture is only partly smoothed. A higher threshold helps.
+- A step that another shape's edge runs into is left as it is, so an edge over a busy texture is only partly smoothed. A higher threshold helps.
 - Single dots, level or upright lines, and checkerboard dithering aren't stairs.
 - Two shapes of one color that join with a one-pixel offset, such as neighboring bars in a chart, are a stair unless they're protected.
 - The frame's border isn't an edge.
