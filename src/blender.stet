@@ -2,7 +2,7 @@
 import masks
 import ./areas
 import ./breaks { Breaks }
-import ./color { Neighbors, Weights }
+import ./color { Group, Neighbors, Side, Weights, group_size, no_weights }
 import ./layout { Layout }
 import ./mask { Mask }
 import ./saved_row { SavedRow }
@@ -27,7 +27,7 @@ pub fn Blender.new(width: Size, height: Size) -> Blender {
     columns: Breaks(height, width),
     sweep: Sweep(width, height),
     row: RowWeights {
-      weights: List.filled(width, Weights {}),
+      weights: List.filled(width.ceil_div(group_size), no_weights),
       touched: List.filled(width.ceil_div(64), u64(0)),
     },
   }
@@ -77,19 +77,34 @@ pub simd fn Blender.blend_row(
 
   saved.clear()
   for word in 0..@row.touched.size {
-    each_pixel(word, replace(edit @row.touched[word], 0), x => {
+    touched = replace(edit @row.touched[word], 0)
+    for part in 0..4 {
+      if u16.wrap(touched >> (group_size * part)) == 0 { continue }
+      x = 64 * word + group_size * part
       pixels.prefetch(ahead + x)
-      weights = replace(edit @row.weights[x], Weights {})
+      weights = replace(edit @row.weights[4 * word + part], no_weights)
       neighbors = Neighbors {
-        above: above[x],
-        below: below[x],
-        left: row[max(x - 1, 0)],
-        right: row[min(x + 1, row.size - 1)],
+        above: group_at(above, x),
+        below: group_at(below, x),
+        left: group_at(row, x - 1),
+        right: group_at(row, x + 1),
       }
 
-      saved.add(x, color.mix(row[x], neighbors, weights))
-    })
+      saved.add(x, color.mix(group_at(row, x), neighbors, weights))
+    }
   }
+}
+
+// Any part of the group that's outside the row is 0.
+inline fn group_at(row: [u32], start: Int) -> Group {
+  var group = [u32(0); group_size]
+  if 0 <= start <= row.size - group_size {
+    for x in 0..group_size { group[x] = row[start + x] }
+  } else {
+    for x in max(-start, 0)..min(row.size - start, group_size) { group[x] = row[start + x] }
+  }
+
+  group
 }
 
 // Adds the stairs whose treads run along row y.
@@ -99,8 +114,7 @@ inline fn RowWeights.add_own_stairs(edit self, rows: Breaks, y: Int) {
     while stairs.take_stair(rows, y, word, edit risers) is some(stair) {
       for x in stair.start()..stair.end() {
         (is_above, weight) = share(stair, x)
-        edit weights = @touch(x)
-        if is_above { weights.above += weight } else { weights.below += weight }
+        @touch(x, if is_above { :above } else { :below }) += weight
       }
     }
   }
@@ -109,8 +123,7 @@ inline fn RowWeights.add_own_stairs(edit self, rows: Breaks, y: Int) {
 // Adds row y's part of a stair whose treads run down column x.
 inline fn RowWeights.add_column_stair(edit self, x: Int, y: Int, stair: Stair) {
   (is_left, weight) = share(stair, y)
-  edit weights = @touch(x)
-  if is_left { weights.left += weight } else { weights.right += weight }
+  @touch(x, if is_left { :left } else { :right }) += weight
 }
 
 // Drops the weights of protected pixels, and those that would spread a protected pixel's color.
@@ -120,18 +133,17 @@ inline fn RowWeights.leave_out(edit self, protected: Mask, y: Int) {
     if touched == 0 { continue }
 
     near = mask.surroundings(protected, y, word)
-    each_pixel(word, touched & near.own, x => { @weights[x] = Weights {} })
-    each_pixel(word, touched & near.above, x => { @weights[x].above = 0 })
-    each_pixel(word, touched & near.below, x => { @weights[x].below = 0 })
-    each_pixel(word, touched & near.left, x => { @weights[x].left = 0 })
-    each_pixel(word, touched & near.right, x => { @weights[x].right = 0 })
+    each_pixel(word, touched & (near.own | near.above), x => { @touch(x, :above) = 0 })
+    each_pixel(word, touched & (near.own | near.below), x => { @touch(x, :below) = 0 })
+    each_pixel(word, touched & (near.own | near.left), x => { @touch(x, :left) = 0 })
+    each_pixel(word, touched & (near.own | near.right), x => { @touch(x, :right) = 0 })
     @touched[word] = touched & ~near.own
   }
 }
 
-inline fn RowWeights.touch(edit self, x: Int) -> edit Weights {
+inline fn RowWeights.touch(edit self, x: Int, side: Side) -> edit u8 {
   @touched[x >> 6] |= u64(1) << (x & 63)
-  @weights[x]
+  @weights[x >> 4][color.place_of(x & 15, side)]
 }
 
 // Returns whether a stair blends a pixel with the previous line, and not the next, and by how much.

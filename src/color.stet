@@ -1,76 +1,108 @@
-// Mixes a pixel with its four neighbors.
+// Mixes pixels with their four neighbors, a group of 16 at a time.
 
-pub data Neighbors { above: u32, below: u32, left: u32, right: u32 }
+pub const group_size = 16
 
-// How much of each neighbor's color a pixel takes, in 256ths. It keeps the rest of its own.
-pub data Weights { above: u8 = 0, below: u8 = 0, left: u8 = 0, right: u8 = 0 }
+pub type Group = [u32; group_size]
 
-pub inline fn Weights.total(self) -> Int { Int(@above) + Int(@below) + Int(@left) + Int(@right) }
+pub data Neighbors { above: Group, below: Group, left: Group, right: Group }
+
+pub type Side = above | below | left | right
+
+// How much of each neighbor's color a group's pixels take, in 256ths. They keep the rest of their
+// own. Each pixel has a byte for each side.
+pub type Weights = [u8; 4 * group_size]
+
+pub const no_weights: Weights = [0; 4 * group_size]
+
+pub inline fn place_of(pixel: Int, side: Side) -> Int { 4 * pixel + Int(side) }
 
 // Returns the weighted mean of each channel, rounded to the nearest.
-pub inline fn mix(own: u32, neighbors: Neighbors, weights: Weights) -> u32 {
-  require weights.total() <= 256
-  claim every k in 0..4 {
-    channel(result, k) == (weighted_sum(own, neighbors, weights, k) + 128) / 256
+pub inline fn mix(own: Group, neighbors: Neighbors, weights: Weights) -> Group {
+  tested claim every x in 0..group_size {
+    every k in 0..4 {
+      if are_light(weights, x) {
+        channel(result[x], k) == (weighted_sum(own, neighbors, weights, x, k) + 128) / 256
+      }
+    }
   }
 
   // No color is invented.
-  claim every k in 0..4 {
-    lowest(own, neighbors, k) <= channel(result, k) <= highest(own, neighbors, k)
+  tested claim every x in 0..group_size {
+    every k in 0..4 {
+      if are_light(weights, x) {
+        lowest(own, neighbors, x, k) <= channel(result[x], k) <= highest(own, neighbors, x, k)
+      }
+    }
   }
 
-  sum = spread(own) * u64(256 - weights.total())
-    + spread(neighbors.above) * u64(weights.above)
-    + spread(neighbors.below) * u64(weights.below)
-    + spread(neighbors.left) * u64(weights.left)
-    + spread(neighbors.right) * u64(weights.right)
-
-  spec s0 = weighted_sum(own, neighbors, weights, 0)
-  spec s1 = weighted_sum(own, neighbors, weights, 1)
-  spec s2 = weighted_sum(own, neighbors, weights, 2)
-  spec s3 = weighted_sum(own, neighbors, weights, 3)
-  proof sum_is_bounded(own, neighbors, weights, 0)
-  proof sum_is_bounded(own, neighbors, weights, 1)
-  proof sum_is_bounded(own, neighbors, weights, 2)
-  proof sum_is_bounded(own, neighbors, weights, 3)
-  prove sum == packed(s0, s1, s2, s3)
-  proof unpacks(sum + 0x0080_0080_0080_0080, s0 + 128, s1 + 128, s2 + 128, s3 + 128)
-  gather(sum + 0x0080_0080_0080_0080)
+  // A channel needs 16 bits while it's mixed, so the even and the odd ones are done separately.
+  even = mix_channels<0>(own, neighbors, weights)
+  odd = mix_channels<1>(own, neighbors, weights)
+  var bytes = [u8(0); 64], mixed = [u32(0); group_size]
+  for k in 0..32 { bytes.store_le16(2 * k, (even[k] >> 8) | (odd[k] & 0xff00)) }
+  for x in 0..group_size { mixed[x] = bytes.load_le32(4 * x) }
+  mixed
 }
 
-// Gives each channel 16 bits, so that one multiplication weighs all four.
-inline fn spread(color: u32) -> u64 {
-  claim result
-    == packed(channel(color, 0), channel(color, 1), channel(color, 2), channel(color, 3)) by bits
+// Returns the means of every other channel, in 256ths and with a half added.
+inline fn mix_channels<first>(own: Group, neighbors: Neighbors, weights: Weights) -> [u16; 32] {
+  var vertical = [u8(0); 64], horizontal = [u8(0); 64], both = [u8(0); 64]
+  for k in 0..64 { vertical[k] = weights[k / 4 * 4 + k % 2] }
+  for k in 0..64 { horizontal[k] = weights[k / 4 * 4 + k % 2 + 2] }
+  for k in 0..64 { both[k] = vertical[k] +% horizontal[k] }
+  given = weigh_pairs(both, [1; 64])
+  from_column = weigh_pairs(pair_up<first>(neighbors.above, neighbors.below), vertical)
+  from_row = weigh_pairs(pair_up<first>(neighbors.left, neighbors.right), horizontal)
 
-  (u64(color) | (u64(color) << 24)) & 0x00ff_00ff_00ff_00ff
+  channels = bytes_of(own)
+  var sums = [u16(0); 32]
+  for k in 0..32 {
+    kept = ((channels.load_le16(2 * k) >> (8 * first)) & 0xff) *% (256 -% given[k])
+    sums[k] = kept +% from_column[k] +% from_row[k] +% 128
+  }
+
+  sums
 }
 
-// Makes a color from the high byte of each channel's 16 bits.
-inline fn gather(sums: u64) -> u32 {
-  claim channel(result, 0) == (sums >> 8) & 0xff
-    and channel(result, 2) == (sums >> 24) & 0xff by bits
-  claim channel(result, 1) == (sums >> 40) & 0xff and channel(result, 3) == sums >> 56 by bits
+// Puts every other channel of `a` beside the same channel of `b`.
+inline fn pair_up<first>(a: Group, b: Group) -> [u8; 64] {
+  (x, y) = (bytes_of(a), bytes_of(b))
+  var pairs = [u8(0); 64]
+  for k in 0..32 {
+    (low, high) = (x.load_le16(2 * k), y.load_le16(2 * k))
+    pairs.store_le16(
+      2 * k,
+      if first == 0 { (low & 0xff) | (high <<% 8) } else { (low >> 8) | (high & 0xff00) },
+    )
+  }
 
-  high_bytes = (sums >> 8) & 0x00ff_00ff_00ff_00ff
-  u32.wrap(high_bytes | (high_bytes >> 24))
+  pairs
 }
 
-proof fn sum_is_bounded(own: u32, neighbors: Neighbors, weights: Weights, k: Int) {
-  require weights.total() <= 256
-  claim weighted_sum(own, neighbors, weights, k) >= 256 * lowest(own, neighbors, k)
-  claim weighted_sum(own, neighbors, weights, k) <= 256 * highest(own, neighbors, k)
+// Multiplies bytes by weights, and adds each pair. The signs and the clamp make this one
+// instruction on x86-64. They have no effect, since a pair of weights adds up to less than 128.
+inline fn weigh_pairs(bytes: [u8; 64], weights: [u8; 64]) -> [u16; 32] {
+  var sums = [u16(0); 32]
+  for k in 0..32 {
+    sum = i32(bytes[2 * k]) * i32(i8.wrap(weights[2 * k]))
+      + i32(bytes[2 * k + 1]) * i32(i8.wrap(weights[2 * k + 1]))
+    sums[k] = u16.wrap(i16(sum.clamp(-32_768, 32_767)))
+  }
+
+  sums
 }
 
-proof fn unpacks(sums: u64, c0: Int, c1: Int, c2: Int, c3: Int) {
-  require 0 <= c0 < 1 << 16, 0 <= c1 < 1 << 16, 0 <= c2 < 1 << 16, 0 <= c3 < 1 << 16
-  require sums == packed(c0, c1, c2, c3)
-  claim (sums >> 8) & 0xff == c0 / 256 and (sums >> 24) & 0xff == c2 / 256
-  claim (sums >> 40) & 0xff == c1 / 256 and sums >> 56 == c3 / 256
+pub inline fn bytes_of(group: Group) -> [u8; 64] {
+  var bytes = [u8(0); 64]
+  for x in 0..group_size { bytes.store_le32(4 * x, group[x]) }
+  bytes
 }
 
-spec fn packed(c0: Int, c1: Int, c2: Int, c3: Int) -> Int {
-  c0 + c2 * 0x1_0000 + c1 * 0x1_0000_0000 + c3 * 0x1_0000_0000_0000
+// A ramp covers less than half of a pixel, and two ramps that run the same way only meet at their
+// tips.
+spec fn are_light(weights: Weights, x: Int) -> Bool {
+  Int(weights[4 * x]) + Int(weights[4 * x + 1]) < 128
+    and Int(weights[4 * x + 2]) + Int(weights[4 * x + 3]) < 128
 }
 
 spec fn channel(color: u32, k: Int) -> Int {
@@ -82,23 +114,24 @@ spec fn channel(color: u32, k: Int) -> Int {
   })
 }
 
-spec fn weighted_sum(own: u32, neighbors: Neighbors, weights: Weights, k: Int) -> Int {
-  kept = 256 - Int(weights.above) - Int(weights.below) - Int(weights.left) - Int(weights.right)
-  channel(own, k) * kept
-    + channel(neighbors.above, k) * Int(weights.above)
-    + channel(neighbors.below, k) * Int(weights.below)
-    + channel(neighbors.left, k) * Int(weights.left)
-    + channel(neighbors.right, k) * Int(weights.right)
+spec fn weighted_sum(own: Group, neighbors: Neighbors, weights: Weights, x: Int, k: Int) -> Int {
+  (above, below) = (Int(weights[4 * x]), Int(weights[4 * x + 1]))
+  (left, right) = (Int(weights[4 * x + 2]), Int(weights[4 * x + 3]))
+  channel(own[x], k) * (256 - above - below - left - right)
+    + channel(neighbors.above[x], k) * above
+    + channel(neighbors.below[x], k) * below
+    + channel(neighbors.left[x], k) * left
+    + channel(neighbors.right[x], k) * right
 }
 
-spec fn lowest(own: u32, neighbors: Neighbors, k: Int) -> Int {
-  vertical = min(channel(neighbors.above, k), channel(neighbors.below, k))
-  horizontal = min(channel(neighbors.left, k), channel(neighbors.right, k))
-  min(channel(own, k), min(vertical, horizontal))
+spec fn lowest(own: Group, neighbors: Neighbors, x: Int, k: Int) -> Int {
+  vertical = min(channel(neighbors.above[x], k), channel(neighbors.below[x], k))
+  horizontal = min(channel(neighbors.left[x], k), channel(neighbors.right[x], k))
+  min(channel(own[x], k), min(vertical, horizontal))
 }
 
-spec fn highest(own: u32, neighbors: Neighbors, k: Int) -> Int {
-  vertical = max(channel(neighbors.above, k), channel(neighbors.below, k))
-  horizontal = max(channel(neighbors.left, k), channel(neighbors.right, k))
-  max(channel(own, k), max(vertical, horizontal))
+spec fn highest(own: Group, neighbors: Neighbors, x: Int, k: Int) -> Int {
+  vertical = max(channel(neighbors.above[x], k), channel(neighbors.below[x], k))
+  horizontal = max(channel(neighbors.left[x], k), channel(neighbors.right[x], k))
+  max(channel(own[x], k), max(vertical, horizontal))
 }

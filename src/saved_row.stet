@@ -1,21 +1,30 @@
-// A row's new colors, which are kept aside until they can be written. Most of a row doesn't change,
-// so it holds only the pixels that do.
+// A row's new colors, which are kept aside until they can be written. Much of a row doesn't change,
+// so it holds only the groups of pixels that do.
+import ./color { Group, group_size }
 
-type Change { x: Size, color: u32 }
-
-pub type SavedRow { changes: List<Change>, count: Size }
+// groups[i] goes at the position starts[i].
+pub type SavedRow { groups: List<Group>, starts: List<Size>, count: Size }
 
 pub fn SavedRow.new(width: Size) -> SavedRow {
-  SavedRow { changes: List.filled(width, Change { x: 0, color: 0 }), count: 0 }
+  size = width.ceil_div(group_size)
+  SavedRow { groups: List.filled(size, [0; group_size]), starts: List.filled(size, 0), count: 0 }
 }
 
 pub inline fn SavedRow.clear(edit self) { @count = 0 }
 
-pub inline fn SavedRow.add(edit self, x: Size, color: u32) {
-  @changes[@count] = Change { x, color }
+pub inline fn SavedRow.add(edit self, start: Size, group: Group) {
+  @groups[@count] = group
+  @starts[@count] = start
   @count += 1
 }
 
-pub fn SavedRow.write_to(self, edit row: [u32]) {
-  for change in @changes[..@count] { row[change.x] = change.color }
+pub simd fn SavedRow.write_to(self, edit row: [u32]) {
+  for i, group in @groups[..@count] {
+    start = @starts[i]
+    if start <= row.size - group_size {
+      for x in 0..group_size { row[start + x] = group[x] }
+    } else {
+      row[start..].copy_from(group[..row.size - start])
+    }
+  }
 }
