@@ -1,13 +1,12 @@
-// A packed bitmap, with one bit for each pixel. It's made of lines, which may be a frame's rows or
-// its columns. Bit k of a line's word w is the one at position 64 * w + k.
+// A packed bitmap, with one bit for each pixel. It's stored as strips of tiles, from the top down.
+//
+// It has a border of blank tiles, so code that looks at a bit's surroundings needs no cases for the
+// edges.
+import ./tile { Patch, Tile, blank, tile_height, tile_width }
 
-// There are this many blank lines before the first line and after the last, and a blank word at
-// each end of every line. So code that looks at a bit's surroundings needs no cases for the edges.
-const margin = 3
-
-// The pitch is the number of words from one line to the next.
+// The pitch is the number of tiles from one strip to the next.
 pub type Bitmap {
-  words: List<u64>,
+  tiles: List<Tile>,
   pitch: Size,
   pub readonly length: Size,
   pub readonly lines: Size,
@@ -16,48 +15,53 @@ pub type Bitmap {
 // Makes a blank bitmap, with `length` bits in each line.
 pub fn Bitmap.new(length: Size, lines: Size) -> Bitmap {
   pitch = pitch_for(length)
-  Bitmap { words: List.filled(size_for(pitch, lines), u64(0)), pitch, length, lines }
+  Bitmap { tiles: List.filled(size_for(pitch, lines), blank), pitch, length, lines }
 }
 
-// Neighboring lines share the blank word between them.
-fn pitch_for(length: Size) -> Size { length.ceil_div(64) + 1 }
+// Neighboring strips share the blank tile between them.
+fn pitch_for(length: Size) -> Size { length.ceil_div(tile_width) + 1 }
 
-fn size_for(pitch: Size, lines: Size) -> Size { (lines + 2 * margin) * pitch + 1 }
+fn size_for(pitch: Size, lines: Size) -> Size { (lines.ceil_div(tile_height) + 2) * pitch + 1 }
 
 // Clears every bit, and gives the bitmap a shape that's no larger than the one it was made with.
 pub fn Bitmap.reset(edit self, length: Size, lines: Size) {
   (@pitch, @length, @lines) = (pitch_for(length), length, lines)
-  @words[..size_for(@pitch, lines)].fill(0)
+  @tiles[..size_for(@pitch, lines)].fill(blank)
 }
 
 pub inline fn Bitmap.words_per_line(self) -> Int { @pitch - 1 }
 
-inline fn Bitmap.index(self, line: Int, word: Int) -> Int { (line + margin) * @pitch + word + 1 }
+inline fn Bitmap.index(self, strip: Int, word: Int) -> Int { (strip + 1) * @pitch + word + 1 }
 
-pub inline fn Bitmap.word(self, line: Int, word: Int) -> u64 { @words[@index(line, word)] }
+pub inline fn Bitmap.tile(self, strip: Int, word: Int) -> edit Tile { @tiles[@index(strip, word)] }
 
-pub inline fn Bitmap.set_word(edit self, line: Int, word: Int, bits: u64) {
-  @words[@index(line, word)] = bits
+pub inline fn Bitmap.patch(self, strip: Int, word: Int) -> Patch {
+  Patch {
+    above: @tiles[@index(strip - 1, word - 1)..][..3],
+    own: @tiles[@index(strip, word - 1)..][..3],
+    below: @tiles[@index(strip + 1, word - 1)..][..3],
+  }
 }
 
-pub inline fn Bitmap.has(self, line: Int, position: Int) -> Bool {
-  (@word(line, position >> 6) >> (position & 63)) & 1 == 1
-}
+pub inline fn Bitmap.word(self, y: Int, word: Int) -> edit u64 { @tile(y >> 3, word)[y & 7] }
 
-// Sets a line's bits from `start` up to `end`.
-pub fn Bitmap.set_range(edit self, line: Int, start: Size, end: Int) {
+pub inline fn Bitmap.set_word(edit self, y: Int, word: Int, bits: u64) { @word(y, word) = bits }
+
+pub inline fn Bitmap.has(self, y: Int, x: Int) -> Bool { (@word(y, x >> 6) >> (x & 63)) & 1 == 1 }
+
+// Sets a row's bits from `start` up to `end`.
+pub fn Bitmap.set_range(edit self, y: Int, start: Size, end: Int) {
   var at = start
   while at < end {
     count = min(64 - at % 64, end - at)
-    @words[@index(line, at / 64)] |= (u64.max_value() >> (64 - count)) << (at % 64)
+    @word(y, at / 64) |= (u64.max_value() >> (64 - count)) << (at % 64)
     at += count
   }
 }
 
 // Returns the 64 bits that begin at a position, which may be as low as -64.
-pub inline fn Bitmap.window(self, line: Int, position: Int) -> u64 {
-  at = @index(line, position >> 6)
-  join(@words[at], @words[at + 1], position & 63)
+pub inline fn Bitmap.window(self, y: Int, x: Int) -> u64 {
+  join(@word(y, x >> 6), @word(y, (x >> 6) + 1), x & 63)
 }
 
 // Returns 64 bits of a pair of words, from an offset in the low one.

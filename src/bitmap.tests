@@ -39,3 +39,17 @@ test "transposing exchanges lines and positions, and leaves nothing of what was 
     }
   }
 }
+
+test "a patch shows the bits at any offset from a tile, and blanks outside the bitmap" {
+  bitmap = speckled(130, 20, 4)
+  (dx, dy) = (each(-63, -6, -1, 0, 1, 6, 63), each(-8, -5, -1, 0, 1, 6, 8))
+  (strip, word) = each((0, 0), (1, 1), (2, 2))
+  patch = bitmap.patch(strip, word)
+  seen = patch.offset_by(dx, dy)
+  expect patch.look(:rows, dy, dx) == seen and patch.look(:columns, dx, dy) == seen
+  for k in 0..512 {
+    (x, y) = (64 * word + k % 64 + dx, 8 * strip + k / 64 + dy)
+    is_set = 0 <= x < 130 and 0 <= y < 20 and bitmap.has(y, x)
+    expect ((seen[k / 64] >> (k % 64)) & 1 == 1) == is_set
+  }
+}

@@ -1,0 +1,76 @@
+// A bit for each pixel of an area that's 64 wide and 8 high. That's one vector, so a bit operation
+// on a tile answers a question about 512 pixels.
+
+pub const tile_width = 64
+pub const tile_height = 8
+
+// Bit x of word y is the pixel at (x, y).
+pub type Tile = [u64; tile_height]
+
+pub const blank: Tile = [0; tile_height]
+
+// A frame can be read as lines that are its rows, or as lines that are its columns.
+pub type Axis = rows | columns
+
+pub inline fn each_row(word_at: fn(Int) -> u64) -> Tile {
+  var tile = blank
+  for y in 0..tile_height { tile[y] = word_at(y) }
+  tile
+}
+
+pub inline fn both(a: Tile, b: Tile) -> Tile { each_row(y => a[y] & b[y]) }
+
+pub inline fn either(a: Tile, b: Tile) -> Tile { each_row(y => a[y] | b[y]) }
+
+pub inline fn is_blank(tile: Tile) -> Bool {
+  var seen: u64 = 0
+  for y in 0..tile_height { seen |= tile[y] }
+  seen == 0
+}
+
+// A tile and the eight around it, as three strips of three.
+pub data Patch { above: [Tile], own: [Tile], below: [Tile] }
+
+pub inline fn Patch.center(self) -> Tile { @own[1] }
+
+// Returns a tile in which each pixel has the bit that's some lines on from it, and some positions
+// along that line. Either may be negative.
+pub inline fn Patch.look(self, axis: Axis, lines: Int, positions: Int) -> Tile {
+  if axis is :rows { @offset_by(positions, lines) } else { @offset_by(lines, positions) }
+}
+
+pub inline fn Patch.offset_by(self, dx: Int, dy: Int) -> Tile {
+  require -tile_width < dx < tile_width, -tile_height <= dy <= tile_height
+
+  own = @shift_strip(0, dx)
+  if dy > 0 {
+    join_rows(own, @shift_strip(1, dx), dy)
+  } else if dy < 0 {
+    join_rows(@shift_strip(-1, dx), own, tile_height + dy)
+  } else {
+    own
+  }
+}
+
+inline fn Patch.shift_strip(self, which: Int, dx: Int) -> Tile {
+  strip = if which < 0 { @above } else if which > 0 { @below } else { @own }
+  if dx > 0 {
+    join_words(strip[1], strip[2], dx)
+  } else if dx < 0 {
+    join_words(strip[0], strip[1], tile_width + dx)
+  } else {
+    strip[1]
+  }
+}
+
+inline fn join_words(left: Tile, right: Tile, offset: Int) -> Tile {
+  each_row(y => (left[y] >> offset) | (right[y] <<% (tile_width - offset)))
+}
+
+inline fn join_rows(upper: Tile, lower: Tile, offset: Int) -> Tile {
+  each_row(y => if y + offset < tile_height {
+    upper[y + offset]
+  } else {
+    lower[y + offset - tile_height]
+  })
+}
