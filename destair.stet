@@ -30,13 +30,7 @@ Error is Shown {
 }
 
 // Holds the working memory for frames of one size. Nothing carries over from one call to the next.
-pub type Smoother {
-  layout: Layout,
-  threshold: u8,
-  blender: Blender,
-  current: SavedRow,
-  next: SavedRow,
-}
+pub type Smoother { layout: Layout, blender: Blender, current: SavedRow, next: SavedRow }
 
 // Neighboring pixels have an edge between them if a channel differs by more than `threshold`. The
 // stride is the number of pixels from the start of one row to the next, if that isn't the width.
@@ -50,8 +44,7 @@ pub fn Smoother.new(
   if row_step < width { fail :stride_too_small }
   Smoother {
     layout: Layout { width, height, stride: row_step },
-    threshold,
-    blender: Blender(width, height),
+    blender: Blender(width, height, threshold),
     current: SavedRow(width),
     next: SavedRow(width),
   }
@@ -82,7 +75,7 @@ pub fn Smoother.smooth_in_bands<E>(
   if band_height < 1 { fail Error.bad_band }
   if @layout.height == 0 { return }
 
-  @blender.start(frame, @layout, @threshold, 0, @layout.height)
+  @blender.start(frame, @layout, 0, @layout.height)
   @blender.blend_row(frame, @layout, protected, 0, edit @current)
   var top = 0
   for y in 0..@layout.height {
@@ -140,7 +133,7 @@ pub fn Smoother.smooth_band(
   if not band.fits(output) { fail :output_too_small }
   if top == bottom { return }
 
-  @blender.start(frame, @layout, @threshold, top, bottom)
+  @blender.start(frame, @layout, top, bottom)
   for y in top..bottom {
     @blender.blend_row(frame, @layout, protected, y, edit @current)
     edit row = output[band.start_of(y - top)..][..band.width]

@@ -1,42 +1,44 @@
 import random
 
-fn speckled(length: Size, lines: Size, seed: u64) -> Bitmap {
-  var bitmap = Bitmap(length, lines), rng = random.new(seed)
-  for line in 0..lines {
-    for position in 0..length {
-      bit = u64(rng.below(2)) << (position % 64)
-      bitmap.set_word(line, position / 64, bitmap.word(line, position / 64) | bit)
-    }
+fn speckled(width: Size, height: Size, seed: u64) -> Bitmap {
+  var bitmap = Bitmap(width, height), rng = random.new(seed)
+  for y in 0..height {
+    for x in 0..width { bitmap.word(y, x / 64) |= u64(rng.below(2)) << (x % 64) }
   }
 
   bitmap
 }
 
-test "a window holds the bits from its position on, and blanks outside the bitmap" {
-  length = each(1, 64, 130)
-  bitmap = speckled(length, 2, 1)
-  for line in -3..5 {
-    for start in -64..length {
+test "a row's window holds the bits from its position on, and blanks outside the bitmap" {
+  width = each(1, 64, 130)
+  bitmap = speckled(width, 2, 1)
+  for y in -3..5 {
+    for start in -64..width {
       for k in 0..64 {
-        is_set = 0 <= line < 2 and 0 <= start + k < length and bitmap.has(line, start + k)
-        expect ((bitmap.window(line, start) >> k) & 1 == 1) == is_set
+        is_set = 0 <= y < 2 and 0 <= start + k < width and bitmap.has(y, start + k)
+        expect ((bitmap.window(:rows, y, start) >> k) & 1 == 1) == is_set
       }
     }
   }
 }
 
-test "transposing exchanges lines and positions, and leaves nothing of what was there" {
-  length = each(0, 1, 64, 130)
-  lines = each(0, 1, 64, 67)
-  bitmap = speckled(length, lines, 2)
-  var turned = speckled(140, 140, 3)
-  turned.transpose_from(bitmap)
-  expect turned.length == lines and turned.lines == length
-  for line in -3..length + 3 {
-    for position in -64..lines + 64 {
-      is_set = 0 <= line < length and 0 <= position < lines and bitmap.has(position, line)
-      expect turned.has(line, position) == is_set
+test "a column's window holds the bits from its position down" {
+  bitmap = speckled(130, 90, 2)
+  x = each(0, 1, 63, 64, 129, 130)
+  for start in -8..32 {
+    for k in 0..64 {
+      expect ((bitmap.window(:columns, x, start) >> k) & 1 == 1) == bitmap.has(start + k, x)
     }
+  }
+}
+
+test "a ring holds any run of its strips, and keeps its sides blank" {
+  (size, first) = (each(1, 2, 3, 16), each(-5, 0, 7))
+  var ring = Bitmap.ring(130, size)
+  for strip in first - 20..first + size { ring.strip(strip).fill([u64.wrap(strip); 8]) }
+  for strip in first..first + size {
+    for word in 0..3 { expect ring.tile(strip, word) == [u64.wrap(strip); 8] }
+    expect ring.tile(strip, -1) == blank and ring.tile(strip, 3) == blank
   }
 }
 

@@ -1,90 +1,115 @@
 // Finds color breaks, which are the borders between neighboring pixels that look different.
 import masks
 import ./bitmap { Bitmap }
-import ./layout { Layout }
+import ./color { Group, bytes_of, group_at, group_size }
+import ./layout { Layout, copy_available }
+import ./tile { Tile, blank, tile_height, tile_width }
 
-// A frame's breaks, with the frame read as lines of pixels. The lines are its rows, or its columns
-// once it has been transposed. The comments describe rows.
 pub data Breaks {
-  along: Bitmap,   // A bit is set if its pixel differs from the one above it.
-  across: Bitmap,  // A bit is set if its pixel differs from the one on its left.
+  top: Bitmap,   // A bit is set if its pixel differs from the one above it.
+  left: Bitmap,  // A bit is set if its pixel differs from the one on its left.
 }
 
-pub fn Breaks.new(length: Size, lines: Size) -> Breaks {
-  Breaks { along: Bitmap(length, lines), across: Bitmap(length, lines) }
+// Makes room for so many strips at a time.
+pub fn Breaks.new(width: Size, strips: Size) -> Breaks {
+  Breaks { top: Bitmap.ring(width, strips), left: Bitmap.ring(width, strips) }
 }
 
-// Records the breaks in a frame's rows. Two pixels differ if a channel does by more than the
+pub fn Breaks.clear(edit self, strip: Int) {
+  @top.strip(strip).fill(blank)
+  @left.strip(strip).fill(blank)
+}
+
+// Records the breaks in a strip of a frame. Two pixels differ if a channel does by more than the
 // threshold. The frame's own border isn't a break.
-pub simd fn Breaks.scan(edit self, pixels: [u32], layout: Layout, threshold: u8) {
-  require layout.fits(pixels)
+pub simd fn Breaks.scan(edit self, pixels: [u32], layout: Layout, threshold: u8, strip: Size) {
+  require layout.fits(pixels), tile_height * strip < layout.height
 
-  @along.reset(layout.width, layout.height)
-  @across.reset(layout.width, layout.height)
-  if layout.width == 0 { return }
+  y = tile_height * strip
+  rows = min(layout.height - y, tile_height)
+  if rows < tile_height { @clear(strip) }
+  edit tops = @top.strip(strip)
+  edit lefts = @left.strip(strip)
+  for word in 0..tops.size {
+    x = tile_width * word
+    area = Area {
+      above: layout.start_of(max(y - 1, 0)) + x,
+      start: layout.start_of(y) + x,
+      stride: layout.stride,
+      rows,
+      columns: u64.max_value() >> max(x + tile_width - layout.width, 0),
+      is_first: word == 0,
+    }
 
-  for y in 0..layout.height {
-    row = layout.row(pixels, y)
-    above = layout.row(pixels, max(y - 1, 0))
-    var carry: u64 = 0
-    for word in 0..@along.words_per_line() {
-      @along.set_word(y, word, compare(row, above, 64 * word, threshold))
-      on_right = compare(row[..row.size - 1], row[1..], 64 * word, threshold)
-      @across.set_word(y, word, (on_right <<% 1) | carry)
-      carry = on_right >> 63
+    if area.start > 0 and area.start + (rows - 1) * area.stride + tile_width <= pixels.size {
+      scan_tile(pixels, area, threshold, edit tops[word], edit lefts[word])
+    } else {
+      scan_copy(pixels, area, threshold, edit tops[word], edit lefts[word])
     }
   }
 }
 
-// Becomes the breaks of the same frame, read by columns.
-pub fn Breaks.transpose_from(edit self, other: Breaks) {
-  @along.transpose_from(other.across)
-  @across.transpose_from(other.along)
+// Where a tile's pixels are in a buffer.
+type Area {
+  above: Int,  // The start of the row above the tile
+  start: Int,
+  stride: Size,
+  rows: Size,
+  columns: u64,    // Has a bit for each one that's in the frame
+  is_first: Bool,  // Whether the tile is at the frame's left border
 }
 
-// Compares up to 64 pairs of pixels from `at` on, and sets a bit for each pair that differs.
-inline fn compare(a: [u32], b: [u32], at: Size, threshold: u8) -> u64 {
-  require a.size == b.size
+// Reads the tile's whole width and one pixel before it, even where that's outside the frame.
+inline fn scan_tile(pixels: [u32], area: Area, threshold: u8, edit top: Tile, edit left: Tile) {
+  var above = [[u32(0); group_size]; 4]
+  first = pixels[area.above..][..tile_width]
+  for part in 0..4 { above[part] = group_at(first, group_size * part) }
 
-  if at >= a.size { return 0 }
-  if a.size < 64 {
-    var bits: u64 = 0
-    for k in at..a.size { bits |= u64(differ(a[k], b[k], threshold)) << (k - at) }
-    return bits
+  for y in 0..area.rows {
+    row = pixels[area.start + y * area.stride - 1..][..tile_width + 1]
+    var tops: u64 = 0, lefts: u64 = 0
+    for part in 0..4 {
+      x = group_size * part
+      own = group_at(row, x + 1)
+      tops |= u64(compare(own, above[part], threshold)) << x
+      lefts |= u64(compare(own, group_at(row, x), threshold)) << x
+      above[part] = own
+    }
+
+    top[y] = tops & area.columns
+    left[y] = lefts & area.columns & ~u64(area.is_first)
+  }
+}
+
+simd fn scan_copy(pixels: [u32], area: Area, threshold: u8, edit top: Tile, edit left: Tile) {
+  stride = tile_width + 1
+  var copied = [u32(0); (tile_height + 1) * (tile_width + 1)]
+  copy_available(pixels, area.above, edit copied[..tile_width])
+  for y in 0..area.rows {
+    copy_available(
+      pixels,
+      area.start + y * area.stride - 1,
+      edit copied[(y + 1) * stride..][..stride],
+    )
   }
 
-  // The last block of a row overlaps the one before it.
-  start = min(at, a.size - 64)
-  compare_block(a[start..start + 64], b[start..start + 64], threshold) >> (at - start)
+  scan_tile(
+    copied,
+    Area { ..area, above: 0, start: stride + 1, stride },
+    threshold,
+    edit top,
+    edit left,
+  )
 }
 
-fn differ(a: u32, b: u32, threshold: u8) -> Bool {
-  x = a.le_bytes()
-  y = b.le_bytes()
-  for k in 0..4 {
-    if excess(x[k], y[k], threshold) != 0 { return true }
+// Sets a bit for each pair of pixels that differ. A pixel is like another if clamping its channels
+// to within the threshold of the other's changes nothing.
+inline fn compare(own: Group, other: Group, threshold: u8) -> u16 {
+  (a, b) = (bytes_of(own), bytes_of(other))
+  var clamped = [u8(0); 64]
+  for k in 0..64 {
+    clamped[k] = max(min(b[k], a[k].saturating_add(threshold)), a[k].saturating_sub(threshold))
   }
 
-  false
-}
-
-// Each channel gets a vector lane of its own, which is three times as fast as a lane for each
-// pixel.
-inline fn compare_block(a: [u32], b: [u32], threshold: u8) -> u64 {
-  require a.size == 64, b.size == 64
-
-  var bits: u64 = 0
-  for group in 0..4 {
-    var x = [u8(0); 64], y = [u8(0); 64], over = [u8(0); 64]
-    for k in 0..16 { x.store_le32(4 * k, a[16 * group + k]) }
-    for k in 0..16 { y.store_le32(4 * k, b[16 * group + k]) }
-    for k in 0..64 { over[k] = excess(x[k], y[k], threshold) }
-    bits |= u64(masks.bitmask_x16(k => over.load_le32(4 * k) != 0)) << (16 * group)
-  }
-
-  bits
-}
-
-inline fn excess(a: u8, b: u8, threshold: u8) -> u8 {
-  (max(a, b) - min(a, b)).saturating_sub(threshold)
+  masks.bitmask_x16(x => clamped.load_le32(4 * x) != b.load_le32(4 * x))
 }

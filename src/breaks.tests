@@ -1,6 +1,16 @@
 import random
 
-test differ {
+fn differ(a: u32, b: u32, threshold: u8) -> Bool {
+  [0, 1, 2, 3].any(k => (Int(a.le_bytes()[k]) - Int(b.le_bytes()[k])).abs() > threshold)
+}
+
+fn has_break(a: u32, b: u32, threshold: u8) -> Bool {
+  found = compare([a; group_size], [b; group_size], threshold)
+  expect found == if differ(a, b, threshold) { 0xffff } else { 0 }
+  found != 0
+}
+
+test has_break {
   0x0000_0010, 0x0000_0000, 16  => false
   0x0000_0011, 0x0000_0000, 16  => true
   0x0000_0000, 0x1100_0000, 16  => true
@@ -11,23 +21,22 @@ test differ {
 
 test "the bitmaps hold exactly the borders between pixels that differ" {
   width = each(0, 1, 2, 63, 64, 65, 66, 128, 129, 150)
+  height = each(4, 19)
   threshold: u8 = each(0, 100, 200)
-  layout = Layout { width, height: 4, stride: width + 3 }
+  layout = Layout { width, height, stride: width + 3 }
   var rng = random.new(width)
-  pixels = List.filled_by(4 * layout.stride, _ => u32.wrap(rng.next()))
-  var rows = Breaks(width, 4), columns = Breaks(4, width)
-  rows.scan(pixels, layout, threshold)
-  columns.transpose_from(rows)
+  pixels = List.filled_by(height * layout.stride, _ => u32.wrap(rng.next()))
 
-  for y in 0..4 {
+  // Each strip takes the place of the one before.
+  var breaks = Breaks(width, 1)
+  for y in 0..height.round_up(8) {
+    if y % 8 == 0 { breaks.scan(pixels, layout, threshold, y / 8) }
     for x in 0..width + 64 {
       at = y * layout.stride + x
-      has_top = x < width and y > 0 and differ(pixels[at], pixels[at - layout.stride], threshold)
-      has_left = 0 < x < width and differ(pixels[at], pixels[at - 1], threshold)
-      expect rows.along.has(y, x) == has_top and rows.across.has(y, x) == has_left
-      if x < width {
-        expect columns.across.has(x, y) == has_top and columns.along.has(x, y) == has_left
-      }
+      is_inside = x < width and y < height
+      has_top = is_inside and y > 0 and differ(pixels[at], pixels[at - layout.stride], threshold)
+      has_left = is_inside and x > 0 and differ(pixels[at], pixels[at - 1], threshold)
+      expect breaks.top.has(y, x) == has_top and breaks.left.has(y, x) == has_left
     }
   }
 }

@@ -92,6 +92,14 @@ inline fn weigh_pairs(bytes: [u8; 64], weights: [u8; 64]) -> [u16; 32] {
   sums
 }
 
+pub inline fn group_at(pixels: [u32], start: Int) -> Group {
+  require 0 <= start <= pixels.size - group_size
+
+  var group = [u32(0); group_size]
+  for x in 0..group_size { group[x] = pixels[start + x] }
+  group
+}
+
 pub inline fn bytes_of(group: Group) -> [u8; 64] {
   var bytes = [u8(0); 64]
   for x in 0..group_size { bytes.store_le32(4 * x, group[x]) }

@@ -23,3 +23,11 @@ pub inline fn Layout.row(self, pixels: [u32], y: Int) -> [u32] {
 
   pixels[@start_of(y)..][..@width]
 }
+
+// Copies the pixels from `start` on, and leaves alone any part of `to` that's outside the buffer.
+// Vector code reads a little past the ends of a row, so it works on such a copy at the buffer's
+// ends.
+pub fn copy_available(pixels: [u32], start: Int, edit to: [u32]) {
+  (first, end) = (max(start, 0), min(start + to.size, pixels.size))
+  if first < end { to[first - start..end - start].copy_from(pixels[first..end]) }
+}

@@ -1,15 +1,18 @@
 // The areas of a frame that are to be left as they were drawn.
 import ./bitmap { Bitmap }
+import ./tile { Patch }
 
 // Has a bit for each pixel of a frame, which is set if the pixel is protected.
-pub type Mask { bits: Bitmap }
+pub type Mask { bits: Bitmap, columns: Size, rows: Size }
 
 // Makes a mask that protects nothing yet.
-pub fn Mask.new(width: Size, height: Size) -> Mask { Mask { bits: Bitmap(width, height) } }
+pub fn Mask.new(width: Size, height: Size) -> Mask {
+  Mask { bits: Bitmap(width, height), columns: width, rows: height }
+}
 
-pub fn Mask.width(self) -> Size { @bits.length }
+pub fn Mask.width(self) -> Size { @columns }
 
-pub fn Mask.height(self) -> Size { @bits.lines }
+pub fn Mask.height(self) -> Size { @rows }
 
 pub fn Mask.is_protected(self, x: Int, y: Int) -> Bool {
   0 <= x < @width() and 0 <= y < @height() and @bits.has(y, x)
@@ -27,17 +30,9 @@ pub fn Mask.protect_rectangle(edit self, x: Int, y: Int, width: Size, height: Si
   for row in max(y, 0)..min(y + height, @height()) { @bits.set_range(row, left, right) }
 }
 
-pub fn Mask.clear(edit self) { @bits.reset(@width(), @height()) }
+pub fn Mask.clear(edit self) { @bits.clear() }
 
-// The protected pixels among the 64 that a word of a row covers, and among those pixels' neighbors.
-pub data Surroundings { own: u64, above: u64, below: u64, left: u64, right: u64 }
-
-pub inline fn surroundings(mask: Mask, y: Int, word: Int) -> Surroundings {
-  Surroundings {
-    own: mask.bits.word(y, word),
-    above: mask.bits.word(y - 1, word),
-    below: mask.bits.word(y + 1, word),
-    left: mask.bits.window(y, 64 * word - 1),
-    right: mask.bits.window(y, 64 * word + 1),
-  }
+// Returns the protected pixels in a tile and around it.
+pub inline fn surroundings(mask: Mask, strip: Int, word: Int) -> Patch {
+  mask.bits.patch(strip, word)
 }

@@ -1,13 +1,14 @@
-import ./sketch { breaks_of }
-import ./turns { find_risers }
+import ./sketch { edges_of }
 
 // Returns the stairs in a drawing's second row.
 fn stairs_in(rows: [Str]) -> List<Stair> {
-  breaks = breaks_of(rows)
+  (edges, flipped) = (edges_of(rows, :rows), edges_of(rows, :columns))
   var found = List<Stair>()
-  for word in 0..breaks.across.words_per_line() {
-    var risers = find_risers(breaks, 1, word)
-    while take_stair(breaks, 1, word, edit risers) is some(stair) { found.push(stair) }
+  for x in 0..rows[1].size {
+    if not (edges.falling.has(1, x) or edges.rising.has(1, x)) { continue }
+    stair = measure(edges, :rows, 1, x)
+    expect measure(flipped, :columns, 1, x) == stair
+    found.push(stair)
   }
 
   found

@@ -1,74 +1,71 @@
-// Follows the stairs of every column down a frame, so that they can be blended a row at a time.
-//
-// Each column holds just its current stair, and waits in the list of the next row that the stair
-// reaches. So a row costs nothing for the columns that have no ramp in it.
-import ./breaks { Breaks }
+// Follows the columns' stairs down a frame, so that they can be blended a strip at a time.
+import ./areas { max_ramp }
 import ./stairs { Stair }
-import ./turns { Risers }
+import ./tile { each_bit, either, tile_height, tile_width }
+import ./turns { Edges }
 
-const end_of_list = -1
+// A ramp reaches up from its riser, so stairs are found this many strips before their risers.
+pub const lead = max_ramp / tile_height
 
-type Column {
-  stair: Stair,
-  word: Int,       // The word that the stair's riser is in
-  risers: Risers,  // The ones in that word that come after it
-  next: Int,       // The next column that waits for the same row
-}
+// A column has a riser in each row at most, and only one stair from higher up can still reach.
+const most_per_column = (lead + 1) * tile_height + 1
 
-const unstarted = Column {
-  stair: Stair { at: 0, falls: false, before: 1, after: 1 },
-  word: -1,
-  risers: Risers { falling: 0, rising: 0 },
-  next: end_of_list,
-}
+// A stair that hasn't been passed yet. The riser's row counts from the top of the current strip.
+// The treads are as they were measured, and haven't been cut to fit each other.
+type Pending { word: u32, column: u8, riser: i8, before: u8, after: u8 }
 
-// waiting[y] is the first column in row y's list.
-pub type Sweep { columns: List<Column>, waiting: List<Int> }
+pub type Sweep { pending: List<Pending>, count: Size }
 
 pub fn Sweep.new(width: Size, height: Size) -> Sweep {
-  Sweep { columns: List.filled(width, unstarted), waiting: List.filled(height + 1, end_of_list) }
+  unused = Pending { word: 0, column: 0, riser: 0, before: 0, after: 0 }
+  Sweep { pending: List.filled(width * min(most_per_column, height), unused), count: 0 }
 }
 
-// Starts at the row `top`, which may be partway through a stair. The breaks are read by columns.
-pub simd fn Sweep.start(edit self, breaks: Breaks, top: Int) {
-  @columns.fill(unstarted)
-  @waiting.fill(end_of_list)
-  for x in 0..@columns.size { @load_stair(breaks, x, top) }
-}
+pub fn Sweep.clear(edit self) { @count = 0 }
 
-// Calls `visit` with each stair that blends a pixel of row y, and its column. It has to be called
-// for each row in turn.
-pub inline fn Sweep.visit_row(edit self, breaks: Breaks, y: Int, visit: fn(Int, Stair)) {
-  while @waiting[y] != end_of_list {
-    x = @waiting[y]
-    @waiting[y] = @columns[x].next
-    stair = @columns[x].stair
-    visit(x, stair)
+// Takes on the stairs whose risers are in a strip, which has to be `lead` below the next that's
+// visited.
+pub simd fn Sweep.find(edit self, edges: Edges, strip: Int) {
+  for word in 0..edges.straight.words() {
+    falling = edges.falling.tile(strip, word)
+    each_bit(either(falling, edges.rising.tile(strip, word)), (column, row) => {
+      (x, y) = (tile_width * word + column, tile_height * strip + row)
+      falls = (falling[row] >> column) & 1 == 1
+      @pending[@count] = Pending {
+        word: u32(word),
+        column: u8(column),
+        riser: i8(tile_height * lead + row),
+        before: u8(stairs.tread_before(edges, :columns, x, y, falls)),
+        after: u8(stairs.tread_after(edges, :columns, x, y, falls)),
+      }
 
-    // Two stairs share the middle pixel of an odd tread, so the next may begin in this same row.
-    if y + 1 < stair.end() { @wait(x, y + 1) } else { @load_stair(breaks, x, y) }
+      @count += 1
+    })
   }
 }
 
-// Moves a column on to its next stair that reaches row y or a later one, if it has any.
-inline fn Sweep.load_stair(edit self, breaks: Breaks, x: Int, y: Int) {
-  edit column = @columns[x]
-  loop {
-    while stairs.take_stair(breaks, x, column.word, edit column.risers) is some(stair) {
-      if stair.end() > y {
-        column.stair = stair
-        @wait(x, max(stair.start(), y))
-        return
-      }
+// Calls `visit` with each stair that blends a pixel of a strip, and its column. The stair's rows
+// count from the top of the strip. It has to be called for each strip in turn.
+pub inline fn Sweep.visit_strip(edit self, edges: Edges, strip: Int, visit: fn(Int, Stair)) {
+  var kept = 0
+  for i in 0..@count {
+    var pending = copy @pending[i]
+    (x, riser) = (tile_width * Int(pending.word) + pending.column, Int(pending.riser))
+    y = tile_height * strip + riser
+    falls = edges.falling.has(y, x)
+
+    // When the stair was found, the scan had only gone far enough to settle its upper ramp.
+    if 0 <= riser < tile_height and pending.after >= max_ramp {
+      pending.after = u8(stairs.tread_after(edges, :columns, x, y, falls))
     }
 
-    column.word += 1
-    if column.word >= breaks.across.words_per_line() { return }
-    column.risers = turns.find_risers(breaks, x, column.word)
+    stair = Stair(riser, falls, pending.before, pending.after)
+    if stair.start() < tile_height { visit(x, stair) }
+    if stair.end() > tile_height {
+      @pending[kept] = Pending { ..pending, riser: i8(riser - tile_height) }
+      kept += 1
+    }
   }
-}
 
-inline fn Sweep.wait(edit self, x: Int, y: Int) {
-  @columns[x].next = @waiting[y]
-  @waiting[y] = x
+  @count = kept
 }

@@ -1,23 +1,30 @@
-import ./sketch { breaks_of }
+import ./sketch { edges_of }
 
-test "each row meets the stairs that reach it, wherever the sweep starts" {
-  // Column 1 has risers above rows 3 and 6, whose ramps share row 4.
-  rows = breaks_of(["#..", "#..", "#..", "##.", "##.", "##.", "#..", "#..", "#..", "#.."])
-  expected: List<List<Int>> = [[], [3], [3], [3], [3, 6], [6], [6], [6], [], []]
-  var columns = Breaks(10, 3), sweep = Sweep(3, 10)
-  columns.transpose_from(rows)
-
-  // A sweep that was left unfinished has no effect on the next.
-  sweep.start(columns, 0)
-  top = each(0..10)
-  sweep.start(columns, top)
-  for y in top..10 {
+// Returns the rows of the risers that each of the first few strips meets in column 1.
+fn risers_met(edit sweep: Sweep, edges: Edges, strips: Int) -> List<List<Int>> {
+  var met = List<List<Int>>()
+  sweep.clear()
+  for strip in -lead..strips {
+    if strip + lead < strips { sweep.find(edges, strip + lead) }
     var risers = List<Int>()
-    sweep.visit_row(columns, y, (x, stair) => {
+    sweep.visit_strip(edges, strip, (x, stair) => {
       expect x == 1
-      risers.push(stair.at)
+      risers.push(8 * strip + stair.at)
     })
 
-    expect risers == expected[y]
+    if strip >= 0 { met.push(risers) }
   }
+
+  met
+}
+
+test "each strip meets the stairs that reach it" {
+  // Column 1 has risers above rows 20 and 39, whose ramps share row 29.
+  middle = ".".repeat(20) + "#".repeat(19)
+  edges = edges_of(["#".repeat(64), middle, ""], :columns)
+
+  // A sweep that was left unfinished has no effect on the next.
+  var sweep = Sweep(3, 64)
+  _ = risers_met(edit sweep, edges, each(0..8))
+  expect risers_met(edit sweep, edges, 8) == [[], [20], [20], [20, 39], [39], [39], [39], []]
 }

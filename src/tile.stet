@@ -1,5 +1,6 @@
 // A bit for each pixel of an area that's 64 wide and 8 high. That's one vector, so a bit operation
 // on a tile answers a question about 512 pixels.
+import masks
 
 pub const tile_width = 64
 pub const tile_height = 8
@@ -26,6 +27,26 @@ pub inline fn is_blank(tile: Tile) -> Bool {
   var seen: u64 = 0
   for y in 0..tile_height { seen |= tile[y] }
   seen == 0
+}
+
+// Calls `visit` with the x and y of each bit that's set.
+pub inline fn each_bit(tile: Tile, visit: fn(Int, Int)) {
+  var rows: u8 = 0
+  for y in 0..tile_height {
+    rows |= if tile[y] != 0 { u8(1) << y } else { 0 }
+  }
+
+  each_position(rows, y => each_position(tile[y], x => visit(x, y)))
+}
+
+pub inline fn each_position(bits: u64, visit: fn(Int)) {
+  var rest = bits
+  while rest != 0 {
+    decreases rest
+
+    visit(masks.first_set_bit(rest))
+    rest = masks.clear_first_set_bit(rest)
+  }
 }
 
 // A tile and the eight around it, as three strips of three.

@@ -9,48 +9,91 @@
 //                                          |__|            |
 //     falling        rising        a thin line, falling   a corner    a dash
 //
-// The comments describe rows, and the same code reads columns once the breaks are transposed.
+// The comments describe rows, and the same code reads columns.
+import ./bitmap { Bitmap }
 import ./breaks { Breaks }
+import ./tile { Axis, Patch, Tile, blank, each_row }
 
-// The risers among 64 pixels of a line. A pixel's bit stands for its left side.
-pub data Risers { falling: u64, rising: u64 }
-
-// How the edges turn at the top left corners of 64 pixels. The first four are bends, where only
-// those two breaks meet. A point where three meet is in none of these, since it's where one shape
-// passes behind another, and not a step of either.
-type Turns { left_down: u64, right_down: u64, left_up: u64, right_up: u64, crossing: u64 }
-
-pub inline fn find_risers(breaks: Breaks, line: Int, word: Int) -> Risers {
-  if breaks.across.word(line, word) == 0 { return Risers { falling: 0, rising: 0 } }
-
-  top = turns(breaks, line, word)
-  bottom = turns(breaks, line + 1, word)
-  var falling = top.left_down & bottom.right_up, rising = top.right_down & bottom.left_up
-
-  // The two sides of a line that's one pixel thick touch at each step, so they appear to cross.
-  // That counts only if both sides bend right away, which a checkerboard's and a rectangle's don't.
-  if top.crossing | bottom.crossing != 0 {
-    higher = turns(breaks, line - 1, word)
-    lower = turns(breaks, line + 2, word)
-    falling |= top.left_down & bottom.crossing & lower.right_up
-    falling |= higher.left_down & top.crossing & bottom.right_up
-    rising |= top.right_down & bottom.crossing & lower.left_up
-    rising |= higher.right_down & top.crossing & bottom.left_up
-  }
-
-  Risers { falling, rising }
+// The treads and risers of one axis.
+pub data Edges {
+  straight: Bitmap,  // A tread passes the pixel's top left corner, and nothing joins it there.
+  falling: Bitmap,   // The pixel's left side is a riser of this kind.
+  rising: Bitmap,
 }
 
-inline fn turns(breaks: Breaks, line: Int, word: Int) -> Turns {
-  right = breaks.along.word(line, word)
-  left = (right <<% 1) | (breaks.along.word(line, word - 1) >> 63)
-  up = breaks.across.word(line - 1, word)
-  down = breaks.across.word(line, word)
+// Makes room for so many strips at a time.
+pub fn Edges.new(width: Size, strips: Size) -> Edges {
+  Edges {
+    straight: Bitmap.ring(width, strips),
+    falling: Bitmap.ring(width, strips),
+    rising: Bitmap.ring(width, strips),
+  }
+}
+
+pub fn Edges.clear(edit self, strip: Int) {
+  @straight.strip(strip).fill(blank)
+  @falling.strip(strip).fill(blank)
+  @rising.strip(strip).fill(blank)
+}
+
+// Finds a strip's edges, from its breaks and those of the strips next to it.
+pub simd fn Edges.find(edit self, breaks: Breaks, axis: Axis, strip: Int) {
+  match axis {
+    :rows => @find_with(breaks.top, breaks.left, :rows, strip)
+    :columns => @find_with(breaks.left, breaks.top, :columns, strip)
+  }
+}
+
+inline fn Edges.find_with(edit self, along: Bitmap, across: Bitmap, axis: Axis, strip: Int) {
+  edit straight = @straight.strip(strip)
+  edit falling = @falling.strip(strip)
+  edit rising = @rising.strip(strip)
+  for word in 0..straight.size {
+    (lengthwise, crosswise) = (along.patch(strip, word), across.patch(strip, word))
+    top = turns(lengthwise, crosswise, axis, 0)
+    straight[word] = top.straight
+
+    bottom = turns(lengthwise, crosswise, axis, 1)
+    higher = turns(lengthwise, crosswise, axis, -1)
+    lower = turns(lengthwise, crosswise, axis, 2)
+
+    // The two sides of a line that's one pixel thick touch at each step, so they appear to cross.
+    // That counts only if both sides bend right away, which a checkerboard's and a rectangle's
+    // don't.
+    falling[word] = each_row(y => {
+      (top.left_down[y] & (bottom.right_up[y] | (bottom.crossing[y] & lower.right_up[y])))
+        | (higher.left_down[y] & top.crossing[y] & bottom.right_up[y])
+    })
+
+    rising[word] = each_row(y => {
+      (top.right_down[y] & (bottom.left_up[y] | (bottom.crossing[y] & lower.left_up[y])))
+        | (higher.right_down[y] & top.crossing[y] & bottom.left_up[y])
+    })
+  }
+}
+
+// How the edges turn at the top left corners of a tile's pixels. The first four are bends, where
+// only those two breaks meet. A point where three meet is in none of these, since it's where one
+// shape passes behind another, and not a step of either.
+type Turns {
+  left_down: Tile,
+  right_down: Tile,
+  left_up: Tile,
+  right_up: Tile,
+  crossing: Tile,
+  straight: Tile,
+}
+
+// Returns the turns that are some lines on from a tile's pixels.
+inline fn turns(along: Patch, across: Patch, axis: Axis, line: Int) -> Turns {
+  (left, right) = (along.look(axis, line, -1), along.look(axis, line, 0))
+  (up, down) = (across.look(axis, line - 1, 0), across.look(axis, line, 0))
   Turns {
-    left_down: left & down & ~(right | up),
-    right_down: right & down & ~(left | up),
-    left_up: left & up & ~(right | down),
-    right_up: right & up & ~(left | down),
-    crossing: left & right & up & down,
+    left_down: each_row(y => left[y] & down[y] & ~(right[y] | up[y])),
+    right_down: each_row(y => right[y] & down[y] & ~(left[y] | up[y])),
+    left_up: each_row(y => left[y] & up[y] & ~(right[y] | down[y])),
+    right_up: each_row(y => right[y] & up[y] & ~(left[y] | down[y])),
+    crossing: each_row(y => left[y] & right[y] & up[y] & down[y]),
+    straight: each_row(y => left[y] & right[y] & ~(up[y] | down[y])),
   }
 }

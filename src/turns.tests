@@ -1,14 +1,16 @@
-import ./sketch { breaks_of }
+import ./sketch { edges_of }
 
 // Lists the risers in a drawing whose rows are separated by spaces.
 fn risers_in(drawing: Str) -> Text {
-  breaks = breaks_of(drawing.words().list())
+  rows = drawing.words().list()
+  (edges, flipped) = (edges_of(rows, :rows), edges_of(rows, :columns))
   var found = List<Text>()
-  for y in 0..breaks.across.lines {
-    for x in 0..breaks.across.length {
-      risers = find_risers(breaks, y, x / 64)
-      if (risers.falling >> (x % 64)) & 1 == 1 { found.push("falls at {x},{y}") }
-      if (risers.rising >> (x % 64)) & 1 == 1 { found.push("rises at {x},{y}") }
+  for y, row in rows {
+    for x in 0..row.size {
+      if edges.falling.has(y, x) { found.push("falls at {x},{y}") }
+      if edges.rising.has(y, x) { found.push("rises at {x},{y}") }
+      expect flipped.falling.has(x, y) == edges.falling.has(y, x)
+      expect flipped.rising.has(x, y) == edges.rising.has(y, x)
     }
   }
 
