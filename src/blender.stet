@@ -8,9 +8,10 @@ import ./color { Neighbors, Weights, group_at, group_size }
 import ./layout { Layout, copy_available }
 import ./mask { Mask }
 import ./saved_row { SavedRow }
+import ./short_ramps { Nearby }
 import ./stairs
 import ./sweep { Sweep }
-import ./tile { each_bit, either, tile_height, tile_width }
+import ./tile { each_bit, tile_height, tile_width }
 import ./turns { Edges }
 import ./weights { StripWeights }
 
@@ -103,24 +104,24 @@ pub fn Blender.blend_row(
   if y / tile_height > @current {
     @current += 1
     @look_ahead(pixels, layout, @current)
-    @weights.clear()
-    @add_stairs()
+    @weights.set_short_ramps(@rows, @columns, @current)
+    @add_long_stairs()
     if protected is some(given) { @weights.leave_out(given, @current) }
   }
 
   mix_row(pixels, layout, @weights, y, edit saved)
 }
 
-simd fn Blender.add_stairs(edit self) {
+simd fn Blender.add_long_stairs(edit self) {
   for word in 0..@rows.straight.words() {
-    risers = either(@rows.falling.tile(@current, word), @rows.rising.tile(@current, word))
+    risers = Nearby(@rows, @current, word).long_risers(:rows)
     each_bit(risers, (column, row) => {
       stair = stairs.measure(@rows, :rows, tile_height * @current + row, tile_width * word + column)
-      @weights.add_stair(:rows, row, stair)
+      @weights.add_long_ramps(:rows, row, stair)
     })
   }
 
-  @sweep.visit_strip(@columns, @current, (x, stair) => @weights.add_stair(:columns, x, stair))
+  @sweep.visit_strip(@columns, @current, (x, stair) => @weights.add_long_ramps(:columns, x, stair))
 }
 
 simd fn mix_row(pixels: [u32], layout: Layout, strip: StripWeights, y: Size, edit saved: SavedRow) {

@@ -1,14 +1,16 @@
-// Follows the columns' stairs down a frame, so that they can be blended a strip at a time.
+// Follows the columns' long stairs down a frame, so that they can be blended a strip at a time.
 import ./areas { max_ramp }
+import ./short_ramps { Nearby }
 import ./stairs { Stair }
-import ./tile { each_bit, either, tile_height, tile_width }
+import ./tile { each_bit, tile_height, tile_width }
 import ./turns { Edges }
 
 // A ramp reaches up from its riser, so stairs are found this many strips before their risers.
 pub const lead = max_ramp / tile_height
 
-// A column has a riser in each row at most, and only one stair from higher up can still reach.
-const most_per_column = (lead + 1) * tile_height + 1
+// A stair with a long tread has one of at least 7 pixels and another of at least 4, so a column has
+// room for 8 in the 40 rows from the current strip on. Only one from higher up can still reach.
+const most_per_column = 9
 
 // A stair that hasn't been passed yet. The riser's row counts from the top of the current strip.
 // The treads are as they were measured, and haven't been cut to fit each other.
@@ -18,17 +20,17 @@ pub type Sweep { pending: List<Pending>, count: Size }
 
 pub fn Sweep.new(width: Size, height: Size) -> Sweep {
   unused = Pending { word: 0, column: 0, riser: 0, before: 0, after: 0 }
-  Sweep { pending: List.filled(width * min(most_per_column, height), unused), count: 0 }
+  Sweep { pending: List.filled(width * min(most_per_column, height / 4), unused), count: 0 }
 }
 
 pub fn Sweep.clear(edit self) { @count = 0 }
 
-// Takes on the stairs whose risers are in a strip, which has to be `lead` below the next that's
-// visited.
+// Takes on the long stairs whose risers are in a strip, which has to be `lead` below the next
+// that's visited.
 pub simd fn Sweep.find(edit self, edges: Edges, strip: Int) {
   for word in 0..edges.straight.words() {
     falling = edges.falling.tile(strip, word)
-    each_bit(either(falling, edges.rising.tile(strip, word)), (column, row) => {
+    each_bit(Nearby(edges, strip, word).long_risers(:columns), (column, row) => {
       (x, y) = (tile_width * word + column, tile_height * strip + row)
       falls = (falling[row] >> column) & 1 == 1
       @pending[@count] = Pending {

@@ -29,6 +29,12 @@ pub inline fn is_blank(tile: Tile) -> Bool {
   seen == 0
 }
 
+pub inline fn bytes_of(tile: Tile) -> [u8; 64] {
+  var bytes = [u8(0); 64]
+  for y in 0..tile_height { bytes.store_le64(8 * y, tile[y]) }
+  bytes
+}
+
 // Calls `visit` with the x and y of each bit that's set.
 pub inline fn each_bit(tile: Tile, visit: fn(Int, Int)) {
   var rows: u8 = 0

@@ -2,6 +2,9 @@
 import masks
 import ./color { Side, Weights, group_size, no_weights }
 import ./mask { Mask }
+import ./short_ramps { Nearby, max_short }
+import ./spread { spread }
+import ./turns { Edges }
 import ./stairs { Stair }
 import ./tile {
   Axis, Tile, blank, each_position, each_row, either, is_blank, tile_height, tile_width,
@@ -24,22 +27,60 @@ pub fn StripWeights.new(width: Size) -> StripWeights {
   }
 }
 
-pub simd fn StripWeights.clear(edit self) {
-  for row in 0..tile_height {
-    for chunk in 0..@touched.size {
-      each_position(replace(edit @touched[chunk][row], 0), bit => {
-        @groups[row * @pitch + 64 * chunk + bit] = no_weights
-      })
+// Replaces all of the weights with those of a strip's short ramps.
+pub simd fn StripWeights.set_short_ramps(edit self, rows: Edges, columns: Edges, strip: Int) {
+  for word in 0..@pitch / groups_per_word {
+    (across, down) = (Nearby(rows, strip, word), Nearby(columns, strip, word))
+    if is_blank(either(across.risers_in_reach(:rows), down.risers_in_reach(:columns))) {
+      @clear_tile(word)
+      continue
     }
+
+    sides = [
+      across.codes(:rows, 0),
+      across.codes(:rows, 1),
+      down.codes(:columns, 0),
+      down.codes(:columns, 1),
+    ]
+    var pixels = blank
+    for side in 0..4 {
+      for bit in 0..4 { pixels = either(pixels, sides[side][bit]) }
+    }
+
+    @set_touched(word, pixels)
+    spread(sides, (index, weights) => { @group_in(word, index) = weights })
   }
 }
 
-// Adds the part of a stair that's in the strip. Rows count from the top of the strip.
-pub inline fn StripWeights.add_stair(edit self, axis: Axis, line: Int, stair: Stair) {
-  (start, end) = match axis {
-    :rows => (stair.start(), stair.end())
-    :columns => (max(stair.start(), 0), min(stair.end(), tile_height))
-  }
+inline fn StripWeights.clear_tile(edit self, word: Int) {
+  if is_blank(each_row(y => (@touched[word / 16][y] >> (word % 16 * 4)) & 15)) { return }
+  @set_touched(word, blank)
+  for index in 0..tile_height * groups_per_word { @group_in(word, index) = no_weights }
+}
+
+// Marks which of a tile's groups have any of these pixels.
+inline fn StripWeights.set_touched(edit self, word: Int, pixels: Tile) {
+  bytes = tile.bytes_of(pixels)
+  var flags = [u8(0); 64]
+  for k in 0..32 { flags.store_le16(2 * k, min(bytes.load_le16(2 * k), 1)) }
+  pairs = each_row(y => flags.load_le64(8 * y) | (flags.load_le64(8 * y) >> 15))
+  groups = each_row(y => (pairs[y] | (pairs[y] >> 30)) & 15)
+
+  shift = word % 16 * 4
+  edit touched = @touched[word / 16]
+  touched = each_row(y => (touched[y] & ~(u64(15) <<% shift)) | (groups[y] <<% shift))
+}
+
+// A tile's groups are numbered row by row.
+inline fn StripWeights.group_in(self, word: Int, index: Int) -> edit Weights {
+  @groups[index / groups_per_word * @pitch + groups_per_word * word + index % groups_per_word]
+}
+
+// Adds the part of a stair's long ramps that's in the strip. Rows count from the top of the strip.
+pub inline fn StripWeights.add_long_ramps(edit self, axis: Axis, line: Int, stair: Stair) {
+  var start = if stair.before > max_short { stair.start() } else { stair.at }
+  var end = if stair.after > max_short { stair.end() } else { stair.at }
+  if axis is :columns { (start, end) = (max(start, 0), min(end, tile_height)) }
 
   for position in start..end {
     (x, row) = if axis is :rows { (position, line) } else { (line, position) }
@@ -67,7 +108,7 @@ pub simd fn StripWeights.leave_out(edit self, protected: Mask, strip: Int) {
 
     each_position(groups_in(affected), index => {
       (row, part) = (index / groups_per_word, index % groups_per_word)
-      edit weights = @groups[row * @pitch + groups_per_word * word + part]
+      edit weights = @group_in(word, index)
       var kept = [u32(0); group_size]
       for x in 0..group_size { kept[x] = weights.load_le32(4 * x) }
       for side in 0..4 {
@@ -87,9 +128,8 @@ pub simd fn StripWeights.leave_out(edit self, protected: Mask, strip: Int) {
 }
 
 // Returns a bit for each of a tile's groups that isn't blank, row by row.
-inline fn groups_in(tile: Tile) -> u32 {
-  var bytes = [u8(0); 64]
-  for y in 0..tile_height { bytes.store_le64(8 * y, tile[y]) }
+inline fn groups_in(pixels: Tile) -> u32 {
+  bytes = tile.bytes_of(pixels)
   masks.bitmask_x32(k => bytes.load_le16(2 * k) != 0)
 }
 

@@ -26,6 +26,26 @@ test "so does every frame of 3 by 4 pixels in two colors" {
   }
 }
 
+test "so does a staircase, whether its treads are short, long or nearly either" (seed: u64) {
+  var rng = random.new(seed)
+  treads = List.filled_by(4, _ => rng.between(1, [9, 9, 20, 80][rng.below(4)]))
+  steep = pictures.staircase(8, 200, 4, treads, edit rng)
+  for picture in [steep, steep.transposed()] {
+    expect picture.smoothed() == plain.smoothed(picture, 16)
+  }
+}
+
+test "so does a frame whose columns are packed with long stairs" {
+  (long, short) = each((7, 4), (7, 7), (8, 4))
+  offset = each(0..11)
+  zigzags = pictures.paint(12, 100, (x, y) => {
+    shift = Int((y + offset) % (long + short) >= long)
+    u32(255 * ((x + shift) / 2 % 2))
+  })
+
+  expect zigzags.smoothed() != zigzags and zigzags.smoothed() == plain.smoothed(zigzags, 16)
+}
+
 // Lays a picture out with a stride. The padding has colors that would make breaks if it were read.
 fn padded(picture: Picture, stride: Size) -> List<u32> {
   var buffer = pictures.paint(stride, picture.height, (x, y) => {

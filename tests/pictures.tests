@@ -16,6 +16,8 @@ pub fn Picture.at(self, x: Int, y: Int) -> u32 { @pixels[y * @width + x] }
 
 pub fn Picture.contains(self, x: Int, y: Int) -> Bool { 0 <= x < @width and 0 <= y < @height }
 
+pub fn Picture.transposed(self) -> Picture { paint(@height, @width, (x, y) => @at(y, x)) }
+
 pub fn Picture.smoothed(
   self,
   threshold: u8 = destair.default_threshold,
@@ -43,6 +45,23 @@ pub fn shapes(width: Size, height: Size, edit rng: Rng) -> Picture {
   var picture = paint(width, height, (x, y) => u32((shading * (x + 2 * y) / 4) % 256))
   for _ in 0..rng.between(1, 6) { add_shape(edit picture, edit rng) }
   picture
+}
+
+// Returns a frame with one steep edge or thin line, which starts at the column `x` and wanders a
+// pixel to either side. Its treads are any of the given lengths.
+pub fn staircase(width: Size, height: Size, x: Int, treads: [Int], edit rng: Rng) -> Picture {
+  var edge = List<Int>(), at = x
+  while edge.size < height {
+    edge.grow_by(treads[rng.below(treads.size)], at)
+    at += [-1, 1][rng.below(2)]
+  }
+
+  thickness = [1, 2, width][rng.below(3)]
+  paint(width, height, (u, y) => if 0 <= u - edge[y] < thickness {
+    0xff00_ff00
+  } else {
+    0x00ff_00ff
+  })
 }
 
 // Returns a mask with a few rectangles, and single pixels all over.

@@ -112,13 +112,9 @@ test "no direction is favored" (seed: u64) {
   var rng = random.new(seed)
   picture = pictures.any_picture(edit rng)
   expect mirrored(picture).smoothed() == mirrored(picture.smoothed())
-  expect transposed(picture).smoothed() == transposed(picture.smoothed())
+  expect picture.transposed().smoothed() == picture.smoothed().transposed()
 }
 
 fn mirrored(picture: Picture) -> Picture {
   paint(picture.width, picture.height, (x, y) => picture.at(picture.width - 1 - x, y))
-}
-
-fn transposed(picture: Picture) -> Picture {
-  paint(picture.height, picture.width, (x, y) => picture.at(y, x))
 }
