@@ -29,7 +29,7 @@ fn with_room(width: Size, strips: Size, wrap: Int) -> Bitmap {
 
 pub fn Bitmap.clear(edit self) { @tiles.fill(blank) }
 
-pub inline fn Bitmap.words(self) -> Int { @pitch - 1 }
+pub inline fn Bitmap.words(self) -> Size { @pitch - 1 }
 
 inline fn Bitmap.start_of(self, strip: Int) -> Int { ((strip + 1) & @wrap) * @pitch + 1 }
 
@@ -41,11 +41,13 @@ pub inline fn Bitmap.tile(self, strip: Int, word: Int) -> edit Tile {
   @tiles[@start_of(strip) + word]
 }
 
-pub inline fn Bitmap.patch(self, strip: Int, word: Int) -> Patch {
+// Returns a strip and the two next to it, with the blank tiles at their ends. A loop passes the
+// same number of words to each bitmap that it reads, and then needs no checks of its indexes.
+pub inline fn Bitmap.around(self, strip: Int, words: Size) -> Patch {
   Patch {
-    above: @tiles[@start_of(strip - 1) + word - 1..][..3],
-    own: @tiles[@start_of(strip) + word - 1..][..3],
-    below: @tiles[@start_of(strip + 1) + word - 1..][..3],
+    above: @tiles[@start_of(strip - 1) - 1..][..words + 2],
+    own: @tiles[@start_of(strip) - 1..][..words + 2],
+    below: @tiles[@start_of(strip + 1) - 1..][..words + 2],
   }
 }
 

@@ -46,7 +46,7 @@ test "a patch shows the bits at any offset from a tile, and blanks outside the b
   bitmap = speckled(130, 20, 4)
   (dx, dy) = (each(-63, -6, -1, 0, 1, 6, 63), each(-8, -5, -1, 0, 1, 6, 8))
   (strip, word) = each((0, 0), (1, 1), (2, 2))
-  patch = bitmap.patch(strip, word)
+  patch = bitmap.around(strip, 3).at(word)
   seen = patch.offset_by(dx, dy)
   expect patch.look(:rows, dy, dx) == seen and patch.look(:columns, dx, dy) == seen
   for k in 0..512 {

@@ -4,8 +4,7 @@
 // strips in between are kept, and their pixels are still in the cache when they're mixed.
 import ./areas
 import ./breaks { Breaks }
-import ./color { Neighbors, Weights, group_at, group_size }
-import ./layout { Layout, copy_available }
+import ./layout { Layout }
 import ./mask { Mask }
 import ./saved_row { SavedRow }
 import ./short_ramps { Nearby }
@@ -109,49 +108,18 @@ pub fn Blender.blend_row(
     if protected is some(given) { @weights.leave_out(given, @current) }
   }
 
-  mix_row(pixels, layout, @weights, y, edit saved)
+  saved.mix(pixels, layout, @weights, y)
 }
 
 simd fn Blender.add_long_stairs(edit self) {
-  for word in 0..@rows.straight.words() {
-    risers = Nearby(@rows, @current, word).long_risers(:rows)
-    each_bit(risers, (column, row) => {
+  words = @rows.straight.words()
+  nearby = Nearby(@rows, @current, words)
+  for word in 0..words {
+    each_bit(nearby.at(word).long_risers(:rows), (column, row) => {
       stair = stairs.measure(@rows, :rows, tile_height * @current + row, tile_width * word + column)
       @weights.add_long_ramps(:rows, row, stair)
     })
   }
 
   @sweep.visit_strip(@columns, @current, (x, stair) => @weights.add_long_ramps(:columns, x, stair))
-}
-
-simd fn mix_row(pixels: [u32], layout: Layout, strip: StripWeights, y: Size, edit saved: SavedRow) {
-  // There's no break at the frame's border, so a neighbor that's missing has no weight, and any
-  // color can stand in for it.
-  start = layout.start_of(y)
-  above = layout.start_of(max(y - 1, 0))
-  below = layout.start_of(min(y + 1, layout.height - 1))
-
-  saved.clear()
-  strip.visit_row(y % tile_height, (x, weights) => {
-    if start + x > 0 and below + x + group_size < pixels.size {
-      saved.add(x, mix_at(pixels, above + x, start + x, below + x, weights))
-    } else {
-      var copied = [u32(0); 3 * group_size + 2]
-      copy_available(pixels, above + x, edit copied[..16])
-      copy_available(pixels, start + x - 1, edit copied[16..34])
-      copy_available(pixels, below + x, edit copied[34..])
-      saved.add(x, mix_at(copied, 0, 17, 34, weights))
-    }
-  })
-}
-
-inline fn mix_at(pixels: [u32], above: Int, own: Int, below: Int, weights: Weights) -> color.Group {
-  neighbors = Neighbors {
-    above: group_at(pixels, above),
-    below: group_at(pixels, below),
-    left: group_at(pixels, own - 1),
-    right: group_at(pixels, own + 1),
-  }
-
-  color.mix(group_at(pixels, own), neighbors, weights)
 }

@@ -32,7 +32,7 @@ pub fn Mask.protect_rectangle(edit self, x: Int, y: Int, width: Size, height: Si
 
 pub fn Mask.clear(edit self) { @bits.clear() }
 
-// Returns the protected pixels in a tile and around it.
-pub inline fn surroundings(mask: Mask, strip: Int, word: Int) -> Patch {
-  mask.bits.patch(strip, word)
+// Returns the protected pixels in a strip and around it.
+pub inline fn surroundings(mask: Mask, strip: Int, words: Size) -> Patch {
+  mask.bits.around(strip, words)
 }

@@ -46,12 +46,16 @@ fn tabulate() -> [u8; 16] {
 // The edges of one axis, in a tile and around it.
 pub data Nearby { straight: Patch, falling: Patch, rising: Patch }
 
-pub inline fn Nearby.new(edges: Edges, strip: Int, word: Int) -> Nearby {
+pub inline fn Nearby.new(edges: Edges, strip: Int, words: Size) -> Nearby {
   Nearby {
-    straight: edges.straight.patch(strip, word),
-    falling: edges.falling.patch(strip, word),
-    rising: edges.rising.patch(strip, word),
+    straight: edges.straight.around(strip, words),
+    falling: edges.falling.around(strip, words),
+    rising: edges.rising.around(strip, words),
   }
+}
+
+pub inline fn Nearby.at(self, word: Int) -> Nearby {
+  Nearby { straight: @straight.at(word), falling: @falling.at(word), rising: @rising.at(word) }
 }
 
 // Returns a tile that's blank only if no riser is close enough for a short ramp to reach the tile.

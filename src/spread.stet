@@ -7,7 +7,7 @@ import ./tile { Tile, each_row }
 type Bytes64 = [u8; 64]
 
 // Takes the codes of each side, and calls `store` with the weights of each of the tile's 32 groups,
-// row by row.
+// which are numbered row by row.
 pub inline fn spread(sides: [Codes; 4], store: fn(Int, Weights)) {
   var vectors = [[u8(0); 64]; 16]
   for side in 0..4 {
@@ -15,11 +15,15 @@ pub inline fn spread(sides: [Codes; 4], store: fn(Int, Weights)) {
     for pixel in 0..4 { vectors[4 * pixel + side] = tile.bytes_of(nibbles[pixel]) }
   }
 
-  // After this, every 16 bytes hold 8 pixels: four in their low halves and four in their high ones.
+  // Each quarter of a vector now covers two rows, and is zipped by itself. It ends up with 8
+  // pixels: four in the low halves of its bytes, and four in the high ones.
   zipped = zip_halves(zip_halves(zip_halves(zip_halves(vectors))))
-  for pair in 0..16 {
-    store(2 * pair, look_up<0>(zipped[pair]))
-    store(2 * pair + 1, look_up<1>(zipped[pair]))
+  for pair in 0..8 {
+    (left, right) = (zipped[2 * pair], zipped[2 * pair + 1])
+    store(pair, look_up<0>(left, right))
+    store(pair + 8, look_up<1>(left, right))
+    store(pair + 16, look_up<2>(left, right))
+    store(pair + 24, look_up<3>(left, right))
   }
 }
 
@@ -54,15 +58,20 @@ inline fn zip_halves(vectors: [Bytes64; 16]) -> [Bytes64; 16] {
 inline fn zip<half>(a: Bytes64, b: Bytes64) -> Bytes64 {
   var zipped = [u8(0); 64]
   for k in 0..64 {
-    zipped[k] = if k % 2 == 0 { a[32 * half + k / 2] } else { b[32 * half + k / 2] }
+    source = k / 16 * 16 + 8 * half + k % 16 / 2
+    zipped[k] = if k % 2 == 0 { a[source] } else { b[source] }
   }
 
   zipped
 }
 
-// Returns the weights of the 16 pixels in one half of a vector.
-inline fn look_up<half>(pairs: Bytes64) -> Weights {
-  words = each_row(k => pairs.load_le64(32 * half + k / 4 * 16 + k % 2 * 8))
+// Returns the weights of the 16 pixels that are in the same quarter of two vectors.
+inline fn look_up<quarter>(left: Bytes64, right: Bytes64) -> Weights {
+  words = each_row(k => {
+    at = 16 * quarter + k % 2 * 8
+    if k < 4 { left.load_le64(at) } else { right.load_le64(at) }
+  })
+
   nibbles = tile.bytes_of(each_row(k => words[k] >> (k / 2 % 2 * 4)))
   var weights = [u8(0); 64]
   for k in 0..64 { weights[k] = weight_of[Int(nibbles[k] & 15)] }

@@ -2,12 +2,12 @@ import random
 import ./color { Side, place_of }
 
 test "each pixel gets the weights that its codes name" (seed: u64) {
-  var rng = random.new(seed), sides = [[tile.blank; 4]; 4], seen = 0
+  var rng = random.new(seed), sides = [[tile.blank; 4]; 4], seen = Set<Int>()
   for k in 0..128 { sides[k / 32][k / 8 % 4][k % 8] = rng.next() }
 
   spread(sides, (index, weights) => {
-    expect index == seen
-    seen += 1
+    expect 0 <= index < 32 and not seen.has(index)
+    seen.add(index)
     for side in Side.all {
       for pixel in 0..16 {
         (x, y) = (index % 4 * 16 + pixel, index / 4)
@@ -17,5 +17,5 @@ test "each pixel gets the weights that its codes name" (seed: u64) {
     }
   })
 
-  expect seen == 32
+  expect seen.size == 32
 }

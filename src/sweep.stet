@@ -28,11 +28,12 @@ pub fn Sweep.clear(edit self) { @count = 0 }
 // Takes on the long stairs whose risers are in a strip, which has to be `lead` below the next
 // that's visited.
 pub simd fn Sweep.find(edit self, edges: Edges, strip: Int) {
-  for word in 0..edges.straight.words() {
-    falling = edges.falling.tile(strip, word)
-    each_bit(Nearby(edges, strip, word).long_risers(:columns), (column, row) => {
+  words = edges.straight.words()
+  nearby = Nearby(edges, strip, words)
+  for word in 0..words {
+    each_bit(nearby.at(word).long_risers(:columns), (column, row) => {
       (x, y) = (tile_width * word + column, tile_height * strip + row)
-      falls = (falling[row] >> column) & 1 == 1
+      falls = edges.falling.has(y, x)
       @pending[@count] = Pending {
         word: u32(word),
         column: u8(column),

@@ -55,8 +55,13 @@ pub inline fn each_position(bits: u64, visit: fn(Int)) {
   }
 }
 
-// A tile and the eight around it, as three strips of three.
+// A tile and the eight around it, which are the first three of three strips.
 pub data Patch { above: [Tile], own: [Tile], below: [Tile] }
+
+// Returns the patch that's so many tiles to the right.
+pub inline fn Patch.at(self, word: Int) -> Patch {
+  Patch { above: @above[word..word + 3], own: @own[word..word + 3], below: @below[word..word + 3] }
+}
 
 pub inline fn Patch.center(self) -> Tile { @own[1] }
 

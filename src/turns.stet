@@ -45,11 +45,13 @@ pub simd fn Edges.find(edit self, breaks: Breaks, axis: Axis, strip: Int) {
 }
 
 inline fn Edges.find_with(edit self, along: Bitmap, across: Bitmap, axis: Axis, strip: Int) {
-  edit straight = @straight.strip(strip)
-  edit falling = @falling.strip(strip)
-  edit rising = @rising.strip(strip)
-  for word in 0..straight.size {
-    (lengthwise, crosswise) = (along.patch(strip, word), across.patch(strip, word))
+  words = along.words()
+  (along_strips, across_strips) = (along.around(strip, words), across.around(strip, words))
+  edit straight = @straight.strip(strip)[..words]
+  edit falling = @falling.strip(strip)[..words]
+  edit rising = @rising.strip(strip)[..words]
+  for word in 0..words {
+    (lengthwise, crosswise) = (along_strips.at(word), across_strips.at(word))
     top = turns(lengthwise, crosswise, axis, 0)
     straight[word] = top.straight
 

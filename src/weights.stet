@@ -11,26 +11,26 @@ import ./tile {
 }
 
 const groups_per_word = tile_width / group_size
+const groups_per_tile = tile_height * groups_per_word
 
 pub type StripWeights {
-  groups: List<Weights>,  // Row by row
-  pitch: Size,            // The number of groups in a row
-  touched: List<Tile>,    // Has a bit for each group that may have a weight, and not for each pixel
+  tiles: List<[Weights; groups_per_tile]>,  // A tile's groups are numbered row by row.
+  touched: List<Tile>,  // Has a bit for each group that may have a weight, and not for each pixel
 }
 
 pub fn StripWeights.new(width: Size) -> StripWeights {
-  pitch = groups_per_word * width.ceil_div(tile_width)
   StripWeights {
-    groups: List.filled(tile_height * pitch, no_weights),
-    pitch,
-    touched: List.filled(pitch.ceil_div(64), blank),
+    tiles: List.filled(width.ceil_div(tile_width), [no_weights; groups_per_tile]),
+    touched: List.filled(width.ceil_div(64 * group_size), blank),
   }
 }
 
 // Replaces all of the weights with those of a strip's short ramps.
 pub simd fn StripWeights.set_short_ramps(edit self, rows: Edges, columns: Edges, strip: Int) {
-  for word in 0..@pitch / groups_per_word {
-    (across, down) = (Nearby(rows, strip, word), Nearby(columns, strip, word))
+  words = @tiles.size
+  (row_edges, column_edges) = (Nearby(rows, strip, words), Nearby(columns, strip, words))
+  for word in 0..words {
+    (across, down) = (row_edges.at(word), column_edges.at(word))
     if is_blank(either(across.risers_in_reach(:rows), down.risers_in_reach(:columns))) {
       @clear_tile(word)
       continue
@@ -48,14 +48,15 @@ pub simd fn StripWeights.set_short_ramps(edit self, rows: Edges, columns: Edges,
     }
 
     @set_touched(word, pixels)
-    spread(sides, (index, weights) => { @group_in(word, index) = weights })
+    edit groups = @tiles[word]
+    spread(sides, (index, weights) => { groups[index] = weights })
   }
 }
 
 inline fn StripWeights.clear_tile(edit self, word: Int) {
   if is_blank(each_row(y => (@touched[word / 16][y] >> (word % 16 * 4)) & 15)) { return }
   @set_touched(word, blank)
-  for index in 0..tile_height * groups_per_word { @group_in(word, index) = no_weights }
+  for edit weights in @tiles[word] { weights = no_weights }
 }
 
 // Marks which of a tile's groups have any of these pixels.
@@ -71,9 +72,8 @@ inline fn StripWeights.set_touched(edit self, word: Int, pixels: Tile) {
   touched = each_row(y => (touched[y] & ~(u64(15) <<% shift)) | (groups[y] <<% shift))
 }
 
-// A tile's groups are numbered row by row.
-inline fn StripWeights.group_in(self, word: Int, index: Int) -> edit Weights {
-  @groups[index / groups_per_word * @pitch + groups_per_word * word + index % groups_per_word]
+inline fn StripWeights.group(self, row: Int, group: Int) -> edit Weights {
+  @tiles[group >> 2][groups_per_word * row + (group & 3)]
 }
 
 // Adds the part of a stair's long ramps that's in the strip. Rows count from the top of the strip.
@@ -86,15 +86,17 @@ pub inline fn StripWeights.add_long_ramps(edit self, axis: Axis, line: Int, stai
     (x, row) = if axis is :rows { (position, line) } else { (line, position) }
     (side, weight) = stair.share(axis, position)
     group = x >> 4
-    @groups[row * @pitch + group][color.place_of(x & 15, side)] += weight
+    @group(row, group)[color.place_of(x & 15, side)] += weight
     @touched[group >> 6][row] |= u64(1) << (group & 63)
   }
 }
 
 // Drops the weights of protected pixels, and those that would spread a protected pixel's color.
 pub simd fn StripWeights.leave_out(edit self, protected: Mask, strip: Int) {
-  for word in 0..@pitch / groups_per_word {
-    near = mask.surroundings(protected, strip, word)
+  words = @tiles.size
+  surroundings = mask.surroundings(protected, strip, words)
+  for word in 0..words {
+    near = surroundings.at(word)
     own = near.center()
     closed = [
       either(own, near.offset_by(0, -1)),
@@ -108,7 +110,7 @@ pub simd fn StripWeights.leave_out(edit self, protected: Mask, strip: Int) {
 
     each_position(groups_in(affected), index => {
       (row, part) = (index / groups_per_word, index % groups_per_word)
-      edit weights = @group_in(word, index)
+      edit weights = @tiles[word][index]
       var kept = [u32(0); group_size]
       for x in 0..group_size { kept[x] = weights.load_le32(4 * x) }
       for side in 0..4 {
@@ -134,12 +136,13 @@ inline fn groups_in(pixels: Tile) -> u32 {
 }
 
 // Calls `visit` with the position and the weights of each group in a row that may have any.
-pub inline fn StripWeights.visit_row(self, row: Int, visit: fn(Int, Weights)) {
-  groups = @groups[row * @pitch..][..@pitch]
+pub inline fn StripWeights.visit_row(self, row: Int, visit: fn(Size, Weights)) {
+  require 0 <= row < tile_height
+
   for chunk, touched in @touched {
-    each_position(
-      touched[row],
-      bit => visit(group_size * (64 * chunk + bit), groups[64 * chunk + bit]),
-    )
+    tiles = @tiles[16 * chunk..]
+    each_position(touched[row], bit => {
+      visit(group_size * (64 * chunk + bit), tiles[bit >> 2][groups_per_word * row + (bit & 3)])
+    })
   }
 }
