@@ -3,7 +3,7 @@
 //
 // There's a blank tile at each end of a strip, so code that looks at a bit's surroundings needs no
 // cases for the sides.
-import ./tile { Axis, Patch, Tile, blank, tile_height, tile_width }
+import ./tile { Axis, Patch, Tile, blank, each_row, rows_in, tile_height, tile_width }
 
 // The pitch is the number of tiles from one strip to the next. Only the bits of a strip's number
 // that are in `wrap` choose its place.
@@ -65,32 +65,19 @@ pub fn Bitmap.set_range(edit self, y: Int, start: Size, end: Int) {
   }
 }
 
-// Returns the 64 bits of a line that begin at a position, which may be as low as -64.
-pub inline fn Bitmap.window(self, axis: Axis, line: Int, position: Int) -> u64 {
+// Returns the 16 bits of a line that begin at a position, which may be as low as -64.
+pub inline fn Bitmap.window(self, axis: Axis, line: Int, position: Int) -> u16 {
   if axis is :rows {
-    word = position >> 6
-    return join(@word(line, word), @word(line, word + 1), position & 63)
+    (low, high) = (@word(line, position >> 6), @word(line, (position >> 6) + 1))
+    return u16.wrap((low >> (position & 63)) | ((high <<% 1) <<% (63 - (position & 63))))
   }
 
-  strip = position >> 3
-  var bits: u64 = 0
-  for k in 0..8 { bits |= @column_bits(strip + k, line) << (8 * k) }
-  join(bits, @column_bits(strip + 8, line), position & 7)
-}
-
-inline fn Bitmap.column_bits(self, strip: Int, x: Int) -> u64 {
-  (rows, bit) = (@tile(strip, x >> 6), u64(1) << (x & 63))
-  var bits: u8 = 0
-  for y in 0..tile_height {
-    bits |= if rows[y] & bit != 0 { u8(1) << y } else { 0 }
+  column = u64(1) << (line & 63)
+  var bits: u32 = 0
+  for k in 0..3 {
+    rows = @tile((position >> 3) + k, line >> 6)
+    bits |= u32(rows_in(each_row(y => rows[y] & column))) << (tile_height * k)
   }
 
-  bits
-}
-
-// Returns 64 bits of a pair of words, from an offset in the low one.
-inline fn join(low: u64, high: u64, offset: Int) -> u64 {
-  require 0 <= offset < 64
-
-  (low >> offset) | ((high <<% 1) <<% (63 - offset))
+  u16.wrap(bits >> (position & 7))
 }

@@ -14,7 +14,7 @@ test "a row's window holds the bits from its position on, and blanks outside the
   bitmap = speckled(width, 2, 1)
   for y in -3..5 {
     for start in -64..width {
-      for k in 0..64 {
+      for k in 0..16 {
         is_set = 0 <= y < 2 and 0 <= start + k < width and bitmap.has(y, start + k)
         expect ((bitmap.window(:rows, y, start) >> k) & 1 == 1) == is_set
       }
@@ -25,8 +25,8 @@ test "a row's window holds the bits from its position on, and blanks outside the
 test "a column's window holds the bits from its position down" {
   bitmap = speckled(130, 90, 2)
   x = each(0, 1, 63, 64, 129, 130)
-  for start in -8..32 {
-    for k in 0..64 {
+  for start in -8..80 {
+    for k in 0..16 {
       expect ((bitmap.window(:columns, x, start) >> k) & 1 == 1) == bitmap.has(start + k, x)
     }
   }

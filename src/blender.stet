@@ -7,8 +7,6 @@ import ./breaks { Breaks }
 import ./layout { Layout }
 import ./mask { Mask }
 import ./saved_row { SavedRow }
-import ./short_ramps { Nearby }
-import ./stairs
 import ./sweep { Sweep }
 import ./tile { each_bit, tile_height, tile_width }
 import ./turns { Edges }
@@ -104,22 +102,10 @@ pub fn Blender.blend_row(
     @current += 1
     @look_ahead(pixels, layout, @current)
     @weights.set_short_ramps(@rows, @columns, @current)
-    @add_long_stairs()
+    @weights.add_long_rows(@rows, @current)
+    @weights.add_long_columns(edit @sweep, @columns, @current)
     if protected is some(given) { @weights.leave_out(given, @current) }
   }
 
   saved.mix(pixels, layout, @weights, y)
-}
-
-simd fn Blender.add_long_stairs(edit self) {
-  words = @rows.straight.words()
-  nearby = Nearby(@rows, @current, words)
-  for word in 0..words {
-    each_bit(nearby.at(word).long_risers(:rows), (column, row) => {
-      stair = stairs.measure(@rows, :rows, tile_height * @current + row, tile_width * word + column)
-      @weights.add_long_ramps(:rows, row, stair)
-    })
-  }
-
-  @sweep.visit_strip(@columns, @current, (x, stair) => @weights.add_long_ramps(:columns, x, stair))
 }

@@ -1,7 +1,6 @@
 // Measures the treads on both sides of a riser, and so finds the pixels that its stair blends.
 // Those are all in the riser's own line.
 import ./areas { Tread, max_tread }
-import ./color { Side }
 import ./tile { Axis }
 import ./turns { Edges }
 
@@ -20,16 +19,6 @@ pub inline fn Stair.start(self) -> Int { @at - areas.ramp_size(@before) }
 
 pub inline fn Stair.end(self) -> Int { @at + areas.ramp_size(@after) }
 
-// Returns which neighbor the stair blends a pixel with, and by how much.
-pub inline fn Stair.share(self, axis: Axis, position: Int) -> (Side, u8) {
-  (previous, next) = if axis is :rows { (Side.above, Side.below) } else { (Side.left, Side.right) }
-  if position < @at {
-    (if @falls { previous } else { next }, areas.weight(@before, @at - 1 - position))
-  } else {
-    (if @falls { next } else { previous }, areas.weight(@after, position - @at))
-  }
-}
-
 pub inline fn measure(edges: Edges, axis: Axis, line: Int, at: Int) -> Stair {
   falls = if axis is :rows { edges.falling.has(line, at) } else { edges.falling.has(at, line) }
   Stair(
@@ -42,11 +31,21 @@ pub inline fn measure(edges: Edges, axis: Axis, line: Int, at: Int) -> Stair {
 
 // A tread runs along the top of a line, until its break ends or another one joins it.
 pub inline fn tread_before(edges: Edges, axis: Axis, line: Int, at: Int, falls: Bool) -> Tread {
-  stops = ~edges.straight.window(axis, line + Int(not falls), at - 64)
-  min(1 + stops.leading_zeros(), max_tread)
+  edge = line + Int(not falls)
+  tread(passed => (~edges.straight.window(axis, edge, at - passed - 16)).leading_zeros())
 }
 
 pub inline fn tread_after(edges: Edges, axis: Axis, line: Int, at: Int, falls: Bool) -> Tread {
-  stops = ~edges.straight.window(axis, line + Int(falls), at + 1)
-  min(1 + stops.trailing_zeros(), max_tread)
+  edge = line + Int(falls)
+  tread(passed => (~edges.straight.window(axis, edge, at + 1 + passed)).trailing_zeros())
+}
+
+// `run_past` says how many of the next 16 corners the tread passes, once it has passed so many.
+inline fn tread(run_past: fn(Int) -> Int) -> Tread {
+  for passed in 0..max_tread by 16 {
+    run = run_past(passed)
+    if run < 16 { return 1 + passed + run }
+  }
+
+  max_tread
 }

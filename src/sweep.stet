@@ -53,21 +53,24 @@ pub inline fn Sweep.visit_strip(edit self, edges: Edges, strip: Int, visit: fn(I
   var kept = 0
   for i in 0..@count {
     var pending = copy @pending[i]
-    (x, riser) = (tile_width * Int(pending.word) + pending.column, Int(pending.riser))
-    y = tile_height * strip + riser
-    falls = edges.falling.has(y, x)
+    riser = Int(pending.riser)
+    var is_passed = false
+    if Stair(riser, false, pending.before, pending.after).start() < tile_height {
+      (x, y) = (tile_width * Int(pending.word) + pending.column, tile_height * strip + riser)
+      falls = edges.falling.has(y, x)
 
-    // When the stair was found, the scan had only gone far enough to settle its upper ramp.
-    if 0 <= riser < tile_height and pending.after >= max_ramp {
-      pending.after = u8(stairs.tread_after(edges, :columns, x, y, falls))
+      // When the stair was found, the scan had only gone far enough to settle its upper ramp.
+      if pending.after >= max_ramp and 0 <= riser < tile_height {
+        pending.after = u8(stairs.tread_after(edges, :columns, x, y, falls))
+      }
+
+      stair = Stair(riser, falls, pending.before, pending.after)
+      visit(x, stair)
+      is_passed = stair.end() <= tile_height
     }
 
-    stair = Stair(riser, falls, pending.before, pending.after)
-    if stair.start() < tile_height { visit(x, stair) }
-    if stair.end() > tile_height {
-      @pending[kept] = Pending { ..pending, riser: i8(riser - tile_height) }
-      kept += 1
-    }
+    @pending[kept] = Pending { ..pending, riser: i8(riser - tile_height) }
+    kept += Int(not is_passed)
   }
 
   @count = kept

@@ -23,10 +23,16 @@ pub inline fn both(a: Tile, b: Tile) -> Tile { each_row(y => a[y] & b[y]) }
 
 pub inline fn either(a: Tile, b: Tile) -> Tile { each_row(y => a[y] | b[y]) }
 
-pub inline fn is_blank(tile: Tile) -> Bool {
-  var seen: u64 = 0
-  for y in 0..tile_height { seen |= tile[y] }
-  seen == 0
+pub inline fn is_blank(tile: Tile) -> Bool { rows_in(tile) == 0 }
+
+// Returns a bit for each row that isn't blank.
+pub inline fn rows_in(tile: Tile) -> u8 {
+  var rows: u8 = 0
+  for y in 0..tile_height {
+    rows |= if tile[y] != 0 { u8(1) << y } else { 0 }
+  }
+
+  rows
 }
 
 pub inline fn bytes_of(tile: Tile) -> [u8; 64] {
@@ -37,12 +43,7 @@ pub inline fn bytes_of(tile: Tile) -> [u8; 64] {
 
 // Calls `visit` with the x and y of each bit that's set.
 pub inline fn each_bit(tile: Tile, visit: fn(Int, Int)) {
-  var rows: u8 = 0
-  for y in 0..tile_height {
-    rows |= if tile[y] != 0 { u8(1) << y } else { 0 }
-  }
-
-  each_position(rows, y => each_position(tile[y], x => visit(x, y)))
+  each_position(rows_in(tile), y => each_position(tile[y], x => visit(x, y)))
 }
 
 pub inline fn each_position(bits: u64, visit: fn(Int)) {

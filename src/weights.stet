@@ -5,9 +5,11 @@ import ./mask { Mask }
 import ./short_ramps { Nearby, max_short }
 import ./spread { spread }
 import ./turns { Edges }
-import ./stairs { Stair }
+import ./stairs
+import ./long_ramps
+import ./sweep { Sweep }
 import ./tile {
-  Axis, Tile, blank, each_position, each_row, either, is_blank, tile_height, tile_width,
+  Axis, Tile, blank, each_bit, each_position, each_row, either, is_blank, tile_height, tile_width,
 }
 
 const groups_per_word = tile_width / group_size
@@ -72,23 +74,42 @@ inline fn StripWeights.set_touched(edit self, word: Int, pixels: Tile) {
   touched = each_row(y => (touched[y] & ~(u64(15) <<% shift)) | (groups[y] <<% shift))
 }
 
-inline fn StripWeights.group(self, row: Int, group: Int) -> edit Weights {
-  @tiles[group >> 2][groups_per_word * row + (group & 3)]
+// Adds the long ramps of the stairs that run along a strip's rows.
+pub simd fn StripWeights.add_long_rows(edit self, rows: Edges, strip: Int) {
+  words = @tiles.size
+  nearby = Nearby(rows, strip, words)
+  for word in 0..words {
+    each_bit(nearby.at(word).long_risers(:rows), (column, row) => {
+      stair = stairs.measure(rows, :rows, tile_height * strip + row, tile_width * word + column)
+      for group in stair.start() >> 4..=(stair.end() - 1) >> 4 {
+        added = color.bytes_of(long_ramps.weights_from(stair, :rows, group_size * group))
+        edit weights = @tiles[group >> 2][groups_per_word * row + (group & 3)]
+        for k in 0..64 { weights[k] +%= added[k] }
+        @touched[group >> 6][row] |= u64(1) << (group & 63)
+      }
+    })
+  }
 }
 
-// Adds the part of a stair's long ramps that's in the strip. Rows count from the top of the strip.
-pub inline fn StripWeights.add_long_ramps(edit self, axis: Axis, line: Int, stair: Stair) {
-  var start = if stair.before > max_short { stair.start() } else { stair.at }
-  var end = if stair.after > max_short { stair.end() } else { stair.at }
-  if axis is :columns { (start, end) = (max(start, 0), min(end, tile_height)) }
-
-  for position in start..end {
-    (x, row) = if axis is :rows { (position, line) } else { (line, position) }
-    (side, weight) = stair.share(axis, position)
+// Adds the long ramps of the stairs that run down the columns, and moves the sweep on.
+pub simd fn StripWeights.add_long_columns(
+  edit self,
+  edit sweep: Sweep,
+  columns: Edges,
+  strip: Int,
+) {
+  sweep.visit_strip(columns, strip, (x, stair) => {
+    added = long_ramps.weights_from(stair, :columns, 0)
     group = x >> 4
-    @group(row, group)[color.place_of(x & 15, side)] += weight
-    @touched[group >> 6][row] |= u64(1) << (group & 63)
-  }
+    edit groups = @tiles[group >> 2]
+    for row in 0..tile_height {
+      edit weights = groups[groups_per_word * row + (group & 3)]
+      weights.store_le32(4 * (x & 15), weights.load_le32(4 * (x & 15)) +% added[row])
+    }
+
+    edit touched = @touched[group >> 6]
+    touched = each_row(y => touched[y] | if added[y] != 0 { u64(1) << (group & 63) } else { 0 })
+  })
 }
 
 // Drops the weights of protected pixels, and those that would spread a protected pixel's color.

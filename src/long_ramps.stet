@@ -1,0 +1,43 @@
+// The weights of the ramps that are too long to have codes, 16 pixels at a time.
+import ./areas { Tread, max_ramp, max_tread }
+import ./color { Side, group_size }
+import ./short_ramps { max_short }
+import ./stairs { Stair }
+import ./tile { Axis }
+
+// A tread's profile has its ramp on both sides of a riser, and a group's worth of zeros past each.
+const riser = max_ramp + group_size
+const profiles: [[u8; 2 * riser]; max_tread + 1] = tabulate()
+
+fn tabulate() -> [[u8; 2 * riser]; max_tread + 1] {
+  var all = [[u8(0); 2 * riser]; max_tread + 1]
+  for tread in max_short + 1..=max_tread {
+    for distance in 0..max_ramp {
+      all[tread][riser - 1 - distance] = areas.weight(tread, distance)
+      all[tread][riser + distance] = areas.weight(tread, distance)
+    }
+  }
+
+  all
+}
+
+// Returns the weights that a stair's long ramps give to the pixels of its line from `start` on,
+// which have to include one that it blends. Each has a byte for each side.
+pub inline fn weights_from(stair: Stair, axis: Axis, start: Int) -> [u32; group_size] {
+  offset = start - stair.at
+  before = profiles[stair.before][riser + offset..][..group_size]
+  after = profiles[stair.after][riser + offset..][..group_size]
+
+  // Before a stair that falls, pixels take from the previous line. The next line's side follows it.
+  previous = Int(if axis is :rows { Side.above } else { Side.left })
+  before_shift = 8 * (previous + Int(not stair.falls))
+  after_shift = 8 * (previous + Int(stair.falls))
+
+  var weights = [u32(0); group_size]
+  for k in 0..group_size {
+    (early, late) = (u32(before[k]) << before_shift, u32(after[k]) << after_shift)
+    weights[k] = if i32(k) < i32(-offset) { early } else { late }
+  }
+
+  weights
+}
