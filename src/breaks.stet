@@ -3,7 +3,7 @@ import masks
 import ./bitmap { Bitmap }
 import ./color { Group, bytes_of, group_at, group_size }
 import ./layout { Layout, copy_available }
-import ./tile { Tile, blank, tile_height, tile_width }
+import ./tile { blank, tile_height, tile_width }
 
 pub data Breaks {
   top: Bitmap,   // A bit is set if its pixel differs from the one above it.
@@ -25,81 +25,66 @@ pub fn Breaks.clear(edit self, strip: Int) {
 pub simd fn Breaks.scan(edit self, pixels: [u32], layout: Layout, threshold: u8, strip: Size) {
   require layout.fits(pixels), tile_height * strip < layout.height
 
-  y = tile_height * strip
-  rows = min(layout.height - y, tile_height)
+  rows = min(layout.height - tile_height * strip, tile_height)
   if rows < tile_height { @clear(strip) }
-  edit tops = @top.strip(strip)
-  edit lefts = @left.strip(strip)
-  for word in 0..tops.size {
-    x = tile_width * word
-    area = Area {
-      above: layout.start_of(max(y - 1, 0)) + x,
-      start: layout.start_of(y) + x,
-      stride: layout.stride,
-      rows,
-      columns: u64.max_value() >> max(x + tile_width - layout.width, 0),
-      is_first: word == 0,
+  words = @top.words()
+  if words == 0 { return }
+
+  edit tops = @top.strip(strip)[..words]
+  edit lefts = @left.strip(strip)[..words]
+  last_columns = u64.max_value() >> (tile_width * words - layout.width)
+  for row in 0..rows {
+    y = tile_height * strip + row
+    (start, above) = (Size(layout.start_of(y)), Size(layout.start_of(max(y - 1, 0))))
+
+    // Whole words are compared, even where they run past the row. Those bits are then dropped.
+    first = Int(start == 0)
+    end = max(min(words, (pixels.size - start) / tile_width), first)
+    if first < end {
+      own = pixels[start + tile_width * first - 1..][..tile_width * (end - first) + 1]
+      over = pixels[above + tile_width * first..][..tile_width * (end - first)]
+      for k in 0..end - first {
+        at = tile_width * k
+        (tops[first + k][row], lefts[first + k][row]) =
+          scan_word(own[at..at + tile_width + 1], over[at..at + tile_width], threshold)
+      }
     }
 
-    if area.start > 0 and area.start + (rows - 1) * area.stride + tile_width <= pixels.size {
-      scan_tile(pixels, area, threshold, edit tops[word], edit lefts[word])
-    } else {
-      scan_copy(pixels, area, threshold, edit tops[word], edit lefts[word])
+    if first == 1 {
+      (tops[0][row], lefts[0][row]) = scan_copy(pixels, 0, 0, threshold)
     }
+
+    if end < words {
+      x = tile_width * end
+      (tops[end][row], lefts[end][row]) = scan_copy(pixels, start + x, above + x, threshold)
+    }
+
+    lefts[0][row] &= ~u64(1)
+    tops[words - 1][row] &= last_columns
+    lefts[words - 1][row] &= last_columns
   }
 }
 
-// Where a tile's pixels are in a buffer.
-type Area {
-  above: Int,  // The start of the row above the tile
-  start: Int,
-  stride: Size,
-  rows: Size,
-  columns: u64,    // Has a bit for each one that's in the frame
-  is_first: Bool,  // Whether the tile is at the frame's left border
-}
+// Returns the breaks above 64 pixels, and those on their left. `own` starts a pixel early.
+inline fn scan_word(own: [u32], above: [u32], threshold: u8) -> (u64, u64) {
+  require own.size == tile_width + 1, above.size == tile_width
 
-// Reads the tile's whole width and one pixel before it, even where that's outside the frame.
-inline fn scan_tile(pixels: [u32], area: Area, threshold: u8, edit top: Tile, edit left: Tile) {
-  var above = [[u32(0); group_size]; 4]
-  first = pixels[area.above..][..tile_width]
-  for part in 0..4 { above[part] = group_at(first, group_size * part) }
-
-  for y in 0..area.rows {
-    row = pixels[area.start + y * area.stride - 1..][..tile_width + 1]
-    var tops: u64 = 0, lefts: u64 = 0
-    for part in 0..4 {
-      x = group_size * part
-      own = group_at(row, x + 1)
-      tops |= u64(compare(own, above[part], threshold)) << x
-      lefts |= u64(compare(own, group_at(row, x), threshold)) << x
-      above[part] = own
-    }
-
-    top[y] = tops & area.columns
-    left[y] = lefts & area.columns & ~u64(area.is_first)
-  }
-}
-
-simd fn scan_copy(pixels: [u32], area: Area, threshold: u8, edit top: Tile, edit left: Tile) {
-  stride = tile_width + 1
-  var copied = [u32(0); (tile_height + 1) * (tile_width + 1)]
-  copy_available(pixels, area.above, edit copied[..tile_width])
-  for y in 0..area.rows {
-    copy_available(
-      pixels,
-      area.start + y * area.stride - 1,
-      edit copied[(y + 1) * stride..][..stride],
-    )
+  var tops: u64 = 0, lefts: u64 = 0
+  for part in 0..4 {
+    x = group_size * part
+    group = group_at(own, x + 1)
+    tops |= u64(compare(group, group_at(above, x), threshold)) << x
+    lefts |= u64(compare(group, group_at(own, x), threshold)) << x
   }
 
-  scan_tile(
-    copied,
-    Area { ..area, above: 0, start: stride + 1, stride },
-    threshold,
-    edit top,
-    edit left,
-  )
+  (tops, lefts)
+}
+
+simd fn scan_copy(pixels: [u32], start: Int, above: Int, threshold: u8) -> (u64, u64) {
+  var own = [u32(0); tile_width + 1], over = [u32(0); tile_width]
+  copy_available(pixels, start - 1, edit own)
+  copy_available(pixels, above, edit over)
+  scan_word(own, over, threshold)
 }
 
 // Sets a bit for each pair of pixels that differ. A pixel is like another if clamping its channels
