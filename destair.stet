@@ -76,14 +76,14 @@ pub fn Smoother.smooth_in_bands<E>(
   if @layout.height == 0 { return }
 
   @blender.start(frame, @layout, 0, @layout.height)
-  @blender.blend_row(frame, @layout, protected, 0, edit @current)
+  @blender.save_row(frame, @layout, protected, 0, edit @current)
   var top = 0
   for y in 0..@layout.height {
     // A row is written only once the next has been blended, which is the last that reads it. So
     // every color that's mixed is an original one.
     is_last = y + 1 == @layout.height
     if not is_last {
-      @blender.blend_row(frame, @layout, protected, y + 1, edit @next)
+      @blender.save_row(frame, @layout, protected, y + 1, edit @next)
     }
 
     @current.write_to(edit frame[@layout.start_of(y)..][..@layout.width])
@@ -135,10 +135,7 @@ pub fn Smoother.smooth_band(
 
   @blender.start(frame, @layout, top, bottom)
   for y in top..bottom {
-    @blender.blend_row(frame, @layout, protected, y, edit @current)
-    edit row = output[band.start_of(y - top)..][..band.width]
-    row.copy_from(@layout.row(frame, y))
-    @current.write_to(edit row)
+    @blender.write_row(frame, @layout, protected, y, edit output[band.start_of(y - top)..])
   }
 }
 

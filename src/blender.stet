@@ -5,6 +5,8 @@
 import ./areas
 import ./breaks { Breaks }
 import ./layout { Layout }
+import ./mixing
+import ./prefetcher { Prefetcher }
 import ./mask { Mask }
 import ./saved_row { SavedRow }
 import ./sweep { Sweep }
@@ -27,6 +29,7 @@ pub type Blender {
   first: Int = 0,
   end: Int = 0,
   current: Int = 0,
+  ahead: Prefetcher = Prefetcher {},
 }
 
 pub fn Blender.new(width: Size, height: Size, threshold: u8) -> Blender {
@@ -88,9 +91,9 @@ fn Blender.look_ahead(edit self, pixels: [u32], layout: Layout, strip: Int) {
   }
 }
 
-// Puts the new colors of row y in `saved`. It has to be called for each row in turn. It doesn't use
-// the colors of any row before the previous one.
-pub fn Blender.blend_row(
+// Puts the new colors of row y in `saved`. This or `write_row` has to be called for each row in
+// turn. They don't use the colors of any row before the previous one.
+pub fn Blender.save_row(
   edit self,
   pixels: [u32],
   layout: Layout,
@@ -98,14 +101,29 @@ pub fn Blender.blend_row(
   y: Size,
   edit saved: SavedRow,
 ) {
-  if y / tile_height > @current {
-    @current += 1
-    @look_ahead(pixels, layout, @current)
-    @weights.set_short_ramps(@rows, @columns, @current)
-    @weights.add_long_rows(@rows, @current)
-    @weights.add_long_columns(edit @sweep, @columns, @current)
-    if protected is some(given) { @weights.leave_out(given, @current) }
-  }
+  if y / tile_height > @current { @next_strip(pixels, layout, protected) }
+  saved.mix(pixels, layout, @weights, y, edit @ahead)
+}
 
-  saved.mix(pixels, layout, @weights, y)
+// Writes the whole of the new row y to the start of `output`.
+pub fn Blender.write_row(
+  edit self,
+  pixels: [u32],
+  layout: Layout,
+  protected: read Mask?,
+  y: Size,
+  edit output: [u32],
+) {
+  if y / tile_height > @current { @next_strip(pixels, layout, protected) }
+  mixing.write_row(pixels, layout, @weights, y, edit @ahead, edit output)
+}
+
+fn Blender.next_strip(edit self, pixels: [u32], layout: Layout, protected: read Mask?) {
+  @current += 1
+  @look_ahead(pixels, layout, @current)
+  @ahead.next = layout.start_of(tile_height * (@current + reach + 2))
+  @weights.set_short_ramps(@rows, @columns, @current, pixels, edit @ahead)
+  @weights.add_long_rows(@rows, @current)
+  @weights.add_long_columns(edit @sweep, @columns, @current)
+  if protected is some(given) { @weights.leave_out(given, @current) }
 }

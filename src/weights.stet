@@ -1,6 +1,7 @@
 // Gathers the weights of one strip's pixels.
 import masks
 import ./color { Side, Weights, group_size, no_weights }
+import ./prefetcher { Prefetcher }
 import ./mask { Mask }
 import ./short_ramps { Nearby, max_short }
 import ./spread { spread }
@@ -28,7 +29,14 @@ pub fn StripWeights.new(width: Size) -> StripWeights {
 }
 
 // Replaces all of the weights with those of a strip's short ramps.
-pub simd fn StripWeights.set_short_ramps(edit self, rows: Edges, columns: Edges, strip: Int) {
+pub simd fn StripWeights.set_short_ramps(
+  edit self,
+  rows: Edges,
+  columns: Edges,
+  strip: Int,
+  pixels: [u32],
+  edit ahead: Prefetcher,
+) {
   words = @tiles.size
   (row_edges, column_edges) = (Nearby(rows, strip, words), Nearby(columns, strip, words))
   for word in 0..words {
@@ -44,14 +52,15 @@ pub simd fn StripWeights.set_short_ramps(edit self, rows: Edges, columns: Edges,
       down.codes(:columns, 0),
       down.codes(:columns, 1),
     ]
-    var pixels = blank
+    var coded = blank
     for side in 0..4 {
-      for bit in 0..4 { pixels = either(pixels, sides[side][bit]) }
+      for bit in 0..4 { coded = either(coded, sides[side][bit]) }
     }
 
-    @set_touched(word, pixels)
+    @set_touched(word, coded)
     edit groups = @tiles[word]
     spread(sides, (index, weights) => { groups[index] = weights })
+    ahead.fetch(pixels, 16)
   }
 }
 
