@@ -7,10 +7,11 @@ import ./breaks { Breaks }
 import ./layout { Layout }
 import ./mixing
 import ./prefetcher { Prefetcher }
+import ./margin { Margin }
 import ./mask { Mask }
 import ./saved_row { SavedRow }
 import ./sweep { Sweep }
-import ./tile { each_bit, tile_height, tile_width }
+import ./tile { tile_height }
 import ./turns { Edges }
 import ./weights { StripWeights }
 
@@ -20,8 +21,8 @@ const reach = areas.max_tread / tile_height
 
 // The band is in the strips from `first` up to `end`, and the weights are those of `current`.
 pub type Blender {
-  threshold: u8,
   breaks: Breaks,
+  margin: Margin,
   rows: Edges,
   columns: Edges,
   sweep: Sweep,
@@ -36,8 +37,8 @@ pub fn Blender.new(width: Size, height: Size, threshold: u8) -> Blender {
   // A frame needs a blank strip above it and another below.
   strips = min(2 * reach, height.ceil_div(tile_height) + 2)
   Blender {
-    threshold,
-    breaks: Breaks(width, strips),
+    breaks: Breaks(width, strips, threshold),
+    margin: Margin(width),
     rows: Edges(width, 2),
     columns: Edges(width, strips),
     sweep: Sweep(width, height),
@@ -50,33 +51,40 @@ pub fn Blender.start(edit self, pixels: [u32], layout: Layout, top: Size, bottom
   require top < bottom <= layout.height
 
   (@first, @end) = (top / tile_height, bottom.ceil_div(tile_height))
+  @current = @first - 1
+
+  // The strips just outside the ones that matter are made blank.
+  highest = max(@first - reach, 0)
+  @breaks.clear(highest - 1)
+  @columns.clear(highest - 1)
+  @margin.restart()
+  for strip in reverse highest..@first { @margin.scan(edit @breaks, pixels, layout, strip) }
+
+  @margin.restart()
   @sweep.clear()
-  for strip in max(@first - reach, 0) - reach - 2..@first {
+  for strip in highest - reach - 1..@first {
     @look_ahead(pixels, layout, strip)
     @sweep.visit_strip(@columns, strip, (_, _) => {})
   }
-
-  @current = @first - 1
 }
 
 // Does the steps that run ahead of a strip.
 fn Blender.look_ahead(edit self, pixels: [u32], layout: Layout, strip: Int) {
   strips = layout.height.ceil_div(tile_height)
-
-  // The strips just outside the ones that matter are made blank.
-  (first, end) = (max(@first - reach, 0), min(@end + reach, strips))
+  (highest, past_lowest) = (max(@first - reach, 0), min(@end + reach, strips))
   scanned = strip + reach + 1
-  if first <= scanned < end {
-    @breaks.scan(pixels, layout, @threshold, scanned)
-  } else if scanned <= end {
+  if @first <= scanned < @end {
+    @breaks.scan(pixels, layout, scanned)
+  } else if @end <= scanned < past_lowest {
+    @margin.scan(edit @breaks, pixels, layout, scanned)
+  } else if scanned == past_lowest {
     @breaks.clear(scanned)
-    if scanned < first { @columns.clear(scanned) }
   }
 
-  if first <= strip + reach < end {
+  if highest <= strip + reach < past_lowest {
     @columns.find(@breaks, :columns, strip + reach)
-  } else if strip + reach == end {
-    @columns.clear(end)
+  } else if strip + reach == past_lowest {
+    @columns.clear(past_lowest)
   }
 
   if max(@first - sweep.lead, 0) <= strip + sweep.lead < min(@end + sweep.lead, strips) {
@@ -121,7 +129,10 @@ pub fn Blender.write_row(
 fn Blender.next_strip(edit self, pixels: [u32], layout: Layout, protected: read Mask?) {
   @current += 1
   @look_ahead(pixels, layout, @current)
-  @ahead.next = layout.start_of(tile_height * (@current + reach + 2))
+
+  // A short band has been scanned by now, and the next one is likely to start where it ends.
+  upcoming = @current + min(reach + 2, @end - @first + 1)
+  @ahead.next = layout.start_of(min(tile_height * upcoming, layout.height))
   @weights.set_short_ramps(@rows, @columns, @current, pixels, edit @ahead)
   @weights.add_long_rows(@rows, @current)
   @weights.add_long_columns(edit @sweep, @columns, @current)

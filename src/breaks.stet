@@ -5,14 +5,17 @@ import ./color { Group, bytes_of, group_at, group_size }
 import ./layout { Layout, copy_available }
 import ./tile { blank, tile_height, tile_width }
 
+// Two pixels differ if a channel does by more than the threshold. The frame's own border isn't a
+// break.
 pub data Breaks {
+  threshold: u8,
   top: Bitmap,   // A bit is set if its pixel differs from the one above it.
   left: Bitmap,  // A bit is set if its pixel differs from the one on its left.
 }
 
 // Makes room for so many strips at a time.
-pub fn Breaks.new(width: Size, strips: Size) -> Breaks {
-  Breaks { top: Bitmap.ring(width, strips), left: Bitmap.ring(width, strips) }
+pub fn Breaks.new(width: Size, strips: Size, threshold: u8) -> Breaks {
+  Breaks { threshold, top: Bitmap.ring(width, strips), left: Bitmap.ring(width, strips) }
 }
 
 pub fn Breaks.clear(edit self, strip: Int) {
@@ -20,46 +23,56 @@ pub fn Breaks.clear(edit self, strip: Int) {
   @left.strip(strip).fill(blank)
 }
 
-// Records the breaks in a strip of a frame. Two pixels differ if a channel does by more than the
-// threshold. The frame's own border isn't a break.
-pub simd fn Breaks.scan(edit self, pixels: [u32], layout: Layout, threshold: u8, strip: Size) {
-  require layout.fits(pixels), tile_height * strip < layout.height
+// Records the breaks in a strip of a frame.
+pub fn Breaks.scan(edit self, pixels: [u32], layout: Layout, strip: Size) {
+  if tile_height * (strip + 1) > layout.height { @clear(strip) }
+  if layout.width > 0 { @scan_words(pixels, layout, strip, 0, @top.words()) }
+}
 
-  rows = min(layout.height - tile_height * strip, tile_height)
-  if rows < tile_height { @clear(strip) }
-  words = @top.words()
-  if words == 0 { return }
+// Records the breaks in a strip's tiles from `first` up to `end`, for the rows that the frame has.
+pub simd fn Breaks.scan_words(
+  edit self,
+  pixels: [u32],
+  layout: Layout,
+  strip: Size,
+  first: Size,
+  end: Size,
+) {
+  require first < end
 
-  edit tops = @top.strip(strip)[..words]
-  edit lefts = @left.strip(strip)[..words]
-  last_columns = u64.max_value() >> (tile_width * words - layout.width)
-  for row in 0..rows {
+  (threshold, words) = (@threshold, end - first)
+  edit tops = @top.strip(strip)[first..][..words]
+  edit lefts = @left.strip(strip)[first..][..words]
+  last_columns = u64.max_value() >> max(tile_width * end - layout.width, 0)
+  for row in 0..min(layout.height - tile_height * strip, tile_height) {
     y = tile_height * strip + row
-    (start, above) = (Size(layout.start_of(y)), Size(layout.start_of(max(y - 1, 0))))
+    start = Size(layout.start_of(y) + tile_width * first)
+    above = Size(layout.start_of(max(y - 1, 0)) + tile_width * first)
 
-    // Whole words are compared, even where they run past the row. Those bits are then dropped.
-    first = Int(start == 0)
-    end = max(min(words, (pixels.size - start) / tile_width), first)
-    if first < end {
-      own = pixels[start + tile_width * first - 1..][..tile_width * (end - first) + 1]
-      over = pixels[above + tile_width * first..][..tile_width * (end - first)]
-      for k in 0..end - first {
-        at = tile_width * k
-        (tops[first + k][row], lefts[first + k][row]) =
-          scan_word(own[at..at + tile_width + 1], over[at..at + tile_width], threshold)
+    // Whole words are compared, even where they run past the row, and those bits are then dropped.
+    // Only the words from `low` up to `high` can be read without leaving the buffer.
+    low = Int(start == 0)
+    high = max(min(words, (pixels.size - start) / tile_width), low)
+    if low < high {
+      own = pixels[start + tile_width * low - 1..][..tile_width * (high - low) + 1]
+      over = pixels[above + tile_width * low..][..tile_width * (high - low)]
+      for k in 0..high - low {
+        x = tile_width * k
+        (tops[low + k][row], lefts[low + k][row]) =
+          scan_word(own[x..x + tile_width + 1], over[x..x + tile_width], threshold)
       }
     }
 
-    if first == 1 {
+    if low == 1 {
       (tops[0][row], lefts[0][row]) = scan_copy(pixels, 0, 0, threshold)
     }
 
-    if end < words {
-      x = tile_width * end
-      (tops[end][row], lefts[end][row]) = scan_copy(pixels, start + x, above + x, threshold)
+    if high < words {
+      x = tile_width * high
+      (tops[high][row], lefts[high][row]) = scan_copy(pixels, start + x, above + x, threshold)
     }
 
-    lefts[0][row] &= ~u64(1)
+    if first == 0 { lefts[0][row] &= ~u64(1) }
     tops[words - 1][row] &= last_columns
     lefts[words - 1][row] &= last_columns
   }

@@ -28,9 +28,9 @@ test "the bitmaps hold exactly the borders between pixels that differ" {
   pixels = List.filled_by(height * layout.stride, _ => u32.wrap(rng.next()))
 
   // Each strip takes the place of the one before.
-  var breaks = Breaks(width, 1)
+  var breaks = Breaks(width, 1, threshold)
   for y in 0..height.round_up(8) {
-    if y % 8 == 0 { breaks.scan(pixels, layout, threshold, y / 8) }
+    if y % 8 == 0 { breaks.scan(pixels, layout, y / 8) }
     for x in 0..width + 64 {
       at = y * layout.stride + x
       is_inside = x < width and y < height

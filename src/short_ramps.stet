@@ -4,7 +4,10 @@
 // Short ramps have so few weights that a code of four bits can name each. Every bit of the code has
 // a tile of its own, and is worked out by bit operations.
 import ./areas
-import ./tile { Axis, Patch, Tile, blank, both, each_row, either, is_blank }
+import ./tile {
+  Axis, Patch, Tile, blank, both, each_position, each_row, either, is_blank, rows_in, tile_height,
+  tile_width,
+}
 import ./turns { Edges }
 
 pub const max_short = 6
@@ -113,8 +116,31 @@ inline fn corner(steps: Int, is_forward: Bool) -> Int {
   if is_forward { steps } else { 1 - steps }
 }
 
-// Returns the tile's risers that have a tread which counts as long. The codes leave that tread out.
-pub inline fn Nearby.long_risers(self, axis: Axis) -> Tile {
+// Calls `visit` with the x and the row of each riser in a strip that has a tread which counts as
+// long. The codes leave that tread out.
+pub inline fn each_long_riser(edges: Edges, axis: Axis, strip: Int, visit: fn(Int, Int)) {
+  words = edges.straight.words()
+  nearby = Nearby(edges, strip, words)
+
+  // They're rare, so a branch for each tile would often be mispredicted.
+  var risers = [blank; 8]
+  for first in 0..words by 8 {
+    var rows: u64 = 0
+    for k in 0..min(words - first, 8) {
+      found = nearby.at(first + k).long_risers(axis)
+      risers[k] = found
+      rows |= u64(rows_in(found)) << (tile_height * k)
+    }
+
+    each_position(rows, bit => {
+      (k, row) = (bit / tile_height, bit % tile_height)
+      each_position(risers[k][row], column => visit(tile_width * (first + k) + column, row))
+    })
+  }
+}
+
+inline fn Nearby.long_risers(self, axis: Axis) -> Tile {
+  if is_blank(either(@falling.center(), @rising.center())) { return blank }
   either(
     both(@falling.center(), @has_long_tread(axis, before: 0, after: 1)),
     both(@rising.center(), @has_long_tread(axis, before: 1, after: 0)),

@@ -15,9 +15,9 @@ pub fn edges_of(rows: [Str], axis: Axis) -> Edges {
   })
 
   strips = height.ceil_div(8)
-  var breaks = Breaks(width, strips + 2), edges = Edges(width, strips + 2)
+  var breaks = Breaks(width, strips + 2, 0), edges = Edges(width, strips + 2)
   for strip in 0..strips {
-    breaks.scan(pixels, Layout { width, height, stride: width }, 0, strip)
+    breaks.scan(pixels, Layout { width, height, stride: width }, strip)
   }
 
   for strip in 0..strips { edges.find(breaks, axis, strip) }

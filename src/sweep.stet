@@ -1,8 +1,8 @@
 // Follows the columns' long stairs down a frame, so that they can be blended a strip at a time.
 import ./areas { max_ramp }
-import ./short_ramps { Nearby }
+import ./short_ramps
 import ./stairs { Stair }
-import ./tile { each_bit, tile_height, tile_width }
+import ./tile { tile_height, tile_width }
 import ./turns { Edges }
 
 // A ramp reaches up from its riser, so stairs are found this many strips before their risers.
@@ -28,23 +28,19 @@ pub fn Sweep.clear(edit self) { @count = 0 }
 // Takes on the long stairs whose risers are in a strip, which has to be `lead` below the next
 // that's visited.
 pub simd fn Sweep.find(edit self, edges: Edges, strip: Int) {
-  words = edges.straight.words()
-  nearby = Nearby(edges, strip, words)
-  for word in 0..words {
-    each_bit(nearby.at(word).long_risers(:columns), (column, row) => {
-      (x, y) = (tile_width * word + column, tile_height * strip + row)
-      falls = edges.falling.has(y, x)
-      @pending[@count] = Pending {
-        word: u32(word),
-        column: u8(column),
-        riser: i8(tile_height * lead + row),
-        before: u8(stairs.tread_before(edges, :columns, x, y, falls)),
-        after: u8(stairs.tread_after(edges, :columns, x, y, falls)),
-      }
+  short_ramps.each_long_riser(edges, :columns, strip, (x, row) => {
+    y = tile_height * strip + row
+    falls = edges.falling.has(y, x)
+    @pending[@count] = Pending {
+      word: u32(x >> 6),
+      column: u8(x & 63),
+      riser: i8(tile_height * lead + row),
+      before: u8(stairs.tread_before(edges, :columns, x, y, falls)),
+      after: u8(stairs.tread_after(edges, :columns, x, y, falls)),
+    }
 
-      @count += 1
-    })
-  }
+    @count += 1
+  })
 }
 
 // Calls `visit` with each stair that blends a pixel of a strip, and its column. The stair's rows

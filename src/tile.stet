@@ -41,11 +41,7 @@ pub inline fn bytes_of(tile: Tile) -> [u8; 64] {
   bytes
 }
 
-// Calls `visit` with the x and y of each bit that's set.
-pub inline fn each_bit(tile: Tile, visit: fn(Int, Int)) {
-  each_position(rows_in(tile), y => each_position(tile[y], x => visit(x, y)))
-}
-
+// Calls `visit` with the position of each bit that's set.
 pub inline fn each_position(bits: u64, visit: fn(Int)) {
   var rest = bits
   while rest != 0 {

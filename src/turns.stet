@@ -12,7 +12,7 @@
 // The comments describe rows, and the same code reads columns.
 import ./bitmap { Bitmap }
 import ./breaks { Breaks }
-import ./tile { Axis, Patch, Tile, blank, each_row }
+import ./tile { Axis, Patch, Tile, blank, each_row, either, is_blank }
 
 // The treads and risers of one axis.
 pub data Edges {
@@ -52,26 +52,41 @@ inline fn Edges.find_with(edit self, along: Bitmap, across: Bitmap, axis: Axis, 
   edit rising = @rising.strip(strip)[..words]
   for word in 0..words {
     (lengthwise, crosswise) = (along_strips.at(word), across_strips.at(word))
-    top = turns(lengthwise, crosswise, axis, 0)
-    straight[word] = top.straight
+    if is_blank(either(lengthwise.center(), crosswise.center())) {
+      (straight[word], falling[word], rising[word]) = (blank, blank, blank)
+      continue
+    }
 
-    bottom = turns(lengthwise, crosswise, axis, 1)
-    higher = turns(lengthwise, crosswise, axis, -1)
-    lower = turns(lengthwise, crosswise, axis, 2)
-
-    // The two sides of a line that's one pixel thick touch at each step, so they appear to cross.
-    // That counts only if both sides bend right away, which a checkerboard's and a rectangle's
-    // don't.
-    falling[word] = each_row(y => {
-      (top.left_down[y] & (bottom.right_up[y] | (bottom.crossing[y] & lower.right_up[y])))
-        | (higher.left_down[y] & top.crossing[y] & bottom.right_up[y])
-    })
-
-    rising[word] = each_row(y => {
-      (top.right_down[y] & (bottom.left_up[y] | (bottom.crossing[y] & lower.left_up[y])))
-        | (higher.right_down[y] & top.crossing[y] & bottom.left_up[y])
-    })
+    straight[word] = turns(lengthwise, crosswise, axis, 0).straight
+    (falling[word], rising[word]) = risers(lengthwise, crosswise, axis)
   }
+}
+
+// Returns the pixels whose line has a tread that passes straight by on either side, or a riser.
+pub inline fn carries_on(along: Patch, across: Patch, axis: Axis) -> Tile {
+  (falling, rising) = risers(along, across, axis)
+  treads = either(turns(along, across, axis, 0).straight, turns(along, across, axis, 1).straight)
+  either(treads, either(falling, rising))
+}
+
+// Returns a tile's falling risers and its rising ones.
+inline fn risers(along: Patch, across: Patch, axis: Axis) -> (Tile, Tile) {
+  (higher, top) = (turns(along, across, axis, -1), turns(along, across, axis, 0))
+  (bottom, lower) = (turns(along, across, axis, 1), turns(along, across, axis, 2))
+
+  // The two sides of a line that's one pixel thick touch at each step, so they appear to cross.
+  // That counts only if both sides bend right away, which a checkerboard's and a rectangle's don't.
+  falling = each_row(y => {
+    (top.left_down[y] & (bottom.right_up[y] | (bottom.crossing[y] & lower.right_up[y])))
+      | (higher.left_down[y] & top.crossing[y] & bottom.right_up[y])
+  })
+
+  rising = each_row(y => {
+    (top.right_down[y] & (bottom.left_up[y] | (bottom.crossing[y] & lower.left_up[y])))
+      | (higher.right_down[y] & top.crossing[y] & bottom.left_up[y])
+  })
+
+  (falling, rising)
 }
 
 // How the edges turn at the top left corners of a tile's pixels. The first four are bends, where

@@ -10,7 +10,7 @@ import ./stairs
 import ./long_ramps
 import ./sweep { Sweep }
 import ./tile {
-  Axis, Tile, blank, each_bit, each_position, each_row, either, is_blank, tile_height, tile_width,
+  Axis, Tile, blank, each_position, each_row, either, is_blank, tile_height, tile_width,
 }
 
 const groups_per_word = tile_width / group_size
@@ -85,19 +85,15 @@ inline fn StripWeights.set_touched(edit self, word: Int, pixels: Tile) {
 
 // Adds the long ramps of the stairs that run along a strip's rows.
 pub simd fn StripWeights.add_long_rows(edit self, rows: Edges, strip: Int) {
-  words = @tiles.size
-  nearby = Nearby(rows, strip, words)
-  for word in 0..words {
-    each_bit(nearby.at(word).long_risers(:rows), (column, row) => {
-      stair = stairs.measure(rows, :rows, tile_height * strip + row, tile_width * word + column)
-      for group in stair.start() >> 4..=(stair.end() - 1) >> 4 {
-        added = color.bytes_of(long_ramps.weights_from(stair, :rows, group_size * group))
-        edit weights = @tiles[group >> 2][groups_per_word * row + (group & 3)]
-        for k in 0..64 { weights[k] +%= added[k] }
-        @touched[group >> 6][row] |= u64(1) << (group & 63)
-      }
-    })
-  }
+  short_ramps.each_long_riser(rows, :rows, strip, (x, row) => {
+    stair = stairs.measure(rows, :rows, tile_height * strip + row, x)
+    for group in stair.start() >> 4..=(stair.end() - 1) >> 4 {
+      added = color.bytes_of(long_ramps.weights_from(stair, :rows, group_size * group))
+      edit weights = @tiles[group >> 2][groups_per_word * row + (group & 3)]
+      for k in 0..64 { weights[k] +%= added[k] }
+      @touched[group >> 6][row] |= u64(1) << (group & 63)
+    }
+  })
 }
 
 // Adds the long ramps of the stairs that run down the columns, and moves the sweep on.

@@ -113,6 +113,30 @@ test "a band of one row sees far enough to measure the longest treads" {
   expect output == plain.smoothed(picture, 16).pixels
 }
 
+// Far from a band, only the tiles near a steep edge are scanned.
+test "a band sees a steep edge on either side of a word's boundary" (seed: u64) {
+  var rng = random.new(seed), smoother = Smoother(72, 160), output = List.filled(72 * 160, u32(0))
+  for _ in 0..2 {
+    treads = List.filled_by(3, _ => rng.between(1, [20, 40, 80][rng.below(3)]))
+    var picture = pictures.staircase(72, 160, rng.between(60, 66), treads, edit rng)
+    for _ in 0..rng.below(20) {
+      picture.pixels[72 * rng.below(160) + rng.between(58, 69)] = 0
+    }
+
+    band_height = [5, 8, 24][rng.below(3)]
+    for top in 0..160 by band_height {
+      smoother.smooth_band(
+        picture.pixels,
+        top,
+        min(top + band_height, 160),
+        edit output[72 * top..],
+      )
+    }
+
+    expect output == picture.smoothed().pixels
+  }
+}
+
 test "threads can make the bands of one frame at the same time" {
   var rng = random.new(5)
   picture = pictures.shapes(40, 200, edit rng)
