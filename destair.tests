@@ -55,3 +55,10 @@ test "a frame with no pixels is accepted" {
   expect smoother.smooth(edit frame, Mask(width, height)) succeeds
   expect smoother.smooth_into([], edit frame) succeeds
 }
+
+test "so is one that's all padding" {
+  var smoother = Smoother(0, 30, stride: 3), frame = List.filled(87, u32(1))
+  expect smoother.smooth(edit frame) succeeds
+  expect smoother.smooth_band(List.filled(87, u32(2)), 20, 22, edit frame) succeeds
+  expect frame == List.filled(87, u32(1))
+}

@@ -1,7 +1,7 @@
 import random
 
 fn speckled(width: Size, height: Size, seed: u64) -> Bitmap {
-  var bitmap = Bitmap(width, height), rng = random.new(seed)
+  var bitmap = Bitmap(width, height.ceil_div(8) + 2), rng = random.new(seed)
   for y in 0..height {
     for x in 0..width { bitmap.word(y, x / 64) |= u64(rng.below(2)) << (x % 64) }
   }
@@ -34,7 +34,7 @@ test "a column's window holds the bits from its position down" {
 
 test "a ring holds any run of its strips, and keeps its sides blank" {
   (size, first) = (each(1, 2, 3, 16), each(-5, 0, 7))
-  var ring = Bitmap.ring(130, size)
+  var ring = Bitmap(130, size)
   for strip in first - 20..first + size { ring.strip(strip).fill([u64.wrap(strip); 8]) }
   for strip in first..first + size {
     for word in 0..3 { expect ring.tile(strip, word) == [u64.wrap(strip); 8] }

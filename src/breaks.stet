@@ -15,7 +15,7 @@ pub data Breaks {
 
 // Makes room for so many strips at a time.
 pub fn Breaks.new(width: Size, strips: Size, threshold: u8) -> Breaks {
-  Breaks { threshold, top: Bitmap.ring(width, strips), left: Bitmap.ring(width, strips) }
+  Breaks { threshold, top: Bitmap(width, strips), left: Bitmap(width, strips) }
 }
 
 pub fn Breaks.clear(edit self, strip: Int) {

@@ -9,7 +9,8 @@ test "a rectangle protects just its own pixels, and is clipped to the frame" {
       is_inside = x <= column < i128(x) + width and y <= row < i128(y) + 2
       expected = is_inside and 0 <= column < 130 and 0 <= row < 4
       expect mask.is_protected(column, row) == expected
-        and mask.bits.has(row, min(column, 192)) == expected
+        and ((mask.word(row, min(column, 192) >> 6) >> (min(column, 192) & 63)) & 1 == 1)
+          == expected
     }
   }
 }
@@ -18,6 +19,8 @@ test "protection adds up until the mask is cleared" {
   var mask = Mask(4, 1)
   mask.protect(0, 0)
   mask.protect(2, 0)
+  for (x, y) in [(-1, 0), (4, 0), (1, -1), (1, 1)] { mask.protect(x, y) }
+  expect mask.tiles.sum(bits => bits.sum(word => word.count_ones())) == 2
   expect List.filled_by(4, x => mask.is_protected(x, 0)) == [true, false, true, false]
   mask.clear()
   expect not mask.is_protected(0, 0) and not mask.is_protected(2, 0)

@@ -16,40 +16,56 @@ pub inline fn mix_row(
   edit ahead: Prefetcher,
   store: fn(Size, Group),
 ) {
+  if layout.width == 0 { return }
+
   // There's no break at the frame's border, so a neighbor that's missing has no weight, and any
   // color can stand in for it.
-  start = Size(layout.start_of(y))
-  above = Size(layout.start_of(max(y - 1, 0)))
-  below = Size(layout.start_of(min(y + 1, layout.height - 1)))
-  if not (above <= start <= below) { panic("rows are in order") }
+  start = layout.start_of(y)
+  above = layout.start_of(max(y - 1, 0))
+  below = layout.start_of(min(y + 1, layout.height - 1))
+
+  // Groups are read past the row's ends, and only this much of it can be without leaving the
+  // buffer.
+  size = Size(if start == 0 { 0 } else { pixels.size - below - 1 })
+  rows = Rows {
+    above: pixels[above..][..size],
+    own: pixels[max(start - 1, 0)..][..size + 2 * Int(start > 0)],
+    below: pixels[below..][..size],
+  }
 
   var prefetcher = copy ahead
   strip.visit_row(y % tile_height, (x, weights) => {
     prefetcher.fetch(pixels, 1)
-    if start + x > 0 and below + x + group_size < pixels.size {
-      store(x, mix_at(pixels, above + x, start + x, below + x, weights))
+    if x + group_size + 2 <= rows.own.size {
+      store(x, rows.mix(x, weights))
     } else {
       hint.cold_path()
       var copied = [u32(0); 3 * group_size + 2]
       copy_available(pixels, above + x, edit copied[..16])
       copy_available(pixels, start + x - 1, edit copied[16..34])
       copy_available(pixels, below + x, edit copied[34..])
-      store(x, mix_at(copied, 0, 17, 34, weights))
+      store(
+        x,
+        Rows { above: copied[..16], own: copied[16..34], below: copied[34..] }.mix(0, weights),
+      )
     }
   })
 
   ahead = prefetcher
 }
 
-inline fn mix_at(pixels: [u32], above: Int, own: Int, below: Int, weights: Weights) -> Group {
+// The row that's mixed starts one pixel early.
+type Rows { above: [u32], own: [u32], below: [u32] }
+
+inline fn Rows.mix(self, x: Size, weights: Weights) -> Group {
   neighbors = Neighbors {
-    above: group_at(pixels, above),
-    below: group_at(pixels, below),
-    left: group_at(pixels, own - 1),
-    right: group_at(pixels, own + 1),
+    above: group_at(@above, x),
+    below: group_at(@below, x),
+    left: group_at(@own, x),
+    right: group_at(@own, x + 2),
   }
 
-  color.mix(group_at(pixels, own), neighbors, weights)
+  color.mix(group_at(@own, x + 1), neighbors, weights)
 }
 
 // Writes row y's new colors to another buffer.

@@ -1,8 +1,8 @@
 // A row's new colors, which are kept aside until they can be written. Much of a row doesn't change,
 // so it holds only the groups of pixels that do.
+import ./color { Group, group_size }
+import ./layout { Layout }
 import ./mixing
-import ./color { Group, Neighbors, Weights, group_at, group_size }
-import ./layout { Layout, copy_available }
 import ./prefetcher { Prefetcher }
 import ./weights { StripWeights }
 

@@ -24,9 +24,9 @@ pub data Edges {
 // Makes room for so many strips at a time.
 pub fn Edges.new(width: Size, strips: Size) -> Edges {
   Edges {
-    straight: Bitmap.ring(width, strips),
-    falling: Bitmap.ring(width, strips),
-    rising: Bitmap.ring(width, strips),
+    straight: Bitmap(width, strips),
+    falling: Bitmap(width, strips),
+    rising: Bitmap(width, strips),
   }
 }
 

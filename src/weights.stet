@@ -10,7 +10,7 @@ import ./stairs
 import ./long_ramps
 import ./sweep { Sweep }
 import ./tile {
-  Axis, Tile, blank, each_position, each_row, either, is_blank, tile_height, tile_width,
+  Axis, Tile, both, blank, each_position, each_row, either, is_blank, tile_height, tile_width,
 }
 
 const groups_per_word = tile_width / group_size
@@ -57,7 +57,7 @@ pub simd fn StripWeights.set_short_ramps(
       for bit in 0..4 { coded = either(coded, sides[side][bit]) }
     }
 
-    @set_touched(word, coded)
+    @set_touched(word, groups_with(coded))
     edit groups = @tiles[word]
     spread(sides, (index, weights) => { groups[index] = weights })
     ahead.fetch(pixels, 16)
@@ -65,22 +65,30 @@ pub simd fn StripWeights.set_short_ramps(
 }
 
 inline fn StripWeights.clear_tile(edit self, word: Int) {
-  if is_blank(each_row(y => (@touched[word / 16][y] >> (word % 16 * 4)) & 15)) { return }
+  if is_blank(@touched_in(word)) { return }
   @set_touched(word, blank)
   for edit weights in @tiles[word] { weights = no_weights }
 }
 
-// Marks which of a tile's groups have any of these pixels.
-inline fn StripWeights.set_touched(edit self, word: Int, pixels: Tile) {
+// Records which of a tile's groups may have weights, from the low four bits of each row.
+inline fn StripWeights.set_touched(edit self, word: Int, groups: Tile) {
+  shift = 4 * (word & 15)
+  edit touched = @touched[word >> 4]
+  touched = each_row(y => (touched[y] & ~(u64(15) << shift)) | (groups[y] <<% shift))
+}
+
+inline fn StripWeights.touched_in(self, word: Int) -> Tile {
+  touched = @touched[word >> 4]
+  each_row(y => (touched[y] >> (4 * (word & 15))) & 15)
+}
+
+// Returns four bits for each row of a tile, which say which of its groups have any of these pixels.
+inline fn groups_with(pixels: Tile) -> Tile {
   bytes = tile.bytes_of(pixels)
   var flags = [u8(0); 64]
   for k in 0..32 { flags.store_le16(2 * k, min(bytes.load_le16(2 * k), 1)) }
   pairs = each_row(y => flags.load_le64(8 * y) | (flags.load_le64(8 * y) >> 15))
-  groups = each_row(y => (pairs[y] | (pairs[y] >> 30)) & 15)
-
-  shift = word % 16 * 4
-  edit touched = @touched[word / 16]
-  touched = each_row(y => (touched[y] & ~(u64(15) <<% shift)) | (groups[y] <<% shift))
+  each_row(y => (pairs[y] | (pairs[y] >> 30)) & 15)
 }
 
 // Adds the long ramps of the stairs that run along a strip's rows.
@@ -134,6 +142,7 @@ pub simd fn StripWeights.leave_out(edit self, protected: Mask, strip: Int) {
     affected = either(either(closed[0], closed[1]), either(closed[2], closed[3]))
     if is_blank(affected) { continue }
 
+    @set_touched(word, both(@touched_in(word), groups_with(each_row(y => ~own[y]))))
     each_position(groups_in(affected), index => {
       (row, part) = (index / groups_per_word, index % groups_per_word)
       edit weights = @tiles[word][index]
