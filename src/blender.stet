@@ -5,10 +5,10 @@
 import ./areas
 import ./breaks { Breaks }
 import ./layout { Layout }
-import ./mixing
-import ./prefetcher { Prefetcher }
 import ./margin { Margin }
 import ./mask { Mask }
+import ./mixing
+import ./prefetcher { Prefetcher }
 import ./saved_row { SavedRow }
 import ./sweep { Sweep }
 import ./tile { tile_height }
@@ -60,9 +60,10 @@ pub fn Blender.start(edit self, pixels: [u32], layout: Layout, top: Size, bottom
   @margin.restart()
   for strip in reverse highest..@first { @margin.scan(edit @breaks, pixels, layout, strip) }
 
+  // Stairs that start above the band may reach into it, so the sweep starts there too.
   @margin.restart()
   @sweep.clear()
-  for strip in highest - reach - 1..@first {
+  for strip in highest - reach..@first {
     @look_ahead(pixels, layout, strip)
     @sweep.visit_strip(@columns, strip, (_, _) => {})
   }
@@ -71,20 +72,19 @@ pub fn Blender.start(edit self, pixels: [u32], layout: Layout, top: Size, bottom
 // Does the steps that run ahead of a strip.
 fn Blender.look_ahead(edit self, pixels: [u32], layout: Layout, strip: Int) {
   strips = layout.height.ceil_div(tile_height)
-  (highest, past_lowest) = (max(@first - reach, 0), min(@end + reach, strips))
-  scanned = strip + reach + 1
-  if @first <= scanned < @end {
-    @breaks.scan(pixels, layout, scanned)
-  } else if @end <= scanned < past_lowest {
-    @margin.scan(edit @breaks, pixels, layout, scanned)
-  } else if scanned == past_lowest {
-    @breaks.clear(scanned)
-  }
+  past_lowest = min(@end + reach, strips)
+  farthest = strip + reach
+  if farthest < past_lowest {
+    if farthest >= @end {
+      @margin.scan(edit @breaks, pixels, layout, farthest)
+    } else if farthest >= @first {
+      @breaks.scan(pixels, layout, farthest)
+    }
 
-  if highest <= strip + reach < past_lowest {
-    @columns.find(@breaks, :columns, strip + reach)
-  } else if strip + reach == past_lowest {
-    @columns.clear(past_lowest)
+    @columns.find(@breaks, :columns, farthest)
+  } else if farthest == past_lowest {
+    @breaks.clear(farthest)
+    @columns.clear(farthest)
   }
 
   if max(@first - sweep.lead, 0) <= strip + sweep.lead < min(@end + sweep.lead, strips) {
@@ -131,7 +131,7 @@ fn Blender.next_strip(edit self, pixels: [u32], layout: Layout, protected: read 
   @look_ahead(pixels, layout, @current)
 
   // A short band has been scanned by now, and the next one is likely to start where it ends.
-  upcoming = @current + min(reach + 2, @end - @first + 1)
+  upcoming = @current + min(reach + 1, @end - @first + 1)
   @ahead.next = layout.start_of(min(tile_height * upcoming, layout.height))
   @weights.set_short_ramps(@rows, @columns, @current, pixels, edit @ahead)
   @weights.add_long_rows(@rows, @current)

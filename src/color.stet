@@ -38,10 +38,9 @@ pub inline fn mix(own: Group, neighbors: Neighbors, weights: Weights) -> Group {
   // A channel needs 16 bits while it's mixed, so the even and the odd ones are done separately.
   even = mix_channels<0>(own, neighbors, weights)
   odd = mix_channels<1>(own, neighbors, weights)
-  var bytes = [u8(0); 64], mixed = [u32(0); group_size]
+  var bytes = [u8(0); 64]
   for k in 0..32 { bytes.store_le16(2 * k, (even[k] >> 8) | (odd[k] & 0xff00)) }
-  for x in 0..group_size { mixed[x] = bytes.load_le32(4 * x) }
-  mixed
+  group_of(bytes)
 }
 
 // Returns the means of every other channel, in 256ths and with a half added.
@@ -104,6 +103,12 @@ pub inline fn bytes_of(group: Group) -> [u8; 64] {
   var bytes = [u8(0); 64]
   for x in 0..group_size { bytes.store_le32(4 * x, group[x]) }
   bytes
+}
+
+pub inline fn group_of(bytes: [u8; 64]) -> Group {
+  var group = [u32(0); group_size]
+  for x in 0..group_size { group[x] = bytes.load_le32(4 * x) }
+  group
 }
 
 // A ramp covers less than half of a pixel, and two ramps that run the same way only meet at their

@@ -36,7 +36,7 @@ pub fn Edges.clear(edit self, strip: Int) {
   @rising.strip(strip).fill(blank)
 }
 
-// Finds a strip's edges, from its breaks and those of the strips next to it.
+// Finds a strip's edges, from its breaks and those of the strip above. Rows need the one below too.
 pub simd fn Edges.find(edit self, breaks: Breaks, axis: Axis, strip: Int) {
   match axis {
     :rows => @find_with(breaks.top, breaks.left, :rows, strip)

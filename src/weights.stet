@@ -1,25 +1,25 @@
 // Gathers the weights of one strip's pixels.
 import masks
-import ./color { Side, Weights, group_size, no_weights }
-import ./prefetcher { Prefetcher }
-import ./mask { Mask }
-import ./short_ramps { Nearby, max_short }
-import ./spread { spread }
-import ./turns { Edges }
-import ./stairs
+import ./color { Weights, group_size, no_weights }
 import ./long_ramps
+import ./mask { Mask }
+import ./prefetcher { Prefetcher }
+import ./short_ramps { Nearby }
+import ./spread { spread }
+import ./stairs
 import ./sweep { Sweep }
 import ./tile {
-  Axis, Tile, both, blank, each_position, each_row, either, is_blank, tile_height, tile_width,
+  Tile, blank, both, each_position, each_row, either, is_blank, tile_height, tile_width,
 }
+import ./turns { Edges }
 
 const groups_per_word = tile_width / group_size
 const groups_per_tile = tile_height * groups_per_word
 
-pub type StripWeights {
-  tiles: List<[Weights; groups_per_tile]>,  // A tile's groups are numbered row by row.
-  touched: List<Tile>,  // Has a bit for each group that may have a weight, and not for each pixel
-}
+// A tile's groups are numbered row by row. `touched` has a bit for each group, where other tiles
+// have one for each pixel, so each of its tiles covers 16 words. If a group's bit is clear, all of
+// its weights are 0.
+pub type StripWeights { tiles: List<[Weights; groups_per_tile]>, touched: List<Tile> }
 
 pub fn StripWeights.new(width: Size) -> StripWeights {
   StripWeights {
@@ -28,7 +28,8 @@ pub fn StripWeights.new(width: Size) -> StripWeights {
   }
 }
 
-// Replaces all of the weights with those of a strip's short ramps.
+// Replaces all of the weights with those of a strip's short ramps. That leaves memory idle, so it
+// also prefetches some pixels.
 pub simd fn StripWeights.set_short_ramps(
   edit self,
   rows: Edges,
@@ -98,6 +99,8 @@ pub simd fn StripWeights.add_long_rows(edit self, rows: Edges, strip: Int) {
     for group in stair.start() >> 4..=(stair.end() - 1) >> 4 {
       added = color.bytes_of(long_ramps.weights_from(stair, :rows, group_size * group))
       edit weights = @tiles[group >> 2][groups_per_word * row + (group & 3)]
+
+      // Ramps only meet at their tips, so a sum never wraps.
       for k in 0..64 { weights[k] +%= added[k] }
       @touched[group >> 6][row] |= u64(1) << (group & 63)
     }
@@ -132,6 +135,8 @@ pub simd fn StripWeights.leave_out(edit self, protected: Mask, strip: Int) {
   for word in 0..words {
     near = surroundings.at(word)
     own = near.center()
+
+    // These are in the order of a pixel's weights.
     closed = [
       either(own, near.offset_by(0, -1)),
       either(own, near.offset_by(0, 1)),
@@ -142,12 +147,12 @@ pub simd fn StripWeights.leave_out(edit self, protected: Mask, strip: Int) {
     affected = either(either(closed[0], closed[1]), either(closed[2], closed[3]))
     if is_blank(affected) { continue }
 
+    // A group that's wholly protected needn't be mixed at all.
     @set_touched(word, both(@touched_in(word), groups_with(each_row(y => ~own[y]))))
     each_position(groups_in(affected), index => {
       (row, part) = (index / groups_per_word, index % groups_per_word)
       edit weights = @tiles[word][index]
-      var kept = [u32(0); group_size]
-      for x in 0..group_size { kept[x] = weights.load_le32(4 * x) }
+      var kept = color.group_of(weights)
       for side in 0..4 {
         pixels = u16.wrap(closed[side][row] >> (group_size * part))
         for x in 0..group_size {
