@@ -12,6 +12,11 @@ fn main() {
     noise = List.filled_by(width * height, _ => if rng.chance(0.3) { u32.max_value() } else { 0 })
     check("noise, {width} by {height}", noise, Mask(width, height))
   }
+
+  // Treads of 7 and 4 pixels in turn keep the most long stairs waiting at once.
+  zigzags =
+    List.filled_by(3840 * 2160, i => u32(255 * ((i % 3840 + Int(i / 3840 % 11 >= 7)) / 2 % 2)))
+  check("zigzags", zigzags, Mask(3840, 2160))
 }
 
 fn check(name: Str, drawn: [u32], mask: Mask) {
