@@ -48,10 +48,11 @@ pub inline fn Bitmap.word(self, y: Int, word: Int) -> edit u64 { @tile(y >> 3, w
 
 pub inline fn Bitmap.has(self, y: Int, x: Int) -> Bool { (@word(y, x >> 6) >> (x & 63)) & 1 == 1 }
 
-// Returns the 16 bits of a line that begin at a position, which may be as low as -64.
+// Returns the 16 bits of a line that begin at a position, which may be from -64 up to the line's
+// length.
 pub inline fn Bitmap.window(self, axis: Axis, line: Int, position: Int) -> u16 {
   if axis is :rows {
-    (low, high) = (@word(line, position >> 6), @word(line, (position >> 6) + 1))
+    (low, high) = (@word(line, position >> 6), @word(line, (position + 15) >> 6))
     return u16.wrap((low >> (position & 63)) | ((high <<% 1) <<% (63 - (position & 63))))
   }
 

@@ -13,7 +13,7 @@ test "a row's window holds the bits from its position on, and blanks outside the
   width = each(1, 64, 130)
   bitmap = speckled(width, 2, 1)
   for y in -3..5 {
-    for start in -64..width {
+    for start in -64..=width {
       for k in 0..16 {
         is_set = 0 <= y < 2 and 0 <= start + k < width and bitmap.has(y, start + k)
         expect ((bitmap.window(:rows, y, start) >> k) & 1 == 1) == is_set

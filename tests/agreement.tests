@@ -29,8 +29,17 @@ test "so does every frame of 3 by 4 pixels in two colors" {
 test "so does a staircase, whether its treads are short, long or nearly either" (seed: u64) {
   var rng = random.new(seed)
   treads = List.filled_by(4, _ => rng.between(1, [9, 9, 20, 80][rng.below(4)]))
-  steep = pictures.staircase(8, 200, 4, treads, edit rng)
+  length = [64, 128, 192, 200][rng.below(4)]
+  steep = pictures.staircase(20, length, rng.between(2, 17), treads, edit rng)
   for picture in [steep, steep.transposed()] {
+    expect picture.smoothed() == plain.smoothed(picture, 16)
+  }
+}
+
+test "so does a long tread that ends with the last word of its row" {
+  (riser, tread) = (each(3, 11), each(16, 17, 33, 49, 64))
+  level = pictures.paint(128, 16, (x, y) => if y + Int(x < 128 - tread) > riser { 255 } else { 0 })
+  for picture in [level, level.transposed()] {
     expect picture.smoothed() == plain.smoothed(picture, 16)
   }
 }
