@@ -1,5 +1,4 @@
 // Mixes the groups of a row that have weights.
-import hint
 import ./color { Group, Neighbors, Weights, group_at, group_size }
 import ./layout { Layout, copy_available }
 import ./prefetcher { Prefetcher }
@@ -16,42 +15,41 @@ pub inline fn mix_row(
   edit ahead: Prefetcher,
   store: fn(Size, Group),
 ) {
-  if layout.width == 0 { return }
-
   // There's no break at the frame's border, so a neighbor that's missing has no weight, and any
   // color can stand in for it.
   start = layout.start_of(y)
   above = layout.start_of(max(y - 1, 0))
   below = layout.start_of(min(y + 1, layout.height - 1))
 
-  // Groups are read past the row's ends, and only this much of it can be without leaving the
-  // buffer.
-  size = Size(if start == 0 { 0 } else { pixels.size - below - 1 })
-  rows = Rows {
-    above: pixels[above..][..size],
-    own: pixels[max(start - 1, 0)..][..size + 2 * Int(start > 0)],
-    below: pixels[below..][..size],
+  // A group is read with a pixel to spare on each side, even where that's outside the row. Only
+  // this many can be without leaving the buffer.
+  groups = layout.width.ceil_div(group_size)
+  direct = if start == 0 { 0 } else { min((pixels.size - below - 1) / group_size, groups) }
+  if direct > 0 {
+    size = group_size * direct
+    rows = Rows {
+      above: pixels[above..][..size],
+      own: pixels[start - 1..][..size + 2],
+      below: pixels[below..][..size],
+    }
+
+    var prefetcher = copy ahead
+    strip.visit_row(y % tile_height, 0, direct, (x, weights) => {
+      prefetcher.fetch(pixels, 1)
+      store(x, rows.mix(x, weights))
+    })
+
+    ahead = prefetcher
   }
 
-  var prefetcher = copy ahead
-  strip.visit_row(y % tile_height, (x, weights) => {
-    prefetcher.fetch(pixels, 1)
-    if x + group_size + 2 <= rows.own.size {
-      store(x, rows.mix(x, weights))
-    } else {
-      hint.cold_path()
-      var copied = [u32(0); 3 * group_size + 2]
-      copy_available(pixels, above + x, edit copied[..16])
-      copy_available(pixels, start + x - 1, edit copied[16..34])
-      copy_available(pixels, below + x, edit copied[34..])
-      store(
-        x,
-        Rows { above: copied[..16], own: copied[16..34], below: copied[34..] }.mix(0, weights),
-      )
-    }
+  if direct == groups { return }
+  strip.visit_row(y % tile_height, direct, groups, (x, weights) => {
+    var over = [u32(0); group_size], own = [u32(0); group_size + 2], under = [u32(0); group_size]
+    copy_available(pixels, above + x, edit over)
+    copy_available(pixels, start + x - 1, edit own)
+    copy_available(pixels, below + x, edit under)
+    store(x, Rows { above: over, own, below: under }.mix(0, weights))
   })
-
-  ahead = prefetcher
 }
 
 // The row that's mixed starts one pixel early.
@@ -87,7 +85,7 @@ pub inline fn put(edit row: [u32], start: Size, group: Group) {
   if start <= row.size - group_size {
     for x in 0..group_size { row[start + x] = group[x] }
   } else {
-    hint.cold_path()
+    // Slicing a copy lets the group itself stay in a register.
     var part = [u32(0); group_size]
     for x in 0..group_size { part[x] = group[x] }
     row[start..].copy_from(part[..row.size - start])

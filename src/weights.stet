@@ -175,13 +175,22 @@ inline fn groups_in(pixels: Tile) -> u32 {
   masks.bitmask_x32(k => bytes.load_le16(2 * k) != 0)
 }
 
-// Calls `visit` with the position and the weights of each group in a row that may have any.
-pub inline fn StripWeights.visit_row(self, row: Int, visit: fn(Size, Weights)) {
+// Calls `visit` with the position and the weights of each group in a row that may have any, from
+// the group `first` up to `end`.
+pub inline fn StripWeights.visit_row(
+  self,
+  row: Int,
+  first: Size,
+  end: Size,
+  visit: fn(Size, Weights),
+) {
   require 0 <= row < tile_height
 
-  for chunk, touched in @touched {
+  for chunk in first / 64..end.ceil_div(64) {
+    wanted = (u64.max_value() <<% max(first - 64 * chunk, 0))
+      & (u64.max_value() >> max(64 * chunk + 64 - end, 0))
     tiles = @tiles[16 * chunk..]
-    each_position(touched[row], bit => {
+    each_position(@touched[chunk][row] & wanted, bit => {
       visit(group_size * (64 * chunk + bit), tiles[bit >> 2][groups_per_word * row + (bit & 3)])
     })
   }
