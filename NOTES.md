@@ -12,7 +12,7 @@
 4. I get exactly the same picture in place, in bands or in a separate buffer.
 5. A slanted edge ends up closer to the line that I meant to draw.
 6. Smoothing invents no color: each channel stays within those of the pixel and its four neighbors.
-7. Nothing outside my frame is touched, and a call that's refused changes nothing.
+7. Nothing outside my frame is written or affects the result, and a call that's refused changes nothing.
 
 ## Other rules that a user would notice
 - A step is blended for half its length, and for at most 32 pixels on each side, so a line within about one degree of level keeps some flat stretches.
@@ -23,4 +23,5 @@
 - The frame's border isn't an edge.
 - A mask only stops blending. The pixels under it still count when steps are found and measured.
 - The parts of a protected rectangle that are outside the frame are ignored.
+- The rest of the buffer, such as the padding between rows, may be read, and its colors are ignored.
 - A frame with no pixels is accepted, and so is an empty range of rows.

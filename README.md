@@ -25,11 +25,11 @@ fn main() {
 
 | Call | What it does |
 |-|-|
-| `Smoother(width, height, threshold: 16, stride: width)` | Allocates the working memory, which is about half a byte per pixel. Neighbors have an edge between them if a channel differs by more than `threshold`. `stride` counts pixels. |
+| `Smoother(width, height, threshold: 16, stride: width)` | Allocates the working memory, which is about 200 bytes for each column, however tall the frame is. Neighbors have an edge between them if a channel differs by more than `threshold`. `stride` counts pixels. |
 | `smooth(edit frame, mask)` | Smooths a frame in place. |
 | `smooth_in_bands(edit frame, band_height, (top, pixels) => …, mask)` | Does the same from the top down, and hands you each band as soon as it's final, such as to send it to a display. |
 | `smooth_into(frame, edit output, mask)` | Writes the result to another buffer, with the same stride. |
-| `smooth_band(frame, top, bottom, edit output, mask)` | Writes just the rows `top..bottom` of that result, to the start of `output`. Bands can be made in any order, or on several threads with a Smoother for each. Each call also scans 64 rows on either side. |
+| `smooth_band(frame, top, bottom, edit output, mask)` | Writes just the rows `top..bottom` of that result, to the start of `output`. Bands can be made in any order, or on several threads with a Smoother for each. Each call also scans about 8 rows on either side, and follows steep edges for up to 64. Bands are quickest when they start at a multiple of 8. |
 | `Mask(width, height)` | Has `protect(x, y)`, `protect_rectangle(x, y, width, height)`, `is_protected(x, y)` and `clear()`. |
 
 The mask is always optional. A buffer that's too short, a mask of another size or a band outside the frame fails with a `destair.Error`.
@@ -41,28 +41,43 @@ The demo draws a dashboard, and prints a picture of it before and after.
 
     stet build demo/main.stet -o tmp/demo && tmp/demo > tmp/dashboard.bmp
     stet build bench/main.stet -o tmp/bench && tmp/bench
+    stet build bench/drive.stet -o tmp/drive && tmp/drive
 
-On one core of a recent x86-64 server, that dashboard takes 0.2 ms at 800 by 480, 0.8 ms at 1920 by 1080 and 4 ms at 3840 by 2160. The time grows with the number of stairs. The slowest frame tried is all diagonal stripes, and takes about 45 ms at 1920 by 1080.
+The last times a car's instrument cluster of 1920 by 720 pixels, half of which is a busy street map. These are for one frame and its mask, on one core of a recent x86-64 server:
+
+| Call | With AVX-512 | With AVX2 |
+|-|-|-|
+| `smooth`, or `smooth_in_bands` of 48 rows | 0.5 ms | 0.9 ms |
+| `smooth_into` | 0.65 ms | 1.1 ms |
+| `smooth_band`, 48 rows at a time | 0.85 ms | 1.4 ms |
+
+With AVX-512, the demo's simpler dashboard takes 0.1 ms at 800 by 480, 0.35 ms at 1920 by 1080 and 2 ms at 3840 by 2160. The time grows with the area that has stairs, and with the number of long ones. The slowest frame tried is all steep stripes with steps of 7 pixels, and takes 3.4 ms at 1920 by 720. The package starts no threads, since that would allocate.
 
 ## How it works
+The frame is worked through in strips of 8 rows, and only the last 16 strips of each bitmap are kept. A bitmap is made of tiles of 64 by 8 pixels, so one vector operation answers a question about 512 of them.
+
 | File in src/ | Its step |
 |-|-|
-| breaks.stet | Records the color breaks in packed bitmaps, and transposes them so that columns can be read like rows. |
-| turns.stet | Classifies the turns at both ends of each step, 64 pixels at a time. An edge that moves over by one pixel and carries on is a stair. |
-| stairs.stet | Measures the treads on both sides of a stair with word scans. |
-| areas.stet | Looks up how much of each pixel the implied line cuts off. |
-| sweep.stet, blender.stet | Gather a row's weights from both directions, and mix its original colors. |
+| breaks.stet | Records the color breaks in packed bitmaps. |
+| margin.stet | Chooses which tiles to scan above and below a band. |
+| turns.stet | Classifies the turns at both ends of each step, along the rows and down the columns. An edge that moves over by one pixel and carries on is a stair. |
+| areas.stet | Tabulates how much of each pixel the implied line cuts off. |
+| short_ramps.stet, spread.stet | Measure all of a tile's treads of up to 6 pixels at once, and look up their weights. |
+| stairs.stet, sweep.stet, long_ramps.stet | Measure each longer tread with word scans, and look up its weights. |
+| weights.stet | Gathers a strip's weights, and drops those that the mask rules out. |
+| mixing.stet, color.stet | Mix a row's original colors, 16 pixels at a time. |
 | saved_row.stet | Holds a row's new colors until the next row has read the old ones. |
+| blender.stet | Runs those steps in order, each far enough ahead of the next. |
 
 ## What's proved, and what's tested
 Proved:
 - `smooth`, `smooth_into` and `smooth_band` never allocate. They're refused exactly when a buffer, the mask or the band doesn't fit, and then they change no pixel. `smooth_in_bands` refuses a frame or a mask that doesn't fit too, and changes no pixel.
-- Mixing a pixel with four neighbors gives the rounded weighted mean of each channel, which is within the range of those five. Choosing the neighbors and their weights is only tested.
 
 Tested, on generated frames:
 - Protected pixels and flat areas never change, and a protected color doesn't spread.
 - A solid upright rectangle of at least 2 by 2 pixels stays exactly as drawn, on any background that it has an edge with all around.
-- All four calls give the same pixels, which are those of a slow, plain version (tests/plain.tests). The padding between rows is left alone.
+- Mixing a pixel with four neighbors gives the rounded weighted mean of each channel, which is within the range of those five. That needs the weights of opposite neighbors to add up to less than a half, as those of stairs do.
+- All four calls give the same pixels, which are those of a slow, plain version (tests/plain.tests). The padding between rows is left alone. Parts of the instrument cluster are compared with it too.
 
 On a fixed set of edges, lines and discs, tests also show that smoothing removes over half of the squared error against the shapes' true coverage, and usually over 70%.
 
