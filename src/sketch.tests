@@ -5,8 +5,12 @@ import ./layout { Layout }
 import ./tile { Axis }
 import ./turns { Edges }
 
-// To be read by columns, the drawing is first flipped so that its rows become the columns.
-pub fn edges_of(rows: [Str], axis: Axis) -> Edges {
+// A strip's treads are known once the edges have been found this many strips further on.
+const lead = 8
+
+// Calls `visit` with the line and the position of each riser, and returns the edges of the last few
+// strips. To be read by columns, the drawing is first flipped so that its rows become the columns.
+pub fn trace_edges(rows: [Str], axis: Axis, visit: fn(Edges, Int, Int)) -> Edges {
   length = rows.map(row => row.size).max() else 0
   (width, height) = if axis is :rows { (length, rows.size) } else { (rows.size, length) }
   pixels = List.filled_by(width * height, i => {
@@ -14,12 +18,22 @@ pub fn edges_of(rows: [Str], axis: Axis) -> Edges {
     u32(rows[line].get(position) else '.')
   })
 
+  layout = Layout { width, height, stride: width }
   strips = height.ceil_div(8)
-  var breaks = Breaks(width, strips + 2, 0), edges = Edges(width, strips + 2)
-  for strip in 0..strips {
-    breaks.scan(pixels, Layout { width, height, stride: width }, strip)
+  var breaks = Breaks(width, 4, 0), edges = Edges(width, 4 * lead)
+  for strip in 0..=strips + lead {
+    if strip < strips { breaks.scan(pixels, layout, strip) } else { breaks.clear(strip) }
+    if strip > 0 { edges.find(breaks, axis, strip - 1) }
+    if strip <= lead { continue }
+
+    top = 8 * (strip - 1 - lead)
+    for y in top..min(top + 8, height) {
+      for x in 0..width {
+        if not (edges.falling.has(y, x) or edges.rising.has(y, x)) { continue }
+        if axis is :rows { visit(edges, y, x) } else { visit(edges, x, y) }
+      }
+    }
   }
 
-  for strip in 0..strips { edges.find(breaks, axis, strip) }
   edges
 }

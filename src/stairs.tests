@@ -1,15 +1,17 @@
-import ./sketch { edges_of }
+import ./sketch { trace_edges }
 
 // Returns the stairs in a drawing's second row.
 fn stairs_in(rows: [Str]) -> List<Stair> {
-  (edges, flipped) = (edges_of(rows, :rows), edges_of(rows, :columns))
+  found = stairs_along(rows, :rows)
+  expect stairs_along(rows, :columns) == found
+  found
+}
+
+fn stairs_along(rows: [Str], axis: Axis) -> List<Stair> {
   var found = List<Stair>()
-  for x in 0..rows[1].size {
-    if not (edges.falling.has(1, x) or edges.rising.has(1, x)) { continue }
-    stair = measure(edges, :rows, 1, x)
-    expect measure(flipped, :columns, 1, x) == stair
-    found.push(stair)
-  }
+  _ = trace_edges(rows, axis, (edges, line, at) => {
+    if line == 1 { found.push(measure(edges, axis, line, at)) }
+  })
 
   found
 }

@@ -1,4 +1,4 @@
-import ./sketch { edges_of }
+import ./sketch { trace_edges }
 
 // Returns the rows of the risers that each of the first few strips meets in column 1.
 fn risers_met(edit sweep: Sweep, edges: Edges, strips: Int) -> List<List<Int>> {
@@ -21,7 +21,7 @@ fn risers_met(edit sweep: Sweep, edges: Edges, strips: Int) -> List<List<Int>> {
 test "each strip meets the stairs that reach it" {
   // Column 1 has risers above rows 20 and 39, whose ramps share row 29.
   middle = ".".repeat(20) + "#".repeat(19)
-  edges = edges_of(["#".repeat(64), middle, ""], :columns)
+  edges = trace_edges(["#".repeat(64), middle, ""], :columns, (_, _, _) => {})
 
   // A sweep that was left unfinished has no effect on the next.
   var sweep = Sweep(3, 64)

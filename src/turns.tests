@@ -1,20 +1,22 @@
-import ./sketch { edges_of }
+import ./sketch { trace_edges }
 
 // Lists the risers in a drawing whose rows are separated by spaces.
 fn risers_in(drawing: Str) -> Text {
   rows = drawing.words().list()
-  (edges, flipped) = (edges_of(rows, :rows), edges_of(rows, :columns))
-  var found = List<Text>()
-  for y, row in rows {
-    for x in 0..row.size {
-      if edges.falling.has(y, x) { found.push("falls at {x},{y}") }
-      if edges.rising.has(y, x) { found.push("rises at {x},{y}") }
-      expect flipped.falling.has(x, y) == edges.falling.has(y, x)
-      expect flipped.rising.has(x, y) == edges.rising.has(y, x)
-    }
-  }
+  found = risers_along(rows, :rows)
+  expect risers_along(rows, :columns) == found
+  found.map(((y, x, kind)) => "{kind} at {x},{y}").join(" and ")
+}
 
-  found.join(" and ")
+fn risers_along(rows: [Str], axis: Axis) -> List<(Int, Int, Text)> {
+  var found = List<(Int, Int, Text)>()
+  _ = trace_edges(rows, axis, (edges, line, at) => {
+    (y, x) = if axis is :rows { (line, at) } else { (at, line) }
+    if edges.falling.has(y, x) { found.push((line, at, "falls")) }
+    if edges.rising.has(y, x) { found.push((line, at, "rises")) }
+  })
+
+  found.sorted()
 }
 
 test "a step of one pixel is a riser" {
