@@ -31,6 +31,7 @@ Error is Shown {
 
 // Holds the working memory for frames of one size. Nothing carries over from one call to the next.
 pub type Smoother { layout: Layout, blender: Blender, current: SavedRow, next: SavedRow }
+  claim @layout.width > 0 or @layout.stride == 0
 
 // Neighboring pixels have an edge between them if a channel differs by more than `threshold`. The
 // stride is the number of pixels from the start of one row to the next, if that isn't the width.
@@ -40,7 +41,15 @@ pub fn Smoother.new(
   threshold: u8 = default_threshold,
   stride: Size? = none,
 ) -> Smoother fails Error {
-  row_step = stride else width
+  claim fails == (stride is some(given) and given < width)
+  claim if succeeds {
+    result.layout.width == width and result.layout.height == height
+  }
+
+  claim if succeeds and width > 0 { result.layout.stride == (stride else width) }
+
+  // Rows with no pixels take no room, however far apart they are.
+  row_step = if width == 0 { 0 } else { stride else width }
   if row_step < width { fail :stride_too_small }
   Smoother {
     layout: Layout { width, height, stride: row_step },
@@ -159,5 +168,5 @@ spec fn Smoother.accepts(self, frame: [u32], protected: read Mask?) -> Bool {
 }
 
 spec fn Smoother.holds(self, buffer: [u32], rows: Int) -> Bool {
-  rows == 0 or (rows - 1) * @layout.stride + @layout.width <= buffer.size
+  rows == 0 or @layout.width == 0 or (rows - 1) * @layout.stride + @layout.width <= buffer.size
 }

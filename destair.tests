@@ -51,9 +51,14 @@ test "a size that doesn't fit is refused, and nothing is written" {
 
 test "a frame with no pixels is accepted" {
   (width, height) = each((0, 0), (0, 5), (5, 0))
-  var smoother = Smoother(width, height), frame = List<u32>()
+  var smoother = Smoother(width, height, stride: width + each(0, 3)), frame = List<u32>()
   expect smoother.smooth(edit frame, Mask(width, height)) succeeds
   expect smoother.smooth_into([], edit frame) succeeds
+  expect smoother.smooth_band([], height / 2, height, edit frame) succeeds
+
+  var bands = List<(Int, Int)>()
+  smoother.smooth_in_bands(edit frame, 3, (top, pixels) => bands.push((top, pixels.size)))
+  expect bands == [(0, 0), (3, 0)][..height.ceil_div(3)]
 }
 
 test "so is one that's all padding" {
