@@ -30,7 +30,6 @@ fn any_group(edit rng: random.Rng) -> Group {
   group
 }
 
-// This gives the claims on `mix` weights that are in range, which generated bytes seldom are.
 test "any colors can be mixed with any weights that stairs give" (seed: u64) {
   var rng = random.new(seed), weights = no_weights
   for pair in 0..2 * group_size {

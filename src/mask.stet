@@ -4,9 +4,16 @@ import ./tile { Patch, Tile, blank, tile_height, tile_width }
 // Has a bit for each pixel of a frame, which is set if the pixel is protected. The tiles are in
 // strips, with a border of blank ones all around. Neighboring strips share the one between them.
 pub type Mask { tiles: List<Tile>, columns: Size, rows: Size }
+  claim @tiles.size == (@rows.ceil_div(tile_height) + 2) * pitch_for(@columns) + 1
+  claim every pub method { @columns == old @columns and @rows == old @rows }
 
 // Makes a mask that protects nothing yet.
 pub fn Mask.new(width: Size, height: Size) -> Mask {
+  claim result.width() == width and result.height() == height
+  claim every u: Int {
+    every v: Int { not result.is_protected(u, v) }
+  }
+
   size = (height.ceil_div(tile_height) + 2) * pitch_for(width) + 1
   Mask { tiles: List.filled(size, blank), columns: width, rows: height }
 }
@@ -24,29 +31,92 @@ pub fn Mask.width(self) -> Size { @columns }
 pub fn Mask.height(self) -> Size { @rows }
 
 pub fn Mask.is_protected(self, x: Int, y: Int) -> Bool {
+  claim never panics
+  claim if result { 0 <= x < @width() and 0 <= y < @height() }
+
   0 <= x < @columns and 0 <= y < @rows and (@word(y, x >> 6) >> (x & 63)) & 1 == 1
 }
 
 // Protects one pixel, if it's in the frame.
 pub fn Mask.protect(edit self, x: Int, y: Int) {
+  claim never panics
+  claim every u in 0..@columns {
+    every v in 0..@rows {
+      @is_protected(u, v) == ((old self).is_protected(u, v) or (u == x and v == y))
+    }
+  }
+
   if 0 <= x < @columns and 0 <= y < @rows { @word(y, x >> 6) |= u64(1) << (x & 63) }
 }
 
 // Protects the part of a rectangle that's in the frame.
 pub fn Mask.protect_rectangle(edit self, x: Int, y: Int, width: Size, height: Size) {
+  claim never panics
+  claim terminates
+  claim every u in 0..@columns {
+    every v in 0..@rows {
+      @is_protected(u, v)
+        == ((old self).is_protected(u, v) or (x <= u < x + width and y <= v < y + height))
+    }
+  }
+
   if x >= @columns or y >= @rows { return }
 
   var at = max(x, 0)
   (right, bottom) = (min(x + width, @columns), min(y + height, @rows))
   while at < right {
+    invariant @columns == old @columns and @rows == old @rows and @tiles.size == old @tiles.size
+    invariant max(x, 0) <= at <= max(right, max(x, 0))
+    invariant every u in 0..@columns {
+      every v in 0..@rows {
+        @is_protected(u, v) == ((old self).is_protected(u, v) or (x <= u < at and y <= v < bottom))
+      }
+    }
+
+    decreases right - at
+
     count = min(64 - at % 64, right - at)
     bits = (u64.max_value() >> (64 - count)) << (at % 64)
-    for row in max(y, 0)..bottom { @word(row, at / 64) |= bits }
+    prove every k in 0..64 { has_bit(bits, k) == (at % 64 <= k < at % 64 + count) }
+    for row in max(y, 0)..bottom {
+      invariant @columns == old @columns and @rows == old @rows and @tiles.size == old @tiles.size
+      invariant every u in 0..@columns {
+        every v in 0..@rows {
+          @is_protected(u, v)
+            == ((old self).is_protected(u, v)
+              or (x <= u < at and y <= v < bottom)
+              or (at <= u < at + count and y <= v < row))
+        }
+      }
+
+      @protect_bits(row, at / 64, bits)
+    }
+
     at += count
   }
 }
 
-pub fn Mask.clear(edit self) { @tiles.fill(blank) }
+// Protects the pixels of one word of a row whose bits are set.
+inline fn Mask.protect_bits(edit self, y: Int, word: Int, bits: u64) {
+  proved require 0 <= y < @rows and 0 <= tile_width * word < @columns
+  claim every u in 0..@columns {
+    every v in 0..@rows {
+      @is_protected(u, v)
+        == ((old self).is_protected(u, v) or (v == y and has_bit(bits, u - tile_width * word)))
+    }
+  }
+
+  @word(y, word) |= bits
+}
+
+pub fn Mask.clear(edit self) {
+  claim never panics
+  claim every u: Int {
+    every v: Int { not @is_protected(u, v) }
+  }
+
+  @tiles.fill(blank)
+}
 
 // Returns the protected pixels in a strip and around it.
 pub inline fn surroundings(mask: Mask, strip: Int, words: Size) -> Patch {
