@@ -235,7 +235,7 @@ spec fn are_light(weights: Weights, x: Int) -> Bool {
     and Int(weights[4 * x + 2]) + Int(weights[4 * x + 3]) < 128
 }
 
-spec fn channel(color: u32, k: Int) -> Int {
+pub spec fn channel(color: u32, k: Int) -> Int {
   Int(match k {
     0 => color & 0xff
     1 => (color >> 8) & 0xff

@@ -13,6 +13,14 @@ pub const blank: Tile = [0; tile_height]
 // A frame can be read as lines that are its rows, or as lines that are its columns.
 pub type Axis = rows | columns
 
+pub spec fn line_of(axis: Axis, x: Int, y: Int) -> Int {
+  if axis is :rows { y } else { x }
+}
+
+pub spec fn position_of(axis: Axis, x: Int, y: Int) -> Int {
+  if axis is :rows { x } else { y }
+}
+
 pub inline fn each_row(word_at: fn(Int) -> u64) -> Tile {
   var tile = blank
   for y in 0..tile_height { tile[y] = word_at(y) }

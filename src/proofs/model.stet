@@ -1,0 +1,169 @@
+// What follows from the model's definitions.
+part of model
+
+pub proof fn table_has_areas(tread: Int, distance: Int) {
+  require 1 <= tread <= max_tread, 0 <= distance < max_ramp
+  claim areas.weight(tread, distance) == area(tread, distance)
+
+  unfold area(tread, distance)
+  cases tread
+}
+
+pub proof fn area_is_small(tread: Int, distance: Int) {
+  about area(tread, distance)
+  claim 0 <= area(tread, distance) < 128
+  claim if 2 * distance >= tread { area(tread, distance) == 0 }
+  claim if 2 * distance + 1 == tread { area(tread, distance) <= 16 }
+
+  if 1 <= tread <= max_tread and 0 <= distance < max_ramp {
+    table_has_areas(tread, distance)
+  } else {
+    unfold area(tread, distance)
+  }
+}
+
+pub proof fn outline_has_breaks(picture: Picture, threshold: u8, axis: Axis, x: Int, y: Int) {
+  about picture.outline(threshold).has_break(axis, x, y)
+  claim picture.outline(threshold).has_break(axis, x, y) == picture.has_break(threshold, axis, x, y)
+
+  unfold picture.outline(threshold)
+  unfold picture.outline(threshold).has_break(axis, x, y)
+}
+
+// A riser ends the treads on both edges of its line, and is of only one kind.
+pub proof fn riser_ends_treads(outline: Outline, axis: Axis, line: Int, at: Int) {
+  claim not (outline.is_falling(axis, line, at) and outline.is_rising(axis, line, at))
+  claim if outline.is_riser(axis, line, at) {
+    outline.across(axis, line, at)
+      and not outline.is_straight(axis, line, at)
+      and not outline.is_straight(axis, line + 1, at)
+  }
+}
+
+// A ramp lies along a tread, so it comes from one of that tread's ends.
+pub proof fn ramp_is_from_an_end(
+  outline: Outline,
+  axis: Axis,
+  line: Int,
+  at: Int,
+  position: Int,
+  edge: Int,
+) {
+  require 0 <= edge <= 1
+  claim if outline.ramp(axis, line, at, position, edge) != 0 {
+    outline.is_riser(axis, line, at)
+      and (at == outline.end_ahead(axis, line + edge, position)
+        or at == outline.end_behind(axis, line + edge, position))
+  }
+
+  unfold outline.ramp(axis, line, at, position, edge)
+  riser_ends_treads(outline, axis, line, at)
+}
+
+// A pixel only takes color from across a break.
+pub proof fn weight_needs_break(outline: Outline, axis: Axis, line: Int, position: Int, edge: Int) {
+  require 0 <= edge <= 1
+  claim outline.weight(axis, line, position, edge) >= 0
+  claim if outline.weight(axis, line, position, edge) != 0 {
+    outline.along(axis, line + edge, position)
+  }
+
+  unfold outline.weight(axis, line, position, edge)
+  ramp_needs_break(
+    outline,
+    axis,
+    line,
+    outline.end_ahead(axis, line + edge, position),
+    position,
+    edge,
+  )
+  ramp_needs_break(
+    outline,
+    axis,
+    line,
+    outline.end_behind(axis, line + edge, position),
+    position,
+    edge,
+  )
+}
+
+pub proof fn ramp_needs_break(
+  outline: Outline,
+  axis: Axis,
+  line: Int,
+  at: Int,
+  position: Int,
+  edge: Int,
+) {
+  require 0 <= edge <= 1
+  claim outline.ramp(axis, line, at, position, edge) >= 0
+  claim if outline.ramp(axis, line, at, position, edge) != 0 {
+    outline.along(axis, line + edge, position)
+  }
+
+  unfold outline.ramp(axis, line, at, position, edge)
+  unfold outline.is_straight(axis, line + edge, position)
+  unfold outline.is_straight(axis, line + edge, position + 1)
+  unfold outline.is_falling(axis, line, at)
+  unfold outline.is_rising(axis, line, at)
+}
+
+// The weights of a pixel's opposite sides add up to less than a half, which the mix relies on.
+pub proof fn weights_are_light(outline: Outline, axis: Axis, line: Int, position: Int) {
+  claim outline.weight(axis, line, position, 0) + outline.weight(axis, line, position, 1) < 128
+
+  unfold outline.weight(axis, line, position, 0)
+  unfold outline.weight(axis, line, position, 1)
+  (ahead, behind) =
+    (outline.end_ahead(axis, line, position), outline.end_behind(axis, line, position))
+  (next_ahead, next_behind) =
+    (outline.end_ahead(axis, line + 1, position), outline.end_behind(axis, line + 1, position))
+  one_ramp_from_each_way(outline, axis, line, ahead, next_ahead, position)
+  one_ramp_from_each_way(outline, axis, line, behind, next_behind, position)
+  ramps_meet_at_tips(outline, axis, line, behind, 0, ahead, 0, position)
+  ramps_meet_at_tips(outline, axis, line, behind, 0, next_ahead, 1, position)
+  ramps_meet_at_tips(outline, axis, line, next_behind, 1, ahead, 0, position)
+  ramps_meet_at_tips(outline, axis, line, next_behind, 1, next_ahead, 1, position)
+}
+
+proof fn one_ramp_from_each_way(
+  outline: Outline,
+  axis: Axis,
+  line: Int,
+  at: Int,
+  other: Int,
+  position: Int,
+) {
+  require (position < at) == (position < other)
+  claim 0 <= outline.ramp(axis, line, at, position, 0) < 128
+  claim 0 <= outline.ramp(axis, line, other, position, 1) < 128
+  claim outline.ramp(axis, line, at, position, 0) == 0
+    or outline.ramp(axis, line, other, position, 1) == 0
+
+  unfold outline.ramp(axis, line, at, position, 0)
+  unfold outline.ramp(axis, line, other, position, 1)
+  riser_ends_treads(outline, axis, line, at)
+  riser_ends_treads(outline, axis, line, other)
+}
+
+proof fn ramps_meet_at_tips(
+  outline: Outline,
+  axis: Axis,
+  line: Int,
+  behind: Int,
+  behind_edge: Int,
+  ahead: Int,
+  ahead_edge: Int,
+  position: Int,
+) {
+  require behind <= position < ahead, 0 <= behind_edge <= 1, 0 <= ahead_edge <= 1
+
+  spec first = outline.ramp(axis, line, behind, position, behind_edge)
+  spec second = outline.ramp(axis, line, ahead, position, ahead_edge)
+  claim first == 0 or second == 0 or (first <= 16 and second <= 16)
+
+  unfold outline.ramp(axis, line, behind, position, behind_edge)
+  unfold outline.ramp(axis, line, ahead, position, ahead_edge)
+  riser_ends_treads(outline, axis, line, behind)
+  riser_ends_treads(outline, axis, line, ahead)
+}
