@@ -120,11 +120,13 @@ pub spec fn Picture.outline(self, threshold: u8) -> Outline {
 pub spec fn Outline.has_break(self, axis: Axis, x: Int, y: Int) -> Bool {
   opaque
 
-  claim if result { 0 <= x < @width and 0 <= y < @height }
+  claim if result {
+    0 <= x < @width and 0 <= y < @height and line_of(axis, x, y) > 0
+  }
 
   0 <= y < min(@height, @breaks.size)
     and 0 <= x < min(@width, @breaks[y].size)
-    and if axis is :rows { @breaks[y][x].0 } else { @breaks[y][x].1 }
+    and if axis is :rows { y > 0 and @breaks[y][x].0 } else { x > 0 and @breaks[y][x].1 }
 }
 
 // Whether there's a break on a pixel's top.

@@ -167,3 +167,142 @@ proof fn ramps_meet_at_tips(
   riser_ends_treads(outline, axis, line, behind)
   riser_ends_treads(outline, axis, line, ahead)
 }
+
+// A pixel has a break on each side where it differs from its neighbor.
+pub proof fn breaks_are_differences(picture: Picture, threshold: u8, x: Int, y: Int) {
+  spec outline = picture.outline(threshold)
+  claim outline.has_break(:rows, x, y) == differs_toward(picture, threshold, x, y, 0)
+  claim outline.has_break(:rows, x, y + 1) == differs_toward(picture, threshold, x, y, 1)
+  claim outline.has_break(:columns, x, y) == differs_toward(picture, threshold, x, y, 2)
+  claim outline.has_break(:columns, x + 1, y) == differs_toward(picture, threshold, x, y, 3)
+}
+
+pub spec fn differs_toward(picture: Picture, threshold: u8, x: Int, y: Int, side: Int) -> Bool {
+  (u, v) = (beside_x(x, side), beside_y(y, side))
+  picture.contains(x, y)
+    and picture.contains(u, v)
+    and differ(picture.at(x, y), picture.at(u, v), threshold)
+}
+
+pub proof fn shares_need_breaks(
+  picture: Picture,
+  threshold: u8,
+  protected: read Mask?,
+  x: Int,
+  y: Int,
+) {
+  spec outline = picture.outline(threshold)
+  claim every side in 0..4 { outline.share(protected, x, y, side) >= 0 }
+  claim every side in 0..4 {
+    outline.share(protected, x, y, side) == 0 or differs_toward(picture, threshold, x, y, side)
+  }
+
+  claim outline.share(protected, x, y, 0) + outline.share(protected, x, y, 1) < 128
+  claim outline.share(protected, x, y, 2) + outline.share(protected, x, y, 3) < 128
+
+  breaks_are_differences(picture, threshold, x, y)
+  weight_needs_break(outline, :rows, y, x, 0)
+  weight_needs_break(outline, :rows, y, x, 1)
+  weight_needs_break(outline, :columns, x, y, 0)
+  weight_needs_break(outline, :columns, x, y, 1)
+  weights_are_light(outline, :rows, y, x)
+  weights_are_light(outline, :columns, x, y)
+}
+
+// The mean is within any limits that hold for the pixel and the neighbors that it takes from.
+pub proof fn mean_is_between(
+  picture: Picture,
+  threshold: u8,
+  protected: read Mask?,
+  x: Int,
+  y: Int,
+  k: Int,
+  low: Int,
+  high: Int,
+) {
+  require low <= channel(picture.at(x, y), k) <= high
+  require every side in 0..4 {
+    picture.outline(threshold).share(protected, x, y, side) == 0
+      or low <= channel(picture.at(beside_x(x, side), beside_y(y, side)), k) <= high
+  }
+
+  claim low <= picture.mean(threshold, protected, x, y, k) <= high
+
+  outline = picture.outline(threshold)
+  (above, below) = (outline.share(protected, x, y, 0), outline.share(protected, x, y, 1))
+  (left, right) = (outline.share(protected, x, y, 2), outline.share(protected, x, y, 3))
+  shares_need_breaks(picture, threshold, protected, x, y)
+  part_is_between(channel(picture.at(x, y), k), 256 - above - below - left - right, low, high)
+  part_is_between(channel(picture.at(x, y - 1), k), above, low, high)
+  part_is_between(channel(picture.at(x, y + 1), k), below, low, high)
+  part_is_between(channel(picture.at(x - 1, y), k), left, low, high)
+  part_is_between(channel(picture.at(x + 1, y), k), right, low, high)
+  unfold picture.mean(threshold, protected, x, y, k)
+}
+
+proof fn part_is_between(value: Int, weight: Int, low: Int, high: Int) {
+  require weight == 0 or (weight > 0 and low <= value <= high)
+  claim low * weight <= value * weight <= high * weight
+}
+
+pub proof fn smoothed_has_means(
+  picture: Picture,
+  threshold: u8,
+  protected: read Mask?,
+  x: Int,
+  y: Int,
+) {
+  claim every k in 0..4 {
+    channel(picture.smoothed(threshold, protected, x, y), k)
+      == picture.mean(threshold, protected, x, y, k)
+  }
+
+  mean_is_between(picture, threshold, protected, x, y, 0, 0, 255)
+  mean_is_between(picture, threshold, protected, x, y, 1, 0, 255)
+  mean_is_between(picture, threshold, protected, x, y, 2, 0, 255)
+  mean_is_between(picture, threshold, protected, x, y, 3, 0, 255)
+  unfold picture.smoothed(threshold, protected, x, y)
+}
+
+pub proof fn unshared_pixel_stays(
+  picture: Picture,
+  threshold: u8,
+  protected: read Mask?,
+  x: Int,
+  y: Int,
+) {
+  require every side in 0..4 { picture.outline(threshold).share(protected, x, y, side) == 0 }
+  claim picture.smoothed(threshold, protected, x, y) == picture.at(x, y)
+
+  own = picture.at(x, y)
+  prove every k in 0..4 {
+    picture.mean(threshold, protected, x, y, k) == channel(own, k)
+  } by {
+    mean_is_between(picture, threshold, protected, x, y, k, channel(own, k), channel(own, k))
+  }
+
+  has_smoothed_color(picture, threshold, protected, x, y, own)
+}
+
+pub proof fn has_smoothed_color(
+  picture: Picture,
+  threshold: u8,
+  protected: read Mask?,
+  x: Int,
+  y: Int,
+  color: u32,
+) {
+  require every k in 0..4 {
+    channel(color, k) == picture.mean(threshold, protected, x, y, k)
+  }
+
+  claim color == picture.smoothed(threshold, protected, x, y)
+
+  prove color
+    == channel(color, 0)
+      + 0x100 * channel(color, 1)
+      + 0x1_0000 * channel(color, 2)
+      + 0x100_0000 * channel(color, 3)
+
+  unfold picture.smoothed(threshold, protected, x, y)
+}

@@ -1,0 +1,146 @@
+// The promises that a user relies on. Each of the four calls in destair.stet claims to give
+// `Picture.smoothed` of every pixel, so what's proved of that here holds for them all.
+part src/proofs/rectangles
+
+import ./src/color { channel }
+import ./src/mask { Mask }
+import ./src/model { Picture, beside_x, beside_y, differ, protects }
+
+pub proof fn protected_pixel_never_changes(
+  picture: Picture,
+  threshold: u8,
+  mask: Mask,
+  x: Int,
+  y: Int,
+) {
+  require mask.is_protected(x, y)
+  claim picture.smoothed(threshold, mask, x, y) == picture.at(x, y)
+
+  model.unshared_pixel_stays(picture, threshold, mask, x, y)
+}
+
+// A pixel is in a flat area if it looks like each neighbor that it has.
+pub proof fn flat_area_never_changes(
+  picture: Picture,
+  threshold: u8,
+  protected: read Mask?,
+  x: Int,
+  y: Int,
+) {
+  require every side in 0..4 {
+    (u, v) = (beside_x(x, side), beside_y(y, side))
+    not picture.contains(u, v) or not differ(picture.at(x, y), picture.at(u, v), threshold)
+  }
+
+  claim picture.smoothed(threshold, protected, x, y) == picture.at(x, y)
+
+  model.shares_need_breaks(picture, threshold, protected, x, y)
+  model.unshared_pixel_stays(picture, threshold, protected, x, y)
+}
+
+// Each channel stays within those of the pixel and its neighbors, leaving out any that are
+// protected.
+pub proof fn no_color_is_invented_or_spread(
+  picture: Picture,
+  threshold: u8,
+  protected: read Mask?,
+  x: Int,
+  y: Int,
+  k: Int,
+  low: Int,
+  high: Int,
+) {
+  require 0 <= k < 4, low <= channel(picture.at(x, y), k) <= high
+  require every side in 0..4 {
+    (u, v) = (beside_x(x, side), beside_y(y, side))
+    not picture.contains(u, v)
+      or protects(protected, u, v)
+      or low <= channel(picture.at(u, v), k) <= high
+  }
+
+  claim low <= channel(picture.smoothed(threshold, protected, x, y), k) <= high
+
+  model.shares_need_breaks(picture, threshold, protected, x, y)
+  model.mean_is_between(picture, threshold, protected, x, y, k, low, high)
+  model.smoothed_has_means(picture, threshold, protected, x, y)
+}
+
+// The pixels from `left` up to `right`, in the rows from `top` up to `bottom`.
+pub spec data Rectangle { left: Int, top: Int, right: Int, bottom: Int }
+
+pub spec fn Rectangle.contains(self, x: Int, y: Int) -> Bool {
+  @left <= x < @right and @top <= y < @bottom
+}
+
+// Whether a rectangle of at least 2 by 2 pixels is drawn in a picture. Its pixels look like their
+// neighbors inside it, and differ from those outside. It may touch the frame's border.
+pub spec fn Rectangle.is_drawn_in(self, picture: Picture, threshold: u8) -> Bool {
+  0 <= @left
+    and @left + 2 <= @right <= picture.width
+    and 0 <= @top
+    and @top + 2 <= @bottom <= picture.height
+    and every y in @top..@bottom {
+      every x in @left..@right {
+        every side in 0..4 {
+          (u, v) = (beside_x(x, side), beside_y(y, side))
+          if picture.contains(u, v) {
+            differ(picture.at(x, y), picture.at(u, v), threshold) != @contains(u, v)
+          }
+        }
+      }
+    }
+}
+
+pub proof fn rectangle_never_changes(
+  picture: Picture,
+  threshold: u8,
+  protected: read Mask?,
+  rectangle: Rectangle,
+  x: Int,
+  y: Int,
+) {
+  require rectangle.is_drawn_in(picture, threshold), rectangle.contains(x, y)
+  claim picture.smoothed(threshold, protected, x, y) == picture.at(x, y)
+
+  prove every side in 0..4 { picture.outline(threshold).side_weight(x, y, side) == 0 } by {
+    no_weight_touches_rectangle(picture, threshold, rectangle, x, y, side)
+  }
+
+  model.unshared_pixel_stays(picture, threshold, protected, x, y)
+}
+
+// A pixel beside a rectangle stays within the colors that are outside it.
+pub proof fn rectangle_never_spreads(
+  picture: Picture,
+  threshold: u8,
+  protected: read Mask?,
+  rectangle: Rectangle,
+  x: Int,
+  y: Int,
+  k: Int,
+  low: Int,
+  high: Int,
+) {
+  require rectangle.is_drawn_in(picture, threshold)
+  require 0 <= k < 4, low <= channel(picture.at(x, y), k) <= high
+  require every side in 0..4 {
+    (u, v) = (beside_x(x, side), beside_y(y, side))
+    not picture.contains(u, v)
+      or rectangle.contains(u, v)
+      or low <= channel(picture.at(u, v), k) <= high
+  }
+
+  claim low <= channel(picture.smoothed(threshold, protected, x, y), k) <= high
+
+  prove every side in 0..4 {
+    if rectangle.contains(beside_x(x, side), beside_y(y, side)) {
+      picture.outline(threshold).side_weight(x, y, side) == 0
+    }
+  } by {
+    no_weight_touches_rectangle(picture, threshold, rectangle, x, y, side)
+  }
+
+  model.shares_need_breaks(picture, threshold, protected, x, y)
+  model.mean_is_between(picture, threshold, protected, x, y, k, low, high)
+  model.smoothed_has_means(picture, threshold, protected, x, y)
+}

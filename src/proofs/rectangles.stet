@@ -1,0 +1,204 @@
+// Why no stair runs along a rectangle's side.
+part of proved
+
+import ../model { Outline, axis_of }
+import ../tile { Axis, line_of, position_of }
+
+proof fn no_weight_touches_rectangle(
+  picture: Picture,
+  threshold: u8,
+  rectangle: Rectangle,
+  x: Int,
+  y: Int,
+  side: Int,
+) {
+  require rectangle.is_drawn_in(picture, threshold), 0 <= side < 4
+  require rectangle.contains(x, y) or rectangle.contains(beside_x(x, side), beside_y(y, side))
+  claim picture.outline(threshold).side_weight(x, y, side) == 0
+
+  (outline, axis) = (picture.outline(threshold), axis_of(side))
+  lines = if axis is :rows {
+    rectangle
+  } else {
+    Rectangle {
+      left: rectangle.top,
+      top: rectangle.left,
+      right: rectangle.bottom,
+      bottom: rectangle.right,
+    }
+  }
+
+  (line, position, edge) = (line_of(axis, x, y), position_of(axis, x, y), side % 2)
+  rectangle_has_plain_sides(picture, threshold, rectangle, axis, lines)
+  no_ramp_along(
+    outline,
+    axis,
+    lines,
+    line,
+    outline.end_ahead(axis, line + edge, position),
+    position,
+    edge,
+  )
+  no_ramp_along(
+    outline,
+    axis,
+    lines,
+    line,
+    outline.end_behind(axis, line + edge, position),
+    position,
+    edge,
+  )
+  unfold outline.weight(axis, line, position, edge)
+}
+
+// Whether a rectangle of lines and positions has breaks all around it, except at the frame's
+// border, and none inside.
+spec fn has_plain_sides(outline: Outline, axis: Axis, lines: Rectangle) -> Bool {
+  lines.top + 2 <= lines.bottom
+    and lines.left + 2 <= lines.right
+    and (every line in lines.top..lines.bottom { is_plain_line(outline, axis, lines, line) })
+}
+
+spec fn is_plain_line(outline: Outline, axis: Axis, lines: Rectangle, line: Int) -> Bool {
+  opaque
+
+  (every at in lines.left..lines.right {
+    outline.along(axis, line, at) == (line == lines.top and line > 0)
+      and outline.along(axis, line + 1, at)
+        == (line + 1 == lines.bottom and line + 1 < line_of(axis, outline.width, outline.height))
+  })
+    and (every at in lines.left + 1..lines.right { not outline.across(axis, line, at) })
+    and (outline.across(axis, line, lines.left) or is_border(outline, axis, lines.left))
+    and (outline.across(axis, line, lines.right) or is_border(outline, axis, lines.right))
+}
+
+spec fn is_border(outline: Outline, axis: Axis, at: Int) -> Bool {
+  at == 0 or at == position_of(axis, outline.width, outline.height)
+}
+
+proof fn rectangle_has_plain_sides(
+  picture: Picture,
+  threshold: u8,
+  rectangle: Rectangle,
+  axis: Axis,
+  lines: Rectangle,
+) {
+  require rectangle.is_drawn_in(picture, threshold)
+  require lines
+    == if axis is :rows {
+      rectangle
+    } else {
+      Rectangle {
+        left: rectangle.top,
+        top: rectangle.left,
+        right: rectangle.bottom,
+        bottom: rectangle.right,
+      }
+    }
+
+  claim has_plain_sides(picture.outline(threshold), axis, lines)
+
+  outline = picture.outline(threshold)
+  prove every line in lines.top..lines.bottom { is_plain_line(outline, axis, lines, line) } by {
+    unfold is_plain_line(outline, axis, lines, line)
+    prove every at in lines.left..lines.right {
+      outline.along(axis, line, at) == (line == lines.top and line > 0)
+        and outline.along(axis, line + 1, at)
+          == (line + 1 == lines.bottom and line + 1 < line_of(axis, outline.width, outline.height))
+        and (at == lines.left or not outline.across(axis, line, at))
+    } by {
+      breaks_around(
+        picture,
+        threshold,
+        rectangle,
+        position_of(axis, at, line),
+        line_of(axis, at, line),
+      )
+    }
+
+    breaks_around(
+      picture,
+      threshold,
+      rectangle,
+      position_of(axis, lines.left, line),
+      line_of(axis, lines.left, line),
+    )
+    breaks_around(
+      picture,
+      threshold,
+      rectangle,
+      position_of(axis, lines.right - 1, line),
+      line_of(axis, lines.right - 1, line),
+    )
+  }
+}
+
+proof fn breaks_around(picture: Picture, threshold: u8, rectangle: Rectangle, x: Int, y: Int) {
+  require rectangle.is_drawn_in(picture, threshold), rectangle.contains(x, y)
+
+  spec outline = picture.outline(threshold)
+  claim outline.has_break(:rows, x, y) == (y == rectangle.top and y > 0)
+  claim outline.has_break(:rows, x, y + 1) == (y + 1 == rectangle.bottom and y + 1 < picture.height)
+  claim outline.has_break(:columns, x, y) == (x == rectangle.left and x > 0)
+  claim outline.has_break(:columns, x + 1, y)
+    == (x + 1 == rectangle.right and x + 1 < picture.width)
+
+  prove every side in 0..4 {
+    (u, v) = (beside_x(x, side), beside_y(y, side))
+    if picture.contains(u, v) {
+      differ(picture.at(x, y), picture.at(u, v), threshold) != rectangle.contains(u, v)
+    }
+  }
+
+  model.breaks_are_differences(picture, threshold, x, y)
+}
+
+proof fn no_ramp_along(
+  outline: Outline,
+  axis: Axis,
+  lines: Rectangle,
+  line: Int,
+  at: Int,
+  position: Int,
+  edge: Int,
+) {
+  require has_plain_sides(outline, axis, lines), 0 <= edge <= 1
+  require lines.left <= position < lines.right, lines.top <= line + edge <= lines.bottom
+  claim outline.ramp(axis, line, at, position, edge) == 0
+
+  inside = min(line + edge, lines.bottom - 1)
+  model.ramp_needs_break(outline, axis, line, at, position, edge)
+  unfold outline.ramp(axis, line, at, position, edge)
+  unfold is_plain_line(outline, axis, lines, inside)
+  unfold is_plain_line(outline, axis, lines, lines.top + 1)
+  unfold is_plain_line(outline, axis, lines, lines.bottom - 2)
+  unfold outline.is_straight(axis, line + edge, lines.left)
+  unfold outline.is_straight(axis, line + edge, lines.right)
+  unfold outline.is_falling(axis, line, at)
+  unfold outline.is_rising(axis, line, at)
+  if outline.ramp(axis, line, at, position, edge) != 0 {
+    prove line + edge == lines.top or line + edge == lines.bottom
+    prove lines.left <= at <= lines.right
+    prove outline.across(axis, line, at) and not is_border(outline, axis, at) by {
+      model.riser_ends_treads(outline, axis, line, at)
+    }
+
+    prove is_plain_line(outline, axis, lines, lines.top + 1)
+      and is_plain_line(outline, axis, lines, lines.bottom - 2)
+      and is_plain_line(outline, axis, lines, inside)
+    prove not outline.along(axis, lines.top + 1, lines.left)
+      and not outline.along(axis, lines.top + 1, lines.right - 1)
+    prove not outline.along(axis, lines.bottom - 1, lines.left)
+      and not outline.along(axis, lines.bottom - 1, lines.right - 1)
+    prove if at == lines.left or at == lines.right {
+      outline.across(axis, inside, at)
+        and outline.across(axis, lines.top + 1, at)
+        and outline.across(axis, lines.bottom - 2, at)
+    }
+
+    prove at == lines.left or at == lines.right or not outline.across(axis, inside, at)
+    prove at == lines.left
+      or at == lines.right
+      or (outline.along(axis, line + edge, at - 1) and outline.along(axis, line + edge, at))
+  }
+}
