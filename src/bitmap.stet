@@ -3,17 +3,24 @@
 //
 // There's a blank tile at each end of a strip, so code that looks at a bit's surroundings needs no
 // cases for the sides.
-import ./tile { Axis, Patch, Tile, blank, each_row, rows_in, tile_height, tile_width }
+part proofs/bitmap
+
+import ./layers { Layer }
+import ./tile { Axis, Patch, Tile, blank, each_row, has_pixel, rows_in, tile_height, tile_width }
 
 // The number of tiles from one strip to the next. Any width gives one in this range.
 type Pitch = Int where 1 <= it <= 1 << 51
 
 // Only the bits of a strip's number that are in `wrap` choose its place.
 pub type Bitmap { tiles: List<Tile>, pitch: Pitch, wrap: u8 }
+  claim Int(@wrap) & (Int(@wrap) + 1) == 0
+  claim @tiles.size == (@wrap + 1) * @pitch + 1
+  claim every place in 0..@wrap + 2 { @tiles[place * @pitch] == blank }
 
 // Makes a blank bitmap that holds any run of so many strips.
 pub fn Bitmap.new(width: Size, strips: Size) -> Bitmap {
   require 1 <= strips <= 256
+  claim result.has_room(width, strips)
 
   size = 1 << (strips - 1).bit_width()
 
@@ -24,19 +31,32 @@ pub fn Bitmap.new(width: Size, strips: Size) -> Bitmap {
 
 pub inline fn Bitmap.words(self) -> Size { @pitch - 1 }
 
-inline fn Bitmap.start_of(self, strip: Int) -> Int { Int(u8.wrap(strip) & @wrap) * @pitch + 1 }
+inline fn Bitmap.start_of(self, strip: Int) -> Int {
+  claim result == @place_of(strip) * @pitch + 1
+  claim 1 <= result <= @tiles.size - @pitch
+
+  Int(u8.wrap(strip) & @wrap) * @pitch + 1
+}
 
 pub inline fn Bitmap.strip(self, strip: Int) -> edit [Tile] {
   @tiles[@start_of(strip)..][..@words()]
 }
 
-pub inline fn Bitmap.tile(self, strip: Int, word: Int) -> edit Tile {
-  @tiles[@start_of(strip) + word]
-}
+inline fn Bitmap.tile(self, strip: Int, word: Int) -> edit Tile { @tiles[@start_of(strip) + word] }
 
 // Returns a strip and the two next to it, with the blank tiles at their ends. A loop passes the
 // same number of words to each bitmap that it reads, and then needs no checks of its indexes.
 pub inline fn Bitmap.around(self, strip: Int, words: Size) -> Patch {
+  proved require words == @words()
+  claim result.spans(words)
+  claim every y in -tile_height..2 * tile_height {
+    every x in -tile_width..tile_width * (words + 1) {
+      result.has(x, y) == @bit(x, tile_height * strip + y)
+    }
+  } by {
+    tile_has_bits(self, x, tile_height * strip + y)
+  }
+
   Patch {
     above: @tiles[@start_of(strip - 1) - 1..][..words + 2],
     own: @tiles[@start_of(strip) - 1..][..words + 2],
@@ -44,24 +64,123 @@ pub inline fn Bitmap.around(self, strip: Int, words: Size) -> Patch {
   }
 }
 
-pub inline fn Bitmap.word(self, y: Int, word: Int) -> edit u64 { @tile(y >> 3, word)[y & 7] }
+inline fn Bitmap.word(self, y: Int, word: Int) -> edit u64 { @tile(y >> 3, word)[y & 7] }
 
-pub inline fn Bitmap.has(self, y: Int, x: Int) -> Bool { (@word(y, x >> 6) >> (x & 63)) & 1 == 1 }
+pub inline fn Bitmap.has(self, y: Int, x: Int) -> Bool {
+  proved require -tile_width <= x < tile_width * (@words() + 1)
+  claim result == @bit(x, y)
+
+  proof tile_has_bits(self, x, y)
+  (@word(y, x >> 6) >> (x & 63)) & 1 == 1
+}
 
 // Returns the 16 bits of a line that begin at a position, which may be from -64 up to the line's
 // length.
 pub inline fn Bitmap.window(self, axis: Axis, line: Int, position: Int) -> u16 {
-  if axis is :rows {
-    (low, high) = (@word(line, position >> 6), @word(line, (position + 15) >> 6))
-    return u16.wrap((low >> (position & 63)) | ((high <<% 1) <<% (63 - (position & 63))))
+  proved require if axis is :rows {
+    -tile_width <= position <= tile_width * @words()
+  } else {
+    0 <= line <= tile_width * @words()
   }
 
-  column = u64(1) << (line & 63)
+  claim every k in 0..16 { has_bit(result, k) == @bit_at(axis, line, position + k) }
+
+  if axis is :rows { @row_window(line, position) } else { @column_window(line, position) }
+}
+
+inline fn Bitmap.row_window(self, y: Int, x: Int) -> u16 {
+  proved require -tile_width <= x <= tile_width * @words()
+  claim every k in 0..16 { has_bit(result, k) == @bit(x + k, y) } by {
+    tile_has_bits(self, x + k, y)
+  }
+
+  join_bits(@word(y, x >> 6), @word(y, (x + 15) >> 6), x & 63)
+}
+
+inline fn join_bits(low: u64, high: u64, offset: Int) -> u16 {
+  proved require 0 <= offset < 64
+  claim every k in 0..16 {
+    has_bit(result, k) == (has_bit(low, offset + k) or has_bit(high, offset + k - 64))
+  }
+
+  u16.wrap((low >> offset) | ((high <<% 1) <<% (63 - offset)))
+}
+
+inline fn Bitmap.column_window(self, x: Int, y: Int) -> u16 {
+  proved require 0 <= x <= tile_width * @words()
+  claim every k in 0..16 { has_bit(result, k) == @bit(x, y + k) }
+
   var bits: u32 = 0
   for k in 0..3 {
-    rows = @tile((position >> 3) + k, line >> 6)
-    bits |= u32(rows_in(each_row(y => rows[y] & column))) << (tile_height * k)
+    invariant every row in 0..32 {
+      has_bit(bits, row) == (row < tile_height * k and @bit(x, tile_height * (y >> 3) + row))
+    }
+
+    bits |= u32(@column_in((y >> 3) + k, x)) << (tile_height * k)
   }
 
-  u16.wrap(bits >> (position & 7))
+  u16.wrap(bits >> (y & 7))
+}
+
+// Returns a bit for each row of a strip.
+inline fn Bitmap.column_in(self, strip: Int, x: Int) -> u8 {
+  proved require 0 <= x <= tile_width * @words()
+  claim every row in 0..tile_height {
+    has_bit(result, row) == @bit(x, tile_height * strip + row)
+  } by {
+    tile_has_bits(self, x, tile_height * strip + row)
+  }
+
+  column_of(@tile(strip, x >> 6), x & 63)
+}
+
+inline fn column_of(tile: Tile, x: Int) -> u8 {
+  proved require 0 <= x < tile_width
+  claim every y in 0..tile_height { has_bit(result, y) == has_pixel(tile, x, y) }
+
+  rows_in(each_row(y => tile[y] & (u64(1) << x)))
+}
+
+// The claims on bitmaps are written in terms of these definitions.
+
+pub spec fn Bitmap.has_room(self, width: Int, strips: Int) -> Bool {
+  @words() == width.ceil_div(tile_width) and @wrap + 1 >= strips
+}
+
+// Whether it has the right tiles in the strips from `first` up to `end`.
+pub spec fn Bitmap.holds(self, layer: Layer, first: Int, end: Int) -> Bool {
+  every strip in first..end { layer.is_in_strip(@tiles_of(strip), strip) }
+}
+
+// Whether it's as it was before, apart from one strip's place in the ring.
+pub spec fn Bitmap.keeps_all_but(self, before: Bitmap, strip: Int) -> Bool {
+  @pitch == before.pitch
+    and @wrap == before.wrap
+    and every other in strip - @wrap..strip + @wrap + 1 {
+      other == strip or @tiles_of(other) == before.tiles_of(other)
+    }
+}
+
+pub spec fn Bitmap.tiles_of(self, strip: Int) -> [Tile] {
+  opaque
+
+  claim result.size == @words()
+
+  @tiles[@place_of(strip) * @pitch + 1..(@place_of(strip) + 1) * @pitch]
+}
+
+pub spec fn Bitmap.bit(self, x: Int, y: Int) -> Bool {
+  opaque
+
+  0 <= x >> 6 < @words() and has_pixel(@tiles_of(y >> 3)[x >> 6], x & 63, y & 7)
+}
+
+pub spec fn Bitmap.bit_at(self, axis: Axis, line: Int, position: Int) -> Bool {
+  if axis is :rows { @bit(position, line) } else { @bit(line, position) }
+}
+
+spec fn Bitmap.place_of(self, strip: Int) -> Int {
+  claim 0 <= result <= @wrap
+
+  Int(u8.wrap(strip) & @wrap)
 }

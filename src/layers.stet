@@ -1,0 +1,62 @@
+// What a bitmap should hold, in the model's terms. None of this is compiled.
+import ./model { Outline }
+import ./tile { Axis, Patch, Tile, has_pixel, line_of, position_of, tile_height, tile_width }
+
+pub type Kind = breaks | straight | falling | rising
+
+// One fact about each pixel of an outline.
+pub spec data Layer { outline: Outline, axis: Axis, kind: Kind }
+
+pub spec fn Layer.has(self, x: Int, y: Int) -> Bool {
+  (line, position) = (line_of(@axis, x, y), position_of(@axis, x, y))
+  match @kind {
+    :breaks => @outline.has_break(@axis, x, y)
+    :straight => @outline.is_straight(@axis, line, position)
+    :falling => @outline.is_falling(@axis, line, position)
+    :rising => @outline.is_rising(@axis, line, position)
+  }
+}
+
+pub spec fn Layer.is_in_tile(self, tile: Tile, strip: Int, word: Int) -> Bool {
+  opaque
+
+  every y in 0..tile_height {
+    every x in 0..tile_width {
+      has_pixel(tile, x, y) == @has(tile_width * word + x, tile_height * strip + y)
+    }
+  }
+}
+
+pub spec fn Layer.is_in_strip(self, tiles: [Tile], strip: Int) -> Bool {
+  opaque
+
+  tiles.size == @outline.width.ceil_div(tile_width)
+    and every word in 0..tiles.size { @is_in_tile(tiles[word], strip, word) }
+}
+
+// Whether the patch around a tile is right in its rows from `top` up to `bottom`.
+pub spec fn Layer.is_in_patch(
+  self,
+  patch: Patch,
+  strip: Int,
+  word: Int,
+  top: Int,
+  bottom: Int,
+) -> Bool {
+  patch.spans(1) and every y in top..bottom {
+    every x in -tile_width..2 * tile_width {
+      patch.has(x, y) == @has(tile_width * word + x, tile_height * strip + y)
+    }
+  }
+}
+
+// Whatever a layer has is at the corner of a pixel that has a break.
+pub proof fn needs_break(layer: Layer, x: Int, y: Int) {
+  claim if layer.has(x, y) {
+    layer.outline.has_break(:rows, x, y) or layer.outline.has_break(:columns, x, y)
+  }
+
+  (line, position) = (line_of(layer.axis, x, y), position_of(layer.axis, x, y))
+  unfold layer.outline.is_straight(layer.axis, line, position)
+  model.riser_ends_treads(layer.outline, layer.axis, line, position)
+}
