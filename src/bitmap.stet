@@ -42,6 +42,12 @@ pub inline fn Bitmap.strip(self, strip: Int) -> edit [Tile] {
   @tiles[@start_of(strip)..][..@words()]
 }
 
+pub inline fn Bitmap.clear(edit self, strip: Int) {
+  claim @keeps_all_but(old self, strip) and @is_blank(strip)
+
+  @strip(strip).fill(blank)
+}
+
 inline fn Bitmap.tile(self, strip: Int, word: Int) -> edit Tile { @tiles[@start_of(strip) + word] }
 
 // Returns a strip and the two next to it, with the blank tiles at their ends. A loop passes the
@@ -159,6 +165,10 @@ pub spec fn Bitmap.keeps_all_but(self, before: Bitmap, strip: Int) -> Bool {
     and every other in strip - @wrap..strip + @wrap + 1 {
       other == strip or @tiles_of(other) == before.tiles_of(other)
     }
+}
+
+pub spec fn Bitmap.is_blank(self, strip: Int) -> Bool {
+  every word in 0..@words() { @tiles_of(strip)[word] == blank }
 }
 
 pub spec fn Bitmap.tiles_of(self, strip: Int) -> [Tile] {

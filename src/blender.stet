@@ -2,7 +2,6 @@
 //
 // Each step works on a strip of rows, and runs some strips ahead of the next step. So only the
 // strips in between are kept, and their pixels are still in the cache when they're mixed.
-import ./areas
 import ./breaks { Breaks }
 import ./layout { Layout }
 import ./margin { Margin }
@@ -10,14 +9,11 @@ import ./mask { Mask }
 import ./mixing
 import ./prefetcher { Prefetcher }
 import ./saved_row { SavedRow }
+import ./scene { Scene, reach }
 import ./sweep { Sweep }
 import ./tile { tile_height }
 import ./turns { Edges }
 import ./weights { StripWeights }
-
-// No pixel's new color depends on one that's more than this many strips away. The farthest that
-// matter are at the other end of its own tread, and one ramp's length past its riser.
-const reach = areas.max_tread / tile_height
 
 // The band is in the strips from `first` up to `end`, and the weights are those of `current`.
 pub type Blender {

@@ -1,12 +1,12 @@
 import random
 
-fn differ(a: u32, b: u32, threshold: u8) -> Bool {
+fn are_unlike(a: u32, b: u32, threshold: u8) -> Bool {
   [0, 1, 2, 3].any(k => (Int(a.le_bytes()[k]) - Int(b.le_bytes()[k])).abs() > threshold)
 }
 
 fn has_break(a: u32, b: u32, threshold: u8) -> Bool {
   found = compare([a; group_size], [b; group_size], threshold)
-  expect found == if differ(a, b, threshold) { 0xffff } else { 0 }
+  expect found == if are_unlike(a, b, threshold) { 0xffff } else { 0 }
   found != 0
 }
 
@@ -34,8 +34,9 @@ test "the bitmaps hold exactly the borders between pixels that differ" {
     for x in 0..width + 64 {
       at = y * layout.stride + x
       is_inside = x < width and y < height
-      has_top = is_inside and y > 0 and differ(pixels[at], pixels[at - layout.stride], threshold)
-      has_left = is_inside and x > 0 and differ(pixels[at], pixels[at - 1], threshold)
+      has_top =
+        is_inside and y > 0 and are_unlike(pixels[at], pixels[at - layout.stride], threshold)
+      has_left = is_inside and x > 0 and are_unlike(pixels[at], pixels[at - 1], threshold)
       expect breaks.top.has(y, x) == has_top and breaks.left.has(y, x) == has_left
     }
   }

@@ -1,3 +1,5 @@
+import ./model { Picture }
+
 // Where a frame's rows are in its buffer. The stride is the number of pixels from the start of one
 // row to the start of the next.
 pub data Layout { width: Size, height: Size, stride: Size } where width <= stride
@@ -28,6 +30,28 @@ pub inline fn Layout.row(self, pixels: [u32], y: Int) -> [u32] {
 // Vector code reads a little past the ends of a row, so it works on such a copy at the buffer's
 // ends.
 pub fn copy_available(pixels: [u32], start: Int, edit to: [u32]) {
+  proved require -1 <= start <= pixels.size
+  claim never panics
+  claim every k in 0..to.size {
+    if 0 <= start + k < pixels.size { to[k] == pixels[start + k] }
+  }
+
   (first, end) = (max(start, 0), min(start + to.size, pixels.size))
   if first < end { to[first - start..end - start].copy_from(pixels[first..end]) }
+}
+
+// Whether a buffer has a picture's rows from `top` on.
+pub spec fn Layout.shows(self, pixels: [u32], picture: Picture, top: Int) -> Bool {
+  @width == picture.width
+    and @height == picture.height
+    and every y in max(top, 0)..@height { @shows_row(pixels, picture, y) }
+}
+
+pub spec fn Layout.shows_row(self, pixels: [u32], picture: Picture, y: Int) -> Bool {
+  opaque
+
+  claim if result { 0 <= y * @stride <= pixels.size - @width }
+
+  0 <= y * @stride <= pixels.size - @width
+    and every x in 0..@width { picture.at(x, y) == pixels[y * @stride + x] }
 }

@@ -5,11 +5,9 @@
 // column whose edge has carried on in every row since the band.
 import ./breaks { Breaks }
 import ./layout { Layout }
+import ./scene { Scene, spare_columns }
 import ./tile { tile_height, tile_width }
 import ./turns
-
-// How a column's edge carries on depends on breaks that are no more than this many columns away.
-const spare_columns = 2
 
 // Has a bit for each such column, and a blank word at each end.
 pub type Margin { columns: List<u64> }

@@ -1,0 +1,99 @@
+// Says which breaks are scanned for a band. None of this is compiled.
+import ./areas { max_tread }
+import ./model { Outline, Picture }
+import ./tile { Axis, tile_height, tile_width }
+
+// No pixel's new color depends on one that's more than this many strips away. The farthest that
+// matter are at the other end of its own tread, and one ramp's length past its riser.
+pub const reach = max_tread / tile_height
+
+// How a column's edge carries on depends on breaks that are no more than this many columns away.
+pub const spare_columns = 2
+
+// A band of a picture, which is in the strips from `first` up to `end`.
+pub spec data Scene {
+  picture: Picture = Picture { width: 0, height: 0, rows: [] },
+  threshold: u8 = 0,
+  first: Int = 0,
+  end: Int = 0,
+}
+
+pub spec fn Scene.words(self) -> Int { @picture.width.ceil_div(tile_width) }
+
+pub spec fn Scene.strips(self) -> Int { @picture.height.ceil_div(tile_height) }
+
+pub spec fn Scene.whole(self) -> Outline { @picture.outline(@threshold) }
+
+// The breaks that are in the scanned tiles.
+pub spec fn Scene.seen(self) -> Outline {
+  opaque
+
+  claim result.width == @picture.width and result.height == @picture.height
+
+  Outline {
+    width: @picture.width,
+    height: @picture.height,
+    breaks: range_list(0, @picture.height).map(
+      y => range_list(0, @picture.width)
+        .map(x => (@sees_break(:rows, x, y), @sees_break(:columns, x, y)))
+    ),
+  }
+}
+
+pub spec fn Scene.sees_break(self, axis: Axis, x: Int, y: Int) -> Bool {
+  @picture.has_break(@threshold, axis, x, y) and @is_scanned(y >> 3, x >> 6)
+}
+
+pub spec fn Scene.is_scanned(self, strip: Int, word: Int) -> Bool {
+  opaque
+
+  @first - reach <= strip < @end + reach
+    and any x in max(tile_width * word - spare_columns, 0)..min(
+      tile_width * (word + 1) + spare_columns,
+      tile_width * @words(),
+    ) {
+      @is_followed(x, strip)
+    }
+}
+
+// Whether a column's edge carries on through all the strips between this one and the band, leaving
+// out the first row of each.
+pub spec fn Scene.is_followed(self, x: Int, strip: Int) -> Bool {
+  opaque
+
+  (every above in strip + 1..@first { @carries_through(x, above) })
+    and (every below in @end..strip { @carries_through(x, below) })
+}
+
+pub spec fn Scene.carries_through(self, x: Int, strip: Int) -> Bool {
+  opaque
+
+  every y in tile_height * strip + 1..tile_height * (strip + 1) {
+    carries_on(@whole(), :columns, x, y)
+  }
+}
+
+// Whether a line has a tread that passes straight by on either side, or a riser.
+pub spec fn carries_on(outline: Outline, axis: Axis, line: Int, at: Int) -> Bool {
+  outline.is_straight(axis, line, at)
+    or outline.is_straight(axis, line + 1, at)
+    or outline.is_riser(axis, line, at)
+}
+
+pub proof fn seen_has_breaks(scene: Scene, axis: Axis, x: Int, y: Int) {
+  about scene.seen().has_break(axis, x, y)
+  claim scene.seen().has_break(axis, x, y) == scene.sees_break(axis, x, y)
+
+  unfold scene.seen()
+  unfold scene.seen().has_break(axis, x, y)
+}
+
+// The band and the strip on each side of it are scanned in full.
+pub proof fn near_tile_is_scanned(scene: Scene, strip: Int, word: Int) {
+  require scene.first - 1 <= strip <= scene.end, 0 <= word < scene.words()
+  claim scene.is_scanned(strip, word)
+
+  prove scene.is_followed(tile_width * word, strip)
+
+  unfold scene.is_scanned(strip, word)
+}
