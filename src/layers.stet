@@ -34,7 +34,7 @@ pub spec fn Layer.is_in_strip(self, tiles: [Tile], strip: Int) -> Bool {
     and every word in 0..tiles.size { @is_in_tile(tiles[word], strip, word) }
 }
 
-// Whether the patch around a tile is right in its rows from `top` up to `bottom`.
+// Whether a patch that starts at a tile is right in its rows from `top` up to `bottom`.
 pub spec fn Layer.is_in_patch(
   self,
   patch: Patch,
@@ -43,9 +43,41 @@ pub spec fn Layer.is_in_patch(
   top: Int,
   bottom: Int,
 ) -> Bool {
-  patch.spans(1) and every y in top..bottom {
-    every x in -tile_width..2 * tile_width {
+  opaque
+
+  every y in top..bottom {
+    every x in -tile_width..tile_width * (patch.own.size - 1) {
       patch.has(x, y) == @has(tile_width * word + x, tile_height * strip + y)
+    }
+  }
+}
+
+pub proof fn patch_moves(
+  layer: Layer,
+  strips: Patch,
+  patch: Patch,
+  strip: Int,
+  word: Int,
+  top: Int,
+  bottom: Int,
+) {
+  require layer.is_in_patch(strips, strip, 0, top, bottom),
+    -tile_height <= top,
+    bottom <= 2 * tile_height
+  require 0 <= word < strips.own.size - 2,
+    strips.spans(strips.own.size - 2),
+    patch == strips.at(word)
+  claim layer.is_in_patch(patch, strip, word, top, bottom)
+
+  unfold layer.is_in_patch(strips, strip, 0, top, bottom)
+  unfold layer.is_in_patch(patch, strip, word, top, bottom)
+}
+
+// Whether a strip has no breaks.
+pub spec fn is_empty(outline: Outline, strip: Int) -> Bool {
+  every y in tile_height * strip..tile_height * (strip + 1) {
+    every x in 0..outline.width {
+      not outline.has_break(:rows, x, y) and not outline.has_break(:columns, x, y)
     }
   }
 }

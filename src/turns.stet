@@ -10,19 +10,30 @@
 //     falling        rising        a thin line, falling   a corner    a dash
 //
 // The comments describe rows, and the same code reads columns.
+part proofs/turns
+
 import ./bitmap { Bitmap }
 import ./breaks { Breaks }
-import ./tile { Axis, Patch, Tile, blank, each_row, either, is_blank }
+import ./layers { Kind, Layer }
+import ./model { Corner, Outline }
+import ./tile {
+  Axis, Patch, Tile, blank, each_row, either, has_pixel, is_blank, line_of, position_of,
+  tile_height, tile_width,
+}
 
 // The treads and risers of one axis.
 pub data Edges {
   straight: Bitmap,  // A tread passes the pixel's top left corner, and nothing joins it there.
   falling: Bitmap,   // The pixel's left side is a riser of this kind.
   rising: Bitmap,
+  outline: ProofOnly<Outline> = proof_only(Outline { width: 0, height: 0, breaks: [] }),
 }
 
 // Makes room for so many strips at a time.
 pub fn Edges.new(width: Size, strips: Size) -> Edges {
+  proved require 1 <= strips <= 256
+  claim result.has_room(width, strips)
+
   Edges {
     straight: Bitmap(width, strips),
     falling: Bitmap(width, strips),
@@ -30,14 +41,33 @@ pub fn Edges.new(width: Size, strips: Size) -> Edges {
   }
 }
 
+// Stands in for `find` in a strip that has no breaks.
 pub fn Edges.clear(edit self, strip: Int) {
-  @straight.strip(strip).fill(blank)
-  @falling.strip(strip).fill(blank)
-  @rising.strip(strip).fill(blank)
+  proved require @has_room(@outline.width, 1), layers.is_empty(@outline, strip)
+  claim never panics
+  claim terminates
+  claim @keeps_all_but(old self, strip)
+  claim every axis: Axis { @holds(axis, strip, strip + 1) }
+
+  @straight.clear(strip)
+  @falling.clear(strip)
+  @rising.clear(strip)
+  prove every axis: Axis { @holds(axis, strip, strip + 1) } by {
+    bitmap.blank_strip_has_layer(@straight, @layer(axis, :straight), strip)
+    bitmap.blank_strip_has_layer(@falling, @layer(axis, :falling), strip)
+    bitmap.blank_strip_has_layer(@rising, @layer(axis, :rising), strip)
+  }
 }
 
 // Finds a strip's edges, from its breaks and those of the strip above. Rows need the one below too.
 pub simd fn Edges.find(edit self, breaks: Breaks, axis: Axis, strip: Int) {
+  proved require @outline == breaks.scene.seen(), is_near(strip)
+  proved require @has_room(@outline.width, 1), breaks.has_room(@outline.width, 1)
+  proved require breaks.holds(strip - 1, strip + 1 + Int(axis is :rows))
+  claim never panics
+  claim terminates
+  claim @keeps_all_but(old self, strip) and @holds(axis, strip, strip + 1)
+
   match axis {
     :rows => @find_with(breaks.top, breaks.left, :rows, strip)
     :columns => @find_with(breaks.left, breaks.top, :columns, strip)
@@ -45,25 +75,126 @@ pub simd fn Edges.find(edit self, breaks: Breaks, axis: Axis, strip: Int) {
 }
 
 inline fn Edges.find_with(edit self, along: Bitmap, across: Bitmap, axis: Axis, strip: Int) {
+  spec bottom = if axis is :rows { 2 * tile_height } else { tile_height }
+  proved require is_near(strip), @has_room(@outline.width, 1)
+  proved require along.has_room(@outline.width, 1), across.has_room(@outline.width, 1)
+  proved require along.holds(@layer(axis, :breaks), strip - 1, strip + bottom / tile_height)
+  proved require across.holds(@layer(other(axis), :breaks), strip - 1, strip + bottom / tile_height)
+  claim never panics
+  claim @keeps_all_but(old self, strip) and @holds(axis, strip, strip + 1)
+
   words = along.words()
   (along_strips, across_strips) = (along.around(strip, words), across.around(strip, words))
-  edit straight = @straight.strip(strip)[..words]
-  edit falling = @falling.strip(strip)[..words]
-  edit rising = @rising.strip(strip)[..words]
-  for word in 0..words {
-    (lengthwise, crosswise) = (along_strips.at(word), across_strips.at(word))
+  proof {
+    bitmap.patch_has_layer(along, @layer(axis, :breaks), along_strips, strip, -tile_height, bottom)
+    bitmap.patch_has_layer(
+      across,
+      @layer(other(axis), :breaks),
+      across_strips,
+      strip,
+      -tile_height,
+      bottom,
+    )
+  }
+
+  fill_strip(
+    along_strips,
+    across_strips,
+    axis,
+    edit @straight.strip(strip)[..words],
+    edit @falling.strip(strip)[..words],
+    edit @rising.strip(strip)[..words],
+    proof_only(@outline),
+    strip,
+  )
+  proof {
+    bitmap.strip_was_written(@straight, old @straight, strip)
+    bitmap.strip_was_written(@falling, old @falling, strip)
+    bitmap.strip_was_written(@rising, old @rising, strip)
+    unfold @layer(axis, :straight).is_in_strip(@straight.tiles_of(strip), strip)
+    unfold @layer(axis, :falling).is_in_strip(@falling.tiles_of(strip), strip)
+    unfold @layer(axis, :rising).is_in_strip(@rising.tiles_of(strip), strip)
+  }
+}
+
+inline fn fill_strip(
+  along: Patch,
+  across: Patch,
+  axis: Axis,
+  edit straight: [Tile],
+  edit falling: [Tile],
+  edit rising: [Tile],
+  outline: ProofOnly<Outline>,
+  strip: Int,
+) {
+  spec bottom = if axis is :rows { 2 * tile_height } else { tile_height }
+  proved require along.spans(straight.size),
+    across.spans(straight.size),
+    straight.size == falling.size == rising.size
+  proved require show_breaks(along, across, outline, axis, strip, 0, -tile_height, bottom)
+  claim never panics
+  claim every word in 0..straight.size {
+    are_edges(straight[word], falling[word], rising[word], outline, axis, strip, word)
+  }
+
+  for word in 0..straight.size {
+    invariant every done in 0..word {
+      are_edges(straight[done], falling[done], rising[done], outline, axis, strip, done)
+    }
+
+    (lengthwise, crosswise) = (along.at(word), across.at(word))
+    proof {
+      layers.patch_moves(
+        Layer { outline, axis, kind: :breaks },
+        along,
+        lengthwise,
+        strip,
+        word,
+        -tile_height,
+        bottom,
+      )
+      layers.patch_moves(
+        Layer { outline, axis: other(axis), kind: :breaks },
+        across,
+        crosswise,
+        strip,
+        word,
+        -tile_height,
+        bottom,
+      )
+    }
+
     if is_blank(either(lengthwise.center(), crosswise.center())) {
+      proof blank_tile_has_no_edges(lengthwise, crosswise, outline, axis, strip, word, bottom)
       (straight[word], falling[word], rising[word]) = (blank, blank, blank)
       continue
     }
 
     straight[word] = turns(lengthwise, crosswise, axis, 0).straight
     (falling[word], rising[word]) = risers(lengthwise, crosswise, axis)
+    proof tile_has_edges(
+      lengthwise,
+      crosswise,
+      straight[word],
+      falling[word],
+      rising[word],
+      outline,
+      axis,
+      strip,
+      word,
+    )
   }
 }
 
 // Returns the pixels whose line has a tread that passes straight by on either side, or a riser.
 pub inline fn carries_on(along: Patch, across: Patch, axis: Axis) -> Tile {
+  proved require along.spans(1), across.spans(1)
+  claim every y in 0..tile_height {
+    every x in 0..tile_width {
+      has_pixel(result, x, y) == carries_on_in(along, across, axis, x, y)
+    }
+  }
+
   (falling, rising) = risers(along, across, axis)
   treads = either(turns(along, across, axis, 0).straight, turns(along, across, axis, 1).straight)
   either(treads, either(falling, rising))
@@ -71,6 +202,19 @@ pub inline fn carries_on(along: Patch, across: Patch, axis: Axis) -> Tile {
 
 // Returns a tile's falling risers and its rising ones.
 inline fn risers(along: Patch, across: Patch, axis: Axis) -> (Tile, Tile) {
+  proved require along.spans(1), across.spans(1)
+  claim every y in 0..tile_height {
+    every x in 0..tile_width {
+      has_pixel(result.0, x, y) == falls_in(along, across, axis, x, y)
+    }
+  }
+
+  claim every y in 0..tile_height {
+    every x in 0..tile_width {
+      has_pixel(result.1, x, y) == rises_in(along, across, axis, x, y)
+    }
+  }
+
   (higher, top) = (turns(along, across, axis, -1), turns(along, across, axis, 0))
   (bottom, lower) = (turns(along, across, axis, 1), turns(along, across, axis, 2))
 
@@ -103,6 +247,11 @@ type Turns {
 
 // Returns the turns that are some lines on from a tile's pixels.
 inline fn turns(along: Patch, across: Patch, axis: Axis, line: Int) -> Turns {
+  proved require along.spans(1), across.spans(1), -1 <= line <= 2
+  claim every y in 0..tile_height {
+    every x in 0..tile_width { result.has(x, y, corner_in(along, across, axis, x, y, line)) }
+  }
+
   (left, right) = (along.look(axis, line, -1), along.look(axis, line, 0))
   (up, down) = (across.look(axis, line - 1, 0), across.look(axis, line, 0))
   Turns {

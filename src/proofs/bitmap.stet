@@ -65,3 +65,43 @@ pub proof fn strip_was_written(bitmap: Bitmap, before: Bitmap, strip: Int) {
     unfold before.tiles_of(other)
   }
 }
+
+pub proof fn patch_has_layer(
+  bitmap: Bitmap,
+  layer: Layer,
+  patch: Patch,
+  strip: Int,
+  top: Int,
+  bottom: Int,
+) {
+  require patch == bitmap.around(strip, bitmap.words()),
+    -tile_height <= top,
+    bottom <= 2 * tile_height
+  require bitmap.holds(layer, strip + (top >> 3), strip + ((bottom + 7) >> 3))
+  claim layer.is_in_patch(patch, strip, 0, top, bottom)
+
+  has_layer_bits(bitmap, layer, strip + (top >> 3), strip + ((bottom + 7) >> 3))
+  unfold layer.is_in_patch(patch, strip, 0, top, bottom)
+}
+
+// A blank strip is right if the layer's outline has no breaks there.
+pub proof fn blank_strip_has_layer(bitmap: Bitmap, layer: Layer, strip: Int) {
+  require bitmap.is_blank(strip), bitmap.has_room(layer.outline.width, 1)
+  require layers.is_empty(layer.outline, strip)
+  claim bitmap.holds(layer, strip, strip + 1)
+
+  tiles = bitmap.tiles_of(strip)
+  prove every word in 0..tiles.size { layer.is_in_tile(tiles[word], strip, word) } by {
+    prove every y in 0..tile_height {
+      every x in 0..tile_width {
+        not layer.has(tile_width * word + x, tile_height * strip + y)
+      }
+    } by {
+      layers.needs_break(layer, tile_width * word + x, tile_height * strip + y)
+    }
+
+    unfold layer.is_in_tile(tiles[word], strip, word)
+  }
+
+  unfold layer.is_in_strip(tiles, strip)
+}
