@@ -1,5 +1,7 @@
 // Says which breaks are scanned for a band. None of this is compiled.
-import ./areas { max_tread }
+part proofs/scene
+
+import ./areas { max_ramp, max_tread }
 import ./model { Outline, Picture }
 import ./tile { Axis, tile_height, tile_width }
 
@@ -78,22 +80,4 @@ pub spec fn carries_on(outline: Outline, axis: Axis, line: Int, at: Int) -> Bool
   outline.is_straight(axis, line, at)
     or outline.is_straight(axis, line + 1, at)
     or outline.is_riser(axis, line, at)
-}
-
-pub proof fn seen_has_breaks(scene: Scene, axis: Axis, x: Int, y: Int) {
-  about scene.seen().has_break(axis, x, y)
-  claim scene.seen().has_break(axis, x, y) == scene.sees_break(axis, x, y)
-
-  unfold scene.seen()
-  unfold scene.seen().has_break(axis, x, y)
-}
-
-// The band and the strip on each side of it are scanned in full.
-pub proof fn near_tile_is_scanned(scene: Scene, strip: Int, word: Int) {
-  require scene.first - 1 <= strip <= scene.end, 0 <= word < scene.words()
-  claim scene.is_scanned(strip, word)
-
-  prove scene.is_followed(tile_width * word, strip)
-
-  unfold scene.is_scanned(strip, word)
 }
