@@ -68,3 +68,203 @@ pub proof fn followed_column_is_seen(scene: Scene, column: Int, y: Int) {
 
   same_breaks_agree(scene.whole(), scene.seen(), :columns, column, y)
 }
+
+// Each pixel of a band has the same weights in the scanned tiles as in the whole picture.
+pub proof fn band_has_its_weights(scene: Scene, x: Int, y: Int, side: Int) {
+  require 0 <= x < scene.picture.width, scene.first <= y >> 3 < scene.end, 0 <= side < 4
+  claim scene.seen().side_weight(x, y, side) == scene.whole().side_weight(x, y, side)
+
+  if side < 2 {
+    row_is_seen(scene, x, y)
+    same_weight(scene.whole(), scene.seen(), :rows, y, x, side)
+  } else {
+    column_is_seen(scene, x, y)
+    same_weight(scene.whole(), scene.seen(), :columns, x, y, side - 2)
+  }
+}
+
+// Whether a line's edges carry on all the way from a pixel to a corner.
+spec fn is_joined(outline: Outline, axis: Axis, line: Int, position: Int, at: Int) -> Bool {
+  every between in min(position, at) + 1..max(position + 1, at) {
+    carries_on(outline, axis, line, between)
+  }
+}
+
+// Whether two outlines agree wherever a pixel's edges lead, within a tread's length.
+spec fn agree_around(a: Outline, b: Outline, axis: Axis, line: Int, position: Int) -> Bool {
+  opaque
+
+  every at in position + 1 - max_tread..position + 1 + max_tread {
+    if is_joined(a, axis, line, position, at) { agree_at(a, b, axis, line, at) }
+  }
+}
+
+proof fn near_break_is_seen(scene: Scene, x: Int, y: Int) {
+  require scene.first - 1 <= y >> 3 <= scene.end
+  claim every axis: Axis {
+    scene.seen().has_break(axis, x, y) == scene.whole().has_break(axis, x, y)
+  }
+
+  if 0 <= x < scene.picture.width { near_tile_is_scanned(scene, y >> 3, x >> 6) }
+}
+
+proof fn row_is_seen(scene: Scene, x: Int, y: Int) {
+  require scene.first <= y >> 3 < scene.end
+  claim agree_around(scene.whole(), scene.seen(), :rows, y, x)
+
+  prove every at in x + 1 - max_tread..x + 1 + max_tread {
+    agree_at(scene.whole(), scene.seen(), :rows, y, at)
+  } by {
+    prove every row in y - 1..y + 3 {
+      scene.whole().corner(:rows, row, at) == scene.seen().corner(:rows, row, at)
+    } by {
+      near_break_is_seen(scene, at, row)
+      near_break_is_seen(scene, at - 1, row)
+      near_break_is_seen(scene, at, row - 1)
+    }
+
+    same_breaks_agree(scene.whole(), scene.seen(), :rows, y, at)
+  }
+
+  unfold agree_around(scene.whole(), scene.seen(), :rows, y, x)
+}
+
+proof fn column_is_seen(scene: Scene, x: Int, y: Int) {
+  require 0 <= x < scene.picture.width, scene.first <= y >> 3 < scene.end
+  claim agree_around(scene.whole(), scene.seen(), :columns, x, y)
+
+  prove every at in y + 1 - max_tread..y + 1 + max_tread {
+    if is_joined(scene.whole(), :columns, x, y, at) {
+      agree_at(scene.whole(), scene.seen(), :columns, x, at)
+    }
+  } by {
+    joined_column_is_followed(scene, x, y, at, at >> 3)
+    joined_column_is_followed(scene, x, y, at, (at - 1) >> 3)
+    followed_column_is_seen(scene, x, at)
+  }
+
+  unfold agree_around(scene.whole(), scene.seen(), :columns, x, y)
+}
+
+proof fn joined_column_is_followed(scene: Scene, x: Int, y: Int, at: Int, strip: Int) {
+  require scene.first <= y >> 3 < scene.end,
+    is_joined(scene.whole(), :columns, x, y, at),
+    (at - 1) >> 3 <= strip <= at >> 3
+  claim scene.is_followed(x, strip)
+
+  prove every above in strip + 1..scene.first { scene.carries_through(x, above) } by {
+    unfold scene.carries_through(x, above)
+  }
+
+  prove every below in scene.end..strip { scene.carries_through(x, below) } by {
+    unfold scene.carries_through(x, below)
+  }
+
+  unfold scene.is_followed(x, strip)
+}
+
+proof fn same_weight(a: Outline, b: Outline, axis: Axis, line: Int, position: Int, edge: Int) {
+  require agree_around(a, b, axis, line, position), 0 <= edge <= 1
+  claim a.weight(axis, line, position, edge) == b.weight(axis, line, position, edge)
+
+  same_tread_after(a, b, axis, line, position, edge, position, max_tread)
+  same_tread_before(a, b, axis, line, position, edge, position + 1, max_tread)
+  same_ramp(a, b, axis, line, position, edge, a.end_ahead(axis, line + edge, position))
+  same_ramp(a, b, axis, line, position, edge, a.end_behind(axis, line + edge, position))
+  unfold a.weight(axis, line, position, edge)
+  unfold b.weight(axis, line, position, edge)
+}
+
+proof fn same_ramp(
+  a: Outline,
+  b: Outline,
+  axis: Axis,
+  line: Int,
+  position: Int,
+  edge: Int,
+  at: Int,
+) {
+  require agree_around(a, b, axis, line, position),
+    0 <= edge <= 1,
+    is_joined(a, axis, line, position, at)
+  claim a.ramp(axis, line, at, position, edge) == b.ramp(axis, line, at, position, edge)
+
+  unfold a.ramp(axis, line, at, position, edge)
+  unfold b.ramp(axis, line, at, position, edge)
+  is_before = position < at
+  model.area_is_small(a.ramp_tread(axis, line, at, is_before, edge), model.distance(at, position))
+  model.area_is_small(b.ramp_tread(axis, line, at, is_before, edge), model.distance(at, position))
+  if model.distance(at, position) >= max_ramp { return }
+
+  prove agree_at(a, b, axis, line, at) by { unfold agree_around(a, b, axis, line, position) }
+  if not a.is_riser(axis, line, at) { return }
+
+  same_tread_before(
+    a,
+    b,
+    axis,
+    line,
+    position,
+    if is_before { edge } else { 1 - edge },
+    at,
+    if is_before { max_tread } else { max_ramp },
+  )
+  same_tread_after(
+    a,
+    b,
+    axis,
+    line,
+    position,
+    if is_before { 1 - edge } else { edge },
+    at,
+    if is_before { max_ramp } else { max_tread },
+  )
+}
+
+proof fn same_tread_after(
+  a: Outline,
+  b: Outline,
+  axis: Axis,
+  line: Int,
+  position: Int,
+  edge: Int,
+  at: Int,
+  limit: Int,
+) {
+  require agree_around(a, b, axis, line, position),
+    0 <= edge <= 1,
+    is_joined(a, axis, line, position, at + 1)
+  require position - max_tread <= at, at + limit <= position + 1 + max_tread, limit <= max_tread
+  claim min(a.tread_after(axis, line + edge, at), limit)
+    == min(b.tread_after(axis, line + edge, at), limit)
+
+  end = at + min(a.tread_after(axis, line + edge, at), b.tread_after(axis, line + edge, at))
+  if end < at + limit {
+    prove is_joined(a, axis, line, position, end)
+    prove agree_at(a, b, axis, line, end) by { unfold agree_around(a, b, axis, line, position) }
+  }
+}
+
+proof fn same_tread_before(
+  a: Outline,
+  b: Outline,
+  axis: Axis,
+  line: Int,
+  position: Int,
+  edge: Int,
+  at: Int,
+  limit: Int,
+) {
+  require agree_around(a, b, axis, line, position),
+    0 <= edge <= 1,
+    is_joined(a, axis, line, position, at - 1)
+  require position - max_tread <= at - limit, at <= position + 1 + max_tread, limit <= max_tread
+  claim min(a.tread_before(axis, line + edge, at), limit)
+    == min(b.tread_before(axis, line + edge, at), limit)
+
+  end = at - min(a.tread_before(axis, line + edge, at), b.tread_before(axis, line + edge, at))
+  if end > at - limit {
+    prove is_joined(a, axis, line, position, end)
+    prove agree_at(a, b, axis, line, end) by { unfold agree_around(a, b, axis, line, position) }
+  }
+}
