@@ -3,10 +3,15 @@
 //
 // Short ramps have so few weights that a code of four bits can name each. Every bit of the code has
 // a tile of its own, and is worked out by bit operations.
+part proofs/short_ramps
+
 import ./areas
+import ./bitmap
+import ./layers { Layer }
+import ./model { Outline }
 import ./tile {
-  Axis, Patch, Tile, blank, both, each_position, each_row, either, is_blank, rows_in, tile_height,
-  tile_width,
+  Axis, Patch, Tile, blank, both, each_position, each_row, either, has_pixel, is_blank, line_of,
+  position_of, rows_in, tile_height, tile_width,
 }
 import ./turns { Edges }
 
@@ -29,7 +34,7 @@ const code_of: [[u8; max_short_ramp]; max_short + 2] = [
 ]
 
 // Ramps from both ends of an odd tread meet at its middle pixel. Their tips have the codes 1 to 3,
-// and this bit doubles the weight of those.
+// and the last bit doubles the weight of those.
 const doubling_bit = 3
 
 pub const weight_of: [u8; 16] = tabulate()
@@ -47,68 +52,387 @@ fn tabulate() -> [u8; 16] {
 }
 
 // The edges of one axis, in a tile and around it.
-pub data Nearby { straight: Patch, falling: Patch, rising: Patch }
+pub data Nearby { straight: Patch, falling: Patch, rising: Patch, spot: ProofOnly<Spot> }
 
-pub inline fn Nearby.new(edges: Edges, strip: Int, words: Size) -> Nearby {
-  Nearby {
+pub inline fn Nearby.new(edges: Edges, axis: Axis, strip: Int, words: Size) -> Nearby {
+  proved require has_neighbors(edges, axis, strip),
+    words == edges.outline.width.ceil_div(tile_width)
+  claim result.spot == Spot { outline: edges.outline, axis, strip, word: 0 }
+    and result.is_right(words)
+
+  nearby = Nearby {
     straight: edges.straight.around(strip, words),
     falling: edges.falling.around(strip, words),
     rising: edges.rising.around(strip, words),
+    spot: proof_only(Spot { outline: edges.outline, axis, strip, word: 0 }),
   }
+
+  proof {
+    bitmap.patch_has_layer(
+      edges.straight,
+      edges.layer(axis, :straight),
+      nearby.straight,
+      strip,
+      top_for(axis),
+      2 * tile_height,
+    )
+    bitmap.patch_has_layer(
+      edges.falling,
+      edges.layer(axis, :falling),
+      nearby.falling,
+      strip,
+      top_for(axis),
+      2 * tile_height,
+    )
+    bitmap.patch_has_layer(
+      edges.rising,
+      edges.layer(axis, :rising),
+      nearby.rising,
+      strip,
+      top_for(axis),
+      2 * tile_height,
+    )
+  }
+
+  nearby
 }
 
 pub inline fn Nearby.at(self, word: Int) -> Nearby {
-  Nearby { straight: @straight.at(word), falling: @falling.at(word), rising: @rising.at(word) }
+  proved require @spot.word == 0,
+    @is_right(@straight.own.size - 2),
+    0 <= word < @straight.own.size - 2
+  claim result.spot == Spot { ..@spot, word } and result.is_right(1)
+
+  proof {
+    layers.patch_moves(
+      @spot.layer(:straight),
+      @straight,
+      @straight.at(word),
+      @spot.strip,
+      word,
+      top_for(@spot.axis),
+      2 * tile_height,
+    )
+    layers.patch_moves(
+      @spot.layer(:falling),
+      @falling,
+      @falling.at(word),
+      @spot.strip,
+      word,
+      top_for(@spot.axis),
+      2 * tile_height,
+    )
+    layers.patch_moves(
+      @spot.layer(:rising),
+      @rising,
+      @rising.at(word),
+      @spot.strip,
+      word,
+      top_for(@spot.axis),
+      2 * tile_height,
+    )
+  }
+
+  Nearby {
+    straight: @straight.at(word),
+    falling: @falling.at(word),
+    rising: @rising.at(word),
+    spot: proof_only(Spot { ..@spot, word }),
+  }
+}
+
+// Returns the pixels that have a straight corner on one edge of their line, some positions along.
+inline fn Nearby.straight_at(self, axis: Axis, edge: Int, offset: Int) -> Tile {
+  proved require @is_one_tile(axis), 0 <= edge <= 1, -tile_height <= offset <= tile_height
+  claim every y in 0..tile_height {
+    every x in 0..tile_width {
+      has_pixel(result, x, y)
+        == @spot.outline.is_straight(axis, @spot.line(x, y) + edge, @spot.position(x, y) + offset)
+    }
+  }
+
+  proof unfold @spot.layer(:straight)
+    .is_in_patch(@straight, @spot.strip, @spot.word, top_for(axis), 2 * tile_height)
+  @straight.look(axis, edge, offset)
+}
+
+// Returns the pixels that have a riser of one kind, some positions along.
+inline fn Nearby.risers_at(self, axis: Axis, falls: Bool, offset: Int) -> Tile {
+  proved require @is_one_tile(axis), -tile_height <= offset <= tile_height
+  claim every y in 0..tile_height {
+    every x in 0..tile_width {
+      has_pixel(result, x, y)
+        == has_riser(@spot.outline, axis, @spot.line(x, y), @spot.position(x, y) + offset, falls)
+    }
+  }
+
+  proof {
+    unfold @spot.layer(:falling)
+      .is_in_patch(@falling, @spot.strip, @spot.word, top_for(axis), 2 * tile_height)
+    unfold @spot.layer(:rising)
+      .is_in_patch(@rising, @spot.strip, @spot.word, top_for(axis), 2 * tile_height)
+  }
+
+  if falls { @falling.look(axis, 0, offset) } else { @rising.look(axis, 0, offset) }
 }
 
 // Returns a tile that's blank only if no riser is close enough for a short ramp to reach the tile.
 pub inline fn Nearby.risers_in_reach(self, axis: Axis) -> Tile {
+  proved require @is_one_tile(axis)
+  claim if result == blank { @spot.has_no_short_ramps() }
+
   (first, last) = (1 - max_short_ramp, max_short_ramp)
-  either(
-    either(@falling.look(axis, 0, first), @falling.look(axis, 0, last)),
-    either(@rising.look(axis, 0, first), @rising.look(axis, 0, last)),
+  found = either(
+    either(@risers_at(axis, true, first), @risers_at(axis, true, last)),
+    either(@risers_at(axis, false, first), @risers_at(axis, false, last)),
   )
+
+  prove every y in 0..tile_height {
+    every x in 0..tile_width { has_pixel(found, x, y) == @spot.has_riser_at_reach(x, y) }
+  }
+
+  proof no_risers_no_ramps(@spot, found)
+  found
 }
 
 // Returns how much each pixel takes from the line before its own if `edge` is 0, or from the line
 // after if it's 1.
 pub inline fn Nearby.codes(self, axis: Axis, edge: Int) -> Codes {
+  proved require @is_one_tile(axis), 0 <= edge <= 1
+  claim every y in 0..tile_height {
+    every x in 0..tile_width {
+      weight_of[code_at(result, x, y)] == @spot.short_weight(x, y, edge)
+    }
+  }
+
   ahead = @codes_toward(axis, edge, is_forward: true)
   behind = @codes_toward(axis, edge, is_forward: false)
-  var codes = [blank; 4]
-  for bit in 0..4 { codes[bit] = either(ahead[bit], behind[bit]) }
+  codes = combine(ahead, behind)
+  prove every y in 0..tile_height {
+    every x in 0..tile_width {
+      weight_of[code_at(codes, x, y)] == @spot.short_weight(x, y, edge)
+    }
+  } by {
+    codes_name_weight(@spot.outline, axis, @spot.line(x, y), @spot.position(x, y), edge)
+  }
+
+  codes
+}
+
+inline fn combine(ahead: Codes, behind: Codes) -> Codes {
+  claim every y in 0..tile_height {
+    every x in 0..tile_width {
+      code_at(result, x, y) == combined(code_at(ahead, x, y), code_at(behind, x, y))
+    }
+  }
+
   meeting = either(both(ahead[0], behind[0]), both(ahead[1], behind[1]))
-  codes[doubling_bit] = either(codes[doubling_bit], meeting)
+  codes = [
+    either(ahead[0], behind[0]),
+    either(ahead[1], behind[1]),
+    either(ahead[2], behind[2]),
+    either(either(ahead[3], behind[3]), meeting),
+  ]
+  prove every y in 0..tile_height {
+    every x in 0..tile_width {
+      code_at(codes, x, y) == combined(code_at(ahead, x, y), code_at(behind, x, y))
+    }
+  } by {
+    prove every bit in 0..3 {
+      has_pixel(codes[bit], x, y) == (has_pixel(ahead[bit], x, y) or has_pixel(behind[bit], x, y))
+    }
+
+    prove has_pixel(codes[3], x, y)
+      == (has_pixel(ahead[3], x, y)
+        or has_pixel(behind[3], x, y)
+        or (has_pixel(ahead[0], x, y) and has_pixel(behind[0], x, y))
+        or (has_pixel(ahead[1], x, y) and has_pixel(behind[1], x, y)))
+    code_has_bits(ahead, x, y)
+    code_has_bits(behind, x, y)
+    code_has_bits(codes, x, y)
+    has_combined_bits(code_at(codes, x, y), code_at(ahead, x, y), code_at(behind, x, y))
+  }
+
   codes
 }
 
 // Returns the codes of the ramps whose risers are in one direction from their pixels.
 inline fn Nearby.codes_toward(self, axis: Axis, edge: Int, is_forward: Bool) -> Codes {
-  risers = if is_forward == (edge == 0) { @falling } else { @rising }
-  var codes = [blank; 4]
-  for distance in 0..max_short_ramp {
-    // These are the pixels that are so far from a riser, and whose tread counts as at least
-    // `tread`.
-    var pixels = risers.look(axis, 0, corner(distance + 1, is_forward))
-    for tread in 1..=max_short + 1 {
-      if tread > 1 {
-        pixels = both(pixels, @straight.look(axis, edge, corner(distance + 2 - tread, is_forward)))
-      }
-
-      // A tread counts as no more than twice its partner.
-      if tread > 1 and tread % 2 == 1 {
-        beyond = corner(distance + 1 + tread / 2, is_forward)
-        pixels = both(pixels, @straight.look(axis, 1 - edge, beyond))
-      }
-
-      change = code_of[tread][distance] ^ code_of[tread - 1][distance]
-      for bit in 0..4 {
-        if (change >> bit) & 1 == 1 { codes[bit] = each_row(y => codes[bit][y] ^ pixels[y]) }
-      }
+  proved require @is_one_tile(axis), 0 <= edge <= 1
+  claim every y in 0..tile_height {
+    every x in 0..tile_width {
+      code_at(result, x, y) == code_toward(
+        @spot.outline,
+        axis,
+        @spot.line(x, y),
+        @spot.position(x, y),
+        edge,
+        is_forward,
+        max_short_ramp,
+      )
     }
   }
 
+  var codes = [blank; 4]
+  for distance in 0..max_short_ramp {
+    invariant every y in 0..tile_height {
+      every x in 0..tile_width {
+        code_at(codes, x, y) == code_toward(
+          @spot.outline,
+          axis,
+          @spot.line(x, y),
+          @spot.position(x, y),
+          edge,
+          is_forward,
+          distance,
+        )
+      }
+    }
+
+    @add_codes(edit codes, axis, edge, is_forward, distance)
+  }
+
   codes
+}
+
+// Adds the codes of the pixels that are so far from a riser, by exclusive or.
+inline fn Nearby.add_codes(
+  self,
+  edit codes: Codes,
+  axis: Axis,
+  edge: Int,
+  is_forward: Bool,
+  distance: Int,
+) {
+  proved require @is_one_tile(axis), 0 <= edge <= 1, 0 <= distance < max_short_ramp
+  claim every y in 0..tile_height {
+    every x in 0..tile_width {
+      code_at(codes, x, y)
+        == code_at(old codes, x, y)
+          ^ code_of[@spot.tread(x, y, edge, is_forward, distance)][distance]
+    }
+  }
+
+  // These are the pixels whose tread counts as at least `tread`.
+  var pixels = @risers_at(axis, is_forward == (edge == 0), corner(distance + 1, is_forward))
+  for tread in 1..max_short + 2 {
+    invariant every y in 0..tile_height {
+      every x in 0..tile_width {
+        has_pixel(pixels, x, y)
+          == (@spot.tread(x, y, edge, is_forward, distance) >= max(tread - 1, 1))
+      }
+    }
+
+    invariant every y in 0..tile_height {
+      every x in 0..tile_width {
+        code_at(codes, x, y)
+          == code_at(old codes, x, y)
+            ^ code_of[min(@spot.tread(x, y, edge, is_forward, distance), tread - 1)][distance]
+      }
+    }
+
+    if tread > 1 {
+      pixels = @reaching(pixels, axis, edge, is_forward, distance, tread)
+    }
+
+    flip(edit codes, pixels, code_of[tread][distance] ^ code_of[tread - 1][distance])
+    prove every y in 0..tile_height {
+      every x in 0..tile_width {
+        code_at(codes, x, y)
+          == code_at(old codes, x, y)
+            ^ code_of[min(@spot.tread(x, y, edge, is_forward, distance), tread)][distance]
+      }
+    } by {
+      change_replaces(
+        code_at(old codes, x, y),
+        code_of[tread - 1][distance],
+        code_of[tread][distance],
+      )
+    }
+  }
+}
+
+// Takes the pixels whose tread counts as at least one less than `tread`, and keeps those where it
+// counts as that much.
+inline fn Nearby.reaching(
+  self,
+  pixels: Tile,
+  axis: Axis,
+  edge: Int,
+  is_forward: Bool,
+  distance: Int,
+  tread: Int,
+) -> Tile {
+  proved require @is_one_tile(axis),
+    0 <= edge <= 1,
+    0 <= distance < max_short_ramp,
+    2 <= tread <= max_short + 1
+  proved require every y in 0..tile_height {
+    every x in 0..tile_width {
+      has_pixel(pixels, x, y) == (@spot.tread(x, y, edge, is_forward, distance) >= tread - 1)
+    }
+  }
+
+  claim every y in 0..tile_height {
+    every x in 0..tile_width {
+      has_pixel(result, x, y) == (@spot.tread(x, y, edge, is_forward, distance) >= tread)
+    }
+  } by {
+    tread_grows(
+      @spot.outline,
+      axis,
+      @spot.line(x, y),
+      @spot.position(x, y),
+      edge,
+      is_forward,
+      distance,
+      tread,
+    )
+  }
+
+  kept = both(pixels, @straight_at(axis, edge, corner(distance + 2 - tread, is_forward)))
+  if tread % 2 == 0 { return kept }
+
+  // A tread counts as no more than twice its partner.
+  both(kept, @straight_at(axis, 1 - edge, corner(distance + 1 + tread / 2, is_forward)))
+}
+
+// Flips some bits of these pixels' codes.
+inline fn flip(edit codes: Codes, pixels: Tile, change: u8) {
+  proved require change < 16
+  claim every y in 0..tile_height {
+    every x in 0..tile_width {
+      code_at(codes, x, y)
+        == if has_pixel(pixels, x, y) {
+          code_at(old codes, x, y) ^ change
+        } else {
+          code_at(old codes, x, y)
+        }
+    }
+  } by {
+    prove every bit in 0..4 {
+      has_pixel(codes[bit], x, y)
+        == (has_pixel((old codes)[bit], x, y) != (has_bit(change, bit) and has_pixel(pixels, x, y)))
+    }
+
+    code_has_bits(codes, x, y)
+    code_has_bits(old codes, x, y)
+  }
+
+  for bit in 0..4 {
+    invariant every k in 0..4 {
+      every y in 0..tile_height {
+        codes[k][y]
+          == if k < bit and has_bit(change, k) {
+            (old codes)[k][y] ^ pixels[y]
+          } else {
+            (old codes)[k][y]
+          }
+      }
+    }
+
+    if (change >> bit) & 1 == 1 { codes[bit] = each_row(y => codes[bit][y] ^ pixels[y]) }
+  }
 }
 
 // Returns the position of a corner that's so many steps from the far side of a pixel.
@@ -120,7 +444,7 @@ inline fn corner(steps: Int, is_forward: Bool) -> Int {
 // long. The codes leave that tread out.
 pub inline fn each_long_riser(edges: Edges, axis: Axis, strip: Int, visit: fn(Int, Int)) {
   words = edges.straight.words()
-  nearby = Nearby(edges, strip, words)
+  nearby = Nearby(edges, axis, strip, words)
 
   // They're rare, so a branch for each tile would often be mispredicted.
   var risers = [blank; 8]

@@ -39,7 +39,8 @@ pub simd fn StripWeights.set_short_ramps(
   edit ahead: Prefetcher,
 ) {
   words = @tiles.size
-  (row_edges, column_edges) = (Nearby(rows, strip, words), Nearby(columns, strip, words))
+  (row_edges, column_edges) =
+    (Nearby(rows, :rows, strip, words), Nearby(columns, :columns, strip, words))
   for word in 0..words {
     (across, down) = (row_edges.at(word), column_edges.at(word))
     if is_blank(either(across.risers_in_reach(:rows), down.risers_in_reach(:columns))) {
