@@ -2,12 +2,11 @@ import random
 import ./color { Side, place_of }
 
 test "each pixel gets the weights that its codes name" (seed: u64) {
-  var rng = random.new(seed), sides = [[tile.blank; 4]; 4], seen = Set<Int>()
+  var rng = random.new(seed), sides = [[tile.blank; 4]; 4], groups = [[u8(1); 64]; 32]
   for k in 0..128 { sides[k / 32][k / 8 % 4][k % 8] = rng.next() }
 
-  spread(sides, (index, weights) => {
-    expect 0 <= index < 32 and not seen.has(index)
-    seen.add(index)
+  spread(sides, edit groups)
+  for index, weights in groups {
     for side in Side.all {
       for pixel in 0..16 {
         (x, y) = (index % 4 * 16 + pixel, index / 4)
@@ -15,7 +14,5 @@ test "each pixel gets the weights that its codes name" (seed: u64) {
         expect weights[place_of(pixel, side)] == weight_of[code]
       }
     }
-  })
-
-  expect seen.size == 32
+  }
 }

@@ -60,8 +60,7 @@ pub simd fn StripWeights.set_short_ramps(
     }
 
     @set_touched(word, groups_with(coded))
-    edit groups = @tiles[word]
-    spread(sides, (index, weights) => { groups[index] = weights })
+    spread(sides, edit @tiles[word])
     ahead.fetch(pixels, 16)
   }
 }
