@@ -1,15 +1,19 @@
 // Gathers the weights of one strip's pixels.
+part proofs/weights
+
 import masks
 import ./color { Weights, group_size, no_weights }
 import ./long_ramps
 import ./mask { Mask }
+import ./model { Outline, axis_of }
 import ./prefetcher { Prefetcher }
-import ./short_ramps { Nearby }
-import ./spread { spread }
+import ./short_ramps { Codes, Nearby, Spot, code_at }
+import ./spread
 import ./stairs
 import ./sweep { Sweep }
 import ./tile {
-  Tile, blank, both, each_position, each_row, either, is_blank, tile_height, tile_width,
+  Tile, blank, both, each_position, each_row, either, has_pixel, is_blank, line_of, position_of,
+  tile_height, tile_width,
 }
 import ./turns { Edges }
 
@@ -20,8 +24,11 @@ const groups_per_tile = tile_height * groups_per_word
 // have one for each pixel, so each of its tiles covers 16 words. If a group's bit is clear, all of
 // its weights are 0.
 pub type StripWeights { tiles: List<[Weights; groups_per_tile]>, touched: List<Tile> }
+  claim @touched.size == @tiles.size.ceil_div(16)
 
 pub fn StripWeights.new(width: Size) -> StripWeights {
+  claim result.is_ready(width)
+
   StripWeights {
     tiles: List.filled(width.ceil_div(tile_width), [no_weights; groups_per_tile]),
     touched: List.filled(width.ceil_div(64 * group_size), blank),
@@ -38,13 +45,25 @@ pub simd fn StripWeights.set_short_ramps(
   pixels: [u32],
   edit ahead: Prefetcher,
 ) {
+  proved require @is_ready(rows.outline.width), columns.outline == rows.outline
+  proved require short_ramps.has_neighbors(rows, :rows, strip),
+    short_ramps.has_neighbors(columns, :columns, strip)
+  claim never panics
+  claim terminates
+  claim @is_ready(rows.outline.width)
+  claim every word in 0..@tiles.size { are_short(@tiles[word], rows.outline, strip, word) }
+
   words = @tiles.size
   (row_edges, column_edges) =
     (Nearby(rows, :rows, strip, words), Nearby(columns, :columns, strip, words))
   for word in 0..words {
+    invariant @is_ready(rows.outline.width)
+    invariant every done in 0..word { are_short(@tiles[done], rows.outline, strip, done) }
+
     (across, down) = (row_edges.at(word), column_edges.at(word))
     if is_blank(either(across.risers_in_reach(:rows), down.risers_in_reach(:columns))) {
       @clear_tile(word)
+      proof no_weights_are_short(@tiles[word], rows.outline, strip, word)
       continue
     }
 
@@ -54,42 +73,127 @@ pub simd fn StripWeights.set_short_ramps(
       down.codes(:columns, 0),
       down.codes(:columns, 1),
     ]
-    var coded = blank
-    for side in 0..4 {
-      for bit in 0..4 { coded = either(coded, sides[side][bit]) }
-    }
 
-    @set_touched(word, groups_with(coded))
-    spread(sides, edit @tiles[word])
+    @set_codes(word, sides)
+    proof codes_are_short(@tiles[word], sides, rows.outline, strip, word)
     ahead.fetch(pixels, 16)
   }
 }
 
+inline fn StripWeights.set_codes(edit self, word: Int, sides: [Codes; 4]) {
+  proved require 0 <= word < @tiles.size, @is_tidy()
+  claim @keeps_all_but(old self, word) and @is_tidy()
+  claim every index in 0..groups_per_tile { spread.is_spread(@tiles[word][index], sides, index) }
+
+  groups = groups_with(with_codes(sides))
+  @set_touched(word, groups)
+  spread.spread(sides, edit @tiles[word])
+  proof uncoded_groups_are_empty(@tiles[word], sides, groups)
+  proof stays_tidy(self, old self, word, groups)
+}
+
+// Returns the pixels that have any code but 0.
+inline fn with_codes(sides: [Codes; 4]) -> Tile {
+  claim every side in 0..4 {
+    every bit in 0..4 { is_within(sides[side][bit], result) }
+  }
+
+  var coded = blank
+  for k in 0..16 {
+    invariant every side in 0..4 {
+      every bit in 0..4 { 4 * side + bit >= k or is_within(sides[side][bit], coded) }
+    }
+
+    coded = either(coded, sides[k / 4][k % 4])
+  }
+
+  coded
+}
+
 inline fn StripWeights.clear_tile(edit self, word: Int) {
-  if is_blank(@touched_in(word)) { return }
+  proved require 0 <= word < @tiles.size, @is_tidy()
+  claim @keeps_all_but(old self, word) and @is_tidy()
+  claim every index in 0..groups_per_tile { @tiles[word][index] == no_weights }
+
+  if is_blank(@touched_in(word)) {
+    proof untouched_tile_is_empty(self, word)
+    return
+  }
+
   @set_touched(word, blank)
   for edit weights in @tiles[word] { weights = no_weights }
+  proof stays_tidy(self, old self, word, blank)
 }
 
 // Records which of a tile's groups may have weights, from the low four bits of each row.
 inline fn StripWeights.set_touched(edit self, word: Int, groups: Tile) {
+  proved require 0 <= word < @tiles.size, every y in 0..tile_height { groups[y] < 16 }
+  claim @tiles == old @tiles and replaces_touched(@touched, old @touched, word, groups)
+
   shift = 4 * (word & 15)
   edit touched = @touched[word >> 4]
-  touched = each_row(y => (touched[y] & ~(u64(15) << shift)) | (groups[y] <<% shift))
+  touched = each_row(y => replace_nibble(touched[y], shift, groups[y]))
+}
+
+inline fn replace_nibble(bits: u64, shift: Int, nibble: u64) -> u64 {
+  proved require 0 <= shift <= 60, nibble < 16
+  claim every k in 0..64 {
+    has_bit(result, k)
+      == if shift <= k < shift + 4 { has_bit(nibble, k - shift) } else { has_bit(bits, k) }
+  }
+
+  (bits & ~(u64(15) << shift)) | (nibble <<% shift)
 }
 
 inline fn StripWeights.touched_in(self, word: Int) -> Tile {
+  proved require 0 <= word < @tiles.size
+  claim every y in 0..tile_height { result[y] < 16 }
+  claim every y in 0..tile_height {
+    every part in 0..groups_per_word {
+      has_bit(result[y], part) == is_touched(@touched, groups_per_word * word + part, y)
+    }
+  }
+
   touched = @touched[word >> 4]
   each_row(y => (touched[y] >> (4 * (word & 15))) & 15)
 }
 
 // Returns four bits for each row of a tile, which say which of its groups have any of these pixels.
 inline fn groups_with(pixels: Tile) -> Tile {
-  bytes = tile.bytes_of(pixels)
+  claim are_groups_with(result, pixels)
+
+  flags = any_in_groups(pixels)
+  pairs = each_row(y => flags.load_le64(8 * y) | (flags.load_le64(8 * y) >> 15))
+  groups = each_row(y => (pairs[y] | (pairs[y] >> 30)) & 15)
+  prove every y in 0..tile_height {
+    every part in 0..groups_per_word {
+      has_bit(groups[y], part) == (group_in(pixels, y, part) != 0)
+    }
+  } by {
+    flags_gather(flags, 8 * y, part)
+  }
+
+  groups
+}
+
+// Returns 16 bits for each group of a tile, which are 1 if it has any of these pixels.
+inline fn any_in_groups(pixels: Tile) -> [u8; 64] {
+  claim every k in 0..32 {
+    result[2 * k] == Int(group_in(pixels, k / 4, k % 4) != 0) and result[2 * k + 1] == 0
+  }
+
+  bytes = group_bytes(pixels)
   var flags = [u8(0); 64]
   for k in 0..32 { flags.store_le16(2 * k, min(bytes.load_le16(2 * k), 1)) }
-  pairs = each_row(y => flags.load_le64(8 * y) | (flags.load_le64(8 * y) >> 15))
-  each_row(y => (pairs[y] | (pairs[y] >> 30)) & 15)
+  flags
+}
+
+inline fn group_bytes(pixels: Tile) -> [u8; 64] {
+  claim every k in 0..32 { result.load_le16(2 * k) == group_in(pixels, k / 4, k % 4) } by {
+    bytes_make_group(pixels[k / 4], k % 4)
+  }
+
+  tile.bytes_of(pixels)
 }
 
 // Adds the long ramps of the stairs that run along a strip's rows.
