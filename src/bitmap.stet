@@ -182,6 +182,8 @@ pub spec fn Bitmap.tiles_of(self, strip: Int) -> [Tile] {
 pub spec fn Bitmap.bit(self, x: Int, y: Int) -> Bool {
   opaque
 
+  claim if result { 0 <= x < tile_width * @words() }
+
   0 <= x >> 6 < @words() and has_pixel(@tiles_of(y >> 3)[x >> 6], x & 63, y & 7)
 }
 

@@ -1,7 +1,12 @@
 // Measures the treads on both sides of a riser, and so finds the pixels that its stair blends.
 // Those are all in the riser's own line.
+part proofs/stairs
+
 import ./areas { Tread, max_tread }
-import ./tile { Axis }
+import ./bitmap { Bitmap }
+import ./layers
+import ./model { Outline }
+import ./tile { Axis, position_of, tile_height, tile_width }
 import ./turns { Edges }
 
 // The riser is on the left of the pixel `at`. If the stair falls, the tread before the riser runs
@@ -20,32 +25,115 @@ pub inline fn Stair.start(self) -> Int { @at - areas.ramp_size(@before) }
 pub inline fn Stair.end(self) -> Int { @at + areas.ramp_size(@after) }
 
 pub inline fn measure(edges: Edges, axis: Axis, line: Int, at: Int) -> Stair {
-  falls = if axis is :rows { edges.falling.has(line, at) } else { edges.falling.has(at, line) }
+  proved require can_measure(edges, axis, line, at, max_tread, max_tread)
+  claim result.at == at and result.is_at(edges.outline, axis, line, at)
+
+  falls = is_falling(edges, axis, line, at)
   Stair(
     at,
     falls,
     tread_before(edges, axis, line, at, falls),
-    tread_after(edges, axis, line, at, falls),
+    tread_after(edges, axis, line, at, falls, proof_only(max_tread)),
   )
+}
+
+pub inline fn is_falling(edges: Edges, axis: Axis, line: Int, at: Int) -> Bool {
+  proved require can_measure(edges, axis, line, at, 1, 1)
+  claim result == edges.outline.is_falling(axis, line, at)
+
+  proof riser_is_held(edges, axis, line, at)
+  if axis is :rows { edges.falling.has(line, at) } else { edges.falling.has(at, line) }
 }
 
 // A tread runs along the top of a line, until its break ends or another one joins it.
 pub inline fn tread_before(edges: Edges, axis: Axis, line: Int, at: Int, falls: Bool) -> Tread {
+  proved require can_measure(edges, axis, line, at, max_tread, 1),
+    falls == edges.outline.is_falling(axis, line, at)
+  claim result == length_before(edges.outline, axis, line, at)
+
+  proof riser_is_held(edges, axis, line, at)
   edge = line + Int(not falls)
-  tread(passed => (~edges.straight.window(axis, edge, at - passed - 16)).leading_zeros())
+  length = run_before(edges.straight, axis, edge, at)
+  proof run_before_is_tread(edges, axis, line, edge, at, length)
+  length
 }
 
-pub inline fn tread_after(edges: Edges, axis: Axis, line: Int, at: Int, falls: Bool) -> Tread {
+// Any length up to `limit` is exact, even if the edges past there haven't been found yet.
+pub inline fn tread_after(
+  edges: Edges,
+  axis: Axis,
+  line: Int,
+  at: Int,
+  falls: Bool,
+  limit: ProofOnly<Int>,
+) -> Tread {
+  proved require can_measure(edges, axis, line, at, 1, limit),
+    falls == edges.outline.is_falling(axis, line, at),
+    limit >= 1
+  claim min(result, limit) == min(length_after(edges.outline, axis, line, at), limit)
+
+  proof riser_is_held(edges, axis, line, at)
   edge = line + Int(falls)
-  tread(passed => (~edges.straight.window(axis, edge, at + 1 + passed)).trailing_zeros())
+  length = run_after(edges.straight, axis, edge, at)
+  proof run_after_is_tread(edges, axis, line, edge, at, length, limit)
+  length
 }
 
-// `run_past` says how many of the next 16 corners the tread passes, once it has passed so many.
-inline fn tread(run_past: fn(Int) -> Int) -> Tread {
-  for passed in 0..max_tread by 16 {
-    run = run_past(passed)
+// These look at 16 corners at a time, and count one more than they pass.
+inline fn run_before(straight: Bitmap, axis: Axis, edge: Int, at: Int) -> Tread {
+  proved require is_inside(straight, axis, edge, at)
+  claim is_run_before(straight, axis, edge, at, result)
+
+  for part in 0..max_tread / 16 {
+    invariant every position in at - 16 * part..at { straight.bit_at(axis, edge, position) }
+
+    passed = 16 * part
+    run = leading_ones(straight.window(axis, edge, at - passed - 16))
+    prove every position in at - passed - run..at - passed {
+      straight.bit_at(axis, edge, position)
+    } by {
+      prove has_bit(straight.window(axis, edge, at - passed - 16), position - (at - passed - 16))
+    }
+
     if run < 16 { return 1 + passed + run }
   }
 
   max_tread
+}
+
+inline fn run_after(straight: Bitmap, axis: Axis, edge: Int, at: Int) -> Tread {
+  proved require is_inside(straight, axis, edge, at)
+  claim is_run_after(straight, axis, edge, at, result)
+
+  for part in 0..max_tread / 16 {
+    invariant every position in at + 1..at + 1 + 16 * part { straight.bit_at(axis, edge, position) }
+
+    // The run hasn't left the bitmap, since the last corner that it passed is in there.
+    passed = 16 * part
+    prove part == 0 or straight.bit_at(axis, edge, at + passed)
+    run = trailing_ones(straight.window(axis, edge, at + 1 + passed))
+    prove every position in at + 1 + passed..at + 1 + passed + run {
+      straight.bit_at(axis, edge, position)
+    } by {
+      prove has_bit(straight.window(axis, edge, at + 1 + passed), position - (at + 1 + passed))
+    }
+
+    if run < 16 { return 1 + passed + run }
+  }
+
+  max_tread
+}
+
+inline fn leading_ones(bits: u16) -> Int {
+  claim 0 <= result <= 16 and not has_bit(bits, 15 - result)
+  claim every k in 0..16 { k < 16 - result or has_bit(bits, k) }
+
+  (~bits).leading_zeros()
+}
+
+inline fn trailing_ones(bits: u16) -> Int {
+  claim 0 <= result <= 16 and not has_bit(bits, result)
+  claim every k in 0..16 { k >= result or has_bit(bits, k) }
+
+  (~bits).trailing_zeros()
 }

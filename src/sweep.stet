@@ -1,5 +1,5 @@
 // Follows the columns' long stairs down a frame, so that they can be blended a strip at a time.
-import ./areas { max_ramp }
+import ./areas { max_ramp, max_tread }
 import ./short_ramps
 import ./stairs { Stair }
 import ./tile { tile_height, tile_width }
@@ -29,18 +29,21 @@ pub fn Sweep.clear(edit self) { @count = 0 }
 // that's visited.
 pub simd fn Sweep.find(edit self, edges: Edges, strip: Int) {
   short_ramps.each_long_riser(edges, :columns, strip, (x, row) => {
-    y = tile_height * strip + row
-    falls = edges.falling.has(y, x)
-    @pending[@count] = Pending {
-      word: u32(x >> 6),
-      column: u8(x & 63),
-      riser: i8(tile_height * lead + row),
-      before: u8(stairs.tread_before(edges, :columns, x, y, falls)),
-      after: u8(stairs.tread_after(edges, :columns, x, y, falls)),
-    }
-
+    @pending[@count] = Pending(edges, strip, x, row)
     @count += 1
   })
+}
+
+inline fn Pending.new(edges: Edges, strip: Int, x: Int, row: Int) -> Pending {
+  y = tile_height * strip + row
+  falls = stairs.is_falling(edges, :columns, x, y)
+  Pending {
+    word: u32(x >> 6),
+    column: u8(x & 63),
+    riser: i8(tile_height * lead + row),
+    before: u8(stairs.tread_before(edges, :columns, x, y, falls)),
+    after: u8(stairs.tread_after(edges, :columns, x, y, falls, proof_only(max_ramp))),
+  }
 }
 
 // Calls `visit` with each stair that blends a pixel of a strip, and its column. The stair's rows
@@ -57,7 +60,7 @@ pub inline fn Sweep.visit_strip(edit self, edges: Edges, strip: Int, visit: fn(I
 
       // When the stair was found, the scan had only gone far enough to settle its upper ramp.
       if pending.after >= max_ramp and 0 <= riser < tile_height {
-        pending.after = u8(stairs.tread_after(edges, :columns, x, y, falls))
+        pending.after = u8(stairs.tread_after(edges, :columns, x, y, falls, proof_only(max_tread)))
       }
 
       stair = Stair(riser, falls, pending.before, pending.after)
