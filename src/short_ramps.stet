@@ -3,15 +3,16 @@
 //
 // Short ramps have so few weights that a code of four bits can name each. Every bit of the code has
 // a tile of its own, and is worked out by bit operations.
-part proofs/short_ramps
+part proofs/short_ramps, proofs/long_risers
 
 import ./areas
 import ./bitmap
 import ./layers { Layer }
 import ./model { Outline }
+import ./stairs
 import ./tile {
   Axis, Patch, Tile, blank, both, each_position, each_row, either, has_pixel, is_blank, line_of,
-  position_of, rows_in, tile_height, tile_width,
+  nothing_done, position_of, rows_in, tile_height, tile_width,
 }
 import ./turns { Edges }
 
@@ -441,37 +442,181 @@ inline fn corner(steps: Int, is_forward: Bool) -> Int {
 }
 
 // Calls `visit` with the x and the row of each riser in a strip that has a tread which counts as
-// long. The codes leave that tread out.
-pub inline fn each_long_riser(edges: Edges, axis: Axis, strip: Int, visit: fn(Int, Int)) {
+// long. The codes leave that tread out. A proof can follow its progress in `visited`.
+pub inline fn each_long_riser(
+  edges: Edges,
+  axis: Axis,
+  strip: Int,
+  edit visited: ProofOnly<Risers>,
+  visit: fn(Int, Int),
+) {
+  proved require has_neighbors(edges, axis, strip), visited == Risers()
+
   words = edges.straight.words()
   nearby = Nearby(edges, axis, strip, words)
+  spec spot = nearby.spot
+  proof none_are_visited(visited, spot)
 
   // They're rare, so a branch for each tile would often be mispredicted.
   var risers = [blank; 8]
-  for first in 0..words by 8 {
-    var rows: u64 = 0
-    for k in 0..min(words - first, 8) {
-      found = nearby.at(first + k).long_risers(axis)
-      risers[k] = found
-      rows |= u64(rows_in(found)) << (tile_height * k)
+  for chunk in 0..words.ceil_div(8) {
+    invariant has_visited(visited, spot, 64 * chunk, 0)
+
+    first = 8 * chunk
+    rows = nearby.long_risers_from(axis, first, words, edit risers)
+    proof chunk_has_rows(spot, words, first, risers, rows)
+    each_in_chunk(risers, rows, first, nearby.spot, edit visited, visit)
+  }
+
+  proof all_are_visited(visited, spot, 64 * words.ceil_div(8))
+}
+
+inline fn each_in_chunk(
+  risers: [Tile; 8],
+  rows: u64,
+  first: Size,
+  spot: ProofOnly<Spot>,
+  edit visited: ProofOnly<Risers>,
+  visit: fn(Int, Int),
+) {
+  proved require has_visited(visited, spot, 8 * first, 0), turns.is_near(spot.strip)
+  proved require every bit in 0..64 {
+    is_row(if has_bit(rows, bit) { risers[bit / 8][bit % 8] } else { 0 }, spot, 8 * first + bit)
+  }
+
+  var done = nothing_done()
+  each_position(rows, edit done, bit => {
+    invariant has_visited(visited, spot, 8 * first + done, 0)
+
+    proof blank_rows_are_passed(visited, spot, 8 * first, rows, done, bit)
+    (k, row) = (bit / tile_height, bit % tile_height)
+    each_in_row(risers[k][row], first + k, row, spot, edit visited, visit)
+  })
+
+  proof blank_rows_are_passed(visited, spot, 8 * first, rows, done, 64)
+}
+
+inline fn each_in_row(
+  risers: u64,
+  word: Int,
+  row: Int,
+  spot: ProofOnly<Spot>,
+  edit visited: ProofOnly<Risers>,
+  visit: fn(Int, Int),
+) {
+  spec index = tile_height * word + row
+  proved require 0 <= row < tile_height,
+    has_visited(visited, spot, index, 0),
+    is_row(risers, spot, index),
+    turns.is_near(spot.strip)
+
+  var done = nothing_done()
+  each_position(risers, edit done, column => {
+    invariant has_visited(visited, spot, index, done)
+
+    x = tile_width * word + column
+    proof next_riser_is_new(
+      visited,
+      spot,
+      index,
+      risers,
+      done,
+      column,
+      x,
+      tile_height * spot.strip + row,
+    )
+    visit(x, row)
+    note_in(edit visited, spot, x, row)
+  })
+
+  proof row_is_finished(visited, spot, index, risers, done)
+}
+
+// Finds the long risers of up to 8 tiles, and returns a bit for each of their rows that has any.
+inline fn Nearby.long_risers_from(
+  self,
+  axis: Axis,
+  first: Size,
+  words: Size,
+  edit risers: [Tile; 8],
+) -> u64 {
+  proved require @is_right(words), @spot.axis == axis, @spot.word == 0, first < words
+  claim every k in 0..min(words - first, 8) {
+    Spot { ..@spot, word: first + k }.has_long_risers(risers[k])
+  }
+
+  claim every bit in 0..64 {
+    has_bit(result, bit) == (first + bit / 8 < words and risers[bit / 8][bit % 8] != 0)
+  }
+
+  var rows: u64 = 0
+  for k in 0..min(words - first, 8) {
+    invariant every done in 0..k {
+      Spot { ..@spot, word: first + done }.has_long_risers(risers[done])
     }
 
-    each_position(rows, bit => {
-      (k, row) = (bit / tile_height, bit % tile_height)
-      each_position(risers[k][row], column => visit(tile_width * (first + k) + column, row))
-    })
+    invariant every bit in 0..64 {
+      has_bit(rows, bit) == (bit / 8 < k and risers[bit / 8][bit % 8] != 0)
+    }
+
+    found = @at(first + k).long_risers(axis)
+    risers[k] = found
+    rows |= u64(rows_in(found)) << (tile_height * k)
   }
+
+  rows
 }
 
 inline fn Nearby.long_risers(self, axis: Axis) -> Tile {
-  if is_blank(either(@falling.center(), @rising.center())) { return blank }
-  either(
-    both(@falling.center(), @has_long_tread(axis, before: 0, after: 1)),
-    both(@rising.center(), @has_long_tread(axis, before: 1, after: 0)),
-  )
+  proved require @is_one_tile(axis)
+  claim @spot.has_long_risers(result)
+
+  (falling, rising) = (@risers_at(axis, true, 0), @risers_at(axis, false, 0))
+  found = if is_blank(either(falling, rising)) {
+    blank
+  } else {
+    either(
+      both(falling, @has_long_tread(axis, before: 0, after: 1)),
+      both(rising, @has_long_tread(axis, before: 1, after: 0)),
+    )
+  }
+
+  prove every y in 0..tile_height {
+    every x in 0..tile_width {
+      has_pixel(found, x, y)
+        == stairs.is_long(@spot.outline, axis, @spot.line(x, y), @spot.position(x, y))
+    }
+  } by {
+    prove has_pixel(falling, x, y)
+      == @spot.outline.is_falling(axis, @spot.line(x, y), @spot.position(x, y))
+    prove has_pixel(rising, x, y)
+      == @spot.outline.is_rising(axis, @spot.line(x, y), @spot.position(x, y))
+    model.riser_ends_treads(@spot.outline, axis, @spot.line(x, y), @spot.position(x, y))
+    unfold stairs.is_long(@spot.outline, axis, @spot.line(x, y), @spot.position(x, y))
+  }
+
+  found
 }
 
 inline fn Nearby.has_long_tread(self, axis: Axis, before: Int, after: Int) -> Tile {
+  proved require @is_one_tile(axis), 0 <= before <= 1, 0 <= after <= 1
+  claim every y in 0..tile_height {
+    every x in 0..tile_width {
+      has_pixel(result, x, y) == stairs.are_long(
+        @spot.outline.tread_before(axis, @spot.line(x, y) + before, @spot.position(x, y)),
+        @spot.outline.tread_after(axis, @spot.line(x, y) + after, @spot.position(x, y)),
+      )
+    }
+  } by {
+    runs_are_treads(
+      @spot.outline,
+      axis,
+      @spot.line(x, y) + before,
+      @spot.line(x, y) + after,
+      @spot.position(x, y),
+    )
+  }
+
   both(
     both(@runs(axis, before, -max_short_ramp), @runs(axis, after, 1)),
     either(@runs(axis, before, -max_short), @runs(axis, after, 1 + max_short_ramp)),
@@ -480,7 +625,35 @@ inline fn Nearby.has_long_tread(self, axis: Axis, before: Int, after: Int) -> Ti
 
 // Returns where an edge runs straight for half of the longest short tread, from a position on.
 inline fn Nearby.runs(self, axis: Axis, edge: Int, start: Int) -> Tile {
+  proved require @is_one_tile(axis), 0 <= edge <= 1, -max_short <= start <= 1 + max_short_ramp
+  claim every y in 0..tile_height {
+    every x in 0..tile_width {
+      has_pixel(result, x, y) == runs_from(
+        @spot.outline,
+        axis,
+        @spot.line(x, y) + edge,
+        @spot.position(x, y) + start,
+        max_short_ramp,
+      )
+    }
+  }
+
   var found = [u64.max_value(); 8]
-  for k in 0..max_short_ramp { found = both(found, @straight.look(axis, edge, start + k)) }
+  for k in 0..max_short_ramp {
+    invariant every y in 0..tile_height {
+      every x in 0..tile_width {
+        has_pixel(found, x, y) == runs_from(
+          @spot.outline,
+          axis,
+          @spot.line(x, y) + edge,
+          @spot.position(x, y) + start,
+          k,
+        )
+      }
+    }
+
+    found = both(found, @straight_at(axis, edge, start + k))
+  }
+
   found
 }

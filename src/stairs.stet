@@ -6,6 +6,7 @@ import ./areas { Tread, max_tread }
 import ./bitmap { Bitmap }
 import ./layers
 import ./model { Outline }
+import ./short_ramps { max_short }
 import ./tile { Axis, position_of, tile_height, tile_width }
 import ./turns { Edges }
 

@@ -28,7 +28,8 @@ pub fn Sweep.clear(edit self) { @count = 0 }
 // Takes on the long stairs whose risers are in a strip, which has to be `lead` below the next
 // that's visited.
 pub simd fn Sweep.find(edit self, edges: Edges, strip: Int) {
-  short_ramps.each_long_riser(edges, :columns, strip, (x, row) => {
+  var visited = short_ramps.no_risers()
+  short_ramps.each_long_riser(edges, :columns, strip, edit visited, (x, row) => {
     @pending[@count] = Pending(edges, strip, x, row)
     @count += 1
   })

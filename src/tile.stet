@@ -71,15 +71,32 @@ pub inline fn bytes_of(tile: Tile) -> [u8; 64] {
   bytes
 }
 
-// Calls `visit` with the position of each bit that's set.
-pub inline fn each_position(bits: u64, visit: fn(Int)) {
+// Calls `visit` with the position of each bit that's set. For proofs, `done` is the number of bits
+// that have been dealt with, counting from the lowest.
+pub inline fn each_position(bits: u64, edit done: ProofOnly<Int>, visit: fn(Int)) {
+  proved require done == 0
+
   var rest = bits
   while rest != 0 {
+    invariant 0 <= done <= 64
+    invariant every k in 0..64 { has_bit(rest, k) == (k >= done and has_bit(bits, k)) }
     decreases rest
 
-    visit(masks.first_set_bit(rest))
+    position = masks.first_set_bit(rest)
+    prove done <= position < 64 and has_bit(bits, position)
+    prove every k in done..position { not has_bit(bits, k) }
+    visit(position)
+    done = proof_only(position + 1)
     rest = masks.clear_first_set_bit(rest)
   }
+
+  prove every k in done..64 { not has_bit(bits, k) }
+}
+
+pub inline fn nothing_done() -> ProofOnly<Int> {
+  claim result == 0
+
+  proof_only(0)
 }
 
 // A tile and the eight around it, which are the first three of three strips.

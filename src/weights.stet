@@ -12,8 +12,8 @@ import ./spread
 import ./stairs
 import ./sweep { Sweep }
 import ./tile {
-  Tile, blank, both, each_position, each_row, either, has_pixel, is_blank, line_of, position_of,
-  tile_height, tile_width,
+  Tile, blank, both, each_position, each_row, either, has_pixel, is_blank, line_of, nothing_done,
+  position_of, tile_height, tile_width,
 }
 import ./turns { Edges }
 
@@ -198,7 +198,8 @@ inline fn group_bytes(pixels: Tile) -> [u8; 64] {
 
 // Adds the long ramps of the stairs that run along a strip's rows.
 pub simd fn StripWeights.add_long_rows(edit self, rows: Edges, strip: Int) {
-  short_ramps.each_long_riser(rows, :rows, strip, (x, row) => {
+  var visited = short_ramps.no_risers()
+  short_ramps.each_long_riser(rows, :rows, strip, edit visited, (x, row) => {
     stair = stairs.measure(rows, :rows, tile_height * strip + row, x)
     for group in stair.start() >> 4..=(stair.end() - 1) >> 4 {
       added = color.bytes_of(long_ramps.weights_from(stair, :rows, group_size * group))
@@ -253,7 +254,8 @@ pub simd fn StripWeights.leave_out(edit self, protected: Mask, strip: Int) {
 
     // A group that's wholly protected needn't be mixed at all.
     @set_touched(word, both(@touched_in(word), groups_with(each_row(y => ~own[y]))))
-    each_position(groups_in(affected), index => {
+    var done = nothing_done()
+    each_position(groups_in(affected), edit done, index => {
       (row, part) = (index / groups_per_word, index % groups_per_word)
       edit weights = @tiles[word][index]
       var kept = color.group_of(weights)
@@ -294,7 +296,8 @@ pub inline fn StripWeights.visit_row(
     wanted = (u64.max_value() <<% max(first - 64 * chunk, 0))
       & (u64.max_value() >> max(64 * chunk + 64 - end, 0))
     tiles = @tiles[16 * chunk..]
-    each_position(@touched[chunk][row] & wanted, bit => {
+    var done = nothing_done()
+    each_position(@touched[chunk][row] & wanted, edit done, bit => {
       visit(group_size * (64 * chunk + bit), tiles[bit >> 2][groups_per_word * row + (bit & 3)])
     })
   }

@@ -10,6 +10,26 @@ pub spec fn length_after(outline: Outline, axis: Axis, line: Int, at: Int) -> In
   outline.tread_after(axis, line + Int(outline.is_falling(axis, line, at)), at)
 }
 
+// Whether either of a riser's treads counts as long, once they're cut.
+pub spec fn are_long(before: Int, after: Int) -> Bool {
+  min(before, 2 * after) > max_short or min(after, 2 * before) > max_short
+}
+
+pub spec fn is_long(outline: Outline, axis: Axis, line: Int, at: Int) -> Bool {
+  opaque
+
+  claim if result {
+    outline.is_riser(axis, line, at)
+      and 0 <= line < position_of(axis, outline.height, outline.width)
+      and 0 < at < position_of(axis, outline.width, outline.height)
+  } by {
+    model.riser_ends_treads(outline, axis, line, at)
+  }
+
+  outline.is_riser(axis, line, at)
+    and are_long(length_before(outline, axis, line, at), length_after(outline, axis, line, at))
+}
+
 pub spec fn Stair.is_at(self, outline: Outline, axis: Axis, line: Int, at: Int) -> Bool {
   (before, after) = (length_before(outline, axis, line, at), length_after(outline, axis, line, at))
   outline.is_riser(axis, line, at)
