@@ -1,6 +1,9 @@
 // The weights of the ramps that are too long to have codes, 16 pixels at a time.
+part proofs/long_ramps
+
 import ./areas { Tread, max_ramp, max_tread }
-import ./color { Side, group_size }
+import ./color { Side, channel, group_size }
+import ./model { Outline, area, axis_of }
 import ./short_ramps { max_short }
 import ./stairs { Stair }
 import ./tile { Axis }
@@ -24,6 +27,13 @@ fn tabulate() -> [[u8; 2 * riser]; max_tread + 1] {
 // Returns the weights that a stair's long ramps give to the pixels of its line from `start` on,
 // which have to include one that it blends. Each has a byte for each side.
 pub inline fn weights_from(stair: Stair, axis: Axis, start: Int) -> [u32; group_size] {
+  proved require -riser <= start - stair.at <= max_ramp
+  claim every k in 0..group_size {
+    every side in 0..4 {
+      channel(result[k], side) == weight_from(stair, axis, start + k, side)
+    }
+  }
+
   offset = start - stair.at
   before = profiles[stair.before][riser + offset..][..group_size]
   after = profiles[stair.after][riser + offset..][..group_size]
@@ -37,6 +47,18 @@ pub inline fn weights_from(stair: Stair, axis: Axis, start: Int) -> [u32; group_
   for k in 0..group_size {
     (early, late) = (u32(before[k]) << before_shift, u32(after[k]) << after_shift)
     weights[k] = if i32(k) < i32(-offset) { early } else { late }
+  }
+
+  prove every k in 0..group_size {
+    every side in 0..4 {
+      channel(weights[k], side) == weight_from(stair, axis, start + k, side)
+    }
+  } by {
+    profile_has_areas(stair.before, riser + offset + k)
+    profile_has_areas(stair.after, riser + offset + k)
+    byte_is_shifted(before[k], previous + Int(not stair.falls), side)
+    byte_is_shifted(after[k], previous + Int(stair.falls), side)
+    unfold weight_from(stair, axis, start + k, side)
   }
 
   weights

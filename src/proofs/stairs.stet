@@ -30,12 +30,48 @@ pub spec fn is_long(outline: Outline, axis: Axis, line: Int, at: Int) -> Bool {
     and are_long(length_before(outline, axis, line, at), length_after(outline, axis, line, at))
 }
 
+// The riser's ramps are in the pixels from here up to `end_of`.
+pub spec fn start_of(outline: Outline, axis: Axis, line: Int, at: Int) -> Int {
+  at
+    - (min(length_before(outline, axis, line, at), 2 * length_after(outline, axis, line, at)) + 1)
+      / 2
+}
+
+pub spec fn end_of(outline: Outline, axis: Axis, line: Int, at: Int) -> Int {
+  at
+    + (min(length_after(outline, axis, line, at), 2 * length_before(outline, axis, line, at)) + 1)
+      / 2
+}
+
 pub spec fn Stair.is_at(self, outline: Outline, axis: Axis, line: Int, at: Int) -> Bool {
-  (before, after) = (length_before(outline, axis, line, at), length_after(outline, axis, line, at))
+  @starts_right(outline, axis, line, at)
+    and @after
+      == min(length_after(outline, axis, line, at), 2 * length_before(outline, axis, line, at))
+}
+
+pub spec fn Stair.starts_right(self, outline: Outline, axis: Axis, line: Int, at: Int) -> Bool {
   outline.is_riser(axis, line, at)
     and @falls == outline.is_falling(axis, line, at)
-    and @before == min(before, 2 * after)
-    and @after == min(after, 2 * before)
+    and @before
+      == min(length_before(outline, axis, line, at), 2 * length_after(outline, axis, line, at))
+}
+
+pub proof fn treads_are_in_frame(outline: Outline, axis: Axis, line: Int, at: Int) {
+  require outline.is_riser(axis, line, at)
+  claim length_before(outline, axis, line, at) <= at
+  claim at + length_after(outline, axis, line, at)
+    <= position_of(axis, outline.width, outline.height)
+
+  falls = outline.is_falling(axis, line, at)
+  (first, last) = (
+    at - length_before(outline, axis, line, at) + 1,
+    at + length_after(outline, axis, line, at) - 1,
+  )
+  model.riser_ends_treads(outline, axis, line, at)
+  prove first == at or outline.is_straight(axis, line + Int(not falls), first)
+  prove last == at or outline.is_straight(axis, line + Int(falls), last)
+  unfold outline.is_straight(axis, line + Int(not falls), first)
+  unfold outline.is_straight(axis, line + Int(falls), last)
 }
 
 // Whether there's a riser, and its edges are known for so far before it and after it. A tread never
