@@ -1,19 +1,19 @@
 // Gathers the weights of one strip's pixels.
-part proofs/weights
+part proofs/weights, proofs/long_weights
 
 import masks
-import ./color { Weights, group_size, no_weights }
-import ./long_ramps
+import ./color { Group, Weights, channel, group_size, no_weights }
+import ./long_ramps { long_ramp, weight_from }
 import ./mask { Mask }
 import ./model { Outline, axis_of }
 import ./prefetcher { Prefetcher }
-import ./short_ramps { Codes, Nearby, Spot, code_at }
+import ./short_ramps { Codes, Nearby, Risers, Spot, code_at }
 import ./spread
-import ./stairs
+import ./stairs { Stair }
 import ./sweep { Sweep }
 import ./tile {
-  Tile, blank, both, each_position, each_row, either, has_pixel, is_blank, line_of, nothing_done,
-  position_of, tile_height, tile_width,
+  Axis, Tile, blank, both, each_position, each_row, either, has_pixel, is_blank, line_of,
+  nothing_done, position_of, tile_height, tile_width,
 }
 import ./turns { Edges }
 
@@ -51,7 +51,7 @@ pub simd fn StripWeights.set_short_ramps(
   claim never panics
   claim terminates
   claim @is_ready(rows.outline.width)
-  claim every word in 0..@tiles.size { are_short(@tiles[word], rows.outline, strip, word) }
+  claim @is_short(rows.outline, strip, :rows) and @is_short(rows.outline, strip, :columns)
 
   words = @tiles.size
   (row_edges, column_edges) =
@@ -78,6 +78,8 @@ pub simd fn StripWeights.set_short_ramps(
     proof codes_are_short(@tiles[word], sides, rows.outline, strip, word)
     ahead.fetch(pixels, 16)
   }
+
+  proof strip_is_short(self, rows.outline, strip)
 }
 
 inline fn StripWeights.set_codes(edit self, word: Int, sides: [Codes; 4]) {
@@ -198,18 +200,96 @@ inline fn group_bytes(pixels: Tile) -> [u8; 64] {
 
 // Adds the long ramps of the stairs that run along a strip's rows.
 pub simd fn StripWeights.add_long_rows(edit self, rows: Edges, strip: Int) {
-  var visited = short_ramps.no_risers()
-  short_ramps.each_long_riser(rows, :rows, strip, edit visited, (x, row) => {
-    stair = stairs.measure(rows, :rows, tile_height * strip + row, x)
-    for group in stair.start() >> 4..=(stair.end() - 1) >> 4 {
-      added = color.bytes_of(long_ramps.weights_from(stair, :rows, group_size * group))
-      edit weights = @tiles[group >> 2][groups_per_word * row + (group & 3)]
+  spec outline = rows.outline
+  proved require @is_ready(outline.width),
+    short_ramps.has_neighbors(rows, :rows, strip),
+    outline.height <= 1 << 56
+  proved require @is_short(outline, strip, :rows), @is_short(outline, strip, :columns)
+  claim never panics
+  claim terminates
+  claim @is_ready(outline.width)
+    and @is_whole(outline, strip, :rows)
+    and @is_short(outline, strip, :columns)
 
-      // Ramps only meet at their tips, so a sum never wraps.
-      for k in 0..64 { weights[k] +%= added[k] }
-      @touched[group >> 6][row] |= u64(1) << (group & 63)
+  var visited = short_ramps.no_risers()
+  proof gathering_starts(self, outline, strip, :rows, visited)
+  short_ramps.each_long_riser(rows, :rows, strip, edit visited, (x, row) => {
+    invariant @is_gathering(old self, outline, strip, :rows, visited)
+
+    y = tile_height * strip + row
+    stair = stairs.measure(rows, :rows, y, x)
+    spec before = self
+    proof {
+      stairs.treads_are_in_frame(outline, :rows, y, x)
+      gathering_is_light(self, old self, outline, strip, :rows, visited)
     }
+
+    @add_along_row(stair, row)
+    proof row_stair_is_gathered(self, before, old self, outline, strip, visited, stair, row)
+    prove @is_gathering(old self, outline, strip, :rows, visited.with_key((x, y)))
   })
+
+  proof rows_are_gathered(self, old self, outline, strip, visited)
+}
+
+inline fn StripWeights.add_along_row(edit self, stair: Stair, row: Int) {
+  proved require @is_tidy(), @is_light(), 0 <= row < tile_height
+  proved require stair.before <= stair.at <= tile_width * @tiles.size - stair.after
+  claim @is_tidy() and @adds(old self, stair, :rows, row)
+
+  first = stair.start() >> 4
+  for group in first..((stair.end() - 1) >> 4) + 1 {
+    invariant @is_tidy() and @tiles.size == old @tiles.size
+    invariant every y in 0..tile_height {
+      every x in 0..tile_width * @tiles.size {
+        every side in 0..4 {
+          @weight(x, y, side)
+            == (old self).weight(x, y, side)
+              + if y == row and x >> 4 < group { weight_from(stair, :rows, x, side) } else { 0 }
+        }
+      }
+    }
+
+    @add_to_group(group, row, long_ramps.weights_from(stair, :rows, group_size * group))
+  }
+
+  proof unfold @adds(old self, stair, :rows, row)
+}
+
+inline fn StripWeights.add_to_group(edit self, group: Int, row: Int, added: Group) {
+  proved require @is_tidy(), 0 <= row < tile_height, 0 <= group < groups_per_word * @tiles.size
+  claim @is_tidy() and @tiles.size == old @tiles.size
+  claim every y in 0..tile_height {
+    every x in 0..tile_width * @tiles.size {
+      every side in 0..4 {
+        @weight(x, y, side)
+          == if y == row and x >> 4 == group {
+            ((old self).weight(x, y, side) + channel(added[x & 15], side)) % 256
+          } else {
+            (old self).weight(x, y, side)
+          }
+      }
+    }
+  } by {
+    weight_is_in_group(self, x, y, side)
+    weight_is_in_group(old self, x, y, side)
+    prove (4 * (x & 15) + side) / 4 == x & 15 and (4 * (x & 15) + side) % 4 == side
+    cases y == row and x >> 4 == group
+  }
+
+  // Ramps only meet at their tips, so a sum never wraps.
+  edit weights = @tiles[group >> 2][groups_per_word * row + (group & 3)]
+  weights = add_bytes(weights, color.bytes_of(added))
+  @touched[group >> 6][row] |= u64(1) << (group & 63)
+  proof touching_keeps_tidy(self, old self)
+}
+
+inline fn add_bytes(a: Weights, b: Weights) -> Weights {
+  claim every k in 0..64 { result[k] == (a[k] + b[k]) % 256 }
+
+  var sums = no_weights
+  for k in 0..64 { sums[k] = a[k] +% b[k] }
+  sums
 }
 
 // Adds the long ramps of the stairs that run down the columns, and moves the sweep on.

@@ -1,0 +1,409 @@
+// Why adding each long stair once completes a strip's weights.
+part of weights
+
+// One weight of the pixel at x, in one of the strip's rows.
+pub spec fn StripWeights.weight(self, x: Int, row: Int, side: Int) -> Int {
+  opaque
+
+  claim 0 <= result < 256
+
+  is_inside = 0 <= x >> 6 < @tiles.size and 0 <= row < tile_height and 0 <= side < 4
+  if is_inside { weight_in(@tiles[x >> 6], x & 63, row, side) } else { 0 }
+}
+
+spec fn StripWeights.group(self, group: Int, row: Int) -> Weights {
+  require 0 <= group < groups_per_word * @tiles.size, 0 <= row < tile_height
+
+  @tiles[group >> 2][groups_per_word * row + (group & 3)]
+}
+
+proof fn weight_is_in_group(strip: StripWeights, x: Int, row: Int, side: Int) {
+  require 0 <= x < tile_width * strip.tiles.size, 0 <= row < tile_height, 0 <= side < 4
+  claim strip.weight(x, row, side) == strip.group(x >> 4, row)[4 * (x & 15) + side]
+
+  unfold strip.weight(x, row, side)
+  unfold weight_in(strip.tiles[x >> 6], x & 63, row, side)
+}
+
+// These say what the weights of one axis are.
+pub spec fn StripWeights.is_short(self, outline: Outline, strip: Int, axis: Axis) -> Bool {
+  opaque
+
+  every row in 0..tile_height {
+    every x in 0..tile_width * @tiles.size {
+      every side in 0..4 {
+        if axis_of(side) == axis {
+          @weight(x, row, side) == short_side(outline, x, tile_height * strip + row, side)
+        }
+      }
+    }
+  }
+}
+
+pub spec fn StripWeights.is_whole(self, outline: Outline, strip: Int, axis: Axis) -> Bool {
+  opaque
+
+  every row in 0..tile_height {
+    every x in 0..tile_width * @tiles.size {
+      every side in 0..4 {
+        if axis_of(side) == axis {
+          @weight(x, row, side) == outline.side_weight(x, tile_height * strip + row, side)
+        }
+      }
+    }
+  }
+}
+
+// The other axis's weights stay as they were at the start.
+spec fn StripWeights.is_gathering(
+  self,
+  start: StripWeights,
+  outline: Outline,
+  strip: Int,
+  axis: Axis,
+  visited: Risers,
+) -> Bool {
+  @is_ready(outline.width)
+    and start.is_light()
+    and @has_gathered(start, outline, strip, axis, visited)
+}
+
+spec fn StripWeights.has_gathered(
+  self,
+  start: StripWeights,
+  outline: Outline,
+  strip: Int,
+  axis: Axis,
+  visited: Risers,
+) -> Bool {
+  opaque
+
+  @tiles.size == start.tiles.size and every row in 0..tile_height {
+    every x in 0..tile_width * @tiles.size {
+      every side in 0..4 {
+        @weight(x, row, side)
+          == if axis_of(side) == axis {
+            gathered(outline, visited, x, tile_height * strip + row, side)
+          } else {
+            start.weight(x, row, side)
+          }
+      }
+    }
+  }
+}
+
+// A pixel's weight from its short ramps, and from those long risers that have been visited.
+spec fn gathered(outline: Outline, visited: Risers, x: Int, y: Int, side: Int) -> Int {
+  opaque
+
+  axis = axis_of(side)
+  (edge, position) = (line_of(axis, x, y) + side % 2, position_of(axis, x, y))
+  short_side(outline, x, y, side)
+    + if_visited(outline, visited, x, y, side, outline.end_ahead(axis, edge, position))
+    + if_visited(outline, visited, x, y, side, outline.end_behind(axis, edge, position))
+}
+
+spec fn if_visited(outline: Outline, visited: Risers, x: Int, y: Int, side: Int, at: Int) -> Int {
+  if visited.has(if side < 2 { (at, y) } else { (x, at) }) {
+    long_side(outline, x, y, side, at)
+  } else {
+    0
+  }
+}
+
+spec fn long_side(outline: Outline, x: Int, y: Int, side: Int, at: Int) -> Int {
+  axis = axis_of(side)
+  long_ramp(outline, axis, line_of(axis, x, y), at, position_of(axis, x, y), side % 2)
+}
+
+spec fn StripWeights.is_light(self) -> Bool {
+  opaque
+
+  every row in 0..tile_height {
+    every x in 0..tile_width * @tiles.size {
+      every side in 0..4 { @weight(x, row, side) < 128 }
+    }
+  }
+}
+
+// Whether a stair has been added to one line. Rows count from the top of the strip.
+spec fn StripWeights.adds(self, before: StripWeights, stair: Stair, axis: Axis, line: Int) -> Bool {
+  opaque
+
+  claim if result { @tiles.size == before.tiles.size }
+
+  @tiles.size == before.tiles.size and every row in 0..tile_height {
+    every x in 0..tile_width * @tiles.size {
+      every side in 0..4 {
+        @weight(x, row, side)
+          == before.weight(x, row, side)
+            + if line_of(axis, x, row) == line {
+              weight_from(stair, axis, position_of(axis, x, row), side)
+            } else {
+              0
+            }
+      }
+    }
+  }
+}
+
+proof fn strip_is_short(weights: StripWeights, outline: Outline, strip: Int) {
+  require every word in 0..weights.tiles.size {
+    are_short(weights.tiles[word], outline, strip, word)
+  }
+
+  claim weights.is_short(outline, strip, :rows) and weights.is_short(outline, strip, :columns)
+
+  prove every row in 0..tile_height {
+    every x in 0..tile_width * weights.tiles.size {
+      every side in 0..4 {
+        weights.weight(x, row, side) == short_side(outline, x, tile_height * strip + row, side)
+      }
+    }
+  } by {
+    unfold weights.weight(x, row, side)
+    unfold are_short(weights.tiles[x >> 6], outline, strip, x >> 6)
+  }
+
+  unfold weights.is_short(outline, strip, :rows)
+  unfold weights.is_short(outline, strip, :columns)
+}
+
+proof fn touching_keeps_tidy(strip: StripWeights, before: StripWeights) {
+  require before.is_tidy(), strip.tiles.size == before.tiles.size
+  require every row in 0..tile_height {
+    every group in 0..groups_per_word * strip.tiles.size {
+      is_touched(strip.touched, group, row)
+        or (not is_touched(before.touched, group, row)
+          and strip.group(group, row) == before.group(group, row))
+    }
+  }
+
+  claim strip.is_tidy()
+
+  unfold strip.is_tidy()
+  unfold before.is_tidy()
+}
+
+// However many risers have been visited, a weight is no more than it will end up.
+proof fn gathered_is_light(outline: Outline, visited: Risers, x: Int, y: Int, side: Int) {
+  require 0 <= side < 4
+  claim 0
+    <= short_side(outline, x, y, side)
+    <= gathered(outline, visited, x, y, side)
+    <= outline.side_weight(x, y, side)
+    < 128
+
+  axis = axis_of(side)
+  (line, position) = (line_of(axis, x, y), position_of(axis, x, y))
+  long_ramps.weight_is_short_and_long(outline, axis, line, position, side % 2)
+  model.weights_are_light(outline, axis, line, position)
+  model.weight_needs_break(outline, axis, line, position, 1 - side % 2)
+  unfold gathered(outline, visited, x, y, side)
+}
+
+proof fn gathering_starts(
+  weights: StripWeights,
+  outline: Outline,
+  strip: Int,
+  axis: Axis,
+  visited: Risers,
+) {
+  require weights.is_ready(outline.width),
+    visited == Risers(),
+    weights.is_short(outline, strip, :columns)
+  require if axis is :rows {
+    weights.is_short(outline, strip, :rows)
+  } else {
+    weights.is_whole(outline, strip, :rows)
+  }
+
+  claim weights.is_gathering(weights, outline, strip, axis, visited)
+
+  unfold weights.is_short(outline, strip, :rows)
+  unfold weights.is_short(outline, strip, :columns)
+  unfold weights.is_whole(outline, strip, :rows)
+  prove every row in 0..tile_height {
+    every x in 0..tile_width * weights.tiles.size {
+      every side in 0..4 {
+        weights.weight(x, row, side) < 128
+          and (axis_of(side) != axis
+            or weights.weight(x, row, side)
+              == gathered(outline, visited, x, tile_height * strip + row, side))
+      }
+    }
+  } by {
+    gathered_is_light(outline, visited, x, tile_height * strip + row, side)
+    unfold gathered(outline, visited, x, tile_height * strip + row, side)
+  }
+
+  unfold weights.is_light()
+  unfold weights.has_gathered(weights, outline, strip, axis, visited)
+}
+
+proof fn gathering_is_light(
+  weights: StripWeights,
+  start: StripWeights,
+  outline: Outline,
+  strip: Int,
+  axis: Axis,
+  visited: Risers,
+) {
+  require weights.is_gathering(start, outline, strip, axis, visited)
+  claim weights.is_light()
+
+  unfold weights.has_gathered(start, outline, strip, axis, visited)
+  unfold start.is_light()
+  prove every row in 0..tile_height {
+    every x in 0..tile_width * weights.tiles.size {
+      every side in 0..4 { weights.weight(x, row, side) < 128 }
+    }
+  } by {
+    gathered_is_light(outline, visited, x, tile_height * strip + row, side)
+  }
+
+  unfold weights.is_light()
+}
+
+proof fn visit_adds_ramp(
+  outline: Outline,
+  visited: Risers,
+  axis: Axis,
+  riser_x: Int,
+  riser_y: Int,
+  x: Int,
+  y: Int,
+  side: Int,
+) {
+  require not visited.has((riser_x, riser_y)), 0 <= side < 4, axis_of(side) == axis
+
+  spec at = position_of(axis, riser_x, riser_y)
+  claim gathered(outline, visited.with_key((riser_x, riser_y)), x, y, side)
+    == gathered(outline, visited, x, y, side)
+      + if line_of(axis, x, y) == line_of(axis, riser_x, riser_y) {
+        long_side(outline, x, y, side, at)
+      } else {
+        0
+      }
+
+  long_ramps.long_ramp_is_from_an_end(
+    outline,
+    axis,
+    line_of(axis, x, y),
+    at,
+    position_of(axis, x, y),
+    side % 2,
+  )
+  unfold gathered(outline, visited.with_key((riser_x, riser_y)), x, y, side)
+  unfold gathered(outline, visited, x, y, side)
+}
+
+// A weight is whole once the risers that give it anything have been visited.
+proof fn gathered_is_whole(outline: Outline, visited: Risers, x: Int, y: Int, side: Int) {
+  spec axis = axis_of(side)
+  spec (line, position) = (line_of(axis, x, y), position_of(axis, x, y))
+
+  require 0 <= side < 4
+  require every at in position - 64..position + 65 {
+    if stairs.is_long(outline, axis, line, at)
+        and stairs.start_of(outline, axis, line, at)
+          <= position
+          < stairs.end_of(outline, axis, line, at) {
+      visited.has(if side < 2 { (at, y) } else { (x, at) })
+    }
+  }
+
+  claim gathered(outline, visited, x, y, side) == outline.side_weight(x, y, side)
+
+  long_ramps.weight_is_short_and_long(outline, axis, line, position, side % 2)
+  long_ramps.long_ramp_is_from_an_end(
+    outline,
+    axis,
+    line,
+    outline.end_ahead(axis, line + side % 2, position),
+    position,
+    side % 2,
+  )
+  long_ramps.long_ramp_is_from_an_end(
+    outline,
+    axis,
+    line,
+    outline.end_behind(axis, line + side % 2, position),
+    position,
+    side % 2,
+  )
+  unfold gathered(outline, visited, x, y, side)
+}
+
+proof fn row_stair_is_gathered(
+  weights: StripWeights,
+  before: StripWeights,
+  start: StripWeights,
+  outline: Outline,
+  strip: Int,
+  visited: Risers,
+  stair: Stair,
+  row: Int,
+) {
+  spec y = tile_height * strip + row
+
+  require before.has_gathered(start, outline, strip, :rows, visited),
+    weights.adds(before, stair, :rows, row)
+  require stair.is_at(outline, :rows, y, stair.at),
+    not visited.has((stair.at, y)),
+    turns.is_near(strip),
+    0 <= row < tile_height
+
+  claim weights.has_gathered(start, outline, strip, :rows, visited.with_key((stair.at, y)))
+
+  after = visited.with_key((stair.at, y))
+  unfold before.has_gathered(start, outline, strip, :rows, visited)
+  unfold weights.adds(before, stair, :rows, row)
+  prove every other in 0..tile_height {
+    every x in 0..tile_width * weights.tiles.size {
+      every side in 0..4 {
+        weights.weight(x, other, side)
+          == if side < 2 {
+            gathered(outline, after, x, tile_height * strip + other, side)
+          } else {
+            start.weight(x, other, side)
+          }
+      }
+    }
+  } by {
+    if side < 2 {
+      visit_adds_ramp(outline, visited, :rows, stair.at, y, x, tile_height * strip + other, side)
+      long_ramps.stair_has_ramps(stair, outline, :rows, y, stair.at, x, side)
+    }
+  }
+
+  unfold weights.has_gathered(start, outline, strip, :rows, after)
+}
+
+proof fn rows_are_gathered(
+  weights: StripWeights,
+  start: StripWeights,
+  outline: Outline,
+  strip: Int,
+  visited: Risers,
+) {
+  require weights.has_gathered(start, outline, strip, :rows, visited),
+    start.is_short(outline, strip, :columns)
+  require short_ramps.has_visited_all(visited, outline, :rows, strip)
+  claim weights.is_whole(outline, strip, :rows) and weights.is_short(outline, strip, :columns)
+
+  unfold weights.has_gathered(start, outline, strip, :rows, visited)
+  unfold start.is_short(outline, strip, :columns)
+  prove every row in 0..tile_height {
+    every x in 0..tile_width * weights.tiles.size {
+      every side in 0..2 {
+        weights.weight(x, row, side) == outline.side_weight(x, tile_height * strip + row, side)
+      }
+    }
+  } by {
+    gathered_is_whole(outline, visited, x, tile_height * strip + row, side)
+  }
+
+  unfold weights.is_whole(outline, strip, :rows)
+  unfold weights.is_short(outline, strip, :columns)
+}
