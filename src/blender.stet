@@ -58,10 +58,10 @@ pub fn Blender.start(edit self, pixels: [u32], layout: Layout, top: Size, bottom
 
   // Stairs that start above the band may reach into it, so the sweep starts there too.
   @margin.restart()
-  @sweep.clear()
+  @sweep.restart(max(@first - sweep.lead, 0))
   for strip in highest - reach..@first {
     @look_ahead(pixels, layout, strip)
-    @sweep.visit_strip(@columns, strip, (_, _) => {})
+    @sweep.skip_strip(@columns, strip)
   }
 }
 

@@ -5,14 +5,15 @@
 // a tile of its own, and is worked out by bit operations.
 part proofs/short_ramps, proofs/long_risers
 
+import masks
 import ./areas
 import ./bitmap
 import ./layers { Layer }
 import ./model { Outline }
 import ./stairs
 import ./tile {
-  Axis, Patch, Tile, blank, both, each_position, each_row, either, has_pixel, is_blank, line_of,
-  nothing_done, position_of, rows_in, tile_height, tile_width,
+  Axis, Patch, Tile, blank, both, each_row, either, has_pixel, is_blank, line_of, position_of,
+  rows_in, tile_height, tile_width,
 }
 import ./turns { Edges }
 
@@ -441,95 +442,102 @@ inline fn corner(steps: Int, is_forward: Bool) -> Int {
   if is_forward { steps } else { 1 - steps }
 }
 
-// Calls `visit` with the x and the row of each riser in a strip that has a tread which counts as
-// long. The codes leave that tread out. A proof can follow its progress in `visited`.
-pub inline fn each_long_riser(
-  edges: Edges,
-  axis: Axis,
-  strip: Int,
-  edit visited: ProofOnly<Risers>,
-  visit: fn(Int, Int),
-) {
-  proved require has_neighbors(edges, axis, strip), visited == Risers()
+// Goes through the risers in a strip that have a tread which counts as long. The codes leave that
+// tread out.
+//
+// They're rare, so a branch for each tile would often be mispredicted. So they're found for 8 tiles
+// at a time, and the rows of a strip's tiles are numbered from the first tile's top row on.
+pub type LongRisers {
+  nearby: Nearby,
+  words: Size,
+  searched: Size = 0,              // The number of tiles, rounded up to 8
+  risers: [Tile; 8] = [blank; 8],  // Those of the last 8 tiles
+  rows: u64 = 0,                   // A bit for each of their rows that's still to come, and has any
+  started: Int = 0,                // The number of rows up to the current one
+  columns: u64 = 0,                // The risers that are left in the current row
+  pub readonly visited: ProofOnly<Risers> = proof_only(Risers()),
+}
+
+pub inline fn LongRisers.new(edges: Edges, axis: Axis, strip: Int) -> LongRisers {
+  proved require has_neighbors(edges, axis, strip)
+  claim result.is_for(edges.outline, axis, strip) and identical(result.visited, Risers())
 
   words = edges.straight.words()
-  nearby = Nearby(edges, axis, strip, words)
-  spec spot = nearby.spot
-  proof none_are_visited(visited, spot)
-
-  // They're rare, so a branch for each tile would often be mispredicted.
-  var risers = [blank; 8]
-  for chunk in 0..words.ceil_div(8) {
-    invariant has_visited(visited, spot, 64 * chunk, 0)
-
-    first = 8 * chunk
-    rows = nearby.long_risers_from(axis, first, words, edit risers)
-    proof chunk_has_rows(spot, words, first, risers, rows)
-    each_in_chunk(risers, rows, first, nearby.spot, edit visited, visit)
-  }
-
-  proof all_are_visited(visited, spot, 64 * words.ceil_div(8))
+  found = LongRisers { nearby: Nearby(edges, axis, strip, words), words }
+  proof none_are_visited(found.visited, found.nearby.spot)
+  found
 }
 
-inline fn each_in_chunk(
-  risers: [Tile; 8],
-  rows: u64,
-  first: Size,
-  spot: ProofOnly<Spot>,
-  edit visited: ProofOnly<Risers>,
-  visit: fn(Int, Int),
-) {
-  proved require has_visited(visited, spot, 8 * first, 0), turns.is_near(spot.strip)
-  proved require every bit in 0..64 {
-    is_row(if has_bit(rows, bit) { risers[bit / 8][bit % 8] } else { 0 }, spot, 8 * first + bit)
+// Returns the next riser's x and its row in the strip.
+pub inline fn LongRisers.next(edit self, axis: Axis) -> (Int, Int)? {
+  spec spot = (old self).spot()
+  proved require @is_for(spot.outline, axis, spot.strip)
+  claim @is_for(spot.outline, axis, spot.strip)
+  claim if result is some((x, row)) {
+    y = tile_height * spot.strip + row
+    0 <= row < tile_height
+      and is_long_at(spot.outline, axis, x, y)
+      and not (old @visited).has((x, y))
+      and identical(@visited, (old @visited).with_key((x, y)))
+      and 0 <= @work_left() < (old self).work_left()
+  } else {
+    identical(@visited, old @visited) and has_visited_all(@visited, spot.outline, axis, spot.strip)
   }
 
-  var done = nothing_done()
-  each_position(rows, edit done, bit => {
-    invariant has_visited(visited, spot, 8 * first + done, 0)
+  while @columns == 0 {
+    invariant @is_for(spot.outline, axis, spot.strip) and identical(@visited, old @visited)
+    invariant @work_left() <= (old self).work_left()
+    decreases @work_left()
 
-    proof blank_rows_are_passed(visited, spot, 8 * first, rows, done, bit)
-    (k, row) = (bit / tile_height, bit % tile_height)
-    each_in_row(risers[k][row], first + k, row, spot, edit visited, visit)
-  })
+    if @rows != 0 {
+      @start_row()
+    } else if @searched < @words {
+      @search(axis)
+    } else {
+      proof blank_rows_are_passed(@visited, spot, @started, tile_height * @searched)
+      proof all_are_visited(@visited, spot, tile_height * @searched)
+      return none
+    }
+  }
 
-  proof blank_rows_are_passed(visited, spot, 8 * first, rows, done, 64)
+  (word, row) = ((@started - 1) >> 3, (@started - 1) & 7)
+  x = tile_width * word + masks.first_set_bit(@columns)
+  proof next_riser_is_new(@visited, spot, @started, @columns, x, tile_height * spot.strip + row)
+  @visited = proof_only(@visited.with_key((x, tile_height * spot.strip + row)))
+  @columns = masks.clear_first_set_bit(@columns)
+  (x, row)
 }
 
-inline fn each_in_row(
-  risers: u64,
-  word: Int,
-  row: Int,
-  spot: ProofOnly<Spot>,
-  edit visited: ProofOnly<Risers>,
-  visit: fn(Int, Int),
-) {
-  spec index = tile_height * word + row
-  proved require 0 <= row < tile_height,
-    has_visited(visited, spot, index, 0),
-    is_row(risers, spot, index),
-    turns.is_near(spot.strip)
+inline fn LongRisers.start_row(edit self) {
+  spec spot = (old self).spot()
+  proved require @is_for(spot.outline, spot.axis, spot.strip), @columns == 0, @rows != 0
+  claim @is_for(spot.outline, spot.axis, spot.strip) and identical(@visited, old @visited)
+  claim @work_left() < (old self).work_left()
 
-  var done = nothing_done()
-  each_position(risers, edit done, column => {
-    invariant has_visited(visited, spot, index, done)
+  bit = masks.first_set_bit(@rows)
+  row = tile_height * (@searched - 8) + bit
+  prove has_bit(@rows, bit) and every earlier in 0..bit { not has_bit(@rows, earlier) }
+  proof blank_rows_are_passed(@visited, spot, @started, row)
+  @columns = @risers[bit / tile_height][bit % tile_height]
+  proof row_is_started(@visited, spot, row, @columns)
+  @started = row + 1
+  @rows = masks.clear_first_set_bit(@rows)
+}
 
-    x = tile_width * word + column
-    proof next_riser_is_new(
-      visited,
-      spot,
-      index,
-      risers,
-      done,
-      column,
-      x,
-      tile_height * spot.strip + row,
-    )
-    visit(x, row)
-    note_in(edit visited, spot, x, row)
-  })
+inline fn LongRisers.search(edit self, axis: Axis) {
+  spec spot = (old self).spot()
+  proved require @is_for(spot.outline, axis, spot.strip),
+    @columns == 0,
+    @rows == 0,
+    @searched < @words
+  claim @is_for(spot.outline, axis, spot.strip) and identical(@visited, old @visited)
+  claim @work_left() < (old self).work_left()
 
-  proof row_is_finished(visited, spot, index, risers, done)
+  proof blank_rows_are_passed(@visited, spot, @started, tile_height * @searched)
+  @started = tile_height * @searched
+  @rows = @nearby.long_risers_from(axis, @searched, @words, edit @risers)
+  proof chunk_has_rows(spot, @words, @searched, @risers, @rows)
+  @searched += 8
 }
 
 // Finds the long risers of up to 8 tiles, and returns a bit for each of their rows that has any.

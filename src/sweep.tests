@@ -3,15 +3,17 @@ import ./sketch { trace_edges }
 // Returns the rows of the risers that each of the first few strips meets in column 1.
 fn risers_met(edit sweep: Sweep, edges: Edges, strips: Int) -> List<List<Int>> {
   var met = List<List<Int>>()
-  sweep.clear()
+  sweep.restart(0)
   for strip in -lead..strips {
     if strip + lead < strips { sweep.find(edges, strip + lead) }
-    var risers = List<Int>()
-    sweep.visit_strip(edges, strip, (x, stair) => {
+    var risers = List<Int>(), pass = sweep.start_pass(edges, strip)
+    for i in 0..sweep.size() {
+      (x, stair) = sweep.meet(edit pass, i, edges, strip) else continue
       expect x == 1
       risers.push(8 * strip + stair.at)
-    })
+    }
 
+    sweep.finish_pass(pass, edges, strip)
     if strip >= 0 { met.push(risers) }
   }
 

@@ -7,10 +7,10 @@ import ./long_ramps { long_ramp, weight_from }
 import ./mask { Mask }
 import ./model { Outline, axis_of }
 import ./prefetcher { Prefetcher }
-import ./short_ramps { Codes, Nearby, Risers, Spot, code_at }
+import ./short_ramps { Codes, LongRisers, Nearby, Risers, Spot, code_at }
 import ./spread
 import ./stairs { Stair }
-import ./sweep { Sweep }
+import ./sweep { Sweep, can_sweep, has_met_all, lead }
 import ./tile {
   Axis, Tile, blank, both, each_position, each_row, either, has_pixel, is_blank, line_of,
   nothing_done, position_of, tile_height, tile_width,
@@ -211,14 +211,17 @@ pub simd fn StripWeights.add_long_rows(edit self, rows: Edges, strip: Int) {
     and @is_whole(outline, strip, :rows)
     and @is_short(outline, strip, :columns)
 
-  var visited = short_ramps.no_risers()
-  proof gathering_starts(self, outline, strip, :rows, visited)
-  short_ramps.each_long_riser(rows, :rows, strip, edit visited, (x, row) => {
-    invariant @is_gathering(old self, outline, strip, :rows, visited)
+  var risers = LongRisers(rows, :rows, strip)
+  proof gathering_starts(self, outline, strip, :rows, risers.visited)
+  loop {
+    invariant risers.is_for(outline, :rows, strip)
+    invariant @is_gathering(old self, outline, strip, :rows, risers.visited)
+    decreases risers.work_left()
 
+    spec (before, visited) = (self, risers.visited)
+    (x, row) = risers.next(:rows) else break
     y = tile_height * strip + row
     stair = stairs.measure(rows, :rows, y, x)
-    spec before = self
     proof {
       stairs.treads_are_in_frame(outline, :rows, y, x)
       gathering_is_light(self, old self, outline, strip, :rows, visited)
@@ -226,10 +229,9 @@ pub simd fn StripWeights.add_long_rows(edit self, rows: Edges, strip: Int) {
 
     @add_along_row(stair, row)
     proof row_stair_is_gathered(self, before, old self, outline, strip, visited, stair, row)
-    prove @is_gathering(old self, outline, strip, :rows, visited.with_key((x, y)))
-  })
+  }
 
-  proof rows_are_gathered(self, old self, outline, strip, visited)
+  proof rows_are_gathered(self, old self, outline, strip, risers.visited)
 }
 
 inline fn StripWeights.add_along_row(edit self, stair: Stair, row: Int) {
@@ -299,18 +301,90 @@ pub simd fn StripWeights.add_long_columns(
   columns: Edges,
   strip: Int,
 ) {
-  sweep.visit_strip(columns, strip, (x, stair) => {
-    added = long_ramps.weights_from(stair, :columns, 0)
-    group = x >> 4
-    edit groups = @tiles[group >> 2]
-    for row in 0..tile_height {
-      edit weights = groups[groups_per_word * row + (group & 3)]
-      weights.store_le32(4 * (x & 15), weights.load_le32(4 * (x & 15)) +% added[row])
+  spec outline = columns.outline
+  proved require @is_ready(outline.width),
+    @is_whole(outline, strip, :rows),
+    @is_short(outline, strip, :columns)
+  proved require sweep.holds(outline, strip), can_sweep(columns), turns.is_near(strip)
+  proved require stairs.knows(columns, strip - lead, strip + 2 * lead + 1)
+  proved require sweep.first <= max(strip - lead, 0),
+    sweep.end >= min(strip + lead + 1, outline.height.ceil_div(tile_height))
+  claim never panics
+  claim terminates
+  claim @is_ready(outline.width)
+    and @is_whole(outline, strip, :rows)
+    and @is_whole(outline, strip, :columns)
+  claim sweep.holds(outline, strip + 1)
+    and sweep.first == old sweep.first
+    and sweep.end == old sweep.end
+
+  var pass = sweep.start_pass(columns, strip)
+  proof gathering_starts(self, outline, strip, :columns, pass.visited)
+  for i in 0..sweep.size() {
+    invariant sweep.is_passing(pass, i, outline, strip) and pass.is_of(old sweep)
+    invariant @is_gathering(old self, outline, strip, :columns, pass.visited)
+
+    spec (before, visited) = (self, pass.visited)
+    (x, stair) = sweep.meet(edit pass, i, columns, strip) else continue
+    proof gathering_is_light(self, old self, outline, strip, :columns, visited)
+    @add_down_column(stair, x)
+    proof column_stair_is_gathered(self, before, old self, outline, strip, visited, stair, x)
+  }
+
+  sweep.finish_pass(pass, columns, strip)
+  proof columns_are_gathered(self, old self, outline, strip, pass.visited, sweep.first, sweep.end)
+}
+
+inline fn StripWeights.add_down_column(edit self, stair: Stair, x: Int) {
+  proved require @is_tidy(), @is_light(), 0 <= x < tile_width * @tiles.size, -32 <= stair.at <= 48
+  claim @is_tidy() and @adds(old self, stair, :columns, x)
+
+  added = long_ramps.weights_from(stair, :columns, 0)
+  group = x >> 4
+  add_in_rows(edit @tiles[group >> 2], group & 3, x & 15, added)
+  edit touched = @touched[group >> 6]
+  touched = each_row(y => touched[y] | if added[y] != 0 { u64(1) << (group & 63) } else { 0 })
+  prove every row in 0..tile_height {
+    every other in 0..groups_per_word * @tiles.size {
+      is_touched(@touched, other, row)
+        == (is_touched(old @touched, other, row) or (other == group and added[row] != 0))
+    }
+  }
+
+  proof column_is_added(self, old self, stair, x, added)
+}
+
+// Adds to all four weights of one pixel in each row of a tile.
+inline fn add_in_rows(edit groups: Groups, part: Int, pixel: Int, added: Group) {
+  proved require 0 <= part < groups_per_word, 0 <= pixel < group_size
+  claim every index in 0..groups_per_tile {
+    if index % 4 == part {
+      adds_to_pixel(groups[index], (old groups)[index], pixel, added[index / 4])
+    } else {
+      groups[index] == (old groups)[index]
+    }
+  }
+
+  for row in 0..tile_height {
+    invariant every index in 0..groups_per_tile {
+      if index % 4 == part and index / 4 < row {
+        adds_to_pixel(groups[index], (old groups)[index], pixel, added[index / 4])
+      } else {
+        groups[index] == (old groups)[index]
+      }
     }
 
-    edit touched = @touched[group >> 6]
-    touched = each_row(y => touched[y] | if added[y] != 0 { u64(1) << (group & 63) } else { 0 })
-  })
+    add_to_pixel(edit groups[groups_per_word * row + part], pixel, added[row])
+  }
+}
+
+// No weight is as much as 128, so nothing carries from one byte to the next.
+inline fn add_to_pixel(edit weights: Weights, pixel: Int, added: u32) {
+  proved require 0 <= pixel < group_size
+  claim adds_to_pixel(weights, old weights, pixel, added)
+
+  weights.store_le32(4 * pixel, weights.load_le32(4 * pixel) +% added)
+  proof unfold adds_to_pixel(weights, old weights, pixel, added)
 }
 
 // Drops the weights of protected pixels, and those that would spread a protected pixel's color.

@@ -4,25 +4,6 @@ part of short_ramps
 // Each is the x and the y of the pixel after a riser.
 pub type Risers = SpecSet<(Int, Int)>
 
-pub inline fn no_risers() -> ProofOnly<Risers> {
-  claim result == Risers()
-
-  proof_only(Risers())
-}
-
-pub inline fn note(edit visited: ProofOnly<Risers>, x: Int, y: Int) {
-  claim visited == (old visited).with_key((x, y))
-
-  visited = proof_only(visited.with_key((x, y)))
-}
-
-inline fn note_in(edit visited: ProofOnly<Risers>, spot: ProofOnly<Spot>, x: Int, row: Int) {
-  proved require turns.is_near(spot.strip), 0 <= row < tile_height
-  claim visited == (old visited).with_key((x, tile_height * spot.strip + row))
-
-  visited = proof_only(visited.with_key((x, tile_height * spot.strip + row)))
-}
-
 pub spec fn is_long_at(outline: Outline, axis: Axis, x: Int, y: Int) -> Bool {
   stairs.is_long(outline, axis, line_of(axis, x, y), position_of(axis, x, y))
 }
@@ -35,19 +16,56 @@ spec fn Spot.has_long_risers(self, risers: Tile) -> Bool {
   }
 }
 
-// Risers are visited a tile at a time, so the rows of a strip's tiles are numbered in that order.
-// This says that so many of those rows are done, and so many columns of the next.
-spec fn has_visited(visited: Risers, spot: Spot, rows: Int, columns: Int) -> Bool {
+pub spec fn LongRisers.spot(self) -> Spot { @nearby.spot }
+
+pub spec fn LongRisers.is_for(self, outline: Outline, axis: Axis, strip: Int) -> Bool {
+  first = tile_height * (@searched - 8)
+  @nearby.spot == Spot { outline, axis, strip, word: 0 }
+    and @nearby.is_right(@words)
+    and turns.is_near(strip)
+    and @words == outline.width.ceil_div(tile_width)
+    and @searched < @words + 8
+    and @words <= 1 << 48
+    and first <= @started <= first + 64
+    and has_visited(@visited, @nearby.spot, @started, @columns)
+    and (every bit in 0..@started - first { not has_bit(@rows, bit) })
+    and every row in @started..first + 64 {
+      is_row(row_of(@risers, @rows, row - first), @nearby.spot, row)
+    }
+}
+
+spec fn row_of(risers: [Tile; 8], rows: u64, bit: Int) -> u64 {
+  if has_bit(rows, bit) { risers[bit / 8][bit % 8] } else { 0 }
+}
+
+// Gets smaller with each step.
+pub spec fn LongRisers.work_left(self) -> Int {
+  ((@words + 8 - @searched) << 128) + (Int(@rows) << 64) + @columns
+}
+
+// Whether the risers of so many rows have been visited, except for some that are left in the last.
+spec fn has_visited(visited: Risers, spot: Spot, rows: Int, left: u64) -> Bool {
   opaque
 
-  every y in tile_height * spot.strip..tile_height * (spot.strip + 1) {
-    every x in 0..spot.outline.width {
-      row = tile_height * (x >> 6) + (y & 7)
-      visited.has((x, y))
-        == (is_long_at(spot.outline, spot.axis, x, y)
-          and (row < rows or (row == rows and x & 63 < columns)))
+  (every column in 0..tile_width {
+    if has_bit(left, column) {
+      is_long_at(
+        spot.outline,
+        spot.axis,
+        tile_width * ((rows - 1) >> 3) + column,
+        tile_height * spot.strip + ((rows - 1) & 7),
+      )
     }
-  }
+  })
+    and every y in tile_height * spot.strip..tile_height * (spot.strip + 1) {
+      every x in 0..spot.outline.width {
+        row = tile_height * (x >> 6) + (y & 7)
+        visited.has((x, y))
+          == (is_long_at(spot.outline, spot.axis, x, y)
+            and row < rows
+            and not (row == rows - 1 and has_bit(left, x & 63)))
+      }
+    }
 }
 
 // Whether these are the long risers in one of those rows.
@@ -61,7 +79,7 @@ spec fn is_row(risers: u64, spot: Spot, row: Int) -> Bool {
 }
 
 proof fn none_are_visited(visited: Risers, spot: Spot) {
-  require visited == Risers()
+  require identical(visited, Risers())
   claim has_visited(visited, spot, 0, 0)
 
   unfold has_visited(visited, spot, 0, 0)
@@ -77,9 +95,10 @@ proof fn chunk_has_rows(spot: Spot, words: Int, first: Int, risers: [Tile; 8], r
     has_bit(rows, bit) == (first + bit / 8 < words and risers[bit / 8][bit % 8] != 0)
   }
 
-  claim every bit in 0..64 {
-    is_row(if has_bit(rows, bit) { risers[bit / 8][bit % 8] } else { 0 }, spot, 8 * first + bit)
+  claim every row in 8 * first..8 * first + 64 {
+    is_row(row_of(risers, rows, row - 8 * first), spot, row)
   } by {
+    bit = row - 8 * first
     (k, y) = (bit / 8, bit % 8)
     word = if has_bit(rows, bit) { risers[k][y] } else { 0 }
     prove every x in tile_width * (first + k)..tile_width * (first + k + 1) {
@@ -96,58 +115,43 @@ proof fn chunk_has_rows(spot: Spot, words: Int, first: Int, risers: [Tile; 8], r
   }
 }
 
-proof fn blank_rows_are_passed(
-  visited: Risers,
-  spot: Spot,
-  first: Int,
-  rows: u64,
-  done: Int,
-  next: Int,
-) {
-  require has_visited(visited, spot, first + done, 0), 0 <= done <= next <= 64
-  require every bit in done..next { not has_bit(rows, bit) and is_row(0, spot, first + bit) }
-  claim has_visited(visited, spot, first + next, 0)
-  decreases next - done
+proof fn blank_rows_are_passed(visited: Risers, spot: Spot, rows: Int, next: Int) {
+  require has_visited(visited, spot, rows, 0),
+    rows <= next,
+    every row in rows..next { is_row(0, spot, row) }
+  claim has_visited(visited, spot, next, 0)
+  decreases next - rows
 
-  if done < next {
-    prove not has_bit(rows, done)
-    row_is_finished(visited, spot, first + done, 0, 0)
-    blank_rows_are_passed(visited, spot, first, rows, done + 1, next)
+  if rows < next {
+    row_is_started(visited, spot, rows, 0)
+    blank_rows_are_passed(visited, spot, rows + 1, next)
   }
 }
 
-proof fn next_riser_is_new(
-  visited: Risers,
-  spot: Spot,
-  row: Int,
-  risers: u64,
-  done: Int,
-  next: Int,
-  x: Int,
-  y: Int,
-) {
-  require has_visited(visited, spot, row, done),
-    is_row(risers, spot, row),
-    0 <= done <= next,
-    has_bit(risers, next)
-  require every column in done..next { not has_bit(risers, column) }
-  require x == tile_width * (row >> 3) + next, y == tile_height * spot.strip + (row & 7)
-  claim is_long_at(spot.outline, spot.axis, x, y) and not visited.has((x, y))
-  claim has_visited(visited.with_key((x, y)), spot, row, next + 1)
+proof fn row_is_started(visited: Risers, spot: Spot, row: Int, risers: u64) {
+  require has_visited(visited, spot, row, 0), is_row(risers, spot, row)
+  claim has_visited(visited, spot, row + 1, risers)
 
   unfold is_row(risers, spot, row)
-  unfold has_visited(visited, spot, row, done)
-  unfold has_visited(visited.with_key((x, y)), spot, row, next + 1)
+  unfold has_visited(visited, spot, row, 0)
+  unfold has_visited(visited, spot, row + 1, risers)
 }
 
-proof fn row_is_finished(visited: Risers, spot: Spot, row: Int, risers: u64, done: Int) {
-  require has_visited(visited, spot, row, done), is_row(risers, spot, row)
-  require every column in done..64 { not has_bit(risers, column) }
-  claim has_visited(visited, spot, row + 1, 0)
+proof fn next_riser_is_new(visited: Risers, spot: Spot, rows: Int, left: u64, x: Int, y: Int) {
+  require has_visited(visited, spot, rows, left), left != 0
+  require x == tile_width * ((rows - 1) >> 3) + masks.first_set_bit(left),
+    y == tile_height * spot.strip + ((rows - 1) & 7)
+  claim is_long_at(spot.outline, spot.axis, x, y) and not visited.has((x, y))
+  claim has_visited(visited.with_key((x, y)), spot, rows, masks.clear_first_set_bit(left))
 
-  unfold is_row(risers, spot, row)
-  unfold has_visited(visited, spot, row, done)
-  unfold has_visited(visited, spot, row + 1, 0)
+  prove has_bit(left, masks.first_set_bit(left))
+  prove every k in 0..64 {
+    has_bit(masks.clear_first_set_bit(left), k)
+      == (has_bit(left, k) and k != masks.first_set_bit(left))
+  }
+
+  unfold has_visited(visited, spot, rows, left)
+  unfold has_visited(visited.with_key((x, y)), spot, rows, masks.clear_first_set_bit(left))
 }
 
 proof fn all_are_visited(visited: Risers, spot: Spot, rows: Int) {

@@ -210,7 +210,7 @@ proof fn gathering_starts(
   visited: Risers,
 ) {
   require weights.is_ready(outline.width),
-    visited == Risers(),
+    identical(visited, Risers()),
     weights.is_short(outline, strip, :columns)
   require if axis is :rows {
     weights.is_short(outline, strip, :rows)
@@ -406,4 +406,167 @@ proof fn rows_are_gathered(
 
   unfold weights.is_whole(outline, strip, :rows)
   unfold weights.is_short(outline, strip, :columns)
+}
+
+spec fn adds_to_pixel(weights: Weights, before: Weights, pixel: Int, added: u32) -> Bool {
+  opaque
+
+  require 0 <= pixel < group_size
+
+  fits = every side in 0..4 { before[4 * pixel + side] + channel(added, side) < 256 }
+  not fits or every k in 0..64 {
+    weights[k] == before[k] + if k / 4 == pixel { channel(added, k % 4) } else { 0 }
+  }
+}
+
+proof fn column_is_added(
+  weights: StripWeights,
+  before: StripWeights,
+  stair: Stair,
+  x: Int,
+  added: Group,
+) {
+  require before.is_tidy(),
+    before.is_light(),
+    0 <= x < tile_width * before.tiles.size,
+    weights.tiles.size == before.tiles.size
+  require every row in 0..tile_height {
+    every side in 0..4 {
+      channel(added[row], side) == weight_from(stair, :columns, row, side)
+    }
+  }
+
+  require every row in 0..tile_height {
+    every group in 0..groups_per_word * weights.tiles.size {
+      if group == x >> 4 {
+        adds_to_pixel(weights.group(group, row), before.group(group, row), x & 15, added[row])
+      } else {
+        weights.group(group, row) == before.group(group, row)
+      }
+    }
+  }
+
+  require every row in 0..tile_height {
+    every group in 0..groups_per_word * weights.tiles.size {
+      is_touched(weights.touched, group, row)
+        == (is_touched(before.touched, group, row) or (group == x >> 4 and added[row] != 0))
+    }
+  }
+
+  claim weights.is_tidy() and weights.adds(before, stair, :columns, x)
+
+  prove every row in 0..tile_height {
+    every k in 0..64 {
+      weights.group(x >> 4, row)[k]
+        == before.group(x >> 4, row)[k]
+          + if k / 4 == x & 15 { channel(added[row], k % 4) } else { 0 }
+    }
+  } by {
+    prove every side in 0..4 {
+      before.group(x >> 4, row)[4 * (x & 15) + side] + channel(added[row], side) < 256
+    } by {
+      unfold before.is_light()
+      weight_is_in_group(before, x, row, side)
+    }
+
+    unfold adds_to_pixel(weights.group(x >> 4, row), before.group(x >> 4, row), x & 15, added[row])
+  }
+
+  prove every row in 0..tile_height {
+    added[row] != 0 or weights.group(x >> 4, row) == before.group(x >> 4, row)
+  }
+
+  touching_keeps_tidy(weights, before)
+  prove every row in 0..tile_height {
+    every u in 0..tile_width * weights.tiles.size {
+      every side in 0..4 {
+        weights.weight(u, row, side)
+          == before.weight(u, row, side)
+            + if u == x { weight_from(stair, :columns, row, side) } else { 0 }
+      }
+    }
+  } by {
+    weight_is_in_group(weights, u, row, side)
+    weight_is_in_group(before, u, row, side)
+    prove (4 * (u & 15) + side) / 4 == u & 15 and (4 * (u & 15) + side) % 4 == side
+    cases u >> 4 == x >> 4
+  }
+
+  unfold weights.adds(before, stair, :columns, x)
+}
+
+proof fn column_stair_is_gathered(
+  weights: StripWeights,
+  before: StripWeights,
+  start: StripWeights,
+  outline: Outline,
+  strip: Int,
+  visited: Risers,
+  stair: Stair,
+  x: Int,
+) {
+  spec y = tile_height * strip + stair.at
+
+  require before.has_gathered(start, outline, strip, :columns, visited),
+    weights.adds(before, stair, :columns, x)
+  require stair.starts_right(outline, :columns, x, y),
+    stair.at >= tile_height or stair.is_at(outline, :columns, x, y)
+  require not visited.has((x, y)), turns.is_near(strip), -32 <= stair.at <= 48
+
+  claim weights.has_gathered(start, outline, strip, :columns, visited.with_key((x, y)))
+
+  after = visited.with_key((x, y))
+  unfold before.has_gathered(start, outline, strip, :columns, visited)
+  unfold weights.adds(before, stair, :columns, x)
+  prove every row in 0..tile_height {
+    every u in 0..tile_width * weights.tiles.size {
+      every side in 0..4 {
+        weights.weight(u, row, side)
+          == if side >= 2 {
+            gathered(outline, after, u, tile_height * strip + row, side)
+          } else {
+            start.weight(u, row, side)
+          }
+      }
+    }
+  } by {
+    if side >= 2 {
+      visit_adds_ramp(outline, visited, :columns, x, y, u, tile_height * strip + row, side)
+      long_ramps.stair_has_ramps(stair, outline, :columns, x, y, tile_height * strip + row, side)
+    }
+  }
+
+  unfold weights.has_gathered(start, outline, strip, :columns, after)
+}
+
+proof fn columns_are_gathered(
+  weights: StripWeights,
+  start: StripWeights,
+  outline: Outline,
+  strip: Int,
+  visited: Risers,
+  first: Int,
+  end: Int,
+) {
+  require weights.has_gathered(start, outline, strip, :columns, visited),
+    start.is_whole(outline, strip, :rows)
+  require has_met_all(visited, outline, strip, first, end)
+  require first <= max(strip - lead, 0),
+    end >= min(strip + lead + 1, outline.height.ceil_div(tile_height))
+  claim weights.is_whole(outline, strip, :rows) and weights.is_whole(outline, strip, :columns)
+
+  unfold weights.has_gathered(start, outline, strip, :columns, visited)
+  unfold start.is_whole(outline, strip, :rows)
+  prove every row in 0..tile_height {
+    every x in 0..tile_width * weights.tiles.size {
+      every side in 2..4 {
+        weights.weight(x, row, side) == outline.side_weight(x, tile_height * strip + row, side)
+      }
+    }
+  } by {
+    gathered_is_whole(outline, visited, x, tile_height * strip + row, side)
+  }
+
+  unfold weights.is_whole(outline, strip, :rows)
+  unfold weights.is_whole(outline, strip, :columns)
 }
