@@ -132,5 +132,5 @@ fn Blender.next_strip(edit self, pixels: [u32], layout: Layout, protected: read 
   @weights.set_short_ramps(@rows, @columns, @current, pixels, edit @ahead)
   @weights.add_long_rows(@rows, @current)
   @weights.add_long_columns(edit @sweep, @columns, @current)
-  if protected is some(given) { @weights.leave_out(given, @current) }
+  if protected is some(given) { @weights.leave_out(given, @current, @rows.outline) }
 }

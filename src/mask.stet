@@ -120,6 +120,17 @@ pub fn Mask.clear(edit self) {
 
 // Returns the protected pixels in a strip and around it.
 pub inline fn surroundings(mask: Mask, strip: Int, words: Size) -> Patch {
+  proved require words == mask.width().ceil_div(tile_width),
+    0 <= tile_height * strip < mask.height()
+  claim result.spans(words)
+  claim every y in -1..tile_height + 1 {
+    every x in 0..mask.width() {
+      if 0 <= tile_height * strip + y < mask.height() {
+        result.has(x, y) == mask.is_protected(x, tile_height * strip + y)
+      }
+    }
+  }
+
   Patch {
     above: mask.tiles[mask.index(strip - 1, -1)..][..words + 2],
     own: mask.tiles[mask.index(strip, -1)..][..words + 2],

@@ -1,18 +1,18 @@
 // Gathers the weights of one strip's pixels.
-part proofs/weights, proofs/long_weights
+part proofs/weights, proofs/long_weights, proofs/masked_weights
 
 import masks
 import ./color { Group, Weights, channel, group_size, no_weights }
 import ./long_ramps { long_ramp, weight_from }
 import ./mask { Mask }
-import ./model { Outline, axis_of }
+import ./model { Outline, axis_of, beside_x, beside_y }
 import ./prefetcher { Prefetcher }
 import ./short_ramps { Codes, LongRisers, Nearby, Risers, Spot, code_at }
 import ./spread
 import ./stairs { Stair }
 import ./sweep { Sweep, can_sweep, has_met_all, lead }
 import ./tile {
-  Axis, Tile, blank, both, each_position, each_row, either, has_pixel, is_blank, line_of,
+  Axis, Patch, Tile, blank, both, each_position, each_row, either, has_pixel, is_blank, line_of,
   nothing_done, position_of, tile_height, tile_width,
 }
 import ./turns { Edges }
@@ -388,10 +388,32 @@ inline fn add_to_pixel(edit weights: Weights, pixel: Int, added: u32) {
 }
 
 // Drops the weights of protected pixels, and those that would spread a protected pixel's color.
-pub simd fn StripWeights.leave_out(edit self, protected: Mask, strip: Int) {
+pub simd fn StripWeights.leave_out(
+  edit self,
+  protected: Mask,
+  strip: Int,
+  outline: ProofOnly<Outline>,
+) {
+  proved require @is_ready(outline.width),
+    @is_whole(outline, strip, :rows),
+    @is_whole(outline, strip, :columns)
+  proved require protected.width() == outline.width,
+    protected.height() == outline.height,
+    0 <= tile_height * strip < outline.height
+  claim never panics
+  claim terminates
+  claim @is_ready(outline.width) and @has_shares(outline, protected, strip)
+
   words = @tiles.size
   surroundings = mask.surroundings(protected, strip, words)
   for word in 0..words {
+    invariant @is_ready(outline.width)
+    invariant every done in 0..word {
+      is_left_out(@tiles[done], (old @tiles)[done], surroundings, done)
+    }
+
+    invariant every later in word..words { @tiles[later] == (old @tiles)[later] }
+
     near = surroundings.at(word)
     own = near.center()
 
@@ -403,35 +425,148 @@ pub simd fn StripWeights.leave_out(edit self, protected: Mask, strip: Int) {
       either(own, near.offset_by(1, 0)),
     ]
 
-    affected = either(either(closed[0], closed[1]), either(closed[2], closed[3]))
-    if is_blank(affected) { continue }
-
-    // A group that's wholly protected needn't be mixed at all.
-    @set_touched(word, both(@touched_in(word), groups_with(each_row(y => ~own[y]))))
-    var done = nothing_done()
-    each_position(groups_in(affected), edit done, index => {
-      (row, part) = (index / groups_per_word, index % groups_per_word)
-      edit weights = @tiles[word][index]
-      var kept = color.group_of(weights)
-      for side in 0..4 {
-        pixels = u16.wrap(closed[side][row] >> (group_size * part))
-        for x in 0..group_size {
-          kept[x] &= if (pixels >> x) & 1 == 1 {
-            ~(u32(0xff) << (8 * side))
-          } else {
-            u32.max_value()
-          }
+    prove every side in 0..4 {
+      every y in 0..tile_height {
+        every x in 0..tile_width {
+          has_pixel(closed[side], x, y) == is_closed(surroundings, tile_width * word + x, y, side)
+            and (not has_pixel(own, x, y) or has_pixel(closed[side], x, y))
         }
       }
+    } by {
+      cases side
+      prove near.has(x, y) == surroundings.has(tile_width * word + x, y)
+      prove near.has(beside_x(x, side), beside_y(y, side))
+        == surroundings.has(tile_width * word + beside_x(x, side), beside_y(y, side))
+    }
 
-      weights = color.bytes_of(kept)
-    })
+    @close_sides(word, closed, own)
+    proof unfold is_left_out(@tiles[word], (old @tiles)[word], surroundings, word)
   }
+
+  proof strip_has_shares(self, old self, surroundings, outline, protected, strip)
+}
+
+// Drops a tile's weights for each side's closed pixels. Those in `own` are closed on every side.
+inline fn StripWeights.close_sides(edit self, word: Int, closed: [Tile; 4], own: Tile) {
+  proved require 0 <= word < @tiles.size,
+    @is_tidy(),
+    every side in 0..4 { is_within(own, closed[side]) }
+  claim @keeps_all_but(old self, word) and @is_tidy()
+  claim every y in 0..tile_height {
+    every x in 0..tile_width {
+      every side in 0..4 {
+        weight_in(@tiles[word], x, y, side)
+          == if has_pixel(closed[side], x, y) {
+            0
+          } else {
+            weight_in((old @tiles)[word], x, y, side)
+          }
+      }
+    }
+  } by {
+    weight_is_closed(@tiles[word], (old @tiles)[word], closed, x, y, side)
+  }
+
+  affected = either(either(closed[0], closed[1]), either(closed[2], closed[3]))
+  prove every side in 0..4 { is_within(closed[side], affected) } by { cases side }
+  proof unaffected_groups_stay(@tiles[word], closed, affected)
+  if is_blank(affected) { return }
+
+  // A group that's wholly protected needn't be mixed at all.
+  groups = both(@touched_in(word), groups_with(each_row(y => ~own[y])))
+  proof untouched_tile_is_empty(self, word)
+  @set_touched(word, groups)
+  close_groups(edit @tiles[word], closed, groups_in(affected))
+  proof closed_groups_are_empty(
+    @tiles[word],
+    (old @tiles)[word],
+    closed,
+    own,
+    (old self).touched_in(word),
+    groups,
+  )
+  proof stays_tidy(self, old self, word, groups)
+}
+
+inline fn close_groups(edit groups: Groups, closed: [Tile; 4], which: u32) {
+  claim every index in 0..groups_per_tile {
+    if has_bit(which, index) {
+      is_group_closed(groups[index], (old groups)[index], closed, index)
+    } else {
+      groups[index] == (old groups)[index]
+    }
+  }
+
+  var done = nothing_done()
+  each_position(which, edit done, index => {
+    invariant every k in 0..groups_per_tile {
+      if k < done and has_bit(which, k) {
+        is_group_closed(groups[k], (old groups)[k], closed, k)
+      } else {
+        groups[k] == (old groups)[k]
+      }
+    }
+
+    groups[index] = close_group(groups[index], closed, index)
+  })
+}
+
+inline fn close_group(weights: Weights, closed: [Tile; 4], index: Int) -> Weights {
+  require 0 <= index < groups_per_tile
+  claim is_group_closed(result, weights, closed, index)
+
+  (row, part) = (index / groups_per_word, index % groups_per_word)
+  var kept = color.group_of(weights)
+  for side in 0..4 {
+    invariant every k in 0..64 {
+      channel(kept[k / 4], k % 4)
+        == if k % 4 < side and has_pixel(closed[k % 4], group_size * part + k / 4, row) {
+          0
+        } else {
+          weights[k]
+        }
+    }
+
+    kept = close_side(kept, u16.wrap(closed[side][row] >> (group_size * part)), side)
+    prove every x in 0..group_size {
+      has_bit(group_in(closed[side], row, part), x)
+        == has_pixel(closed[side], group_size * part + x, row)
+    } by {
+      group_has_pixel(closed[side], row, part, x)
+    }
+  }
+
+  proof unfold is_group_closed(color.bytes_of(kept), weights, closed, index)
+  color.bytes_of(kept)
+}
+
+inline fn close_side(weights: Group, pixels: u16, side: Int) -> Group {
+  require 0 <= side < 4
+  claim every x in 0..group_size {
+    every k in 0..4 {
+      channel(result[x], k)
+        == if k == side and has_bit(pixels, x) { 0 } else { channel(weights[x], k) }
+    }
+  } by {
+    byte_is_cleared(weights[x], side, k)
+  }
+
+  var kept = [u32(0); group_size]
+  for x in 0..group_size {
+    kept[x] = weights[x]
+      & if (pixels >> x) & 1 == 1 { ~(u32(0xff) << (8 * side)) } else { u32.max_value() }
+  }
+
+  kept
 }
 
 // Returns a bit for each of a tile's groups that isn't blank, row by row.
 inline fn groups_in(pixels: Tile) -> u32 {
-  bytes = tile.bytes_of(pixels)
+  claim every k in 0..groups_per_tile {
+    has_bit(result, k) == (group_in(pixels, k / 4, k % 4) != 0)
+  }
+
+  bytes = group_bytes(pixels)
   masks.bitmask_x32(k => bytes.load_le16(2 * k) != 0)
 }
 

@@ -1,0 +1,211 @@
+// Why the mask drops just the weights that touch a protected pixel.
+part of weights
+
+// Whether each pixel has its final weights.
+pub spec fn StripWeights.has_shares(
+  self,
+  outline: Outline,
+  protected: read Mask?,
+  strip: Int,
+) -> Bool {
+  opaque
+
+  every row in 0..tile_height {
+    every x in 0..outline.width {
+      every side in 0..4 {
+        @weight(x, row, side) == outline.share(protected, x, tile_height * strip + row, side)
+      }
+    }
+  }
+}
+
+pub proof fn unmasked_strip_has_shares(weights: StripWeights, outline: Outline, strip: Int) {
+  require weights.is_ready(outline.width),
+    weights.is_whole(outline, strip, :rows),
+    weights.is_whole(outline, strip, :columns)
+  claim weights.has_shares(outline, none, strip)
+
+  unfold weights.is_whole(outline, strip, :rows)
+  unfold weights.is_whole(outline, strip, :columns)
+  unfold weights.has_shares(outline, none, strip)
+}
+
+spec fn is_closed(protected: Patch, x: Int, y: Int, side: Int) -> Bool {
+  protected.has(x, y) or protected.has(beside_x(x, side), beside_y(y, side))
+}
+
+spec fn is_left_out(groups: Groups, before: Groups, protected: Patch, word: Int) -> Bool {
+  opaque
+
+  every y in 0..tile_height {
+    every x in 0..tile_width {
+      every side in 0..4 {
+        weight_in(groups, x, y, side)
+          == if is_closed(protected, tile_width * word + x, y, side) {
+            0
+          } else {
+            weight_in(before, x, y, side)
+          }
+      }
+    }
+  }
+}
+
+spec fn is_group_closed(weights: Weights, before: Weights, closed: [Tile; 4], index: Int) -> Bool {
+  opaque
+
+  every k in 0..64 {
+    weights[k]
+      == if has_pixel(closed[k % 4], group_size * (index % 4) + k / 4, index / 4) {
+        0
+      } else {
+        before[k]
+      }
+  }
+}
+
+proof fn byte_is_cleared(bytes: u32, side: Int, k: Int) {
+  require 0 <= side < 4, 0 <= k < 4
+  claim channel(bytes & ~u32(u32(0xff) << (8 * side)), k)
+    == if k == side { 0 } else { channel(bytes, k) }
+
+  cases side, k
+}
+
+proof fn unaffected_groups_stay(groups: Groups, closed: [Tile; 4], affected: Tile) {
+  require every side in 0..4 { is_within(closed[side], affected) }
+  claim every index in 0..groups_per_tile {
+    if group_in(affected, index / 4, index % 4) == 0 {
+      is_group_closed(groups[index], groups[index], closed, index)
+    }
+  } by {
+    prove every k in 0..64 {
+      not has_pixel(closed[k % 4], group_size * (index % 4) + k / 4, index / 4)
+    } by {
+      group_has_pixel(affected, index / 4, index % 4, k / 4)
+    }
+
+    unfold is_group_closed(groups[index], groups[index], closed, index)
+  }
+}
+
+proof fn weight_is_closed(
+  groups: Groups,
+  before: Groups,
+  closed: [Tile; 4],
+  x: Int,
+  y: Int,
+  side: Int,
+) {
+  require 0 <= x < tile_width, 0 <= y < tile_height, 0 <= side < 4
+
+  spec index = groups_per_word * y + x / group_size
+
+  require is_group_closed(groups[index], before[index], closed, index)
+
+  claim weight_in(groups, x, y, side)
+    == if has_pixel(closed[side], x, y) { 0 } else { weight_in(before, x, y, side) }
+
+  k = 4 * (x % group_size) + side
+  prove k % 4 == side and group_size * (index % 4) + k / 4 == x and index / 4 == y
+  unfold is_group_closed(groups[index], before[index], closed, index)
+  unfold weight_in(groups, x, y, side)
+  unfold weight_in(before, x, y, side)
+}
+
+proof fn closed_groups_are_empty(
+  weights: Groups,
+  before: Groups,
+  closed: [Tile; 4],
+  own: Tile,
+  touched: Tile,
+  groups: Tile,
+) {
+  require every index in 0..groups_per_tile {
+    is_group_closed(weights[index], before[index], closed, index)
+  }
+
+  require every side in 0..4 { is_within(own, closed[side]) }
+  require is_marked_in(before, touched)
+  require every y in 0..tile_height {
+    every part in 0..groups_per_word {
+      has_bit(groups[y], part)
+        == (has_bit(touched[y], part) and u16.wrap(~own[y] >> (group_size * part)) != 0)
+    }
+  }
+
+  claim is_marked_in(weights, groups)
+
+  prove every index in 0..groups_per_tile {
+    if not has_bit(groups[index / 4], index % 4) { weights[index] == no_weights }
+  } by {
+    (y, part) = (index / 4, index % 4)
+    unfold is_group_closed(weights[index], before[index], closed, index)
+    prove every k in 0..64 { weights[index][k] == 0 } by {
+      if has_bit(touched[y], part) {
+        prove has_pixel(own, group_size * part + k / 4, y) by {
+          full_group_has_bit(own[y], part, k / 4)
+        }
+      }
+    }
+  }
+}
+
+proof fn full_group_has_bit(word: u64, part: Int, x: Int) {
+  require 0 <= part < groups_per_word,
+    0 <= x < group_size,
+    u16.wrap(~word >> (group_size * part)) == 0
+  claim has_bit(word, group_size * part + x)
+}
+
+// What the mask has outside the frame doesn't matter, since no weight crosses the frame's border.
+proof fn strip_has_shares(
+  weights: StripWeights,
+  before: StripWeights,
+  patch: Patch,
+  outline: Outline,
+  protected: Mask,
+  strip: Int,
+) {
+  require weights.is_ready(outline.width), before.is_ready(outline.width)
+  require before.is_whole(outline, strip, :rows), before.is_whole(outline, strip, :columns)
+  require protected.width() == outline.width, protected.height() == outline.height
+  require every word in 0..weights.tiles.size {
+    is_left_out(weights.tiles[word], before.tiles[word], patch, word)
+  }
+
+  require every y in -1..tile_height + 1 {
+    every x in 0..protected.width() {
+      if 0 <= tile_height * strip + y < protected.height() {
+        patch.has(x, y) == protected.is_protected(x, tile_height * strip + y)
+      }
+    }
+  }
+
+  claim weights.has_shares(outline, protected, strip)
+
+  prove every row in 0..tile_height {
+    every x in 0..outline.width {
+      every side in 0..4 {
+        weights.weight(x, row, side) == outline.share(protected, x, tile_height * strip + row, side)
+      }
+    }
+  } by {
+    (y, axis) = (tile_height * strip + row, axis_of(side))
+    prove before.weight(x, row, side) == outline.side_weight(x, y, side) by {
+      unfold before.is_whole(outline, strip, axis)
+    }
+
+    prove weights.weight(x, row, side)
+        == if is_closed(patch, x, row, side) { 0 } else { before.weight(x, row, side) } by {
+      unfold is_left_out(weights.tiles[x >> 6], before.tiles[x >> 6], patch, x >> 6)
+      unfold weights.weight(x, row, side)
+      unfold before.weight(x, row, side)
+    }
+
+    model.weight_needs_break(outline, axis, line_of(axis, x, y), position_of(axis, x, y), side % 2)
+    cases side
+  }
+
+  unfold weights.has_shares(outline, protected, strip)
+}
