@@ -95,7 +95,10 @@ pub fn Smoother.smooth_in_bands<E>(
       @blender.save_row(frame, @layout, protected, y + 1, edit @next)
     }
 
-    @current.write_to(edit frame[@layout.start_of(y)..][..@layout.width])
+    @current.write_to(
+      edit frame[@layout.start_of(y)..][..@layout.width],
+      @blender.goal(protected, y),
+    )
     swap(edit @current, edit @next)
 
     if is_last or y + 1 - top == band_height {

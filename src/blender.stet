@@ -6,7 +6,7 @@ import ./breaks { Breaks }
 import ./layout { Layout }
 import ./margin { Margin }
 import ./mask { Mask }
-import ./mixing
+import ./mixing { Goal }
 import ./prefetcher { Prefetcher }
 import ./saved_row { SavedRow }
 import ./scene { Scene, reach }
@@ -106,7 +106,7 @@ pub fn Blender.save_row(
   edit saved: SavedRow,
 ) {
   if y / tile_height > @current { @next_strip(pixels, layout, protected) }
-  saved.mix(pixels, layout, @weights, y, edit @ahead)
+  saved.mix(pixels, layout, @weights, y, edit @ahead, @goal(protected, y))
 }
 
 // Writes the whole of the new row y to the start of `output`.
@@ -119,7 +119,7 @@ pub fn Blender.write_row(
   edit output: [u32],
 ) {
   if y / tile_height > @current { @next_strip(pixels, layout, protected) }
-  mixing.write_row(pixels, layout, @weights, y, edit @ahead, edit output)
+  mixing.write_row(pixels, layout, @weights, y, edit @ahead, edit output, @goal(protected, y))
 }
 
 fn Blender.next_strip(edit self, pixels: [u32], layout: Layout, protected: read Mask?) {
@@ -133,4 +133,14 @@ fn Blender.next_strip(edit self, pixels: [u32], layout: Layout, protected: read 
   @weights.add_long_rows(@rows, @current)
   @weights.add_long_columns(edit @sweep, @columns, @current)
   if protected is some(given) { @weights.leave_out(given, @current, @rows.outline) }
+}
+
+// For proofs, says what row y should become.
+pub inline fn Blender.goal(self, protected: read Mask?, y: Size) -> ProofOnly<Goal> {
+  claim result
+    == Goal { picture: @breaks.scene.picture, threshold: @breaks.scene.threshold, protected, y }
+
+  proof_only(
+    Goal { picture: @breaks.scene.picture, threshold: @breaks.scene.threshold, protected, y }
+  )
 }

@@ -230,7 +230,7 @@ pub inline fn group_of(bytes: [u8; 64]) -> Group {
 
 // A ramp covers less than half of a pixel, and two ramps that run the same way only meet at their
 // tips.
-spec fn are_light(weights: Weights, x: Int) -> Bool {
+pub spec fn are_light(weights: Weights, x: Int) -> Bool {
   Int(weights[4 * x]) + Int(weights[4 * x + 1]) < 128
     and Int(weights[4 * x + 2]) + Int(weights[4 * x + 3]) < 128
 }
@@ -244,7 +244,13 @@ pub spec fn channel(color: u32, k: Int) -> Int {
   })
 }
 
-spec fn weighted_sum(own: Group, neighbors: Neighbors, weights: Weights, x: Int, k: Int) -> Int {
+pub spec fn weighted_sum(
+  own: Group,
+  neighbors: Neighbors,
+  weights: Weights,
+  x: Int,
+  k: Int,
+) -> Int {
   (above, below) = (Int(weights[4 * x]), Int(weights[4 * x + 1]))
   (left, right) = (Int(weights[4 * x + 2]), Int(weights[4 * x + 3]))
   channel(own[x], k) * (256 - above - below - left - right)

@@ -30,7 +30,7 @@ pub inline fn Layout.row(self, pixels: [u32], y: Int) -> [u32] {
 // Vector code reads a little past the ends of a row, so it works on such a copy at the buffer's
 // ends.
 pub fn copy_available(pixels: [u32], start: Int, edit to: [u32]) {
-  proved require -1 <= start <= pixels.size
+  require -1 <= start <= pixels.size
   claim never panics
   claim every k in 0..to.size {
     if 0 <= start + k < pixels.size { to[k] == pixels[start + k] }

@@ -1,20 +1,31 @@
 // Mixes the groups of a row that have weights.
-import ./color { Group, Neighbors, Weights, group_at, group_size }
+part proofs/mixing
+
+import ./color { Group, Neighbors, Weights, channel, group_at, group_size }
 import ./layout { Layout, copy_available }
+import ./mask { Mask }
+import ./model { Picture }
 import ./prefetcher { Prefetcher }
-import ./tile { tile_height }
+import ./tile { nothing_done, tile_height }
 import ./weights { StripWeights }
 
 // Calls `store` with the position and the new colors of each group that may change in row y, which
-// is in the strip that the weights are for. The last group may run past the row.
+// is in the strip that the weights are for. The last group may run past the row. For proofs,
+// `done` is the group after the last that was stored.
 pub inline fn mix_row(
   pixels: [u32],
   layout: Layout,
   strip: StripWeights,
   y: Size,
   edit ahead: Prefetcher,
+  goal: ProofOnly<Goal>,
+  edit done: ProofOnly<Int>,
   store: fn(Size, Group),
 ) {
+  proved require can_mix(pixels, layout, strip, y, goal), done == 0
+
+  proof rows_are_in_buffer(pixels, layout, goal)
+
   // There's no break at the frame's border, so a neighbor that's missing has no weight, and any
   // color can stand in for it.
   start = layout.start_of(y)
@@ -34,28 +45,38 @@ pub inline fn mix_row(
     }
 
     var prefetcher = copy ahead
-    strip.visit_row(y % tile_height, 0, direct, (x, weights) => {
+    strip.visit_row(y % tile_height, 0, direct, edit done, (x, weights) => {
       prefetcher.fetch(pixels, 1)
-      store(x, rows.mix(x, weights))
+      group = rows.mix(x, weights)
+      proof group_is_next(pixels, layout, strip, goal, done, x, rows, x, group)
+      store(x, group)
     })
 
     ahead = prefetcher
   }
 
-  if direct == groups { return }
-  strip.visit_row(y % tile_height, direct, groups, (x, weights) => {
-    var over = [u32(0); group_size], own = [u32(0); group_size + 2], under = [u32(0); group_size]
-    copy_available(pixels, above + x, edit over)
-    copy_available(pixels, start + x - 1, edit own)
-    copy_available(pixels, below + x, edit under)
-    store(x, Rows { above: over, own, below: under }.mix(0, weights))
-  })
+  if direct < groups {
+    strip.visit_row(y % tile_height, direct, groups, edit done, (x, weights) => {
+      var over = [u32(0); group_size], own = [u32(0); group_size + 2], under = [u32(0); group_size]
+      copy_available(pixels, above + x, edit over)
+      copy_available(pixels, start + x - 1, edit own)
+      copy_available(pixels, below + x, edit under)
+      rows = Rows { above: over, own, below: under }
+      group = rows.mix(0, weights)
+      proof group_is_next(pixels, layout, strip, goal, done, x, rows, 0, group)
+      store(x, group)
+    })
+  }
+
+  proof untouched_pixels_stay(pixels, layout, strip, goal, done, groups)
 }
 
 // The row that's mixed starts one pixel early.
 type Rows { above: [u32], own: [u32], below: [u32] }
 
 inline fn Rows.mix(self, x: Size, weights: Weights) -> Group {
+  claim every k in 0..group_size { is_mixed(result[k], self, x + k, weights, k) }
+
   neighbors = Neighbors {
     above: group_at(@above, x),
     below: group_at(@below, x),
@@ -74,14 +95,35 @@ pub simd fn write_row(
   y: Size,
   edit ahead: Prefetcher,
   edit output: [u32],
+  goal: ProofOnly<Goal>,
 ) {
+  proved require can_mix(pixels, layout, strip, y, goal), layout.width <= output.size
+  claim never panics
+  claim terminates
+  claim output.size == old output.size
+  claim every x in 0..output.size {
+    output[x] == if x < layout.width { goal.color(x) } else { (old output)[x] }
+  }
+
+  proof unfold layout.shows_row(pixels, goal.picture, y)
   edit row = output[..layout.width]
   row.copy_from(layout.row(pixels, y))
-  mix_row(pixels, layout, strip, y, edit ahead, (x, group) => put(edit row, x, group))
+  var done = nothing_done()
+  mix_row(pixels, layout, strip, y, edit ahead, goal, edit done, (x, group) => {
+    invariant goal.is_written(row, group_size * done)
+
+    spec before = row
+    put(edit row, x, group)
+    proof group_is_written(goal, row, before, group_size * done, x, group)
+  })
+
+  proof row_is_written(goal, row, group_size * done)
 }
 
 // Leaves out any part of the group that's past the row's end.
 pub inline fn put(edit row: [u32], start: Size, group: Group) {
+  claim is_put(row, old row, start, group)
+
   if start <= row.size - group_size {
     for x in 0..group_size { row[start + x] = group[x] }
   } else {

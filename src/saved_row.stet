@@ -2,14 +2,18 @@
 // so it holds only the groups of pixels that do.
 import ./color { Group, group_size }
 import ./layout { Layout }
-import ./mixing
+import ./mixing { Goal }
 import ./prefetcher { Prefetcher }
+import ./tile { nothing_done }
 import ./weights { StripWeights }
 
 // groups[i] goes at the position starts[i].
 pub type SavedRow { groups: List<Group>, starts: List<Size>, count: Size }
+  claim @count <= @groups.size and @starts.size == @groups.size
 
 pub fn SavedRow.new(width: Size) -> SavedRow {
+  claim result.has_room(width)
+
   size = width.ceil_div(group_size)
   SavedRow { groups: List.filled(size, [0; group_size]), starts: List.filled(size, 0), count: 0 }
 }
@@ -22,11 +26,20 @@ pub simd fn SavedRow.mix(
   strip: StripWeights,
   y: Size,
   edit ahead: Prefetcher,
+  goal: ProofOnly<Goal>,
 ) {
+  proved require mixing.can_mix(pixels, layout, strip, y, goal), @has_room(layout.width)
+  claim never panics
+  claim terminates
+  claim @has_room(layout.width) and @holds(goal)
+
   edit groups = @groups[..]
   edit starts = @starts[..groups.size]
-  var count: Size = 0
-  mixing.mix_row(pixels, layout, strip, y, edit ahead, (x, group) => {
+  var count: Size = 0, done = nothing_done()
+  mixing.mix_row(pixels, layout, strip, y, edit ahead, goal, edit done, (x, group) => {
+    invariant count <= done and count <= groups.size and end_of(starts, count) == group_size * done
+    invariant are_in_order(groups, starts, count, goal)
+
     (starts[count], groups[count]) = (x, group)
     count += 1
   })
@@ -34,7 +47,40 @@ pub simd fn SavedRow.mix(
   @count = count
 }
 
-pub simd fn SavedRow.write_to(self, edit row: [u32]) {
+pub simd fn SavedRow.write_to(self, edit row: [u32], goal: ProofOnly<Goal>) {
+  proved require @holds(goal), goal.is_written(row, 0)
+  claim never panics
+  claim terminates
+  claim goal.is_written(row, row.size)
+
   starts = @starts[..@count]
-  for i, group in @groups[..starts.size] { mixing.put(edit row, starts[i], group) }
+  for i, group in @groups[..starts.size] {
+    invariant goal.is_written(row, end_of(@starts, i))
+
+    spec before = row
+    mixing.put(edit row, starts[i], group)
+    proof mixing.group_is_written(goal, row, before, end_of(@starts, i), starts[i], group)
+  }
+
+  proof mixing.row_is_written(goal, row, end_of(@starts, @count))
+}
+
+pub spec fn SavedRow.has_room(self, width: Int) -> Bool {
+  @groups.size == width.ceil_div(group_size)
+}
+
+// Whether it has all of a row's pixels that change.
+pub spec fn SavedRow.holds(self, goal: Goal) -> Bool {
+  are_in_order(@groups, @starts, @count, goal)
+    and goal.keeps(end_of(@starts, @count), goal.picture.width)
+}
+
+spec fn are_in_order(groups: [Group], starts: [Size], count: Int, goal: Goal) -> Bool {
+  count <= min(groups.size, starts.size)
+    and every i in 0..count { goal.is_next(end_of(starts, i), starts[i], groups[i]) }
+}
+
+// Where the first few groups end.
+spec fn end_of(starts: [Size], count: Int) -> Int {
+  if 0 < count <= starts.size { starts[count - 1] + group_size } else { 0 }
 }

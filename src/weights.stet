@@ -571,23 +571,55 @@ inline fn groups_in(pixels: Tile) -> u32 {
 }
 
 // Calls `visit` with the position and the weights of each group in a row that may have any, from
-// the group `first` up to `end`.
+// the group `first` up to `end`. For proofs, `done` is the group after the last that was visited.
 pub inline fn StripWeights.visit_row(
   self,
   row: Int,
   first: Size,
   end: Size,
+  edit done: ProofOnly<Int>,
   visit: fn(Size, Weights),
 ) {
   require 0 <= row < tile_height
+  proved require 0 <= done <= first < end, @has_groups(end), @are_untouched(row, done, first)
 
   for chunk in first / 64..end.ceil_div(64) {
-    wanted = (u64.max_value() <<% max(first - 64 * chunk, 0))
-      & (u64.max_value() >> max(64 * chunk + 64 - end, 0))
+    invariant 0 <= done <= min(max(64 * chunk, first), end)
+      and @are_untouched(row, done, min(max(64 * chunk, first), end))
+
+    bits = @touched[chunk][row] & bits_between(first - 64 * chunk, end - 64 * chunk)
+    prove every group in 64 * chunk..64 * (chunk + 1) {
+      has_bit(bits, group - 64 * chunk)
+        == (first <= group < end and is_touched(@touched, group, row))
+    } by {
+      unfold is_touched(@touched, group, row)
+    }
+
     tiles = @tiles[16 * chunk..]
-    var done = nothing_done()
-    each_position(@touched[chunk][row] & wanted, edit done, bit => {
-      visit(group_size * (64 * chunk + bit), tiles[bit >> 2][groups_per_word * row + (bit & 3)])
+    var bits_done = nothing_done()
+    each_position(bits, edit bits_done, bit => {
+      invariant 0 <= done <= max(64 * chunk + bits_done, first)
+        and done <= end
+        and @are_untouched(row, done, min(max(64 * chunk + bits_done, first), end))
+
+      group = 64 * chunk + bit
+      weights = tiles[bit >> 2][groups_per_word * row + (bit & 3)]
+      prove first <= group < end
+        and done <= group
+        and @are_untouched(row, done, group)
+        and weights == @group(group, row)
+      visit(group_size * group, weights)
+      pass_group(edit done, group)
     })
   }
+
+  prove done <= end and @are_untouched(row, done, end)
+}
+
+// Returns the bits of a word from `first` up to `end`, which may be outside it.
+inline fn bits_between(first: Int, end: Int) -> u64 {
+  require first < 64, end > 0
+  claim every k in 0..64 { has_bit(result, k) == (first <= k < end) }
+
+  (u64.max_value() <<% max(first, 0)) & (u64.max_value() >> max(64 - end, 0))
 }

@@ -11,7 +11,7 @@ pub spec fn StripWeights.weight(self, x: Int, row: Int, side: Int) -> Int {
   if is_inside { weight_in(@tiles[x >> 6], x & 63, row, side) } else { 0 }
 }
 
-spec fn StripWeights.group(self, group: Int, row: Int) -> Weights {
+pub spec fn StripWeights.group(self, group: Int, row: Int) -> Weights {
   require 0 <= group < groups_per_word * @tiles.size, 0 <= row < tile_height
 
   @tiles[group >> 2][groups_per_word * row + (group & 3)]

@@ -209,3 +209,44 @@ proof fn strip_has_shares(
 
   unfold weights.has_shares(outline, protected, strip)
 }
+
+pub spec fn StripWeights.has_groups(self, groups: Int) -> Bool {
+  groups <= groups_per_word * @tiles.size
+}
+
+pub spec fn StripWeights.are_untouched(self, row: Int, first: Int, end: Int) -> Bool {
+  every group in first..end { not is_touched(@touched, group, row) }
+}
+
+inline fn pass_group(edit done: ProofOnly<Int>, group: Size) {
+  claim done == group + 1
+
+  done = proof_only(group + 1)
+}
+
+pub proof fn group_has_share(
+  weights: StripWeights,
+  outline: Outline,
+  protected: read Mask?,
+  x: Int,
+  y: Int,
+  side: Int,
+) {
+  require weights.is_ready(outline.width),
+    weights.has_shares(outline, protected, y >> 3),
+    0 <= x < outline.width,
+    0 <= side < 4
+
+  spec share = outline.share(protected, x, y, side)
+  claim weights.group(x >> 4, y & 7)[4 * (x & 15) + side] == share
+  claim if weights.are_untouched(y & 7, x >> 4, (x >> 4) + 1) { share == 0 }
+
+  unfold weights.has_shares(outline, protected, y >> 3)
+  weight_is_in_group(weights, x, y & 7, side)
+  index = groups_per_word * (y & 7) + ((x >> 4) & 3)
+  prove groups_per_word * (x >> 6) + index % 4 == x >> 4 and index / 4 == y & 7
+  prove is_touched(weights.touched, x >> 4, y & 7)
+      or weights.tiles[x >> 6][index] == no_weights by {
+    unfold weights.is_tidy()
+  }
+}

@@ -1,0 +1,238 @@
+// Why a row gets the model's colors, whatever is in the padding that's read along with it.
+part of mixing
+
+// The row that's being made.
+pub spec data Goal { picture: Picture, threshold: u8, protected: Mask?, y: Int }
+
+pub spec fn Goal.color(self, x: Int) -> u32 { @picture.smoothed(@threshold, @protected, x, @y) }
+
+pub spec fn can_mix(
+  pixels: [u32],
+  layout: Layout,
+  strip: StripWeights,
+  y: Int,
+  goal: Goal,
+) -> Bool {
+  goal.y == y
+    and 0 <= y < layout.height
+    and layout.shows(pixels, goal.picture, y - 1)
+    and strip.is_ready(layout.width)
+    and strip.has_shares(goal.picture.outline(goal.threshold), goal.protected, y >> 3)
+}
+
+// Whether the pixels from `first` up to `end` are to stay as they are.
+pub spec fn Goal.keeps(self, first: Int, end: Int) -> Bool {
+  opaque
+
+  every x in first..min(end, @picture.width) { @color(x) == @picture.at(x, @y) }
+}
+
+// Whether a group has the next pixels that change, from `first` on.
+pub spec fn Goal.is_next(self, first: Int, start: Int, group: Group) -> Bool {
+  opaque
+
+  claim if result { first <= start < @picture.width and start % group_size == 0 }
+
+  first <= start < @picture.width
+    and start % group_size == 0
+    and @keeps(first, start)
+    and every x in start..min(start + group_size, @picture.width) { @color(x) == group[x - start] }
+}
+
+// Whether a row has its new colors up to `end`, and its old ones from there on.
+pub spec fn Goal.is_written(self, row: [u32], end: Int) -> Bool {
+  row.size == @picture.width and every x in 0..row.size {
+    row[x] == if x < end { @color(x) } else { @picture.at(x, @y) }
+  }
+}
+
+pub spec fn is_put(row: [u32], before: [u32], start: Int, group: Group) -> Bool {
+  row.size == before.size and every x in 0..row.size {
+    row[x] == if start <= x < start + group_size { group[x - start] } else { before[x] }
+  }
+}
+
+pub proof fn group_is_written(
+  goal: Goal,
+  row: [u32],
+  before: [u32],
+  first: Int,
+  start: Int,
+  group: Group,
+) {
+  require goal.is_written(before, first),
+    goal.is_next(first, start, group),
+    is_put(row, before, start, group)
+  claim goal.is_written(row, start + group_size)
+
+  unfold goal.is_next(first, start, group)
+  unfold goal.keeps(first, start)
+}
+
+pub proof fn row_is_written(goal: Goal, row: [u32], end: Int) {
+  require goal.is_written(row, end), goal.keeps(end, goal.picture.width)
+  claim goal.is_written(row, row.size)
+
+  unfold goal.keeps(end, goal.picture.width)
+}
+
+// Whether a color is the mix of the pixel at x, by the weights of a group's pixel.
+spec fn is_mixed(mixed: u32, rows: Rows, x: Int, weights: Weights, pixel: Int) -> Bool {
+  require 0 <= pixel < group_size
+
+  0 <= x < min(min(rows.above.size, rows.below.size), rows.own.size - 2)
+    and (not color.are_light(weights, pixel) or every k in 0..4 {
+      (above, below) = (Int(weights[4 * pixel]), Int(weights[4 * pixel + 1]))
+      (left, right) = (Int(weights[4 * pixel + 2]), Int(weights[4 * pixel + 3]))
+      sum = channel(rows.own[x + 1], k) * (256 - above - below - left - right)
+        + channel(rows.above[x], k) * above
+        + channel(rows.below[x], k) * below
+        + channel(rows.own[x], k) * left
+        + channel(rows.own[x + 2], k) * right
+      channel(mixed, k) == (sum + 128) / 256
+    })
+}
+
+// Whether some rows have a pixel at `at`, and those of its neighbors that are in the picture.
+spec fn Rows.show(self, at: Int, picture: Picture, x: Int, y: Int) -> Bool {
+  0 <= at < min(min(@above.size, @below.size), @own.size - 2)
+    and @own[at + 1] == picture.at(x, y)
+    and (y == 0 or @above[at] == picture.at(x, y - 1))
+    and (y + 1 == picture.height or @below[at] == picture.at(x, y + 1))
+    and (x == 0 or @own[at] == picture.at(x - 1, y))
+    and (x + 1 == picture.width or @own[at + 2] == picture.at(x + 1, y))
+}
+
+// Whether `part` has the buffer's pixels from `start` on at `at`, as far as the buffer has them.
+spec fn has_pixels(part: [u32], at: Int, pixels: [u32], start: Int, count: Int) -> Bool {
+  0 <= at <= part.size - count and every k in 0..count {
+    if 0 <= start + k < pixels.size { part[at + k] == pixels[start + k] }
+  }
+}
+
+proof fn rows_are_in_buffer(pixels: [u32], layout: Layout, goal: Goal) {
+  require 0 <= goal.y < layout.height, layout.shows(pixels, goal.picture, goal.y - 1)
+  claim layout.shows_row(pixels, goal.picture, max(goal.y - 1, 0))
+  claim layout.shows_row(pixels, goal.picture, goal.y)
+  claim layout.shows_row(pixels, goal.picture, min(goal.y + 1, layout.height - 1))
+  claim 0
+    <= max(goal.y - 1, 0) * layout.stride
+    <= goal.y * layout.stride
+    <= min(goal.y + 1, layout.height - 1) * layout.stride
+}
+
+proof fn untouched_pixels_stay(
+  pixels: [u32],
+  layout: Layout,
+  strip: StripWeights,
+  goal: Goal,
+  first: Int,
+  end: Int,
+) {
+  require can_mix(pixels, layout, strip, goal.y, goal),
+    first >= 0,
+    strip.are_untouched(goal.y & 7, first, end)
+  claim goal.keeps(group_size * first, min(group_size * end, layout.width))
+
+  outline = goal.picture.outline(goal.threshold)
+  prove every x in group_size * first..min(group_size * end, layout.width) {
+    goal.color(x) == goal.picture.at(x, goal.y)
+  } by {
+    prove every side in 0..4 { outline.share(goal.protected, x, goal.y, side) == 0 } by {
+      weights.group_has_share(strip, outline, goal.protected, x, goal.y, side)
+    }
+
+    model.unshared_pixel_stays(goal.picture, goal.threshold, goal.protected, x, goal.y)
+  }
+
+  unfold goal.keeps(group_size * first, min(group_size * end, layout.width))
+}
+
+proof fn group_is_next(
+  pixels: [u32],
+  layout: Layout,
+  strip: StripWeights,
+  goal: Goal,
+  done: Int,
+  start: Int,
+  rows: Rows,
+  at: Int,
+  group: Group,
+) {
+  spec y = goal.y
+
+  require can_mix(pixels, layout, strip, y, goal),
+    0 <= group_size * done <= start < layout.width,
+    start % group_size == 0
+  require strip.are_untouched(y & 7, done, start >> 4)
+  require has_pixels(rows.above, at, pixels, max(y - 1, 0) * layout.stride + start, group_size)
+  require has_pixels(rows.own, at, pixels, y * layout.stride + start - 1, group_size + 2)
+  require has_pixels(
+    rows.below,
+    at,
+    pixels,
+    min(y + 1, layout.height - 1) * layout.stride + start,
+    group_size,
+  )
+  require every k in 0..group_size {
+    is_mixed(group[k], rows, at + k, strip.group(start >> 4, y & 7), k)
+  }
+
+  claim goal.is_next(group_size * done, start, group)
+
+  untouched_pixels_stay(pixels, layout, strip, goal, done, start >> 4)
+  rows_are_in_buffer(pixels, layout, goal)
+  prove every x in start..min(start + group_size, layout.width) {
+    goal.color(x) == group[x - start]
+  } by {
+    k = x - start
+    prove rows.show(at + k, goal.picture, x, y) by {
+      unfold layout.shows_row(pixels, goal.picture, max(y - 1, 0))
+      unfold layout.shows_row(pixels, goal.picture, y)
+      unfold layout.shows_row(pixels, goal.picture, min(y + 1, layout.height - 1))
+    }
+
+    pixel_is_smoothed(strip, goal, rows, at + k, x, group[k])
+  }
+
+  unfold goal.is_next(group_size * done, start, group)
+}
+
+// A neighbor that isn't in the picture has no weight, and the weights are light enough to mix.
+proof fn pixel_is_smoothed(
+  strip: StripWeights,
+  goal: Goal,
+  rows: Rows,
+  at: Int,
+  x: Int,
+  mixed: u32,
+) {
+  spec (picture, y) = (goal.picture, goal.y)
+
+  require strip.is_ready(picture.width),
+    strip.has_shares(picture.outline(goal.threshold), goal.protected, y >> 3)
+  require picture.contains(x, y),
+    rows.show(at, picture, x, y),
+    is_mixed(mixed, rows, at, strip.group(x >> 4, y & 7), x & 15)
+
+  claim mixed == goal.color(x)
+
+  outline = picture.outline(goal.threshold)
+  weights.group_has_share(strip, outline, goal.protected, x, y, 0)
+  weights.group_has_share(strip, outline, goal.protected, x, y, 1)
+  weights.group_has_share(strip, outline, goal.protected, x, y, 2)
+  weights.group_has_share(strip, outline, goal.protected, x, y, 3)
+  model.shares_need_breaks(picture, goal.threshold, goal.protected, x, y)
+  prove color.are_light(strip.group(x >> 4, y & 7), x & 15)
+  prove outline.share(goal.protected, x, y, 0) == 0 or rows.above[at] == picture.at(x, y - 1)
+  prove outline.share(goal.protected, x, y, 1) == 0 or rows.below[at] == picture.at(x, y + 1)
+  prove outline.share(goal.protected, x, y, 2) == 0 or rows.own[at] == picture.at(x - 1, y)
+  prove outline.share(goal.protected, x, y, 3) == 0 or rows.own[at + 2] == picture.at(x + 1, y)
+  prove every k in 0..4 {
+    channel(mixed, k) == picture.mean(goal.threshold, goal.protected, x, y, k)
+  } by {
+    unfold picture.mean(goal.threshold, goal.protected, x, y, k)
+  }
+
+  model.has_smoothed_color(picture, goal.threshold, goal.protected, x, y, mixed)
+}
