@@ -2,14 +2,18 @@
 //
 // Each step works on a strip of rows, and runs some strips ahead of the next step. So only the
 // strips in between are kept, and their pixels are still in the cache when they're mixed.
+part proofs/blender
+
 import ./breaks { Breaks }
-import ./layout { Layout }
+import ./layout as layouts { Layout }
 import ./margin { Margin }
 import ./mask { Mask }
 import ./mixing { Goal }
+import ./model { Picture }
 import ./prefetcher { Prefetcher }
 import ./saved_row { SavedRow }
-import ./scene { Scene, reach }
+import ./scene as scenes { Scene, reach }
+import ./stairs
 import ./sweep { Sweep }
 import ./tile { tile_height }
 import ./turns { Edges }
@@ -30,6 +34,8 @@ pub type Blender {
 }
 
 pub fn Blender.new(width: Size, height: Size, threshold: u8) -> Blender {
+  claim result.is_ready(width, height) and result.threshold() == threshold
+
   // A frame needs a blank strip above it and another below.
   strips = min(2 * reach, height.ceil_div(tile_height) + 2)
   Blender {
@@ -45,45 +51,103 @@ pub fn Blender.new(width: Size, height: Size, threshold: u8) -> Blender {
 // Gets ready to blend the band of a frame's rows from `top` up to `bottom`.
 pub fn Blender.start(edit self, pixels: [u32], layout: Layout, top: Size, bottom: Size) {
   require top < bottom <= layout.height
+  proved require @is_ready(layout.width, layout.height), layout.fits(pixels)
+  claim never panics
+  claim terminates
+  claim @is_before(layout, top, bottom) and @threshold() == (old self).threshold()
+  claim @picture() == layout.picture_in(pixels)
 
   (@first, @end) = (top / tile_height, bottom.ceil_div(tile_height))
   @current = @first - 1
-
-  // The strips just outside the ones that matter are made blank.
-  highest = max(@first - reach, 0)
-  @breaks.clear(highest - 1)
-  @columns.clear(highest - 1)
-  @margin.restart()
-  for strip in reverse highest..@first { @margin.scan(edit @breaks, pixels, layout, strip) }
+  @breaks.scene = proof_only(
+    Scene {
+      picture: layout.picture_in(pixels),
+      threshold: @breaks.threshold,
+      first: @first,
+      end: @end,
+    }
+  )
+  (@rows.outline, @columns.outline) =
+    (proof_only(@breaks.scene.seen()), proof_only(@breaks.scene.seen()))
+  proof layouts.buffer_shows_picture(layout, pixels)
+  @scan_above(pixels, layout)
 
   // Stairs that start above the band may reach into it, so the sweep starts there too.
   @margin.restart()
   @sweep.restart(max(@first - sweep.lead, 0))
+  highest = max(@first - reach, 0)
+  proof {
+    margin.starts_beside_band(@margin, @breaks.scene, @end)
+    sweep.empty_sweep_holds(@sweep, @columns.outline, highest - reach)
+  }
+
+  spec start = self
   for strip in highest - reach..@first {
+    invariant @has_same_band(start) and @is_set_up(layout) and @current == start.current
+    invariant @is_ahead_of(strip) and @sweep.holds(@columns.outline, strip)
+
     @look_ahead(pixels, layout, strip)
+    proof columns_are_known(self, layout, strip)
     @sweep.skip_strip(@columns, strip)
   }
 }
 
+// Scans the strips above the band, going up.
+inline fn Blender.scan_above(edit self, pixels: [u32], layout: Layout) {
+  spec scene = (old self).breaks.scene
+  proved require @is_set_up(layout), layout.shows(pixels, scene.picture, 0)
+  claim @has_same_band(old self) and @is_set_up(layout) and @current == old @current
+  claim @breaks.holds(scene.highest() - 1, @first)
+    and @columns.holds(:columns, scene.highest() - 1, scene.highest())
+
+  // The strips just outside the ones that matter are made blank.
+  highest = max(@first - reach, 0)
+  @clear_strip(highest - 1)
+  @margin.restart()
+  proof margin.starts_beside_band(@margin, scene, @first - 1)
+  for strip in reverse highest..@first {
+    invariant @breaks.has_room(layout.width, ring_size(layout.height))
+      and @breaks.scene == scene
+      and @breaks.threshold == scene.threshold
+    invariant @breaks.holds(highest - 1, highest)
+      and @breaks.holds(strip, @first)
+      and @margin.follows(scene, strip - 1)
+
+    @margin.scan(edit @breaks, pixels, layout, strip)
+  }
+}
+
+inline fn Blender.clear_strip(edit self, strip: Int) {
+  spec scene = (old self).breaks.scene
+  proved require @columns.outline == scene.seen(),
+    @breaks.has_room(scene.picture.width, 1),
+    @columns.has_room(scene.picture.width, 1)
+  proved require strip < scene.highest() or strip >= scene.past_lowest()
+  claim @breaks.keeps_all_but(old @breaks, strip) and @breaks.holds(strip, strip + 1)
+  claim @columns.keeps_all_but(old @columns, strip) and @columns.holds(:columns, strip, strip + 1)
+
+  proof scenes.far_strip_is_empty(scene, strip)
+  @breaks.clear(strip)
+  @columns.clear(strip)
+  proof breaks.blank_strip_is_held(@breaks, strip)
+}
+
 // Does the steps that run ahead of a strip.
 fn Blender.look_ahead(edit self, pixels: [u32], layout: Layout, strip: Int) {
+  spec scene = (old self).breaks.scene
+  proved require @is_set_up(layout), @is_ahead_of(strip), @sweep.holds(@columns.outline, strip)
+  proved require scene.highest() - reach <= strip < @end,
+    layout.shows(pixels, scene.picture, tile_height * (strip + reach) - 1)
+  claim never panics
+  claim terminates
+  claim @has_same_band(old self) and @is_set_up(layout) and @current == old @current
+  claim @is_ahead_of(strip + 1) and @sweep.holds(@columns.outline, strip)
+  claim if strip >= @first { @rows.holds(:rows, strip, strip + 2) }
+
+  @scan_ahead(pixels, layout, strip + reach)
   strips = layout.height.ceil_div(tile_height)
-  past_lowest = min(@end + reach, strips)
-  farthest = strip + reach
-  if farthest < past_lowest {
-    if farthest >= @end {
-      @margin.scan(edit @breaks, pixels, layout, farthest)
-    } else if farthest >= @first {
-      @breaks.scan(pixels, layout, farthest)
-    }
-
-    @columns.find(@breaks, :columns, farthest)
-  } else if farthest == past_lowest {
-    @breaks.clear(farthest)
-    @columns.clear(farthest)
-  }
-
   if max(@first - sweep.lead, 0) <= strip + sweep.lead < min(@end + sweep.lead, strips) {
+    proof columns_are_known(self, layout, strip)
     @sweep.find(@columns, strip + sweep.lead)
   }
 
@@ -91,7 +155,29 @@ fn Blender.look_ahead(edit self, pixels: [u32], layout: Layout, strip: Int) {
   if @first <= strip + 1 < strips {
     @rows.find(@breaks, :rows, strip + 1)
   } else if strip + 1 == strips {
+    proof scenes.far_strip_is_empty(scene, strips)
     @rows.clear(strips)
+  }
+}
+
+// Finds the next strip's breaks, unless it's above the band, and its columns' edges.
+inline fn Blender.scan_ahead(edit self, pixels: [u32], layout: Layout, strip: Int) {
+  spec scene = (old self).breaks.scene
+  proved require @is_set_up(layout), @has_scanned(strip), scene.highest() <= strip < @end + reach
+  proved require layout.shows(pixels, scene.picture, tile_height * strip - 1)
+  claim @has_same_band(old self) and @is_set_up(layout) and @has_scanned(strip + 1)
+
+  past_lowest = min(@end + reach, layout.height.ceil_div(tile_height))
+  if strip < past_lowest {
+    if strip >= @end {
+      @margin.scan(edit @breaks, pixels, layout, strip)
+    } else if strip >= @first {
+      @breaks.scan(pixels, layout, strip)
+    }
+
+    @columns.find(@breaks, :columns, strip)
+  } else if strip == past_lowest {
+    @clear_strip(strip)
   }
 }
 
@@ -105,6 +191,12 @@ pub fn Blender.save_row(
   y: Size,
   edit saved: SavedRow,
 ) {
+  proved require @can_blend(pixels, layout, protected, y), saved.has_room(layout.width)
+  claim never panics
+  claim terminates
+  claim @has_same_band(old self) and @has_reached(layout, protected, y)
+  claim saved.has_room(layout.width) and saved.holds(@goal(protected, y))
+
   if y / tile_height > @current { @next_strip(pixels, layout, protected) }
   saved.mix(pixels, layout, @weights, y, edit @ahead, @goal(protected, y))
 }
@@ -118,21 +210,43 @@ pub fn Blender.write_row(
   y: Size,
   edit output: [u32],
 ) {
+  proved require @can_blend(pixels, layout, protected, y), layout.width <= output.size
+  claim never panics
+  claim terminates
+  claim @has_same_band(old self) and @has_reached(layout, protected, y)
+  claim @goal(protected, y).is_written_over(output, old output, 0)
+
   if y / tile_height > @current { @next_strip(pixels, layout, protected) }
   mixing.write_row(pixels, layout, @weights, y, edit @ahead, edit output, @goal(protected, y))
 }
 
 fn Blender.next_strip(edit self, pixels: [u32], layout: Layout, protected: read Mask?) {
+  spec scene = (old self).breaks.scene
+  proved require @is_between_strips(layout), @current + 1 < @end, suits(protected, layout)
+  proved require layout.shows(
+    pixels,
+    scene.picture,
+    min(tile_height * (@current + 2), layout.height) - 1,
+  )
+  claim never panics
+  claim terminates
+  claim @has_same_band(old self) and @is_between_strips(layout) and @current == old @current + 1
+  claim @weights.has_shares(scene.whole(), protected, @current)
+
   @current += 1
   @look_ahead(pixels, layout, @current)
 
   // A short band has been scanned by now, and the next one is likely to start where it ends.
   upcoming = @current + min(reach + 1, @end - @first + 1)
+  prove layout.shows_row(pixels, scene.picture, layout.height - 1)
   @ahead.next = layout.start_of(min(tile_height * upcoming, layout.height))
+  proof columns_are_known(self, layout, @current)
   @weights.set_short_ramps(@rows, @columns, @current, pixels, edit @ahead)
   @weights.add_long_rows(@rows, @current)
   @weights.add_long_columns(edit @sweep, @columns, @current)
+  proof weights.unmasked_strip_has_shares(@weights, scene.seen(), @current)
   if protected is some(given) { @weights.leave_out(given, @current, @rows.outline) }
+  proof band_has_its_shares(@weights, scene, protected, @current)
 }
 
 // For proofs, says what row y should become.

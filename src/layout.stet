@@ -55,3 +55,33 @@ pub spec fn Layout.shows_row(self, pixels: [u32], picture: Picture, y: Int) -> B
   0 <= y * @stride <= pixels.size - @width
     and every x in 0..@width { picture.at(x, y) == pixels[y * @stride + x] }
 }
+
+// The picture that's in a buffer.
+pub spec fn Layout.picture_in(self, pixels: [u32]) -> Picture {
+  opaque
+
+  claim result.width == @width and result.height == @height
+
+  Picture {
+    width: @width,
+    height: @height,
+    rows: range_list(0, @height)
+      .map(y => range_list(0, @width).map(x => pixels.get(y * @stride + x) else 0)),
+  }
+}
+
+pub proof fn buffer_shows_picture(layout: Layout, pixels: [u32]) {
+  require layout.height == 0 or (layout.height - 1) * layout.stride + layout.width <= pixels.size
+  claim layout.shows(pixels, layout.picture_in(pixels), 0)
+
+  picture = layout.picture_in(pixels)
+  prove every y in 0..layout.height { layout.shows_row(pixels, picture, y) } by {
+    mul_monotonic(y, layout.height - 1, layout.stride)
+    prove every x in 0..layout.width { picture.at(x, y) == pixels[y * layout.stride + x] } by {
+      unfold layout.picture_in(pixels)
+      unfold picture.at(x, y)
+    }
+
+    unfold layout.shows_row(pixels, picture, y)
+  }
+}

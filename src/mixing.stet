@@ -100,10 +100,7 @@ pub simd fn write_row(
   proved require can_mix(pixels, layout, strip, y, goal), layout.width <= output.size
   claim never panics
   claim terminates
-  claim output.size == old output.size
-  claim every x in 0..output.size {
-    output[x] == if x < layout.width { goal.color(x) } else { (old output)[x] }
-  }
+  claim goal.is_written_over(output, old output, 0)
 
   proof unfold layout.shows_row(pixels, goal.picture, y)
   edit row = output[..layout.width]

@@ -2,6 +2,7 @@
 part proofs/scene
 
 import ./areas { max_ramp, max_tread }
+import ./layers
 import ./model { Outline, Picture }
 import ./tile { Axis, tile_height, tile_width }
 
@@ -23,6 +24,11 @@ pub spec data Scene {
 pub spec fn Scene.words(self) -> Int { @picture.width.ceil_div(tile_width) }
 
 pub spec fn Scene.strips(self) -> Int { @picture.height.ceil_div(tile_height) }
+
+// Only the strips from here up to `past_lowest` can matter to the band.
+pub spec fn Scene.highest(self) -> Int { max(@first - reach, 0) }
+
+pub spec fn Scene.past_lowest(self) -> Int { min(@end + reach, @strips()) }
 
 pub spec fn Scene.whole(self) -> Outline { @picture.outline(@threshold) }
 

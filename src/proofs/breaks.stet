@@ -165,3 +165,21 @@ pub proof fn holds_strip(breaks: Breaks, strip: Int) {
   unfold rows.is_in_strip(tops, strip)
   unfold columns.is_in_strip(lefts, strip)
 }
+
+pub proof fn blank_strip_is_held(breaks: Breaks, strip: Int) {
+  require breaks.has_room(breaks.scene.picture.width, 1),
+    layers.is_empty(breaks.scene.seen(), strip)
+  require breaks.top.is_blank(strip), breaks.left.is_blank(strip)
+  claim breaks.holds(strip, strip + 1)
+
+  bitmap.blank_strip_has_layer(
+    breaks.top,
+    Layer { outline: breaks.scene.seen(), axis: :rows, kind: :breaks },
+    strip,
+  )
+  bitmap.blank_strip_has_layer(
+    breaks.left,
+    Layer { outline: breaks.scene.seen(), axis: :columns, kind: :breaks },
+    strip,
+  )
+}

@@ -46,6 +46,17 @@ pub spec fn Goal.is_written(self, row: [u32], end: Int) -> Bool {
   }
 }
 
+// Whether a buffer has the new row from `start` on, and is otherwise as it was before.
+pub spec fn Goal.is_written_over(self, buffer: [u32], before: [u32], start: Int) -> Bool {
+  opaque
+
+  claim if result { buffer.size == before.size }
+
+  buffer.size == before.size and every i in 0..buffer.size {
+    buffer[i] == if start <= i < start + @picture.width { @color(i - start) } else { before[i] }
+  }
+}
+
 pub spec fn is_put(row: [u32], before: [u32], start: Int, group: Group) -> Bool {
   row.size == before.size and every x in 0..row.size {
     row[x] == if start <= x < start + group_size { group[x - start] } else { before[x] }

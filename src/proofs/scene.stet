@@ -19,6 +19,19 @@ pub proof fn near_tile_is_scanned(scene: Scene, strip: Int, word: Int) {
   unfold scene.is_scanned(strip, word)
 }
 
+pub proof fn far_strip_is_empty(scene: Scene, strip: Int) {
+  require strip < scene.highest() or strip >= scene.past_lowest()
+  claim layers.is_empty(scene.seen(), strip)
+
+  prove every y in tile_height * strip..tile_height * (strip + 1) {
+    every x in 0..scene.picture.width {
+      not scene.sees_break(:rows, x, y) and not scene.sees_break(:columns, x, y)
+    }
+  } by {
+    unfold scene.is_scanned(y >> 3, x >> 6)
+  }
+}
+
 // Whether two outlines have the same treads and risers at one position of a line.
 pub spec fn agree_at(a: Outline, b: Outline, axis: Axis, line: Int, at: Int) -> Bool {
   a.is_straight(axis, line, at) == b.is_straight(axis, line, at)

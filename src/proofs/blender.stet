@@ -1,0 +1,143 @@
+// How far each step has got, and which strips it still holds.
+part of blender
+
+pub spec fn Blender.threshold(self) -> u8 { @breaks.threshold }
+
+// The picture that it was last started on.
+pub spec fn Blender.picture(self) -> Picture { @breaks.scene.picture }
+
+spec fn ring_size(height: Int) -> Int { min(2 * reach, height.ceil_div(tile_height) + 2) }
+
+// This is all that a call needs of the one before it.
+pub spec fn Blender.is_ready(self, width: Int, height: Int) -> Bool {
+  @breaks.has_room(width, ring_size(height))
+    and @columns.has_room(width, ring_size(height))
+    and @rows.has_room(width, 2)
+    and @margin.has_room(width)
+    and @sweep.has_room(width, height)
+    and @weights.is_ready(width)
+}
+
+// Whether all of its parts are working on the same band.
+spec fn Blender.is_set_up(self, layout: Layout) -> Bool {
+  scene = @breaks.scene
+  @is_ready(layout.width, layout.height)
+    and scene.picture.width == layout.width
+    and scene.picture.height == layout.height
+    and scene.threshold == @breaks.threshold
+    and scene.first == @first
+    and scene.end == @end
+    and 0 <= @first < @end <= scene.strips()
+    and @rows.outline == scene.seen()
+    and @columns.outline == scene.seen()
+}
+
+pub spec fn Blender.has_same_band(self, before: Blender) -> Bool {
+  @breaks.scene == before.breaks.scene
+    and @threshold() == before.threshold()
+    and @first == before.first
+    and @end == before.end
+}
+
+// Whether `strip` is the next for `scan_ahead`. The rings hold the 16 strips before it.
+spec fn Blender.has_scanned(self, strip: Int) -> Bool {
+  scene = @breaks.scene
+  breaks_end = min(max(strip, @first), scene.past_lowest() + 1)
+  columns_end = min(strip, scene.past_lowest() + 1)
+  @breaks.holds(max(scene.highest() - 1, breaks_end - 2 * reach), breaks_end)
+    and @columns.holds(:columns, max(scene.highest() - 1, columns_end - 2 * reach), columns_end)
+    and @margin.follows(scene, max(min(strip, scene.past_lowest()), @end))
+}
+
+// Whether `strip` is the next for `look_ahead`.
+spec fn Blender.is_ahead_of(self, strip: Int) -> Bool {
+  @has_scanned(strip + reach)
+    and (strip < @first or @rows.holds(:rows, strip, strip + 1))
+    and @sweep.first == max(@first - sweep.lead, 0)
+    and @sweep.end == max(@sweep.first, min(min(strip, @end) + sweep.lead, @breaks.scene.strips()))
+}
+
+spec fn Blender.is_between_strips(self, layout: Layout) -> Bool {
+  @is_set_up(layout)
+    and @first - 1 <= @current < @end
+    and @is_ahead_of(@current + 1)
+    and @sweep.holds(@columns.outline, @current + 1)
+}
+
+// Whether it has just been started on these rows.
+pub spec fn Blender.is_before(self, layout: Layout, top: Int, bottom: Int) -> Bool {
+  @is_between_strips(layout) and @current + 1 == top >> 3 and @covers(bottom - 1)
+}
+
+pub spec fn Blender.covers(self, y: Int) -> Bool { y >> 3 < @end }
+
+// Whether it has the weights of row y.
+pub spec fn Blender.has_reached(self, layout: Layout, protected: read Mask?, y: Int) -> Bool {
+  @is_between_strips(layout)
+    and @current == y >> 3
+    and @weights.has_shares(@breaks.scene.whole(), protected, @current)
+}
+
+pub spec fn Blender.can_blend(
+  self,
+  pixels: [u32],
+  layout: Layout,
+  protected: read Mask?,
+  y: Int,
+) -> Bool {
+  y < layout.height
+    and @covers(y)
+    and suits(protected, layout)
+    and layout.shows(pixels, @picture(), y - 1)
+    and (@is_before(layout, y, y + 1) or @has_reached(layout, protected, y - 1))
+}
+
+pub spec fn suits(protected: read Mask?, layout: Layout) -> Bool {
+  if protected is some(mask) {
+    mask.width() == layout.width and mask.height() == layout.height
+  } else {
+    true
+  }
+}
+
+proof fn columns_are_known(blender: Blender, layout: Layout, strip: Int) {
+  require blender.is_set_up(layout), blender.has_scanned(strip + reach + 1)
+  claim stairs.knows(blender.columns, strip - sweep.lead, strip + reach + 1)
+
+  scene = blender.breaks.scene
+  prove every other in strip - sweep.lead..strip + reach + 1 {
+    stairs.knows_strip(blender.columns, other)
+  } by {
+    if other < scene.highest() - 1 or other > scene.past_lowest() {
+      scenes.far_strip_is_empty(scene, other - 1)
+      scenes.far_strip_is_empty(scene, other)
+      scenes.far_strip_is_empty(scene, other + 1)
+    }
+
+    unfold stairs.knows_strip(blender.columns, other)
+  }
+}
+
+proof fn band_has_its_shares(
+  strip_weights: StripWeights,
+  scene: Scene,
+  protected: read Mask?,
+  strip: Int,
+) {
+  require strip_weights.has_shares(scene.seen(), protected, strip), scene.first <= strip < scene.end
+  claim strip_weights.has_shares(scene.whole(), protected, strip)
+
+  unfold strip_weights.has_shares(scene.seen(), protected, strip)
+  prove every row in 0..tile_height {
+    every x in 0..scene.picture.width {
+      every side in 0..4 {
+        strip_weights.weight(x, row, side)
+          == scene.whole().share(protected, x, tile_height * strip + row, side)
+      }
+    }
+  } by {
+    scenes.band_has_its_weights(scene, x, tile_height * strip + row, side)
+  }
+
+  unfold strip_weights.has_shares(scene.whole(), protected, strip)
+}
