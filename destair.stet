@@ -4,9 +4,12 @@
 
 pub module
 
+part src/proofs/destair
+
 import ./src/blender { Blender }
-import ./src/layout { Layout }
+import ./src/layout as layouts { Layout }
 import ./src/mask
+import ./src/mixing { Goal }
 import ./src/saved_row { SavedRow }
 
 // A protected pixel never changes, and its color is never mixed into its neighbors.
@@ -32,6 +35,11 @@ Error is Shown {
 // Holds the working memory for frames of one size. Nothing carries over from one call to the next.
 pub type Smoother { layout: Layout, blender: Blender, current: SavedRow, next: SavedRow }
   claim @layout.width > 0 or @layout.stride == 0
+  claim @blender.is_ready(@layout.width, @layout.height)
+  claim @current.has_room(@layout.width) and @next.has_room(@layout.width)
+  claim every pub method {
+    @layout == old @layout and @threshold() == (old self).threshold()
+  }
 
 // Neighboring pixels have an edge between them if a channel differs by more than `threshold`. The
 // stride is the number of pixels from the start of one row to the next, if that isn't the width.
@@ -47,6 +55,7 @@ pub fn Smoother.new(
   }
 
   claim if succeeds and width > 0 { result.layout.stride == (stride else width) }
+  claim if succeeds { result.threshold() == threshold }
 
   // Rows with no pixels take no room, however far apart they are.
   row_step = if width == 0 { 0 } else { stride else width }
@@ -62,8 +71,13 @@ pub fn Smoother.new(
 // Smooths a frame in place.
 pub fn Smoother.smooth(edit self, edit frame: [u32], protected: read Mask? = none) fails Error {
   claim never allocates
+  claim never panics
+  claim terminates
   claim fails == not @accepts(old frame, protected)
   claim if fails { frame == old frame }
+  claim if succeeds {
+    @has_smoothed(frame, old frame, old frame, protected, 0, @layout.height)
+  }
 
   @smooth_in_bands(edit frame, max(@layout.height, 1), (_, _) => {}, protected)
 }
@@ -78,34 +92,60 @@ pub fn Smoother.smooth_in_bands<E>(
   finished: fn(Int, [u32]) fails E,
   protected: read Mask? = none,
 ) fails Error | E {
-  claim if band_height < 1 or not @accepts(old frame, protected) { fails and frame == old frame }
+  spec is_valid = band_height >= 1 and (old self).accepts(old frame, protected)
+  claim never panics
+  claim terminates
+  claim if is_valid { never fails Error } else { fails Error and frame == old frame }
+  claim if succeeds {
+    @has_smoothed(frame, old frame, old frame, protected, 0, @layout.height)
+  }
 
+  // If `finished` fails, some rows are smoothed and the rest of the buffer is as it was.
+  claim any rows in 0..=@layout.height {
+    @has_smoothed(frame, old frame, old frame, protected, 0, rows)
+  }
+
+  proof nothing_is_written(self, frame, frame, protected, 0)
   @check(frame, protected)
   if band_height < 1 { fail Error.bad_band }
   if @layout.height == 0 { return }
 
+  proof layouts.buffer_shows_picture(@layout, frame)
   @blender.start(frame, @layout, 0, @layout.height)
   @blender.save_row(frame, @layout, protected, 0, edit @current)
+  spec (job, started) = (@job(frame, protected), @blender)
   var top = 0
   for y in 0..@layout.height {
+    invariant @layout == old @layout and @blender.has_same_band(started) and 0 <= top <= y
+    invariant @blender.has_reached(@layout, protected, min(y, @layout.height - 1))
+    invariant @current.has_room(@layout.width) and @next.has_room(@layout.width)
+    invariant y == @layout.height or @current.holds(Goal { ..job, y })
+    invariant has_rows(@layout, job, frame, old frame, 0, y)
+
     // A row is written only once the next has been blended, which is the last that reads it. So
     // every color that's mixed is an original one.
+    proof later_rows_are_original(@layout, job, frame, old frame, y)
     is_last = y + 1 == @layout.height
     if not is_last {
       @blender.save_row(frame, @layout, protected, y + 1, edit @next)
     }
 
-    @current.write_to(
-      edit frame[@layout.start_of(y)..][..@layout.width],
-      @blender.goal(protected, y),
-    )
+    spec before = frame
+    @current.write_at(edit frame, @layout, y, @blender.goal(protected, y))
+    proof one_more_row(@layout, job, frame, before, old frame, 0, y)
     swap(edit @current, edit @next)
 
     if is_last or y + 1 - top == band_height {
+      prove @has_smoothed(frame, old frame, old frame, protected, 0, y + 1) by {
+        rows_are_smoothed(self, frame, old frame, old frame, protected, 0, y + 1)
+      }
+
       finished(top, @layout.band(frame, top, y + 1))
       top = y + 1
     }
   }
+
+  proof rows_are_smoothed(self, frame, old frame, old frame, protected, 0, @layout.height)
 }
 
 // Writes the smoothed frame to `output`, which has the same stride.
@@ -116,8 +156,13 @@ pub fn Smoother.smooth_into(
   protected: read Mask? = none,
 ) fails Error {
   claim never allocates
+  claim never panics
+  claim terminates
   claim fails == not (@accepts(frame, protected) and @holds(old output, @layout.height))
   claim if fails { output == old output }
+  claim if succeeds {
+    @has_smoothed(output, old output, frame, protected, 0, @layout.height)
+  }
 
   @smooth_band(frame, 0, @layout.height, edit output, protected)
 }
@@ -133,22 +178,48 @@ pub fn Smoother.smooth_band(
   protected: read Mask? = none,
 ) fails Error {
   claim never allocates
+  claim never panics
+  claim terminates
   claim succeeds
     == (@accepts(frame, protected)
       and 0 <= top <= bottom <= @layout.height
       and @holds(old output, bottom - top))
   claim if fails { output == old output }
+  claim if succeeds {
+    @has_smoothed(output, old output, frame, protected, top, bottom)
+  }
 
   @check(frame, protected)
   if not (0 <= top <= bottom <= @layout.height) { fail :bad_band }
   band = Layout { ..@layout, height: bottom - top }
   if not band.fits(output) { fail :output_too_small }
+  proof nothing_is_written(self, output, frame, protected, top)
   if top == bottom { return }
 
+  proof layouts.buffer_shows_picture(@layout, frame)
   @blender.start(frame, @layout, top, bottom)
+  spec (job, started) = (@job(frame, protected), @blender)
   for y in top..bottom {
-    @blender.write_row(frame, @layout, protected, y, edit output[band.start_of(y - top)..])
+    invariant @layout == old @layout and @blender.has_same_band(started)
+    invariant if y == top {
+      @blender.is_before(@layout, top, bottom)
+    } else {
+      @blender.has_reached(@layout, protected, y - 1)
+    }
+
+    invariant has_rows(@layout, job, output, old output, top, y)
+
+    spec before = output
+    proof mul_monotonic(y - top, bottom - top - 1, @layout.stride)
+    start = band.start_of(y - top)
+    @blender.write_row(frame, @layout, protected, y, edit output[start..])
+    proof {
+      row_is_written_at(Goal { ..job, y }, output, before, start)
+      one_more_row(@layout, job, output, before, old output, top, y)
+    }
   }
+
+  proof rows_are_smoothed(self, output, old output, frame, protected, top, bottom)
 }
 
 fn Smoother.check(self, frame: [u32], protected: read Mask?) fails Error {
@@ -172,4 +243,30 @@ spec fn Smoother.accepts(self, frame: [u32], protected: read Mask?) -> Bool {
 
 spec fn Smoother.holds(self, buffer: [u32], rows: Int) -> Bool {
   rows == 0 or @layout.width == 0 or (rows - 1) * @layout.stride + @layout.width <= buffer.size
+}
+
+spec fn Smoother.threshold(self) -> u8 { @blender.threshold() }
+
+// Whether `output` starts with the smoothed frame's rows from `top` up to `bottom`, and is
+// otherwise as it was before. Only the frame's pixels go into a Picture, and none of its padding.
+spec fn Smoother.has_smoothed(
+  self,
+  output: [u32],
+  before: [u32],
+  frame: [u32],
+  protected: read Mask?,
+  top: Int,
+  bottom: Int,
+) -> Bool {
+  opaque
+
+  (picture, stride) = (@layout.picture_in(frame), @layout.stride)
+  output.size == before.size and every i in 0..output.size {
+    output[i]
+      == if stride > 0 and i % stride < @layout.width and top + i / stride < bottom {
+        picture.smoothed(@threshold(), protected, i % stride, top + i / stride)
+      } else {
+        before[i]
+      }
+  }
 }

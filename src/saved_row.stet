@@ -47,7 +47,7 @@ pub simd fn SavedRow.mix(
   @count = count
 }
 
-pub simd fn SavedRow.write_to(self, edit row: [u32], goal: ProofOnly<Goal>) {
+simd fn SavedRow.write_to(self, edit row: [u32], goal: ProofOnly<Goal>) {
   proved require @holds(goal), goal.is_written(row, 0)
   claim never panics
   claim terminates
@@ -63,6 +63,25 @@ pub simd fn SavedRow.write_to(self, edit row: [u32], goal: ProofOnly<Goal>) {
   }
 
   proof mixing.row_is_written(goal, row, end_of(@starts, @count))
+}
+
+// Writes it over row y of a frame.
+pub inline fn SavedRow.write_at(
+  self,
+  edit frame: [u32],
+  layout: Layout,
+  y: Size,
+  goal: ProofOnly<Goal>,
+) {
+  proved require @holds(goal),
+    goal.y == y,
+    layout.width == goal.picture.width,
+    layout.shows_row(frame, goal.picture, y)
+  claim goal.is_written_over(frame, old frame, y * layout.stride)
+
+  proof unfold layout.shows_row(frame, goal.picture, y)
+  @write_to(edit frame[layout.start_of(y)..][..layout.width], goal)
+  proof unfold goal.is_written_over(frame, old frame, y * layout.stride)
 }
 
 pub spec fn SavedRow.has_room(self, width: Int) -> Bool {
