@@ -136,11 +136,10 @@ pub fn Smoother.smooth_in_bands<E>(
     swap(edit @current, edit @next)
 
     if is_last or y + 1 - top == band_height {
-      prove @has_smoothed(frame, old frame, old frame, protected, 0, y + 1) by {
-        rows_are_smoothed(self, frame, old frame, old frame, protected, 0, y + 1)
-      }
-
-      finished(top, @layout.band(frame, top, y + 1))
+      band = @layout.band(frame, top, y + 1)
+      proof rows_are_smoothed(self, frame, old frame, old frame, protected, 0, y + 1)
+      holds(proof_only(@is_final(band, top, y + 1, frame, old frame, protected)))
+      finished(top, band)
       top = y + 1
     }
   }
@@ -230,6 +229,11 @@ fn Smoother.check(self, frame: [u32], protected: read Mask?) fails Error {
   }
 }
 
+// Makes a claim partway through a function, and does nothing.
+inline fn holds(fact: ProofOnly<Bool>) {
+  proved require fact
+}
+
 // The claims above are written in terms of these definitions, which are never compiled.
 
 spec fn Smoother.accepts(self, frame: [u32], protected: read Mask?) -> Bool {
@@ -269,4 +273,20 @@ spec fn Smoother.has_smoothed(
         before[i]
       }
   }
+}
+
+// Whether a band is some rows of a frame that has been smoothed as far as the last of them.
+spec fn Smoother.is_final(
+  self,
+  band: [u32],
+  top: Int,
+  bottom: Int,
+  frame: [u32],
+  drawn: [u32],
+  protected: read Mask?,
+) -> Bool {
+  (start, end) = (top * @layout.stride, (bottom - 1) * @layout.stride + @layout.width)
+  0 <= start <= end <= frame.size
+    and band == frame[start..end]
+    and @has_smoothed(frame, drawn, drawn, protected, 0, bottom)
 }

@@ -2,9 +2,87 @@
 // `Picture.smoothed` of every pixel, so what's proved of that here holds for them all.
 part src/proofs/rectangles
 
+import ./destair { Smoother }
 import ./src/color { channel }
+import ./src/layout as layouts { Layout }
 import ./src/mask { Mask }
 import ./src/model { Picture, beside_x, beside_y, differ, protects }
+
+// This makes the real calls, so it would fail to prove if their claims ever said less.
+pub fn all_calls_agree(
+  layout: Layout,
+  threshold: u8,
+  frame: [u32],
+  protected: Mask,
+  band_height: Size,
+) -> Bool {
+  require layout.fits(frame),
+    protected.width() == layout.width,
+    protected.height() == layout.height,
+    band_height >= 1
+  claim succeeds and result
+
+  var smoother = Smoother(layout.width, layout.height, threshold, layout.stride)
+  var in_place = copy frame, in_bands = copy frame, separate = copy frame, one_band = copy frame
+  smoother.smooth(edit in_place, protected)
+  smoother.smooth_in_bands(edit in_bands, band_height, (_, _) => {}, protected)
+  smoother.smooth_into(frame, edit separate, protected)
+  smoother.smooth_band(frame, 0, layout.height, edit one_band, protected)
+  in_place == in_bands and in_place == separate and in_place == one_band
+}
+
+// So does this. It returns a pixel that has been smoothed in a band of any rows around it.
+pub fn pixel_of_band(
+  layout: Layout,
+  threshold: u8,
+  frame: [u32],
+  protected: Mask,
+  top: Size,
+  bottom: Size,
+  x: Size,
+  y: Size,
+) -> u32 {
+  require layout.fits(frame), protected.width() == layout.width, protected.height() == layout.height
+  require x < layout.width, top <= y < bottom <= layout.height
+  claim succeeds and result == layout.picture_in(frame).smoothed(threshold, protected, x, y)
+  claim if succeeds and protected.is_protected(x, y) { result == frame[y * layout.stride + x] }
+
+  var smoother = Smoother(layout.width, layout.height, threshold, layout.stride), band = copy frame
+  proof {
+    mul_monotonic(bottom - top - 1, layout.height - 1, layout.stride)
+    mul_monotonic(y, layout.height - 1, layout.stride)
+    layouts.pixel_is_in_picture(layout, frame, x, y)
+    if protected.is_protected(x, y) {
+      protected_pixel_never_changes(layout.picture_in(frame), threshold, protected, x, y)
+    }
+  }
+
+  smoother.smooth_band(frame, top, bottom, edit band, protected)
+  at = (y - top) * layout.stride + x
+  prove at % layout.stride == x and at / layout.stride == y - top
+  band[at]
+}
+
+// Two buffers that have the same pixels hold the same picture, whatever else is in them.
+pub proof fn padding_never_matters(layout: Layout, a: [u32], b: [u32]) {
+  require every y in 0..layout.height {
+    every x in 0..layout.width { a.get(y * layout.stride + x) == b.get(y * layout.stride + x) }
+  }
+
+  claim layout.picture_in(a) == layout.picture_in(b)
+
+  unfold layout.picture_in(a)
+  unfold layout.picture_in(b)
+}
+
+// Making them can still run out of memory.
+pub fn can_be_made(width: Size, height: Size, stride: Size) -> (Smoother, Mask) {
+  require width <= 1 << 24, height <= 1 << 24, width <= stride
+  claim never panics
+  claim succeeds
+
+  (Smoother(width, height, stride: stride), Mask(width, height))
+}
 
 pub proof fn protected_pixel_never_changes(
   picture: Picture,

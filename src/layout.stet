@@ -85,3 +85,11 @@ pub proof fn buffer_shows_picture(layout: Layout, pixels: [u32]) {
     unfold layout.shows_row(pixels, picture, y)
   }
 }
+
+pub proof fn pixel_is_in_picture(layout: Layout, pixels: [u32], x: Int, y: Int) {
+  require 0 <= x < layout.width, 0 <= y < layout.height, y * layout.stride + x < pixels.size
+  claim layout.picture_in(pixels).at(x, y) == pixels[y * layout.stride + x]
+
+  unfold layout.picture_in(pixels)
+  unfold layout.picture_in(pixels).at(x, y)
+}

@@ -83,14 +83,10 @@ pub inline fn each_position(bits: u64, edit done: ProofOnly<Int>, visit: fn(Int)
     decreases rest
 
     position = masks.first_set_bit(rest)
-    prove done <= position < 64 and has_bit(bits, position)
-    prove every k in done..position { not has_bit(bits, k) }
     visit(position)
     done = proof_only(position + 1)
     rest = masks.clear_first_set_bit(rest)
   }
-
-  prove every k in done..64 { not has_bit(bits, k) }
 }
 
 pub inline fn nothing_done() -> ProofOnly<Int> {

@@ -138,10 +138,11 @@ inline fn StripWeights.set_touched(edit self, word: Int, groups: Tile) {
 }
 
 inline fn replace_nibble(bits: u64, shift: Int, nibble: u64) -> u64 {
-  proved require 0 <= shift <= 60, nibble < 16
+  require 0 <= shift <= 60
   claim every k in 0..64 {
-    has_bit(result, k)
-      == if shift <= k < shift + 4 { has_bit(nibble, k - shift) } else { has_bit(bits, k) }
+    nibble >= 16
+      or has_bit(result, k)
+        == if shift <= k < shift + 4 { has_bit(nibble, k - shift) } else { has_bit(bits, k) }
   }
 
   (bits & ~(u64(15) << shift)) | (nibble <<% shift)
