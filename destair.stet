@@ -4,289 +4,18 @@
 
 pub module
 
-part src/proofs/destair
-
-import ./src/blender { Blender }
-import ./src/layout as layouts { Layout }
+// The code is all in src/, so that its functions can be `internal`. A `pub` one with a
+// `proved require` would have every program that imports this package prove it again.
 import ./src/mask
-import ./src/mixing { Goal }
-import ./src/saved_row { SavedRow }
+import ./src/smoother
+
+// Holds the working memory for frames of one size, and smooths them.
+pub type Smoother = smoother.Smoother
 
 // A protected pixel never changes, and its color is never mixed into its neighbors.
 pub type Mask = mask.Mask
 
-pub const default_threshold: u8 = 16
-
 // Why a call was refused. It then changes nothing.
-pub type Error = stride_too_small | frame_too_small | output_too_small | wrong_mask_size | bad_band
+pub type Error = smoother.Error
 
-Error is Shown {
-  fn text(self) -> Text {
-    match self {
-      :stride_too_small => "the stride is less than the width"
-      :frame_too_small => "the frame's buffer is too small for its rows"
-      :output_too_small => "the output buffer is too small for its rows"
-      :wrong_mask_size => "the mask isn't the same size as the frame"
-      :bad_band => "the band's rows or its height are out of range"
-    }
-  }
-}
-
-// Holds the working memory for frames of one size. Nothing carries over from one call to the next.
-pub type Smoother { layout: Layout, blender: Blender, current: SavedRow, next: SavedRow }
-  claim @layout.width > 0 or @layout.stride == 0
-  claim @blender.is_ready(@layout.width, @layout.height)
-  claim @current.has_room(@layout.width) and @next.has_room(@layout.width)
-  claim every pub method {
-    @layout == old @layout and @threshold() == (old self).threshold()
-  }
-
-// Neighboring pixels have an edge between them if a channel differs by more than `threshold`. The
-// stride is the number of pixels from the start of one row to the next, if that isn't the width.
-pub fn Smoother.new(
-  width: Size,
-  height: Size,
-  threshold: u8 = default_threshold,
-  stride: Size? = none,
-) -> Smoother fails Error {
-  claim fails == (stride is some(given) and given < width)
-  claim if succeeds {
-    result.layout.width == width and result.layout.height == height
-  }
-
-  claim if succeeds and width > 0 { result.layout.stride == (stride else width) }
-  claim if succeeds { result.threshold() == threshold }
-
-  // Rows with no pixels take no room, however far apart they are.
-  row_step = if width == 0 { 0 } else { stride else width }
-  if row_step < width { fail :stride_too_small }
-  Smoother {
-    layout: Layout { width, height, stride: row_step },
-    blender: Blender(width, height, threshold),
-    current: SavedRow(width),
-    next: SavedRow(width),
-  }
-}
-
-// Smooths a frame in place.
-pub fn Smoother.smooth(edit self, edit frame: [u32], protected: read Mask? = none) fails Error {
-  claim never allocates
-  claim never panics
-  claim terminates
-  claim fails == not @accepts(old frame, protected)
-  claim if fails { frame == old frame }
-  claim if succeeds {
-    @has_smoothed(frame, old frame, old frame, protected, 0, @layout.height)
-  }
-
-  @smooth_in_bands(edit frame, max(@layout.height, 1), (_, _) => {}, protected)
-}
-
-// Smooths a frame in place from the top down, and calls `finished` with each band's first row
-// number and its pixels as soon as they're final. The last band may be shorter. If `finished`
-// fails, the rows after its band are left as they were.
-pub fn Smoother.smooth_in_bands<E>(
-  edit self,
-  edit frame: [u32],
-  band_height: Int,
-  finished: fn(Int, [u32]) fails E,
-  protected: read Mask? = none,
-) fails Error | E {
-  spec is_valid = band_height >= 1 and (old self).accepts(old frame, protected)
-  claim never panics
-  claim terminates
-  claim if is_valid { never fails Error } else { fails Error and frame == old frame }
-  claim if succeeds {
-    @has_smoothed(frame, old frame, old frame, protected, 0, @layout.height)
-  }
-
-  // If `finished` fails, some rows are smoothed and the rest of the buffer is as it was.
-  claim any rows in 0..=@layout.height {
-    @has_smoothed(frame, old frame, old frame, protected, 0, rows)
-  }
-
-  proof nothing_is_written(self, frame, frame, protected, 0)
-  @check(frame, protected)
-  if band_height < 1 { fail Error.bad_band }
-  if @layout.height == 0 { return }
-
-  proof layouts.buffer_shows_picture(@layout, frame)
-  @blender.start(frame, @layout, 0, @layout.height)
-  @blender.save_row(frame, @layout, protected, 0, edit @current)
-  spec (job, started) = (@job(frame, protected), @blender)
-  var top = 0
-  for y in 0..@layout.height {
-    invariant @layout == old @layout and @blender.has_same_band(started) and 0 <= top <= y
-    invariant @blender.has_reached(@layout, protected, min(y, @layout.height - 1))
-    invariant @current.has_room(@layout.width) and @next.has_room(@layout.width)
-    invariant y == @layout.height or @current.holds(Goal { ..job, y })
-    invariant has_rows(@layout, job, frame, old frame, 0, y)
-
-    // A row is written only once the next has been blended, which is the last that reads it. So
-    // every color that's mixed is an original one.
-    proof later_rows_are_original(@layout, job, frame, old frame, y)
-    is_last = y + 1 == @layout.height
-    if not is_last {
-      @blender.save_row(frame, @layout, protected, y + 1, edit @next)
-    }
-
-    spec before = frame
-    @current.write_at(edit frame, @layout, y, @blender.goal(protected, y))
-    proof one_more_row(@layout, job, frame, before, old frame, 0, y)
-    swap(edit @current, edit @next)
-
-    if is_last or y + 1 - top == band_height {
-      band = @layout.band(frame, top, y + 1)
-      proof rows_are_smoothed(self, frame, old frame, old frame, protected, 0, y + 1)
-      holds(proof_only(@is_final(band, top, y + 1, frame, old frame, protected)))
-      finished(top, band)
-      top = y + 1
-    }
-  }
-
-  proof rows_are_smoothed(self, frame, old frame, old frame, protected, 0, @layout.height)
-}
-
-// Writes the smoothed frame to `output`, which has the same stride.
-pub fn Smoother.smooth_into(
-  edit self,
-  frame: [u32],
-  edit output: [u32],
-  protected: read Mask? = none,
-) fails Error {
-  claim never allocates
-  claim never panics
-  claim terminates
-  claim fails == not (@accepts(frame, protected) and @holds(old output, @layout.height))
-  claim if fails { output == old output }
-  claim if succeeds {
-    @has_smoothed(output, old output, frame, protected, 0, @layout.height)
-  }
-
-  @smooth_band(frame, 0, @layout.height, edit output, protected)
-}
-
-// Writes the smoothed frame's rows from `top` up to `bottom` to the start of `output`, which has
-// the same stride. Bands can be made in any order, or on several threads with a Smoother for each.
-pub fn Smoother.smooth_band(
-  edit self,
-  frame: [u32],
-  top: Int,
-  bottom: Int,
-  edit output: [u32],
-  protected: read Mask? = none,
-) fails Error {
-  claim never allocates
-  claim never panics
-  claim terminates
-  claim succeeds
-    == (@accepts(frame, protected)
-      and 0 <= top <= bottom <= @layout.height
-      and @holds(old output, bottom - top))
-  claim if fails { output == old output }
-  claim if succeeds {
-    @has_smoothed(output, old output, frame, protected, top, bottom)
-  }
-
-  @check(frame, protected)
-  if not (0 <= top <= bottom <= @layout.height) { fail :bad_band }
-  band = Layout { ..@layout, height: bottom - top }
-  if not band.fits(output) { fail :output_too_small }
-  proof nothing_is_written(self, output, frame, protected, top)
-  if top == bottom { return }
-
-  proof layouts.buffer_shows_picture(@layout, frame)
-  @blender.start(frame, @layout, top, bottom)
-  spec (job, started) = (@job(frame, protected), @blender)
-  for y in top..bottom {
-    invariant @layout == old @layout and @blender.has_same_band(started)
-    invariant if y == top {
-      @blender.is_before(@layout, top, bottom)
-    } else {
-      @blender.has_reached(@layout, protected, y - 1)
-    }
-
-    invariant has_rows(@layout, job, output, old output, top, y)
-
-    spec before = output
-    proof mul_monotonic(y - top, bottom - top - 1, @layout.stride)
-    start = band.start_of(y - top)
-    @blender.write_row(frame, @layout, protected, y, edit output[start..])
-    proof {
-      row_is_written_at(Goal { ..job, y }, output, before, start)
-      one_more_row(@layout, job, output, before, old output, top, y)
-    }
-  }
-
-  proof rows_are_smoothed(self, output, old output, frame, protected, top, bottom)
-}
-
-fn Smoother.check(self, frame: [u32], protected: read Mask?) fails Error {
-  if not @layout.fits(frame) { fail :frame_too_small }
-  if protected is some(given)
-      and (given.width() != @layout.width or given.height() != @layout.height) {
-    fail :wrong_mask_size
-  }
-}
-
-// Makes a claim partway through a function, and does nothing.
-inline fn holds(fact: ProofOnly<Bool>) {
-  proved require fact
-}
-
-// The claims above are written in terms of these definitions, which are never compiled.
-
-spec fn Smoother.accepts(self, frame: [u32], protected: read Mask?) -> Bool {
-  @holds(frame, @layout.height)
-    and if protected is some(given) {
-      given.width() == @layout.width and given.height() == @layout.height
-    } else {
-      true
-    }
-}
-
-spec fn Smoother.holds(self, buffer: [u32], rows: Int) -> Bool {
-  rows == 0 or @layout.width == 0 or (rows - 1) * @layout.stride + @layout.width <= buffer.size
-}
-
-spec fn Smoother.threshold(self) -> u8 { @blender.threshold() }
-
-// Whether `output` starts with the smoothed frame's rows from `top` up to `bottom`, and is
-// otherwise as it was before. Only the frame's pixels go into a Picture, and none of its padding.
-spec fn Smoother.has_smoothed(
-  self,
-  output: [u32],
-  before: [u32],
-  frame: [u32],
-  protected: read Mask?,
-  top: Int,
-  bottom: Int,
-) -> Bool {
-  opaque
-
-  (picture, stride) = (@layout.picture_in(frame), @layout.stride)
-  output.size == before.size and every i in 0..output.size {
-    output[i]
-      == if stride > 0 and i % stride < @layout.width and top + i / stride < bottom {
-        picture.smoothed(@threshold(), protected, i % stride, top + i / stride)
-      } else {
-        before[i]
-      }
-  }
-}
-
-// Whether a band is some rows of a frame that has been smoothed as far as the last of them.
-spec fn Smoother.is_final(
-  self,
-  band: [u32],
-  top: Int,
-  bottom: Int,
-  frame: [u32],
-  drawn: [u32],
-  protected: read Mask?,
-) -> Bool {
-  (start, end) = (top * @layout.stride, (bottom - 1) * @layout.stride + @layout.width)
-  0 <= start <= end <= frame.size
-    and band == frame[start..end]
-    and @has_smoothed(frame, drawn, drawn, protected, 0, bottom)
-}
+pub const default_threshold: u8 = smoother.default_threshold

@@ -1,4 +1,4 @@
-// The promises that a user relies on. Each of the four calls in destair.stet claims to give
+// The promises that a user relies on. Each of the four calls in src/smoother.stet claims to give
 // `Picture.smoothed` of every pixel, so what's proved of that here holds for them all.
 part src/proofs/rectangles
 

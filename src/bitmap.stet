@@ -52,7 +52,7 @@ inline fn Bitmap.tile(self, strip: Int, word: Int) -> edit Tile { @tiles[@start_
 
 // Returns a strip and the two next to it, with the blank tiles at their ends. A loop passes the
 // same number of words to each bitmap that it reads, and then needs no checks of its indexes.
-pub inline fn Bitmap.around(self, strip: Int, words: Size) -> Patch {
+internal inline fn Bitmap.around(self, strip: Int, words: Size) -> Patch {
   proved require words == @words()
   claim result.spans(words)
   claim every y in -tile_height..2 * tile_height {
@@ -72,7 +72,7 @@ pub inline fn Bitmap.around(self, strip: Int, words: Size) -> Patch {
 
 inline fn Bitmap.word(self, y: Int, word: Int) -> edit u64 { @tile(y >> 3, word)[y & 7] }
 
-pub inline fn Bitmap.has(self, y: Int, x: Int) -> Bool {
+internal inline fn Bitmap.has(self, y: Int, x: Int) -> Bool {
   proved require -tile_width <= x < tile_width * (@words() + 1)
   claim result == @bit(x, y)
 
@@ -82,7 +82,7 @@ pub inline fn Bitmap.has(self, y: Int, x: Int) -> Bool {
 
 // Returns the 16 bits of a line that begin at a position, which may be from -64 up to the line's
 // length.
-pub inline fn Bitmap.window(self, axis: Axis, line: Int, position: Int) -> u16 {
+internal inline fn Bitmap.window(self, axis: Axis, line: Int, position: Int) -> u16 {
   proved require if axis is :rows {
     -tile_width <= position <= tile_width * @words()
   } else {

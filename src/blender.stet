@@ -49,7 +49,7 @@ pub fn Blender.new(width: Size, height: Size, threshold: u8) -> Blender {
 }
 
 // Gets ready to blend the band of a frame's rows from `top` up to `bottom`.
-pub fn Blender.start(edit self, pixels: [u32], layout: Layout, top: Size, bottom: Size) {
+internal fn Blender.start(edit self, pixels: [u32], layout: Layout, top: Size, bottom: Size) {
   require top < bottom <= layout.height
   proved require @is_ready(layout.width, layout.height), layout.fits(pixels)
   claim never panics
@@ -183,7 +183,7 @@ inline fn Blender.scan_ahead(edit self, pixels: [u32], layout: Layout, strip: In
 
 // Puts the new colors of row y in `saved`. This or `write_row` has to be called for each row in
 // turn. They don't use the colors of any row before the previous one.
-pub fn Blender.save_row(
+internal fn Blender.save_row(
   edit self,
   pixels: [u32],
   layout: Layout,
@@ -202,7 +202,7 @@ pub fn Blender.save_row(
 }
 
 // Writes the whole of the new row y to the start of `output`.
-pub fn Blender.write_row(
+internal fn Blender.write_row(
   edit self,
   pixels: [u32],
   layout: Layout,

@@ -20,7 +20,7 @@ pub data Breaks {
 }
 
 // Makes room for so many strips at a time.
-pub fn Breaks.new(width: Size, strips: Size, threshold: u8) -> Breaks {
+internal fn Breaks.new(width: Size, strips: Size, threshold: u8) -> Breaks {
   proved require 1 <= strips <= 256
   claim result.has_room(width, strips) and result.threshold == threshold
 
@@ -38,7 +38,7 @@ pub fn Breaks.clear(edit self, strip: Int) {
 }
 
 // Records the breaks in one of the band's strips.
-pub fn Breaks.scan(edit self, pixels: [u32], layout: Layout, strip: Size) {
+internal fn Breaks.scan(edit self, pixels: [u32], layout: Layout, strip: Size) {
   proved require @can_scan(pixels, layout, strip), @scene.first <= strip < @scene.end
   claim never panics
   claim terminates
@@ -56,7 +56,7 @@ pub fn Breaks.scan(edit self, pixels: [u32], layout: Layout, strip: Size) {
 }
 
 // Records the breaks in a strip's tiles from `first` up to `end`, for the rows that the frame has.
-pub simd fn Breaks.scan_words(
+internal simd fn Breaks.scan_words(
   edit self,
   pixels: [u32],
   layout: Layout,
@@ -80,11 +80,7 @@ pub simd fn Breaks.scan_words(
     }
   }
 
-  proof {
-    bitmap.strip_has_tiles(@top, strip)
-    bitmap.strip_has_tiles(@left, strip)
-  }
-
+  prove @top.strip(strip) == @top.tiles_of(strip) and @left.strip(strip) == @left.tiles_of(strip)
   scan_rows(
     pixels,
     layout,

@@ -26,7 +26,7 @@ fn tabulate() -> [[u8; 2 * riser]; max_tread + 1] {
 
 // Returns the weights that a stair's long ramps give to the pixels of its line from `start` on,
 // which have to include one that it blends. Each has a byte for each side.
-pub inline fn weights_from(stair: Stair, axis: Axis, start: Int) -> [u32; group_size] {
+internal inline fn weights_from(stair: Stair, axis: Axis, start: Int) -> [u32; group_size] {
   proved require -riser <= start - stair.at <= max_ramp
   claim every k in 0..group_size {
     every side in 0..4 {

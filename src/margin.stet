@@ -34,7 +34,7 @@ pub fn Margin.restart(edit self) {
 
 // Scans the tiles of a strip that matter, and makes the rest blank. It has to be called for each
 // strip in turn, going away from the band.
-pub simd fn Margin.scan(
+internal simd fn Margin.scan(
   edit self,
   edit breaks: Breaks,
   pixels: [u32],

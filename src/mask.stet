@@ -119,7 +119,7 @@ pub fn Mask.clear(edit self) {
 }
 
 // Returns the protected pixels in a strip and around it.
-pub inline fn surroundings(mask: Mask, strip: Int, words: Size) -> Patch {
+internal inline fn surroundings(mask: Mask, strip: Int, words: Size) -> Patch {
   proved require words == mask.width().ceil_div(tile_width),
     0 <= tile_height * strip < mask.height()
   claim result.spans(words)

@@ -12,7 +12,7 @@ import ./weights { StripWeights }
 // Calls `store` with the position and the new colors of each group that may change in row y, which
 // is in the strip that the weights are for. The last group may run past the row. For proofs,
 // `done` is the group after the last that was stored.
-pub inline fn mix_row(
+internal inline fn mix_row(
   pixels: [u32],
   layout: Layout,
   strip: StripWeights,
@@ -88,7 +88,7 @@ inline fn Rows.mix(self, x: Size, weights: Weights) -> Group {
 }
 
 // Writes row y's new colors to another buffer.
-pub simd fn write_row(
+internal simd fn write_row(
   pixels: [u32],
   layout: Layout,
   strip: StripWeights,

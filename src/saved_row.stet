@@ -19,7 +19,7 @@ pub fn SavedRow.new(width: Size) -> SavedRow {
 }
 
 // Becomes the new colors of row y, which is in the strip that the weights are for.
-pub simd fn SavedRow.mix(
+internal simd fn SavedRow.mix(
   edit self,
   pixels: [u32],
   layout: Layout,
@@ -66,7 +66,7 @@ simd fn SavedRow.write_to(self, edit row: [u32], goal: ProofOnly<Goal>) {
 }
 
 // Writes it over row y of a frame.
-pub inline fn SavedRow.write_at(
+internal inline fn SavedRow.write_at(
   self,
   edit frame: [u32],
   layout: Layout,

@@ -56,7 +56,7 @@ fn tabulate() -> [u8; 16] {
 // The edges of one axis, in a tile and around it.
 pub data Nearby { straight: Patch, falling: Patch, rising: Patch, spot: ProofOnly<Spot> }
 
-pub inline fn Nearby.new(edges: Edges, axis: Axis, strip: Int, words: Size) -> Nearby {
+internal inline fn Nearby.new(edges: Edges, axis: Axis, strip: Int, words: Size) -> Nearby {
   proved require has_neighbors(edges, axis, strip),
     words == edges.outline.width.ceil_div(tile_width)
   claim result.spot == Spot { outline: edges.outline, axis, strip, word: 0 }
@@ -99,7 +99,7 @@ pub inline fn Nearby.new(edges: Edges, axis: Axis, strip: Int, words: Size) -> N
   nearby
 }
 
-pub inline fn Nearby.at(self, word: Int) -> Nearby {
+internal inline fn Nearby.at(self, word: Int) -> Nearby {
   proved require @spot.word == 0,
     @is_right(@straight.own.size - 2),
     0 <= word < @straight.own.size - 2
@@ -179,7 +179,7 @@ inline fn Nearby.risers_at(self, axis: Axis, falls: Bool, offset: Int) -> Tile {
 }
 
 // Returns a tile that's blank only if no riser is close enough for a short ramp to reach the tile.
-pub inline fn Nearby.risers_in_reach(self, axis: Axis) -> Tile {
+internal inline fn Nearby.risers_in_reach(self, axis: Axis) -> Tile {
   proved require @is_one_tile(axis)
   claim if result == blank { @spot.has_no_short_ramps() }
 
@@ -199,7 +199,7 @@ pub inline fn Nearby.risers_in_reach(self, axis: Axis) -> Tile {
 
 // Returns how much each pixel takes from the line before its own if `edge` is 0, or from the line
 // after if it's 1.
-pub inline fn Nearby.codes(self, axis: Axis, edge: Int) -> Codes {
+internal inline fn Nearby.codes(self, axis: Axis, edge: Int) -> Codes {
   proved require @is_one_tile(axis), 0 <= edge <= 1
   claim every y in 0..tile_height {
     every x in 0..tile_width {
@@ -458,7 +458,7 @@ pub type LongRisers {
   pub readonly visited: ProofOnly<Risers> = proof_only(Risers()),
 }
 
-pub inline fn LongRisers.new(edges: Edges, axis: Axis, strip: Int) -> LongRisers {
+internal inline fn LongRisers.new(edges: Edges, axis: Axis, strip: Int) -> LongRisers {
   proved require has_neighbors(edges, axis, strip)
   claim result.is_for(edges.outline, axis, strip) and identical(result.visited, Risers())
 
@@ -469,7 +469,7 @@ pub inline fn LongRisers.new(edges: Edges, axis: Axis, strip: Int) -> LongRisers
 }
 
 // Returns the next riser's x and its row in the strip.
-pub inline fn LongRisers.next(edit self, axis: Axis) -> (Int, Int)? {
+internal inline fn LongRisers.next(edit self, axis: Axis) -> (Int, Int)? {
   spec spot = (old self).spot()
   proved require @is_for(spot.outline, axis, spot.strip)
   claim @is_for(spot.outline, axis, spot.strip)

@@ -25,7 +25,7 @@ pub inline fn Stair.start(self) -> Int { @at - areas.ramp_size(@before) }
 
 pub inline fn Stair.end(self) -> Int { @at + areas.ramp_size(@after) }
 
-pub inline fn measure(edges: Edges, axis: Axis, line: Int, at: Int) -> Stair {
+internal inline fn measure(edges: Edges, axis: Axis, line: Int, at: Int) -> Stair {
   proved require can_measure(edges, axis, line, at, max_tread, max_tread)
   claim result.at == at and result.is_at(edges.outline, axis, line, at)
 
@@ -38,7 +38,7 @@ pub inline fn measure(edges: Edges, axis: Axis, line: Int, at: Int) -> Stair {
   )
 }
 
-pub inline fn is_falling(edges: Edges, axis: Axis, line: Int, at: Int) -> Bool {
+internal inline fn is_falling(edges: Edges, axis: Axis, line: Int, at: Int) -> Bool {
   proved require can_measure(edges, axis, line, at, 1, 1)
   claim result == edges.outline.is_falling(axis, line, at)
 
@@ -47,7 +47,13 @@ pub inline fn is_falling(edges: Edges, axis: Axis, line: Int, at: Int) -> Bool {
 }
 
 // A tread runs along the top of a line, until its break ends or another one joins it.
-pub inline fn tread_before(edges: Edges, axis: Axis, line: Int, at: Int, falls: Bool) -> Tread {
+internal inline fn tread_before(
+  edges: Edges,
+  axis: Axis,
+  line: Int,
+  at: Int,
+  falls: Bool,
+) -> Tread {
   proved require can_measure(edges, axis, line, at, max_tread, 1),
     falls == edges.outline.is_falling(axis, line, at)
   claim result == length_before(edges.outline, axis, line, at)
@@ -60,7 +66,7 @@ pub inline fn tread_before(edges: Edges, axis: Axis, line: Int, at: Int, falls: 
 }
 
 // Any length up to `limit` is exact, even if the edges past there haven't been found yet.
-pub inline fn tread_after(
+internal inline fn tread_after(
   edges: Edges,
   axis: Axis,
   line: Int,

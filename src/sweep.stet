@@ -50,7 +50,7 @@ pub fn Sweep.restart(edit self, first: Int) {
 
 // Takes on the long stairs whose risers are in a strip, which has to be `lead` below the next
 // that's visited.
-pub simd fn Sweep.find(edit self, edges: Edges, strip: Int) {
+internal simd fn Sweep.find(edit self, edges: Edges, strip: Int) {
   spec outline = edges.outline
   proved require @holds(outline, strip - lead),
     strip == @end,
@@ -131,7 +131,7 @@ pub type Pass {
   pub readonly visited: ProofOnly<Risers> = proof_only(Risers()),
 }
 
-pub inline fn Sweep.start_pass(self, edges: Edges, strip: Int) -> Pass {
+internal inline fn Sweep.start_pass(self, edges: Edges, strip: Int) -> Pass {
   proved require @holds(edges.outline, strip)
   claim @is_passing(result, 0, edges.outline, strip)
     and result.is_of(self)
@@ -144,7 +144,7 @@ pub inline fn Sweep.start_pass(self, edges: Edges, strip: Int) -> Pass {
 
 // Takes each number up to `size` in turn. If that stair blends a pixel of the strip, returns its
 // column and the stair, whose rows count from the top of the strip.
-pub inline fn Sweep.meet(
+internal inline fn Sweep.meet(
   edit self,
   edit pass: Pass,
   i: Size,
@@ -200,7 +200,7 @@ pub inline fn Sweep.meet(
   met
 }
 
-pub inline fn Sweep.finish_pass(edit self, pass: Pass, edges: Edges, strip: Int) {
+internal inline fn Sweep.finish_pass(edit self, pass: Pass, edges: Edges, strip: Int) {
   proved require @is_passing(pass, @size(), edges.outline, strip)
   claim @holds(edges.outline, strip + 1) and @first == old @first and @end == old @end
   claim has_met_all(pass.visited, edges.outline, strip, @first, @end)
@@ -218,7 +218,7 @@ pub inline fn Sweep.finish_pass(edit self, pass: Pass, edges: Edges, strip: Int)
 }
 
 // Moves on past a strip that isn't being blended.
-pub fn Sweep.skip_strip(edit self, edges: Edges, strip: Int) {
+internal fn Sweep.skip_strip(edit self, edges: Edges, strip: Int) {
   proved require @holds(edges.outline, strip), can_sweep(edges), turns.is_near(strip)
   proved require stairs.knows(edges, strip - lead, strip + 2 * lead + 1)
   claim never panics

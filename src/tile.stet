@@ -73,7 +73,7 @@ pub inline fn bytes_of(tile: Tile) -> [u8; 64] {
 
 // Calls `visit` with the position of each bit that's set. For proofs, `done` is the number of bits
 // that have been dealt with, counting from the lowest.
-pub inline fn each_position(bits: u64, edit done: ProofOnly<Int>, visit: fn(Int)) {
+internal inline fn each_position(bits: u64, edit done: ProofOnly<Int>, visit: fn(Int)) {
   proved require done == 0
 
   var rest = bits
@@ -117,7 +117,7 @@ pub spec fn Patch.sees(self, axis: Axis, x: Int, y: Int, lines: Int, positions: 
 }
 
 // Returns the patch that's so many tiles to the right.
-pub inline fn Patch.at(self, word: Int) -> Patch {
+internal inline fn Patch.at(self, word: Int) -> Patch {
   proved require 0 <= word < @own.size - 2, @spans(@own.size - 2)
   claim result.spans(1)
   claim every y in -tile_height..2 * tile_height {
@@ -127,7 +127,7 @@ pub inline fn Patch.at(self, word: Int) -> Patch {
   Patch { above: @above[word..word + 3], own: @own[word..word + 3], below: @below[word..word + 3] }
 }
 
-pub inline fn Patch.center(self) -> Tile {
+internal inline fn Patch.center(self) -> Tile {
   proved require @spans(1)
   claim every y in 0..tile_height {
     every x in 0..tile_width { has_pixel(result, x, y) == @has(x, y) }
@@ -138,7 +138,7 @@ pub inline fn Patch.center(self) -> Tile {
 
 // Returns a tile in which each pixel has the bit that's some lines on from it, and some positions
 // along that line. Either may be negative.
-pub inline fn Patch.look(self, axis: Axis, lines: Int, positions: Int) -> Tile {
+internal inline fn Patch.look(self, axis: Axis, lines: Int, positions: Int) -> Tile {
   proved require @spans(1),
     -tile_height <= lines <= tile_height,
     -tile_height <= positions <= tile_height
@@ -151,7 +151,7 @@ pub inline fn Patch.look(self, axis: Axis, lines: Int, positions: Int) -> Tile {
   if axis is :rows { @offset_by(positions, lines) } else { @offset_by(lines, positions) }
 }
 
-pub inline fn Patch.offset_by(self, dx: Int, dy: Int) -> Tile {
+internal inline fn Patch.offset_by(self, dx: Int, dy: Int) -> Tile {
   require -tile_width < dx < tile_width, -tile_height <= dy <= tile_height
   proved require @spans(1)
   claim every y in 0..tile_height {

@@ -30,7 +30,7 @@ pub data Edges {
 }
 
 // Makes room for so many strips at a time.
-pub fn Edges.new(width: Size, strips: Size) -> Edges {
+internal fn Edges.new(width: Size, strips: Size) -> Edges {
   proved require 1 <= strips <= 256
   claim result.has_room(width, strips)
 
@@ -42,7 +42,7 @@ pub fn Edges.new(width: Size, strips: Size) -> Edges {
 }
 
 // Stands in for `find` in a strip that has no breaks.
-pub fn Edges.clear(edit self, strip: Int) {
+internal fn Edges.clear(edit self, strip: Int) {
   proved require @has_room(@outline.width, 1), layers.is_empty(@outline, strip)
   claim never panics
   claim terminates
@@ -60,7 +60,7 @@ pub fn Edges.clear(edit self, strip: Int) {
 }
 
 // Finds a strip's edges, from its breaks and those of the strip above. Rows need the one below too.
-pub simd fn Edges.find(edit self, breaks: Breaks, axis: Axis, strip: Int) {
+internal simd fn Edges.find(edit self, breaks: Breaks, axis: Axis, strip: Int) {
   proved require @outline == breaks.scene.seen(), is_near(strip)
   proved require @has_room(@outline.width, 1), breaks.has_room(@outline.width, 1)
   proved require breaks.holds(strip - 1, strip + 1 + Int(axis is :rows))
@@ -187,7 +187,7 @@ inline fn fill_strip(
 }
 
 // Returns the pixels whose line has a tread that passes straight by on either side, or a riser.
-pub inline fn carries_on(along: Patch, across: Patch, axis: Axis) -> Tile {
+internal inline fn carries_on(along: Patch, across: Patch, axis: Axis) -> Tile {
   proved require along.spans(1), across.spans(1)
   claim every y in 0..tile_height {
     every x in 0..tile_width {

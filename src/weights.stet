@@ -37,7 +37,7 @@ pub fn StripWeights.new(width: Size) -> StripWeights {
 
 // Replaces all of the weights with those of a strip's short ramps. That leaves memory idle, so it
 // also prefetches some pixels.
-pub simd fn StripWeights.set_short_ramps(
+internal simd fn StripWeights.set_short_ramps(
   edit self,
   rows: Edges,
   columns: Edges,
@@ -200,7 +200,7 @@ inline fn group_bytes(pixels: Tile) -> [u8; 64] {
 }
 
 // Adds the long ramps of the stairs that run along a strip's rows.
-pub simd fn StripWeights.add_long_rows(edit self, rows: Edges, strip: Int) {
+internal simd fn StripWeights.add_long_rows(edit self, rows: Edges, strip: Int) {
   spec outline = rows.outline
   proved require @is_ready(outline.width),
     short_ramps.has_neighbors(rows, :rows, strip),
@@ -296,7 +296,7 @@ inline fn add_bytes(a: Weights, b: Weights) -> Weights {
 }
 
 // Adds the long ramps of the stairs that run down the columns, and moves the sweep on.
-pub simd fn StripWeights.add_long_columns(
+internal simd fn StripWeights.add_long_columns(
   edit self,
   edit sweep: Sweep,
   columns: Edges,
@@ -389,7 +389,7 @@ inline fn add_to_pixel(edit weights: Weights, pixel: Int, added: u32) {
 }
 
 // Drops the weights of protected pixels, and those that would spread a protected pixel's color.
-pub simd fn StripWeights.leave_out(
+internal simd fn StripWeights.leave_out(
   edit self,
   protected: Mask,
   strip: Int,
@@ -573,7 +573,7 @@ inline fn groups_in(pixels: Tile) -> u32 {
 
 // Calls `visit` with the position and the weights of each group in a row that may have any, from
 // the group `first` up to `end`. For proofs, `done` is the group after the last that was visited.
-pub inline fn StripWeights.visit_row(
+internal inline fn StripWeights.visit_row(
   self,
   row: Int,
   first: Size,

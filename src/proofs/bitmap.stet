@@ -39,10 +39,6 @@ proof fn tile_has_bits(bitmap: Bitmap, x: Int, y: Int) {
   unfold bitmap.tiles_of(y >> 3)
 }
 
-pub proof fn strip_has_tiles(bitmap: Bitmap, strip: Int) {
-  claim bitmap.strip(strip) == bitmap.tiles_of(strip)
-}
-
 pub spec fn Bitmap.differs_only_in(self, before: Bitmap, strip: Int) -> Bool {
   start = @place_of(strip) * @pitch + 1
   @pitch == before.pitch
@@ -55,7 +51,6 @@ pub spec fn Bitmap.differs_only_in(self, before: Bitmap, strip: Int) -> Bool {
 pub proof fn strip_was_written(bitmap: Bitmap, before: Bitmap, strip: Int) {
   require bitmap.differs_only_in(before, strip)
   claim bitmap.keeps_all_but(before, strip)
-  claim bitmap.strip(strip) == bitmap.tiles_of(strip)
 
   prove every other in strip - bitmap.wrap..strip + bitmap.wrap + 1 {
     other == strip or bitmap.tiles_of(other) == before.tiles_of(other)

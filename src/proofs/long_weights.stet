@@ -265,6 +265,9 @@ proof fn gathering_is_light(
   unfold weights.is_light()
 }
 
+// A set of risers only holds numbers that fit in 64 bits.
+spec fn is_int(n: Int) -> Bool { Int.min_value() <= n <= Int.max_value() }
+
 proof fn visit_adds_ramp(
   outline: Outline,
   visited: Risers,
@@ -275,6 +278,7 @@ proof fn visit_adds_ramp(
   y: Int,
   side: Int,
 ) {
+  require is_int(riser_x), is_int(riser_y)
   require not visited.has((riser_x, riser_y)), 0 <= side < 4, axis_of(side) == axis
 
   spec at = position_of(axis, riser_x, riser_y)
@@ -511,7 +515,7 @@ proof fn column_stair_is_gathered(
     weights.adds(before, stair, :columns, x)
   require stair.starts_right(outline, :columns, x, y),
     stair.at >= tile_height or stair.is_at(outline, :columns, x, y)
-  require not visited.has((x, y)), turns.is_near(strip), -32 <= stair.at <= 48
+  require is_int(x), not visited.has((x, y)), turns.is_near(strip), -32 <= stair.at <= 48
 
   claim weights.has_gathered(start, outline, strip, :columns, visited.with_key((x, y)))
 

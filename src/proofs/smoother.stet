@@ -1,5 +1,5 @@
 // Why writing a row at a time smooths a buffer, and leaves the rest of it alone.
-part of destair
+part of smoother
 
 spec fn Smoother.job(self, frame: [u32], protected: read Mask?) -> Goal {
   Goal { picture: @layout.picture_in(frame), threshold: @threshold(), protected, y: 0 }
