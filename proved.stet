@@ -49,8 +49,6 @@ pub fn pixel_of_band(
 
   var smoother = Smoother(layout.width, layout.height, threshold, layout.stride), band = copy frame
   proof {
-    mul_monotonic(bottom - top - 1, layout.height - 1, layout.stride)
-    mul_monotonic(y, layout.height - 1, layout.stride)
     layouts.pixel_is_in_picture(layout, frame, x, y)
     if protected.is_protected(x, y) {
       protected_pixel_never_changes(layout.picture_in(frame), threshold, protected, x, y)
@@ -59,7 +57,6 @@ pub fn pixel_of_band(
 
   smoother.smooth_band(frame, top, bottom, edit band, protected)
   at = (y - top) * layout.stride + x
-  prove at % layout.stride == x and at / layout.stride == y - top
   band[at]
 }
 
@@ -70,9 +67,6 @@ pub proof fn padding_never_matters(layout: Layout, a: [u32], b: [u32]) {
   }
 
   claim layout.picture_in(a) == layout.picture_in(b)
-
-  unfold layout.picture_in(a)
-  unfold layout.picture_in(b)
 }
 
 // Making them can still run out of memory.

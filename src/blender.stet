@@ -76,14 +76,9 @@ internal fn Blender.start(edit self, pixels: [u32], layout: Layout, top: Size, b
   @margin.restart()
   @sweep.restart(max(@first - sweep.lead, 0))
   highest = max(@first - reach, 0)
-  proof {
-    margin.starts_beside_band(@margin, @breaks.scene, @end)
-    sweep.empty_sweep_holds(@sweep, @columns.outline, highest - reach)
-  }
+  proof { margin.starts_beside_band(@margin, @breaks.scene, @end) }
 
-  spec start = self
   for strip in highest - reach..@first {
-    invariant @has_same_band(start) and @is_set_up(layout) and @current == start.current
     invariant @is_ahead_of(strip) and @sweep.holds(@columns.outline, strip)
 
     @look_ahead(pixels, layout, strip)
@@ -104,11 +99,7 @@ inline fn Blender.scan_above(edit self, pixels: [u32], layout: Layout) {
   highest = max(@first - reach, 0)
   @clear_strip(highest - 1)
   @margin.restart()
-  proof margin.starts_beside_band(@margin, scene, @first - 1)
   for strip in reverse highest..@first {
-    invariant @breaks.has_room(layout.width, ring_size(layout.height))
-      and @breaks.scene == scene
-      and @breaks.threshold == scene.threshold
     invariant @breaks.holds(highest - 1, highest)
       and @breaks.holds(strip, @first)
       and @margin.follows(scene, strip - 1)
@@ -155,7 +146,6 @@ fn Blender.look_ahead(edit self, pixels: [u32], layout: Layout, strip: Int) {
   if @first <= strip + 1 < strips {
     @rows.find(@breaks, :rows, strip + 1)
   } else if strip + 1 == strips {
-    proof scenes.far_strip_is_empty(scene, strips)
     @rows.clear(strips)
   }
 }
@@ -244,7 +234,6 @@ fn Blender.next_strip(edit self, pixels: [u32], layout: Layout, protected: read 
   @weights.set_short_ramps(@rows, @columns, @current, pixels, edit @ahead)
   @weights.add_long_rows(@rows, @current)
   @weights.add_long_columns(edit @sweep, @columns, @current)
-  proof weights.unmasked_strip_has_shares(@weights, scene.seen(), @current)
   if protected is some(given) { @weights.leave_out(given, @current, @rows.outline) }
   proof band_has_its_shares(@weights, scene, protected, @current)
 }

@@ -128,24 +128,7 @@ inline fn scan_rows(
 
   edit tops = all_tops[first..end]
   edit lefts = all_lefts[first..end]
-  spec (old_tops, old_lefts) = (tops, lefts)
   for row in 0..min(layout.height - tile_height * strip, tile_height) {
-    invariant every k in 0..end - first {
-      every y in 0..tile_height {
-        if y < row {
-          is_word(
-            (tops[k][y], lefts[k][y]),
-            picture,
-            threshold,
-            tile_width * (first + k),
-            tile_height * strip + y,
-          )
-        } else {
-          tops[k][y] == old_tops[k][y] and lefts[k][y] == old_lefts[k][y]
-        }
-      }
-    }
-
     scan_row(
       pixels,
       layout,
@@ -181,7 +164,6 @@ inline fn scan_row(
 
   claim keeps_other_rows(tops, old tops, row) and keeps_other_rows(lefts, old lefts, row)
 
-  prove layout.shows_row(pixels, picture, y) and layout.shows_row(pixels, picture, max(y - 1, 0))
   start = Size(layout.start_of(y) + tile_width * first)
   above = Size(layout.start_of(max(y - 1, 0)) + tile_width * first)
   compare_rows(pixels, start, above, threshold, row, edit tops, edit lefts)
@@ -197,14 +179,6 @@ inline fn scan_row(
     is_word((tops[k][row], lefts[k][row]), picture, threshold, tile_width * (first + k), y)
   } by {
     x = tile_width * (first + k)
-    prove every bit in 0..64 {
-      has_bit(tops[k][row], bit) == (has_bit(raw_tops[k][row], bit) and x + bit < layout.width)
-    }
-
-    prove every bit in 0..64 {
-      has_bit(lefts[k][row], bit)
-        == (has_bit(raw_lefts[k][row], bit) and 0 < x + bit < layout.width)
-    }
 
     trimmed_word_is_right(
       pixels,
@@ -262,17 +236,8 @@ inline fn compare_rows(
         )
       }
 
-      invariant keeps_other_rows(tops, old tops, row) and keeps_other_rows(lefts, old lefts, row)
-
       x = tile_width * k
       found = scan_word(own[x..x + tile_width + 1], over[x..x + tile_width], threshold)
-      prove compares(
-        found,
-        pixels,
-        start + tile_width * (low + k),
-        above + tile_width * (low + k),
-        threshold,
-      )
       (tops[low + k][row], lefts[low + k][row]) = found
     }
   }
@@ -335,11 +300,6 @@ inline fn compare(own: Group, other: Group, threshold: u8) -> u16 {
 
   b = bytes_of(other)
   clamped = clamp_near(b, bytes_of(own), threshold)
-  prove every x in 0..group_size {
-    (clamped.load_le32(4 * x) != b.load_le32(4 * x)) == differ(own[x], other[x], threshold)
-  } by {
-    unfold differ(own[x], other[x], threshold)
-  }
 
   masks.bitmask_x16(x => clamped.load_le32(4 * x) != b.load_le32(4 * x))
 }

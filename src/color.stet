@@ -46,7 +46,6 @@ pub inline fn mix(own: Group, neighbors: Neighbors, weights: Weights) -> Group {
       }
     }
   } by {
-    cases k
     prove Int((if k % 2 == 0 { even } else { odd })[2 * x + k / 2])
       == weighted_sum(own, neighbors, weights, x, k) + 128
   }
@@ -114,7 +113,6 @@ inline fn mix_channels<first>(own: Group, neighbors: Neighbors, weights: Weights
     prove from_row[k]
       == channel(neighbors.left[x], c) * weights[4 * x + 2]
         + channel(neighbors.right[x], c) * weights[4 * x + 3]
-    sum_is_between(own, neighbors, weights, x, c, 0, 255)
   }
 
   sums

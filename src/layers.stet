@@ -68,9 +68,6 @@ pub proof fn patch_moves(
     strips.spans(strips.own.size - 2),
     patch == strips.at(word)
   claim layer.is_in_patch(patch, strip, word, top, bottom)
-
-  unfold layer.is_in_patch(strips, strip, 0, top, bottom)
-  unfold layer.is_in_patch(patch, strip, word, top, bottom)
 }
 
 // Whether a strip has no breaks.
@@ -87,8 +84,4 @@ pub proof fn needs_break(layer: Layer, x: Int, y: Int) {
   claim if layer.has(x, y) {
     layer.outline.has_break(:rows, x, y) or layer.outline.has_break(:columns, x, y)
   }
-
-  (line, position) = (line_of(layer.axis, x, y), position_of(layer.axis, x, y))
-  unfold layer.outline.is_straight(layer.axis, line, position)
-  model.riser_ends_treads(layer.outline, layer.axis, line, position)
 }

@@ -73,23 +73,9 @@ pub spec fn Layout.picture_in(self, pixels: [u32]) -> Picture {
 pub proof fn buffer_shows_picture(layout: Layout, pixels: [u32]) {
   require layout.height == 0 or (layout.height - 1) * layout.stride + layout.width <= pixels.size
   claim layout.shows(pixels, layout.picture_in(pixels), 0)
-
-  picture = layout.picture_in(pixels)
-  prove every y in 0..layout.height { layout.shows_row(pixels, picture, y) } by {
-    mul_monotonic(y, layout.height - 1, layout.stride)
-    prove every x in 0..layout.width { picture.at(x, y) == pixels[y * layout.stride + x] } by {
-      unfold layout.picture_in(pixels)
-      unfold picture.at(x, y)
-    }
-
-    unfold layout.shows_row(pixels, picture, y)
-  }
 }
 
 pub proof fn pixel_is_in_picture(layout: Layout, pixels: [u32], x: Int, y: Int) {
   require 0 <= x < layout.width, 0 <= y < layout.height, y * layout.stride + x < pixels.size
   claim layout.picture_in(pixels).at(x, y) == pixels[y * layout.stride + x]
-
-  unfold layout.picture_in(pixels)
-  unfold layout.picture_in(pixels).at(x, y)
 }

@@ -141,10 +141,6 @@ inline fn carried_through(lefts: Patch, tops: Patch) -> u64 {
   for y in 1..tile_height {
     invariant every x in 0..tile_width { has_bit(columns, x) == carries_through(lefts, tops, x, y) }
 
-    prove every x in 0..tile_width {
-      has_bit(carried[y], x) == turns.carries_on_in(lefts, tops, :columns, x, y)
-    }
-
     columns &= carried[y]
   }
 

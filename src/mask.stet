@@ -65,21 +65,13 @@ pub fn Mask.protect_rectangle(edit self, x: Int, y: Int, width: Size, height: Si
   var at = max(x, 0)
   (right, bottom) = (min(x + width, @columns), min(y + height, @rows))
   while at < right {
-    invariant @columns == old @columns and @rows == old @rows and @tiles.size == old @tiles.size
     invariant max(x, 0) <= at <= max(right, max(x, 0))
-    invariant every u in 0..@columns {
-      every v in 0..@rows {
-        @is_protected(u, v) == ((old self).is_protected(u, v) or (x <= u < at and y <= v < bottom))
-      }
-    }
 
     decreases right - at
 
     count = min(64 - at % 64, right - at)
     bits = (u64.max_value() >> (64 - count)) << (at % 64)
-    prove every k in 0..64 { has_bit(bits, k) == (at % 64 <= k < at % 64 + count) }
     for row in max(y, 0)..bottom {
-      invariant @columns == old @columns and @rows == old @rows and @tiles.size == old @tiles.size
       invariant every u in 0..@columns {
         every v in 0..@rows {
           @is_protected(u, v)

@@ -55,14 +55,10 @@ simd fn SavedRow.write_to(self, edit row: [u32], goal: ProofOnly<Goal>) {
 
   starts = @starts[..@count]
   for i, group in @groups[..starts.size] {
-    invariant goal.is_written(row, end_of(@starts, i))
-
     spec before = row
     mixing.put(edit row, starts[i], group)
     proof mixing.group_is_written(goal, row, before, end_of(@starts, i), starts[i], group)
   }
-
-  proof mixing.row_is_written(goal, row, end_of(@starts, @count))
 }
 
 // Writes it over row y of a frame.
@@ -79,9 +75,7 @@ internal inline fn SavedRow.write_at(
     layout.shows_row(frame, goal.picture, y)
   claim goal.is_written_over(frame, old frame, y * layout.stride)
 
-  proof unfold layout.shows_row(frame, goal.picture, y)
   @write_to(edit frame[layout.start_of(y)..][..layout.width], goal)
-  proof unfold goal.is_written_over(frame, old frame, y * layout.stride)
 }
 
 pub spec fn SavedRow.has_room(self, width: Int) -> Bool {

@@ -1,4 +1,4 @@
-// Says which breaks are scanned for a band. None of this is compiled.
+// Says which breaks are scanned for a band. Only the two constants are compiled.
 part proofs/scene
 
 import ./areas { max_ramp, max_tread }

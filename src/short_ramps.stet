@@ -105,36 +105,6 @@ internal inline fn Nearby.at(self, word: Int) -> Nearby {
     0 <= word < @straight.own.size - 2
   claim result.spot == Spot { ..@spot, word } and result.is_right(1)
 
-  proof {
-    layers.patch_moves(
-      @spot.layer(:straight),
-      @straight,
-      @straight.at(word),
-      @spot.strip,
-      word,
-      top_for(@spot.axis),
-      2 * tile_height,
-    )
-    layers.patch_moves(
-      @spot.layer(:falling),
-      @falling,
-      @falling.at(word),
-      @spot.strip,
-      word,
-      top_for(@spot.axis),
-      2 * tile_height,
-    )
-    layers.patch_moves(
-      @spot.layer(:rising),
-      @rising,
-      @rising.at(word),
-      @spot.strip,
-      word,
-      top_for(@spot.axis),
-      2 * tile_height,
-    )
-  }
-
   Nearby {
     straight: @straight.at(word),
     falling: @falling.at(word),
@@ -153,8 +123,6 @@ inline fn Nearby.straight_at(self, axis: Axis, edge: Int, offset: Int) -> Tile {
     }
   }
 
-  proof unfold @spot.layer(:straight)
-    .is_in_patch(@straight, @spot.strip, @spot.word, top_for(axis), 2 * tile_height)
   @straight.look(axis, edge, offset)
 }
 
@@ -188,10 +156,6 @@ internal inline fn Nearby.risers_in_reach(self, axis: Axis) -> Tile {
     either(@risers_at(axis, true, first), @risers_at(axis, true, last)),
     either(@risers_at(axis, false, first), @risers_at(axis, false, last)),
   )
-
-  prove every y in 0..tile_height {
-    every x in 0..tile_width { has_pixel(found, x, y) == @spot.has_riser_at_reach(x, y) }
-  }
 
   proof no_risers_no_ramps(@spot, found)
   found
@@ -411,14 +375,6 @@ inline fn flip(edit codes: Codes, pixels: Tile, change: u8) {
           code_at(old codes, x, y)
         }
     }
-  } by {
-    prove every bit in 0..4 {
-      has_pixel(codes[bit], x, y)
-        == (has_pixel((old codes)[bit], x, y) != (has_bit(change, bit) and has_pixel(pixels, x, y)))
-    }
-
-    code_has_bits(codes, x, y)
-    code_has_bits(old codes, x, y)
   }
 
   for bit in 0..4 {
@@ -464,7 +420,6 @@ internal inline fn LongRisers.new(edges: Edges, axis: Axis, strip: Int) -> LongR
 
   words = edges.straight.words()
   found = LongRisers { nearby: Nearby(edges, axis, strip, words), words }
-  proof none_are_visited(found.visited, found.nearby.spot)
   found
 }
 
@@ -485,7 +440,6 @@ internal inline fn LongRisers.next(edit self, axis: Axis) -> (Int, Int)? {
   }
 
   while @columns == 0 {
-    invariant @is_for(spot.outline, axis, spot.strip) and identical(@visited, old @visited)
     invariant @work_left() <= (old self).work_left()
     decreases @work_left()
 
@@ -495,7 +449,6 @@ internal inline fn LongRisers.next(edit self, axis: Axis) -> (Int, Int)? {
       @search(axis)
     } else {
       proof blank_rows_are_passed(@visited, spot, @started, tile_height * @searched)
-      proof all_are_visited(@visited, spot, tile_height * @searched)
       return none
     }
   }
@@ -516,7 +469,6 @@ inline fn LongRisers.start_row(edit self) {
 
   bit = masks.first_set_bit(@rows)
   row = tile_height * (@searched - 8) + bit
-  prove has_bit(@rows, bit) and every earlier in 0..bit { not has_bit(@rows, earlier) }
   proof blank_rows_are_passed(@visited, spot, @started, row)
   @columns = @risers[bit / tile_height][bit % tile_height]
   proof row_is_started(@visited, spot, row, @columns)
@@ -559,10 +511,6 @@ inline fn Nearby.long_risers_from(
 
   var rows: u64 = 0
   for k in 0..min(words - first, 8) {
-    invariant every done in 0..k {
-      Spot { ..@spot, word: first + done }.has_long_risers(risers[done])
-    }
-
     invariant every bit in 0..64 {
       has_bit(rows, bit) == (bit / 8 < k and risers[bit / 8][bit % 8] != 0)
     }
@@ -597,10 +545,6 @@ inline fn Nearby.long_risers(self, axis: Axis) -> Tile {
   } by {
     prove has_pixel(falling, x, y)
       == @spot.outline.is_falling(axis, @spot.line(x, y), @spot.position(x, y))
-    prove has_pixel(rising, x, y)
-      == @spot.outline.is_rising(axis, @spot.line(x, y), @spot.position(x, y))
-    model.riser_ends_treads(@spot.outline, axis, @spot.line(x, y), @spot.position(x, y))
-    unfold stairs.is_long(@spot.outline, axis, @spot.line(x, y), @spot.position(x, y))
   }
 
   found
@@ -615,14 +559,6 @@ inline fn Nearby.has_long_tread(self, axis: Axis, before: Int, after: Int) -> Ti
         @spot.outline.tread_after(axis, @spot.line(x, y) + after, @spot.position(x, y)),
       )
     }
-  } by {
-    runs_are_treads(
-      @spot.outline,
-      axis,
-      @spot.line(x, y) + before,
-      @spot.line(x, y) + after,
-      @spot.position(x, y),
-    )
   }
 
   both(

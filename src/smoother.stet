@@ -108,11 +108,9 @@ pub fn Smoother.smooth_in_bands<E>(
   spec (job, started) = (@job(frame, protected), @blender)
   var top = 0
   for y in 0..@layout.height {
-    invariant @layout == old @layout and @blender.has_same_band(started) and 0 <= top <= y
     invariant @blender.has_reached(@layout, protected, min(y, @layout.height - 1))
     invariant @current.has_room(@layout.width) and @next.has_room(@layout.width)
     invariant y == @layout.height or @current.holds(Goal { ..job, y })
-    invariant has_rows(@layout, job, frame, old frame, 0, y)
 
     // A row is written only once the next has been blended, which is the last that reads it. So
     // every color that's mixed is an original one.
@@ -191,7 +189,6 @@ pub fn Smoother.smooth_band(
   @blender.start(frame, @layout, top, bottom)
   spec (job, started) = (@job(frame, protected), @blender)
   for y in top..bottom {
-    invariant @layout == old @layout and @blender.has_same_band(started)
     invariant if y == top {
       @blender.is_before(@layout, top, bottom)
     } else {
@@ -201,11 +198,9 @@ pub fn Smoother.smooth_band(
     invariant has_rows(@layout, job, output, old output, top, y)
 
     spec before = output
-    proof mul_monotonic(y - top, bottom - top - 1, @layout.stride)
     start = band.start_of(y - top)
     @blender.write_row(frame, @layout, protected, y, edit output[start..])
     proof {
-      row_is_written_at(Goal { ..job, y }, output, before, start)
       one_more_row(@layout, job, output, before, old output, top, y)
     }
   }

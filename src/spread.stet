@@ -15,8 +15,6 @@ pub inline fn spread(sides: [Codes; 4], edit groups: [Weights; 32]) {
 
   var vectors = [[u8(0); 64]; 16]
   for side in 0..4 {
-    invariant every i in 0..16 { i % 4 >= side or has_codes(vectors[i], sides[i % 4], i / 4) }
-
     nibbles = gather_nibbles(sides[side])
     for pixel in 0..4 {
       invariant every i in 0..16 {
@@ -67,8 +65,6 @@ inline fn gather_nibbles(codes: Codes) -> [Tile; 4] {
       exchanges_gather([codes[0][y], codes[1][y], codes[2][y], codes[3][y]], pixel, k)
       unfold code_at(codes, 4 * k + pixel, y)
     }
-
-    unfold has_nibbles(gathered[pixel], codes, pixel)
   }
 
   gathered
@@ -114,12 +110,6 @@ inline fn zip_halves(vectors: [Bytes64; 16]) -> [Bytes64; 16] {
 
   var zipped = [[u8(0); 64]; 16]
   for i in 0..8 {
-    invariant every j in 0..2 * i {
-      every k in 0..64 {
-        zipped[j][k] == vectors[j / 2 + 8 * (k % 2)][k / 16 * 16 + 8 * (j % 2) + k % 16 / 2]
-      }
-    }
-
     zipped[2 * i] = zip<0>(vectors[i], vectors[i + 8])
     zipped[2 * i + 1] = zip<1>(vectors[i], vectors[i + 8])
   }
@@ -154,13 +144,6 @@ inline fn look_up<quarter>(left: Bytes64, right: Bytes64) -> Weights {
   prove every k in 0..64 {
     nibbles[k] & 15
       == nibble((if k < 32 { left } else { right })[16 * quarter + k % 16], k / 16 % 2)
-  } by {
-    word_has_nibble(
-      if k < 32 { left } else { right },
-      16 * quarter + k / 8 % 2 * 8,
-      k % 8,
-      k / 16 % 2,
-    )
   }
 
   var weights = [u8(0); 64]

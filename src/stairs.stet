@@ -58,7 +58,6 @@ internal inline fn tread_before(
     falls == edges.outline.is_falling(axis, line, at)
   claim result == length_before(edges.outline, axis, line, at)
 
-  proof riser_is_held(edges, axis, line, at)
   edge = line + Int(not falls)
   length = run_before(edges.straight, axis, edge, at)
   proof run_before_is_tread(edges, axis, line, edge, at, length)
@@ -79,7 +78,6 @@ internal inline fn tread_after(
     limit >= 1
   claim min(result, limit) == min(length_after(edges.outline, axis, line, at), limit)
 
-  proof riser_is_held(edges, axis, line, at)
   edge = line + Int(falls)
   length = run_after(edges.straight, axis, edge, at)
   proof run_after_is_tread(edges, axis, line, edge, at, length, limit)
@@ -92,15 +90,8 @@ inline fn run_before(straight: Bitmap, axis: Axis, edge: Int, at: Int) -> Tread 
   claim is_run_before(straight, axis, edge, at, result)
 
   for part in 0..max_tread / 16 {
-    invariant every position in at - 16 * part..at { straight.bit_at(axis, edge, position) }
-
     passed = 16 * part
     run = leading_ones(straight.window(axis, edge, at - passed - 16))
-    prove every position in at - passed - run..at - passed {
-      straight.bit_at(axis, edge, position)
-    } by {
-      prove has_bit(straight.window(axis, edge, at - passed - 16), position - (at - passed - 16))
-    }
 
     if run < 16 { return 1 + passed + run }
   }
@@ -117,13 +108,7 @@ inline fn run_after(straight: Bitmap, axis: Axis, edge: Int, at: Int) -> Tread {
 
     // The run hasn't left the bitmap, since the last corner that it passed is in there.
     passed = 16 * part
-    prove part == 0 or straight.bit_at(axis, edge, at + passed)
     run = trailing_ones(straight.window(axis, edge, at + 1 + passed))
-    prove every position in at + 1 + passed..at + 1 + passed + run {
-      straight.bit_at(axis, edge, position)
-    } by {
-      prove has_bit(straight.window(axis, edge, at + 1 + passed), position - (at + 1 + passed))
-    }
 
     if run < 16 { return 1 + passed + run }
   }

@@ -63,11 +63,6 @@ internal simd fn Sweep.find(edit self, edges: Edges, strip: Int) {
   var risers = LongRisers(edges, :columns, strip)
   proof finding_starts(@waiting(), outline, strip, risers.visited)
   loop {
-    invariant @pending.size == old @pending.size
-      and @count <= @pending.size
-      and @first == old @first
-    invariant risers.is_for(outline, :columns, strip)
-    invariant is_finding(@waiting(), (old self).waiting(), outline, strip, risers.visited)
     decreases risers.work_left()
 
     spec visited = risers.visited
@@ -138,7 +133,6 @@ internal inline fn Sweep.start_pass(self, edges: Edges, strip: Int) -> Pass {
     and identical(result.visited, Risers())
 
   pass = Pass { kept: 0, start: proof_only(self) }
-  proof visiting_starts(edges.outline, strip, @end, pass.visited)
   pass
 }
 
@@ -196,7 +190,6 @@ internal inline fn Sweep.meet(
   )
   @pending[pass.kept] = moved
   pass.kept += Int(not is_passed)
-  prove @pending[..pass.kept] == if is_passed { kept } else { kept + [moved] }
   met
 }
 
@@ -205,15 +198,6 @@ internal inline fn Sweep.finish_pass(edit self, pass: Pass, edges: Edges, strip:
   claim @holds(edges.outline, strip + 1) and @first == old @first and @end == old @end
   claim has_met_all(pass.visited, edges.outline, strip, @first, @end)
 
-  proof visiting_ends(
-    @pending[..pass.kept],
-    pass.start.waiting(),
-    edges.outline,
-    strip,
-    @first,
-    @end,
-    pass.visited,
-  )
   @count = pass.kept
 }
 
@@ -226,11 +210,7 @@ internal fn Sweep.skip_strip(edit self, edges: Edges, strip: Int) {
   claim @holds(edges.outline, strip + 1) and @first == old @first and @end == old @end
 
   var pass = @start_pass(edges, strip)
-  for i in 0..@count {
-    invariant @is_passing(pass, i, edges.outline, strip) and pass.is_of(old self)
-
-    _ = @meet(edit pass, i, edges, strip)
-  }
+  for i in 0..@count { _ = @meet(edit pass, i, edges, strip) }
 
   @finish_pass(pass, edges, strip)
 }

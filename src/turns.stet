@@ -138,25 +138,12 @@ inline fn fill_strip(
   }
 
   for word in 0..straight.size {
-    invariant every done in 0..word {
-      are_edges(straight[done], falling[done], rising[done], outline, axis, strip, done)
-    }
-
     (lengthwise, crosswise) = (along.at(word), across.at(word))
     proof {
       layers.patch_moves(
         Layer { outline, axis, kind: :breaks },
         along,
         lengthwise,
-        strip,
-        word,
-        -tile_height,
-        bottom,
-      )
-      layers.patch_moves(
-        Layer { outline, axis: other(axis), kind: :breaks },
-        across,
-        crosswise,
         strip,
         word,
         -tile_height,

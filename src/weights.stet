@@ -91,7 +91,6 @@ inline fn StripWeights.set_codes(edit self, word: Int, sides: [Codes; 4]) {
   @set_touched(word, groups)
   spread.spread(sides, edit @tiles[word])
   proof uncoded_groups_are_empty(@tiles[word], sides, groups)
-  proof stays_tidy(self, old self, word, groups)
 }
 
 // Returns the pixels that have any code but 0.
@@ -168,13 +167,6 @@ inline fn groups_with(pixels: Tile) -> Tile {
   flags = any_in_groups(pixels)
   pairs = each_row(y => flags.load_le64(8 * y) | (flags.load_le64(8 * y) >> 15))
   groups = each_row(y => (pairs[y] | (pairs[y] >> 30)) & 15)
-  prove every y in 0..tile_height {
-    every part in 0..groups_per_word {
-      has_bit(groups[y], part) == (group_in(pixels, y, part) != 0)
-    }
-  } by {
-    flags_gather(flags, 8 * y, part)
-  }
 
   groups
 }
@@ -192,9 +184,7 @@ inline fn any_in_groups(pixels: Tile) -> [u8; 64] {
 }
 
 inline fn group_bytes(pixels: Tile) -> [u8; 64] {
-  claim every k in 0..32 { result.load_le16(2 * k) == group_in(pixels, k / 4, k % 4) } by {
-    bytes_make_group(pixels[k / 4], k % 4)
-  }
+  claim every k in 0..32 { result.load_le16(2 * k) == group_in(pixels, k / 4, k % 4) }
 
   tile.bytes_of(pixels)
 }
@@ -216,7 +206,6 @@ internal simd fn StripWeights.add_long_rows(edit self, rows: Edges, strip: Int) 
   proof gathering_starts(self, outline, strip, :rows, risers.visited)
   loop {
     invariant risers.is_for(outline, :rows, strip)
-    invariant @is_gathering(old self, outline, strip, :rows, risers.visited)
     decreases risers.work_left()
 
     spec (before, visited) = (self, risers.visited)
@@ -242,7 +231,6 @@ inline fn StripWeights.add_along_row(edit self, stair: Stair, row: Int) {
 
   first = stair.start() >> 4
   for group in first..((stair.end() - 1) >> 4) + 1 {
-    invariant @is_tidy() and @tiles.size == old @tiles.size
     invariant every y in 0..tile_height {
       every x in 0..tile_width * @tiles.size {
         every side in 0..4 {
@@ -255,8 +243,6 @@ inline fn StripWeights.add_along_row(edit self, stair: Stair, row: Int) {
 
     @add_to_group(group, row, long_ramps.weights_from(stair, :rows, group_size * group))
   }
-
-  proof unfold @adds(old self, stair, :rows, row)
 }
 
 inline fn StripWeights.add_to_group(edit self, group: Int, row: Int, added: Group) {
@@ -273,11 +259,6 @@ inline fn StripWeights.add_to_group(edit self, group: Int, row: Int, added: Grou
           }
       }
     }
-  } by {
-    weight_is_in_group(self, x, y, side)
-    weight_is_in_group(old self, x, y, side)
-    prove (4 * (x & 15) + side) / 4 == x & 15 and (4 * (x & 15) + side) % 4 == side
-    cases y == row and x >> 4 == group
   }
 
   // Ramps only meet at their tips, so a sum never wraps.
@@ -322,9 +303,6 @@ internal simd fn StripWeights.add_long_columns(
   var pass = sweep.start_pass(columns, strip)
   proof gathering_starts(self, outline, strip, :columns, pass.visited)
   for i in 0..sweep.size() {
-    invariant sweep.is_passing(pass, i, outline, strip) and pass.is_of(old sweep)
-    invariant @is_gathering(old self, outline, strip, :columns, pass.visited)
-
     spec (before, visited) = (self, pass.visited)
     (x, stair) = sweep.meet(edit pass, i, columns, strip) else continue
     proof gathering_is_light(self, old self, outline, strip, :columns, visited)
@@ -385,7 +363,6 @@ inline fn add_to_pixel(edit weights: Weights, pixel: Int, added: u32) {
   claim adds_to_pixel(weights, old weights, pixel, added)
 
   weights.store_le32(4 * pixel, weights.load_le32(4 * pixel) +% added)
-  proof unfold adds_to_pixel(weights, old weights, pixel, added)
 }
 
 // Drops the weights of protected pixels, and those that would spread a protected pixel's color.
@@ -408,7 +385,6 @@ internal simd fn StripWeights.leave_out(
   words = @tiles.size
   surroundings = mask.surroundings(protected, strip, words)
   for word in 0..words {
-    invariant @is_ready(outline.width)
     invariant every done in 0..word {
       is_left_out(@tiles[done], (old @tiles)[done], surroundings, done)
     }
@@ -433,15 +409,9 @@ internal simd fn StripWeights.leave_out(
             and (not has_pixel(own, x, y) or has_pixel(closed[side], x, y))
         }
       }
-    } by {
-      cases side
-      prove near.has(x, y) == surroundings.has(tile_width * word + x, y)
-      prove near.has(beside_x(x, side), beside_y(y, side))
-        == surroundings.has(tile_width * word + beside_x(x, side), beside_y(y, side))
     }
 
     @close_sides(word, closed, own)
-    proof unfold is_left_out(@tiles[word], (old @tiles)[word], surroundings, word)
   }
 
   proof strip_has_shares(self, old self, surroundings, outline, protected, strip)
@@ -469,13 +439,11 @@ inline fn StripWeights.close_sides(edit self, word: Int, closed: [Tile; 4], own:
   }
 
   affected = either(either(closed[0], closed[1]), either(closed[2], closed[3]))
-  prove every side in 0..4 { is_within(closed[side], affected) } by { cases side }
   proof unaffected_groups_stay(@tiles[word], closed, affected)
   if is_blank(affected) { return }
 
   // A group that's wholly protected needn't be mixed at all.
   groups = both(@touched_in(word), groups_with(each_row(y => ~own[y])))
-  proof untouched_tile_is_empty(self, word)
   @set_touched(word, groups)
   close_groups(edit @tiles[word], closed, groups_in(affected))
   proof closed_groups_are_empty(
@@ -486,7 +454,6 @@ inline fn StripWeights.close_sides(edit self, word: Int, closed: [Tile; 4], own:
     (old self).touched_in(word),
     groups,
   )
-  proof stays_tidy(self, old self, word, groups)
 }
 
 inline fn close_groups(edit groups: Groups, closed: [Tile; 4], which: u32) {
@@ -529,15 +496,8 @@ inline fn close_group(weights: Weights, closed: [Tile; 4], index: Int) -> Weight
     }
 
     kept = close_side(kept, u16.wrap(closed[side][row] >> (group_size * part)), side)
-    prove every x in 0..group_size {
-      has_bit(group_in(closed[side], row, part), x)
-        == has_pixel(closed[side], group_size * part + x, row)
-    } by {
-      group_has_pixel(closed[side], row, part, x)
-    }
   }
 
-  proof unfold is_group_closed(color.bytes_of(kept), weights, closed, index)
   color.bytes_of(kept)
 }
 

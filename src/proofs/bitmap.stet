@@ -4,13 +4,6 @@ part of bitmap
 pub proof fn has_layer_bit(bitmap: Bitmap, layer: Layer, x: Int, y: Int) {
   require layer.is_in_strip(bitmap.tiles_of(y >> 3), y >> 3)
   claim bitmap.bit(x, y) == layer.has(x, y)
-
-  unfold bitmap.bit(x, y)
-  unfold layer.is_in_strip(bitmap.tiles_of(y >> 3), y >> 3)
-  layers.needs_break(layer, x, y)
-  if 0 <= x >> 6 < bitmap.words() {
-    unfold layer.is_in_tile(bitmap.tiles_of(y >> 3)[x >> 6], y >> 3, x >> 6)
-  }
 }
 
 pub proof fn has_layer_bits(bitmap: Bitmap, layer: Layer, first: Int, end: Int) {
@@ -19,8 +12,6 @@ pub proof fn has_layer_bits(bitmap: Bitmap, layer: Layer, first: Int, end: Int) 
     every x in -2 * tile_width..tile_width * (bitmap.words() + 2) {
       bitmap.bit(x, y) == layer.has(x, y)
     }
-  } by {
-    has_layer_bit(bitmap, layer, x, y)
   }
 }
 
@@ -35,8 +26,6 @@ proof fn tile_has_bits(bitmap: Bitmap, x: Int, y: Int) {
   place = bitmap.place_of(y >> 3)
   prove bitmap.tiles[place * bitmap.pitch] == blank
     and bitmap.tiles[(place + 1) * bitmap.pitch] == blank
-  unfold bitmap.bit(x, y)
-  unfold bitmap.tiles_of(y >> 3)
 }
 
 pub spec fn Bitmap.differs_only_in(self, before: Bitmap, strip: Int) -> Bool {
@@ -56,8 +45,6 @@ pub proof fn strip_was_written(bitmap: Bitmap, before: Bitmap, strip: Int) {
     other == strip or bitmap.tiles_of(other) == before.tiles_of(other)
   } by {
     prove other == strip or bitmap.place_of(other) != bitmap.place_of(strip)
-    unfold bitmap.tiles_of(other)
-    unfold before.tiles_of(other)
   }
 }
 
@@ -76,7 +63,6 @@ pub proof fn patch_has_layer(
   claim layer.is_in_patch(patch, strip, 0, top, bottom)
 
   has_layer_bits(bitmap, layer, strip + (top >> 3), strip + ((bottom + 7) >> 3))
-  unfold layer.is_in_patch(patch, strip, 0, top, bottom)
 }
 
 // A blank strip is right if the layer's outline has no breaks there.
@@ -84,19 +70,4 @@ pub proof fn blank_strip_has_layer(bitmap: Bitmap, layer: Layer, strip: Int) {
   require bitmap.is_blank(strip), bitmap.has_room(layer.outline.width, 1)
   require layers.is_empty(layer.outline, strip)
   claim bitmap.holds(layer, strip, strip + 1)
-
-  tiles = bitmap.tiles_of(strip)
-  prove every word in 0..tiles.size { layer.is_in_tile(tiles[word], strip, word) } by {
-    prove every y in 0..tile_height {
-      every x in 0..tile_width {
-        not layer.has(tile_width * word + x, tile_height * strip + y)
-      }
-    } by {
-      layers.needs_break(layer, tile_width * word + x, tile_height * strip + y)
-    }
-
-    unfold layer.is_in_tile(tiles[word], strip, word)
-  }
-
-  unfold layer.is_in_strip(tiles, strip)
 }

@@ -113,8 +113,6 @@ proof fn columns_are_known(blender: Blender, layout: Layout, strip: Int) {
       scenes.far_strip_is_empty(scene, other)
       scenes.far_strip_is_empty(scene, other + 1)
     }
-
-    unfold stairs.knows_strip(blender.columns, other)
   }
 }
 
@@ -127,7 +125,6 @@ proof fn band_has_its_shares(
   require strip_weights.has_shares(scene.seen(), protected, strip), scene.first <= strip < scene.end
   claim strip_weights.has_shares(scene.whole(), protected, strip)
 
-  unfold strip_weights.has_shares(scene.seen(), protected, strip)
   prove every row in 0..tile_height {
     every x in 0..scene.picture.width {
       every side in 0..4 {
@@ -138,6 +135,4 @@ proof fn band_has_its_shares(
   } by {
     scenes.band_has_its_weights(scene, x, tile_height * strip + row, side)
   }
-
-  unfold strip_weights.has_shares(scene.whole(), protected, strip)
 }

@@ -117,11 +117,7 @@ proof fn trimmed_word_is_right(
 
   claim is_word(bits, picture, threshold, x, y)
 
-  unfold is_word(bits, picture, threshold, x, y)
   unfold compares(raw, pixels, y * layout.stride + x, max(y - 1, 0) * layout.stride + x, threshold)
-  prove layout.shows_row(pixels, picture, y) and layout.shows_row(pixels, picture, max(y - 1, 0))
-  unfold layout.shows_row(pixels, picture, y)
-  unfold layout.shows_row(pixels, picture, max(y - 1, 0))
 }
 
 // A strip is right once the scene's tiles have been scanned, if the rest are blank.
@@ -143,8 +139,6 @@ pub proof fn holds_strip(breaks: Breaks, strip: Int) {
   prove every word in 0..tops.size {
     rows.is_in_tile(tops[word], strip, word) and columns.is_in_tile(lefts[word], strip, word)
   } by {
-    unfold rows.is_in_tile(tops[word], strip, word)
-    unfold columns.is_in_tile(lefts[word], strip, word)
     prove every y in 0..tile_height {
       every x in 0..tile_width {
         has_pixel(tops[word], x, y) == rows.has(tile_width * word + x, tile_height * strip + y)
@@ -161,9 +155,6 @@ pub proof fn holds_strip(breaks: Breaks, strip: Int) {
       )
     }
   }
-
-  unfold rows.is_in_strip(tops, strip)
-  unfold columns.is_in_strip(lefts, strip)
 }
 
 pub proof fn blank_strip_is_held(breaks: Breaks, strip: Int) {

@@ -52,8 +52,6 @@ proof fn profile_has_areas(tread: Int, index: Int) {
 proof fn byte_is_shifted(byte: u8, to: Int, side: Int) {
   require 0 <= to < 4, 0 <= side < 4
   claim channel(u32(u32(byte) << (8 * to)), side) == if side == to { byte } else { 0 }
-
-  cases to, side
 }
 
 // A stair's position may count from anywhere. Its tread after the riser needn't be exact for the
@@ -72,11 +70,6 @@ pub proof fn stair_has_ramps(
     position < at or stair.is_at(outline, axis, line, at)
   claim weight_from(stair, axis, stair.at + position - at, side)
     == long_ramp(outline, axis, line, at, position, side % 2)
-
-  model.riser_ends_treads(outline, axis, line, at)
-  unfold weight_from(stair, axis, stair.at + position - at, side)
-  unfold long_ramp(outline, axis, line, at, position, side % 2)
-  unfold outline.ramp(axis, line, at, position, side % 2)
 }
 
 // A long ramp comes from a long riser at one end of the pixel's tread.
@@ -99,10 +92,6 @@ pub proof fn long_ramp_is_from_an_end(
   }
 
   model.ramp_is_from_an_end(outline, axis, line, at, position, edge)
-  model.riser_ends_treads(outline, axis, line, at)
-  unfold long_ramp(outline, axis, line, at, position, edge)
-  unfold outline.ramp(axis, line, at, position, edge)
-  unfold stairs.is_long(outline, axis, line, at)
 }
 
 pub proof fn weight_is_short_and_long(
@@ -121,11 +110,4 @@ pub proof fn weight_is_short_and_long(
     == short_ramps.short_weight(outline, axis, line, position, edge)
       + long_ramp(outline, axis, line, ahead, position, edge)
       + long_ramp(outline, axis, line, behind, position, edge)
-
-  unfold outline.weight(axis, line, position, edge)
-  unfold short_ramps.short_weight(outline, axis, line, position, edge)
-  unfold long_ramp(outline, axis, line, ahead, position, edge)
-  unfold long_ramp(outline, axis, line, behind, position, edge)
-  unfold outline.ramp(axis, line, ahead, position, edge)
-  unfold outline.ramp(axis, line, behind, position, edge)
 }

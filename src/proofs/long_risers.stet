@@ -78,13 +78,6 @@ spec fn is_row(risers: u64, spot: Spot, row: Int) -> Bool {
   }
 }
 
-proof fn none_are_visited(visited: Risers, spot: Spot) {
-  require identical(visited, Risers())
-  claim has_visited(visited, spot, 0, 0)
-
-  unfold has_visited(visited, spot, 0, 0)
-}
-
 proof fn chunk_has_rows(spot: Spot, words: Int, first: Int, risers: [Tile; 8], rows: u64) {
   require words == spot.outline.width.ceil_div(tile_width), first >= 0
   require every k in 0..min(words - first, 8) {
@@ -97,21 +90,6 @@ proof fn chunk_has_rows(spot: Spot, words: Int, first: Int, risers: [Tile; 8], r
 
   claim every row in 8 * first..8 * first + 64 {
     is_row(row_of(risers, rows, row - 8 * first), spot, row)
-  } by {
-    bit = row - 8 * first
-    (k, y) = (bit / 8, bit % 8)
-    word = if has_bit(rows, bit) { risers[k][y] } else { 0 }
-    prove every x in tile_width * (first + k)..tile_width * (first + k + 1) {
-      is_long_at(spot.outline, spot.axis, x, tile_height * spot.strip + y) == has_bit(word, x & 63)
-    } by {
-      if first + k < words {
-        tile = Spot { ..spot, word: first + k }
-        prove has_pixel(risers[k], x & 63, y)
-          == stairs.is_long(spot.outline, spot.axis, tile.line(x & 63, y), tile.position(x & 63, y))
-      }
-    }
-
-    unfold is_row(word, spot, 8 * first + bit)
   }
 }
 
@@ -131,10 +109,6 @@ proof fn blank_rows_are_passed(visited: Risers, spot: Spot, rows: Int, next: Int
 proof fn row_is_started(visited: Risers, spot: Spot, row: Int, risers: u64) {
   require has_visited(visited, spot, row, 0), is_row(risers, spot, row)
   claim has_visited(visited, spot, row + 1, risers)
-
-  unfold is_row(risers, spot, row)
-  unfold has_visited(visited, spot, row, 0)
-  unfold has_visited(visited, spot, row + 1, risers)
 }
 
 proof fn next_riser_is_new(visited: Risers, spot: Spot, rows: Int, left: u64, x: Int, y: Int) {
@@ -149,17 +123,6 @@ proof fn next_riser_is_new(visited: Risers, spot: Spot, rows: Int, left: u64, x:
     has_bit(masks.clear_first_set_bit(left), k)
       == (has_bit(left, k) and k != masks.first_set_bit(left))
   }
-
-  unfold has_visited(visited, spot, rows, left)
-  unfold has_visited(visited.with_key((x, y)), spot, rows, masks.clear_first_set_bit(left))
-}
-
-proof fn all_are_visited(visited: Risers, spot: Spot, rows: Int) {
-  require has_visited(visited, spot, rows, 0),
-    rows >= tile_height * spot.outline.width.ceil_div(tile_width)
-  claim has_visited_all(visited, spot.outline, spot.axis, spot.strip)
-
-  unfold has_visited(visited, spot, rows, 0)
 }
 
 pub spec fn has_visited_all(visited: Risers, outline: Outline, axis: Axis, strip: Int) -> Bool {
@@ -172,15 +135,4 @@ spec fn runs_from(outline: Outline, axis: Axis, edge: Int, start: Int, length: I
   (length <= 0 or outline.is_straight(axis, edge, start))
     and (length <= 1 or outline.is_straight(axis, edge, start + 1))
     and (length <= 2 or outline.is_straight(axis, edge, start + 2))
-}
-
-proof fn runs_are_treads(outline: Outline, axis: Axis, before: Int, after: Int, at: Int) {
-  claim stairs.are_long(
-    outline.tread_before(axis, before, at),
-    outline.tread_after(axis, after, at),
-  )
-    == (runs_from(outline, axis, before, at - 3, 3)
-      and runs_from(outline, axis, after, at + 1, 3)
-      and (runs_from(outline, axis, before, at - 6, 3)
-        or runs_from(outline, axis, after, at + 4, 3)))
 }

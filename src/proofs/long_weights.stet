@@ -20,9 +20,6 @@ pub spec fn StripWeights.group(self, group: Int, row: Int) -> Weights {
 proof fn weight_is_in_group(strip: StripWeights, x: Int, row: Int, side: Int) {
   require 0 <= x < tile_width * strip.tiles.size, 0 <= row < tile_height, 0 <= side < 4
   claim strip.weight(x, row, side) == strip.group(x >> 4, row)[4 * (x & 15) + side]
-
-  unfold strip.weight(x, row, side)
-  unfold weight_in(strip.tiles[x >> 6], x & 63, row, side)
 }
 
 // These say what the weights of one axis are.
@@ -153,20 +150,6 @@ proof fn strip_is_short(weights: StripWeights, outline: Outline, strip: Int) {
   }
 
   claim weights.is_short(outline, strip, :rows) and weights.is_short(outline, strip, :columns)
-
-  prove every row in 0..tile_height {
-    every x in 0..tile_width * weights.tiles.size {
-      every side in 0..4 {
-        weights.weight(x, row, side) == short_side(outline, x, tile_height * strip + row, side)
-      }
-    }
-  } by {
-    unfold weights.weight(x, row, side)
-    unfold are_short(weights.tiles[x >> 6], outline, strip, x >> 6)
-  }
-
-  unfold weights.is_short(outline, strip, :rows)
-  unfold weights.is_short(outline, strip, :columns)
 }
 
 proof fn touching_keeps_tidy(strip: StripWeights, before: StripWeights) {
@@ -180,9 +163,6 @@ proof fn touching_keeps_tidy(strip: StripWeights, before: StripWeights) {
   }
 
   claim strip.is_tidy()
-
-  unfold strip.is_tidy()
-  unfold before.is_tidy()
 }
 
 // However many risers have been visited, a weight is no more than it will end up.
@@ -193,13 +173,6 @@ proof fn gathered_is_light(outline: Outline, visited: Risers, x: Int, y: Int, si
     <= gathered(outline, visited, x, y, side)
     <= outline.side_weight(x, y, side)
     < 128
-
-  axis = axis_of(side)
-  (line, position) = (line_of(axis, x, y), position_of(axis, x, y))
-  long_ramps.weight_is_short_and_long(outline, axis, line, position, side % 2)
-  model.weights_are_light(outline, axis, line, position)
-  model.weight_needs_break(outline, axis, line, position, 1 - side % 2)
-  unfold gathered(outline, visited, x, y, side)
 }
 
 proof fn gathering_starts(
@@ -220,9 +193,6 @@ proof fn gathering_starts(
 
   claim weights.is_gathering(weights, outline, strip, axis, visited)
 
-  unfold weights.is_short(outline, strip, :rows)
-  unfold weights.is_short(outline, strip, :columns)
-  unfold weights.is_whole(outline, strip, :rows)
   prove every row in 0..tile_height {
     every x in 0..tile_width * weights.tiles.size {
       every side in 0..4 {
@@ -234,11 +204,7 @@ proof fn gathering_starts(
     }
   } by {
     gathered_is_light(outline, visited, x, tile_height * strip + row, side)
-    unfold gathered(outline, visited, x, tile_height * strip + row, side)
   }
-
-  unfold weights.is_light()
-  unfold weights.has_gathered(weights, outline, strip, axis, visited)
 }
 
 proof fn gathering_is_light(
@@ -252,8 +218,6 @@ proof fn gathering_is_light(
   require weights.is_gathering(start, outline, strip, axis, visited)
   claim weights.is_light()
 
-  unfold weights.has_gathered(start, outline, strip, axis, visited)
-  unfold start.is_light()
   prove every row in 0..tile_height {
     every x in 0..tile_width * weights.tiles.size {
       every side in 0..4 { weights.weight(x, row, side) < 128 }
@@ -261,8 +225,6 @@ proof fn gathering_is_light(
   } by {
     gathered_is_light(outline, visited, x, tile_height * strip + row, side)
   }
-
-  unfold weights.is_light()
 }
 
 // A set of risers only holds numbers that fit in 64 bits.
@@ -298,8 +260,6 @@ proof fn visit_adds_ramp(
     position_of(axis, x, y),
     side % 2,
   )
-  unfold gathered(outline, visited.with_key((riser_x, riser_y)), x, y, side)
-  unfold gathered(outline, visited, x, y, side)
 }
 
 // A weight is whole once the risers that give it anything have been visited.
@@ -319,7 +279,6 @@ proof fn gathered_is_whole(outline: Outline, visited: Risers, x: Int, y: Int, si
 
   claim gathered(outline, visited, x, y, side) == outline.side_weight(x, y, side)
 
-  long_ramps.weight_is_short_and_long(outline, axis, line, position, side % 2)
   long_ramps.long_ramp_is_from_an_end(
     outline,
     axis,
@@ -336,7 +295,6 @@ proof fn gathered_is_whole(outline: Outline, visited: Risers, x: Int, y: Int, si
     position,
     side % 2,
   )
-  unfold gathered(outline, visited, x, y, side)
 }
 
 proof fn row_stair_is_gathered(
@@ -361,8 +319,6 @@ proof fn row_stair_is_gathered(
   claim weights.has_gathered(start, outline, strip, :rows, visited.with_key((stair.at, y)))
 
   after = visited.with_key((stair.at, y))
-  unfold before.has_gathered(start, outline, strip, :rows, visited)
-  unfold weights.adds(before, stair, :rows, row)
   prove every other in 0..tile_height {
     every x in 0..tile_width * weights.tiles.size {
       every side in 0..4 {
@@ -380,8 +336,6 @@ proof fn row_stair_is_gathered(
       long_ramps.stair_has_ramps(stair, outline, :rows, y, stair.at, x, side)
     }
   }
-
-  unfold weights.has_gathered(start, outline, strip, :rows, after)
 }
 
 proof fn rows_are_gathered(
@@ -396,8 +350,6 @@ proof fn rows_are_gathered(
   require short_ramps.has_visited_all(visited, outline, :rows, strip)
   claim weights.is_whole(outline, strip, :rows) and weights.is_short(outline, strip, :columns)
 
-  unfold weights.has_gathered(start, outline, strip, :rows, visited)
-  unfold start.is_short(outline, strip, :columns)
   prove every row in 0..tile_height {
     every x in 0..tile_width * weights.tiles.size {
       every side in 0..2 {
@@ -407,9 +359,6 @@ proof fn rows_are_gathered(
   } by {
     gathered_is_whole(outline, visited, x, tile_height * strip + row, side)
   }
-
-  unfold weights.is_whole(outline, strip, :rows)
-  unfold weights.is_short(outline, strip, :columns)
 }
 
 spec fn adds_to_pixel(weights: Weights, before: Weights, pixel: Int, added: u32) -> Bool {
@@ -469,15 +418,8 @@ proof fn column_is_added(
     prove every side in 0..4 {
       before.group(x >> 4, row)[4 * (x & 15) + side] + channel(added[row], side) < 256
     } by {
-      unfold before.is_light()
       weight_is_in_group(before, x, row, side)
     }
-
-    unfold adds_to_pixel(weights.group(x >> 4, row), before.group(x >> 4, row), x & 15, added[row])
-  }
-
-  prove every row in 0..tile_height {
-    added[row] != 0 or weights.group(x >> 4, row) == before.group(x >> 4, row)
   }
 
   touching_keeps_tidy(weights, before)
@@ -489,14 +431,7 @@ proof fn column_is_added(
             + if u == x { weight_from(stair, :columns, row, side) } else { 0 }
       }
     }
-  } by {
-    weight_is_in_group(weights, u, row, side)
-    weight_is_in_group(before, u, row, side)
-    prove (4 * (u & 15) + side) / 4 == u & 15 and (4 * (u & 15) + side) % 4 == side
-    cases u >> 4 == x >> 4
   }
-
-  unfold weights.adds(before, stair, :columns, x)
 }
 
 proof fn column_stair_is_gathered(
@@ -520,8 +455,6 @@ proof fn column_stair_is_gathered(
   claim weights.has_gathered(start, outline, strip, :columns, visited.with_key((x, y)))
 
   after = visited.with_key((x, y))
-  unfold before.has_gathered(start, outline, strip, :columns, visited)
-  unfold weights.adds(before, stair, :columns, x)
   prove every row in 0..tile_height {
     every u in 0..tile_width * weights.tiles.size {
       every side in 0..4 {
@@ -539,8 +472,6 @@ proof fn column_stair_is_gathered(
       long_ramps.stair_has_ramps(stair, outline, :columns, x, y, tile_height * strip + row, side)
     }
   }
-
-  unfold weights.has_gathered(start, outline, strip, :columns, after)
 }
 
 proof fn columns_are_gathered(
@@ -559,8 +490,6 @@ proof fn columns_are_gathered(
     end >= min(strip + lead + 1, outline.height.ceil_div(tile_height))
   claim weights.is_whole(outline, strip, :rows) and weights.is_whole(outline, strip, :columns)
 
-  unfold weights.has_gathered(start, outline, strip, :columns, visited)
-  unfold start.is_whole(outline, strip, :rows)
   prove every row in 0..tile_height {
     every x in 0..tile_width * weights.tiles.size {
       every side in 2..4 {
@@ -570,7 +499,4 @@ proof fn columns_are_gathered(
   } by {
     gathered_is_whole(outline, visited, x, tile_height * strip + row, side)
   }
-
-  unfold weights.is_whole(outline, strip, :rows)
-  unfold weights.is_whole(outline, strip, :columns)
 }

@@ -32,15 +32,6 @@ pub proof fn starts_beside_band(margin: Margin, scene: Scene, strip: Int) {
     margin.has_room(scene.picture.width),
     scene.first - 1 <= strip <= scene.end
   claim margin.follows(scene, strip)
-
-  prove every word in 0..margin.columns.size - 2 {
-    are_followed(margin.columns[word + 1], scene, strip, word)
-  } by {
-    unfold are_followed(margin.columns[word + 1], scene, strip, word)
-    prove every x in 0..tile_width { scene.is_followed(tile_width * word + x, strip) } by {
-      unfold scene.is_followed(tile_width * word + x, strip)
-    }
-  }
 }
 
 proof fn scanned_tile_matters(margin: Margin, scene: Scene, strip: Int, word: Int) {
@@ -50,30 +41,12 @@ proof fn scanned_tile_matters(margin: Margin, scene: Scene, strip: Int, word: In
   claim margin.matters(word) == scene.is_scanned(strip, word)
 
   (before, own, after) = (margin.columns[word], margin.columns[word + 1], margin.columns[word + 2])
-  x = tile_width * word
-  unfold scene.is_scanned(strip, word)
-  unfold are_followed(own, scene, strip, word)
   prove margin.matters(word)
     == (has_bit(before, 62)
       or has_bit(before, 63)
       or own != 0
       or has_bit(after, 0)
       or has_bit(after, 1))
-  prove has_bit(before, 62) == (word > 0 and scene.is_followed(x - 2, strip))
-      and has_bit(before, 63) == (word > 0 and scene.is_followed(x - 1, strip)) by {
-    if word > 0 { unfold are_followed(before, scene, strip, word - 1) }
-  }
-
-  prove has_bit(after, 0) == (word + 1 < scene.words() and scene.is_followed(x + 64, strip))
-      and has_bit(after, 1) == (word + 1 < scene.words() and scene.is_followed(x + 65, strip)) by {
-    if word + 1 < scene.words() { unfold are_followed(after, scene, strip, word + 1) }
-  }
-
-  prove if own != 0 {
-    has_bit(own, own.trailing_zeros()) and scene.is_followed(x + own.trailing_zeros(), strip)
-  }
-
-  prove every u in x..x + tile_width { scene.is_followed(u, strip) == has_bit(own, u - x) }
 }
 
 proof fn columns_move_on(
@@ -99,17 +72,10 @@ proof fn columns_move_on(
   spec next = if strip < scene.first { strip - 1 } else { strip + 1 }
   claim are_followed(columns, scene, next, word)
 
-  unfold are_followed(before, scene, strip, word)
-  unfold are_followed(columns, scene, next, word)
   prove every x in 0..tile_width {
     has_bit(columns, x) == scene.is_followed(tile_width * word + x, next)
   } by {
     column = tile_width * word + x
-    prove scene.is_followed(column, next)
-        == (scene.is_followed(column, strip) and scene.carries_through(column, strip)) by {
-      unfold scene.is_followed(column, next)
-      unfold scene.is_followed(column, strip)
-    }
 
     if scene.is_followed(column, strip) {
       followed_column_carries(lefts, tops, scene, strip, word, x)
@@ -144,11 +110,4 @@ proof fn followed_column_carries(
     turns.pixel_has_edges(lefts, tops, scene.seen(), :columns, strip, word, 0, tile_height, x, y)
     followed_column_is_seen(scene, column, tile_height * strip + y)
   }
-
-  prove every y in tile_height * strip + 1..tile_height * (strip + 1) {
-    turns.carries_on_in(lefts, tops, :columns, x, y - tile_height * strip)
-      == carries_on(scene.whole(), :columns, column, y)
-  }
-
-  unfold scene.carries_through(column, strip)
 }

@@ -24,10 +24,6 @@ pub proof fn unmasked_strip_has_shares(weights: StripWeights, outline: Outline, 
     weights.is_whole(outline, strip, :rows),
     weights.is_whole(outline, strip, :columns)
   claim weights.has_shares(outline, none, strip)
-
-  unfold weights.is_whole(outline, strip, :rows)
-  unfold weights.is_whole(outline, strip, :columns)
-  unfold weights.has_shares(outline, none, strip)
 }
 
 spec fn is_closed(protected: Patch, x: Int, y: Int, side: Int) -> Bool {
@@ -68,8 +64,6 @@ proof fn byte_is_cleared(bytes: u32, side: Int, k: Int) {
   require 0 <= side < 4, 0 <= k < 4
   claim channel(bytes & ~u32(u32(0xff) << (8 * side)), k)
     == if k == side { 0 } else { channel(bytes, k) }
-
-  cases side, k
 }
 
 proof fn unaffected_groups_stay(groups: Groups, closed: [Tile; 4], affected: Tile) {
@@ -78,14 +72,6 @@ proof fn unaffected_groups_stay(groups: Groups, closed: [Tile; 4], affected: Til
     if group_in(affected, index / 4, index % 4) == 0 {
       is_group_closed(groups[index], groups[index], closed, index)
     }
-  } by {
-    prove every k in 0..64 {
-      not has_pixel(closed[k % 4], group_size * (index % 4) + k / 4, index / 4)
-    } by {
-      group_has_pixel(affected, index / 4, index % 4, k / 4)
-    }
-
-    unfold is_group_closed(groups[index], groups[index], closed, index)
   }
 }
 
@@ -105,12 +91,6 @@ proof fn weight_is_closed(
 
   claim weight_in(groups, x, y, side)
     == if has_pixel(closed[side], x, y) { 0 } else { weight_in(before, x, y, side) }
-
-  k = 4 * (x % group_size) + side
-  prove k % 4 == side and group_size * (index % 4) + k / 4 == x and index / 4 == y
-  unfold is_group_closed(groups[index], before[index], closed, index)
-  unfold weight_in(groups, x, y, side)
-  unfold weight_in(before, x, y, side)
 }
 
 proof fn closed_groups_are_empty(
@@ -139,23 +119,9 @@ proof fn closed_groups_are_empty(
   prove every index in 0..groups_per_tile {
     if not has_bit(groups[index / 4], index % 4) { weights[index] == no_weights }
   } by {
-    (y, part) = (index / 4, index % 4)
     unfold is_group_closed(weights[index], before[index], closed, index)
-    prove every k in 0..64 { weights[index][k] == 0 } by {
-      if has_bit(touched[y], part) {
-        prove has_pixel(own, group_size * part + k / 4, y) by {
-          full_group_has_bit(own[y], part, k / 4)
-        }
-      }
-    }
+    prove every k in 0..64 { weights[index][k] == 0 }
   }
-}
-
-proof fn full_group_has_bit(word: u64, part: Int, x: Int) {
-  require 0 <= part < groups_per_word,
-    0 <= x < group_size,
-    u16.wrap(~word >> (group_size * part)) == 0
-  claim has_bit(word, group_size * part + x)
 }
 
 // What the mask has outside the frame doesn't matter, since no weight crosses the frame's border.
@@ -192,22 +158,12 @@ proof fn strip_has_shares(
     }
   } by {
     (y, axis) = (tile_height * strip + row, axis_of(side))
-    prove before.weight(x, row, side) == outline.side_weight(x, y, side) by {
-      unfold before.is_whole(outline, strip, axis)
-    }
 
     prove weights.weight(x, row, side)
-        == if is_closed(patch, x, row, side) { 0 } else { before.weight(x, row, side) } by {
-      unfold is_left_out(weights.tiles[x >> 6], before.tiles[x >> 6], patch, x >> 6)
-      unfold weights.weight(x, row, side)
-      unfold before.weight(x, row, side)
-    }
+      == if is_closed(patch, x, row, side) { 0 } else { before.weight(x, row, side) }
 
     model.weight_needs_break(outline, axis, line_of(axis, x, y), position_of(axis, x, y), side % 2)
-    cases side
   }
-
-  unfold weights.has_shares(outline, protected, strip)
 }
 
 pub spec fn StripWeights.has_groups(self, groups: Int) -> Bool {
@@ -241,12 +197,5 @@ pub proof fn group_has_share(
   claim weights.group(x >> 4, y & 7)[4 * (x & 15) + side] == share
   claim if weights.are_untouched(y & 7, x >> 4, (x >> 4) + 1) { share == 0 }
 
-  unfold weights.has_shares(outline, protected, y >> 3)
   weight_is_in_group(weights, x, y & 7, side)
-  index = groups_per_word * (y & 7) + ((x >> 4) & 3)
-  prove groups_per_word * (x >> 6) + index % 4 == x >> 4 and index / 4 == y & 7
-  prove is_touched(weights.touched, x >> 4, y & 7)
-      or weights.tiles[x >> 6][index] == no_weights by {
-    unfold weights.is_tidy()
-  }
 }

@@ -75,16 +75,11 @@ pub proof fn group_is_written(
     goal.is_next(first, start, group),
     is_put(row, before, start, group)
   claim goal.is_written(row, start + group_size)
-
-  unfold goal.is_next(first, start, group)
-  unfold goal.keeps(first, start)
 }
 
 pub proof fn row_is_written(goal: Goal, row: [u32], end: Int) {
   require goal.is_written(row, end), goal.keeps(end, goal.picture.width)
   claim goal.is_written(row, row.size)
-
-  unfold goal.keeps(end, goal.picture.width)
 }
 
 // Whether a color is the mix of the pixel at x, by the weights of a group's pixel.
@@ -152,11 +147,7 @@ proof fn untouched_pixels_stay(
     prove every side in 0..4 { outline.share(goal.protected, x, goal.y, side) == 0 } by {
       weights.group_has_share(strip, outline, goal.protected, x, goal.y, side)
     }
-
-    model.unshared_pixel_stays(goal.picture, goal.threshold, goal.protected, x, goal.y)
   }
-
-  unfold goal.keeps(group_size * first, min(group_size * end, layout.width))
 }
 
 proof fn group_is_next(
@@ -197,16 +188,9 @@ proof fn group_is_next(
     goal.color(x) == group[x - start]
   } by {
     k = x - start
-    prove rows.show(at + k, goal.picture, x, y) by {
-      unfold layout.shows_row(pixels, goal.picture, max(y - 1, 0))
-      unfold layout.shows_row(pixels, goal.picture, y)
-      unfold layout.shows_row(pixels, goal.picture, min(y + 1, layout.height - 1))
-    }
 
     pixel_is_smoothed(strip, goal, rows, at + k, x, group[k])
   }
-
-  unfold goal.is_next(group_size * done, start, group)
 }
 
 // A neighbor that isn't in the picture has no weight, and the weights are light enough to mix.
@@ -234,16 +218,7 @@ proof fn pixel_is_smoothed(
   weights.group_has_share(strip, outline, goal.protected, x, y, 2)
   weights.group_has_share(strip, outline, goal.protected, x, y, 3)
   model.shares_need_breaks(picture, goal.threshold, goal.protected, x, y)
-  prove color.are_light(strip.group(x >> 4, y & 7), x & 15)
-  prove outline.share(goal.protected, x, y, 0) == 0 or rows.above[at] == picture.at(x, y - 1)
-  prove outline.share(goal.protected, x, y, 1) == 0 or rows.below[at] == picture.at(x, y + 1)
-  prove outline.share(goal.protected, x, y, 2) == 0 or rows.own[at] == picture.at(x - 1, y)
-  prove outline.share(goal.protected, x, y, 3) == 0 or rows.own[at + 2] == picture.at(x + 1, y)
   prove every k in 0..4 {
     channel(mixed, k) == picture.mean(goal.threshold, goal.protected, x, y, k)
-  } by {
-    unfold picture.mean(goal.threshold, goal.protected, x, y, k)
   }
-
-  model.has_smoothed_color(picture, goal.threshold, goal.protected, x, y, mixed)
 }

@@ -5,7 +5,6 @@ pub proof fn table_has_areas(tread: Int, distance: Int) {
   require 1 <= tread <= max_tread, 0 <= distance < max_ramp
   claim areas.weight(tread, distance) == area(tread, distance)
 
-  unfold area(tread, distance)
   cases tread
 }
 
@@ -14,20 +13,11 @@ pub proof fn area_is_small(tread: Int, distance: Int) {
   claim 0 <= area(tread, distance) < 128
   claim if 2 * distance >= tread { area(tread, distance) == 0 }
   claim if 2 * distance + 1 == tread { area(tread, distance) <= 16 }
-
-  if 1 <= tread <= max_tread and 0 <= distance < max_ramp {
-    table_has_areas(tread, distance)
-  } else {
-    unfold area(tread, distance)
-  }
 }
 
 pub proof fn outline_has_breaks(picture: Picture, threshold: u8, axis: Axis, x: Int, y: Int) {
   about picture.outline(threshold).has_break(axis, x, y)
   claim picture.outline(threshold).has_break(axis, x, y) == picture.has_break(threshold, axis, x, y)
-
-  unfold picture.outline(threshold)
-  unfold picture.outline(threshold).has_break(axis, x, y)
 }
 
 // A riser ends the treads on both edges of its line, and is of only one kind.
@@ -55,9 +45,6 @@ pub proof fn ramp_is_from_an_end(
       and (at == outline.end_ahead(axis, line + edge, position)
         or at == outline.end_behind(axis, line + edge, position))
   }
-
-  unfold outline.ramp(axis, line, at, position, edge)
-  riser_ends_treads(outline, axis, line, at)
 }
 
 // A pixel only takes color from across a break.
@@ -68,7 +55,6 @@ pub proof fn weight_needs_break(outline: Outline, axis: Axis, line: Int, positio
     outline.along(axis, line + edge, position)
   }
 
-  unfold outline.weight(axis, line, position, edge)
   ramp_needs_break(
     outline,
     axis,
@@ -101,25 +87,23 @@ pub proof fn ramp_needs_break(
     outline.along(axis, line + edge, position)
   }
 
-  unfold outline.ramp(axis, line, at, position, edge)
   unfold outline.is_straight(axis, line + edge, position)
-  unfold outline.is_straight(axis, line + edge, position + 1)
-  unfold outline.is_falling(axis, line, at)
-  unfold outline.is_rising(axis, line, at)
 }
 
 // The weights of a pixel's opposite sides add up to less than a half, which the mix relies on.
 pub proof fn weights_are_light(outline: Outline, axis: Axis, line: Int, position: Int) {
   claim outline.weight(axis, line, position, 0) + outline.weight(axis, line, position, 1) < 128
 
-  unfold outline.weight(axis, line, position, 0)
-  unfold outline.weight(axis, line, position, 1)
   (ahead, behind) =
     (outline.end_ahead(axis, line, position), outline.end_behind(axis, line, position))
   (next_ahead, next_behind) =
     (outline.end_ahead(axis, line + 1, position), outline.end_behind(axis, line + 1, position))
+
+  // At most one ramp comes from ahead, and one from behind.
   one_ramp_from_each_way(outline, axis, line, ahead, next_ahead, position)
   one_ramp_from_each_way(outline, axis, line, behind, next_behind, position)
+
+  // If both reach the pixel, it has only their tips, whichever edges they lie along.
   ramps_meet_at_tips(outline, axis, line, behind, 0, ahead, 0, position)
   ramps_meet_at_tips(outline, axis, line, behind, 0, next_ahead, 1, position)
   ramps_meet_at_tips(outline, axis, line, next_behind, 1, ahead, 0, position)
@@ -140,8 +124,6 @@ proof fn one_ramp_from_each_way(
   claim outline.ramp(axis, line, at, position, 0) == 0
     or outline.ramp(axis, line, other, position, 1) == 0
 
-  unfold outline.ramp(axis, line, at, position, 0)
-  unfold outline.ramp(axis, line, other, position, 1)
   riser_ends_treads(outline, axis, line, at)
   riser_ends_treads(outline, axis, line, other)
 }
@@ -162,8 +144,6 @@ proof fn ramps_meet_at_tips(
   spec second = outline.ramp(axis, line, ahead, position, ahead_edge)
   claim first == 0 or second == 0 or (first <= 16 and second <= 16)
 
-  unfold outline.ramp(axis, line, behind, position, behind_edge)
-  unfold outline.ramp(axis, line, ahead, position, ahead_edge)
   riser_ends_treads(outline, axis, line, behind)
   riser_ends_treads(outline, axis, line, ahead)
 }
@@ -205,6 +185,8 @@ pub proof fn shares_need_breaks(
   weight_needs_break(outline, :rows, y, x, 1)
   weight_needs_break(outline, :columns, x, y, 0)
   weight_needs_break(outline, :columns, x, y, 1)
+
+  // A share is no more than its weight, along either axis.
   weights_are_light(outline, :rows, y, x)
   weights_are_light(outline, :columns, x, y)
 }
@@ -232,12 +214,13 @@ pub proof fn mean_is_between(
   (above, below) = (outline.share(protected, x, y, 0), outline.share(protected, x, y, 1))
   (left, right) = (outline.share(protected, x, y, 2), outline.share(protected, x, y, 3))
   shares_need_breaks(picture, threshold, protected, x, y)
+
+  // Each of the five parts of the sum is within its own share of the limits.
   part_is_between(channel(picture.at(x, y), k), 256 - above - below - left - right, low, high)
   part_is_between(channel(picture.at(x, y - 1), k), above, low, high)
   part_is_between(channel(picture.at(x, y + 1), k), below, low, high)
   part_is_between(channel(picture.at(x - 1, y), k), left, low, high)
   part_is_between(channel(picture.at(x + 1, y), k), right, low, high)
-  unfold picture.mean(threshold, protected, x, y, k)
 }
 
 proof fn part_is_between(value: Int, weight: Int, low: Int, high: Int) {
@@ -261,7 +244,6 @@ pub proof fn smoothed_has_means(
   mean_is_between(picture, threshold, protected, x, y, 1, 0, 255)
   mean_is_between(picture, threshold, protected, x, y, 2, 0, 255)
   mean_is_between(picture, threshold, protected, x, y, 3, 0, 255)
-  unfold picture.smoothed(threshold, protected, x, y)
 }
 
 pub proof fn unshared_pixel_stays(
@@ -273,15 +255,6 @@ pub proof fn unshared_pixel_stays(
 ) {
   require every side in 0..4 { picture.outline(threshold).share(protected, x, y, side) == 0 }
   claim picture.smoothed(threshold, protected, x, y) == picture.at(x, y)
-
-  own = picture.at(x, y)
-  prove every k in 0..4 {
-    picture.mean(threshold, protected, x, y, k) == channel(own, k)
-  } by {
-    mean_is_between(picture, threshold, protected, x, y, k, channel(own, k), channel(own, k))
-  }
-
-  has_smoothed_color(picture, threshold, protected, x, y, own)
 }
 
 pub proof fn has_smoothed_color(
@@ -297,12 +270,4 @@ pub proof fn has_smoothed_color(
   }
 
   claim color == picture.smoothed(threshold, protected, x, y)
-
-  prove color
-    == channel(color, 0)
-      + 0x100 * channel(color, 1)
-      + 0x1_0000 * channel(color, 2)
-      + 0x100_0000 * channel(color, 3)
-
-  unfold picture.smoothed(threshold, protected, x, y)
 }

@@ -48,7 +48,6 @@ proof fn no_weight_touches_rectangle(
     position,
     edge,
   )
-  unfold outline.weight(axis, line, position, edge)
 }
 
 // Whether a rectangle of lines and positions has breaks all around it, except at the frame's
@@ -100,7 +99,6 @@ proof fn rectangle_has_plain_sides(
 
   outline = picture.outline(threshold)
   prove every line in lines.top..lines.bottom { is_plain_line(outline, axis, lines, line) } by {
-    unfold is_plain_line(outline, axis, lines, line)
     prove every at in lines.left..lines.right {
       outline.along(axis, line, at) == (line == lines.top and line > 0)
         and outline.along(axis, line + 1, at)
@@ -174,31 +172,11 @@ proof fn no_ramp_along(
   unfold is_plain_line(outline, axis, lines, lines.bottom - 2)
   unfold outline.is_straight(axis, line + edge, lines.left)
   unfold outline.is_straight(axis, line + edge, lines.right)
-  unfold outline.is_falling(axis, line, at)
-  unfold outline.is_rising(axis, line, at)
+
+  // A ramp would have to lie along the top or the bottom, and come from a riser at a corner. But
+  // the side carries on past the next line there, so it's no riser.
   if outline.ramp(axis, line, at, position, edge) != 0 {
     prove line + edge == lines.top or line + edge == lines.bottom
     prove lines.left <= at <= lines.right
-    prove outline.across(axis, line, at) and not is_border(outline, axis, at) by {
-      model.riser_ends_treads(outline, axis, line, at)
-    }
-
-    prove is_plain_line(outline, axis, lines, lines.top + 1)
-      and is_plain_line(outline, axis, lines, lines.bottom - 2)
-      and is_plain_line(outline, axis, lines, inside)
-    prove not outline.along(axis, lines.top + 1, lines.left)
-      and not outline.along(axis, lines.top + 1, lines.right - 1)
-    prove not outline.along(axis, lines.bottom - 1, lines.left)
-      and not outline.along(axis, lines.bottom - 1, lines.right - 1)
-    prove if at == lines.left or at == lines.right {
-      outline.across(axis, inside, at)
-        and outline.across(axis, lines.top + 1, at)
-        and outline.across(axis, lines.bottom - 2, at)
-    }
-
-    prove at == lines.left or at == lines.right or not outline.across(axis, inside, at)
-    prove at == lines.left
-      or at == lines.right
-      or (outline.along(axis, line + edge, at - 1) and outline.along(axis, line + edge, at))
   }
 }

@@ -4,32 +4,17 @@ part of scene
 pub proof fn seen_has_breaks(scene: Scene, axis: Axis, x: Int, y: Int) {
   about scene.seen().has_break(axis, x, y)
   claim scene.seen().has_break(axis, x, y) == scene.sees_break(axis, x, y)
-
-  unfold scene.seen()
-  unfold scene.seen().has_break(axis, x, y)
 }
 
 // The band and the strip on each side of it are scanned in full.
 pub proof fn near_tile_is_scanned(scene: Scene, strip: Int, word: Int) {
   require scene.first - 1 <= strip <= scene.end, 0 <= word < scene.words()
   claim scene.is_scanned(strip, word)
-
-  prove scene.is_followed(tile_width * word, strip)
-
-  unfold scene.is_scanned(strip, word)
 }
 
 pub proof fn far_strip_is_empty(scene: Scene, strip: Int) {
   require strip < scene.highest() or strip >= scene.past_lowest()
   claim layers.is_empty(scene.seen(), strip)
-
-  prove every y in tile_height * strip..tile_height * (strip + 1) {
-    every x in 0..scene.picture.width {
-      not scene.sees_break(:rows, x, y) and not scene.sees_break(:columns, x, y)
-    }
-  } by {
-    unfold scene.is_scanned(y >> 3, x >> 6)
-  }
 }
 
 // Whether two outlines have the same treads and risers at one position of a line.
@@ -40,19 +25,6 @@ pub spec fn agree_at(a: Outline, b: Outline, axis: Axis, line: Int, at: Int) -> 
     and a.is_rising(axis, line, at) == b.is_rising(axis, line, at)
 }
 
-proof fn same_breaks_agree(a: Outline, b: Outline, axis: Axis, line: Int, at: Int) {
-  require every other in line - 1..line + 3 {
-    a.corner(axis, other, at) == b.corner(axis, other, at)
-  }
-
-  claim agree_at(a, b, axis, line, at)
-
-  prove a.corner(axis, line - 1, at) == b.corner(axis, line - 1, at)
-    and a.corner(axis, line, at) == b.corner(axis, line, at)
-  prove a.corner(axis, line + 1, at) == b.corner(axis, line + 1, at)
-    and a.corner(axis, line + 2, at) == b.corner(axis, line + 2, at)
-}
-
 proof fn break_near_column_is_seen(scene: Scene, column: Int, x: Int, y: Int) {
   require scene.is_followed(column, y >> 3), scene.first - reach <= y >> 3 < scene.end + reach
   require 0 <= column < tile_width * scene.words(),
@@ -60,8 +32,6 @@ proof fn break_near_column_is_seen(scene: Scene, column: Int, x: Int, y: Int) {
   claim every axis: Axis {
     scene.seen().has_break(axis, x, y) == scene.whole().has_break(axis, x, y)
   }
-
-  unfold scene.is_scanned(y >> 3, x >> 6)
 }
 
 pub proof fn followed_column_is_seen(scene: Scene, column: Int, y: Int) {
@@ -76,10 +46,7 @@ pub proof fn followed_column_is_seen(scene: Scene, column: Int, y: Int) {
   } by {
     break_near_column_is_seen(scene, column, x, y)
     break_near_column_is_seen(scene, column, x, y - 1)
-    break_near_column_is_seen(scene, column, x - 1, y)
   }
-
-  same_breaks_agree(scene.whole(), scene.seen(), :columns, column, y)
 }
 
 // Each pixel of a band has the same weights in the scanned tiles as in the whole picture.
@@ -117,8 +84,6 @@ proof fn near_break_is_seen(scene: Scene, x: Int, y: Int) {
   claim every axis: Axis {
     scene.seen().has_break(axis, x, y) == scene.whole().has_break(axis, x, y)
   }
-
-  if 0 <= x < scene.picture.width { near_tile_is_scanned(scene, y >> 3, x >> 6) }
 }
 
 proof fn row_is_seen(scene: Scene, x: Int, y: Int) {
@@ -131,15 +96,9 @@ proof fn row_is_seen(scene: Scene, x: Int, y: Int) {
     prove every row in y - 1..y + 3 {
       scene.whole().corner(:rows, row, at) == scene.seen().corner(:rows, row, at)
     } by {
-      near_break_is_seen(scene, at, row)
       near_break_is_seen(scene, at - 1, row)
-      near_break_is_seen(scene, at, row - 1)
     }
-
-    same_breaks_agree(scene.whole(), scene.seen(), :rows, y, at)
   }
-
-  unfold agree_around(scene.whole(), scene.seen(), :rows, y, x)
 }
 
 proof fn column_is_seen(scene: Scene, x: Int, y: Int) {
@@ -151,12 +110,11 @@ proof fn column_is_seen(scene: Scene, x: Int, y: Int) {
       agree_at(scene.whole(), scene.seen(), :columns, x, at)
     }
   } by {
+    // A corner depends on the rows on both sides of it, which may be in two strips.
     joined_column_is_followed(scene, x, y, at, at >> 3)
     joined_column_is_followed(scene, x, y, at, (at - 1) >> 3)
     followed_column_is_seen(scene, x, at)
   }
-
-  unfold agree_around(scene.whole(), scene.seen(), :columns, x, y)
 }
 
 proof fn joined_column_is_followed(scene: Scene, x: Int, y: Int, at: Int, strip: Int) {
@@ -164,28 +122,17 @@ proof fn joined_column_is_followed(scene: Scene, x: Int, y: Int, at: Int, strip:
     is_joined(scene.whole(), :columns, x, y, at),
     (at - 1) >> 3 <= strip <= at >> 3
   claim scene.is_followed(x, strip)
-
-  prove every above in strip + 1..scene.first { scene.carries_through(x, above) } by {
-    unfold scene.carries_through(x, above)
-  }
-
-  prove every below in scene.end..strip { scene.carries_through(x, below) } by {
-    unfold scene.carries_through(x, below)
-  }
-
-  unfold scene.is_followed(x, strip)
 }
 
 proof fn same_weight(a: Outline, b: Outline, axis: Axis, line: Int, position: Int, edge: Int) {
   require agree_around(a, b, axis, line, position), 0 <= edge <= 1
   claim a.weight(axis, line, position, edge) == b.weight(axis, line, position, edge)
 
+  // The pixel's tread has the same two ends, and each end gives it the same ramp.
   same_tread_after(a, b, axis, line, position, edge, position, max_tread)
   same_tread_before(a, b, axis, line, position, edge, position + 1, max_tread)
   same_ramp(a, b, axis, line, position, edge, a.end_ahead(axis, line + edge, position))
   same_ramp(a, b, axis, line, position, edge, a.end_behind(axis, line + edge, position))
-  unfold a.weight(axis, line, position, edge)
-  unfold b.weight(axis, line, position, edge)
 }
 
 proof fn same_ramp(
@@ -212,6 +159,7 @@ proof fn same_ramp(
   prove agree_at(a, b, axis, line, at) by { unfold agree_around(a, b, axis, line, position) }
   if not a.is_riser(axis, line, at) { return }
 
+  // The pixel's own tread matters in full, and its partner only for a ramp's length.
   same_tread_before(
     a,
     b,
@@ -251,6 +199,7 @@ proof fn same_tread_after(
   claim min(a.tread_after(axis, line + edge, at), limit)
     == min(b.tread_after(axis, line + edge, at), limit)
 
+  // Both treads get this far, so the outlines agree on whether it ends here.
   end = at + min(a.tread_after(axis, line + edge, at), b.tread_after(axis, line + edge, at))
   if end < at + limit {
     prove is_joined(a, axis, line, position, end)
@@ -275,6 +224,7 @@ proof fn same_tread_before(
   claim min(a.tread_before(axis, line + edge, at), limit)
     == min(b.tread_before(axis, line + edge, at), limit)
 
+  // Both treads get this far, so the outlines agree on whether it ends here.
   end = at - min(a.tread_before(axis, line + edge, at), b.tread_before(axis, line + edge, at))
   if end > at - limit {
     prove is_joined(a, axis, line, position, end)

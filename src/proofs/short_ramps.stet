@@ -108,8 +108,6 @@ pub proof fn code_has_bits(codes: Codes, x: Int, y: Int) {
     and has_bit(code, 1) == has_pixel(codes[1], x, y)
   claim has_bit(code, 2) == has_pixel(codes[2], x, y)
     and has_bit(code, 3) == has_pixel(codes[3], x, y)
-
-  unfold code_at(codes, x, y)
 }
 
 spec fn combined(ahead: u8, behind: u8) -> u8 {
@@ -217,8 +215,6 @@ proof fn tread_grows(
           line + 1 - edge,
           position + corner(distance + 1 + tread / 2, is_forward),
         )))
-
-  unfold tread_toward(outline, axis, line, position, edge, is_forward, distance)
 }
 
 // The code of a ramp's pixel, which is 0 if the tread is long or the ramp doesn't get that far.
@@ -239,11 +235,6 @@ proof fn code_names_area(tread: Int, distance: Int) {
   claim (code == 0) == (weight_of[code] == 0) and (code == 0 or 2 * distance < tread <= max_short)
   claim if 2 * distance + 1 == tread and code != 0 {
     code <= 3 and weight_of[code | 8] == 2 * weight_of[code]
-  }
-
-  if 1 <= tread <= max_short and distance < max_short_ramp {
-    model.table_has_areas(tread, distance)
-    cases tread, distance
   }
 }
 
@@ -279,8 +270,6 @@ proof fn code_is_from_the_end(
       }
   } by {
     at = riser_toward(position, is_forward, distance)
-    unfold tread_toward(outline, axis, line, position, edge, is_forward, distance)
-    unfold outline.ramp(axis, line, at, position, edge)
     code_names_area(outline.ramp_tread(axis, line, at, is_forward, edge), distance)
     model.ramp_is_from_an_end(outline, axis, line, at, position, edge)
   }
@@ -305,15 +294,9 @@ proof fn codes_name_weight(outline: Outline, axis: Axis, line: Int, position: In
   )
   code_is_from_the_end(outline, axis, line, position, edge, true, ahead)
   code_is_from_the_end(outline, axis, line, position, edge, false, behind)
-  prove before == 0 or after == 0 or (before <= ahead - behind and after <= ahead - behind) by {
-    model.riser_ends_treads(outline, axis, line, ahead)
-    model.riser_ends_treads(outline, axis, line, behind)
-  }
 
   codes_add_up(before, ahead - 1 - position, after, position - behind)
   unfold short_weight(outline, axis, line, position, edge)
-  unfold outline.ramp(axis, line, ahead, position, edge)
-  unfold outline.ramp(axis, line, behind, position, edge)
 }
 
 proof fn codes_add_up(before: Int, to_ahead: Int, after: Int, to_behind: Int) {
@@ -361,7 +344,6 @@ proof fn no_risers_no_ramps(spot: Spot, found: Tile) {
     }
 
     far_risers_give_nothing(spot.outline, spot.axis, line, position, 0)
-    far_risers_give_nothing(spot.outline, spot.axis, line, position, 1)
   }
 }
 
@@ -377,8 +359,4 @@ proof fn far_risers_give_nothing(
   }
 
   claim short_weight(outline, axis, line, position, edge) == 0
-
-  unfold short_weight(outline, axis, line, position, edge)
-  unfold outline.ramp(axis, line, outline.end_ahead(axis, line + edge, position), position, edge)
-  unfold outline.ramp(axis, line, outline.end_behind(axis, line + edge, position), position, edge)
 }

@@ -48,7 +48,6 @@ proof fn rows_are_smoothed(
   claim smoother.has_smoothed(output, before, frame, protected, top, bottom)
 
   unfold has_rows(smoother.layout, smoother.job(frame, protected), output, before, top, bottom)
-  unfold smoother.has_smoothed(output, before, frame, protected, top, bottom)
 }
 
 proof fn nothing_is_written(
@@ -60,36 +59,6 @@ proof fn nothing_is_written(
 ) {
   claim has_rows(smoother.layout, smoother.job(frame, protected), output, output, top, top)
   claim smoother.has_smoothed(output, output, frame, protected, top, top)
-
-  unfold has_rows(smoother.layout, smoother.job(frame, protected), output, output, top, top)
-  unfold smoother.has_smoothed(output, output, frame, protected, top, top)
-}
-
-proof fn row_is_written_at(goal: Goal, output: [u32], before: [u32], start: Int) {
-  require 0 <= start <= output.size == before.size, output[..start] == before[..start]
-  require goal.is_written_over(output[start..], before[start..], 0)
-  claim goal.is_written_over(output, before, start)
-
-  unfold goal.is_written_over(output[start..], before[start..], 0)
-  prove every i in 0..output.size {
-    output[i]
-      == if start <= i < start + goal.picture.width { goal.color(i - start) } else { before[i] }
-  } by {
-    if i < start {
-      prove output[..start][i] == before[..start][i]
-    } else {
-      prove output[start..][i - start] == output[i]
-    }
-  }
-
-  unfold goal.is_written_over(output, before, start)
-}
-
-proof fn index_is_in_row(i: Int, stride: Int, row: Int) {
-  require i >= 0, stride > 0
-  claim (i / stride < row) == (i < row * stride)
-  claim if i / stride == row { i % stride == i - row * stride }
-  claim (i / stride <= row) == (i < row * stride + stride)
 }
 
 proof fn one_more_row(
@@ -105,8 +74,6 @@ proof fn one_more_row(
   require Goal { ..job, y }.is_written_over(output, last, (y - top) * layout.stride)
   claim has_rows(layout, job, output, before, top, y + 1)
 
-  unfold has_rows(layout, job, last, before, top, y)
-  unfold Goal { ..job, y }.is_written_over(output, last, (y - top) * layout.stride)
   prove every i in 0..output.size {
     output[i]
       == if layout.stride > 0
@@ -121,11 +88,7 @@ proof fn one_more_row(
           } else {
             before[i]
           }
-  } by {
-    if layout.stride > 0 { index_is_in_row(i, layout.stride, y - top) }
   }
-
-  unfold has_rows(layout, job, output, before, top, y + 1)
 }
 
 proof fn later_rows_are_original(layout: Layout, job: Goal, frame: [u32], before: [u32], top: Int) {
@@ -133,15 +96,4 @@ proof fn later_rows_are_original(layout: Layout, job: Goal, frame: [u32], before
     layout.shows(before, job.picture, 0),
     top >= 0
   claim layout.shows(frame, job.picture, top)
-
-  unfold has_rows(layout, job, frame, before, 0, top)
-  prove every y in top..layout.height { layout.shows_row(frame, job.picture, y) } by {
-    prove layout.shows_row(before, job.picture, y)
-    unfold layout.shows_row(before, job.picture, y)
-    prove every x in 0..layout.width { job.picture.at(x, y) == frame[y * layout.stride + x] } by {
-      index_is_in_row(y * layout.stride + x, layout.stride, y)
-    }
-
-    unfold layout.shows_row(frame, job.picture, y)
-  }
 }

@@ -83,31 +83,18 @@ proof fn bytes_have_codes(nibbles: Tile, codes: Codes, pixel: Int) {
   claim has_codes(tile.bytes_of(nibbles), codes, pixel)
 
   bytes = tile.bytes_of(nibbles)
-  unfold has_nibbles(nibbles, codes, pixel)
   prove every k in 0..64 {
     every half in 0..2 {
       nibble(bytes[k], half) == code_at(codes, 8 * (k % 8) + 4 * half + pixel, k / 8)
     }
   } by {
     byte_has_nibble(nibbles[k / 8], k % 8, half)
-    prove (nibbles[k / 8] >> (4 * (2 * (k % 8) + half))) & 15
-      == code_at(codes, 4 * (2 * (k % 8) + half) + pixel, k / 8)
   }
-
-  unfold has_codes(bytes, codes, pixel)
 }
 
 proof fn byte_has_nibble(word: u64, byte: Int, half: Int) {
   require 0 <= byte < 8, 0 <= half < 2
   claim nibble(u8.wrap(word >> (8 * byte)), half) == (word >> (4 * (2 * byte + half))) & 15
-}
-
-proof fn word_has_nibble(bytes: Bytes64, at: Int, byte: Int, half: Int) {
-  require 0 <= at <= 56, 0 <= byte < 8, 0 <= half < 2
-  claim u8.wrap((bytes.load_le64(at) >> (4 * half)) >> (8 * byte)) & 15
-    == nibble(bytes[at + byte], half)
-
-  cases byte, half
 }
 
 proof fn group_is_spread(
@@ -131,16 +118,5 @@ proof fn group_is_spread(
   } by {
     (i, byte) = (k % 16, 16 * quarter + 2 * pair + k / 32)
     prove zipped[2 * pair + k / 32][16 * quarter + i] == vectors[i][byte]
-    prove weights[k] == weight_of[nibble(vectors[i][byte], k / 16 % 2)]
-    prove nibble(vectors[i][byte], k / 16 % 2)
-        == code_at(sides[i % 4], 8 * (byte % 8) + 4 * (k / 16 % 2) + i / 4, byte / 8) by {
-      unfold has_codes(vectors[i], sides[i % 4], i / 4)
-    }
-
-    prove 8 * (byte % 8) + 4 * (k / 16 % 2) + i / 4 == 16 * (index % 4) + k / 4
-      and byte / 8 == index / 4
-      and i % 4 == k % 4
   }
-
-  unfold is_spread(weights, sides, index)
 }

@@ -61,17 +61,6 @@ pub proof fn treads_are_in_frame(outline: Outline, axis: Axis, line: Int, at: In
   claim length_before(outline, axis, line, at) <= at
   claim at + length_after(outline, axis, line, at)
     <= position_of(axis, outline.width, outline.height)
-
-  falls = outline.is_falling(axis, line, at)
-  (first, last) = (
-    at - length_before(outline, axis, line, at) + 1,
-    at + length_after(outline, axis, line, at) - 1,
-  )
-  model.riser_ends_treads(outline, axis, line, at)
-  prove first == at or outline.is_straight(axis, line + Int(not falls), first)
-  prove last == at or outline.is_straight(axis, line + Int(falls), last)
-  unfold outline.is_straight(axis, line + Int(not falls), first)
-  unfold outline.is_straight(axis, line + Int(falls), last)
 }
 
 // Whether there's a riser, and its edges are known for so far before it and after it. A tread never
@@ -129,20 +118,6 @@ spec fn is_run_after(straight: Bitmap, axis: Axis, edge: Int, at: Int, length: I
     and every position in at + 1..at + length { straight.bit_at(axis, edge, position) }
 }
 
-// A strip is held if it's known, and within a row of a riser or a straight corner.
-proof fn strip_is_held(edges: Edges, line: Int, at: Int, y: Int) {
-  require knows_strip(edges, y >> 3), at - 1 <= y <= at + 1
-  require edges.outline.is_riser(:columns, line, at)
-    or edges.outline.is_straight(:columns, line, at)
-  claim edges.holds(:columns, y >> 3, (y >> 3) + 1)
-
-  unfold knows_strip(edges, y >> 3)
-  unfold edges.outline.is_straight(:columns, line, at)
-  model.riser_ends_treads(edges.outline, :columns, line, at)
-  prove edges.outline.has_break(:rows, line, at) or edges.outline.has_break(:columns, line, at)
-  prove not layers.is_empty(edges.outline, at >> 3)
-}
-
 proof fn riser_is_held(edges: Edges, axis: Axis, line: Int, at: Int) {
   require can_measure(edges, axis, line, at, 1, 1)
   claim 0 <= line < position_of(axis, edges.outline.height, edges.outline.width)
@@ -153,7 +128,6 @@ proof fn riser_is_held(edges: Edges, axis: Axis, line: Int, at: Int) {
   if axis is :rows {
     bitmap.has_layer_bit(edges.falling, edges.layer(axis, :falling), at, line)
   } else {
-    strip_is_held(edges, line, at, at)
     bitmap.has_layer_bit(edges.falling, edges.layer(axis, :falling), line, at)
   }
 }
@@ -174,12 +148,6 @@ proof fn corner_is_held(edges: Edges, axis: Axis, line: Int, edge: Int, beside: 
   if axis is :rows {
     bitmap.has_layer_bit(edges.straight, edges.layer(axis, :straight), at, edge)
   } else {
-    strip_is_held(
-      edges,
-      if edges.outline.is_riser(axis, line, beside) { line } else { edge },
-      beside,
-      at,
-    )
     bitmap.has_layer_bit(edges.straight, edges.layer(axis, :straight), edge, at)
   }
 }

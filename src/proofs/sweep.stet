@@ -83,31 +83,13 @@ spec fn has_all(all: [Pending], outline: Outline, strip: Int, first: Int, end: I
 pub proof fn empty_sweep_holds(sweep: Sweep, outline: Outline, strip: Int) {
   require sweep.has_room(outline.width, outline.height), sweep.is_empty(), sweep.first == sweep.end
   claim sweep.holds(outline, strip)
-
-  unfold are_right(sweep.waiting(), outline, strip, sweep.end)
-  unfold has_all(sweep.waiting(), outline, strip, sweep.first, sweep.end)
 }
 
 pub spec fn Sweep.is_empty(self) -> Bool { @count == 0 }
 
-proof fn lists_one_more(all: [Pending], next: Pending, strip: Int, x: Int, y: Int) {
-  claim lists(all + [next], strip, x, y)
-    == (lists(all, strip, x, y) or (next.x() == x and next.y(strip) == y))
-
-  prove (all + [next])[all.size] == next and every i in 0..all.size { (all + [next])[i] == all[i] }
-
-  unfold lists(all + [next], strip, x, y)
-  unfold lists(all, strip, x, y)
-}
-
 proof fn one_more_is_right(all: [Pending], next: Pending, outline: Outline, strip: Int, end: Int) {
   require are_right(all, outline, strip, end), can_follow(all, next, outline, strip, end)
   claim are_right(all + [next], outline, strip, end)
-
-  prove every i in 0..all.size + 1 { (all + [next])[..i] == all[..i] }
-
-  unfold are_right(all, outline, strip, end)
-  unfold are_right(all + [next], outline, strip, end)
 }
 
 // Finding
@@ -136,24 +118,6 @@ spec fn is_finding(
 proof fn finding_starts(all: [Pending], outline: Outline, strip: Int, visited: Risers) {
   require are_right(all, outline, strip - lead, strip), identical(visited, Risers())
   claim is_finding(all, all, outline, strip, visited)
-
-  unfold are_right(all, outline, strip - lead, strip)
-  prove every i in 0..all.size {
-    can_follow(all[..i], all[i], outline, strip - lead, strip + 1)
-      and all[i].y(strip - lead) < tile_height * strip
-  } by {
-    unfold can_follow(all[..i], all[i], outline, strip - lead, strip)
-    unfold can_follow(all[..i], all[i], outline, strip - lead, strip + 1)
-  }
-
-  unfold are_right(all, outline, strip - lead, strip + 1)
-  prove every y in tile_height * strip..tile_height * (strip + 1) {
-    every x in 0..outline.width { not lists(all, strip - lead, x, y) }
-  } by {
-    unfold lists(all, strip - lead, x, y)
-  }
-
-  unfold is_finding(all, all, outline, strip, visited)
 }
 
 proof fn one_more_is_found(
@@ -177,20 +141,7 @@ proof fn one_more_is_found(
   claim is_finding(all + [next], start, outline, strip, visited.with_key((x, y)))
   claim all.size < outline.width * min(most_per_column, outline.height / 4)
 
-  unfold is_finding(all, start, outline, strip, visited)
-  unfold can_follow(all, next, outline, strip - lead, strip + 1)
-  one_more_is_right(all, next, outline, strip - lead, strip + 1)
   stairs_fit(all + [next], outline, strip - lead, strip + 1)
-  prove every v in 0..tile_height * (strip + 1) {
-    every u in 0..outline.width {
-      lists(all + [next], strip - lead, u, v)
-        == (lists(all, strip - lead, u, v) or (u == x and v == y))
-    }
-  } by {
-    lists_one_more(all, next, strip - lead, u, v)
-  }
-
-  unfold is_finding(all + [next], start, outline, strip, visited.with_key((x, y)))
 }
 
 proof fn finding_ends(
@@ -206,10 +157,6 @@ proof fn finding_ends(
   require has_all(start, outline, strip - lead, first, strip)
   claim are_right(all, outline, strip - lead, strip + 1)
     and has_all(all, outline, strip - lead, first, strip + 1)
-
-  unfold is_finding(all, start, outline, strip, visited)
-  unfold has_all(start, outline, strip - lead, first, strip)
-  unfold has_all(all, outline, strip - lead, first, strip + 1)
 }
 
 // Visiting
@@ -272,20 +219,6 @@ pub spec fn has_met_all(
   }
 }
 
-proof fn visiting_starts(outline: Outline, strip: Int, end: Int, visited: Risers) {
-  require identical(visited, Risers())
-  claim is_visiting([], [], outline, strip, end, visited)
-
-  prove every y in 0..outline.height {
-    every x in 0..outline.width {
-      not lists([], strip, x, y) and not lists([], strip + 1, x, y)
-    }
-  }
-
-  unfold are_right([], outline, strip + 1, end)
-  unfold is_visiting([], [], outline, strip, end, visited)
-}
-
 proof fn next_stair_is_new(
   kept: [Pending],
   all: [Pending],
@@ -302,10 +235,6 @@ proof fn next_stair_is_new(
   spec (x, y) = (all[i].x(), all[i].y(strip))
   claim all[i].is_right(outline, strip) and y < tile_height * end
   claim not visited.has((x, y)) and not lists(kept, strip + 1, x, y)
-
-  unfold are_right(all, outline, strip, end)
-  unfold can_follow(all[..i], all[i], outline, strip, end)
-  unfold is_visiting(kept, all[..i], outline, strip, end, visited)
 }
 
 proof fn one_more_is_visited(
@@ -337,44 +266,5 @@ proof fn one_more_is_visited(
   spec next = if is_passed { kept } else { kept + [moved] }
   claim is_visiting(next, all[..i + 1], outline, strip, end, visited)
 
-  next_stair_is_new(kept, all, i, outline, strip, end, before)
-  unfold is_visiting(kept, all[..i], outline, strip, end, before)
-  if not is_passed {
-    unfold can_follow(kept, moved, outline, strip + 1, end)
-    one_more_is_right(kept, moved, outline, strip + 1, end)
-  }
-
-  prove all[..i + 1] == all[..i] + [all[i]]
-  prove every v in 0..outline.height {
-    every u in 0..outline.width {
-      lists(next, strip + 1, u, v)
-          == (lists(all[..i + 1], strip, u, v) and is_waiting(outline, strip + 1, u, v))
-        and visited.has((u, v))
-          == (lists(all[..i + 1], strip, u, v) and has_begun(outline, strip, u, v))
-    }
-  } by {
-    lists_one_more(kept, moved, strip + 1, u, v)
-    lists_one_more(all[..i], all[i], strip, u, v)
-  }
-
-  unfold is_visiting(next, all[..i + 1], outline, strip, end, visited)
-}
-
-proof fn visiting_ends(
-  kept: [Pending],
-  all: [Pending],
-  outline: Outline,
-  strip: Int,
-  first: Int,
-  end: Int,
-  visited: Risers,
-) {
-  require is_visiting(kept, all, outline, strip, end, visited),
-    has_all(all, outline, strip, first, end)
-  claim are_right(kept, outline, strip + 1, end) and has_all(kept, outline, strip + 1, first, end)
-  claim has_met_all(visited, outline, strip, first, end)
-
-  unfold is_visiting(kept, all, outline, strip, end, visited)
-  unfold has_all(all, outline, strip, first, end)
-  unfold has_all(kept, outline, strip + 1, first, end)
+  if not is_passed { one_more_is_right(kept, moved, outline, strip + 1, end) }
 }

@@ -7,12 +7,11 @@ proof fn stairs_fit(all: [Pending], outline: Outline, strip: Int, end: Int) {
   spec seats = min(most_per_column, outline.height / 4)
   claim all.size <= outline.width * seats
 
-  unfold are_right(all, outline, strip, end)
+  // Each stair has a place, and no two have the same one.
   prove every i in 0..all.size {
     all[i].is_right(outline, strip)
       and 0 <= place_of(all[i], outline, strip) < outline.width * seats
   } by {
-    unfold can_follow(all[..i], all[i], outline, strip, end)
     place_is_in_range(all[i], outline, strip)
   }
 
@@ -21,9 +20,7 @@ proof fn stairs_fit(all: [Pending], outline: Outline, strip: Int, end: Int) {
       place_of(all[i], outline, strip) != place_of(all[j], outline, strip)
     }
   } by {
-    unfold can_follow(all[..j], all[j], outline, strip, end)
     prove all[..j][i] == all[i]
-    unfold lists(all[..j], strip, all[j].x(), all[j].y(strip))
     places_differ(all[i], all[j], outline, strip)
   }
 
@@ -60,9 +57,6 @@ proof fn seat_is_in_range(pending: Pending, outline: Outline, strip: Int) {
   claim 0
     <= seat_of(outline, strip, pending.x(), pending.y(strip))
     < min(most_per_column, outline.height / 4)
-
-  unfold stairs.is_long(outline, :columns, pending.x(), pending.y(strip))
-  stairs.treads_are_in_frame(outline, :columns, pending.x(), pending.y(strip))
 }
 
 proof fn place_is_in_range(pending: Pending, outline: Outline, strip: Int) {
@@ -73,7 +67,6 @@ proof fn place_is_in_range(pending: Pending, outline: Outline, strip: Int) {
 
   seat_is_in_range(pending, outline, strip)
   mul_monotonic(pending.x() + 1, outline.width, min(most_per_column, outline.height / 4))
-  unfold place_of(pending, outline, strip)
 }
 
 proof fn places_differ(a: Pending, b: Pending, outline: Outline, strip: Int) {
@@ -83,19 +76,9 @@ proof fn places_differ(a: Pending, b: Pending, outline: Outline, strip: Int) {
   claim place_of(a, outline, strip) != place_of(b, outline, strip)
 
   seat_is_in_range(a, outline, strip)
-  seat_is_in_range(b, outline, strip)
   if a.x() == b.x() {
     seats_differ(outline, strip, a.x(), min(a.y(strip), b.y(strip)), max(a.y(strip), b.y(strip)))
-  } else {
-    mul_monotonic(
-      min(a.x(), b.x()) + 1,
-      max(a.x(), b.x()),
-      min(most_per_column, outline.height / 4),
-    )
   }
-
-  unfold place_of(a, outline, strip)
-  unfold place_of(b, outline, strip)
 }
 
 proof fn seats_differ(outline: Outline, strip: Int, x: Int, upper: Int, lower: Int) {
@@ -105,6 +88,8 @@ proof fn seats_differ(outline: Outline, strip: Int, x: Int, upper: Int, lower: I
   claim seat_of(outline, strip, x, upper) != seat_of(outline, strip, x, lower)
 
   risers_are_apart(outline, x, upper, lower)
+
+  // Three long risers never fit in 11 rows.
   prove every y in lower - 10..upper { not stairs.is_long(outline, :columns, x, y) } by {
     if stairs.is_long(outline, :columns, x, y) { risers_are_apart(outline, x, y, upper) }
   }
@@ -119,9 +104,4 @@ proof fn risers_are_apart(outline: Outline, x: Int, upper: Int, lower: Int) {
   claim stairs.length_before(outline, :columns, x, lower)
       + stairs.length_after(outline, :columns, x, lower)
     >= 11
-
-  unfold stairs.is_long(outline, :columns, x, upper)
-  unfold stairs.is_long(outline, :columns, x, lower)
-  model.riser_ends_treads(outline, :columns, x, upper)
-  model.riser_ends_treads(outline, :columns, x, lower)
 }

@@ -130,12 +130,6 @@ proof fn corner_is_right(
   spec (u, v) = (tile_width * word + x, tile_height * strip + y)
   claim corner_in(along, across, axis, x, y, line)
     == outline.corner(axis, line_of(axis, u, v) + line, position_of(axis, u, v))
-
-  unfold corner_in(along, across, axis, x, y, line)
-  unfold Layer { outline, axis, kind: :breaks }.is_in_patch(along, strip, word, top, bottom)
-  unfold Layer { outline, axis: other(axis), kind: :breaks }.is_in_patch(
-    across, strip, word, top, bottom,
-  )
 }
 
 pub proof fn pixel_has_edges(
@@ -167,11 +161,6 @@ pub proof fn pixel_has_edges(
   corner_is_right(along, across, outline, axis, strip, word, top, bottom, x, y, -1)
   corner_is_right(along, across, outline, axis, strip, word, top, bottom, x, y, 0)
   corner_is_right(along, across, outline, axis, strip, word, top, bottom, x, y, 1)
-  corner_is_right(along, across, outline, axis, strip, word, top, bottom, x, y, 2)
-  unfold outline.is_straight(axis, line, at)
-  unfold outline.is_straight(axis, line + 1, at)
-  unfold outline.is_falling(axis, line, at)
-  unfold outline.is_rising(axis, line, at)
 }
 
 proof fn tile_has_edges(
@@ -210,10 +199,6 @@ proof fn tile_has_edges(
   } by {
     pixel_has_edges(along, across, outline, axis, strip, word, -tile_height, bottom, x, y)
   }
-
-  unfold Layer { outline, axis, kind: :straight }.is_in_tile(straight, strip, word)
-  unfold Layer { outline, axis, kind: :falling }.is_in_tile(falling, strip, word)
-  unfold Layer { outline, axis, kind: :rising }.is_in_tile(rising, strip, word)
 }
 
 proof fn blank_tile_has_no_edges(
@@ -231,17 +216,6 @@ proof fn blank_tile_has_no_edges(
     show_breaks(along, across, outline, axis, strip, word, -tile_height, bottom)
   require every y in 0..tile_height { along.center()[y] == 0 and across.center()[y] == 0 }
   claim are_edges(blank, blank, blank, outline, axis, strip, word)
-
-  prove every y in 0..tile_height {
-    every x in 0..tile_width {
-      not corner_in(along, across, axis, x, y, 0).is_straight()
-        and not falls_in(along, across, axis, x, y)
-        and not rises_in(along, across, axis, x, y)
-    }
-  } by {
-    prove not has_pixel(along.center(), x, y) and not has_pixel(across.center(), x, y)
-    unfold corner_in(along, across, axis, x, y, 0)
-  }
 
   tile_has_edges(along, across, blank, blank, blank, outline, axis, strip, word)
 }

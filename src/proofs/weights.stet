@@ -54,16 +54,11 @@ proof fn stays_tidy(strip: StripWeights, before: StripWeights, word: Int, groups
   require replaces_touched(strip.touched, before.touched, word, groups),
     is_marked_in(strip.tiles[word], groups)
   claim strip.is_tidy()
-
-  unfold strip.is_tidy()
-  unfold before.is_tidy()
 }
 
 proof fn untouched_tile_is_empty(strip: StripWeights, word: Int) {
   require strip.is_tidy(), 0 <= word < strip.tiles.size
   claim is_marked_in(strip.tiles[word], strip.touched_in(word))
-
-  unfold strip.is_tidy()
 }
 
 // One weight of a pixel, from the weights of its tile.
@@ -100,20 +95,6 @@ proof fn no_weights_are_short(groups: Groups, outline: Outline, strip: Int, word
   require Spot { outline, axis: :rows, strip, word }.has_no_short_ramps()
   require Spot { outline, axis: :columns, strip, word }.has_no_short_ramps()
   claim are_short(groups, outline, strip, word)
-
-  prove every y in 0..tile_height {
-    every x in 0..tile_width {
-      every side in 0..4 {
-        weight_in(groups, x, y, side)
-          == short_side(outline, tile_width * word + x, tile_height * strip + y, side)
-      }
-    }
-  } by {
-    unfold weight_in(groups, x, y, side)
-    prove Spot { outline, axis: axis_of(side), strip, word }.short_weight(x, y, side % 2) == 0
-  }
-
-  unfold are_short(groups, outline, strip, word)
 }
 
 spec fn name_short_weights(codes: Codes, spot: Spot, edge: Int) -> Bool {
@@ -147,15 +128,10 @@ proof fn codes_are_short(
     }
   } by {
     (index, k) = (groups_per_word * y + x / group_size, 4 * (x % group_size) + side)
-    unfold weight_in(groups, x, y, side)
     prove groups[index][k] == short_ramps.weight_of[code_at(sides[side], x, y)] by {
       unfold spread.is_spread(groups[index], sides, index)
     }
-
-    cases side
   }
-
-  unfold are_short(groups, outline, strip, word)
 }
 
 spec fn is_within(part: Tile, whole: Tile) -> Bool {
@@ -181,45 +157,17 @@ spec fn are_groups_with(groups: Tile, pixels: Tile) -> Bool {
   }
 }
 
-proof fn bytes_make_group(word: u64, part: Int) {
-  require 0 <= part < groups_per_word
-  claim u16.wrap(word >> (group_size * part))
-    == u8.wrap(word >> (16 * part)) + 256 * u8.wrap(word >> (16 * part + 8))
-
-  cases part
-}
-
-proof fn flags_gather(flags: [u8; 64], at: Int, part: Int) {
-  require 0 <= at <= 56, 0 <= part < groups_per_word
-  require flags[at] <= 1, flags[at + 2] <= 1, flags[at + 4] <= 1, flags[at + 6] <= 1
-  require flags[at + 1] == 0, flags[at + 3] == 0, flags[at + 5] == 0, flags[at + 7] == 0
-
-  spec pairs = flags.load_le64(at) | (flags.load_le64(at) >> 15)
-  claim has_bit((pairs | (pairs >> 30)) & 15, part) == (flags[at + 2 * part] == 1)
-
-  cases part, flags[at], flags[at + 2], flags[at + 4], flags[at + 6]
-}
-
-proof fn group_has_pixel(pixels: Tile, y: Int, part: Int, x: Int) {
-  require 0 <= y < tile_height, 0 <= part < groups_per_word, 0 <= x < group_size
-  claim has_bit(group_in(pixels, y, part), x) == has_pixel(pixels, group_size * part + x, y)
-}
-
 proof fn uncoded_groups_are_empty(weights: Groups, sides: [Codes; 4], groups: Tile) {
   require every index in 0..groups_per_tile { spread.is_spread(weights[index], sides, index) }
   require are_groups_with(groups, with_codes(sides))
   claim is_marked_in(weights, groups)
 
-  coded = with_codes(sides)
   prove every index in 0..groups_per_tile {
     if not has_bit(groups[index / 4], index % 4) { weights[index] == no_weights }
   } by {
-    unfold spread.is_spread(weights[index], sides, index)
     prove every k in 0..64 { weights[index][k] == 0 } by {
       (x, y) = (group_size * (index % 4) + k / 4, index / 4)
-      group_has_pixel(coded, y, index % 4, k / 4)
       prove every bit in 0..4 { not has_pixel(sides[k % 4][bit], x, y) }
-      prove code_at(sides[k % 4], x, y) == 0 by { unfold code_at(sides[k % 4], x, y) }
     }
   }
 }
