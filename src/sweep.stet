@@ -166,21 +166,34 @@ internal inline fn Sweep.meet(
 
   spec (all, kept) = (pass.start.waiting(), @pending[..pass.kept])
   proof next_stair_is_new(kept, all, i, outline, strip, @end, pass.visited)
-  var pending = copy @pending[i], met: (Int, Stair)? = none, is_passed = false
+  var pending = copy @pending[i]
   riser = Int(pending.riser)
-  if Stair(riser, false, pending.before, pending.after).start() < tile_height {
-    stair = pending.settle(edges, strip)
-    met = (pending.x(), stair)
-    is_passed = stair.end() <= tile_height
-    pass.visited = proof_only(pass.visited.with_key((pending.x(), tile_height * strip + riser)))
+  if Stair(riser, false, pending.before, pending.after).start() >= tile_height {
+    proof one_more_is_visited(
+      kept,
+      all,
+      i,
+      pending.moved_up(),
+      false,
+      outline,
+      strip,
+      @end,
+      pass.visited,
+      pass.visited,
+    )
+    @pending[pass.kept] = pending.moved_up()
+    pass.kept += 1
+    return none
   }
 
-  moved = Pending { ..pending, riser: i8(riser - tile_height) }
+  stair = pending.settle(edges, strip)
+  is_passed = stair.end() <= tile_height
+  pass.visited = proof_only(pass.visited.with_key((pending.x(), tile_height * strip + riser)))
   proof one_more_is_visited(
     kept,
     all,
     i,
-    moved,
+    pending.moved_up(),
     is_passed,
     outline,
     strip,
@@ -188,9 +201,14 @@ internal inline fn Sweep.meet(
     old pass.visited,
     pass.visited,
   )
-  @pending[pass.kept] = moved
+  @pending[pass.kept] = pending.moved_up()
   pass.kept += Int(not is_passed)
-  met
+  (pending.x(), stair)
+}
+
+// Counts the riser's row from the next strip.
+inline fn Pending.moved_up(self) -> Pending {
+  Pending { ..self, riser: i8(Int(@riser) - tile_height) }
 }
 
 internal inline fn Sweep.finish_pass(edit self, pass: Pass, edges: Edges, strip: Int) {
