@@ -68,17 +68,42 @@ The frame is worked through in strips of 8 rows, and only the last 16 strips of 
 | mixing.stet, color.stet | Mix a row's original colors, 16 pixels at a time. |
 | saved_row.stet | Holds a row's new colors until the next row has read the old ones. |
 | blender.stet | Runs those steps in order, each far enough ahead of the next. |
+| smoother.stet | Checks each call, and writes the rows out. |
+| model.stet | Says what the result should be, a pixel at a time. It's never compiled. |
+| scene.stet, layers.stet, proofs/ | Say what each step should hold, and prove that it does. |
 
 ## What's proved, and what's tested
-Proved:
-- `smooth`, `smooth_into` and `smooth_band` never allocate. They're refused exactly when a buffer, the mask or the band doesn't fit, and then they change no pixel. `smooth_in_bands` refuses a frame or a mask that doesn't fit too, and changes no pixel.
+### Proved
+These hold for every frame, size, stride, threshold and mask, and whatever the Smoother was used for before.
 
-Tested, on generated frames:
-- Protected pixels and flat areas never change, and a protected color doesn't spread.
-- A solid upright rectangle of at least 2 by 2 pixels stays exactly as drawn, on any background that it has an edge with all around.
-- Mixing a pixel with four neighbors gives the rounded weighted mean of each channel, which is within the range of those five. That needs the weights of opposite neighbors to add up to less than a half, as those of stairs do.
-- All four calls give the same pixels, which are those of a slow, plain version (tests/plain.tests). The padding between rows is left alone. Parts of the instrument cluster are compared with it too.
+Of the calls (src/smoother.stet):
+- **All four give the same picture,** which is the one that src/model.stet defines. `smooth_band` gives exactly the rows that it's asked for.
+- **Nothing else in a buffer is written,** such as the padding between rows, and nothing but the frame's own pixels affects the result.
+- **They never panic, and always end,** unless your own `finished` does otherwise.
+- **A valid call is accepted.** One is refused exactly when a buffer, the mask or the band doesn't fit, and then it changes no pixel.
+- A band is final when `smooth_in_bands` hands it over. If `finished` fails, the frame is smoothed down to some row, and is as it was from there on.
+- `smooth`, `smooth_into` and `smooth_band` never allocate. The compiler checks that one without a proof.
 
-On a fixed set of edges, lines and discs, tests also show that smoothing removes over half of the squared error against the shapes' true coverage, and usually over 70%.
+Of that picture (proved.stet):
+- **A protected pixel never changes,** and nor does one that looks like each of its four neighbors.
+- **No color is invented or spread.** Each channel stays within those of the pixel and its neighbors that aren't protected. A protected pixel still counts when steps are found and measured.
+- **An upright rectangle stays exactly as drawn,** and its color doesn't spread. It has to be at least 2 by 2 pixels, with no edge inside it, and an edge all around it except at the frame's border.
 
-Indexes and arithmetic that the compiler can't prove safe are checked at run time. It isn't proved that those checks never fail, or that every loop ends.
+Of the parts:
+- The mix is the rounded weighted mean of each channel, and invents no color (src/color.stet). That needs the weights of opposite sides to add up to less than a half. The weights that it's really given always do, and no sum of them wraps.
+- A mask protects exactly the pixels in the frame that it was asked to, since it was made or cleared. Its methods never panic (src/mask.stet).
+- Making a Smoother or a Mask of up to 16 million pixels each way never panics, though it may run out of memory. A size that's too large for any memory may panic.
+
+### Where the proofs stop
+- They don't say that the model's picture looks good. That a slanted edge gets closer to its line is only tested, and so is which shapes count as stairs.
+- They're about the source, and trust the compiler and std. The vector instructions that it becomes are only tested, on the processor that runs the tests.
+- It's only tested that `smooth_in_bands` hands over every band once, in order and at the height that you asked for, and that a refusal names the right `Error`.
+- Many checks of indexes and sums are still compiled in, and `stet add` counts them as unproved guards. It's proved that none can fail in the four calls or in a mask's methods.
+
+### Tested
+- On generated frames, all four calls give the pixels of a slow, plain version that shares no code with the package or the model (tests/plain.tests). Parts of the instrument cluster are compared with it too, and the promises above are also tested directly.
+- On a fixed set of edges, lines and discs, smoothing removes over half of the squared error against the shapes' true coverage, and usually over 70%.
+- Several threads can make the bands of one frame at once, and 4K frames come out the same in place, in a separate buffer and in bands.
+- A program that imports the package can prove that its own call of `smooth` never panics (test/importer.sh). One that makes no such claim has nothing to prove.
+
+`stet prove` takes about 40 seconds on four cores the first time, and a few seconds after a small change.
