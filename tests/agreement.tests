@@ -170,7 +170,11 @@ test "in place, each band is final when it's handed over" (seed: u64) {
   smoother.smooth_in_bands(edit frame, band_height, (top, band) => {
     expect top == rows_seen and top < picture.height
     rows_seen += min(band_height, picture.height - top)
-    expect band == expected[top * stride..(rows_seen - 1) * stride + picture.width]
+    if picture.width == 0 {
+      expect band == []
+    } else {
+      expect band == expected[top * stride..(rows_seen - 1) * stride + picture.width]
+    }
   }, mask)
 
   expect rows_seen == picture.height and frame == expected
