@@ -67,3 +67,13 @@ test "so is one that's all padding" {
   expect smoother.smooth_band(List.filled(87, u32(2)), 20, 22, edit frame) succeeds
   expect frame == List.filled(87, u32(1))
 }
+
+test "a frame with no columns is done at once, however many rows it has" {
+  height = 1 << 50
+  var smoother = Smoother(0, height), frame = List<u32>(), tops = List<Int>()
+  smoother.smooth(edit frame)
+  smoother.smooth_into([], edit frame)
+  smoother.smooth_band([], 1, height, edit frame)
+  smoother.smooth_in_bands(edit frame, height - 1, (top, _) => tops.push(top))
+  expect tops == [0, height - 1]
+}
