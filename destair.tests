@@ -77,3 +77,27 @@ test "a frame with no columns is done at once, however many rows it has" {
   smoother.smooth_in_bands(edit frame, height - 1, (top, _) => tops.push(top))
   expect tops == [0, height - 1]
 }
+
+// No machine has the time or the memory to spend any on each pixel of a side that's this long.
+type Endless = Int where 1 << 44 <= it <= 1 << 56
+
+test "a frame with no pixels costs nothing, whatever its other side" (
+  side: Endless,
+  is_wide: Bool,
+  is_masked: Bool,
+) {
+  (width, height) = if is_wide { (side, 0) } else { (0, side) }
+  var smoother = Smoother(width, height), frame = List<u32>(), bands = 0
+  var mask: Mask? = none
+  if is_masked {
+    var all = Mask(width, height)
+    all.protect_rectangle(0, 0, width, height)
+    mask = all
+  }
+
+  smoother.smooth(edit frame, mask)
+  smoother.smooth_into([], edit frame, mask)
+  smoother.smooth_band([], height / 2, height, edit frame, mask)
+  smoother.smooth_in_bands(edit frame, max(height / 3, 1), (_, _) => { bands += 1 }, mask)
+  expect bands == height.ceil_div(max(height / 3, 1))
+}
