@@ -24,4 +24,5 @@
 - A mask only stops blending. The pixels under it still count when steps are found and measured.
 - The parts of a protected rectangle that are outside the frame are ignored.
 - The rest of the buffer, such as the padding between rows, may be read, and its colors are ignored.
-- A frame with no pixels is accepted with any buffer, even if it has a stride, and so is an empty range of rows. If it has rows but no columns, its bands are handed over with no pixels.
+- A frame with no pixels is accepted with any buffer, even if it has a stride, and takes no time or memory however long its other side is. If it has rows but no columns, its bands are still handed over, with no pixels.
+- An empty range of rows is accepted with any output buffer.

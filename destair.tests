@@ -91,7 +91,7 @@ test "a frame with no pixels costs nothing, whatever its other side" (
   var mask: Mask? = none
   if is_masked {
     var all = Mask(width, height)
-    all.protect_rectangle(0, 0, width, height)
+    for corner in [-1, 0] { all.protect_rectangle(corner, corner, width, height) }
     mask = all
   }
 

@@ -50,7 +50,7 @@ pub fn Blender.new(width: Size, height: Size, threshold: u8) -> Blender {
 
 // Gets ready to blend the band of a frame's rows from `top` up to `bottom`.
 internal fn Blender.start(edit self, pixels: [u32], layout: Layout, top: Size, bottom: Size) {
-  require top < bottom <= layout.height
+  require top < bottom <= layout.height, layout.width > 0
   proved require @is_ready(layout.width, layout.height), layout.fits(pixels)
   claim never panics
   claim terminates

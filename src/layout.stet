@@ -4,6 +4,8 @@ import ./model { Picture }
 // row to the start of the next.
 pub data Layout { width: Size, height: Size, stride: Size } where width <= stride
 
+pub inline fn Layout.is_empty(self) -> Bool { @width == 0 or @height == 0 }
+
 // Whether a buffer holds every row. The last row needs no padding after it, so a frame can be a
 // window that ends at the bottom of a larger one.
 pub fn Layout.fits(self, pixels: [u32]) -> Bool {

@@ -4,7 +4,9 @@ import ./tile { Patch, Tile, blank, tile_height, tile_width }
 // Has a bit for each pixel of a frame, which is set if the pixel is protected. The tiles are in
 // strips, with a border of blank ones all around. Neighboring strips share the one between them.
 pub type Mask { tiles: List<Tile>, columns: Size, rows: Size }
-  claim @tiles.size == (@rows.ceil_div(tile_height) + 2) * pitch_for(@columns) + 1
+  claim if @columns > 0 and @rows > 0 {
+    @tiles.size == (@rows.ceil_div(tile_height) + 2) * pitch_for(@columns) + 1
+  }
   claim every pub method { @columns == old @columns and @rows == old @rows }
 
 // Makes a mask that protects nothing yet.
@@ -14,6 +16,7 @@ pub fn Mask.new(width: Size, height: Size) -> Mask {
     every v: Int { not result.is_protected(u, v) }
   }
 
+  if width == 0 or height == 0 { return Mask { tiles: [], columns: width, rows: height } }
   size = (height.ceil_div(tile_height) + 2) * pitch_for(width) + 1
   Mask { tiles: List.filled(size, blank), columns: width, rows: height }
 }
@@ -60,7 +63,7 @@ pub fn Mask.protect_rectangle(edit self, x: Int, y: Int, width: Size, height: Si
     }
   }
 
-  if x >= @columns or y >= @rows { return }
+  if max(x, 0) >= @columns or max(y, 0) >= @rows { return }
 
   var at = max(x, 0)
   (right, bottom) = (min(x + width, @columns), min(y + height, @rows))
@@ -112,7 +115,7 @@ pub fn Mask.clear(edit self) {
 
 // Returns the protected pixels in a strip and around it.
 internal inline fn surroundings(mask: Mask, strip: Int, words: Size) -> Patch {
-  proved require words == mask.width().ceil_div(tile_width),
+  proved require 0 < words == mask.width().ceil_div(tile_width),
     0 <= tile_height * strip < mask.height()
   claim result.spans(words)
   claim every y in -1..tile_height + 1 {

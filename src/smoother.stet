@@ -27,8 +27,8 @@ Error is Shown {
 // Holds the working memory for frames of one size. Nothing carries over from one call to the next.
 pub type Smoother { layout: Layout, blender: Blender, current: SavedRow, next: SavedRow }
   claim @layout.width > 0 or @layout.stride == 0
-  claim @blender.is_ready(@layout.width, @layout.height)
-  claim @current.has_room(@layout.width) and @next.has_room(@layout.width)
+  claim @layout.is_empty() or @blender.is_ready(@layout.width, @layout.height)
+  claim @layout.is_empty() or (@current.has_room(@layout.width) and @next.has_room(@layout.width))
   claim every pub method {
     @layout == old @layout and @threshold() == (old self).threshold()
   }
@@ -52,11 +52,14 @@ pub fn Smoother.new(
   // Rows with no pixels take no room, however far apart they are.
   row_step = if width == 0 { 0 } else { stride else width }
   if row_step < width { fail :stride_too_small }
+
+  // A frame with no rows needs no working memory, however wide it is.
+  columns = if height == 0 { 0 } else { width }
   Smoother {
     layout: Layout { width, height, stride: row_step },
-    blender: Blender(width, height, threshold),
-    current: SavedRow(width),
-    next: SavedRow(width),
+    blender: Blender(columns, height, threshold),
+    current: SavedRow(columns),
+    next: SavedRow(columns),
   }
 }
 
@@ -100,7 +103,10 @@ pub fn Smoother.smooth_in_bands<E>(
   proof nothing_is_written(self, frame, frame, protected, 0)
   @check(frame, protected)
   if band_height < 1 { fail Error.bad_band }
-  if @layout.height == 0 { return }
+  if @layout.is_empty() {
+    for top in 0..@layout.height by band_height { finished(top, []) }
+    return
+  }
 
   proof layouts.buffer_shows_picture(@layout, frame)
   @blender.start(frame, @layout, 0, @layout.height)
@@ -183,7 +189,7 @@ pub fn Smoother.smooth_band(
   band = Layout { ..@layout, height: bottom - top }
   if not band.fits(output) { fail :output_too_small }
   proof nothing_is_written(self, output, frame, protected, top)
-  if top == bottom { return }
+  if band.is_empty() { return }
 
   proof layouts.buffer_shows_picture(@layout, frame)
   @blender.start(frame, @layout, top, bottom)

@@ -375,7 +375,7 @@ internal simd fn StripWeights.leave_out(
   proved require @is_ready(outline.width),
     @is_whole(outline, strip, :rows),
     @is_whole(outline, strip, :columns)
-  proved require protected.width() == outline.width,
+  proved require 0 < protected.width() == outline.width,
     protected.height() == outline.height,
     0 <= tile_height * strip < outline.height
   claim never panics

@@ -22,6 +22,7 @@ pub spec fn Blender.is_ready(self, width: Int, height: Int) -> Bool {
 spec fn Blender.is_set_up(self, layout: Layout) -> Bool {
   scene = @breaks.scene
   @is_ready(layout.width, layout.height)
+    and layout.width > 0
     and scene.picture.width == layout.width
     and scene.picture.height == layout.height
     and scene.threshold == @breaks.threshold
