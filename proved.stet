@@ -60,6 +60,76 @@ pub fn pixel_of_band(
   band[at]
 }
 
+// A function's claims can't say what it gives a closure, so this passes one to the real call. It
+// returns whether each band starts `band_height` rows after the one before, down to the last row.
+pub fn bands_come_in_order(
+  layout: Layout,
+  edit frame: [u32],
+  protected: Mask,
+  band_height: Size,
+) -> Bool {
+  require layout.fits(frame), protected.width() == layout.width, protected.height() == layout.height
+  require band_height >= 1
+  claim succeeds and result
+
+  var smoother = Smoother(layout.width, layout.height, stride: layout.stride)
+  var next = 0, is_in_order = true
+  smoother.smooth_in_bands(edit frame, band_height, (top, _) => {
+    invariant is_in_order and next == min(top, layout.height)
+
+    is_in_order = is_in_order and top == next and top < layout.height
+    next = min(top + band_height, layout.height)
+  }, protected)
+
+  is_in_order and next == layout.height
+}
+
+pub data Band { top: Int, pixels: List<u32> }
+
+// This one's closure fails when it's given the band that has some row, and the band is returned.
+// Without it, nothing would be proved of a closure that fails.
+pub fn stop_at_row(
+  layout: Layout,
+  threshold: u8,
+  edit frame: [u32],
+  protected: Mask,
+  band_height: Size,
+  row: Size,
+) -> Band? {
+  require layout.fits(frame), protected.width() == layout.width, protected.height() == layout.height
+  require band_height >= 1, layout.width > 0, row < layout.height
+  claim succeeds and result is some(band) and band.top <= row < band.top + band_height
+
+  // The band is just its own rows of the frame, which is smoothed down to there and no farther.
+  claim if succeeds and result is some(band) {
+    bottom = min(band.top + band_height, layout.height)
+    band.pixels == frame[band.top * layout.stride..(bottom - 1) * layout.stride + layout.width]
+  }
+
+  claim if succeeds and result is some(band) {
+    every i in 0..frame.size {
+      (x, y) = (i % layout.stride, i / layout.stride)
+      frame[i]
+        == if x < layout.width and y < min(band.top + band_height, layout.height) {
+          layout.picture_in(old frame).smoothed(threshold, protected, x, y)
+        } else {
+          (old frame)[i]
+        }
+    }
+  }
+
+  var smoother = Smoother(layout.width, layout.height, threshold, layout.stride)
+  smoother.smooth_in_bands(edit frame, band_height, (top, pixels) => {
+    invariant top <= row
+
+    if row < top + band_height { fail Band { top, pixels } }
+  }, protected) catch Band(band) {
+    return band
+  }
+
+  none
+}
+
 // Two buffers that have the same pixels hold the same picture, whatever else is in them.
 pub proof fn padding_never_matters(layout: Layout, a: [u32], b: [u32]) {
   require every y in 0..layout.height {

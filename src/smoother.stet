@@ -117,6 +117,7 @@ pub fn Smoother.smooth_in_bands<E>(
     invariant @blender.has_reached(@layout, protected, min(y, @layout.height - 1))
     invariant @current.has_room(@layout.width) and @next.has_room(@layout.width)
     invariant y == @layout.height or @current.holds(Goal { ..job, y })
+    invariant top <= y < top + band_height and (y < @layout.height or top == y)
 
     // A row is written only once the next has been blended, which is the last that reads it. So
     // every color that's mixed is an original one.
