@@ -80,7 +80,7 @@ Of the calls (src/smoother.stet):
 - **All four give the same picture,** which is the one that src/model.stet defines. `smooth_band` gives exactly the rows that it's asked for.
 - **Nothing else in a buffer is written,** such as the padding between rows, and nothing but the frame's own pixels affects the result.
 - **They never panic, and always end,** unless your own `finished` does otherwise.
-- **A valid call is accepted.** One is refused exactly when a buffer, the mask or the band doesn't fit, and then it changes no pixel.
+- **A valid call is accepted.** One is refused exactly when a buffer, the mask or the band doesn't fit. It then changes no pixel, and its `Error` names something that doesn't.
 - **`smooth_in_bands` hands over every band once,** in order and at the height that you asked for, with just its own rows, which are final. If `finished` fails, so does the call, and the frame is smoothed down to the end of that band and is as it was from there on. That's proved for the closures in proved.stet, which count the bands, and fail at any one of them.
 - `smooth`, `smooth_into` and `smooth_band` never allocate. The compiler checks that one without a proof.
 
@@ -97,7 +97,6 @@ Of the parts:
 ### Where the proofs stop
 - They don't say that the model's picture looks good. That a slanted edge gets closer to its line is only tested, and so is which shapes count as stairs.
 - They're about the source, and trust the compiler and std. The vector instructions that it becomes are only tested, on the processor that runs the tests.
-- It's only tested that a refusal names the right `Error`.
 - Many checks of indexes and sums are still compiled in, and `stet add` counts them as unproved guards. It's proved that none can fail in the four calls or in a mask's methods.
 
 ### Tested

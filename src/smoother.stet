@@ -1,7 +1,7 @@
 // Checks each call, and takes a frame through the blender a row at a time.
 part proofs/smoother
 
-import ./blender { Blender }
+import ./blender { Blender, suits }
 import ./layout as layouts { Layout }
 import ./mask { Mask }
 import ./mixing { Goal }
@@ -42,6 +42,7 @@ pub fn Smoother.new(
   stride: Size? = none,
 ) -> Smoother fails Error {
   claim fails == (stride is some(given) and given < width)
+  claim succeeds or fails :stride_too_small
   claim if succeeds {
     result.layout.width == width and result.layout.height == height
   }
@@ -69,7 +70,10 @@ pub fn Smoother.smooth(edit self, edit frame: [u32], protected: read Mask? = non
   claim never panics
   claim terminates
   claim fails == not @accepts(old frame, protected)
-  claim if fails { frame == old frame }
+  claim if fails error {
+    frame == old frame and @is_at_fault(error, old frame, protected)
+  }
+
   claim if succeeds {
     @has_smoothed(frame, old frame, old frame, protected, 0, @layout.height)
   }
@@ -91,6 +95,10 @@ pub fn Smoother.smooth_in_bands<E>(
   claim never panics
   claim terminates
   claim if is_valid { never fails Error } else { fails Error and frame == old frame }
+  claim if fails Error(error) {
+    @is_at_fault(error, old frame, protected) or (error is :bad_band and band_height < 1)
+  }
+
   claim if succeeds {
     @has_smoothed(frame, old frame, old frame, protected, 0, @layout.height)
   }
@@ -156,6 +164,11 @@ pub fn Smoother.smooth_into(
   claim terminates
   claim fails == not (@accepts(frame, protected) and @holds(old output, @layout.height))
   claim if fails { output == old output }
+  claim if fails error {
+    @is_at_fault(error, frame, protected)
+      or (error is :output_too_small and not @holds(output, @layout.height))
+  }
+
   claim if succeeds {
     @has_smoothed(output, old output, frame, protected, 0, @layout.height)
   }
@@ -181,6 +194,12 @@ pub fn Smoother.smooth_band(
       and 0 <= top <= bottom <= @layout.height
       and @holds(old output, bottom - top))
   claim if fails { output == old output }
+  claim if fails error {
+    @is_at_fault(error, frame, protected)
+      or (error is :bad_band and not (0 <= top <= bottom <= @layout.height))
+      or (error is :output_too_small and not @holds(output, bottom - top))
+  }
+
   claim if succeeds {
     @has_smoothed(output, old output, frame, protected, top, bottom)
   }
@@ -231,12 +250,13 @@ inline fn holds(fact: ProofOnly<Bool>) {
 // The claims above are written in terms of these definitions, which are never compiled.
 
 spec fn Smoother.accepts(self, frame: [u32], protected: read Mask?) -> Bool {
-  @holds(frame, @layout.height)
-    and if protected is some(given) {
-      given.width() == @layout.width and given.height() == @layout.height
-    } else {
-      true
-    }
+  @holds(frame, @layout.height) and suits(protected, @layout)
+}
+
+// Whether an error names something that really is wrong with a frame or its mask.
+spec fn Smoother.is_at_fault(self, error: Error, frame: [u32], protected: read Mask?) -> Bool {
+  (error is :frame_too_small and not @holds(frame, @layout.height))
+    or (error is :wrong_mask_size and not suits(protected, @layout))
 }
 
 spec fn Smoother.holds(self, buffer: [u32], rows: Int) -> Bool {
