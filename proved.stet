@@ -214,8 +214,22 @@ pub spec fn Rectangle.contains(self, x: Int, y: Int) -> Bool {
   @left <= x < @right and @top <= y < @bottom
 }
 
-// Whether a rectangle of at least 2 by 2 pixels is drawn in a picture. Its pixels look like their
-// neighbors inside it, and differ from those outside. It may touch the frame's border.
+pub spec fn Rectangle.is_on_rim(self, x: Int, y: Int) -> Bool {
+  x == @left or x + 1 == @right or y == @top or y + 1 == @bottom
+}
+
+// Whether one of its pixels looks like its neighbors inside it, and differs from those outside.
+pub spec fn Rectangle.is_plain_at(self, picture: Picture, threshold: u8, x: Int, y: Int) -> Bool {
+  every side in 0..4 {
+    (u, v) = (beside_x(x, side), beside_y(y, side))
+    if picture.contains(u, v) {
+      differ(picture.at(x, y), picture.at(u, v), threshold) != @contains(u, v)
+    }
+  }
+}
+
+// Whether a rectangle of at least 2 by 2 pixels is drawn in a picture. It may touch the frame's
+// border, and have anything drawn on it that keeps clear of its rim.
 pub spec fn Rectangle.is_drawn_in(self, picture: Picture, threshold: u8) -> Bool {
   0 <= @left
     and @left + 2 <= @right <= picture.width
@@ -223,12 +237,7 @@ pub spec fn Rectangle.is_drawn_in(self, picture: Picture, threshold: u8) -> Bool
     and @top + 2 <= @bottom <= picture.height
     and every y in @top..@bottom {
       every x in @left..@right {
-        every side in 0..4 {
-          (u, v) = (beside_x(x, side), beside_y(y, side))
-          if picture.contains(u, v) {
-            differ(picture.at(x, y), picture.at(u, v), threshold) != @contains(u, v)
-          }
-        }
+        not @is_on_rim(x, y) or @is_plain_at(picture, threshold, x, y)
       }
     }
 }
@@ -242,10 +251,16 @@ pub proof fn rectangle_never_changes(
   y: Int,
 ) {
   require rectangle.is_drawn_in(picture, threshold), rectangle.contains(x, y)
+  require rectangle.is_on_rim(x, y) or rectangle.is_plain_at(picture, threshold, x, y)
   claim picture.smoothed(threshold, protected, x, y) == picture.at(x, y)
 
-  prove every side in 0..4 { picture.outline(threshold).side_weight(x, y, side) == 0 } by {
-    no_weight_touches_rectangle(picture, threshold, rectangle, x, y, side)
+  prove rectangle.is_plain_at(picture, threshold, x, y)
+
+  model.shares_need_breaks(picture, threshold, protected, x, y)
+  prove every side in 0..4 { picture.outline(threshold).share(protected, x, y, side) == 0 } by {
+    if not rectangle.contains(beside_x(x, side), beside_y(y, side)) {
+      no_weight_crosses_rim(picture, threshold, rectangle, x, y, side)
+    }
   }
 
   model.unshared_pixel_stays(picture, threshold, protected, x, y)
@@ -263,7 +278,7 @@ pub proof fn rectangle_never_spreads(
   low: Int,
   high: Int,
 ) {
-  require rectangle.is_drawn_in(picture, threshold)
+  require rectangle.is_drawn_in(picture, threshold), not rectangle.contains(x, y)
   require 0 <= k < 4, low <= channel(picture.at(x, y), k) <= high
   require every side in 0..4 {
     (u, v) = (beside_x(x, side), beside_y(y, side))
@@ -279,7 +294,7 @@ pub proof fn rectangle_never_spreads(
       picture.outline(threshold).side_weight(x, y, side) == 0
     }
   } by {
-    no_weight_touches_rectangle(picture, threshold, rectangle, x, y, side)
+    no_weight_crosses_rim(picture, threshold, rectangle, x, y, side)
   }
 
   model.shares_need_breaks(picture, threshold, protected, x, y)

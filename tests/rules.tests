@@ -68,6 +68,28 @@ test "an upright rectangle stays sharp on any background" (seed: u64) {
   }
 }
 
+test "so does a panel with shapes drawn on it" (seed: u64) {
+  var rng = random.new(seed)
+  (width, height) = (rng.between(8, 90), rng.between(8, 30))
+  shapes = pictures.shapes(width, height, edit rng)
+
+  // The rim is 2 pixels in from the frame's border, and the shapes on the panel start at 4.
+  picture = paint(width, height, (x, y) => match depth(width, height, x, y) {
+    0 | 1 => shapes.at(x, y) & 0x00ff_ffff
+    2 | 3 => 0xff80_8080
+    else => shapes.at(x, y) | 0xff00_0000
+  })
+
+  for i, color in picture.smoothed().pixels {
+    inset = depth(width, height, i % width, i / width)
+    expect color >> 24 == picture.pixels[i] >> 24 and (inset != 2 or color == 0xff80_8080)
+  }
+}
+
+fn depth(width: Int, height: Int, x: Int, y: Int) -> Int {
+  min(min(x, width - 1 - x), min(y, height - 1 - y))
+}
+
 test "a square stays sharp whatever touches its corner" {
   for bits in 0..1 << 12 {
     picture = paint(4, 4, (x, y) => {

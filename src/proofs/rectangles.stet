@@ -4,7 +4,7 @@ part of proved
 import ../model { Outline, axis_of }
 import ../tile { Axis, line_of, position_of }
 
-proof fn no_weight_touches_rectangle(
+proof fn no_weight_crosses_rim(
   picture: Picture,
   threshold: u8,
   rectangle: Rectangle,
@@ -13,7 +13,7 @@ proof fn no_weight_touches_rectangle(
   side: Int,
 ) {
   require rectangle.is_drawn_in(picture, threshold), 0 <= side < 4
-  require rectangle.contains(x, y) or rectangle.contains(beside_x(x, side), beside_y(y, side))
+  require rectangle.contains(x, y) != rectangle.contains(beside_x(x, side), beside_y(y, side))
   claim picture.outline(threshold).side_weight(x, y, side) == 0
 
   (outline, axis) = (picture.outline(threshold), axis_of(side))
@@ -51,7 +51,7 @@ proof fn no_weight_touches_rectangle(
 }
 
 // Whether a rectangle of lines and positions has breaks all around it, except at the frame's
-// border, and none inside.
+// border, and none between its rim and the rest of it.
 spec fn has_plain_sides(outline: Outline, axis: Axis, lines: Rectangle) -> Bool {
   lines.top + 2 <= lines.bottom
     and lines.left + 2 <= lines.right
@@ -62,13 +62,17 @@ spec fn is_plain_line(outline: Outline, axis: Axis, lines: Rectangle, line: Int)
   opaque
 
   (every at in lines.left..lines.right {
-    outline.along(axis, line, at) == (line == lines.top and line > 0)
-      and outline.along(axis, line + 1, at)
-        == (line + 1 == lines.bottom and line + 1 < line_of(axis, outline.width, outline.height))
+    not lines.is_on_rim(at, line) or is_plain_pixel(outline, axis, lines, line, at)
   })
-    and (every at in lines.left + 1..lines.right { not outline.across(axis, line, at) })
     and (outline.across(axis, line, lines.left) or is_border(outline, axis, lines.left))
     and (outline.across(axis, line, lines.right) or is_border(outline, axis, lines.right))
+}
+
+spec fn is_plain_pixel(outline: Outline, axis: Axis, lines: Rectangle, line: Int, at: Int) -> Bool {
+  outline.along(axis, line, at) == (line == lines.top and line > 0)
+    and outline.along(axis, line + 1, at)
+      == (line + 1 == lines.bottom and line + 1 < line_of(axis, outline.width, outline.height))
+    and (at == lines.left or not outline.across(axis, line, at))
 }
 
 spec fn is_border(outline: Outline, axis: Axis, at: Int) -> Bool {
@@ -100,10 +104,7 @@ proof fn rectangle_has_plain_sides(
   outline = picture.outline(threshold)
   prove every line in lines.top..lines.bottom { is_plain_line(outline, axis, lines, line) } by {
     prove every at in lines.left..lines.right {
-      outline.along(axis, line, at) == (line == lines.top and line > 0)
-        and outline.along(axis, line + 1, at)
-          == (line + 1 == lines.bottom and line + 1 < line_of(axis, outline.width, outline.height))
-        and (at == lines.left or not outline.across(axis, line, at))
+      if lines.is_on_rim(at, line) { is_plain_pixel(outline, axis, lines, line, at) }
     } by {
       breaks_around(
         picture,
@@ -133,6 +134,7 @@ proof fn rectangle_has_plain_sides(
 
 proof fn breaks_around(picture: Picture, threshold: u8, rectangle: Rectangle, x: Int, y: Int) {
   require rectangle.is_drawn_in(picture, threshold), rectangle.contains(x, y)
+  require rectangle.is_on_rim(x, y)
 
   spec outline = picture.outline(threshold)
   claim outline.has_break(:rows, x, y) == (y == rectangle.top and y > 0)
@@ -161,7 +163,8 @@ proof fn no_ramp_along(
   edge: Int,
 ) {
   require has_plain_sides(outline, axis, lines), 0 <= edge <= 1
-  require lines.left <= position < lines.right, lines.top <= line + edge <= lines.bottom
+  require lines.left <= position < lines.right,
+    line + edge == lines.top or line + edge == lines.bottom
   claim outline.ramp(axis, line, at, position, edge) == 0
 
   inside = min(line + edge, lines.bottom - 1)
@@ -175,8 +178,5 @@ proof fn no_ramp_along(
 
   // A ramp would have to lie along the top or the bottom, and come from a riser at a corner. But
   // the side carries on past the next line there, so it's no riser.
-  if outline.ramp(axis, line, at, position, edge) != 0 {
-    prove line + edge == lines.top or line + edge == lines.bottom
-    prove lines.left <= at <= lines.right
-  }
+  if outline.ramp(axis, line, at, position, edge) != 0 { prove lines.left <= at <= lines.right }
 }
