@@ -88,6 +88,7 @@ Of that picture (proved.stet):
 - **A protected pixel never changes,** and nor does one that looks like each of its four neighbors.
 - **No color is invented or spread.** Each channel stays within those of the pixel and its neighbors that aren't protected. A protected pixel still counts when steps are found and measured.
 - **An upright rectangle stays exactly as drawn,** and its color doesn't spread. It has to be at least 2 by 2 pixels, with an edge all around it except at the frame's border. Anything may be drawn on it that keeps clear of its outermost pixels, and then only the pixels along those shapes' edges can change.
+- **A square corner's pixel never changes,** in any shape, such as bars that join or a window that's partly hidden. Both of its sides have to be at least 2 pixels long.
 
 Of the parts:
 - The mix is the rounded weighted mean of each channel, and invents no color (src/color.stet). That needs the weights of opposite sides to add up to less than a half. The weights that it's really given always do, and no sum of them wraps.

@@ -301,3 +301,33 @@ pub proof fn rectangle_never_spreads(
   model.mean_is_between(picture, threshold, protected, x, y, k, low, high)
   model.smoothed_has_means(picture, threshold, protected, x, y)
 }
+
+// A shape has a square corner at (x, y) if two of its sides meet there, and each is at least 2
+// pixels long. `dx` and `dy` point into the shape. The rest of it may be hidden, or join another.
+pub proof fn square_corner_never_changes(
+  picture: Picture,
+  threshold: u8,
+  protected: read Mask?,
+  x: Int,
+  y: Int,
+  dx: Int,
+  dy: Int,
+) {
+  require dx.abs() == 1, dy.abs() == 1
+  require picture.contains(x - 1, y - 1), picture.contains(x + 1, y + 1)
+  require not differ(picture.at(x, y), picture.at(x + dx, y), threshold),
+    not differ(picture.at(x, y), picture.at(x, y + dy), threshold)
+  require differ(picture.at(x, y), picture.at(x, y - dy), threshold),
+    differ(picture.at(x + dx, y), picture.at(x + dx, y - dy), threshold)
+  require differ(picture.at(x, y), picture.at(x - dx, y), threshold),
+    differ(picture.at(x, y + dy), picture.at(x - dx, y + dy), threshold)
+  claim picture.smoothed(threshold, protected, x, y) == picture.at(x, y)
+
+  outline = picture.outline(threshold)
+  model.breaks_are_differences(picture, threshold, x, y)
+  model.breaks_are_differences(picture, threshold, x + dx, y)
+  model.breaks_are_differences(picture, threshold, x, y + dy)
+  no_weight_at_corner(outline, :rows, y, x, dy, dx)
+  no_weight_at_corner(outline, :columns, x, y, dx, dy)
+  model.unshared_pixel_stays(picture, threshold, protected, x, y)
+}

@@ -90,6 +90,14 @@ fn depth(width: Int, height: Int, x: Int, y: Int) -> Int {
   min(min(x, width - 1 - x), min(y, height - 1 - y))
 }
 
+test "bars of one color stay sharp side by side, unless their heights differ by one" (seed: u64) {
+  var rng = random.new(seed)
+  bar_width = rng.between(2, 20)
+  tops = List.filled_by(6, _ => [2, 4, 7, 10, 12][rng.below(5)])
+  chart = paint(6 * bar_width, 16, (x, y) => if y >= tops[x / bar_width] { 255 } else { 0 })
+  expect chart.smoothed() == chart and chart.transposed().smoothed() == chart.transposed()
+}
+
 test "a square stays sharp whatever touches its corner" {
   for bits in 0..1 << 12 {
     picture = paint(4, 4, (x, y) => {

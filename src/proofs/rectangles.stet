@@ -180,3 +180,33 @@ proof fn no_ramp_along(
   // the side carries on past the next line there, so it's no riser.
   if outline.ramp(axis, line, at, position, edge) != 0 { prove lines.left <= at <= lines.right }
 }
+
+// The side that runs across a corner pixel's line carries on into the next, so it's no riser. And a
+// ramp from the far end of the other side only comes halfway.
+proof fn no_weight_at_corner(
+  outline: Outline,
+  axis: Axis,
+  line: Int,
+  position: Int,
+  line_step: Int,
+  position_step: Int,
+) {
+  spec (outer, inner) = (position + Int(position_step < 0), position + Int(position_step > 0))
+
+  require line_step.abs() == 1, position_step.abs() == 1
+  require outline.across(axis, line, outer), outline.across(axis, line + line_step, outer)
+  require not outline.across(axis, line, inner),
+    not outline.along(axis, line + Int(line_step > 0), position)
+
+  claim outline.weight(axis, line, position, 0) == 0
+    and outline.weight(axis, line, position, 1) == 0
+
+  edge = Int(line_step < 0)
+  model.weight_needs_break(outline, axis, line, position, 1 - edge)
+  unfold outline.is_straight(axis, line + edge, outer)
+  prove not outline.is_riser(axis, line, outer) and not outline.is_riser(axis, line, inner)
+  prove outline.ramp(axis, line, outline.end_ahead(axis, line + edge, position), position, edge)
+    == 0
+  prove outline.ramp(axis, line, outline.end_behind(axis, line + edge, position), position, edge)
+    == 0
+}
