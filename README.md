@@ -102,7 +102,7 @@ Of the parts:
 
 ### Tested
 - On generated frames, all four calls give the pixels of a slow, plain version that shares no code with the package or the model (tests/plain.tests). Parts of the instrument cluster are compared with it too, and the promises above are also tested directly.
-- On a fixed set of edges, lines and discs, smoothing removes over half of the squared error against the shapes' true coverage, and usually over 70%.
+- On a fixed set of edges, lines and discs, smoothing removes over half of the squared error against the shapes' true coverage, and usually over 70%. On generated edges and lines that are at least a pixel thick, at any offset and any angle from 3 to 45 degrees, it removes over a quarter.
 - Several threads can make the bands of one frame at once, and 4K frames come out the same in place, in a separate buffer and in bands.
 - A program that imports the package can prove that its own call of `smooth` never panics (test/importer.sh). One that makes no such claim has nothing to prove.
 

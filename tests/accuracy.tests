@@ -1,4 +1,5 @@
 // Compares smoothed shapes with how much of each pixel the true shape covers.
+import random
 import ./pictures
 
 const samples = 8
@@ -67,4 +68,18 @@ test "a rounded button's flat sides stay flat" {
   for y in 0..40 {
     for x in 13..107 { expect output.at(x, y) == button.at(x, y) }
   }
+}
+
+// The fixed shapes above could all be lucky. The line drops at least 3 rows, so it has stairs.
+test "an edge or a line at any angle and offset loses some of its error" (seed: u64) {
+  var rng = random.new(seed)
+  slope = 0.05 + 0.95 * rng.float()
+  offset = 2.0 + rng.float()
+  thickness = [1.0, 1.0 + 3.0 * rng.float(), 100.0][rng.below(3)]
+  left = error_left(
+    60,
+    8 + (60.0 * slope).to_int_clamped(0, 60),
+    (x, y) => 0.0 < y - offset - slope * x < thickness,
+  )
+  expect left < 0.75
 }
