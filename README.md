@@ -97,7 +97,7 @@ Of the parts:
 
 ### Where the proofs stop
 - They don't say that the model's picture looks good. That a slanted edge gets closer to its line is only tested, and so is which shapes count as stairs.
-- They're about the source, and trust the compiler and std. The vector instructions that it becomes are only tested, on the processor that runs the tests.
+- They're about the source, and trust the compiler and std. The vector instructions that it becomes are only tested, on the processor that runs the tests, with and without AVX-512 (test/vectors.sh).
 - Many checks of indexes and sums are still compiled in, and `stet add` counts them as unproved guards. It's proved that none can fail in the four calls or in a mask's methods.
 
 ### Tested
