@@ -80,14 +80,14 @@ Of the calls (src/smoother.stet):
 - **All four give the same picture,** which is the one that src/model.stet defines. `smooth_band` gives exactly the rows that it's asked for.
 - **Nothing else in a buffer is written,** such as the padding between rows, and nothing but the frame's own pixels affects the result.
 - **They never panic, and always end,** unless your own `finished` does otherwise.
-- **A valid call is accepted.** One is refused exactly when a buffer, the mask or the band doesn't fit. It then changes no pixel, and its `Error` names something that doesn't.
-- **`smooth_in_bands` hands over every band once,** in order and at the height that you asked for, with just its own rows, which are final. If `finished` fails, so does the call, and the frame is smoothed down to the end of that band and is as it was from there on. That's proved for the closures in proved.stet, which count the bands, and fail at any one of them.
+- **A valid call is accepted.** One is refused exactly when a buffer, the mask or the band doesn't fit. It then changes no pixel, and its `Error` names one of the things that are wrong.
+- **`smooth_in_bands` hands over every band once,** in order and at the height that you asked for, with just its own rows, which are final. If `finished` fails, so does the call, and the frame is smoothed down to the end of that band and is as it was from there on. This one is proved for a new Smoother with a mask, and for two closures in proved.stet: one follows the bands' order, and the other fails at any band you like.
 - `smooth`, `smooth_into` and `smooth_band` never allocate. The compiler checks that one without a proof.
 
 Of that picture (proved.stet):
 - **A protected pixel never changes,** and nor does one that looks like each of its four neighbors.
 - **No color is invented or spread.** Each channel stays within those of the pixel and its neighbors that aren't protected. A protected pixel still counts when steps are found and measured.
-- **An upright rectangle stays exactly as drawn,** and its color doesn't spread. It has to be at least 2 by 2 pixels, with an edge all around it except at the frame's border. Anything may be drawn on it that keeps clear of its outermost pixels, and then only the pixels along those shapes' edges can change.
+- **An upright rectangle stays exactly as drawn,** and its color doesn't spread. It has to be at least 2 by 2 pixels, with an edge all around it except at the frame's border. Anything may be drawn on it that stays 2 pixels in from its sides, and then only the pixels along those shapes' edges can change.
 - **A square corner's pixel never changes,** in any shape, such as bars that join or a window that's partly hidden. Both of its sides have to be at least 2 pixels long.
 
 Of the parts:
@@ -98,7 +98,7 @@ Of the parts:
 ### Where the proofs stop
 - They don't say that the model's picture looks good. That a slanted edge gets closer to its line is only tested, and so is which shapes count as stairs.
 - They're about the source, and trust the compiler and std. The vector instructions that it becomes are only tested, on the processor that runs the tests, with and without AVX-512 (test/vectors.sh).
-- Many checks of indexes and sums are still compiled in, and `stet add` counts them as unproved guards. It's proved that none can fail in the four calls or in a mask's methods.
+- Many checks of indexes and sums are still compiled in, and `stet add` counts them as unproved guards. It's proved that none can fail in the four calls or in a mask's methods. But `must not panic` goes by those guards, so a file with that line can't call the package. Put `claim never panics` on your own function instead, or use `must only panic explicitly`.
 
 ### Tested
 - On generated frames, all four calls give the pixels of a slow, plain version that shares no code with the package or the model (tests/plain.tests). Parts of the instrument cluster are compared with it too, and the promises above are also tested directly.
