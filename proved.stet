@@ -120,6 +120,7 @@ pub fn stop_at_row(
 
   var smoother = Smoother(layout.width, layout.height, threshold, layout.stride)
   smoother.smooth_in_bands(edit frame, band_height, (top, pixels) => {
+    // No band is handed over after the one that fails.
     invariant top <= row
 
     if row < top + band_height { fail Band { top, pixels } }

@@ -205,8 +205,4 @@ proof fn no_weight_at_corner(
   model.weight_needs_break(outline, axis, line, position, 1 - edge)
   unfold outline.is_straight(axis, line + edge, outer)
   prove not outline.is_riser(axis, line, outer) and not outline.is_riser(axis, line, inner)
-  prove outline.ramp(axis, line, outline.end_ahead(axis, line + edge, position), position, edge)
-    == 0
-  prove outline.ramp(axis, line, outline.end_behind(axis, line + edge, position), position, edge)
-    == 0
 }
