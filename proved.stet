@@ -97,16 +97,16 @@ pub fn stop_at_row(
   row: Size,
 ) -> Band? {
   require layout.fits(frame), protected.width() == layout.width, protected.height() == layout.height
-  require band_height >= 1, layout.width > 0, row < layout.height
+  require band_height >= 1, row < layout.height
   claim succeeds and result is some(band) and band.top <= row < band.top + band_height
 
   // The band is just its own rows of the frame, which is smoothed down to there and no farther.
-  claim if succeeds and result is some(band) {
+  claim if succeeds and result is some(band) and layout.width > 0 {
     bottom = min(band.top + band_height, layout.height)
     band.pixels == frame[band.top * layout.stride..(bottom - 1) * layout.stride + layout.width]
   }
 
-  claim if succeeds and result is some(band) {
+  claim if succeeds and result is some(band) and layout.width > 0 {
     every i in 0..frame.size {
       (x, y) = (i % layout.stride, i / layout.stride)
       frame[i]
