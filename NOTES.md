@@ -1,11 +1,7 @@
 # Notes
 
 ## Open questions about the spec
-- **Should a line that's made of one-pixel stripes be smoothed?** A 1-pixel road with a 1-pixel casing, or a needle of two 1-pixel tones, stays as jagged as it was drawn. Its steps have the same breaks as a narrow band of dithering, which would be blurred if they counted as stairs.
-- **Are two bars of one color, whose heights differ by one pixel, rectangles or a stair?** Here they're a stair unless they're protected, so the corner where they join is blurred. One shape with a slightly slanted top has the same pixels, and would stay jagged otherwise.
-- **How large is a "large" rectangle?** Here, 2 by 2 pixels is enough. A straight line never rises by more than one pixel at a step, so any taller turn is taken as a corner.
-- **May a protected pixel's color spread to its neighbors?** Here it may not, or a mask that fits the letters tightly would still leave a blur around them.
-- **What is a pixel?** Here it's a u32 with four 8-bit channels, in any order. All four are compared and blended alike, as they're stored, with no gamma curve.
+None.
 
 ## What must always hold
 1. A pixel that I protected never changes, and its color doesn't spread.
@@ -15,8 +11,19 @@
 5. A slanted edge that's smoothed ends up closer to the line that I meant to draw.
 6. Smoothing invents no color: each channel stays within those of the pixel and its four neighbors.
 7. Nothing outside my frame is written or affects the result, and a call that's refused changes nothing.
+8. A window is exactly that part of the whole smoothed picture, and nothing else in its buffer is written.
+9. If I use the same smoother, mark everything that I changed and leave the output alone, each refresh gives exactly the picture that smoothing the whole frame would.
+10. A display that's sent only the listed rectangles always shows that output.
+11. A refresh never writes the drawn frame. It neither writes nor lists a pixel that's more than 160 pixels, across or down, from every marked pixel.
+12. Listed rectangles don't overlap, and each has a changed pixel in its first and last row and column. One marked rectangle gives one at most. But a record's first refresh lists the whole frame as one rectangle, if it has any pixels.
+13. The window that a redrawn rectangle could affect is inside the frame, holds every pixel whose result could change, and reaches at most 160 pixels beyond the rectangle.
+14. Windows, marks, refreshes and changes to a mask never allocate.
 
 ## Other rules that a user would notice
+- A line that's made of one-pixel stripes, such as a 1-pixel road with a 1-pixel casing, stays as jagged as it was drawn.
+- Two bars of one color whose heights differ by one pixel are a stair, so the corner where they join is blended unless it's protected.
+- A rectangle of 2 by 2 pixels is large enough to keep its corners.
+- All four channels are compared and blended alike, as they're stored, with no gamma curve.
 - A step is blended for half its length, and for at most 32 pixels on each side, so a line within about one degree of level keeps some flat stretches.
 - A step is also blended no farther than the step next to it is long, so a rounded button's flat sides stay flat.
 - A step that another shape's edge runs into is left as it is, so an edge over a busy texture is only partly smoothed. A higher threshold helps.
@@ -24,7 +31,10 @@
 - A line that's much thinner than a pixel is drawn as separate dashes, and stays that way.
 - The frame's border isn't an edge.
 - A mask only stops blending. The pixels under it still count when steps are found and measured.
-- The parts of a protected rectangle that are outside the frame are ignored.
+- The parts of a rectangle that are outside the frame are ignored when it's protected, unprotected or marked, and when I ask what it could affect. If that leaves no pixels, it affects an empty window.
 - The rest of the buffer, such as the padding between rows, may be read, and its colors are ignored.
 - A frame with no pixels is accepted with any buffer, even if it has a stride, and takes no time or memory however long its other side is. If it has rows but no columns, its bands are still handed over, with no pixels.
 - An empty range of rows is accepted with any output buffer.
+- So is an empty window that's inside the frame or on its border. But its stride still can't be less than its width, and the frame and the mask still have to fit.
+- A record lists nothing until its first refresh. A refresh that's refused doesn't count as the first.
+- A record fits any smoother of its width and height. It can't tell that it's been given another smoother or output buffer.
