@@ -54,12 +54,44 @@ pub fn Mask.protect(edit self, x: Int, y: Int) {
 
 // Protects the part of a rectangle that's in the frame.
 pub fn Mask.protect_rectangle(edit self, x: Int, y: Int, width: Size, height: Size) {
+  claim never allocates
   claim never panics
   claim terminates
   claim every u in 0..@columns {
     every v in 0..@rows {
       @is_protected(u, v)
         == ((old self).is_protected(u, v) or (x <= u < x + width and y <= v < y + height))
+    }
+  }
+
+  @set_rectangle(x, y, width, height, true)
+}
+
+// Stops protecting the part of a rectangle that's in the frame.
+pub fn Mask.unprotect_rectangle(edit self, x: Int, y: Int, width: Size, height: Size) {
+  claim never allocates
+  claim never panics
+  claim terminates
+  claim every u in 0..@columns {
+    every v in 0..@rows {
+      @is_protected(u, v)
+        == ((old self).is_protected(u, v) and not (x <= u < x + width and y <= v < y + height))
+    }
+  }
+
+  @set_rectangle(x, y, width, height, false)
+}
+
+inline fn Mask.set_rectangle(edit self, x: Int, y: Int, width: Size, height: Size, value: Bool) {
+  claim @columns == old @columns and @rows == old @rows
+  claim every u in 0..@columns {
+    every v in 0..@rows {
+      @is_protected(u, v)
+        == if x <= u < x + width and y <= v < y + height {
+          value
+        } else {
+          (old self).is_protected(u, v)
+        }
     }
   }
 
@@ -78,30 +110,36 @@ pub fn Mask.protect_rectangle(edit self, x: Int, y: Int, width: Size, height: Si
       invariant every u in 0..@columns {
         every v in 0..@rows {
           @is_protected(u, v)
-            == ((old self).is_protected(u, v)
-              or (x <= u < at and y <= v < bottom)
-              or (at <= u < at + count and y <= v < row))
+            == if (x <= u < at and y <= v < bottom) or (at <= u < at + count and y <= v < row) {
+              value
+            } else {
+              (old self).is_protected(u, v)
+            }
         }
       }
 
-      @protect_bits(row, at / 64, bits)
+      @set_bits(row, at / 64, bits, value)
     }
 
     at += count
   }
 }
 
-// Protects the pixels of one word of a row whose bits are set.
-inline fn Mask.protect_bits(edit self, y: Int, word: Int, bits: u64) {
+// Protects or unprotects the pixels of one word of a row whose bits are set.
+inline fn Mask.set_bits(edit self, y: Int, word: Int, bits: u64, value: Bool) {
   proved require 0 <= y < @rows and 0 <= tile_width * word < @columns
   claim every u in 0..@columns {
     every v in 0..@rows {
       @is_protected(u, v)
-        == ((old self).is_protected(u, v) or (v == y and has_bit(bits, u - tile_width * word)))
+        == if v == y and has_bit(bits, u - tile_width * word) {
+          value
+        } else {
+          (old self).is_protected(u, v)
+        }
     }
   }
 
-  @word(y, word) |= bits
+  if value { @word(y, word) |= bits } else { @word(y, word) &= ~bits }
 }
 
 pub fn Mask.clear(edit self) {

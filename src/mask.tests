@@ -25,3 +25,18 @@ test "protection adds up until the mask is cleared" {
   mask.clear()
   expect not mask.is_protected(0, 0) and not mask.is_protected(2, 0)
 }
+
+test "a rectangle unprotects just its own pixels, and is clipped to the frame" {
+  x = each(Int.min_value(), -3, 0, 63, 64, 129, 130, Int.max_value())
+  y = each(Int.min_value(), -1, 7, Int.max_value())
+  width = each(0, 1, 64, 65, 1 << 40)
+  var mask = Mask(130, 10)
+  mask.protect_rectangle(0, 0, 130, 8)
+  mask.unprotect_rectangle(x, y, width, 2)
+  for row in 0..10 {
+    for column in 0..130 {
+      is_inside = x <= column < i128(x) + width and y <= row < i128(y) + 2
+      expect mask.is_protected(column, row) == (row < 8 and not is_inside)
+    }
+  }
+}
