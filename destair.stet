@@ -7,6 +7,7 @@ pub module
 // The code is all in src/, so that its functions can be `internal`. A `pub` one with a
 // `proved require` would have every program that imports this package prove it again.
 import ./src/mask
+import ./src/rectangle
 import ./src/smoother
 
 // Holds the working memory for frames of one size, and smooths them.
@@ -14,6 +15,9 @@ pub type Smoother = smoother.Smoother
 
 // A protected pixel never changes, and its color is never mixed into its neighbors.
 pub type Mask = mask.Mask
+
+// Some of a frame's pixels, as in `Rectangle(x, y, width, height)`.
+pub type Rectangle = rectangle.Rectangle
 
 // Why a call was refused. It then changes nothing.
 pub type Error = smoother.Error

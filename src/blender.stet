@@ -11,6 +11,7 @@ import ./mask { Mask }
 import ./mixing { Goal }
 import ./model { Picture }
 import ./prefetcher { Prefetcher }
+import ./rectangle { Rectangle }
 import ./saved_row { SavedRow }
 import ./scene as scenes { Scene, reach }
 import ./stairs
@@ -20,6 +21,7 @@ import ./turns { Edges }
 import ./weights { StripWeights }
 
 // The band is in the strips from `first` up to `end`, and the weights are those of `current`.
+// They're only right in the columns from `left` up to `right`.
 pub type Blender {
   breaks: Breaks,
   margin: Margin,
@@ -29,6 +31,8 @@ pub type Blender {
   weights: StripWeights,
   first: Int = 0,
   end: Int = 0,
+  left: Size = 0,
+  right: Size = 0,
   current: Int = 0,
   ahead: Prefetcher = Prefetcher {},
 }
@@ -48,16 +52,17 @@ pub fn Blender.new(width: Size, height: Size, threshold: u8) -> Blender {
   }
 }
 
-// Gets ready to blend the band of a frame's rows from `top` up to `bottom`.
-internal fn Blender.start(edit self, pixels: [u32], layout: Layout, top: Size, bottom: Size) {
-  require top < bottom <= layout.height, layout.width > 0
+// Gets ready to blend a window of a frame. The rows that it's in are called the band.
+internal fn Blender.start(edit self, pixels: [u32], layout: Layout, window: Rectangle) {
+  require window.is_inside(layout.width, layout.height), not window.is_empty()
   proved require @is_ready(layout.width, layout.height), layout.fits(pixels)
   claim never panics
   claim terminates
-  claim @is_before(layout, top, bottom) and @threshold() == (old self).threshold()
-  claim @picture() == layout.picture_in(pixels)
+  claim @is_before(layout, window.y, window.bottom()) and @threshold() == (old self).threshold()
+  claim @picture() == layout.picture_in(pixels) and @has_columns(window.x, window.right())
 
-  (@first, @end) = (top / tile_height, bottom.ceil_div(tile_height))
+  (@first, @end) = (window.y / tile_height, window.bottom().ceil_div(tile_height))
+  (@left, @right) = (window.x, window.right())
   @current = @first - 1
   @breaks.scene = proof_only(
     Scene {
@@ -65,6 +70,8 @@ internal fn Blender.start(edit self, pixels: [u32], layout: Layout, top: Size, b
       threshold: @breaks.threshold,
       first: @first,
       end: @end,
+      left: @left,
+      right: @right,
     }
   )
   (@rows.outline, @columns.outline) =
@@ -73,7 +80,7 @@ internal fn Blender.start(edit self, pixels: [u32], layout: Layout, top: Size, b
   @scan_above(pixels, layout)
 
   // Stairs that start above the band may reach into it, so the sweep starts there too.
-  @margin.restart()
+  @margin.restart(@left, @right)
   @sweep.restart(max(@first - sweep.lead, 0))
   highest = max(@first - reach, 0)
   proof { margin.starts_beside_band(@margin, @breaks.scene, @end) }
@@ -98,7 +105,7 @@ inline fn Blender.scan_above(edit self, pixels: [u32], layout: Layout) {
   // The strips just outside the ones that matter are made blank.
   highest = max(@first - reach, 0)
   @clear_strip(highest - 1)
-  @margin.restart()
+  @margin.restart(@left, @right)
   for strip in reverse highest..@first {
     invariant @breaks.holds(highest - 1, highest)
       and @breaks.holds(strip, @first)
@@ -162,7 +169,7 @@ inline fn Blender.scan_ahead(edit self, pixels: [u32], layout: Layout, strip: In
     if strip >= @end {
       @margin.scan(edit @breaks, pixels, layout, strip)
     } else if strip >= @first {
-      @breaks.scan(pixels, layout, strip)
+      @breaks.scan(pixels, layout, strip, @left, @right)
     }
 
     @columns.find(@breaks, :columns, strip)
@@ -182,6 +189,7 @@ internal fn Blender.save_row(
   edit saved: SavedRow,
 ) {
   proved require @can_blend(pixels, layout, protected, y), saved.has_room(layout.width)
+  proved require @has_columns(0, layout.width)
   claim never panics
   claim terminates
   claim @has_same_band(old self) and @has_reached(layout, protected, y)
@@ -191,7 +199,7 @@ internal fn Blender.save_row(
   saved.mix(pixels, layout, @weights, y, edit @ahead, @goal(protected, y))
 }
 
-// Writes the whole of the new row y to the start of `output`.
+// Writes the window's part of the new row y to the start of `output`.
 internal fn Blender.write_row(
   edit self,
   pixels: [u32],
@@ -200,14 +208,24 @@ internal fn Blender.write_row(
   y: Size,
   edit output: [u32],
 ) {
-  proved require @can_blend(pixels, layout, protected, y), layout.width <= output.size
+  proved require @can_blend(pixels, layout, protected, y), @window_width() <= output.size
   claim never panics
   claim terminates
   claim @has_same_band(old self) and @has_reached(layout, protected, y)
   claim @goal(protected, y).is_written_over(output, old output, 0)
 
   if y / tile_height > @current { @next_strip(pixels, layout, protected) }
-  mixing.write_row(pixels, layout, @weights, y, edit @ahead, edit output, @goal(protected, y))
+  mixing.write_row(
+    pixels,
+    layout,
+    @weights,
+    y,
+    @left,
+    @right,
+    edit @ahead,
+    edit output,
+    @goal(protected, y),
+  )
 }
 
 fn Blender.next_strip(edit self, pixels: [u32], layout: Layout, protected: read Mask?) {
@@ -221,7 +239,7 @@ fn Blender.next_strip(edit self, pixels: [u32], layout: Layout, protected: read 
   claim never panics
   claim terminates
   claim @has_same_band(old self) and @is_between_strips(layout) and @current == old @current + 1
-  claim @weights.has_shares(scene.whole(), protected, @current)
+  claim @weights.has_shares_between(scene.whole(), protected, @current, @left, @right)
 
   @current += 1
   @look_ahead(pixels, layout, @current)
@@ -240,10 +258,23 @@ fn Blender.next_strip(edit self, pixels: [u32], layout: Layout, protected: read 
 
 // For proofs, says what row y should become.
 pub inline fn Blender.goal(self, protected: read Mask?, y: Size) -> ProofOnly<Goal> {
-  claim result
-    == Goal { picture: @breaks.scene.picture, threshold: @breaks.scene.threshold, protected, y }
+  claim result == Goal {
+    picture: @breaks.scene.picture,
+    threshold: @breaks.scene.threshold,
+    protected,
+    y,
+    left: @left,
+    right: @right,
+  }
 
   proof_only(
-    Goal { picture: @breaks.scene.picture, threshold: @breaks.scene.threshold, protected, y }
+    Goal {
+      picture: @breaks.scene.picture,
+      threshold: @breaks.scene.threshold,
+      protected,
+      y,
+      left: @left,
+      right: @right,
+    }
   )
 }

@@ -2,6 +2,7 @@
 part proofs/breaks
 
 import masks
+import ./areas { max_tread }
 import ./bitmap { Bitmap }
 import ./color { Group, bytes_of, group_at, group_size }
 import ./layers { Layer }
@@ -37,17 +38,28 @@ pub fn Breaks.clear(edit self, strip: Int) {
   @left.clear(strip)
 }
 
-// Records the breaks in one of the band's strips.
-internal fn Breaks.scan(edit self, pixels: [u32], layout: Layout, strip: Size) {
+// Records the breaks in one of the band's strips, in the tiles that matter to the columns from
+// `left` up to `right`. The rest are made blank.
+internal fn Breaks.scan(
+  edit self,
+  pixels: [u32],
+  layout: Layout,
+  strip: Size,
+  left: Size,
+  right: Size,
+) {
   proved require @can_scan(pixels, layout, strip), @scene.first <= strip < @scene.end
+  proved require left == @scene.left, right == @scene.right, left < right <= layout.width
   claim never panics
   claim terminates
   claim @keeps_all_but(old self, strip) and @holds(strip, strip + 1)
 
-  if tile_height * (strip + 1) > layout.height { @clear(strip) }
-  if layout.width > 0 { @scan_words(pixels, layout, strip, 0, @top.words()) }
+  first = max(left - max_tread, 0) / tile_width
+  end = min((right + max_tread).ceil_div(tile_width), @top.words())
+  if end - first < @top.words() or tile_height * (strip + 1) > layout.height { @clear(strip) }
+  if first < end { @scan_words(pixels, layout, strip, first, end) }
   prove every word in 0..@top.words() {
-    @has_scanned(strip, word) and @scene.is_scanned(strip, word)
+    if @scene.is_scanned(strip, word) { @has_scanned(strip, word) } else { @is_blank(strip, word) }
   } by {
     scene.near_tile_is_scanned(@scene, strip, word)
   }

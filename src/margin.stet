@@ -8,9 +8,9 @@ part proofs/margin
 import ./bitmap
 import ./breaks { Breaks, holds_strip }
 import ./layout { Layout }
-import ./scene { Scene, carries_on, followed_column_is_seen, reach, spare_columns }
+import ./scene { Scene, carries_on, followed_column_is_seen, reach, side_columns, spare_columns }
 import ./layers { Layer }
-import ./tile { Patch, has_pixel, tile_height, tile_width }
+import ./tile { Patch, bits_between, has_pixel, tile_height, tile_width }
 import ./turns
 
 // Has a bit for each such column, and a blank word at each end.
@@ -23,13 +23,20 @@ pub fn Margin.new(width: Size) -> Margin {
   Margin { columns: List.filled(width.ceil_div(tile_width) + 2, u64(0)) }
 }
 
-// Starts again at the edge of a band.
-pub fn Margin.restart(edit self) {
+// Starts again at the edge of a band, of which the columns from `left` up to `right` are wanted.
+pub fn Margin.restart(edit self, left: Size, right: Size) {
   claim never panics
-  claim @columns.size == old @columns.size and @is_full()
+  claim @columns.size == old @columns.size and @starts_at(left, right)
 
   words = @columns.size - 2
-  @columns[1..=words].fill(u64.max_value())
+  for word in 0..words {
+    invariant @columns.size == words + 2 and @columns[0] == 0 and @columns[words + 1] == 0
+    invariant every done in 0..word { are_near(@columns[done + 1], left, right, done) }
+
+    (first, end) =
+      (left - side_columns - tile_width * word, right + side_columns - tile_width * word)
+    @columns[word + 1] = if first < tile_width and end > 0 { bits_between(first, end) } else { 0 }
+  }
 }
 
 // Scans the tiles of a strip that matter, and makes the rest blank. It has to be called for each

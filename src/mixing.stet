@@ -6,23 +6,27 @@ import ./layout { Layout, copy_available }
 import ./mask { Mask }
 import ./model { Picture }
 import ./prefetcher { Prefetcher }
-import ./tile { nothing_done, tile_height }
+import ./tile { done_up_to, tile_height }
 import ./weights { StripWeights }
 
-// Calls `store` with the position and the new colors of each group that may change in row y, which
-// is in the strip that the weights are for. The last group may run past the row. For proofs,
-// `done` is the group after the last that was stored.
+// Calls `store` with the position and the new colors of each group that may change in row y, from
+// the column `left` up to `right`. The row is in the strip that the weights are for. The groups at
+// the ends may run past those columns. For proofs, `done` is the group after the last that was
+// stored.
 internal inline fn mix_row(
   pixels: [u32],
   layout: Layout,
   strip: StripWeights,
   y: Size,
+  left: Size,
+  right: Size,
   edit ahead: Prefetcher,
   goal: ProofOnly<Goal>,
   edit done: ProofOnly<Int>,
   store: fn(Size, Group),
 ) {
-  proved require can_mix(pixels, layout, strip, y, goal), done == 0
+  proved require can_mix(pixels, layout, strip, y, goal), done == left / group_size
+  proved require left == goal.left, right == goal.right
 
   proof rows_are_in_buffer(pixels, layout, goal)
 
@@ -33,10 +37,10 @@ internal inline fn mix_row(
   below = layout.start_of(min(y + 1, layout.height - 1))
 
   // A group is read with a pixel to spare on each side, even where that's outside the row. Only
-  // this many can be without leaving the buffer.
-  groups = layout.width.ceil_div(group_size)
+  // those up to `direct` can be without leaving the buffer.
+  (first, groups) = (left / group_size, right.ceil_div(group_size))
   direct = if start == 0 { 0 } else { min((pixels.size - below - 1) / group_size, groups) }
-  if direct > 0 {
+  if direct > first {
     size = group_size * direct
     rows = Rows {
       above: pixels[above..][..size],
@@ -45,7 +49,7 @@ internal inline fn mix_row(
     }
 
     var prefetcher = copy ahead
-    strip.visit_row(y % tile_height, 0, direct, edit done, (x, weights) => {
+    strip.visit_row(y % tile_height, first, direct, edit done, (x, weights) => {
       prefetcher.fetch(pixels, 1)
       group = rows.mix(x, weights)
       proof group_is_next(pixels, layout, strip, goal, done, x, rows, x, group)
@@ -56,7 +60,7 @@ internal inline fn mix_row(
   }
 
   if direct < groups {
-    strip.visit_row(y % tile_height, direct, groups, edit done, (x, weights) => {
+    strip.visit_row(y % tile_height, max(direct, first), groups, edit done, (x, weights) => {
       var over = [u32(0); group_size], own = [u32(0); group_size + 2], under = [u32(0); group_size]
       copy_available(pixels, above + x, edit over)
       copy_available(pixels, start + x - 1, edit own)
@@ -87,46 +91,50 @@ inline fn Rows.mix(self, x: Size, weights: Weights) -> Group {
   color.mix(group_at(@own, x + 1), neighbors, weights)
 }
 
-// Writes row y's new colors to another buffer.
+// Writes row y's new colors from the column `left` up to `right` to the start of another buffer.
 internal simd fn write_row(
   pixels: [u32],
   layout: Layout,
   strip: StripWeights,
   y: Size,
+  left: Size,
+  right: Size,
   edit ahead: Prefetcher,
   edit output: [u32],
   goal: ProofOnly<Goal>,
 ) {
-  proved require can_mix(pixels, layout, strip, y, goal), layout.width <= output.size
+  proved require can_mix(pixels, layout, strip, y, goal), right - left <= output.size
+  proved require left == goal.left, right == goal.right
   claim never panics
   claim terminates
   claim goal.is_written_over(output, old output, 0)
 
   proof unfold layout.shows_row(pixels, goal.picture, y)
-  edit row = output[..layout.width]
-  row.copy_from(layout.row(pixels, y))
-  var done = nothing_done()
-  mix_row(pixels, layout, strip, y, edit ahead, goal, edit done, (x, group) => {
+  edit row = output[..right - left]
+  row.copy_from(layout.row(pixels, y)[left..right])
+  var done = done_up_to(left / group_size)
+  mix_row(pixels, layout, strip, y, left, right, edit ahead, goal, edit done, (x, group) => {
     invariant goal.is_written(row, group_size * done)
 
     spec before = row
-    put(edit row, x, group)
+    put(edit row, x - left, group)
     proof group_is_written(goal, row, before, group_size * done, x, group)
   })
 
   proof row_is_written(goal, row, group_size * done)
 }
 
-// Leaves out any part of the group that's past the row's end.
-pub inline fn put(edit row: [u32], start: Size, group: Group) {
+// Leaves out any part of the group that's outside the row.
+pub inline fn put(edit row: [u32], start: Int, group: Group) {
   claim is_put(row, old row, start, group)
 
-  if start <= row.size - group_size {
+  if 0 <= start <= row.size - group_size {
     for x in 0..group_size { row[start + x] = group[x] }
   } else {
     // Slicing a copy lets the group itself stay in a register.
     var part = [u32(0); group_size]
     for x in 0..group_size { part[x] = group[x] }
-    row[start..].copy_from(part[..row.size - start])
+    (first, end) = (max(start, 0), min(start + group_size, row.size))
+    row[first..end].copy_from(part[first - start..end - start])
   }
 }

@@ -28,7 +28,9 @@ internal simd fn SavedRow.mix(
   edit ahead: Prefetcher,
   goal: ProofOnly<Goal>,
 ) {
-  proved require mixing.can_mix(pixels, layout, strip, y, goal), @has_room(layout.width)
+  proved require mixing.can_mix(pixels, layout, strip, y, goal),
+    @has_room(layout.width),
+    goal.is_whole_row()
   claim never panics
   claim terminates
   claim @has_room(layout.width) and @holds(goal)
@@ -36,13 +38,26 @@ internal simd fn SavedRow.mix(
   edit groups = @groups[..]
   edit starts = @starts[..groups.size]
   var count: Size = 0, done = nothing_done()
-  mixing.mix_row(pixels, layout, strip, y, edit ahead, goal, edit done, (x, group) => {
-    invariant count <= done and count <= groups.size and end_of(starts, count) == group_size * done
-    invariant are_in_order(groups, starts, count, goal)
+  mixing.mix_row(
+    pixels,
+    layout,
+    strip,
+    y,
+    0,
+    layout.width,
+    edit ahead,
+    goal,
+    edit done,
+    (x, group) => {
+      invariant count <= done
+        and count <= groups.size
+        and end_of(starts, count) == group_size * done
+      invariant are_in_order(groups, starts, count, goal)
 
-    (starts[count], groups[count]) = (x, group)
-    count += 1
-  })
+      (starts[count], groups[count]) = (x, group)
+      count += 1
+    },
+  )
 
   @count = count
 }
@@ -84,7 +99,8 @@ pub spec fn SavedRow.has_room(self, width: Int) -> Bool {
 
 // Whether it has all of a row's pixels that change.
 pub spec fn SavedRow.holds(self, goal: Goal) -> Bool {
-  are_in_order(@groups, @starts, @count, goal)
+  goal.is_whole_row()
+    and are_in_order(@groups, @starts, @count, goal)
     and goal.keeps(end_of(@starts, @count), goal.picture.width)
 }
 

@@ -22,7 +22,12 @@ pub fn trace_edges(rows: [Str], axis: Axis, visit: fn(Edges, Int, Int)) -> Edges
   strips = height.ceil_div(8)
   var breaks = Breaks(width, 4, 0), edges = Edges(width, 4 * lead)
   for strip in 0..=strips + lead {
-    if strip < strips { breaks.scan(pixels, layout, strip) } else { breaks.clear(strip) }
+    if strip < strips {
+      breaks.scan(pixels, layout, strip, 0, layout.width)
+    } else {
+      breaks.clear(strip)
+    }
+
     if strip > 0 { edges.find(breaks, axis, strip - 1) }
     if strip <= lead { continue }
 

@@ -5,12 +5,19 @@ import ./blender { Blender, suits }
 import ./layout as layouts { Layout }
 import ./mask { Mask }
 import ./mixing { Goal }
+import ./rectangle { Rectangle }
 import ./saved_row { SavedRow }
 
 pub const default_threshold: u8 = 16
 
 // Why a call was refused. It then changes nothing.
-pub type Error = stride_too_small | frame_too_small | output_too_small | wrong_mask_size | bad_band
+pub type Error =
+  | stride_too_small
+  | frame_too_small
+  | output_too_small
+  | wrong_mask_size
+  | bad_band
+  | bad_window
 
 Error is Shown {
   fn text(self) -> Text {
@@ -20,6 +27,7 @@ Error is Shown {
       :output_too_small => "the output buffer is too small for its rows"
       :wrong_mask_size => "the mask isn't the same size as the frame"
       :bad_band => "the band's rows or its height are out of range"
+      :bad_window => "the window isn't inside the frame"
     }
   }
 }
@@ -117,9 +125,9 @@ pub fn Smoother.smooth_in_bands<E>(
   }
 
   proof layouts.buffer_shows_picture(@layout, frame)
-  @blender.start(frame, @layout, 0, @layout.height)
+  @blender.start(frame, @layout, Rectangle(0, 0, @layout.width, @layout.height))
   @blender.save_row(frame, @layout, protected, 0, edit @current)
-  spec (job, started) = (@job(frame, protected), @blender)
+  spec (job, started) = (@job(frame, protected, 0, @layout.width), @blender)
   var top = 0
   for y in 0..@layout.height {
     invariant @blender.has_reached(@layout, protected, min(y, @layout.height - 1))
@@ -208,12 +216,74 @@ pub fn Smoother.smooth_band(
   if not (0 <= top <= bottom <= @layout.height) { fail :bad_band }
   band = Layout { ..@layout, height: bottom - top }
   if not band.fits(output) { fail :output_too_small }
-  proof nothing_is_written(self, output, frame, protected, top)
-  if band.is_empty() { return }
+  window = Rectangle(0, top, @layout.width, bottom - top)
+  @write_window(frame, window, edit output, band, protected)
+}
+
+// Writes one rectangle of the smoothed frame to the start of `output`, whose stride is the window's
+// width unless it's given. The pixels and the mask outside the window still count.
+pub fn Smoother.smooth_window(
+  edit self,
+  frame: [u32],
+  window: Rectangle,
+  edit output: [u32],
+  protected: read Mask? = none,
+  stride: Size? = none,
+) fails Error {
+  spec row_step = stride else window.width
+  spec is_inside = window.is_inside(old @layout.width, old @layout.height)
+  spec has_room =
+    window.is_empty() or (window.height - 1) * row_step + window.width <= old output.size
+  claim never allocates
+  claim never panics
+  claim terminates
+  claim succeeds
+    == (@accepts(frame, protected) and is_inside and row_step >= window.width and has_room)
+  claim if fails { output == old output }
+  claim if fails error {
+    @is_at_fault(error, frame, protected)
+      or (error is :bad_window and not is_inside)
+      or (error is :stride_too_small and row_step < window.width)
+      or (error is :output_too_small and not has_room)
+  }
+
+  claim if succeeds {
+    @has_window(output, old output, row_step, frame, protected, window)
+  }
+
+  @check(frame, protected)
+  if not window.is_inside(@layout.width, @layout.height) { fail :bad_window }
+  if (stride else window.width) < window.width { fail :stride_too_small }
+  target = Layout { width: window.width, height: window.height, stride: stride else window.width }
+  if not (target.is_empty() or target.fits(output)) { fail :output_too_small }
+  @write_window(frame, window, edit output, target, protected)
+}
+
+// `target` says where the window's rows go in `output`.
+fn Smoother.write_window(
+  edit self,
+  frame: [u32],
+  window: Rectangle,
+  edit output: [u32],
+  target: Layout,
+  protected: read Mask?,
+) {
+  proved require @accepts(frame, protected), window.is_inside(@layout.width, @layout.height)
+  proved require target.width == window.width,
+    target.height == window.height,
+    target.is_empty() or target.fits(output)
+  claim never panics
+  claim terminates
+  claim @layout == old @layout and @threshold() == (old self).threshold()
+  claim @has_window(output, old output, target.stride, frame, protected, window)
+
+  if window.is_empty() { return }
 
   proof layouts.buffer_shows_picture(@layout, frame)
-  @blender.start(frame, @layout, top, bottom)
-  spec (job, started) = (@job(frame, protected), @blender)
+  @blender.start(frame, @layout, window)
+  (top, bottom) = (window.y, window.bottom())
+  spec (job, started) = (@job(frame, protected, window.x, window.right()), @blender)
+  proof no_rows_yet(target, job, output, top)
   for y in top..bottom {
     invariant if y == top {
       @blender.is_before(@layout, top, bottom)
@@ -221,17 +291,15 @@ pub fn Smoother.smooth_band(
       @blender.has_reached(@layout, protected, y - 1)
     }
 
-    invariant has_rows(@layout, job, output, old output, top, y)
+    invariant has_rows(target, job, output, old output, top, y)
 
     spec before = output
-    start = band.start_of(y - top)
+    start = target.start_of(y - top)
     @blender.write_row(frame, @layout, protected, y, edit output[start..])
-    proof {
-      one_more_row(@layout, job, output, before, old output, top, y)
-    }
+    proof one_more_row(target, job, output, before, old output, top, y)
   }
 
-  proof rows_are_smoothed(self, output, old output, frame, protected, top, bottom)
+  proof unfold has_rows(target, job, output, old output, top, bottom)
 }
 
 fn Smoother.check(self, frame: [u32], protected: read Mask?) fails Error {
@@ -283,6 +351,29 @@ spec fn Smoother.has_smoothed(
     output[i]
       == if stride > 0 and i % stride < @layout.width and top + i / stride < bottom {
         picture.smoothed(@threshold(), protected, i % stride, top + i / stride)
+      } else {
+        before[i]
+      }
+  }
+}
+
+// Whether `output` starts with a window of the smoothed frame, and is otherwise as it was before.
+spec fn Smoother.has_window(
+  self,
+  output: [u32],
+  before: [u32],
+  stride: Int,
+  frame: [u32],
+  protected: read Mask?,
+  window: Rectangle,
+) -> Bool {
+  opaque
+
+  picture = @layout.picture_in(frame)
+  output.size == before.size and every i in 0..output.size {
+    output[i]
+      == if stride > 0 and i % stride < window.width and i / stride < window.height {
+        picture.smoothed(@threshold(), protected, window.x + i % stride, window.y + i / stride)
       } else {
         before[i]
       }

@@ -71,6 +71,14 @@ pub inline fn bytes_of(tile: Tile) -> [u8; 64] {
   bytes
 }
 
+// Returns the bits of a word from `first` up to `end`, which may be outside it.
+pub inline fn bits_between(first: Int, end: Int) -> u64 {
+  require first < 64, end > 0
+  claim every k in 0..64 { has_bit(result, k) == (first <= k < end) }
+
+  (u64.max_value() <<% max(first, 0)) & (u64.max_value() >> max(64 - end, 0))
+}
+
 // Calls `visit` with the position of each bit that's set. For proofs, `done` is the number of bits
 // that have been dealt with, counting from the lowest.
 internal inline fn each_position(bits: u64, edit done: ProofOnly<Int>, visit: fn(Int)) {
@@ -93,6 +101,12 @@ pub inline fn nothing_done() -> ProofOnly<Int> {
   claim result == 0
 
   proof_only(0)
+}
+
+pub inline fn done_up_to(position: Int) -> ProofOnly<Int> {
+  claim result == position
+
+  proof_only(position)
 }
 
 // A tile and the eight around it, which are the first three of three strips.

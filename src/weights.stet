@@ -12,8 +12,8 @@ import ./spread
 import ./stairs { Stair }
 import ./sweep { Sweep, can_sweep, has_met_all, lead }
 import ./tile {
-  Axis, Patch, Tile, blank, both, each_position, each_row, either, has_pixel, is_blank, line_of,
-  nothing_done, position_of, tile_height, tile_width,
+  Axis, Patch, Tile, bits_between, blank, both, each_position, each_row, either, has_pixel,
+  is_blank, line_of, nothing_done, position_of, tile_height, tile_width,
 }
 import ./turns { Edges }
 
@@ -575,12 +575,4 @@ internal inline fn StripWeights.visit_row(
   }
 
   prove done <= end and @are_untouched(row, done, end)
-}
-
-// Returns the bits of a word from `first` up to `end`, which may be outside it.
-inline fn bits_between(first: Int, end: Int) -> u64 {
-  require first < 64, end > 0
-  claim every k in 0..64 { has_bit(result, k) == (first <= k < end) }
-
-  (u64.max_value() <<% max(first, 0)) & (u64.max_value() >> max(64 - end, 0))
 }

@@ -1,7 +1,7 @@
 // However it's called, the package gives exactly the plain version's answer.
 import destair { Smoother }
 import random
-import ./pictures { Picture }
+import ./pictures
 import ./plain
 
 test "a separate output matches the plain version" (seed: u64, threshold: u8) {
@@ -55,25 +55,15 @@ test "so does a frame whose columns are packed with long stairs" {
   expect zigzags.smoothed() != zigzags and zigzags.smoothed() == plain.smoothed(zigzags, 16)
 }
 
-// Lays a picture out with a stride. The padding has colors that would make breaks if it were read.
-fn padded(picture: Picture, stride: Size) -> List<u32> {
-  var buffer = pictures.paint(stride, picture.height, (x, y) => {
-    if x < picture.width { picture.at(x, y) } else { u32.wrap((x + y) * 0x4321_8765) }
-  }).pixels
-
-  if picture.height > 0 { buffer.truncate(buffer.size - (stride - picture.width)) }
-  buffer
-}
-
 test "in place matches a separate output, and the padding is left alone" (seed: u64, padding: u8) {
   var rng = random.new(seed)
   picture = pictures.any_picture(edit rng)
   stride = picture.width + padding % 4
   var smoother = Smoother(picture.width, picture.height, stride: stride)
-  var frame = padded(picture, stride)
+  var frame = picture.padded(stride)
   mask = pictures.any_mask(picture, edit rng)
   smoother.smooth(edit frame, mask)
-  expect frame == padded(picture.smoothed(mask: mask), stride)
+  expect frame == picture.smoothed(mask: mask).padded(stride)
 }
 
 test "nothing carries over from one frame to the next" (seed: u64) {
@@ -92,7 +82,7 @@ test "any band matches the same rows of the whole frame" (seed: u64) {
   picture = pictures.shapes(rng.between(1, 12), rng.between(1, 300), edit rng)
   mask = pictures.any_mask(picture, edit rng)
   stride = picture.width + rng.below(3)
-  frame = padded(picture, stride)
+  frame = picture.padded(stride)
   whole = picture.smoothed(mask: mask)
   var smoother = Smoother(picture.width, picture.height, stride: stride)
   for _ in 0..6 {
@@ -164,9 +154,9 @@ test "in place, each band is final when it's handed over" (seed: u64) {
   mask = pictures.any_mask(picture, edit rng)
   band_height = [1, 2, 7, 64, Int.max_value()][rng.below(5)]
   stride = picture.width + rng.below(3)
-  expected = padded(picture.smoothed(mask: mask), stride)
+  expected = picture.smoothed(mask: mask).padded(stride)
   var smoother = Smoother(picture.width, picture.height, stride: stride)
-  var frame = padded(picture, stride), rows_seen = 0
+  var frame = picture.padded(stride), rows_seen = 0
   smoother.smooth_in_bands(edit frame, band_height, (top, band) => {
     expect top == rows_seen and top < picture.height
     rows_seen += min(band_height, picture.height - top)

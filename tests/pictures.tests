@@ -28,6 +28,21 @@ pub fn Picture.smoothed(
   Picture { width: @width, height: @height, pixels: output }
 }
 
+// Lays a picture out with a stride. The padding has colors that would make breaks if it were read.
+pub fn Picture.padded(self, stride: Size) -> List<u32> {
+  var buffer = paint(stride, @height, (x, y) => {
+    if x < @width { @at(x, y) } else { u32.wrap((x + y) * 0x4321_8765) }
+  }).pixels
+
+  if @height > 0 { buffer.truncate(buffer.size - (stride - @width)) }
+  buffer
+}
+
+// Returns three rows, with an edge that steps down halfway along the middle one.
+pub fn one_step(width: Size) -> Picture {
+  paint(width, 3, (x, y) => if y + Int(x < width / 2) >= 2 { 200 } else { 0 })
+}
+
 pub fn channel(color: u32, k: Int) -> Int { Int(color >> (8 * k)) % 256 }
 
 // Returns a frame of overlapping shapes. One side is often longer than two words, or nearly a whole

@@ -6,6 +6,12 @@ pub spec fn Blender.threshold(self) -> u8 { @breaks.threshold }
 // The picture that it was last started on.
 pub spec fn Blender.picture(self) -> Picture { @breaks.scene.picture }
 
+pub spec fn Blender.has_columns(self, left: Int, right: Int) -> Bool {
+  @left == left and @right == right
+}
+
+pub spec fn Blender.window_width(self) -> Int { @right - @left }
+
 spec fn ring_size(height: Int) -> Int { min(2 * reach, height.ceil_div(tile_height) + 2) }
 
 // This is all that a call needs of the one before it.
@@ -22,12 +28,14 @@ pub spec fn Blender.is_ready(self, width: Int, height: Int) -> Bool {
 spec fn Blender.is_set_up(self, layout: Layout) -> Bool {
   scene = @breaks.scene
   @is_ready(layout.width, layout.height)
-    and layout.width > 0
     and scene.picture.width == layout.width
     and scene.picture.height == layout.height
     and scene.threshold == @breaks.threshold
     and scene.first == @first
     and scene.end == @end
+    and scene.left == @left
+    and scene.right == @right
+    and @left < @right <= layout.width
     and 0 <= @first < @end <= scene.strips()
     and @rows.outline == scene.seen()
     and @columns.outline == scene.seen()
@@ -38,6 +46,7 @@ pub spec fn Blender.has_same_band(self, before: Blender) -> Bool {
     and @threshold() == before.threshold()
     and @first == before.first
     and @end == before.end
+    and @has_columns(before.left, before.right)
 }
 
 // Whether `strip` is the next for `scan_ahead`. The rings hold the 16 strips before it.
@@ -76,7 +85,7 @@ pub spec fn Blender.covers(self, y: Int) -> Bool { y >> 3 < @end }
 pub spec fn Blender.has_reached(self, layout: Layout, protected: read Mask?, y: Int) -> Bool {
   @is_between_strips(layout)
     and @current == y >> 3
-    and @weights.has_shares(@breaks.scene.whole(), protected, @current)
+    and @weights.has_shares_between(@breaks.scene.whole(), protected, @current, @left, @right)
 }
 
 pub spec fn Blender.can_blend(
@@ -124,10 +133,11 @@ proof fn band_has_its_shares(
   strip: Int,
 ) {
   require strip_weights.has_shares(scene.seen(), protected, strip), scene.first <= strip < scene.end
-  claim strip_weights.has_shares(scene.whole(), protected, strip)
+  require 0 <= scene.left < scene.right <= scene.picture.width
+  claim strip_weights.has_shares_between(scene.whole(), protected, strip, scene.left, scene.right)
 
   prove every row in 0..tile_height {
-    every x in 0..scene.picture.width {
+    every x in scene.left..scene.right {
       every side in 0..4 {
         strip_weights.weight(x, row, side)
           == scene.whole().share(protected, x, tile_height * strip + row, side)

@@ -5,8 +5,14 @@ pub spec fn Margin.has_room(self, width: Int) -> Bool {
   @columns.size == width.ceil_div(tile_width) + 2
 }
 
-pub spec fn Margin.is_full(self) -> Bool {
-  every word in 1..@columns.size - 1 { @columns[word] == u64.max_value() }
+pub spec fn Margin.starts_at(self, left: Int, right: Int) -> Bool {
+  every word in 0..@columns.size - 2 { are_near(@columns[word + 1], left, right, word) }
+}
+
+spec fn are_near(columns: u64, left: Int, right: Int, word: Int) -> Bool {
+  every x in 0..tile_width {
+    has_bit(columns, x) == (left - side_columns <= tile_width * word + x < right + side_columns)
+  }
 }
 
 // Whether it's ready to scan a strip.
@@ -28,7 +34,7 @@ spec fn carries_through(lefts: Patch, tops: Patch, x: Int, bottom: Int) -> Bool 
 }
 
 pub proof fn starts_beside_band(margin: Margin, scene: Scene, strip: Int) {
-  require margin.is_full(),
+  require margin.starts_at(scene.left, scene.right),
     margin.has_room(scene.picture.width),
     scene.first - 1 <= strip <= scene.end
   claim margin.follows(scene, strip)

@@ -19,6 +19,26 @@ pub spec fn StripWeights.has_shares(
   }
 }
 
+// The same, of the columns from `left` up to `right`.
+pub spec fn StripWeights.has_shares_between(
+  self,
+  outline: Outline,
+  protected: read Mask?,
+  strip: Int,
+  left: Int,
+  right: Int,
+) -> Bool {
+  opaque
+
+  every row in 0..tile_height {
+    every x in left..right {
+      every side in 0..4 {
+        @weight(x, row, side) == outline.share(protected, x, tile_height * strip + row, side)
+      }
+    }
+  }
+}
+
 pub proof fn unmasked_strip_has_shares(weights: StripWeights, outline: Outline, strip: Int) {
   require weights.is_ready(outline.width),
     weights.is_whole(outline, strip, :rows),
@@ -184,13 +204,15 @@ pub proof fn group_has_share(
   weights: StripWeights,
   outline: Outline,
   protected: read Mask?,
+  left: Int,
+  right: Int,
   x: Int,
   y: Int,
   side: Int,
 ) {
   require weights.is_ready(outline.width),
-    weights.has_shares(outline, protected, y >> 3),
-    0 <= x < outline.width,
+    weights.has_shares_between(outline, protected, y >> 3, left, right),
+    0 <= left <= x < right <= outline.width,
     0 <= side < 4
 
   spec share = outline.share(protected, x, y, side)

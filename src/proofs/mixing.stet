@@ -1,8 +1,17 @@
 // Why a row gets the model's colors, whatever is in the padding that's read along with it.
 part of mixing
 
-// The row that's being made.
-pub spec data Goal { picture: Picture, threshold: u8, protected: Mask?, y: Int }
+// The row that's being made, from the column `left` up to `right`.
+pub spec data Goal {
+  picture: Picture,
+  threshold: u8,
+  protected: Mask?,
+  y: Int,
+  left: Int,
+  right: Int,
+}
+
+pub spec fn Goal.is_whole_row(self) -> Bool { @left == 0 and @right == @picture.width }
 
 pub spec fn Goal.color(self, x: Int) -> u32 { @picture.smoothed(@threshold, @protected, x, @y) }
 
@@ -15,34 +24,43 @@ pub spec fn can_mix(
 ) -> Bool {
   goal.y == y
     and 0 <= y < layout.height
+    and 0 <= goal.left < goal.right <= layout.width
     and layout.shows(pixels, goal.picture, y - 1)
     and strip.is_ready(layout.width)
-    and strip.has_shares(goal.picture.outline(goal.threshold), goal.protected, y >> 3)
+    and strip.has_shares_between(
+      goal.picture.outline(goal.threshold),
+      goal.protected,
+      y >> 3,
+      goal.left,
+      goal.right,
+    )
 }
 
 // Whether the pixels from `first` up to `end` are to stay as they are.
 pub spec fn Goal.keeps(self, first: Int, end: Int) -> Bool {
   opaque
 
-  every x in first..min(end, @picture.width) { @color(x) == @picture.at(x, @y) }
+  every x in max(first, @left)..min(end, @right) { @color(x) == @picture.at(x, @y) }
 }
 
 // Whether a group has the next pixels that change, from `first` on.
 pub spec fn Goal.is_next(self, first: Int, start: Int, group: Group) -> Bool {
   opaque
 
-  claim if result { first <= start < @picture.width and start % group_size == 0 }
+  claim if result { first <= start < @right and start % group_size == 0 }
 
-  first <= start < @picture.width
+  first <= start < @right
     and start % group_size == 0
     and @keeps(first, start)
-    and every x in start..min(start + group_size, @picture.width) { @color(x) == group[x - start] }
+    and every x in max(start, @left)..min(start + group_size, @right) {
+      @color(x) == group[x - start]
+    }
 }
 
 // Whether a row has its new colors up to `end`, and its old ones from there on.
 pub spec fn Goal.is_written(self, row: [u32], end: Int) -> Bool {
-  row.size == @picture.width and every x in 0..row.size {
-    row[x] == if x < end { @color(x) } else { @picture.at(x, @y) }
+  row.size == @right - @left and every i in 0..row.size {
+    row[i] == if @left + i < end { @color(@left + i) } else { @picture.at(@left + i, @y) }
   }
 }
 
@@ -53,7 +71,8 @@ pub spec fn Goal.is_written_over(self, buffer: [u32], before: [u32], start: Int)
   claim if result { buffer.size == before.size }
 
   buffer.size == before.size and every i in 0..buffer.size {
-    buffer[i] == if start <= i < start + @picture.width { @color(i - start) } else { before[i] }
+    buffer[i]
+      == if start <= i < start + @right - @left { @color(@left + i - start) } else { before[i] }
   }
 }
 
@@ -73,13 +92,13 @@ pub proof fn group_is_written(
 ) {
   require goal.is_written(before, first),
     goal.is_next(first, start, group),
-    is_put(row, before, start, group)
+    is_put(row, before, start - goal.left, group)
   claim goal.is_written(row, start + group_size)
 }
 
 pub proof fn row_is_written(goal: Goal, row: [u32], end: Int) {
-  require goal.is_written(row, end), goal.keeps(end, goal.picture.width)
-  claim goal.is_written(row, row.size)
+  require goal.is_written(row, end), goal.keeps(end, goal.right)
+  claim goal.is_written(row, goal.right)
 }
 
 // Whether a color is the mix of the pixel at x, by the weights of a group's pixel.
@@ -138,14 +157,16 @@ proof fn untouched_pixels_stay(
   require can_mix(pixels, layout, strip, goal.y, goal),
     first >= 0,
     strip.are_untouched(goal.y & 7, first, end)
-  claim goal.keeps(group_size * first, min(group_size * end, layout.width))
+  claim goal.keeps(group_size * first, min(group_size * end, goal.right))
 
   outline = goal.picture.outline(goal.threshold)
-  prove every x in group_size * first..min(group_size * end, layout.width) {
+  prove every x in max(group_size * first, goal.left)..min(group_size * end, goal.right) {
     goal.color(x) == goal.picture.at(x, goal.y)
   } by {
     prove every side in 0..4 { outline.share(goal.protected, x, goal.y, side) == 0 } by {
-      weights.group_has_share(strip, outline, goal.protected, x, goal.y, side)
+      weights.group_has_share(
+        strip, outline, goal.protected, goal.left, goal.right, x, goal.y, side,
+      )
     }
   }
 }
@@ -164,7 +185,7 @@ proof fn group_is_next(
   spec y = goal.y
 
   require can_mix(pixels, layout, strip, y, goal),
-    0 <= group_size * done <= start < layout.width,
+    0 <= group_size * done <= start < goal.right,
     start % group_size == 0
   require strip.are_untouched(y & 7, done, start >> 4)
   require has_pixels(rows.above, at, pixels, max(y - 1, 0) * layout.stride + start, group_size)
@@ -184,7 +205,7 @@ proof fn group_is_next(
 
   untouched_pixels_stay(pixels, layout, strip, goal, done, start >> 4)
   rows_are_in_buffer(pixels, layout, goal)
-  prove every x in start..min(start + group_size, layout.width) {
+  prove every x in max(start, goal.left)..min(start + group_size, goal.right) {
     goal.color(x) == group[x - start]
   } by {
     k = x - start
@@ -205,18 +226,25 @@ proof fn pixel_is_smoothed(
   spec (picture, y) = (goal.picture, goal.y)
 
   require strip.is_ready(picture.width),
-    strip.has_shares(picture.outline(goal.threshold), goal.protected, y >> 3)
+    strip.has_shares_between(
+      picture.outline(goal.threshold),
+      goal.protected,
+      y >> 3,
+      goal.left,
+      goal.right,
+    )
   require picture.contains(x, y),
+    0 <= goal.left <= x < goal.right <= picture.width,
     rows.show(at, picture, x, y),
     is_mixed(mixed, rows, at, strip.group(x >> 4, y & 7), x & 15)
 
   claim mixed == goal.color(x)
 
   outline = picture.outline(goal.threshold)
-  weights.group_has_share(strip, outline, goal.protected, x, y, 0)
-  weights.group_has_share(strip, outline, goal.protected, x, y, 1)
-  weights.group_has_share(strip, outline, goal.protected, x, y, 2)
-  weights.group_has_share(strip, outline, goal.protected, x, y, 3)
+  weights.group_has_share(strip, outline, goal.protected, goal.left, goal.right, x, y, 0)
+  weights.group_has_share(strip, outline, goal.protected, goal.left, goal.right, x, y, 1)
+  weights.group_has_share(strip, outline, goal.protected, goal.left, goal.right, x, y, 2)
+  weights.group_has_share(strip, outline, goal.protected, goal.left, goal.right, x, y, 3)
   model.shares_need_breaks(picture, goal.threshold, goal.protected, x, y)
   prove every k in 0..4 {
     channel(mixed, k) == picture.mean(goal.threshold, goal.protected, x, y, k)

@@ -6,10 +6,13 @@ pub proof fn seen_has_breaks(scene: Scene, axis: Axis, x: Int, y: Int) {
   claim scene.seen().has_break(axis, x, y) == scene.sees_break(axis, x, y)
 }
 
-// The band and the strip on each side of it are scanned in full.
+// The band and the strip on each side of it are scanned for a tread's length past the wanted
+// columns.
 pub proof fn near_tile_is_scanned(scene: Scene, strip: Int, word: Int) {
   require scene.first - 1 <= strip <= scene.end, 0 <= word < scene.words()
+  require 0 <= scene.left < scene.right <= scene.picture.width
   claim scene.is_scanned(strip, word)
+    == ((scene.left - max_tread) >> 6 <= word <= (scene.right + max_tread - 1) >> 6)
 }
 
 pub proof fn far_strip_is_empty(scene: Scene, strip: Int) {
@@ -51,7 +54,9 @@ pub proof fn followed_column_is_seen(scene: Scene, column: Int, y: Int) {
 
 // Each pixel of a band has the same weights in the scanned tiles as in the whole picture.
 pub proof fn band_has_its_weights(scene: Scene, x: Int, y: Int, side: Int) {
-  require 0 <= x < scene.picture.width, scene.first <= y >> 3 < scene.end, 0 <= side < 4
+  require 0 <= scene.left <= x < scene.right <= scene.picture.width,
+    scene.first <= y >> 3 < scene.end,
+    0 <= side < 4
   claim scene.seen().side_weight(x, y, side) == scene.whole().side_weight(x, y, side)
 
   if side < 2 {
@@ -80,14 +85,17 @@ spec fn agree_around(a: Outline, b: Outline, axis: Axis, line: Int, position: In
 }
 
 proof fn near_break_is_seen(scene: Scene, x: Int, y: Int) {
-  require scene.first - 1 <= y >> 3 <= scene.end
+  require scene.first - 1 <= y >> 3 <= scene.end,
+    scene.left - max_tread <= x < scene.right + max_tread
+  require 0 <= scene.left < scene.right <= scene.picture.width
   claim every axis: Axis {
     scene.seen().has_break(axis, x, y) == scene.whole().has_break(axis, x, y)
   }
 }
 
 proof fn row_is_seen(scene: Scene, x: Int, y: Int) {
-  require scene.first <= y >> 3 < scene.end
+  require 0 <= scene.left <= x < scene.right <= scene.picture.width,
+    scene.first <= y >> 3 < scene.end
   claim agree_around(scene.whole(), scene.seen(), :rows, y, x)
 
   prove every at in x + 1 - max_tread..x + 1 + max_tread {
@@ -102,7 +110,8 @@ proof fn row_is_seen(scene: Scene, x: Int, y: Int) {
 }
 
 proof fn column_is_seen(scene: Scene, x: Int, y: Int) {
-  require 0 <= x < scene.picture.width, scene.first <= y >> 3 < scene.end
+  require 0 <= scene.left <= x < scene.right <= scene.picture.width,
+    scene.first <= y >> 3 < scene.end
   claim agree_around(scene.whole(), scene.seen(), :columns, x, y)
 
   prove every at in y + 1 - max_tread..y + 1 + max_tread {
@@ -118,7 +127,8 @@ proof fn column_is_seen(scene: Scene, x: Int, y: Int) {
 }
 
 proof fn joined_column_is_followed(scene: Scene, x: Int, y: Int, at: Int, strip: Int) {
-  require scene.first <= y >> 3 < scene.end,
+  require scene.left <= x < scene.right,
+    scene.first <= y >> 3 < scene.end,
     is_joined(scene.whole(), :columns, x, y, at),
     (at - 1) >> 3 <= strip <= at >> 3
   claim scene.is_followed(x, strip)

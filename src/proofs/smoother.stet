@@ -1,8 +1,8 @@
 // Why writing a row at a time smooths a buffer, and leaves the rest of it alone.
 part of smoother
 
-spec fn Smoother.job(self, frame: [u32], protected: read Mask?) -> Goal {
-  Goal { picture: @layout.picture_in(frame), threshold: @threshold(), protected, y: 0 }
+spec fn Smoother.job(self, frame: [u32], protected: read Mask?, left: Int, right: Int) -> Goal {
+  Goal { picture: @layout.picture_in(frame), threshold: @threshold(), protected, y: 0, left, right }
 }
 
 // This is `has_smoothed`, for a loop that's changing the Smoother.
@@ -26,7 +26,7 @@ spec fn has_rows(
             job.picture.smoothed(
               job.threshold,
               job.protected,
-              i % layout.stride,
+              job.left + i % layout.stride,
               top + i / layout.stride,
             )
           } else {
@@ -44,10 +44,24 @@ proof fn rows_are_smoothed(
   top: Int,
   bottom: Int,
 ) {
-  require has_rows(smoother.layout, smoother.job(frame, protected), output, before, top, bottom)
+  require has_rows(
+    smoother.layout,
+    smoother.job(frame, protected, 0, smoother.layout.width),
+    output,
+    before,
+    top,
+    bottom,
+  )
   claim smoother.has_smoothed(output, before, frame, protected, top, bottom)
 
-  unfold has_rows(smoother.layout, smoother.job(frame, protected), output, before, top, bottom)
+  unfold has_rows(
+    smoother.layout,
+    smoother.job(frame, protected, 0, smoother.layout.width),
+    output,
+    before,
+    top,
+    bottom,
+  )
 }
 
 proof fn nothing_is_written(
@@ -57,8 +71,19 @@ proof fn nothing_is_written(
   protected: read Mask?,
   top: Int,
 ) {
-  claim has_rows(smoother.layout, smoother.job(frame, protected), output, output, top, top)
+  claim has_rows(
+    smoother.layout,
+    smoother.job(frame, protected, 0, smoother.layout.width),
+    output,
+    output,
+    top,
+    top,
+  )
   claim smoother.has_smoothed(output, output, frame, protected, top, top)
+}
+
+proof fn no_rows_yet(layout: Layout, job: Goal, output: [u32], top: Int) {
+  claim has_rows(layout, job, output, output, top, top)
 }
 
 proof fn one_more_row(
@@ -70,7 +95,7 @@ proof fn one_more_row(
   top: Int,
   y: Int,
 ) {
-  require has_rows(layout, job, last, before, top, y), job.picture.width == layout.width
+  require has_rows(layout, job, last, before, top, y), job.right - job.left == layout.width
   require Goal { ..job, y }.is_written_over(output, last, (y - top) * layout.stride)
   claim has_rows(layout, job, output, before, top, y + 1)
 
@@ -82,7 +107,7 @@ proof fn one_more_row(
             job.picture.smoothed(
               job.threshold,
               job.protected,
-              i % layout.stride,
+              job.left + i % layout.stride,
               top + i / layout.stride,
             )
           } else {
