@@ -1,3 +1,5 @@
+import ./areas { max_tread }
+
 // The pixels in `width` columns from x on, and `height` rows from y on.
 pub data Rectangle { x: Int, y: Int, width: Size, height: Size }
 
@@ -15,4 +17,45 @@ internal inline fn Rectangle.bottom(self) -> Int { @y + @height }
 // Whether it's wholly inside a frame of this size.
 internal inline fn Rectangle.is_inside(self, width: Size, height: Size) -> Bool {
   0 <= @x <= width - @width and 0 <= @y <= height - @height
+}
+
+// Returns its part that's in a frame of this size.
+internal fn Rectangle.clipped(self, width: Size, height: Size) -> Rectangle {
+  claim never panics
+  claim result.is_inside(width, height)
+  claim every u in 0..width {
+    every v in 0..height { result.contains(u, v) == @contains(u, v) }
+  }
+
+  (left, right) = clip(@x, @width, width)
+  (top, bottom) = clip(@y, @height, height)
+  between(left, top, right, bottom)
+}
+
+// Returns where a run of pixels starts and ends, within a line of so many.
+inline fn clip(start: Int, size: Size, limit: Size) -> (Int, Int) {
+  (start.clamp(0, limit), (min(start, limit) + size).clamp(0, limit))
+}
+
+internal inline fn between(left: Int, top: Int, right: Int, bottom: Int) -> Rectangle {
+  Rectangle(left, top, right - left, bottom - top)
+}
+
+// Returns the pixels of a frame whose smoothed colors may depend on those in a rectangle.
+internal fn Rectangle.affected_window(self, width: Size, height: Size) -> Rectangle {
+  claim never panics
+  claim result.is_inside(width, height)
+
+  redrawn = @clipped(width, height)
+  if redrawn.is_empty() { return redrawn }
+  between(
+    max(redrawn.x - max_tread, 0),
+    max(redrawn.y - max_tread, 0),
+    min(redrawn.right() + max_tread, width),
+    min(redrawn.bottom() + max_tread, height),
+  )
+}
+
+pub spec fn Rectangle.contains(self, x: Int, y: Int) -> Bool {
+  @x <= x < @x + @width and @y <= y < @y + @height
 }

@@ -259,6 +259,15 @@ pub fn Smoother.smooth_window(
   @write_window(frame, window, edit output, target, protected)
 }
 
+// Returns a window that holds every pixel whose result could change if a rectangle is redrawn, or
+// its protection is changed. The parts of the rectangle that are outside the frame are ignored.
+pub fn Smoother.affected_window(self, redrawn: Rectangle) -> Rectangle {
+  claim never allocates
+  claim never panics
+
+  redrawn.affected_window(@layout.width, @layout.height)
+}
+
 // `target` says where the window's rows go in `output`.
 fn Smoother.write_window(
   edit self,

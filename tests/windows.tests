@@ -112,3 +112,34 @@ test "a window of one column follows a steep edge on either side of a word's bou
     expect output == List.filled_by(8, y => whole.at(x, top + y))
   }
 }
+
+test "a redrawn rectangle affects 64 pixels around its part that's in the frame" {
+  smoother = Smoother(400, 300)
+  expect smoother.affected_window(Rectangle(100, 120, 5, 6)) == Rectangle(36, 56, 133, 134)
+  expect smoother.affected_window(Rectangle(-9, 299, 10, 1 << 56)) == Rectangle(0, 235, 65, 65)
+  expect smoother.affected_window(Rectangle(100, 120, 0, 6)).is_empty()
+  expect smoother.affected_window(Rectangle(400, 0, 9, 9)).is_empty()
+  expect Smoother(200, 3).affected_window(Rectangle(68, 0, 1, 1)) == Rectangle(4, 0, 129, 3)
+}
+
+test "the window that any rectangle affects can be smoothed" (redrawn: Rectangle) {
+  var smoother = Smoother(70, 3), output = List.filled(210, u32(0))
+  window = smoother.affected_window(redrawn)
+  expect smoother.smooth_window(pictures.one_step(70).pixels, window, edit output) succeeds
+}
+
+test "nothing changes outside the window that a redrawn pixel affects" (seed: u64) {
+  var rng = random.new(seed)
+  treads = List.filled_by(3, _ => rng.between(30, 80))
+  var picture = pictures.staircase(6, 260, 3, treads, edit rng)
+  if rng.chance(0.5) { picture = picture.transposed() }
+  before = picture.smoothed()
+  (x, y) = (rng.below(picture.width), rng.below(picture.height))
+  picture.pixels[y * picture.width + x] = 0
+  after = picture.smoothed()
+  window = Smoother(picture.width, picture.height).affected_window(Rectangle(x, y, 1, 1))
+  expect after == pictures.paint(picture.width, picture.height, (u, v) => {
+    is_inside = 0 <= u - window.x < window.width and 0 <= v - window.y < window.height
+    if is_inside { after.at(u, v) } else { before.at(u, v) }
+  })
+}
