@@ -7,6 +7,7 @@ pub module
 // The code is all in src/, so that its functions can be `internal`. A `pub` one with a
 // `proved require` would have every program that imports this package prove it again.
 import ./src/mask
+import ./src/record
 import ./src/rectangle
 import ./src/smoother
 
@@ -18,6 +19,9 @@ pub type Mask = mask.Mask
 
 // Some of a frame's pixels, as in `Rectangle(x, y, width, height)`.
 pub type Rectangle = rectangle.Rectangle
+
+// Remembers what's been redrawn since an output buffer was refreshed, and what that changed.
+pub type Record = record.Record
 
 // Why a call was refused. It then changes nothing.
 pub type Error = smoother.Error

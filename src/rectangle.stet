@@ -41,6 +41,17 @@ internal inline fn between(left: Int, top: Int, right: Int, bottom: Int) -> Rect
   Rectangle(left, top, right - left, bottom - top)
 }
 
+// Returns the smallest rectangle that holds its pixels, if it has any, and another's.
+internal inline fn Rectangle.joined(self, other: Rectangle) -> Rectangle {
+  if @is_empty() { return other }
+  between(
+    min(@x, other.x),
+    min(@y, other.y),
+    max(@right(), other.right()),
+    max(@bottom(), other.bottom()),
+  )
+}
+
 // Returns the pixels of a frame whose smoothed colors may depend on those in a rectangle.
 internal fn Rectangle.affected_window(self, width: Size, height: Size) -> Rectangle {
   claim never panics

@@ -2,10 +2,12 @@
 part proofs/smoother
 
 import ./blender { Blender, suits }
+import ./changes { copy_changes }
 import ./layout as layouts { Layout }
 import ./mask { Mask }
 import ./mixing { Goal }
-import ./rectangle { Rectangle }
+import ./record { Record }
+import ./rectangle { Rectangle, between }
 import ./saved_row { SavedRow }
 
 pub const default_threshold: u8 = 16
@@ -18,6 +20,7 @@ pub type Error =
   | wrong_mask_size
   | bad_band
   | bad_window
+  | wrong_record_size
 
 Error is Shown {
   fn text(self) -> Text {
@@ -28,15 +31,24 @@ Error is Shown {
       :wrong_mask_size => "the mask isn't the same size as the frame"
       :bad_band => "the band's rows or its height are out of range"
       :bad_window => "the window isn't inside the frame"
+      :wrong_record_size => "the record isn't the same size as the frame"
     }
   }
 }
 
 // Holds the working memory for frames of one size. Nothing carries over from one call to the next.
-pub type Smoother { layout: Layout, blender: Blender, current: SavedRow, next: SavedRow }
+// `fresh` holds a row's new colors while a refresh compares them with the output's.
+pub type Smoother {
+  layout: Layout,
+  blender: Blender,
+  current: SavedRow,
+  next: SavedRow,
+  fresh: List<u32>,
+}
   claim @layout.width > 0 or @layout.stride == 0
   claim @layout.is_empty() or @blender.is_ready(@layout.width, @layout.height)
   claim @layout.is_empty() or (@current.has_room(@layout.width) and @next.has_room(@layout.width))
+  claim @layout.is_empty() or @fresh.size == @layout.width
   claim every pub method {
     @layout == old @layout and @threshold() == (old self).threshold()
   }
@@ -69,6 +81,7 @@ pub fn Smoother.new(
     blender: Blender(columns, height, threshold),
     current: SavedRow(columns),
     next: SavedRow(columns),
+    fresh: List.filled(columns, u32(0)),
   }
 }
 
@@ -266,6 +279,45 @@ pub fn Smoother.affected_window(self, redrawn: Rectangle) -> Rectangle {
   claim never panics
 
   redrawn.affected_window(@layout.width, @layout.height)
+}
+
+// Brings `output`, which has the frame's stride, up to date with the record's marks, and clears
+// them. The record then lists the rectangles that changed. Each output buffer needs its own record.
+pub fn Smoother.refresh(
+  edit self,
+  frame: [u32],
+  edit output: [u32],
+  edit record: Record,
+  protected: read Mask? = none,
+) fails Error {
+  claim never allocates
+
+  @check(frame, protected)
+  if not @layout.fits(output) { fail :output_too_small }
+  if record.width != @layout.width or record.height != @layout.height { fail :wrong_record_size }
+  record.refresh(window => @update_window(frame, window, edit output, protected))
+}
+
+// Smooths a window into its own place in `output`. Returns the smallest rectangle that holds every
+// pixel that changed.
+fn Smoother.update_window(
+  edit self,
+  frame: [u32],
+  window: Rectangle,
+  edit output: [u32],
+  protected: read Mask?,
+) -> Rectangle {
+  @blender.start(frame, @layout, window)
+  var changed = Rectangle(0, 0, 0, 0)
+  for y in window.y..window.bottom() {
+    @blender.write_row(frame, @layout, protected, y, edit @fresh)
+    start = @layout.start_of(y) + window.x
+    (first, end) =
+      copy_changes(@fresh[..window.width], edit output[start..][..window.width]) else continue
+    changed = changed.joined(between(window.x + first, y, window.x + end, y + 1))
+  }
+
+  changed
 }
 
 // `target` says where the window's rows go in `output`.
