@@ -1,13 +1,13 @@
 // Draws a car's instrument cluster with one sample for each pixel: two dials, on either side of a
 // street map that turns. A pixel is 0xAARRGGBB.
+import destair { Mask, Rectangle }
 import math { tau }
 import random { Rng }
 
 pub const width = 1920
 pub const height = 720
 
-pub data Label { x: Int, y: Int, width: Size, height: Size }
-pub data Frame { pixels: List<u32>, labels: List<Label> }
+pub data Frame { pixels: List<u32>, labels: List<Rectangle> }
 
 // Shapes are clipped to the columns from `left` up to `right`.
 type Canvas { frame: Frame, left: Int, right: Int }
@@ -20,16 +20,61 @@ const white: u32 = 0xffe8_ecf0
 
 // Draws the cluster at a moment from 0 to 1, over which the map turns once.
 pub fn draw(moment: F64) -> Frame {
+  var canvas = Canvas { frame: draw_background(moment), left: 0, right: width }
+  canvas.draw_needles(moment)
+  canvas.frame
+}
+
+// Draws everything but the needles.
+pub fn draw_background(moment: F64) -> Frame {
   frame = Frame { pixels: List.filled(width * height, u32(0xff10_141c)), labels: [] }
   var canvas = Canvas { frame, left: 0, right: width }
-  canvas.draw_dial(Point { x: 240.0, y: 360.0 }, moment)
-  canvas.draw_dial(Point { x: 1680.0, y: 360.0 }, 1.0 - moment * moment)
+  for center in dials { canvas.draw_dial(center) }
   (canvas.left, canvas.right) = (width / 4, 3 * width / 4)
   canvas.draw_map(0.05 + tau * moment)
   canvas.frame
 }
 
-fn Canvas.draw_dial(edit self, center: Point, reading: F64) {
+// Moves the needles from where they are at one moment to another. Returns the boxes of their old
+// and new places, and nothing outside those changes.
+pub fn Frame.move_needles(
+  edit self,
+  background: Frame,
+  before: F64,
+  after: F64,
+) -> List<Rectangle> {
+  boxes = needles(before).map(needle => needle.box()) + needles(after).map(needle => needle.box())
+  for box in boxes {
+    for y in box.y..box.y + box.height {
+      start = y * width + box.x
+      @pixels[start..][..box.width].copy_from(background.pixels[start..][..box.width])
+    }
+  }
+
+  var canvas = Canvas {
+    frame: replace(edit self, Frame { pixels: [], labels: [] }),
+    left: 0,
+    right: width,
+  }
+
+  canvas.draw_needles(after)
+  self = canvas.frame
+  boxes
+}
+
+// Returns a mask that protects the labels.
+pub fn Frame.mask(self) -> Mask {
+  var mask = Mask(width, height)
+  for label in @labels {
+    mask.protect_rectangle(label.x, label.y, label.width, label.height)
+  }
+
+  mask
+}
+
+const dials = [Point { x: 240.0, y: 360.0 }, Point { x: 1680.0, y: 360.0 }]
+
+fn Canvas.draw_dial(edit self, center: Point) {
   @paint_near(center, 230.0, 230.0, (dx, dy) => {
     radius = (dx * dx + dy * dy).sqrt()
     if radius > 225.0 { return none }
@@ -46,13 +91,26 @@ fn Canvas.draw_dial(edit self, center: Point, reading: F64) {
     )
     if tick % 5 == 0 { @write(center.toward(angle, 155.0), 3, tick) }
   }
+}
 
+fn needles(moment: F64) -> [Bar; 2] {
+  [needle_on(dials[0], moment), needle_on(dials[1], 1.0 - moment * moment)]
+}
+
+fn needle_on(center: Point, reading: F64) -> Bar {
   angle = tau * (0.375 + 0.75 * reading)
-  @fill(
-    Bar { center: center.toward(angle, 80.0), angle, length: 220.0, thickness: 6.0 },
-    0xffff_5040,
-  )
-  @paint_near(center, 20.0, 20.0, (dx, dy) => if dx * dx + dy * dy < 324.0 { white } else { none })
+  Bar { center: center.toward(angle, 80.0), angle, length: 220.0, thickness: 6.0 }
+}
+
+fn Canvas.draw_needles(edit self, moment: F64) {
+  for needle in needles(moment) { @fill(needle, 0xffff_5040) }
+  for center in dials {
+    @paint_near(center, 20.0, 20.0, (dx, dy) => if dx * dx + dy * dy < 324.0 {
+      white
+    } else {
+      none
+    })
+  }
 }
 
 fn Canvas.draw_map(edit self, heading: F64) {
@@ -104,7 +162,7 @@ fn any_bar(edit rng: Rng, heading: F64, length: F64, thickness: F64) -> Bar {
 
 // Writes a label of made-up letters, each of 5 by 7 dots of 2 by 2 pixels.
 fn Canvas.write(edit self, center: Point, letters: Int, seed: Int) {
-  label = Label {
+  label = Rectangle {
     x: whole(center.x) - 6 * letters,
     y: whole(center.y) - 7,
     width: 12 * letters,
@@ -126,13 +184,26 @@ fn Canvas.write(edit self, center: Point, letters: Int, seed: Int) {
 
 fn Canvas.fill(edit self, bar: Bar, color: u32) {
   (sin, cos) = (bar.angle.sin(), bar.angle.cos())
-  reach_x = (bar.length * cos.abs() + bar.thickness) / 2.0
-  reach_y = (bar.length * sin.abs() + bar.thickness) / 2.0
+  (reach_x, reach_y) = bar.reach()
   @paint_near(bar.center, reach_x, reach_y, (dx, dy) => {
     is_inside = (dx * cos + dy * sin).abs() < bar.length / 2.0
       and (dy * cos - dx * sin).abs() < bar.thickness / 2.0
     if is_inside { color } else { none }
   })
+}
+
+// How far it may reach from its center, across and down.
+fn Bar.reach(self) -> (F64, F64) {
+  (
+    (@length * @angle.cos().abs() + @thickness) / 2.0,
+    (@length * @angle.sin().abs() + @thickness) / 2.0,
+  )
+}
+
+fn Bar.box(self) -> Rectangle {
+  (reach_x, reach_y) = @reach()
+  (x, y) = (whole(@center.x - reach_x), whole(@center.y - reach_y))
+  Rectangle(x, y, whole(@center.x + reach_x) + 1 - x, whole(@center.y + reach_y) + 1 - y)
 }
 
 // Asks for the color of each pixel in a box, by its offset from the box's center.
