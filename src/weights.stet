@@ -391,6 +391,13 @@ internal simd fn StripWeights.leave_out(
 
     invariant every later in word..words { @tiles[later] == (old @tiles)[later] }
 
+    // Most of a strip has no weights if only a narrow window was scanned.
+    if is_blank(@touched_in(word)) {
+      proof untouched_tile_is_empty(self, word)
+      prove is_left_out(@tiles[word], (old @tiles)[word], surroundings, word)
+      continue
+    }
+
     near = surroundings.at(word)
     own = near.center()
 
