@@ -18,6 +18,8 @@ pub type Record {
   listed: List<Rectangle>,
   count: Size,
 }
+  claim @stale.width() == @width.ceil_div(cell_size)
+    and @stale.height() == @height.ceil_div(cell_size)
 
 // Makes a record that has the whole frame marked, and lists nothing yet.
 pub fn Record.new(width: Size, height: Size) -> Record {
@@ -53,40 +55,38 @@ pub fn Record.changes(self) -> [Rectangle] {
   @listed[..@count]
 }
 
-// Clears the marks, and calls `update` with windows that cover the stale cells once each. That
-// returns the part of its window that changed, and those parts become the list.
-internal inline fn Record.refresh(edit self, update: fn(Rectangle) -> Rectangle) {
+// A first refresh deals with the whole frame at once. Returns whether this is one.
+internal fn Record.start_refresh(edit self) -> Bool {
   @count = 0
-  if @width == 0 or @height == 0 { return }
+  if not @is_new { return false }
 
-  if @is_new {
-    whole = Rectangle(0, 0, @width, @height)
-    _ = update(whole)
-    @list(whole)
-    @stale.clear()
-    @is_new = false
-    return
-  }
-
-  for row in 0..@stale.height() {
-    for column in 0..@stale.width() {
-      if not @stale.is_protected(column, row) { continue }
-      changed = update(@take_window(column, row))
-      if not changed.is_empty() { @list(changed) }
-    }
-  }
+  @is_new = false
+  @stale.clear()
+  @list(Rectangle(0, 0, @width, @height))
+  true
 }
 
-fn Record.list(edit self, changed: Rectangle) {
+internal inline fn Record.columns(self) -> Size { @stale.width() }
+
+internal inline fn Record.rows(self) -> Size { @stale.height() }
+
+// Adds a rectangle to the list, if it has any pixels.
+internal fn Record.list(edit self, changed: Rectangle) {
+  if changed.is_empty() { return }
+
   @listed[@count] = changed
   @count += 1
 }
 
-// Clears a block of stale cells from its top left one, and returns its pixels. It stops at a row
-// that's stale any farther to a side, or that would leave a tall, thin block there. Those are slow,
-// since each row is scanned for 64 pixels past both ends.
-fn Record.take_window(edit self, left: Size, top: Size) -> Rectangle {
+// If a cell is stale, clears a block of them that has it at the top left, and returns its pixels.
+// The block stops at a row that's stale any farther to a side. Going on would leave a tall, thin
+// block there, which is slow, since each row is scanned for 64 pixels past both ends.
+internal fn Record.take_window(edit self, left: Size, top: Size) -> Rectangle? {
+  claim if result is some(window) { window.is_inside(@width, @height) and not window.is_empty() }
+
   right = run_end(@stale, left, top)
+  if right == left { return none }
+
   var bottom = top + 1
   while not @stale.is_protected(left - 1, bottom) and run_end(@stale, left, bottom) == right {
     bottom += 1
@@ -103,6 +103,8 @@ fn Record.take_window(edit self, left: Size, top: Size) -> Rectangle {
 
 // Returns the first cell of a row, from `left` on, that isn't stale.
 fn run_end(stale: Mask, left: Size, row: Int) -> Int {
+  claim result == left or (left < result <= stale.width() and 0 <= row < stale.height())
+
   var right = left
   while stale.is_protected(right, row) { right += 1 }
   right

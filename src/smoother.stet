@@ -295,7 +295,25 @@ pub fn Smoother.refresh(
   @check(frame, protected)
   if not @layout.fits(output) { fail :output_too_small }
   if record.width != @layout.width or record.height != @layout.height { fail :wrong_record_size }
-  record.refresh(window => @update_window(frame, window, edit output, protected))
+
+  if record.start_refresh() {
+    @write_window(
+      frame,
+      Rectangle(0, 0, @layout.width, @layout.height),
+      edit output,
+      @layout,
+      protected,
+    )
+    return
+  }
+
+  if @layout.is_empty() { return }
+  for row in 0..record.rows() {
+    for column in 0..record.columns() {
+      window = record.take_window(column, row) else continue
+      record.list(@update_window(frame, window, edit output, protected))
+    }
+  }
 }
 
 // Smooths a window into its own place in `output`. Returns the smallest rectangle that holds every
@@ -307,9 +325,21 @@ fn Smoother.update_window(
   edit output: [u32],
   protected: read Mask?,
 ) -> Rectangle {
+  proved require @accepts(frame, protected), @layout.fits(output)
+  proved require window.is_inside(@layout.width, @layout.height), not window.is_empty()
+  claim @layout == old @layout and @threshold() == (old self).threshold()
+
+  proof layouts.buffer_shows_picture(@layout, frame)
   @blender.start(frame, @layout, window)
+  spec (job, started) = (@job(frame, protected, window.x, window.right()), @blender)
   var changed = Rectangle(0, 0, 0, 0)
   for y in window.y..window.bottom() {
+    invariant if y == window.y {
+      @blender.is_before(@layout, window.y, window.bottom())
+    } else {
+      @blender.has_reached(@layout, protected, y - 1)
+    }
+
     @blender.write_row(frame, @layout, protected, y, edit @fresh)
     start = @layout.start_of(y) + window.x
     (first, end) =
@@ -338,13 +368,14 @@ fn Smoother.write_window(
   claim @layout == old @layout and @threshold() == (old self).threshold()
   claim @has_window(output, old output, target.stride, frame, protected, window)
 
+  (top, bottom) = (window.y, window.bottom())
+  spec job = @job(frame, protected, window.x, window.right())
+  proof no_rows_yet(target, job, output, top)
   if window.is_empty() { return }
 
   proof layouts.buffer_shows_picture(@layout, frame)
   @blender.start(frame, @layout, window)
-  (top, bottom) = (window.y, window.bottom())
-  spec (job, started) = (@job(frame, protected, window.x, window.right()), @blender)
-  proof no_rows_yet(target, job, output, top)
+  spec started = @blender
   for y in top..bottom {
     invariant if y == top {
       @blender.is_before(@layout, top, bottom)
@@ -360,7 +391,7 @@ fn Smoother.write_window(
     proof one_more_row(target, job, output, before, old output, top, y)
   }
 
-  proof unfold has_rows(target, job, output, old output, top, bottom)
+  proof window_is_smoothed(self, output, old output, target, frame, protected, window)
 }
 
 fn Smoother.check(self, frame: [u32], protected: read Mask?) fails Error {

@@ -64,6 +64,25 @@ proof fn rows_are_smoothed(
   )
 }
 
+proof fn window_is_smoothed(
+  smoother: Smoother,
+  output: [u32],
+  before: [u32],
+  target: Layout,
+  frame: [u32],
+  protected: read Mask?,
+  window: Rectangle,
+) {
+  spec job = smoother.job(frame, protected, window.x, window.x + window.width)
+
+  require target.width == window.width,
+    has_rows(target, job, output, before, window.y, window.y + window.height)
+
+  claim smoother.has_window(output, before, target.stride, frame, protected, window)
+
+  unfold has_rows(target, job, output, before, window.y, window.y + window.height)
+}
+
 proof fn nothing_is_written(
   smoother: Smoother,
   output: [u32],
