@@ -1,12 +1,16 @@
-// The promises that a user relies on. Each of the four calls in src/smoother.stet claims to give
-// `Picture.smoothed` of every pixel, so what's proved of that here holds for them all.
-part src/proofs/rectangles
+// The promises that a user relies on. Each of the smoothing calls in src/smoother.stet claims to
+// give `Picture.smoothed` of every pixel, so what's proved of that here holds for them all.
+part proved_redrawing, src/proofs/rectangles
 
 import ./destair { Smoother }
 import ./src/color { channel }
 import ./src/layout as layouts { Layout }
 import ./src/mask { Mask }
 import ./src/model { Picture, beside_x, beside_y, differ, protects }
+import ./src/rectangle as rectangles
+import ./src/scene
+
+type Area = rectangles.Rectangle
 
 // This makes the real calls, so it would fail to prove if their claims ever said less.
 pub fn all_calls_agree(

@@ -56,6 +56,11 @@ internal inline fn Rectangle.joined(self, other: Rectangle) -> Rectangle {
 internal fn Rectangle.affected_window(self, width: Size, height: Size) -> Rectangle {
   claim never panics
   claim result.is_inside(width, height)
+  claim every u in 0..width {
+    every v in 0..height {
+      result.contains(u, v) == @is_near(u, v, max_tread, width, height)
+    }
+  }
 
   redrawn = @clipped(width, height)
   if redrawn.is_empty() { return redrawn }
@@ -69,4 +74,18 @@ internal fn Rectangle.affected_window(self, width: Size, height: Size) -> Rectan
 
 pub spec fn Rectangle.contains(self, x: Int, y: Int) -> Bool {
   @x <= x < @x + @width and @y <= y < @y + @height
+}
+
+// Whether it has a pixel in a frame of this size that's within a distance of (x, y), both across
+// and down.
+pub spec fn Rectangle.is_near(
+  self,
+  x: Int,
+  y: Int,
+  distance: Int,
+  width: Int,
+  height: Int,
+) -> Bool {
+  max(max(@x, 0), x - distance) < min(min(@x + @width, width), x + distance + 1)
+    and max(max(@y, 0), y - distance) < min(min(@y + @height, height), y + distance + 1)
 }

@@ -1,10 +1,11 @@
 // Says which breaks are scanned for a band. Only the constants are compiled.
-part proofs/scene
+part proofs/scene, proofs/redrawing
 
 import ./areas { max_ramp, max_tread }
 import ./layers
-import ./model { Outline, Picture }
-import ./tile { Axis, tile_height, tile_width }
+import ./mask { Mask }
+import ./model { Outline, Picture, protects }
+import ./tile { Axis, line_of, position_of, tile_height, tile_width }
 
 // No pixel's new color depends on one that's more than this many strips away. The farthest that
 // matter are at the other end of its own tread, and one ramp's length past its riser.

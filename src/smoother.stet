@@ -277,6 +277,12 @@ pub fn Smoother.smooth_window(
 pub fn Smoother.affected_window(self, redrawn: Rectangle) -> Rectangle {
   claim never allocates
   claim never panics
+  claim result.is_inside(@layout.width, @layout.height)
+  claim every x in 0..@layout.width {
+    every y in 0..@layout.height {
+      result.contains(x, y) == redrawn.is_near(x, y, 64, @layout.width, @layout.height)
+    }
+  }
 
   redrawn.affected_window(@layout.width, @layout.height)
 }
