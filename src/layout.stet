@@ -81,3 +81,14 @@ pub proof fn pixel_is_in_picture(layout: Layout, pixels: [u32], x: Int, y: Int) 
   require 0 <= x < layout.width, 0 <= y < layout.height, y * layout.stride + x < pixels.size
   claim layout.picture_in(pixels).at(x, y) == pixels[y * layout.stride + x]
 }
+
+// A pixel's place in a buffer says which pixel it is.
+pub proof fn pixel_has_place(layout: Layout, pixels: [u32], x: Int, y: Int) {
+  spec i = y * layout.stride + x
+
+  require 0 <= x < layout.width, 0 <= y < layout.height
+  require (layout.height - 1) * layout.stride + layout.width <= pixels.size
+
+  claim 0 <= i < pixels.size and i % layout.stride == x and i / layout.stride == y
+  claim layout.picture_in(pixels).at(x, y) == pixels[i]
+}

@@ -41,8 +41,11 @@ internal inline fn between(left: Int, top: Int, right: Int, bottom: Int) -> Rect
   Rectangle(left, top, right - left, bottom - top)
 }
 
-// Returns the smallest rectangle that holds its pixels, if it has any, and another's.
+// Returns the smallest rectangle that holds its pixels and another's.
 internal inline fn Rectangle.joined(self, other: Rectangle) -> Rectangle {
+  claim result.is_join_of(self, other)
+
+  if other.is_empty() { return self }
   if @is_empty() { return other }
   between(
     min(@x, other.x),
@@ -72,6 +75,8 @@ internal fn Rectangle.affected_window(self, width: Size, height: Size) -> Rectan
   )
 }
 
+// The claims on rectangles are written in terms of these definitions.
+
 pub spec fn Rectangle.contains(self, x: Int, y: Int) -> Bool {
   @x <= x < @x + @width and @y <= y < @y + @height
 }
@@ -88,4 +93,31 @@ pub spec fn Rectangle.is_near(
 ) -> Bool {
   max(max(@x, 0), x - distance) < min(min(@x + @width, width), x + distance + 1)
     and max(max(@y, 0), y - distance) < min(min(@y + @height, height), y + distance + 1)
+}
+
+// Whether another rectangle has all of its pixels.
+pub spec fn Rectangle.is_within(self, other: Rectangle) -> Bool {
+  @is_empty()
+    or (other.x <= @x
+      and other.y <= @y
+      and @x + @width <= other.x + other.width
+      and @y + @height <= other.y + other.height)
+}
+
+pub spec fn Rectangle.overlaps(self, other: Rectangle) -> Bool {
+  max(@x, other.x) < min(@x + @width, other.x + other.width)
+    and max(@y, other.y) < min(@y + @height, other.y + other.height)
+}
+
+pub spec fn Rectangle.is_join_of(self, a: Rectangle, b: Rectangle) -> Bool {
+  if b.is_empty() {
+    self == a
+  } else if a.is_empty() {
+    self == b
+  } else {
+    @x == min(a.x, b.x)
+      and @y == min(a.y, b.y)
+      and @x + @width == max(a.x + a.width, b.x + b.width)
+      and @y + @height == max(a.y + a.height, b.y + b.height)
+  }
 }

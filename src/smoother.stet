@@ -2,12 +2,12 @@
 part proofs/smoother
 
 import ./blender { Blender, suits }
-import ./changes { copy_changes }
+import ./changes { bounds_changes }
 import ./layout as layouts { Layout }
 import ./mask { Mask }
 import ./mixing { Goal }
 import ./record { Record }
-import ./rectangle { Rectangle, between }
+import ./rectangle { Rectangle }
 import ./saved_row { SavedRow }
 
 pub const default_threshold: u8 = 16
@@ -333,7 +333,18 @@ fn Smoother.update_window(
 ) -> Rectangle {
   proved require @accepts(frame, protected), @layout.fits(output)
   proved require window.is_inside(@layout.width, @layout.height), not window.is_empty()
+  claim never panics
+  claim terminates
   claim @layout == old @layout and @threshold() == (old self).threshold()
+  claim has_area(
+    @layout,
+    @job(frame, protected, window.x, window.right()),
+    output,
+    old output,
+    window,
+  )
+  claim result.is_within(window)
+  claim bounds_changes(result, @layout.picture_in(old output), @layout.picture_in(output))
 
   proof layouts.buffer_shows_picture(@layout, frame)
   @blender.start(frame, @layout, window)
@@ -346,11 +357,30 @@ fn Smoother.update_window(
       @blender.has_reached(@layout, protected, y - 1)
     }
 
+    invariant changed.is_within(Rectangle { ..window, height: y - window.y })
+    invariant bounds_changes(changed, @layout.picture_in(old output), @layout.picture_in(output))
+    invariant has_area(@layout, job, output, old output, Rectangle {
+      ..window,
+      height: y - window.y,
+    })
+
+    spec (before, last_row) = (output, @fresh)
     @blender.write_row(frame, @layout, protected, y, edit @fresh)
-    start = @layout.start_of(y) + window.x
-    (first, end) =
-      copy_changes(@fresh[..window.width], edit output[start..][..window.width]) else continue
-    changed = changed.joined(between(window.x + first, y, window.x + end, y + 1))
+    in_row = changes.update_row(@fresh[..window.width], edit output, @layout, window.x, y)
+    so_far = changed.joined(in_row)
+    proof {
+      area_grows(@layout, job, output, before, old output, @fresh, last_row, window, y)
+      changes.changes_add_up(
+        changed,
+        in_row,
+        so_far,
+        @layout.picture_in(old output),
+        @layout.picture_in(before),
+        @layout.picture_in(output),
+      )
+    }
+
+    changed = so_far
   }
 
   changed

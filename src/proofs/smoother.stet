@@ -141,3 +141,38 @@ proof fn later_rows_are_original(layout: Layout, job: Goal, frame: [u32], before
     top >= 0
   claim layout.shows(frame, job.picture, top)
 }
+
+// Whether a rectangle is smoothed in its own place, and the rest of a buffer is as it was before.
+spec fn has_area(layout: Layout, job: Goal, output: [u32], before: [u32], area: Rectangle) -> Bool {
+  opaque
+
+  claim if result { output.size == before.size }
+
+  output.size == before.size and every i in 0..output.size {
+    output[i]
+      == if layout.stride > 0 and area.contains(i % layout.stride, i / layout.stride) {
+        job.picture.smoothed(job.threshold, job.protected, i % layout.stride, i / layout.stride)
+      } else {
+        before[i]
+      }
+  }
+}
+
+proof fn area_grows(
+  layout: Layout,
+  job: Goal,
+  output: [u32],
+  last: [u32],
+  before: [u32],
+  fresh: [u32],
+  last_row: [u32],
+  window: Rectangle,
+  y: Int,
+) {
+  require window.is_inside(layout.width, layout.height), window.y <= y < window.y + window.height
+  require job.left == window.x, job.right == window.x + window.width, window.width <= fresh.size
+  require has_area(layout, job, last, before, Rectangle { ..window, height: y - window.y })
+  require Goal { ..job, y }.is_written_over(fresh, last_row, 0)
+  require changes.is_copied(fresh[..window.width], output, last, y * layout.stride + window.x)
+  claim has_area(layout, job, output, before, Rectangle { ..window, height: y + 1 - window.y })
+}
