@@ -2,7 +2,11 @@
 //
 // The frame is divided into square cells, so any number of marks fits in the same memory. A cell is
 // *stale* if a mark could affect any of its pixels.
+part proofs/record
+
+import ./changes { bounds_changes, is_changed, is_tight }
 import ./mask { Mask }
+import ./model { Picture }
 import ./rectangle { Rectangle, between }
 
 // A mark affects 64 pixels around it, and a cell adds up to 31. A refresh may reach 160 in all.
@@ -20,9 +24,13 @@ pub type Record {
 }
   claim @stale.width() == @width.ceil_div(cell_size)
     and @stale.height() == @height.ceil_div(cell_size)
+  claim @count <= @listed.size == @stale.width() * @stale.height()
 
 // Makes a record that has the whole frame marked, and lists nothing yet.
 pub fn Record.new(width: Size, height: Size) -> Record {
+  claim result.width == width and result.height == height
+  claim result.is_unused() and result.changes().is_empty()
+
   (columns, rows) = (width.ceil_div(cell_size), height.ceil_div(cell_size))
   Record {
     width,
@@ -38,12 +46,27 @@ pub fn Record.new(width: Size, height: Size) -> Record {
 // frame are ignored.
 pub fn Record.mark(edit self, redrawn: Rectangle) {
   claim never allocates
+  claim never panics
+  claim terminates
+  claim @has_same_size(old self) and @is_unused() == (old self).is_unused()
+  claim @changes() == (old self).changes()
+  claim every y in 0..@height {
+    every x in 0..@width {
+      if (old self).is_stale(x, y) or redrawn.is_near(x, y, 64, @width, @height) {
+        @is_stale(x, y)
+      } else {
+        not @is_stale(x, y) or redrawn.is_near(x, y, 160, @width, @height)
+      }
+    }
+  }
 
   window = redrawn.affected_window(@width, @height)
   if window.is_empty() { return }
 
   (left, top) = (window.x / cell_size, window.y / cell_size)
   (right, bottom) = (window.right().ceil_div(cell_size), window.bottom().ceil_div(cell_size))
+  prove window.contains(window.x, window.y)
+    and window.contains(window.right() - 1, window.bottom() - 1)
   @stale.protect_rectangle(left, top, right - left, bottom - top)
 }
 
@@ -51,18 +74,28 @@ pub fn Record.mark(edit self, redrawn: Rectangle) {
 // changed. They don't overlap.
 pub fn Record.changes(self) -> [Rectangle] {
   claim never allocates
+  claim never panics
 
   @listed[..@count]
 }
 
-// A first refresh deals with the whole frame at once. Returns whether this is one.
+// Empties the list, and returns whether this is the first refresh. That one has to write the whole
+// frame, so it's listed and its marks are cleared.
 internal fn Record.start_refresh(edit self) -> Bool {
+  claim never panics
+  claim result == (old self).is_unused() and @has_same_size(old self)
+  claim if result {
+    @is_up_to_date() and @lists_whole_frame()
+  } else {
+    @changes().is_empty() and @has_same_marks(old self)
+  }
+
   @count = 0
   if not @is_new { return false }
 
   @is_new = false
   @stale.clear()
-  @list(Rectangle(0, 0, @width, @height))
+  if @width > 0 and @height > 0 { @list(Rectangle(0, 0, @width, @height)) }
   true
 }
 
@@ -71,10 +104,16 @@ internal inline fn Record.columns(self) -> Size { @stale.width() }
 internal inline fn Record.rows(self) -> Size { @stale.height() }
 
 // Adds a rectangle to the list, if it has any pixels.
-internal fn Record.list(edit self, changed: Rectangle) {
-  if changed.is_empty() { return }
+internal fn Record.list(edit self, area: Rectangle) {
+  proved require @changes().size < @columns() * @rows()
+  claim never panics
+  claim @has_same_marks(old self)
+  claim @changes()
+    == if area.is_empty() { (old self).changes() } else { (old self).changes() + [area] }
 
-  @listed[@count] = changed
+  if area.is_empty() { return }
+
+  @listed[@count] = area
   @count += 1
 }
 
@@ -82,13 +121,29 @@ internal fn Record.list(edit self, changed: Rectangle) {
 // The block stops at a row that's stale any farther to a side. Going on would leave a tall, thin
 // block there, which is slow, since each row is scanned for 64 pixels past both ends.
 internal fn Record.take_window(edit self, left: Size, top: Size) -> Rectangle? {
-  claim if result is some(window) { window.is_inside(@width, @height) and not window.is_empty() }
+  proved require @has_reached(left, top), left < @columns(), top < @rows()
+  claim never panics
+  claim terminates
+  claim @has_same_size(old self) and @changes() == (old self).changes()
+  claim @has_reached(left + 1, top)
+  claim if result is some(window) {
+    window.is_inside(@width, @height) and not window.is_empty() and @has_cleared(old self, window)
+  } else {
+    @has_same_marks(old self)
+  }
 
   right = run_end(@stale, left, top)
   if right == left { return none }
 
   var bottom = top + 1
   while not @stale.is_protected(left - 1, bottom) and run_end(@stale, left, bottom) == right {
+    invariant top < bottom <= @rows()
+    invariant every row in top..bottom {
+      every column in left..right { @stale.is_protected(column, row) }
+    }
+
+    decreases @rows() - bottom
+
     bottom += 1
   }
 
@@ -103,9 +158,61 @@ internal fn Record.take_window(edit self, left: Size, top: Size) -> Rectangle? {
 
 // Returns the first cell of a row, from `left` on, that isn't stale.
 fn run_end(stale: Mask, left: Size, row: Int) -> Int {
+  claim never panics
+  claim terminates
   claim result == left or (left < result <= stale.width() and 0 <= row < stale.height())
+  claim not stale.is_protected(result, row)
+  claim every column in left..result { stale.is_protected(column, row) }
 
   var right = left
-  while stale.is_protected(right, row) { right += 1 }
+  while stale.is_protected(right, row) {
+    decreases stale.width() - right
+
+    right += 1
+  }
+
   right
+}
+
+// The claims on records are written in terms of these definitions.
+
+// Whether it has never been refreshed.
+pub spec fn Record.is_unused(self) -> Bool { @is_new }
+
+// Whether the next refresh will write a pixel.
+pub spec fn Record.is_stale(self, x: Int, y: Int) -> Bool {
+  0 <= x < @width and 0 <= y < @height and (@is_new or @is_cell_stale(x / cell_size, y / cell_size))
+}
+
+pub spec fn Record.is_up_to_date(self) -> Bool {
+  not @is_new and every y in 0..@height {
+    every x in 0..@width { not @is_stale(x, y) }
+  }
+}
+
+pub spec fn Record.lists_whole_frame(self) -> Bool {
+  @changes().size == Int(@width > 0 and @height > 0)
+    and every area in @changes() { area == Rectangle(0, 0, @width, @height) }
+}
+
+// Whether the listed rectangles are apart, hold every changed pixel, and have no row or column to
+// spare.
+pub spec fn are_changes(listed: [Rectangle], before: Picture, after: Picture) -> Bool {
+  (every i, area in listed {
+    is_tight(area, before, after) and every j in 0..i { not area.overlaps(listed[j]) }
+  })
+    and every y in 0..before.height {
+      every x in 0..before.width {
+        not is_changed(before, after, x, y) or any area in listed { area.contains(x, y) }
+      }
+    }
+}
+
+// Whether each listed pixel was stale, and has been brought up to date since.
+pub spec fn Record.lists_only_stale(self, start: Record) -> Bool {
+  every area in @changes() {
+    every y in area.y..area.y + area.height {
+      every x in area.x..area.x + area.width { start.is_stale(x, y) and not @is_stale(x, y) }
+    }
+  }
 }

@@ -6,7 +6,7 @@ import ./changes { bounds_changes }
 import ./layout as layouts { Layout }
 import ./mask { Mask }
 import ./mixing { Goal }
-import ./record { Record }
+import ./record as records { Record }
 import ./rectangle { Rectangle }
 import ./saved_row { SavedRow }
 
@@ -296,30 +296,105 @@ pub fn Smoother.refresh(
   edit record: Record,
   protected: read Mask? = none,
 ) fails Error {
+  spec has_size = old record.width == old @layout.width and old record.height == old @layout.height
   claim never allocates
+  claim never panics
+  claim terminates
+  claim succeeds == (@accepts(frame, protected) and @holds(old output, @layout.height) and has_size)
+  claim if fails { output == old output and identical(record, old record) }
+  claim if fails error {
+    @is_at_fault(error, frame, protected)
+      or (error is :output_too_small and not @holds(output, @layout.height))
+      or (error is :wrong_record_size and not has_size)
+  }
+
+  claim record.has_same_size(old record)
+  claim if succeeds {
+    @has_refreshed(output, old output, frame, protected, old record) and record.is_up_to_date()
+  }
+
+  claim if succeeds { record.lists_only_stale(old record) }
+  claim if succeeds and (old record).is_unused() { record.lists_whole_frame() }
+  claim if succeeds and not (old record).is_unused() {
+    records.are_changes(
+      record.changes(),
+      @layout.picture_in(old output),
+      @layout.picture_in(output),
+    )
+  }
 
   @check(frame, protected)
   if not @layout.fits(output) { fail :output_too_small }
   if record.width != @layout.width or record.height != @layout.height { fail :wrong_record_size }
 
   if record.start_refresh() {
-    @write_window(
-      frame,
-      Rectangle(0, 0, @layout.width, @layout.height),
-      edit output,
-      @layout,
-      protected,
-    )
+    whole = Rectangle(0, 0, @layout.width, @layout.height)
+    @write_window(frame, whole, edit output, @layout, protected)
+    proof whole_frame_is_refreshed(self, output, old output, frame, protected, old record)
     return
   }
 
+  @update_stale(frame, edit output, edit record, protected)
+}
+
+// Updates each block of a record's stale cells, and lists the part of it that changed.
+fn Smoother.update_stale(
+  edit self,
+  frame: [u32],
+  edit output: [u32],
+  edit record: Record,
+  protected: read Mask?,
+) {
+  proved require @accepts(frame, protected), @layout.fits(output)
+  proved require record.width == @layout.width, record.height == @layout.height
+  proved require not record.is_unused(), record.changes().is_empty()
+  claim never panics
+  claim terminates
+  claim @layout == old @layout and @threshold() == (old self).threshold()
+  claim @has_refreshed(output, old output, frame, protected, old record) and record.is_up_to_date()
+  claim record.is_listing(old record, @layout.picture_in(old output), @layout.picture_in(output))
+
+  spec (job, shown) = (@job(frame, protected, 0, @layout.width), @layout.picture_in(output))
+  proof records.listing_starts(record, record, shown)
   if @layout.is_empty() { return }
+
   for row in 0..record.rows() {
+    invariant record.has_reached(0, row) and record.changes().size <= row * record.columns()
+    invariant record.is_listing(old record, shown, @layout.picture_in(output))
+    invariant has_cleared(@layout, job, output, old output, record, old record)
+
     for column in 0..record.columns() {
-      window = record.take_window(column, row) else continue
-      record.list(@update_window(frame, window, edit output, protected))
+      // Each cell adds one rectangle to the list at most, so there's always room.
+      invariant record.has_reached(column, row)
+        and record.changes().size <= row * record.columns() + column
+      invariant record.is_listing(old record, shown, @layout.picture_in(output))
+      invariant has_cleared(@layout, job, output, old output, record, old record)
+
+      spec (last, before) = (record, output)
+      window = record.take_window(column, row) else {
+        proof records.listing_goes_on(record, last, old record, shown, @layout.picture_in(output))
+        continue
+      }
+
+      changed = @update_window(frame, window, edit output, protected)
+      record.list(changed)
+      proof {
+        records.window_is_listed(
+          record,
+          last,
+          old record,
+          window,
+          changed,
+          shown,
+          @layout.picture_in(before),
+          @layout.picture_in(output),
+        )
+        one_more_window(@layout, job, output, before, old output, record, last, old record, window)
+      }
     }
   }
+
+  proof all_is_refreshed(self, output, old output, frame, protected, record, old record)
 }
 
 // Smooths a window into its own place in `output`. Returns the smallest rectangle that holds every
@@ -502,6 +577,29 @@ spec fn Smoother.has_window(
     output[i]
       == if stride > 0 and i % stride < window.width and i / stride < window.height {
         picture.smoothed(@threshold(), protected, window.x + i % stride, window.y + i / stride)
+      } else {
+        before[i]
+      }
+  }
+}
+
+// Whether `output` has the smoothed frame's pixels where a record was stale, and is otherwise as it
+// was before.
+spec fn Smoother.has_refreshed(
+  self,
+  output: [u32],
+  before: [u32],
+  frame: [u32],
+  protected: read Mask?,
+  record: Record,
+) -> Bool {
+  opaque
+
+  (picture, stride) = (@layout.picture_in(frame), @layout.stride)
+  output.size == before.size and every i in 0..output.size {
+    output[i]
+      == if stride > 0 and record.is_stale(i % stride, i / stride) {
+        picture.smoothed(@threshold(), protected, i % stride, i / stride)
       } else {
         before[i]
       }

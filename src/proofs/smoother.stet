@@ -176,3 +176,95 @@ proof fn area_grows(
   require changes.is_copied(fresh[..window.width], output, last, y * layout.stride + window.x)
   claim has_area(layout, job, output, before, Rectangle { ..window, height: y + 1 - window.y })
 }
+
+// This is `has_refreshed`, partway through. The pixels that are no longer stale are done.
+spec fn has_cleared(
+  layout: Layout,
+  job: Goal,
+  output: [u32],
+  before: [u32],
+  record: Record,
+  start: Record,
+) -> Bool {
+  opaque
+
+  claim if result { output.size == before.size }
+
+  output.size == before.size and every i in 0..output.size {
+    output[i]
+      == if layout.stride > 0
+          and start.is_stale(i % layout.stride, i / layout.stride)
+          and not record.is_stale(i % layout.stride, i / layout.stride) {
+            job.picture.smoothed(job.threshold, job.protected, i % layout.stride, i / layout.stride)
+          } else {
+            before[i]
+          }
+  }
+}
+
+proof fn one_more_window(
+  layout: Layout,
+  job: Goal,
+  output: [u32],
+  last_output: [u32],
+  before: [u32],
+  record: Record,
+  last: Record,
+  start: Record,
+  window: Rectangle,
+) {
+  require has_cleared(layout, job, last_output, before, last, start)
+  require has_area(
+    layout,
+    Goal { ..job, left: window.x, right: window.x + window.width },
+    output,
+    last_output,
+    window,
+  )
+  require record.has_same_size(last),
+    record.has_cleared(last, window),
+    window.is_inside(last.width, last.height)
+  require last.is_listing(start, layout.picture_in(before), layout.picture_in(last_output))
+  claim has_cleared(layout, job, output, before, record, start)
+}
+
+proof fn whole_frame_is_refreshed(
+  smoother: Smoother,
+  output: [u32],
+  before: [u32],
+  frame: [u32],
+  protected: read Mask?,
+  record: Record,
+) {
+  spec layout = smoother.layout
+
+  require record.is_unused(), record.width == layout.width, record.height == layout.height
+  require smoother.has_window(
+    output,
+    before,
+    layout.stride,
+    frame,
+    protected,
+    Rectangle(0, 0, layout.width, layout.height),
+  )
+
+  claim smoother.has_refreshed(output, before, frame, protected, record)
+}
+
+proof fn all_is_refreshed(
+  smoother: Smoother,
+  output: [u32],
+  before: [u32],
+  frame: [u32],
+  protected: read Mask?,
+  record: Record,
+  start: Record,
+) {
+  spec job = smoother.job(frame, protected, 0, smoother.layout.width)
+
+  require has_cleared(smoother.layout, job, output, before, record, start), record.is_up_to_date()
+
+  claim smoother.has_refreshed(output, before, frame, protected, start)
+
+  unfold has_cleared(smoother.layout, job, output, before, record, start)
+}
