@@ -2,7 +2,8 @@
 // give `Picture.smoothed` of every pixel, so what's proved of that here holds for them all.
 part proved_redrawing, src/proofs/rectangles
 
-import ./destair { Smoother }
+import ./destair { Record, Smoother }
+import ./src/blender { suits }
 import ./src/color { channel }
 import ./src/layout as layouts { Layout }
 import ./src/mask { Mask }
@@ -145,12 +146,12 @@ pub proof fn padding_never_matters(layout: Layout, a: [u32], b: [u32]) {
 }
 
 // Making them can still run out of memory.
-pub fn can_be_made(width: Size, height: Size, stride: Size) -> (Smoother, Mask) {
+pub fn can_be_made(width: Size, height: Size, stride: Size) -> (Smoother, Mask, Record) {
   require width <= 1 << 24, height <= 1 << 24, width <= stride
   claim never panics
   claim succeeds
 
-  (Smoother(width, height, stride: stride), Mask(width, height))
+  (Smoother(width, height, stride: stride), Mask(width, height), Record(width, height))
 }
 
 pub proof fn protected_pixel_never_changes(

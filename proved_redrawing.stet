@@ -54,6 +54,97 @@ pub fn window_to_resend(
   window
 }
 
+// Whether an output is a picture smoothed, except where its record is stale. That's true of any
+// output whose record is new.
+pub spec fn is_behind_only_where_marked(
+  shown: Picture,
+  record: Record,
+  drawn: Picture,
+  threshold: u8,
+  protected: read Mask?,
+) -> Bool {
+  every y in 0..drawn.height {
+    every x in 0..drawn.width {
+      record.is_stale(x, y) or shown.at(x, y) == drawn.smoothed(threshold, protected, x, y)
+    }
+  }
+}
+
+// Marks whatever differs between the frame `before` and the next, and refreshes. What it claims
+// includes what it requires for the frame after that, so it holds for any number of frames.
+pub fn refresh_keeps_up(
+  layout: Layout,
+  threshold: u8,
+  before: [u32],
+  was_protected: read Mask?,
+  frame: [u32],
+  protected: read Mask?,
+  marks: [Area],
+  edit output: [u32],
+  edit record: Record,
+) {
+  spec a = layout.picture_in(before)
+  spec b = layout.picture_in(frame)
+  spec shown = layout.picture_in(old output)
+  require layout.fits(frame), layout.fits(output), not layout.is_empty()
+  proved require record.width == layout.width,
+    record.height == layout.height,
+    suits(protected, layout)
+  proved require is_behind_only_where_marked(shown, record, a, threshold, was_protected)
+  proved require differ_only_in(marks, a, was_protected, b, protected)
+  claim succeeds
+  claim every y in 0..layout.height {
+    every x in 0..layout.width {
+      color = layout.picture_in(output).at(x, y)
+      is_listed = any area in record.changes() { area.contains(x, y) }
+      is_far = not (old record).is_stale(x, y)
+        and every mark in marks { not mark.is_near(x, y, 160, layout.width, layout.height) }
+
+      // The output is the whole frame smoothed. A display that's sent only the listed rectangles
+      // misses nothing, and a pixel that's far from the marks isn't among them.
+      color == b.smoothed(threshold, protected, x, y)
+        and (is_listed or color == shown.at(x, y))
+        and not (is_far and is_listed)
+    }
+  }
+
+  for i, mark in marks {
+    invariant record.width == layout.width and record.height == layout.height
+    invariant has_marks(record, old record, marks[..i])
+
+    record.mark(mark)
+  }
+
+  spec marked = record
+  var smoother = Smoother(layout.width, layout.height, threshold, layout.stride)
+  smoother.refresh(frame, edit output, edit record, protected)
+  prove every y in 0..layout.height {
+    every x in 0..layout.width {
+      layout.picture_in(output).at(x, y) == b.smoothed(threshold, protected, x, y)
+    }
+  } by {
+    layouts.pixel_has_place(layout, output, x, y)
+    layouts.pixel_has_place(layout, old output, x, y)
+    if not marked.is_stale(x, y) {
+      unmarked_pixel_stays(threshold, marks, a, was_protected, b, protected, x, y)
+    }
+  }
+}
+
+spec fn has_marks(record: Record, start: Record, marks: [Area]) -> Bool {
+  (width, height) = (record.width, record.height)
+  every y in 0..height {
+    every x in 0..width {
+      if record.is_stale(x, y) {
+        start.is_stale(x, y) or any mark in marks { mark.is_near(x, y, 160, width, height) }
+      } else {
+        not start.is_stale(x, y)
+          and every mark in marks { not mark.is_near(x, y, 64, width, height) }
+      }
+    }
+  }
+}
+
 proof fn unmarked_pixel_stays(
   threshold: u8,
   marks: [Area],
