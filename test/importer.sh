@@ -11,7 +11,7 @@ rm -f src/*.tests
 stet add "$package" gfx/destair
 
 cat > src/main.stet <<'END'
-import gfx/destair { Mask, Smoother }
+import gfx/destair { Mask, Record, Rectangle, Smoother }
 
 fn show(edit smoother: Smoother, edit frame: [u32], text: Mask) {
   claim never panics
@@ -19,7 +19,16 @@ fn show(edit smoother: Smoother, edit frame: [u32], text: Mask) {
   smoother.smooth(edit frame, text)
 }
 
+fn show_again(edit smoother: Smoother, frame: [u32], edit output: [u32], edit record: Record) {
+  claim never allocates
+  claim never panics
+
+  record.mark(Rectangle(4, 1, 1, 1))
+  smoother.refresh(frame, edit output, edit record)
+}
+
 fn main() {
+  var record = Record(8, 3)
   var frame: List<u32> = [
     0,   0,   0,   0,   0,   0,   0,   0,
     200, 200, 200, 200, 0,   0,   0,   0,
@@ -31,6 +40,12 @@ fn main() {
   show(edit smoother, edit frame, text)
   Console.print("{frame[8..16]}")
 
+  show_again(edit smoother, other, edit frame, edit record)
+  other[12] = 200
+  show_again(edit smoother, other, edit frame, edit record)
+  Console.print("{record.changes()[0].width}")
+  other[12] = 0
+
   // The package's own `never panics` mustn't rule out a closure that could.
   smoother.smooth_in_bands(edit other, 2, (top, pixels) => Console.print("{top}: {pixels[3]}"))
 }
@@ -38,5 +53,6 @@ END
 
 stet prove --thorough
 test "$(stet run)" = "[200, 200, 175, 125, 75, 0, 0, 0]
+5
 0: 0
 2: 200"

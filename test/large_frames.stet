@@ -1,5 +1,5 @@
 // Smooths 4K frames, and very long thin ones, in every way that the package offers.
-import destair { Mask, Smoother }
+import destair { Mask, Record, Rectangle, Smoother }
 import random
 import ../demo/dashboard
 
@@ -36,4 +36,27 @@ fn check(name: Str, drawn: [u32], mask: Mask) {
   })
 
   if banded != separate { panic("{name}: the bands differ") }
+
+  var tiled = List.filled(drawn.size, u32(1))
+  for y in 0..height by 777 {
+    for x in 0..width by 777 {
+      window = Rectangle(x, y, min(777, width - x), min(777, height - y))
+      smoother.smooth_window(drawn, window, edit tiled[y * width + x..], mask, width)
+    }
+  }
+
+  if tiled != separate { panic("{name}: the windows differ") }
+
+  // Scattered marks split a refresh into many windows.
+  var frame = copy drawn, record = Record(width, height), rng = random.new(2)
+  smoother.refresh(frame, edit tiled, edit record, mask)
+  for _ in 0..60 {
+    (x, y) = (rng.below(width), rng.below(height))
+    frame[y * width + x] ^= 0xff
+    record.mark(Rectangle(x, y, 1, 1))
+  }
+
+  smoother.refresh(frame, edit tiled, edit record, mask)
+  smoother.smooth_into(frame, edit separate, mask)
+  if tiled != separate { panic("{name}: the refresh differs") }
 }

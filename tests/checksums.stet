@@ -1,5 +1,5 @@
 // Prints a checksum for each way of smoothing many generated frames, for test/vectors.sh.
-import destair { Mask, Smoother }
+import destair { Mask, Record, Rectangle, Smoother }
 import random { Rng }
 
 fn main() {
@@ -29,6 +29,16 @@ fn main() {
     }
 
     Console.print("{width} by {height}: {checksum(in_place)} {checksum(banded)}")
+
+    // The window is written in the wrong place, so that the second refresh has something to mend.
+    var record = Record(width, height)
+    smoother.refresh(drawn, edit banded, edit record, mask)
+    window = Rectangle(width / 2, height / 3, width / 3, height / 2)
+    smoother.smooth_window(drawn, window, edit banded, mask, stride)
+    spoiled = checksum(banded)
+    record.mark(Rectangle(0, 0, window.width, window.height))
+    smoother.refresh(drawn, edit banded, edit record, mask)
+    Console.print("{spoiled} {checksum(banded)} {record.changes()}")
   }
 }
 
