@@ -109,7 +109,6 @@ pub fn refresh_keeps_up(
   }
 
   for i, mark in marks {
-    invariant record.width == layout.width and record.height == layout.height
     invariant has_marks(record, old record, marks[..i])
 
     record.mark(mark)
@@ -124,7 +123,6 @@ pub fn refresh_keeps_up(
     }
   } by {
     layouts.pixel_has_place(layout, output, x, y)
-    layouts.pixel_has_place(layout, old output, x, y)
     if not marked.is_stale(x, y) {
       unmarked_pixel_stays(threshold, marks, a, was_protected, b, protected, x, y)
     }

@@ -30,9 +30,6 @@ pub fn Margin.restart(edit self, left: Size, right: Size) {
 
   words = @columns.size - 2
   for word in 0..words {
-    invariant @columns.size == words + 2 and @columns[0] == 0 and @columns[words + 1] == 0
-    invariant every done in 0..word { are_near(@columns[done + 1], left, right, done) }
-
     (first, end) =
       (left - side_columns - tile_width * word, right + side_columns - tile_width * word)
     @columns[word + 1] = if first < tile_width and end > 0 { bits_between(first, end) } else { 0 }

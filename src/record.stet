@@ -65,8 +65,6 @@ pub fn Record.mark(edit self, redrawn: Rectangle) {
 
   (left, top) = (window.x / cell_size, window.y / cell_size)
   (right, bottom) = (window.right().ceil_div(cell_size), window.bottom().ceil_div(cell_size))
-  prove window.contains(window.x, window.y)
-    and window.contains(window.right() - 1, window.bottom() - 1)
   @stale.protect_rectangle(left, top, right - left, bottom - top)
 }
 

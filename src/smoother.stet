@@ -360,21 +360,18 @@ fn Smoother.update_stale(
 
   for row in 0..record.rows() {
     invariant record.has_reached(0, row) and record.changes().size <= row * record.columns()
-    invariant record.is_listing(old record, shown, @layout.picture_in(output))
-    invariant has_cleared(@layout, job, output, old output, record, old record)
 
     for column in 0..record.columns() {
       // Each cell adds one rectangle to the list at most, so there's always room.
       invariant record.has_reached(column, row)
         and record.changes().size <= row * record.columns() + column
+
+      // The windows so far are smoothed, and all that they changed is listed.
       invariant record.is_listing(old record, shown, @layout.picture_in(output))
       invariant has_cleared(@layout, job, output, old output, record, old record)
 
       spec (last, before) = (record, output)
-      window = record.take_window(column, row) else {
-        proof records.listing_goes_on(record, last, old record, shown, @layout.picture_in(output))
-        continue
-      }
+      window = record.take_window(column, row) else continue
 
       changed = @update_window(frame, window, edit output, protected)
       record.list(changed)
@@ -432,6 +429,7 @@ fn Smoother.update_window(
       @blender.has_reached(@layout, protected, y - 1)
     }
 
+    // The rows so far are smoothed, and `changed` is the box of what that changed.
     invariant changed.is_within(Rectangle { ..window, height: y - window.y })
     invariant bounds_changes(changed, @layout.picture_in(old output), @layout.picture_in(output))
     invariant has_area(@layout, job, output, old output, Rectangle {
@@ -479,14 +477,12 @@ fn Smoother.write_window(
   claim @layout == old @layout and @threshold() == (old self).threshold()
   claim @has_window(output, old output, target.stride, frame, protected, window)
 
-  (top, bottom) = (window.y, window.bottom())
-  spec job = @job(frame, protected, window.x, window.right())
-  proof no_rows_yet(target, job, output, top)
   if window.is_empty() { return }
 
   proof layouts.buffer_shows_picture(@layout, frame)
   @blender.start(frame, @layout, window)
-  spec started = @blender
+  (top, bottom) = (window.y, window.bottom())
+  spec (job, started) = (@job(frame, protected, window.x, window.right()), @blender)
   for y in top..bottom {
     invariant if y == top {
       @blender.is_before(@layout, top, bottom)

@@ -17,19 +17,9 @@ proof fn row_is_bounded(layout: Layout, output: [u32], before: [u32], area: Rect
   (a, b) = (layout.picture_in(before), layout.picture_in(output))
   prove every y in 0..layout.height {
     every x in 0..layout.width { area.contains(x, y) or not is_changed(a, b, x, y) }
-  } by {
-    layouts.pixel_has_place(layout, before, x, y)
-    layouts.pixel_has_place(layout, output, x, y)
   }
 
-  if start < end {
-    last = area.x + area.width - 1
-    layouts.pixel_has_place(layout, before, area.x, area.y)
-    layouts.pixel_has_place(layout, output, area.x, area.y)
-    layouts.pixel_has_place(layout, before, last, area.y)
-    layouts.pixel_has_place(layout, output, last, area.y)
-    prove is_changed(a, b, area.x, area.y) and is_changed(a, b, last, area.y)
-  }
+  if start < end { layouts.pixel_has_place(layout, output, area.x, area.y) }
 }
 
 // A picture went from a to b within one rectangle, and then to c within another that's apart from
@@ -61,18 +51,6 @@ pub proof fn changes_add_up(
 
   if not first.is_empty() { stays_tight(first, a, b, a, c) }
   if not second.is_empty() { stays_tight(second, b, c, a, c) }
-  if not first.is_empty() and not second.is_empty() { join_is_tight(first, second, both, a, c) }
-}
-
-proof fn join_is_tight(
-  first: Rectangle,
-  second: Rectangle,
-  both: Rectangle,
-  a: Picture,
-  b: Picture,
-) {
-  require is_tight(first, a, b), is_tight(second, a, b), both.is_join_of(first, second)
-  claim is_tight(both, a, b)
 }
 
 // Only the pixels in a rectangle decide whether it's tight.

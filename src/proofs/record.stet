@@ -57,13 +57,6 @@ pub proof fn listing_starts(record: Record, start: Record, picture: Picture) {
   claim record.is_listing(start, picture, picture)
 }
 
-pub proof fn listing_goes_on(record: Record, last: Record, start: Record, a: Picture, b: Picture) {
-  require last.is_listing(start, a, b),
-    record.has_same_marks(last),
-    record.changes() == last.changes()
-  claim record.is_listing(start, a, b)
-}
-
 // A picture went from a to b in the earlier windows, and then to c in this one.
 pub proof fn window_is_listed(
   record: Record,
@@ -94,6 +87,5 @@ pub proof fn window_is_listed(
   }
 
   if not area.is_empty() { changes.stays_tight(area, b, c, a, c) }
-  prove record.lists_only_stale(start)
   prove are_changes(record.changes(), a, c)
 }

@@ -31,7 +31,6 @@ pub proof fn far_pixels_never_matter(
   claim a.smoothed(threshold, a_protected, x, y) == b.smoothed(threshold, b_protected, x, y)
 
   (first, second) = (a.outline(threshold), b.outline(threshold))
-  prove has_same_colors(a, b, x, y)
   same_edges(a, b, threshold, :rows, x, y)
   same_edges(a, b, threshold, :columns, x, y)
   model.shares_need_breaks(a, threshold, a_protected, x, y)
@@ -41,15 +40,6 @@ pub proof fn far_pixels_never_matter(
   } by {
     axis = model.axis_of(side)
     same_weight(first, second, axis, line_of(axis, x, y), position_of(axis, x, y), side % 2)
-    prove is_same_at(a, a_protected, b, b_protected, x, y)
-    prove is_same_at(
-      a,
-      a_protected,
-      b,
-      b_protected,
-      model.beside_x(x, side),
-      model.beside_y(y, side),
-    )
   }
 
   prove every k in 0..4 {

@@ -101,10 +101,6 @@ proof fn nothing_is_written(
   claim smoother.has_smoothed(output, output, frame, protected, top, top)
 }
 
-proof fn no_rows_yet(layout: Layout, job: Goal, output: [u32], top: Int) {
-  claim has_rows(layout, job, output, output, top, top)
-}
-
 proof fn one_more_row(
   layout: Layout,
   job: Goal,
