@@ -1,7 +1,7 @@
 # Notes
 
 ## Open questions about the spec
-None.
+- **Should one display be able to follow two output buffers?** Here a list says what changed in its own buffer since that buffer's last refresh, as the ticket's case 8 has it. A single display that's fed from two buffers in turn can be left with a pixel from the other buffer, if that pixel changed and then changed back.
 
 ## What must always hold
 1. A pixel that I protected never changes, and its color doesn't spread.

@@ -30,11 +30,54 @@ fn main() {
 | `smooth_in_bands(edit frame, band_height, (top, pixels) => …, mask)` | Does the same from the top down, and hands you each band as soon as it's final, such as to send it to a display. |
 | `smooth_into(frame, edit output, mask)` | Writes the result to another buffer, with the same stride. |
 | `smooth_band(frame, top, bottom, edit output, mask)` | Writes just the rows `top..bottom` of that result, to the start of `output`. Bands can be made in any order, or on several threads with a Smoother for each. Each call also scans about 8 rows on either side, and follows steep edges for up to 64. Bands are quickest when they start at a multiple of 8. |
-| `Mask(width, height)` | Has `protect(x, y)`, `protect_rectangle(x, y, width, height)`, `is_protected(x, y)` and `clear()`. |
+| `smooth_window(frame, window, edit output, mask, stride: window.width)` | Writes just one `Rectangle(x, y, width, height)` of that result, to the start of `output`, which has its own stride. The pixels and the mask outside the window still count. |
+| `affected_window(redrawn)` | Returns the Rectangle whose result could change if another is redrawn. It reaches 64 pixels farther on each side, within the frame. |
+| `refresh(frame, edit output, edit record, mask)` | Brings `output`, which has the frame's stride, up to date with a record's marks, and clears them. |
+| `Record(width, height)` | Has `mark(redrawn)` and `changes()`. It takes about a byte for every 32 pixels. |
+| `Mask(width, height)` | Has `protect(x, y)`, `protect_rectangle(x, y, width, height)`, `unprotect_rectangle(x, y, width, height)`, `is_protected(x, y)` and `clear()`. |
 
-The mask is always optional. A buffer that's too short, a mask of another size or a band outside the frame fails with a `destair.Error`.
+The mask is always optional. A buffer that's too short, a stride below the width, a mask or record of another size, or a band or window outside the frame fails with a `destair.Error`.
 
 Smooth a frame only once, and protect its text, since a letter's diagonal looks like any other stair. If your format has an unused channel, keep it the same in every pixel.
+
+## Smoothing only what was redrawn
+Keep the frame as you drew it, and an output buffer beside it. Mark what you redraw, refresh, and send the display the rectangles that the record lists.
+
+```stet
+import gfx/destair { Record, Rectangle, Smoother }
+
+fn main() {
+  var frame: List<u32> = [
+    0,   0,   0,   0,   0,   0,   0,   0,
+    200, 200, 200, 200, 0,   0,   0,   0,
+    200, 200, 200, 200, 200, 200, 200, 200,
+  ]
+
+  // Make these once. A new record has the whole frame marked.
+  var smoother = Smoother(8, 3), output = List.filled(8 * 3, u32(0)), record = Record(8, 3)
+  smoother.refresh(frame, edit output, edit record)
+  send(output, record)  // 8 by 3 at (0, 0), starting [0, 0, 0, 0, 0, 0, 0, 0]
+
+  // Do this for each later frame.
+  frame[1 * 8 + 4] = 200
+  record.mark(Rectangle(4, 1, 1, 1))
+  smoother.refresh(frame, edit output, edit record)
+  send(output, record)  // 5 by 1 at (2, 1), starting [195, 160, 120, 66, 9]
+}
+
+// This stands in for your display.
+fn send(output: [u32], record: Record) {
+  for area in record.changes() {
+    first_row = output[area.y * 8 + area.x..][..area.width]
+    Console.print("{area.width} by {area.height} at ({area.x}, {area.y}), starting {first_row}")
+  }
+}
+```
+
+- Mark every rectangle where you changed the pixels or their protection, including the place that something moved from. Marks may overlap or leave the frame, and there can be any number of them.
+- Use the same smoother each time, and don't write to the output yourself.
+- Each output buffer needs its own record. With two, make every mark in both. A list says what changed since that same buffer's last refresh, so it suits a display that has a copy of each.
+- The list stays as it is until the next refresh. To make marks while you go through it, loop over `0..record.changes().size`, since a `for` over the list itself would need a copy.
 
 ## Demo and speed
 The demo draws a dashboard, and prints a picture of it before and after.
@@ -53,8 +96,21 @@ The last times a car's instrument cluster of 1920 by 720 pixels, half of which i
 
 With AVX-512, the demo's simpler dashboard takes 0.1 ms at 800 by 480, 0.35 ms at 1920 by 1080 and 2 ms at 3840 by 2160. The time grows with the area that has stairs, and with the number of long ones. The slowest frame tried is all steep stripes with steps of 7 pixels, and takes 3.4 ms at 1920 by 720. The package starts no threads, since that would allocate.
 
+    stet build bench/refresh.stet -o tmp/refresh && tmp/refresh
+
+That times refreshes of the same cluster, including their marks. These are from a slower, shared server than the times above, so each is beside that server's time for `smooth_into` of the same frames:
+
+| What's marked | With AVX-512 | With AVX2 |
+|-|-|-|
+| Both needles' old and new boxes, over a still map | 0.57 of 2.5 ms (23%) | 0.93 of 4.2 ms (22%) |
+| The same, with two output buffers in turn | 0.69 of 2.7 ms (26%) | 0.97 of 4.3 ms (23%) |
+| Everything, with the map still | 2.7 of 2.6 ms (103%) | 4.7 of 4.4 ms (107%) |
+| Everything, with the map turning | 3.1 of 2.9 ms (107%) | 5.0 of 4.9 ms (104%) |
+
+Even a mark of one pixel has about 160 by 160 smoothed again, and each separate window also costs a little for the rest of its rows. So about 30 scattered marks cost as much as the whole cluster. The worst scattering tried took 1.3 times the whole frame's time there, twice at 3840 by 2160, and 60 times at 200,000 by 5. If you have that many, mark the whole frame.
+
 ## How it works
-The frame is worked through in strips of 8 rows, and only the last 16 strips of each bitmap are kept. A bitmap is made of tiles of 64 by 8 pixels, so one vector operation answers a question about 512 of them.
+The frame is worked through in strips of 8 rows, and only the last 16 strips of each bitmap are kept. A bitmap is made of tiles of 64 by 8 pixels, so one vector operation answers a question about 512 of them. For a window, only the tiles within 64 pixels of it are scanned.
 
 | File in src/ | Its step |
 |-|-|
@@ -68,6 +124,8 @@ The frame is worked through in strips of 8 rows, and only the last 16 strips of 
 | mixing.stet, color.stet | Mix a row's original colors, 16 pixels at a time. |
 | saved_row.stet | Holds a row's new colors until the next row has read the old ones. |
 | blender.stet | Runs those steps in order, each far enough ahead of the next. |
+| rectangle.stet, record.stet | Find the cells of 32 by 32 pixels that a mark could affect, and gather them into windows. |
+| changes.stet | Compares a window's new rows with the output's, to find the box of what changed. |
 | smoother.stet | Checks each call, and writes the rows out. |
 | model.stet | Says what the result should be, a pixel at a time. It's never compiled. |
 | scene.stet, layers.stet, proofs/ | Say what each step should hold, and prove that it does. |
@@ -77,12 +135,18 @@ The frame is worked through in strips of 8 rows, and only the last 16 strips of 
 These hold for every frame, size, stride, threshold and mask, and whatever the Smoother was used for before.
 
 Of the calls (src/smoother.stet):
-- **All four give the same picture,** which is the one that src/model.stet defines. `smooth_band` gives exactly the rows that it's asked for.
+- **They all give the same picture,** which is the one that src/model.stet defines. `smooth_band` gives exactly the rows that it's asked for, and `smooth_window` exactly the window.
 - **Nothing else in a buffer is written,** such as the padding between rows, and nothing but the frame's own pixels affects the result.
 - **They never panic, and always end,** unless your own `finished` does otherwise.
-- **A valid call is accepted.** One is refused exactly when a buffer, the mask or the band doesn't fit. It then changes no pixel, and its `Error` names one of the things that are wrong.
+- **A valid call is accepted.** One is refused exactly when a buffer, a stride, the mask, the record, the band or the window doesn't fit. It then changes no pixel, mark or list, and its `Error` names one of the things that are wrong.
 - **`smooth_in_bands` hands over every band once,** in order and at the height that you asked for, with just its own rows, which are final. If `finished` fails, so does the call, and the frame is smoothed down to the end of that band and is as it was from there on. This one is proved for a new Smoother with a mask, and for two closures in proved.stet: one follows the bands' order, and the other fails at any band you like.
-- `smooth`, `smooth_into` and `smooth_band` never allocate. The compiler checks that one without a proof.
+- `smooth`, `smooth_into`, `smooth_band`, `smooth_window`, `affected_window`, `refresh`, `mark`, `changes` and the mask's two calls for rectangles never allocate. The compiler checks that one without a proof.
+
+Of redrawing (src/smoother.stet, src/record.stet and proved_redrawing.stet):
+- **No result changes outside the affected window,** which is inside the frame and reaches 64 pixels beyond the rectangle.
+- **A refresh gives exactly the whole frame smoothed,** frame after frame, if you mark all that you changed, keep the smoother's settings and leave the output alone.
+- **The list holds every pixel that changed,** so a display that's sent only those rectangles keeps up. They don't overlap, and each has a changed pixel in its first and last row and column. A first refresh lists the whole frame instead.
+- **A pixel that's more than 160 from every marked one is neither changed nor listed.** A refresh clears the marks, and a mark leaves the list as it is.
 
 Of that picture (proved.stet):
 - **A protected pixel never changes,** and nor does one that looks like each of its four neighbors.
@@ -92,18 +156,20 @@ Of that picture (proved.stet):
 
 Of the parts:
 - The mix is the rounded weighted mean of each channel, and invents no color (src/color.stet). That needs the weights of opposite sides to add up to less than a half. The weights that it's really given always do, and no sum of them wraps.
-- A mask protects exactly the pixels in the frame that it was asked to, since it was made or cleared. Its methods never panic (src/mask.stet).
-- Making a Smoother or a Mask of up to 16 million pixels each way never panics, though it may run out of memory. A size that's too large for any memory may panic.
+- A mask protects exactly the pixels in the frame that it was asked to, and hasn't since been asked to unprotect or clear. Its methods never panic (src/mask.stet).
+- Making a Smoother, a Mask or a Record of up to 16 million pixels each way never panics, though it may run out of memory. A size that's too large for any memory may panic.
 
 ### Where the proofs stop
 - They don't say that the model's picture looks good. That a slanted edge gets closer to its line is only tested, and so is which shapes count as stairs.
+- That one marked rectangle gives one listed rectangle at most is only tested.
 - They're about the source, and trust the compiler and std. The vector instructions that it becomes are only tested, on the processor that runs the tests, with and without AVX-512 (test/vectors.sh).
-- Many checks of indexes and sums are still compiled in, and `stet add` counts them as unproved guards. It's proved that none can fail in the four calls or in a mask's methods. But `must not panic` goes by those guards, so a file with that line can't call the package. Put `claim never panics` on your own function instead, or use `must only panic explicitly`.
+- Many checks of indexes and sums are still compiled in, and `stet add` counts them as unproved guards. It's proved that none can fail in a smoother's, a record's or a mask's methods. But `must not panic` goes by those guards, so a file with that line can't call the package. Put `claim never panics` on your own function instead, or use `must only panic explicitly`.
 
 ### Tested
-- On generated frames, all four calls give the pixels of a slow, plain version that shares no code with the package or the model (tests/plain.tests). Parts of the instrument cluster are compared with it too, and the promises above are also tested directly.
+- On generated frames, the calls for whole frames, bands and windows give the pixels of a slow, plain version that shares no code with the package or the model (tests/plain.tests). Parts of the instrument cluster are compared with it too, and the promises above are also tested directly.
 - On a fixed set of edges, lines and discs, smoothing removes over half of the squared error against the shapes' true coverage, and usually over 70%. On generated edges and lines that are at least a pixel thick, at any offset and any angle from 3 to 45 degrees, it removes over a quarter.
-- Several threads can make the bands of one frame at once, and 4K frames come out the same in place, in a separate buffer and in bands.
-- A program that imports the package can prove that its own call of `smooth` never panics (test/importer.sh). One that makes no such claim has nothing to prove.
+- Every rule of a refresh is checked on generated redrawings (tests/redrawing.tests), and two outputs and their displays follow the cluster's needles for 30 frames (test/needles.stet).
+- Several threads can make the bands of one frame at once, and 4K frames come out the same in place, in a separate buffer, in bands, in windows and by a refresh.
+- A program that imports the package can prove that its own calls of `smooth`, `mark` and `refresh` never panic (test/importer.sh). One that makes no such claim has nothing to prove.
 
-`stet prove` takes about 40 seconds on four cores the first time, and a few seconds after a small change.
+`stet prove` takes about a minute on four cores the first time, and a few seconds after a small change.
