@@ -1,7 +1,7 @@
 # Notes
 
 ## Open questions about the spec
-- **Should one display be able to follow two output buffers?** Here a list says what changed in its own buffer since that buffer's last refresh, as the ticket's case 8 has it. A single display that's fed from two buffers in turn can be left with a pixel from the other buffer, if that pixel changed and then changed back.
+- **Should a new threshold count as marking the whole frame?** The ticket on thresholds doesn't mention refreshes. A new threshold can change a pixel anywhere, so a refresh can't both give the whole picture (rules 9 and 15) and stay near the marks that I made (rule 11). Here the picture wins, by rule 17, and that one refresh takes about a whole frame's time. Otherwise the parts that I didn't redraw would keep the old threshold until I marked them.
 
 ## What must always hold
 1. A pixel that I protected never changes, and its color doesn't spread.
@@ -12,12 +12,15 @@
 6. Smoothing invents no color: each channel stays within those of the pixel and its four neighbors.
 7. Nothing outside my frame is written or affects the result, and a call that's refused changes nothing.
 8. A window is exactly that part of the whole smoothed picture, and nothing else in its buffer is written.
-9. If I use the same smoother, mark everything that I changed and leave the output alone, each refresh gives exactly the picture that smoothing the whole frame would.
+9. If I use the same smoother, mark everything that I changed and leave the output alone, each refresh gives exactly the picture that smoothing the whole frame would, even if I've changed its threshold.
 10. A display that's sent only the listed rectangles always shows that output.
-11. A refresh never writes the drawn frame. It neither writes nor lists a pixel that's more than 160 pixels, across or down, from every marked pixel.
+11. A refresh never writes the drawn frame. It neither writes nor lists a pixel that's more than 160 pixels, across or down, from every marked pixel, counting those that rule 17 marks.
 12. Listed rectangles don't overlap, and each has a changed pixel in its first and last row and column. One marked rectangle gives one at most. But a record's first refresh lists the whole frame as one rectangle, if it has any pixels.
 13. The window that a redrawn rectangle could affect is inside the frame, holds every pixel whose result could change, and reaches at most 160 pixels beyond the rectangle.
 14. Windows, marks, refreshes and changes to a mask never allocate.
+15. After I change a smoother's threshold, a frame is smoothed just as if the smoother had been made with the new one. The change itself writes no pixel, and affects no other smoother.
+16. Changing the threshold, or asking for it, never allocates and never fails.
+17. A refresh whose threshold isn't that of its record's last refresh takes the whole frame as marked. No other does, so setting the same threshold, or changing it and back between two refreshes, marks nothing.
 
 ## Other rules that a user would notice
 - A line that's made of one-pixel stripes, such as a 1-pixel road with a 1-pixel casing, stays as jagged as it was drawn.
@@ -37,4 +40,6 @@
 - An empty range of rows is accepted with any output buffer.
 - So is an empty window that's inside the frame or on its border. But its stride still can't be less than its width, and the frame and the mask still have to fit.
 - A record lists nothing until its first refresh. A refresh that's refused doesn't count as the first.
-- A record fits any smoother of its width and height. It can't tell that it's been given another smoother or output buffer.
+- A record fits any smoother of its width and height. It can't tell that it's been given another output buffer, or another smoother with the same threshold. One with a different threshold counts as a change of threshold.
+- A refresh that's refused doesn't use up a change of threshold. The next one that's accepted still takes the whole frame as marked.
+- A list says what changed in its own output buffer. One display that's fed from two buffers in turn can be left with a pixel that changed and then changed back.
