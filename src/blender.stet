@@ -52,6 +52,12 @@ pub fn Blender.new(width: Size, height: Size, threshold: u8) -> Blender {
   }
 }
 
+pub fn Blender.threshold(self) -> u8 { @breaks.threshold }
+
+// This is only for use between windows. Each `start` finds its breaks afresh, so none are kept from
+// the old threshold.
+internal fn Blender.set_threshold(edit self, threshold: u8) { @breaks.threshold = threshold }
+
 // Gets ready to blend a window of a frame. The rows that it's in are called the band.
 internal fn Blender.start(edit self, pixels: [u32], layout: Layout, window: Rectangle) {
   require window.is_inside(layout.width, layout.height), not window.is_empty()

@@ -36,8 +36,8 @@ Error is Shown {
   }
 }
 
-// Holds the working memory for frames of one size. Nothing carries over from one call to the next.
-// `fresh` holds a row's new colors while a refresh compares them with the output's.
+// Holds the working memory for frames of one size. Only the threshold carries over from one call to
+// the next. `fresh` holds a row's new colors while a refresh compares them with the output's.
 pub type Smoother {
   layout: Layout,
   blender: Blender,
@@ -49,9 +49,8 @@ pub type Smoother {
   claim @layout.is_empty() or @blender.is_ready(@layout.width, @layout.height)
   claim @layout.is_empty() or (@current.has_room(@layout.width) and @next.has_room(@layout.width))
   claim @layout.is_empty() or @fresh.size == @layout.width
-  claim every pub method {
-    @layout == old @layout and @threshold() == (old self).threshold()
-  }
+  claim every pub method { @layout == old @layout }
+  claim every pub method except [set_threshold] { @threshold() == (old self).threshold() }
 
 // Neighboring pixels have an edge between them if a channel differs by more than `threshold`. The
 // stride is the number of pixels from the start of one row to the next, if that isn't the width.
@@ -83,6 +82,26 @@ pub fn Smoother.new(
     next: SavedRow(columns),
     fresh: List.filled(columns, u32(0)),
   }
+}
+
+// Returns the threshold that was last set, or else the one that the smoother was made with.
+pub fn Smoother.threshold(self) -> u8 {
+  claim never allocates
+  claim never panics
+  claim terminates
+
+  @blender.threshold()
+}
+
+// Changes the threshold, from the next call on.
+pub fn Smoother.set_threshold(edit self, threshold: u8) {
+  claim never allocates
+  claim never panics
+  claim terminates
+  claim @threshold() == threshold
+  claim if threshold == (old self).threshold() { identical(self, old self) }
+
+  @blender.set_threshold(threshold)
 }
 
 // Smooths a frame in place.
@@ -529,8 +548,6 @@ spec fn Smoother.is_at_fault(self, error: Error, frame: [u32], protected: read M
 spec fn Smoother.holds(self, buffer: [u32], rows: Int) -> Bool {
   rows == 0 or @layout.width == 0 or (rows - 1) * @layout.stride + @layout.width <= buffer.size
 }
-
-spec fn Smoother.threshold(self) -> u8 { @blender.threshold() }
 
 // Whether `output` starts with the smoothed frame's rows from `top` up to `bottom`, and is
 // otherwise as it was before. Only the frame's pixels go into a Picture, and none of its padding.

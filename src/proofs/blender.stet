@@ -1,8 +1,6 @@
 // How far each step has got, and which strips it still holds.
 part of blender
 
-pub spec fn Blender.threshold(self) -> u8 { @breaks.threshold }
-
 // The picture that it was last started on.
 pub spec fn Blender.picture(self) -> Picture { @breaks.scene.picture }
 
