@@ -54,15 +54,15 @@ pub fn window_to_resend(
   window
 }
 
-// Whether an output is a picture smoothed, except where its record is stale. That's true of any
-// output whose record is new.
+// Whether an output is a picture smoothed with its record's threshold, except where the record is
+// stale. That's true of any output whose record is new.
 pub spec fn is_behind_only_where_marked(
   shown: Picture,
   record: Record,
   drawn: Picture,
-  threshold: u8,
   protected: read Mask?,
 ) -> Bool {
+  threshold = record.last_threshold()
   every y in 0..drawn.height {
     every x in 0..drawn.width {
       record.is_stale(x, y) or shown.at(x, y) == drawn.smoothed(threshold, protected, x, y)
@@ -70,10 +70,12 @@ pub spec fn is_behind_only_where_marked(
   }
 }
 
-// Marks whatever differs between the frame `before` and the next, and refreshes. What it claims
-// includes what it requires for the frame after that, so it holds for any number of frames.
+// Marks whatever differs between the frame `before` and the next, sets any threshold, and
+// refreshes. What it claims includes what it requires for the frame after that, so it holds for any
+// number of frames.
 pub fn refresh_keeps_up(
   layout: Layout,
+  made_with: u8,
   threshold: u8,
   before: [u32],
   was_protected: read Mask?,
@@ -90,18 +92,20 @@ pub fn refresh_keeps_up(
   proved require record.width == layout.width,
     record.height == layout.height,
     suits(protected, layout)
-  proved require is_behind_only_where_marked(shown, record, a, threshold, was_protected)
+  proved require is_behind_only_where_marked(shown, record, a, was_protected)
   proved require differ_only_in(marks, a, was_protected, b, protected)
-  claim succeeds
+  claim succeeds and record.last_threshold() == threshold
   claim every y in 0..layout.height {
     every x in 0..layout.width {
       color = layout.picture_in(output).at(x, y)
       is_listed = any area in record.changes() { area.contains(x, y) }
-      is_far = not (old record).is_stale(x, y)
+      is_far = threshold == (old record).last_threshold()
+        and not (old record).is_stale(x, y)
         and every mark in marks { not mark.is_near(x, y, 160, layout.width, layout.height) }
 
       // The output is the whole frame smoothed. A display that's sent only the listed rectangles
-      // misses nothing, and a pixel that's far from the marks isn't among them.
+      // misses nothing, and a pixel that's far from the marks isn't among them, unless the
+      // threshold has changed.
       color == b.smoothed(threshold, protected, x, y)
         and (is_listed or color == shown.at(x, y))
         and not (is_far and is_listed)
@@ -115,7 +119,8 @@ pub fn refresh_keeps_up(
   }
 
   spec marked = record
-  var smoother = Smoother(layout.width, layout.height, threshold, layout.stride)
+  var smoother = Smoother(layout.width, layout.height, made_with, layout.stride)
+  smoother.set_threshold(threshold)
   smoother.refresh(frame, edit output, edit record, protected)
   prove every y in 0..layout.height {
     every x in 0..layout.width {
@@ -123,7 +128,7 @@ pub fn refresh_keeps_up(
     }
   } by {
     layouts.pixel_has_place(layout, output, x, y)
-    if not marked.is_stale(x, y) {
+    if not marked.is_due(threshold, x, y) {
       unmarked_pixel_stays(threshold, marks, a, was_protected, b, protected, x, y)
     }
   }

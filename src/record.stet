@@ -14,10 +14,12 @@ const cell_size = 32
 
 // `stale` has a bit for each cell, where other masks have one for each pixel. It's ignored while
 // the record is new, since everything is stale then. The list is the first `count` of `listed`.
+// `threshold` is the one that the last refresh used.
 pub type Record {
   pub readonly width: Size,
   pub readonly height: Size,
   is_new: Bool,
+  threshold: u8,
   stale: Mask,
   listed: List<Rectangle>,
   count: Size,
@@ -36,6 +38,7 @@ pub fn Record.new(width: Size, height: Size) -> Record {
     width,
     height,
     is_new: true,
+    threshold: 0,
     stale: Mask(columns, rows),
     listed: List.filled(columns * rows, Rectangle(0, 0, 0, 0)),
     count: 0,
@@ -49,7 +52,7 @@ pub fn Record.mark(edit self, redrawn: Rectangle) {
   claim never panics
   claim terminates
   claim @has_same_size(old self) and @is_unused() == (old self).is_unused()
-  claim @changes() == (old self).changes()
+  claim @changes() == (old self).changes() and @last_threshold() == (old self).last_threshold()
   claim every y in 0..@height {
     every x in 0..@width {
       if (old self).is_stale(x, y) or redrawn.is_near(x, y, 64, @width, @height) {
@@ -75,6 +78,20 @@ pub fn Record.changes(self) -> [Rectangle] {
   claim never panics
 
   @listed[..@count]
+}
+
+// Notes the threshold that a refresh is about to use. A different one could change any pixel, so
+// that marks the whole frame.
+internal fn Record.use_threshold(edit self, threshold: u8) {
+  claim never panics
+  claim terminates
+  claim @has_same_size(old self) and @is_unused() == (old self).is_unused()
+  claim @last_threshold() == threshold and @marks_what_is_due(old self, threshold)
+
+  if threshold == @threshold { return }
+
+  @threshold = threshold
+  @mark(Rectangle(0, 0, @width, @height))
 }
 
 // Empties the list, and returns whether this is the first refresh. That one has to write the whole
@@ -177,9 +194,17 @@ fn run_end(stale: Mask, left: Size, row: Int) -> Int {
 // Whether it has never been refreshed.
 pub spec fn Record.is_unused(self) -> Bool { @is_new }
 
-// Whether the next refresh will write a pixel.
+// The threshold of its last refresh, if it has had one.
+pub spec fn Record.last_threshold(self) -> u8 { @threshold }
+
+// Whether the next refresh will write a pixel, even if the threshold stays the same.
 pub spec fn Record.is_stale(self, x: Int, y: Int) -> Bool {
   0 <= x < @width and 0 <= y < @height and (@is_new or @is_cell_stale(x / cell_size, y / cell_size))
+}
+
+// Whether a refresh with this threshold will write a pixel.
+pub spec fn Record.is_due(self, threshold: u8, x: Int, y: Int) -> Bool {
+  @is_stale(x, y) or (threshold != @last_threshold() and 0 <= x < @width and 0 <= y < @height)
 }
 
 pub spec fn Record.is_up_to_date(self) -> Bool {
@@ -206,11 +231,13 @@ pub spec fn are_changes(listed: [Rectangle], before: Picture, after: Picture) ->
     }
 }
 
-// Whether each listed pixel was stale, and has been brought up to date since.
-pub spec fn Record.lists_only_stale(self, start: Record) -> Bool {
+// Whether each listed pixel was due, and has been brought up to date since.
+pub spec fn Record.lists_only_due(self, start: Record, threshold: u8) -> Bool {
   every area in @changes() {
     every y in area.y..area.y + area.height {
-      every x in area.x..area.x + area.width { start.is_stale(x, y) and not @is_stale(x, y) }
+      every x in area.x..area.x + area.width {
+        start.is_due(threshold, x, y) and not @is_stale(x, y)
+      }
     }
   }
 }

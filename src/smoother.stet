@@ -93,7 +93,7 @@ pub fn Smoother.threshold(self) -> u8 {
   @blender.threshold()
 }
 
-// Changes the threshold, from the next call on.
+// Changes the threshold, from the next call on. That includes `refresh`, with no need for a mark.
 pub fn Smoother.set_threshold(edit self, threshold: u8) {
   claim never allocates
   claim never panics
@@ -308,6 +308,7 @@ pub fn Smoother.affected_window(self, redrawn: Rectangle) -> Rectangle {
 
 // Brings `output`, which has the frame's stride, up to date with the record's marks, and clears
 // them. The record then lists the rectangles that changed. Each output buffer needs its own record.
+// If the threshold isn't that of the record's last refresh, the whole frame counts as marked.
 pub fn Smoother.refresh(
   edit self,
   frame: [u32],
@@ -332,7 +333,8 @@ pub fn Smoother.refresh(
     @has_refreshed(output, old output, frame, protected, old record) and record.is_up_to_date()
   }
 
-  claim if succeeds { record.lists_only_stale(old record) }
+  claim if succeeds { record.last_threshold() == @threshold() }
+  claim if succeeds { record.lists_only_due(old record, @threshold()) }
   claim if succeeds and (old record).is_unused() { record.lists_whole_frame() }
   claim if succeeds and not (old record).is_unused() {
     records.are_changes(
@@ -346,6 +348,7 @@ pub fn Smoother.refresh(
   if not @layout.fits(output) { fail :output_too_small }
   if record.width != @layout.width or record.height != @layout.height { fail :wrong_record_size }
 
+  record.use_threshold(@threshold())
   if record.start_refresh() {
     whole = Rectangle(0, 0, @layout.width, @layout.height)
     @write_window(frame, whole, edit output, @layout, protected)
@@ -367,6 +370,7 @@ fn Smoother.update_stale(
   proved require @accepts(frame, protected), @layout.fits(output)
   proved require record.width == @layout.width, record.height == @layout.height
   proved require not record.is_unused(), record.changes().is_empty()
+  proved require record.last_threshold() == @threshold()
   claim never panics
   claim terminates
   claim @layout == old @layout and @threshold() == (old self).threshold()
@@ -596,8 +600,8 @@ spec fn Smoother.has_window(
   }
 }
 
-// Whether `output` has the smoothed frame's pixels where a record was stale, and is otherwise as it
-// was before.
+// Whether `output` has the smoothed frame's pixels where a record had them due, and is otherwise as
+// it was before.
 spec fn Smoother.has_refreshed(
   self,
   output: [u32],
@@ -611,7 +615,7 @@ spec fn Smoother.has_refreshed(
   (picture, stride) = (@layout.picture_in(frame), @layout.stride)
   output.size == before.size and every i in 0..output.size {
     output[i]
-      == if stride > 0 and record.is_stale(i % stride, i / stride) {
+      == if stride > 0 and record.is_due(@threshold(), i % stride, i / stride) {
         picture.smoothed(@threshold(), protected, i % stride, i / stride)
       } else {
         before[i]

@@ -15,8 +15,24 @@ test "and of one that has room for marks to overlap in any shape" {
   redraw_and_check(470, 390, 6, edit rng)
 }
 
-fn redraw_and_check(width: Size, height: Size, turns: Int, edit rng: Rng) {
-  (stride, threshold) = (width + rng.below(3), u8([0, 16, 100][rng.below(3)]))
+test "and changes of threshold along with it" (seed: u64) {
+  var rng = random.new(seed)
+  (long, short) = (rng.between(1, 600), rng.between(1, 6))
+  (width, height) = if rng.chance(0.5) { (long, short) } else { (short, long) }
+  redraw_and_check(width, height, 4, edit rng, changes_threshold: true)
+}
+
+fn any_threshold(edit rng: Rng) -> u8 { u8([0, 16, 100][rng.below(3)]) }
+
+fn redraw_and_check(
+  width: Size,
+  height: Size,
+  turns: Int,
+  edit rng: Rng,
+  changes_threshold: Bool = false,
+) {
+  stride = width + rng.below(3)
+  var threshold = any_threshold(edit rng)
   var drawn = pictures.shapes(width, height, edit rng), mask = pictures.any_mask(drawn, edit rng)
   var smoother = Smoother(width, height, threshold, stride), record = Record(width, height)
   var output = pictures.paint(width, height, (_, _) => 1).padded(stride)
@@ -27,10 +43,21 @@ fn redraw_and_check(width: Size, height: Size, turns: Int, edit rng: Rng) {
 
   for _ in 0..turns {
     other = pictures.shapes(width, height, edit rng)
-    marks = List.filled_by(rng.below(6), _ => any_rectangle(drawn, edit rng))
+    var marks = List.filled_by(rng.below(6), _ => any_rectangle(drawn, edit rng))
     for mark in marks {
       redraw(edit drawn, edit mask, mark, other, edit rng)
       record.mark(mark)
+    }
+
+    if changes_threshold {
+      last_threshold = threshold
+      for _ in 0..rng.below(3) {
+        threshold = any_threshold(edit rng)
+        smoother.set_threshold(threshold)
+      }
+
+      // The record isn't told, but has to act as if it had this one mark.
+      if threshold != last_threshold { marks = [Rectangle(0, 0, width, height)] }
     }
 
     // A pixel that's far from the marks is spoiled, to show that it isn't written.

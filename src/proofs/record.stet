@@ -15,6 +15,13 @@ internal spec fn Record.has_same_marks(self, other: Record) -> Bool {
   @has_same_size(other) and @is_new == other.is_new and identical(@stale, other.stale)
 }
 
+// Whether its stale pixels are just those that an earlier record had due.
+internal spec fn Record.marks_what_is_due(self, before: Record, threshold: u8) -> Bool {
+  every y in 0..@height {
+    every x in 0..@width { @is_stale(x, y) == before.is_due(threshold, x, y) }
+  }
+}
+
 // Whether a refresh has dealt with the cells before this one.
 internal spec fn Record.has_reached(self, column: Int, row: Int) -> Bool {
   not @is_new and every v in 0..@rows() {
@@ -45,7 +52,7 @@ internal spec fn Record.is_listing(self, start: Record, before: Picture, after: 
     and before.width == @width
     and before.height == @height
     and are_changes(@changes(), before, after)
-    and @lists_only_stale(start)
+    and @lists_only_due(start, start.last_threshold())
     and every y in 0..@height {
       every x in 0..@width { start.is_stale(x, y) or not @is_stale(x, y) }
     }

@@ -259,6 +259,7 @@ proof fn all_is_refreshed(
   spec job = smoother.job(frame, protected, 0, smoother.layout.width)
 
   require has_cleared(smoother.layout, job, output, before, record, start), record.is_up_to_date()
+  require start.last_threshold() == smoother.threshold()
 
   claim smoother.has_refreshed(output, before, frame, protected, start)
 
