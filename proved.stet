@@ -65,6 +65,27 @@ pub fn pixel_of_band(
   band[at]
 }
 
+// A smoother that has been used, and then given another threshold, does just what a new one would.
+pub fn changed_smoother_agrees(
+  layout: Layout,
+  made_with: u8,
+  threshold: u8,
+  frame: [u32],
+  protected: Mask,
+) -> Bool {
+  require layout.fits(frame), protected.width() == layout.width, protected.height() == layout.height
+  claim succeeds and result
+
+  var changed = Smoother(layout.width, layout.height, made_with, layout.stride)
+  var made = Smoother(layout.width, layout.height, threshold, layout.stride)
+  var earlier = copy frame, by_changed = copy frame, by_made = copy frame
+  changed.smooth(edit earlier, protected)
+  changed.set_threshold(threshold)
+  changed.smooth(edit by_changed, protected)
+  made.smooth(edit by_made, protected)
+  by_changed == by_made and changed.threshold() == threshold
+}
+
 // A function's claims can't say what it gives a closure, so this passes one to the real call. It
 // returns whether each band starts `band_height` rows after the one before, down to the last row.
 pub fn bands_come_in_order(

@@ -27,6 +27,15 @@ fn show_again(edit smoother: Smoother, frame: [u32], edit output: [u32], edit re
   smoother.refresh(frame, edit output, edit record)
 }
 
+fn follow_light(edit smoother: Smoother, threshold: u8) -> u8 {
+  claim never allocates
+  claim never panics
+  claim succeeds and result == threshold
+
+  smoother.set_threshold(threshold)
+  smoother.threshold()
+}
+
 fn main() {
   var record = Record(8, 3)
   var frame: List<u32> = [
@@ -48,6 +57,8 @@ fn main() {
 
   // The package's own `never panics` mustn't rule out a closure that could.
   smoother.smooth_in_bands(edit other, 2, (top, pixels) => Console.print("{top}: {pixels[3]}"))
+
+  Console.print("{follow_light(edit smoother, 8)}")
 }
 END
 
@@ -55,4 +66,5 @@ stet prove --thorough
 test "$(stet run)" = "[200, 200, 175, 125, 75, 0, 0, 0]
 5
 0: 0
-2: 200"
+2: 200
+8"

@@ -59,4 +59,13 @@ fn check(name: Str, drawn: [u32], mask: Mask) {
   smoother.refresh(frame, edit tiled, edit record, mask)
   smoother.smooth_into(frame, edit separate, mask)
   if tiled != separate { panic("{name}: the refresh differs") }
+
+  // Nothing is an edge at the highest threshold, so a refresh with no marks has to undo it all.
+  smoother.set_threshold(255)
+  smoother.refresh(frame, edit tiled, edit record, mask)
+  if tiled != frame { panic("{name}: some of the old threshold's picture is left") }
+
+  smoother.set_threshold(destair.default_threshold)
+  smoother.refresh(frame, edit tiled, edit record, mask)
+  if tiled != separate { panic("{name}: the picture didn't come back") }
 }

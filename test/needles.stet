@@ -1,10 +1,16 @@
 // Moves the instrument cluster's needles over a still map, and refreshes two outputs in turn.
+// It does that again while the threshold changes on every third frame.
 import destair { Record, Smoother }
 import ../bench/cluster { height, width }
 
 type Buffer { output: List<u32>, record: Record, display: List<u32> }
 
 fn main() {
+  drive(is_dusk: false)
+  drive(is_dusk: true)
+}
+
+fn drive(is_dusk: Bool) {
   background = cluster.draw_background(0.0)
   mask = background.mask()
   var frame = cluster.draw(0.0), smoother = Smoother(width, height)
@@ -16,10 +22,11 @@ fn main() {
       for edit buffer in buffers { buffer.record.mark(box) }
     }
 
+    if is_dusk { smoother.set_threshold(u8(20 - 2 * (i / 3))) }
     edit buffer = buffers[i % 2]
     smoother.refresh(frame.pixels, edit buffer.output, edit buffer.record, mask)
     for area in buffer.record.changes() {
-      if i > 2 and area.x < 3 * width / 4 and area.x + area.width > width / 4 {
+      if not is_dusk and i > 2 and area.x < 3 * width / 4 and area.x + area.width > width / 4 {
         panic("frame {i}: some of the map was sent")
       }
 
