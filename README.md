@@ -26,6 +26,7 @@ fn main() {
 | Call | What it does |
 |-|-|
 | `Smoother(width, height, threshold: 16, stride: width)` | Allocates the working memory, which is about 200 bytes for each column, however tall the frame is. Neighbors have an edge between them if a channel differs by more than `threshold`. `stride` counts pixels. |
+| `set_threshold(threshold)`, `threshold()` | Change the threshold to any from 0 to 255, from the next call on, and return what it is now. Neither allocates or fails. |
 | `smooth(edit frame, mask)` | Smooths a frame in place. |
 | `smooth_in_bands(edit frame, band_height, (top, pixels) => …, mask)` | Does the same from the top down, and hands you each band as soon as it's final, such as to send it to a display. |
 | `smooth_into(frame, edit output, mask)` | Writes the result to another buffer, with the same stride. |
@@ -39,6 +40,13 @@ fn main() {
 The mask is always optional. A buffer that's too short, a stride below the width, a mask or record of another size, or a band or window outside the frame fails with a `destair.Error`.
 
 Smooth a frame only once, and protect its text, since a letter's diagonal looks like any other stair. If your format has an unused channel, keep it the same in every pixel.
+
+Dimmed colors need a lower threshold, which you can set between frames:
+
+```stet
+smoother.set_threshold(if is_night { 8 } else { destair.default_threshold })
+Console.print("{smoother.threshold()}")  // 8 at night, and 16 by day
+```
 
 ## Smoothing only what was redrawn
 Keep the frame as you drew it, and an output buffer beside it. Mark what you redraw, refresh, and send the display the rectangles that the record lists.
@@ -76,6 +84,7 @@ fn send(output: [u32], record: Record) {
 
 - Mark every rectangle where you changed the pixels or their protection, including the place that something moved from. Marks may overlap or leave the frame, and there can be any number of them.
 - Use the same smoother each time, and don't write to the output yourself.
+- A new threshold needs no mark. Each record's next refresh takes the whole frame as marked, and so takes about a whole frame's time. Setting the same threshold again costs nothing.
 - Each output buffer needs its own record. With two, make every mark in both. A list says what changed since that same buffer's last refresh, so it suits a display that has a copy of each.
 - The list stays as it is until the next refresh. To make marks while you go through it, loop over `0..record.changes().size`, since a `for` over the list itself would need a copy.
 
@@ -140,13 +149,14 @@ Of the calls (src/smoother.stet):
 - **They never panic, and always end,** unless your own `finished` does otherwise.
 - **A valid call is accepted.** One is refused exactly when a buffer, a stride, the mask, the record, the band or the window doesn't fit. It then changes no pixel, mark or list, and its `Error` names one of the things that are wrong.
 - **`smooth_in_bands` hands over every band once,** in order and at the height that you asked for, with just its own rows, which are final. If `finished` fails, so does the call, and the frame is smoothed down to the end of that band and is as it was from there on. This one is proved for a new Smoother with a mask, and for two closures in proved.stet: one follows the bands' order, and the other fails at any band you like.
-- `smooth`, `smooth_into`, `smooth_band`, `smooth_window`, `affected_window`, `refresh`, `mark`, `changes` and the mask's two calls for rectangles never allocate. The compiler checks that one without a proof.
+- **After `set_threshold`, they give the picture of a smoother that was made with that threshold.** It never fails, keeps the size and stride, and changes nothing if the threshold is the same. `threshold()` returns the last one that was given, and no other call changes it.
+- `set_threshold`, `threshold`, `smooth`, `smooth_into`, `smooth_band`, `smooth_window`, `affected_window`, `refresh`, `mark`, `changes` and the mask's two calls for rectangles never allocate. The compiler checks that one without a proof.
 
 Of redrawing (src/smoother.stet, src/record.stet and proved_redrawing.stet):
-- **No result changes outside the affected window,** which is inside the frame and reaches 64 pixels beyond the rectangle.
-- **A refresh gives exactly the whole frame smoothed,** frame after frame, if you mark all that you changed, keep the smoother's settings and leave the output alone.
+- **No result changes outside the affected window,** which is inside the frame and reaches 64 pixels beyond the rectangle. That compares two frames at the same threshold.
+- **A refresh gives exactly the whole frame smoothed,** frame after frame, if you mark all that you redrew or whose protection you changed, keep the same stride and leave the output alone. The threshold may change at any time.
 - **The list holds every pixel that changed,** so a display that's sent only those rectangles keeps up. They don't overlap, and each has a changed pixel in its first and last row and column. A first refresh lists the whole frame instead.
-- **A pixel that's more than 160 from every marked one is neither changed nor listed.** A refresh clears the marks, and a mark leaves the list as it is.
+- **A pixel that's more than 160 from every marked one is neither changed nor listed,** unless the threshold differs from that of the record's last refresh. A refresh clears the marks, and a mark leaves the list as it is.
 
 Of that picture (proved.stet):
 - **A protected pixel never changes,** and nor does one that looks like each of its four neighbors.
@@ -168,8 +178,8 @@ Of the parts:
 ### Tested
 - On generated frames, the calls for whole frames, bands and windows give the pixels of a slow, plain version that shares no code with the package or the model (tests/plain.tests). Parts of the instrument cluster are compared with it too, and the promises above are also tested directly.
 - On a fixed set of edges, lines and discs, smoothing removes over half of the squared error against the shapes' true coverage, and usually over 70%. On generated edges and lines that are at least a pixel thick, at any offset and any angle from 3 to 45 degrees, it removes over a quarter.
-- Every rule of a refresh is checked on generated redrawings (tests/redrawing.tests), and two outputs and their displays follow the cluster's needles for 30 frames (test/needles.stet).
+- Every rule of a refresh is checked on generated redrawings (tests/redrawing.tests), and two outputs and their displays follow the cluster's needles for 30 frames (test/needles.stet). Both are also run with a threshold that keeps changing.
 - Several threads can make the bands of one frame at once, and 4K frames come out the same in place, in a separate buffer, in bands, in windows and by a refresh.
-- A program that imports the package can prove that its own calls of `smooth`, `mark` and `refresh` never panic (test/importer.sh). One that makes no such claim has nothing to prove.
+- A program that imports the package can prove that its own calls of `smooth`, `set_threshold`, `mark` and `refresh` never panic (test/importer.sh). One that makes no such claim has nothing to prove.
 
 `stet prove` takes about a minute on four cores the first time, and a few seconds after a small change.
