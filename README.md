@@ -141,38 +141,42 @@ The frame is worked through in strips of 8 rows, and only the last 16 strips of 
 
 ## What's proved, and what's tested
 ### Proved
-These hold for every frame, size, stride, threshold and mask, and whatever the Smoother was used for before.
+These hold for every frame, size, stride, threshold and mask, and whatever the Smoother was used for before. Two neighbors *look alike* if no channel differs by more than the threshold.
 
 Of the calls (src/smoother.stet):
 - **They all give the same picture,** which is the one that src/model.stet defines. `smooth_band` gives exactly the rows that it's asked for, and `smooth_window` exactly the window.
-- **Nothing else in a buffer is written,** such as the padding between rows, and nothing but the frame's own pixels affects the result.
-- **They never panic, and always end,** unless your own `finished` does otherwise.
+- **Nothing else in a buffer changes or affects the result,** such as the padding between rows.
+- **They never panic, and always end,** unless the closure that you give `smooth_in_bands` does otherwise.
 - **A valid call is accepted.** One is refused exactly when a buffer, a stride, the mask, the record, the band or the window doesn't fit. It then changes no pixel, mark or list, and its `Error` names one of the things that are wrong.
-- **`smooth_in_bands` hands over every band once,** in order and at the height that you asked for, with just its own rows, which are final. If `finished` fails, so does the call, and the frame is smoothed down to the end of that band and is as it was from there on. This one is proved for a new Smoother with a mask, and for two closures in proved.stet: one follows the bands' order, and the other fails at any band you like.
-- **After `set_threshold`, they give the picture of a smoother that was made with that threshold.** It never fails, keeps the size and stride, and changes nothing if the threshold is the same. `threshold()` returns the last one that was given, and no other call changes it.
-- `set_threshold`, `threshold`, `smooth`, `smooth_into`, `smooth_band`, `smooth_window`, `affected_window`, `refresh`, `mark`, `changes` and the mask's two calls for rectangles never allocate. The compiler checks that one without a proof.
+- **`smooth_in_bands` hands over every band once,** in order, at the height that you asked for, and with its final pixels. If your closure fails, so does the call. The frame is then smoothed down to the end of that band, and unchanged below it.
+- **After `set_threshold`, you get the picture of a smoother that was made with that threshold.** It never fails, keeps the size and stride, and changes nothing if the threshold is the same. `threshold()` returns the last one that was given, and no other call changes it.
+- **These calls never allocate:** `set_threshold`, `threshold`, `smooth`, `smooth_into`, `smooth_band`, `smooth_window`, `affected_window`, `refresh`, `mark`, `changes`, `protect_rectangle` and `unprotect_rectangle`. The compiler checks this itself.
 
 Of redrawing (src/smoother.stet, src/record.stet and proved_redrawing.stet):
-- **No result changes outside the affected window,** which is inside the frame and reaches 64 pixels beyond the rectangle. That compares two frames at the same threshold.
-- **A refresh gives exactly the whole frame smoothed,** frame after frame, if you mark all that you redrew or whose protection you changed, keep the same stride and leave the output alone. The threshold may change at any time.
-- **The list holds every pixel that changed,** so a display that's sent only those rectangles keeps up. They don't overlap, and each has a changed pixel in its first and last row and column. A first refresh lists the whole frame instead.
+- **Redrawing a rectangle changes no result outside its affected window,** as long as the threshold stays the same. That window is inside the frame, and reaches 64 pixels beyond the rectangle.
+- **A refresh gives exactly the whole frame smoothed,** frame after frame, even if the threshold changes. You have to mark all that you redrew or whose protection you changed, keep each record with one output buffer and stride, and leave that output alone. A refresh can't tell if you don't.
+- **The list holds every pixel that changed in that output,** so a display that's sent each of its lists keeps up with it. The rectangles don't overlap, and each has a changed pixel in its first and last row and column. A first refresh lists the whole frame instead.
 - **A pixel that's more than 160 from every marked one is neither changed nor listed,** unless the threshold differs from that of the record's last refresh. A refresh clears the marks, and a mark leaves the list as it is.
 
 Of that picture (proved.stet):
-- **A protected pixel never changes,** and nor does one that looks like each of its four neighbors.
-- **No color is invented or spread.** Each channel stays within those of the pixel and its neighbors that aren't protected. A protected pixel still counts when steps are found and measured.
-- **An upright rectangle stays exactly as drawn,** and its color doesn't spread. It has to be at least 2 by 2 pixels, with an edge all around it except at the frame's border. Anything may be drawn on it that stays 2 pixels in from its sides, and then only the pixels along those shapes' edges can change.
-- **A square corner's pixel never changes,** in any shape, such as bars that join or a window that's partly hidden. Both of its sides have to be at least 2 pixels long.
+- **A protected pixel never changes, and its color isn't mixed into any other.** It still counts when steps are found and measured, so it can affect how the pixels near it are blended.
+- **A flat area never changes.** That's any pixel that looks like each of its four neighbors.
+- **No color is invented.** Each channel stays within those of the pixel and its neighbors that aren't protected.
+- **An upright rectangle of one color stays exactly as drawn,** and its color doesn't spread. It has to be at least 2 by 2 pixels, and look unlike every pixel that touches its sides. It may be shaded, if its own neighboring pixels look alike. You may draw anything on it that stays 2 pixels in from its sides, and then only the pixels along those shapes' edges can change.
+- **The pixel at a square corner never changes,** in any shape, such as bars that join or a panel that's partly hidden. Both of the corner's sides have to be at least 2 pixels long. The pixels next to it may still change.
 
 Of the parts:
-- The mix is the rounded weighted mean of each channel, and invents no color (src/color.stet). That needs the weights of opposite sides to add up to less than a half. The weights that it's really given always do, and no sum of them wraps.
+- Mixing gives the rounded weighted mean of each channel, and none of its sums overflows (src/color.stet).
 - A mask protects exactly the pixels in the frame that it was asked to, and hasn't since been asked to unprotect or clear. Its methods never panic (src/mask.stet).
 - Making a Smoother, a Mask or a Record of up to 16 million pixels each way never panics, though it may run out of memory. A size that's too large for any memory may panic.
 
 ### Where the proofs stop
-- They don't say that the model's picture looks good. That a slanted edge gets closer to its line is only tested, and so is which shapes count as stairs.
+- They don't say that the picture looks good. That a slanted edge is smoothed, and gets closer to its line, is only tested. So is which shapes count as stairs.
+- They don't cover a rectangle whose contents reach its sides, such as a map or a see-through panel. Its side can be blurred where a 1-pixel line crosses it.
+- A negative width, height or stride isn't refused with an `Error`. It panics in your own code, before the call starts.
+- `smooth_in_bands` is proved for the closures that the package itself gives it, and not for every closure. The order of its bands, and what a failure leaves, are proved for a new Smoother with a mask, and for two closures in proved.stet. One follows the bands' order, and the other fails at any band you like.
 - That one marked rectangle gives one listed rectangle at most is only tested.
-- They're about the source, and trust the compiler and std. The vector instructions that it becomes are only tested, on the processor that runs the tests, with and without AVX-512 (test/vectors.sh).
+- The proofs are about the source, and trust the compiler and std. The vector instructions that it becomes are only tested, on the processor that runs the tests, with and without AVX-512 (test/vectors.sh).
 - Many checks of indexes and sums are still compiled in, and `stet add` counts them as unproved guards. It's proved that none can fail in a smoother's, a record's or a mask's methods. But `must not panic` goes by those guards, so a file with that line can't call the package. Put `claim never panics` on your own function instead, or use `must only panic explicitly`.
 
 ### Tested
