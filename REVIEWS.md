@@ -35,3 +35,36 @@ These are gaps that README.md or NOTES.md names, and that could hurt.
 - Outlined, beveled and steeply shaded rectangles over 20,000 busy backgrounds each. Their corners and sides stayed sharp. Ordered dithering changed only at the border of a patch.
 - The largest and smallest Ints as positions and band heights, empty frames with a side of 2^56, frames of 33 million pixels, and a `finished` that fails.
 - The README's examples, demo and sizes of memory, the cluster's benchmarks, and a new program that adds the package and claims that its whole frame loop never allocates.
+
+## 2027-01-09, of 8eec7f7
+This looked where the review above didn't, and found one more small bug. The code hasn't changed since that review, so its bug and its questions are still open.
+
+### Bug: two level lines of different colors are smeared where their ends touch at a corner
+**Input.** This 16 by 4 frame, with the default threshold and no mask. It has a light line and a dark one on a gray ground, and nothing in it is slanted.
+
+    120 120 120 120 120 120 120 120 120 120 120 120 120 120 120 120
+    240 240 240 240 240 240 240 240 120 120 120 120 120 120 120 120
+    120 120 120 120 120 120 120 120   0   0   0   0   0   0   0   0
+    120 120 120 120 120 120 120 120 120 120 120 120 120 120 120 120
+
+**Right answer.** The frame stays as it is. NOTES.md says that "level or upright lines" aren't stairs. Two lines of one color would be a step of a slanted line, but these differ from each other by more than from the ground. The same shapes 2 pixels thick are left alone.
+
+**What it did.** `smooth` faded half of each line, and put a ghost of it in the other's row:
+
+    240 240 240 240 233 218 203 188  68  83  98 113 120 120 120 120   row 1
+    120 120 120 120 128 143 158 173  53  38  23   8   0   0   0   0   row 2
+
+With a red line and a green one of 100 pixels each, 128 pixels changed, and both ends fell to half their brightness. Upright lines do the same. It also happens where a line's end touches a thin road or a road's casing. Of 16,686 level magenta lines, 80 by 1, that were drawn over the benchmark's map and clear of its labels, 452 changed. Most lost just one pixel's color, but the one at (505, 260) in `cluster.draw(23.0 / 30.0)` had 18 blurred. No claim is false, since none covers a line that's 1 pixel thick. If such a pair is meant to count as one line that changes color, then it's NOTES.md that says too much.
+
+### For the owner to decide
+These are gaps that README.md names, and that could hurt.
+- **A frame can't be finished after a band's closure fails.** With a display that was busy at row 336 of the cluster, calling `smooth_in_bands` again succeeded, but smoothed the top half twice. About 19,000 pixels were wrong, by up to 93. Making the rest with `smooth_band` left 256 wrong. To get the right picture, the caller has to draw the frame again, or retry inside the closure.
+- **Very small bands and windows are slow.** The cluster took 1.6 ms whole, 23 ms in separate bands of one row, and 83 ms in windows of 16 by 16. That matters for a display that's fed by scanlines or small tiles.
+
+### Tried, with nothing wrong
+- 7,600 scenes of 19 kinds against their true coverage, including outlined shapes, parallel and crossing roads, hatching, dashes, tapered needles, arrows, rings, bends, waves and soft edges. None had over 2% more error than it was drawn with.
+- 3,000 frames that were mirrored, transposed and had their channels rotated. Each result changed in just the same way.
+- 6,000 frames through a C caller, with and without AVX-512, whose padding and drawn frame were in read-only memory and whose buffers ended at pages that can't be read. Nothing was written or read where it shouldn't be. The proofs only say that the padding ends up unchanged.
+- A release of an importing program under `must only panic explicitly`, which claims that bands, windows and a mask's methods never panic or allocate. A band's closure that writes to a pipe, or that fails with the package's own `Error`.
+- The tests as Wasm, which all pass, and as JavaScript, where one ran out of time and none failed. tests/checksums.stet prints the same with `--min`, and under valgrind, which reports nothing. It builds for ARM and RISC-V, but wasn't run there.
+- Times for a portrait frame, for a mark on every pixel, and for 400 patterns of stripes and noise. The slowest pattern took about 6.5 times as long as the cluster, which is near what README.md gives.
