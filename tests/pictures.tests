@@ -18,6 +18,10 @@ pub fn Picture.contains(self, x: Int, y: Int) -> Bool { 0 <= x < @width and 0 <=
 
 pub fn Picture.transposed(self) -> Picture { paint(@height, @width, (x, y) => @at(y, x)) }
 
+pub fn Picture.mirrored(self) -> Picture {
+  paint(@width, @height, (x, y) => @at(@width - 1 - x, y))
+}
+
 pub fn Picture.smoothed(
   self,
   threshold: u8 = destair.default_threshold,
@@ -41,6 +45,11 @@ pub fn Picture.padded(self, stride: Size) -> List<u32> {
 // Returns three rows, with an edge that steps down halfway along the middle one.
 pub fn one_step(width: Size) -> Picture {
   paint(width, 3, (x, y) => if y + Int(x < width / 2) >= 2 { 200 } else { 0 })
+}
+
+// Returns a frame of 16 by 4, with two level lines whose ends touch at a corner. The first is 240.
+pub fn two_lines(second: u32) -> Picture {
+  paint(16, 4, (x, y) => if y != 1 + x / 8 { 120 } else if y == 1 { 240 } else { second })
 }
 
 pub fn channel(color: u32, k: Int) -> Int { Int(color >> (8 * k)) % 256 }

@@ -67,6 +67,14 @@ test "a pixel that's no longer protected is smoothed, and so is its neighbor" {
   expect screen.output[8..16] == [200, 200, 175, 125, 75, 25, 0, 0]
 }
 
+test "a thin line's step is sharp again once half of it is redrawn in another color" {
+  var screen = Screen(pictures.two_lines(224))
+  _ = screen.refresh()
+  screen.fill(Rectangle(8, 2, 8, 1), 0)
+  expect screen.refresh() == [Rectangle(4, 1, 12, 2)]
+  expect screen.output == pictures.two_lines(0).pixels
+}
+
 test "the pixels between two distant marks are left alone" {
   var screen = Screen(Picture { width: 1920, height: 720, pixels: List.filled(1920 * 720, u32(0)) })
   expect screen.refresh() == [Rectangle(0, 0, 1920, 720)]

@@ -141,10 +141,6 @@ test "a letter with steps of one pixel needs the mask" {
 test "no direction is favored" (seed: u64) {
   var rng = random.new(seed)
   picture = pictures.any_picture(edit rng)
-  expect mirrored(picture).smoothed() == mirrored(picture.smoothed())
+  expect picture.mirrored().smoothed() == picture.smoothed().mirrored()
   expect picture.transposed().smoothed() == picture.smoothed().transposed()
-}
-
-fn mirrored(picture: Picture) -> Picture {
-  paint(picture.width, picture.height, (x, y) => picture.at(picture.width - 1 - x, y))
 }
