@@ -329,6 +329,57 @@ pub proof fn rectangle_never_spreads(
   model.smoothed_has_means(picture, threshold, protected, x, y)
 }
 
+// Whether none of its pixels looks like an outside one that it touches, even at a corner. It may be
+// of any size, and anything may be in it or around it.
+pub spec fn Rectangle.stands_out_in(self, picture: Picture, threshold: u8) -> Bool {
+  every y in @top..@bottom {
+    every x in @left..@right {
+      every v in y - 1..y + 2 {
+        every u in x - 1..x + 2 {
+          if picture.contains(x, y) and picture.contains(u, v) and not @contains(u, v) {
+            differ(picture.at(x, y), picture.at(u, v), threshold)
+          }
+        }
+      }
+    }
+  }
+}
+
+// No pixel takes any color from across its sides, and so each stays within the colors of its
+// neighbors on its own side. A level or upright line is such a rectangle too.
+pub proof fn no_color_crosses_rectangle(
+  picture: Picture,
+  threshold: u8,
+  protected: read Mask?,
+  rectangle: Rectangle,
+  x: Int,
+  y: Int,
+  k: Int,
+  low: Int,
+  high: Int,
+) {
+  require rectangle.stands_out_in(picture, threshold)
+  require 0 <= k < 4, low <= channel(picture.at(x, y), k) <= high
+  require every side in 0..4 {
+    (u, v) = (beside_x(x, side), beside_y(y, side))
+    not picture.contains(u, v)
+      or rectangle.contains(u, v) != rectangle.contains(x, y)
+      or low <= channel(picture.at(u, v), k) <= high
+  }
+
+  claim every side in 0..4 {
+    if rectangle.contains(beside_x(x, side), beside_y(y, side)) != rectangle.contains(x, y) {
+      picture.outline(threshold).side_weight(x, y, side) == 0
+    }
+  }
+
+  claim low <= channel(picture.smoothed(threshold, protected, x, y), k) <= high
+
+  model.shares_need_breaks(picture, threshold, protected, x, y)
+  model.mean_is_between(picture, threshold, protected, x, y, k, low, high)
+  model.smoothed_has_means(picture, threshold, protected, x, y)
+}
+
 // A shape has a square corner at (x, y) if two of its sides meet there, and each is at least 2
 // pixels long. `dx` and `dy` point into the shape. The rest of it may be hidden, or join another.
 pub proof fn square_corner_never_changes(

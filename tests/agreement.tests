@@ -36,6 +36,24 @@ test "so does a staircase, whether its treads are short, long or nearly either" 
   }
 }
 
+test "so do thin lines that change color, in place and in bands" (seed: u64) {
+  var rng = random.new(seed)
+  level = pictures.thin_lines([2, 17, 64, 65, 140][rng.below(5)], rng.between(2, 20), edit rng)
+  for picture in [level, level.transposed()] {
+    stride = picture.width + rng.below(3)
+    drawn = picture.padded(stride)
+    var smoother = Smoother(picture.width, picture.height, stride: stride)
+    var in_place = copy drawn, banded = copy drawn
+    smoother.smooth(edit in_place)
+    for top in 0..picture.height by 11 {
+      smoother.smooth_band(drawn, top, min(top + 11, picture.height), edit banded[top * stride..])
+    }
+
+    expected = plain.smoothed(picture, 16).padded(stride)
+    expect in_place == expected and banded == expected
+  }
+}
+
 test "so does a long tread that ends with the last word of its row" {
   (riser, tread) = (each(3, 11), each(16, 17, 33, 49, 64))
   level = pictures.paint(128, 16, (x, y) => if y + Int(x < 128 - tread) > riser { 255 } else { 0 })

@@ -88,6 +88,24 @@ pub fn staircase(width: Size, height: Size, x: Int, treads: [Int], edit rng: Rng
   })
 }
 
+// Returns a frame that's full of thin lines, which step up or down now and then. Each tread has one
+// of a few colors, of which only some look alike at the default threshold.
+pub fn thin_lines(width: Size, height: Size, edit rng: Rng) -> Picture {
+  var picture = paint(width, height, (_, _) => 120)
+  for start in 0..height by rng.between(3, 6) {
+    longest = [1, 3, 9, 70][rng.below(4)]
+    var x = 0, y = start
+    while x < width {
+      end = min(x + rng.between(1, longest), width)
+      color = u32([240, 240, 224, 223, 0, 0x0011_00f0][rng.below(6)])
+      if 0 <= y < height { picture.pixels[y * width + x..y * width + end].fill(color) }
+      (x, y) = (end, y + [-1, 1][rng.below(2)])
+    }
+  }
+
+  picture
+}
+
 // Returns a mask with a few rectangles, and single pixels all over.
 pub fn any_mask(picture: Picture, edit rng: Rng) -> Mask {
   var mask = Mask(picture.width, picture.height)

@@ -85,10 +85,13 @@ fn Original.steps_after(self, pixel: Point, side: Point, forward: Point) -> Bool
     and (@bends(pixel, side, forward) or @bends(next, side.back(), forward.back()))
 }
 
-// Whether an edge bends around a pixel's corner, or is one side of a thin line that does.
+// Whether an edge bends around a pixel's corner, or is one side of a thin line that does. That
+// line's two pixels that touch at the corner have to look alike.
 fn Original.turns_around(self, pixel: Point, side: Point, forward: Point) -> Bool {
   @bends(pixel, side, forward)
-    or (@breaks_at_corner(pixel, side, forward) == 4 and @bends(pixel.plus(side), side, forward))
+    or (@breaks_at_corner(pixel, side, forward) == 4
+      and @bends(pixel.plus(side), side, forward)
+      and @are_alike(pixel.plus(side), pixel.plus(forward)))
 }
 
 fn Original.bends(self, pixel: Point, side: Point, forward: Point) -> Bool {
@@ -112,7 +115,11 @@ fn Original.has_break(self, pixel: Point, side: Point) -> Bool {
   other = pixel.plus(side)
   @picture.contains(pixel.x, pixel.y)
     and @picture.contains(other.x, other.y)
-    and not look_alike(@picture.at(pixel.x, pixel.y), @picture.at(other.x, other.y), @threshold)
+    and not @are_alike(pixel, other)
+}
+
+fn Original.are_alike(self, a: Point, b: Point) -> Bool {
+  look_alike(@picture.at(a.x, a.y), @picture.at(b.x, b.y), @threshold)
 }
 
 pub fn look_alike(a: u32, b: u32, threshold: u8) -> Bool {

@@ -90,6 +90,33 @@ fn depth(width: Int, height: Int, x: Int, y: Int) -> Int {
   min(min(x, width - 1 - x), min(y, height - 1 - y))
 }
 
+test "no color crosses the sides of a see-through rectangle of any size" (seed: u64) {
+  var rng = random.new(seed)
+  (width, height) = (rng.between(1, 80), rng.between(1, 12))
+  behind = if rng.chance(0.7) {
+    pictures.thin_lines(width, height, edit rng)
+  } else {
+    pictures.shapes(width, height, edit rng)
+  }
+
+  for _ in 0..4 {
+    (left, top) = (rng.below(width), rng.below(height))
+    right = left + rng.between(1, [1, 8, width][rng.below(3)])
+    bottom = top + rng.between(1, [1, 3, height][rng.below(3)])
+
+    // Only the rectangle has any of the top channel, so that shows any color that crosses.
+    level = paint(width, height, (x, y) => {
+      is_inside = left <= x < right and top <= y < bottom
+      if is_inside { behind.at(x, y) | 0xff00_0000 } else { behind.at(x, y) & 0x00ff_ffff }
+    })
+
+    for picture in [level, level.transposed()] {
+      expect picture.smoothed().pixels.map(color => color >> 24)
+        == picture.pixels.map(color => color >> 24)
+    }
+  }
+}
+
 test "bars of one color stay sharp side by side, unless their heights differ by one" (seed: u64) {
   var rng = random.new(seed)
   bar_width = rng.between(2, 20)
