@@ -6,7 +6,7 @@
 ## What must always hold
 1. A pixel that I protected never changes, and its color doesn't spread.
 2. A flat area never changes: a pixel that looks like its four neighbors stays as it is.
-3. An upright rectangle keeps its square corners and straight sides, whatever is behind it, as long as it stands out from that by more than the threshold.
+3. An upright rectangle keeps its square corners and straight sides, whatever is behind it, as long as it stands out from that by more than the threshold. No color crosses the sides of one of any size, whatever is in it or behind it, if none of its pixels looks like an outside pixel that it touches, even at a corner.
 4. I get exactly the same picture in place, in bands or in a separate buffer.
 5. A slanted edge that's smoothed ends up closer to the line that I meant to draw.
 6. Smoothing invents no color: each channel stays within those of the pixel and its four neighbors.

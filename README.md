@@ -25,7 +25,7 @@ fn main() {
 
 | Call | What it does |
 |-|-|
-| `Smoother(width, height, threshold: 16, stride: width)` | Allocates the working memory, which is about 200 bytes for each column, however tall the frame is. Neighbors have an edge between them if a channel differs by more than `threshold`. `stride` counts pixels. |
+| `Smoother(width, height, threshold: 16, stride: width)` | Allocates the working memory, which is about 220 bytes for each column, however tall the frame is. Neighbors have an edge between them if a channel differs by more than `threshold`. `stride` counts pixels. |
 | `set_threshold(threshold)`, `threshold()` | Change the threshold to any from 0 to 255, from the next call on, and return what it is now. Neither allocates or fails. |
 | `smooth(edit frame, mask)` | Smooths a frame in place. |
 | `smooth_in_bands(edit frame, band_height, (top, pixels) => …, mask)` | Does the same from the top down, and hands you each band as soon as it's final, such as to send it to a display. |
@@ -40,6 +40,10 @@ fn main() {
 The mask is always optional. A buffer that's too short, a stride below the width, a mask or record of another size, or a band or window outside the frame fails with a `destair.Error`.
 
 Smooth a frame only once, and protect its text, since a letter's diagonal looks like any other stair. If your format has an unused channel, keep it the same in every pixel.
+
+Two pixels *look alike* if no channel differs by more than the threshold. A line that's one pixel thick only steps where its two pixels that touch at a corner look alike. The colors on its two sides needn't match. Pixels can't always say what you meant, so that rule has two limits:
+- Shapes that look alike and touch at a corner are still taken for one line, and are blended there unless you protect them.
+- A line that changes color right at a step keeps that step.
 
 Dimmed colors need a lower threshold, which you can set between frames:
 
@@ -125,6 +129,7 @@ The frame is worked through in strips of 8 rows, and only the last 16 strips of 
 |-|-|
 | breaks.stet | Records the color breaks in packed bitmaps. |
 | margin.stet | Chooses which tiles to scan above and below a band. |
+| gaps.stet | Compares the pixels that touch at a corner, wherever a thin line seems to step. |
 | turns.stet | Classifies the turns at both ends of each step, along the rows and down the columns. An edge that moves over by one pixel and carries on is a stair. |
 | areas.stet | Tabulates how much of each pixel the implied line cuts off. |
 | short_ramps.stet, spread.stet | Measure all of a tile's treads of up to 6 pixels at once, and look up their weights. |
@@ -141,7 +146,7 @@ The frame is worked through in strips of 8 rows, and only the last 16 strips of 
 
 ## What's proved, and what's tested
 ### Proved
-These hold for every frame, size, stride, threshold and mask, and whatever the Smoother was used for before. Two neighbors *look alike* if no channel differs by more than the threshold.
+These hold for every frame, size, stride, threshold and mask, and whatever the Smoother was used for before.
 
 Of the calls (src/smoother.stet):
 - **They all give the same picture,** which is the one that src/model.stet defines. `smooth_band` gives exactly the rows that it's asked for, and `smooth_window` exactly the window.
@@ -162,6 +167,7 @@ Of that picture (proved.stet):
 - **A protected pixel never changes, and its color isn't mixed into any other.** It still counts when steps are found and measured, so it can affect how the pixels near it are blended.
 - **A flat area never changes.** That's any pixel that looks like each of its four neighbors.
 - **No color is invented.** Each channel stays within those of the pixel and its neighbors that aren't protected.
+- **No color crosses the sides of an upright rectangle that stands out,** such as a see-through panel, a map or a level line. It can be of any size, with anything in it or behind it. None of its pixels may look like an outside pixel that it touches, even at a corner.
 - **An upright rectangle of one color stays exactly as drawn,** and its color doesn't spread. It has to be at least 2 by 2 pixels, and look unlike every pixel that touches its sides. It may be shaded, if its own neighboring pixels look alike. You may draw anything on it that stays 2 pixels in from its sides, and then only the pixels along those shapes' edges can change.
 - **The pixel at a square corner never changes,** in any shape, such as bars that join or a panel that's partly hidden. Both of the corner's sides have to be at least 2 pixels long. The pixels next to it may still change.
 
@@ -172,7 +178,7 @@ Of the parts:
 
 ### Where the proofs stop
 - They don't say that the picture looks good. That a slanted edge is smoothed, and gets closer to its line, is only tested. So is which shapes count as stairs.
-- They don't cover a rectangle whose contents reach its sides, such as a map or a see-through panel. Its side can be blurred where a 1-pixel line crosses it.
+- They don't cover a rectangle that has several colors along its sides, if one of those pixels looks like an outside one that it touches. Its side can be blurred there.
 - A negative width, height or stride isn't refused with an `Error`. It panics in your own code, before the call starts.
 - `smooth_in_bands` is proved for the closures that the package itself gives it, and not for every closure. The order of its bands, and what a failure leaves, are proved for a new Smoother with a mask, and for two closures in proved.stet. One follows the bands' order, and the other fails at any band you like.
 - That one marked rectangle gives one listed rectangle at most is only tested.

@@ -375,6 +375,14 @@ pub proof fn no_color_crosses_rectangle(
 
   claim low <= channel(picture.smoothed(threshold, protected, x, y), k) <= high
 
+  prove every side in 0..4 {
+    if rectangle.contains(beside_x(x, side), beside_y(y, side)) != rectangle.contains(x, y) {
+      picture.outline(threshold).side_weight(x, y, side) == 0
+    }
+  } by {
+    no_weight_crosses_side(picture, threshold, rectangle, x, y, side)
+  }
+
   model.shares_need_breaks(picture, threshold, protected, x, y)
   model.mean_is_between(picture, threshold, protected, x, y, k, low, high)
   model.smoothed_has_means(picture, threshold, protected, x, y)

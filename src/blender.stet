@@ -5,6 +5,7 @@
 part proofs/blender
 
 import ./breaks { Breaks }
+import ./gaps { Gaps }
 import ./layout as layouts { Layout }
 import ./margin { Margin }
 import ./mask { Mask }
@@ -24,6 +25,7 @@ import ./weights { StripWeights }
 // They're only right in the columns from `left` up to `right`.
 pub type Blender {
   breaks: Breaks,
+  gaps: Gaps,
   margin: Margin,
   rows: Edges,
   columns: Edges,
@@ -44,6 +46,7 @@ pub fn Blender.new(width: Size, height: Size, threshold: u8) -> Blender {
   strips = min(2 * reach, height.ceil_div(tile_height) + 2)
   Blender {
     breaks: Breaks(width, strips, threshold),
+    gaps: Gaps(width, min(strips, reach)),
     margin: Margin(width),
     rows: Edges(width, 2),
     columns: Edges(width, strips),
@@ -125,13 +128,16 @@ inline fn Blender.clear_strip(edit self, strip: Int) {
   spec scene = (old self).breaks.scene
   proved require @columns.outline == scene.seen(),
     @breaks.has_room(scene.picture.width, 1),
+    @gaps.has_room(scene.picture.width, 1),
     @columns.has_room(scene.picture.width, 1)
   proved require strip < scene.highest() or strip >= scene.past_lowest()
   claim @breaks.keeps_all_but(old @breaks, strip) and @breaks.holds(strip, strip + 1)
+  claim @gaps.keeps_all_but(old @gaps, strip) and @gaps.holds(scene.seen(), strip, strip + 1)
   claim @columns.keeps_all_but(old @columns, strip) and @columns.holds(:columns, strip, strip + 1)
 
   proof scenes.far_strip_is_empty(scene, strip)
   @breaks.clear(strip)
+  @gaps.clear(strip, @columns.outline)
   @columns.clear(strip)
   proof breaks.blank_strip_is_held(@breaks, strip)
 }
@@ -157,13 +163,14 @@ fn Blender.look_ahead(edit self, pixels: [u32], layout: Layout, strip: Int) {
 
   // A row's treads are along its top and the next row's.
   if @first <= strip + 1 < strips {
-    @rows.find(@breaks, :rows, strip + 1)
+    @rows.find(@breaks, @gaps, :rows, strip + 1)
   } else if strip + 1 == strips {
     @rows.clear(strips)
   }
 }
 
-// Finds the next strip's breaks, unless it's above the band, and its columns' edges.
+// Finds the next strip's breaks, unless it's above the band, and then its gaps and its columns'
+// edges.
 inline fn Blender.scan_ahead(edit self, pixels: [u32], layout: Layout, strip: Int) {
   spec scene = (old self).breaks.scene
   proved require @is_set_up(layout), @has_scanned(strip), scene.highest() <= strip < @end + reach
@@ -178,7 +185,8 @@ inline fn Blender.scan_ahead(edit self, pixels: [u32], layout: Layout, strip: In
       @breaks.scan(pixels, layout, strip, @left, @right)
     }
 
-    @columns.find(@breaks, :columns, strip)
+    @gaps.find(@breaks, pixels, layout, strip)
+    @columns.find(@breaks, @gaps, :columns, strip)
   } else if strip == past_lowest {
     @clear_strip(strip)
   }

@@ -307,7 +307,7 @@ simd fn scan_copy(pixels: [u32], start: Int, above: Int, threshold: u8) -> (u64,
 
 // Sets a bit for each pair of pixels that differ. A pixel is like another if clamping its channels
 // to within the threshold of the other's changes nothing.
-inline fn compare(own: Group, other: Group, threshold: u8) -> u16 {
+pub inline fn compare(own: Group, other: Group, threshold: u8) -> u16 {
   claim every x in 0..group_size { has_bit(result, x) == differ(own[x], other[x], threshold) }
 
   b = bytes_of(other)

@@ -99,8 +99,26 @@ pub spec fn Picture.has_break(self, threshold: u8, axis: Axis, x: Int, y: Int) -
   @contains(x, y) and @contains(u, v) and differ(@at(x, y), @at(u, v), threshold)
 }
 
-// Where the breaks are. All of the weights follow from these.
-pub spec data Outline { width: Int, height: Int, breaks: List<List<(Bool, Bool)>> }
+// Whether two pixels that touch at a pixel's top left corner differ. The pair that falls is that
+// pixel and the one opposite, and the other two rise.
+pub spec fn Picture.differs_diagonally(
+  self,
+  threshold: u8,
+  is_falling: Bool,
+  x: Int,
+  y: Int,
+) -> Bool {
+  (a, b) = if is_falling { (@at(x - 1, y - 1), @at(x, y)) } else { (@at(x, y - 1), @at(x - 1, y)) }
+  @contains(x, y) and differ(a, b, threshold)
+}
+
+// Where the breaks are, and which diagonal pairs differ. All of the weights follow from these.
+pub spec data Outline {
+  width: Int,
+  height: Int,
+  breaks: List<List<(Bool, Bool)>> = [],
+  diagonals: List<List<(Bool, Bool)>> = [],
+}
 
 pub spec fn Picture.outline(self, threshold: u8) -> Outline {
   opaque
@@ -113,6 +131,14 @@ pub spec fn Picture.outline(self, threshold: u8) -> Outline {
     breaks: range_list(0, @height).map(
       y => range_list(0, @width)
         .map(x => (@has_break(threshold, :rows, x, y), @has_break(threshold, :columns, x, y)))
+    ),
+    diagonals: range_list(0, @height).map(
+      y => range_list(0, @width).map(
+        x => (
+          @differs_diagonally(threshold, true, x, y),
+          @differs_diagonally(threshold, false, x, y),
+        )
+      )
     ),
   }
 }
@@ -127,6 +153,14 @@ pub spec fn Outline.has_break(self, axis: Axis, x: Int, y: Int) -> Bool {
   0 <= y < min(@height, @breaks.size)
     and 0 <= x < min(@width, @breaks[y].size)
     and if axis is :rows { y > 0 and @breaks[y][x].0 } else { x > 0 and @breaks[y][x].1 }
+}
+
+pub spec fn Outline.differs_diagonally(self, is_falling: Bool, x: Int, y: Int) -> Bool {
+  opaque
+
+  0 <= y < @diagonals.size
+    and 0 <= x < @diagonals[y].size
+    and if is_falling { @diagonals[y][x].0 } else { @diagonals[y][x].1 }
 }
 
 // Whether there's a break on a pixel's top.
@@ -193,27 +227,35 @@ pub spec fn Outline.is_straight(self, axis: Axis, edge: Int, position: Int) -> B
   @corner(axis, edge, position).is_straight()
 }
 
+// Whether the breaks make a pixel's left side look like a riser of one kind.
+pub spec fn Outline.seems_to_step(self, axis: Axis, is_falling: Bool, line: Int, at: Int) -> Bool {
+  (higher, top) = (@corner(axis, line - 1, at), @corner(axis, line, at))
+  (bottom, lower) = (@corner(axis, line + 1, at), @corner(axis, line + 2, at))
+  if is_falling { falls(higher, top, bottom, lower) } else { rises(higher, top, bottom, lower) }
+}
+
+// A thin line's two pixels touch at the corner where its sides cross. If they don't look alike,
+// there's a gap between them.
+pub spec fn Outline.has_gap(self, axis: Axis, is_falling: Bool, edge: Int, at: Int) -> Bool {
+  @corner(axis, edge, at).is_crossing()
+    and @differs_diagonally(is_falling, position_of(axis, at, edge), line_of(axis, at, edge))
+}
+
 // Whether a pixel's left side is a riser of this kind.
 pub spec fn Outline.is_falling(self, axis: Axis, line: Int, at: Int) -> Bool {
   opaque
 
-  falls(
-    @corner(axis, line - 1, at),
-    @corner(axis, line, at),
-    @corner(axis, line + 1, at),
-    @corner(axis, line + 2, at),
-  )
+  @seems_to_step(axis, true, line, at)
+    and not @has_gap(axis, true, line, at)
+    and not @has_gap(axis, true, line + 1, at)
 }
 
 pub spec fn Outline.is_rising(self, axis: Axis, line: Int, at: Int) -> Bool {
   opaque
 
-  rises(
-    @corner(axis, line - 1, at),
-    @corner(axis, line, at),
-    @corner(axis, line + 1, at),
-    @corner(axis, line + 2, at),
-  )
+  @seems_to_step(axis, false, line, at)
+    and not @has_gap(axis, false, line, at)
+    and not @has_gap(axis, false, line + 1, at)
 }
 
 pub spec fn Outline.is_riser(self, axis: Axis, line: Int, at: Int) -> Bool {

@@ -47,8 +47,7 @@ pub spec fn Scene.seen(self) -> Outline {
   claim result.width == @picture.width and result.height == @picture.height
 
   Outline {
-    width: @picture.width,
-    height: @picture.height,
+    ..@whole(),
     breaks: range_list(0, @picture.height).map(
       y => range_list(0, @picture.width)
         .map(x => (@sees_break(:rows, x, y), @sees_break(:columns, x, y)))
@@ -90,9 +89,10 @@ pub spec fn Scene.carries_through(self, x: Int, strip: Int) -> Bool {
   }
 }
 
-// Whether a line has a tread that passes straight by on either side, or a riser.
+// Whether a line has a tread that passes straight by on either side, or seems to step.
 pub spec fn carries_on(outline: Outline, axis: Axis, line: Int, at: Int) -> Bool {
   outline.is_straight(axis, line, at)
     or outline.is_straight(axis, line + 1, at)
-    or outline.is_riser(axis, line, at)
+    or outline.seems_to_step(axis, true, line, at)
+    or outline.seems_to_step(axis, false, line, at)
 }

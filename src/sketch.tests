@@ -1,6 +1,7 @@
 // Lets a test draw a small frame as text, with a different character for each color. A short row is
 // filled out with periods.
 import ./breaks { Breaks }
+import ./gaps { Gaps }
 import ./layout { Layout }
 import ./tile { Axis }
 import ./turns { Edges }
@@ -20,15 +21,17 @@ pub fn trace_edges(rows: [Str], axis: Axis, visit: fn(Edges, Int, Int)) -> Edges
 
   layout = Layout { width, height, stride: width }
   strips = height.ceil_div(8)
-  var breaks = Breaks(width, 4, 0), edges = Edges(width, 4 * lead)
+  var breaks = Breaks(width, 4, 0), gaps = Gaps(width, 4), edges = Edges(width, 4 * lead)
   for strip in 0..=strips + lead {
     if strip < strips {
       breaks.scan(pixels, layout, strip, 0, layout.width)
+      gaps.find(breaks, pixels, layout, strip)
     } else {
       breaks.clear(strip)
+      gaps.clear(strip, edges.outline)
     }
 
-    if strip > 0 { edges.find(breaks, axis, strip - 1) }
+    if strip > 0 { edges.find(breaks, gaps, axis, strip - 1) }
     if strip <= lead { continue }
 
     top = 8 * (strip - 1 - lead)

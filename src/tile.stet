@@ -1,9 +1,13 @@
 // A bit for each pixel of an area that's 64 wide and 8 high. That's one vector, so a bit operation
 // on a tile answers a question about 512 pixels.
 import masks
+import ./color { group_size }
 
 pub const tile_width = 64
 pub const tile_height = 8
+
+pub const groups_per_word = tile_width / group_size
+pub const groups_per_tile = tile_height * groups_per_word
 
 // Bit x of word y is the pixel at (x, y).
 pub type Tile = [u64; tile_height]
@@ -69,6 +73,29 @@ pub inline fn bytes_of(tile: Tile) -> [u8; 64] {
   var bytes = [u8(0); 64]
   for y in 0..tile_height { bytes.store_le64(8 * y, tile[y]) }
   bytes
+}
+
+// The pixels that a tile has in one group.
+pub spec fn group_in(pixels: Tile, y: Int, part: Int) -> u16 {
+  require 0 <= y < tile_height, 0 <= part < groups_per_word
+
+  u16.wrap(pixels[y] >> (group_size * part))
+}
+
+pub inline fn group_bytes(pixels: Tile) -> [u8; 64] {
+  claim every k in 0..32 { result.load_le16(2 * k) == group_in(pixels, k / 4, k % 4) }
+
+  bytes_of(pixels)
+}
+
+// Returns a bit for each of a tile's groups that isn't blank, row by row.
+pub inline fn groups_in(pixels: Tile) -> u32 {
+  claim every k in 0..groups_per_tile {
+    has_bit(result, k) == (group_in(pixels, k / 4, k % 4) != 0)
+  }
+
+  bytes = group_bytes(pixels)
+  masks.bitmask_x32(k => bytes.load_le16(2 * k) != 0)
 }
 
 // Returns the bits of a word from `first` up to `end`, which may be outside it.

@@ -9,11 +9,14 @@
 //                                          |__|            |
 //     falling        rising        a thin line, falling   a corner    a dash
 //
+// A thin line doesn't step where there's a gap in it (gaps.stet).
+//
 // The comments describe rows, and the same code reads columns.
 part proofs/turns
 
 import ./bitmap { Bitmap }
 import ./breaks { Breaks }
+import ./gaps { Gaps, gap_layer }
 import ./layers { Kind, Layer }
 import ./model { Corner, Outline }
 import ./tile {
@@ -26,7 +29,7 @@ pub data Edges {
   straight: Bitmap,  // A tread passes the pixel's top left corner, and nothing joins it there.
   falling: Bitmap,   // The pixel's left side is a riser of this kind.
   rising: Bitmap,
-  outline: ProofOnly<Outline> = proof_only(Outline { width: 0, height: 0, breaks: [] }),
+  outline: ProofOnly<Outline> = proof_only(Outline { width: 0, height: 0 }),
 }
 
 // Makes room for so many strips at a time.
@@ -59,33 +62,49 @@ internal fn Edges.clear(edit self, strip: Int) {
   }
 }
 
-// Finds a strip's edges, from its breaks and those of the strip above. Rows need the one below too.
-internal simd fn Edges.find(edit self, breaks: Breaks, axis: Axis, strip: Int) {
+// Finds a strip's edges, from its breaks and gaps, and the breaks of the strip above. Rows need the
+// strip below too.
+internal simd fn Edges.find(edit self, breaks: Breaks, gaps: Gaps, axis: Axis, strip: Int) {
   proved require @outline == breaks.scene.seen(), is_near(strip)
   proved require @has_room(@outline.width, 1), breaks.has_room(@outline.width, 1)
   proved require breaks.holds(strip - 1, strip + 1 + Int(axis is :rows))
+  proved require gaps.has_room(@outline.width, 1),
+    gaps.holds(@outline, strip, strip + 1 + Int(axis is :rows))
   claim never panics
   claim terminates
   claim @keeps_all_but(old self, strip) and @holds(axis, strip, strip + 1)
 
   match axis {
-    :rows => @find_with(breaks.top, breaks.left, :rows, strip)
-    :columns => @find_with(breaks.left, breaks.top, :columns, strip)
+    :rows => @find_with(breaks.top, breaks.left, gaps, :rows, strip)
+    :columns => @find_with(breaks.left, breaks.top, gaps, :columns, strip)
   }
 }
 
-inline fn Edges.find_with(edit self, along: Bitmap, across: Bitmap, axis: Axis, strip: Int) {
+inline fn Edges.find_with(
+  edit self,
+  along: Bitmap,
+  across: Bitmap,
+  gaps: Gaps,
+  axis: Axis,
+  strip: Int,
+) {
   spec bottom = if axis is :rows { 2 * tile_height } else { tile_height }
   proved require is_near(strip), @has_room(@outline.width, 1)
   proved require along.has_room(@outline.width, 1), across.has_room(@outline.width, 1)
   proved require along.holds(@layer(axis, :breaks), strip - 1, strip + bottom / tile_height)
   proved require across.holds(@layer(other(axis), :breaks), strip - 1, strip + bottom / tile_height)
+  proved require gaps.has_room(@outline.width, 1),
+    gaps.holds(@outline, strip, strip + bottom / tile_height)
   claim never panics
   claim @keeps_all_but(old self, strip) and @holds(axis, strip, strip + 1)
 
   words = along.words()
   (along_strips, across_strips) = (along.around(strip, words), across.around(strip, words))
+  (falling_gaps, rising_gaps) =
+    (gaps.falling.around(strip, words), gaps.rising.around(strip, words))
   proof {
+    bitmap.patch_has_layer(gaps.falling, gap_layer(@outline, true), falling_gaps, strip, 0, bottom)
+    bitmap.patch_has_layer(gaps.rising, gap_layer(@outline, false), rising_gaps, strip, 0, bottom)
     bitmap.patch_has_layer(along, @layer(axis, :breaks), along_strips, strip, -tile_height, bottom)
     bitmap.patch_has_layer(
       across,
@@ -100,6 +119,8 @@ inline fn Edges.find_with(edit self, along: Bitmap, across: Bitmap, axis: Axis, 
   fill_strip(
     along_strips,
     across_strips,
+    falling_gaps,
+    rising_gaps,
     axis,
     edit @straight.strip(strip)[..words],
     edit @falling.strip(strip)[..words],
@@ -120,6 +141,8 @@ inline fn Edges.find_with(edit self, along: Bitmap, across: Bitmap, axis: Axis, 
 inline fn fill_strip(
   along: Patch,
   across: Patch,
+  falling_gaps: Patch,
+  rising_gaps: Patch,
   axis: Axis,
   edit straight: [Tile],
   edit falling: [Tile],
@@ -132,6 +155,8 @@ inline fn fill_strip(
     across.spans(straight.size),
     straight.size == falling.size == rising.size
   proved require show_breaks(along, across, outline, axis, strip, 0, -tile_height, bottom)
+  proved require falling_gaps.spans(straight.size), rising_gaps.spans(straight.size)
+  proved require show_gaps(falling_gaps, rising_gaps, outline, strip, 0, bottom)
   claim never panics
   claim every word in 0..straight.size {
     are_edges(straight[word], falling[word], rising[word], outline, axis, strip, word)
@@ -158,10 +183,14 @@ inline fn fill_strip(
     }
 
     straight[word] = turns(lengthwise, crosswise, axis, 0).straight
-    (falling[word], rising[word]) = risers(lengthwise, crosswise, axis)
+    (falls, rises) = steps(lengthwise, crosswise, axis)
+    falling[word] = without_gaps(falls, falling_gaps.at(word), axis)
+    rising[word] = without_gaps(rises, rising_gaps.at(word), axis)
     proof tile_has_edges(
       lengthwise,
       crosswise,
+      falling_gaps.at(word),
+      rising_gaps.at(word),
       straight[word],
       falling[word],
       rising[word],
@@ -173,7 +202,8 @@ inline fn fill_strip(
   }
 }
 
-// Returns the pixels whose line has a tread that passes straight by on either side, or a riser.
+// Returns the pixels whose line has a tread that passes straight by on either side, or seems to
+// step.
 internal inline fn carries_on(along: Patch, across: Patch, axis: Axis) -> Tile {
   proved require along.spans(1), across.spans(1)
   claim every y in 0..tile_height {
@@ -182,13 +212,26 @@ internal inline fn carries_on(along: Patch, across: Patch, axis: Axis) -> Tile {
     }
   }
 
-  (falling, rising) = risers(along, across, axis)
+  (falling, rising) = steps(along, across, axis)
   treads = either(turns(along, across, axis, 0).straight, turns(along, across, axis, 1).straight)
   either(treads, either(falling, rising))
 }
 
-// Returns a tile's falling risers and its rising ones.
-inline fn risers(along: Patch, across: Patch, axis: Axis) -> (Tile, Tile) {
+// Drops the steps that have a gap at either end.
+inline fn without_gaps(seeming: Tile, gaps: Patch, axis: Axis) -> Tile {
+  proved require gaps.spans(1)
+  claim every y in 0..tile_height {
+    every x in 0..tile_width {
+      has_pixel(result, x, y) == (has_pixel(seeming, x, y) and not has_gap_in(gaps, axis, x, y))
+    }
+  }
+
+  (top, bottom) = (gaps.center(), gaps.look(axis, 1, 0))
+  each_row(y => seeming[y] & ~(top[y] | bottom[y]))
+}
+
+// Returns the pixels whose left side seems to be a falling riser, and those where it seems to rise.
+inline fn steps(along: Patch, across: Patch, axis: Axis) -> (Tile, Tile) {
   proved require along.spans(1), across.spans(1)
   claim every y in 0..tile_height {
     every x in 0..tile_width {

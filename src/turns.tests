@@ -44,6 +44,7 @@ test "what's drawn upright has no risers" {
     "#.#. .#.# #.#. .#.#",            // A checkerboard
     "##.. ##.. ..## ..##",            // Squares that touch
     "..... ##... ##ooo",              // Bars of two colors
+    ".... ##.. ..oo ....",            // Level lines of two colors
     "..... .###. ..#.. ..#.. .....",  // The letter T
   )
 

@@ -1,7 +1,6 @@
 // Gathers the weights of one strip's pixels.
 part proofs/weights, proofs/long_weights, proofs/masked_weights
 
-import masks
 import ./color { Group, Weights, channel, group_size, no_weights }
 import ./long_ramps { long_ramp, weight_from }
 import ./mask { Mask }
@@ -12,13 +11,11 @@ import ./spread
 import ./stairs { Stair }
 import ./sweep { Sweep, can_sweep, has_met_all, lead }
 import ./tile {
-  Axis, Patch, Tile, bits_between, blank, both, each_position, each_row, either, has_pixel,
-  is_blank, line_of, nothing_done, position_of, tile_height, tile_width,
+  Axis, Patch, Tile, bits_between, blank, both, each_position, each_row, either, group_bytes,
+  group_in, groups_in, groups_per_tile, groups_per_word, has_pixel, is_blank, line_of, nothing_done,
+  position_of, tile_height, tile_width,
 }
 import ./turns { Edges }
-
-const groups_per_word = tile_width / group_size
-const groups_per_tile = tile_height * groups_per_word
 
 // A tile's groups are numbered row by row. `touched` has a bit for each group, where other tiles
 // have one for each pixel, so each of its tiles covers 16 words. If a group's bit is clear, all of
@@ -181,12 +178,6 @@ inline fn any_in_groups(pixels: Tile) -> [u8; 64] {
   var flags = [u8(0); 64]
   for k in 0..32 { flags.store_le16(2 * k, min(bytes.load_le16(2 * k), 1)) }
   flags
-}
-
-inline fn group_bytes(pixels: Tile) -> [u8; 64] {
-  claim every k in 0..32 { result.load_le16(2 * k) == group_in(pixels, k / 4, k % 4) }
-
-  tile.bytes_of(pixels)
 }
 
 // Adds the long ramps of the stairs that run along a strip's rows.
@@ -526,16 +517,6 @@ inline fn close_side(weights: Group, pixels: u16, side: Int) -> Group {
   }
 
   kept
-}
-
-// Returns a bit for each of a tile's groups that isn't blank, row by row.
-inline fn groups_in(pixels: Tile) -> u32 {
-  claim every k in 0..groups_per_tile {
-    has_bit(result, k) == (group_in(pixels, k / 4, k % 4) != 0)
-  }
-
-  bytes = group_bytes(pixels)
-  masks.bitmask_x32(k => bytes.load_le16(2 * k) != 0)
 }
 
 // Calls `visit` with the position and the weights of each group in a row that may have any, from

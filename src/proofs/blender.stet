@@ -15,6 +15,7 @@ spec fn ring_size(height: Int) -> Int { min(2 * reach, height.ceil_div(tile_heig
 // This is all that a call needs of the one before it.
 pub spec fn Blender.is_ready(self, width: Int, height: Int) -> Bool {
   @breaks.has_room(width, ring_size(height))
+    and @gaps.has_room(width, min(reach, ring_size(height)))
     and @columns.has_room(width, ring_size(height))
     and @rows.has_room(width, 2)
     and @margin.has_room(width)
@@ -47,12 +48,14 @@ pub spec fn Blender.has_same_band(self, before: Blender) -> Bool {
     and @has_columns(before.left, before.right)
 }
 
-// Whether `strip` is the next for `scan_ahead`. The rings hold the 16 strips before it.
+// Whether `strip` is the next for `scan_ahead`. The rings hold the 16 strips before it, or 8 for
+// gaps.
 spec fn Blender.has_scanned(self, strip: Int) -> Bool {
   scene = @breaks.scene
   breaks_end = min(max(strip, @first), scene.past_lowest() + 1)
   columns_end = min(strip, scene.past_lowest() + 1)
   @breaks.holds(max(scene.highest() - 1, breaks_end - 2 * reach), breaks_end)
+    and @gaps.holds(scene.seen(), max(scene.highest(), columns_end - reach), columns_end)
     and @columns.holds(:columns, max(scene.highest() - 1, columns_end - 2 * reach), columns_end)
     and @margin.follows(scene, max(min(strip, scene.past_lowest()), @end))
 }

@@ -20,6 +20,18 @@ pub proof fn outline_has_breaks(picture: Picture, threshold: u8, axis: Axis, x: 
   claim picture.outline(threshold).has_break(axis, x, y) == picture.has_break(threshold, axis, x, y)
 }
 
+pub proof fn outline_has_diagonals(
+  picture: Picture,
+  threshold: u8,
+  is_falling: Bool,
+  x: Int,
+  y: Int,
+) {
+  about picture.outline(threshold).differs_diagonally(is_falling, x, y)
+  claim picture.outline(threshold).differs_diagonally(is_falling, x, y)
+    == picture.differs_diagonally(threshold, is_falling, x, y)
+}
+
 // A riser ends the treads on both edges of its line, and is of only one kind.
 pub proof fn riser_ends_treads(outline: Outline, axis: Axis, line: Int, at: Int) {
   claim not (outline.is_falling(axis, line, at) and outline.is_rising(axis, line, at))

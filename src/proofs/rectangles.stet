@@ -17,17 +17,7 @@ proof fn no_weight_crosses_rim(
   claim picture.outline(threshold).side_weight(x, y, side) == 0
 
   (outline, axis) = (picture.outline(threshold), axis_of(side))
-  lines = if axis is :rows {
-    rectangle
-  } else {
-    Rectangle {
-      left: rectangle.top,
-      top: rectangle.left,
-      right: rectangle.bottom,
-      bottom: rectangle.right,
-    }
-  }
-
+  lines = rectangle.along(axis)
   (line, position, edge) = (line_of(axis, x, y), position_of(axis, x, y), side % 2)
   rectangle_has_plain_sides(picture, threshold, rectangle, axis, lines)
   no_ramp_along(
@@ -87,18 +77,7 @@ proof fn rectangle_has_plain_sides(
   lines: Rectangle,
 ) {
   require rectangle.is_drawn_in(picture, threshold)
-  require lines
-    == if axis is :rows {
-      rectangle
-    } else {
-      Rectangle {
-        left: rectangle.top,
-        top: rectangle.left,
-        right: rectangle.bottom,
-        bottom: rectangle.right,
-      }
-    }
-
+  require lines == rectangle.along(axis)
   claim has_plain_sides(picture.outline(threshold), axis, lines)
 
   outline = picture.outline(threshold)
@@ -179,6 +158,152 @@ proof fn no_ramp_along(
   // A ramp would have to lie along the top or the bottom, and come from a riser at a corner. But
   // the side carries on past the next line there, so it's no riser.
   if outline.ramp(axis, line, at, position, edge) != 0 { prove lines.left <= at <= lines.right }
+}
+
+proof fn no_weight_crosses_side(
+  picture: Picture,
+  threshold: u8,
+  rectangle: Rectangle,
+  x: Int,
+  y: Int,
+  side: Int,
+) {
+  require rectangle.stands_out_in(picture, threshold), 0 <= side < 4
+  require rectangle.contains(x, y) != rectangle.contains(beside_x(x, side), beside_y(y, side))
+  claim picture.outline(threshold).side_weight(x, y, side) == 0
+
+  (outline, axis) = (picture.outline(threshold), axis_of(side))
+  (line, position, edge) = (line_of(axis, x, y), position_of(axis, x, y), side % 2)
+  lines = rectangle.along(axis)
+  prove every other in line - 1..line + 3 {
+    every at in lines.left..lines.right + 1 { is_fenced_at(outline, axis, lines, other, at) }
+  } by {
+    corner_is_fenced(picture, threshold, rectangle, axis, other, at)
+  }
+
+  no_ramp_along_fence(
+    outline,
+    axis,
+    lines,
+    line,
+    outline.end_ahead(axis, line + edge, position),
+    position,
+    edge,
+  )
+  no_ramp_along_fence(
+    outline,
+    axis,
+    lines,
+    line,
+    outline.end_behind(axis, line + edge, position),
+    position,
+    edge,
+  )
+}
+
+// The same rectangle, with positions for x and lines for y.
+spec fn Rectangle.along(self, axis: Axis) -> Rectangle {
+  if axis is :rows {
+    self
+  } else {
+    Rectangle { left: @top, top: @left, right: @bottom, bottom: @right }
+  }
+}
+
+// Whether any two pixels around a corner differ if just one of them is in a rectangle of lines and
+// positions.
+spec fn is_fenced_at(outline: Outline, axis: Axis, lines: Rectangle, edge: Int, at: Int) -> Bool {
+  opaque
+
+  corner = outline.corner(axis, edge, at)
+  (top_left, top_right) = (lines.contains(at - 1, edge - 1), lines.contains(at, edge - 1))
+  (bottom_left, bottom_right) = (lines.contains(at - 1, edge), lines.contains(at, edge))
+  is_inside = 0 < at < position_of(axis, outline.width, outline.height)
+    and 0 < edge < line_of(axis, outline.width, outline.height)
+  not is_inside
+    or ((corner.left or top_left == bottom_left)
+      and (corner.right or top_right == bottom_right)
+      and (corner.up or top_left == top_right)
+      and (corner.down or bottom_left == bottom_right)
+      and (outline.has_gap(axis, true, edge, at)
+        or not corner.is_crossing()
+        or top_left == bottom_right)
+      and (outline.has_gap(axis, false, edge, at)
+        or not corner.is_crossing()
+        or top_right == bottom_left))
+}
+
+proof fn corner_is_fenced(
+  picture: Picture,
+  threshold: u8,
+  rectangle: Rectangle,
+  axis: Axis,
+  edge: Int,
+  at: Int,
+) {
+  require rectangle.stands_out_in(picture, threshold)
+  claim is_fenced_at(picture.outline(threshold), axis, rectangle.along(axis), edge, at)
+
+  (x, y) = (position_of(axis, at, edge), line_of(axis, at, edge))
+  pair_differs(picture, threshold, rectangle, x - 1, y - 1, x - 1, y)
+  pair_differs(picture, threshold, rectangle, x, y - 1, x, y)
+  pair_differs(picture, threshold, rectangle, x - 1, y - 1, x, y - 1)
+  pair_differs(picture, threshold, rectangle, x - 1, y, x, y)
+  pair_differs(picture, threshold, rectangle, x - 1, y - 1, x, y)
+  pair_differs(picture, threshold, rectangle, x, y - 1, x - 1, y)
+}
+
+proof fn pair_differs(
+  picture: Picture,
+  threshold: u8,
+  rectangle: Rectangle,
+  x: Int,
+  y: Int,
+  u: Int,
+  v: Int,
+) {
+  require rectangle.stands_out_in(picture, threshold), (u - x).abs() <= 1, (v - y).abs() <= 1
+  claim if picture.contains(x, y)
+      and picture.contains(u, v)
+      and rectangle.contains(x, y) != rectangle.contains(u, v) {
+    differ(picture.at(x, y), picture.at(u, v), threshold)
+      and differ(picture.at(u, v), picture.at(x, y), threshold)
+  }
+}
+
+// A tread along the top or the bottom can't pass the rectangle's corners. A riser on it would have
+// to be a thin line's, with one pixel on each side of the fence, and so it has a gap.
+proof fn no_ramp_along_fence(
+  outline: Outline,
+  axis: Axis,
+  lines: Rectangle,
+  line: Int,
+  at: Int,
+  position: Int,
+  edge: Int,
+) {
+  require 0 <= edge <= 1,
+    lines.contains(position, line + edge - 1) != lines.contains(position, line + edge)
+  require every other in line - 1..line + 3 {
+    every corner in lines.left..lines.right + 1 {
+      is_fenced_at(outline, axis, lines, other, corner)
+    }
+  }
+
+  claim outline.ramp(axis, line, at, position, edge) == 0
+
+  if outline.ramp(axis, line, at, position, edge) == 0 { return }
+
+  unfold outline.ramp(axis, line, at, position, edge)
+  unfold outline.is_straight(axis, line + edge, lines.left)
+  unfold outline.is_straight(axis, line + edge, lines.right)
+  unfold is_fenced_at(outline, axis, lines, line + edge, lines.left)
+  unfold is_fenced_at(outline, axis, lines, line + edge, lines.right)
+  prove lines.left <= at <= lines.right
+  unfold is_fenced_at(outline, axis, lines, line - 1, at)
+  unfold is_fenced_at(outline, axis, lines, line, at)
+  unfold is_fenced_at(outline, axis, lines, line + 1, at)
+  unfold is_fenced_at(outline, axis, lines, line + 2, at)
 }
 
 // The side that runs across a corner pixel's line carries on into the next, so it's no riser. And a

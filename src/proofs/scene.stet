@@ -6,6 +6,12 @@ pub proof fn seen_has_breaks(scene: Scene, axis: Axis, x: Int, y: Int) {
   claim scene.seen().has_break(axis, x, y) == scene.sees_break(axis, x, y)
 }
 
+pub proof fn seen_has_diagonals(scene: Scene, is_falling: Bool, x: Int, y: Int) {
+  about scene.seen().differs_diagonally(is_falling, x, y)
+  claim scene.seen().differs_diagonally(is_falling, x, y)
+    == scene.whole().differs_diagonally(is_falling, x, y)
+}
+
 // The band and the strip on each side of it are scanned for a tread's length past the wanted
 // columns.
 pub proof fn near_tile_is_scanned(scene: Scene, strip: Int, word: Int) {
@@ -43,6 +49,8 @@ pub proof fn followed_column_is_seen(scene: Scene, column: Int, y: Int) {
     y >> 3 < scene.end + reach,
     0 <= column < tile_width * scene.words()
   claim agree_at(scene.whole(), scene.seen(), :columns, column, y)
+  claim carries_on(scene.whole(), :columns, column, y)
+    == carries_on(scene.seen(), :columns, column, y)
 
   prove every x in column - 1..column + 3 {
     scene.whole().corner(:columns, x, y) == scene.seen().corner(:columns, x, y)

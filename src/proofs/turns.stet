@@ -155,17 +155,36 @@ pub proof fn pixel_has_edges(
   claim corner_in(along, across, axis, x, y, 0).is_straight() == outline.is_straight(axis, line, at)
   claim corner_in(along, across, axis, x, y, 1).is_straight()
     == outline.is_straight(axis, line + 1, at)
-  claim falls_in(along, across, axis, x, y) == outline.is_falling(axis, line, at)
-  claim rises_in(along, across, axis, x, y) == outline.is_rising(axis, line, at)
+  claim falls_in(along, across, axis, x, y) == outline.seems_to_step(axis, true, line, at)
+  claim rises_in(along, across, axis, x, y) == outline.seems_to_step(axis, false, line, at)
 
   corner_is_right(along, across, outline, axis, strip, word, top, bottom, x, y, -1)
   corner_is_right(along, across, outline, axis, strip, word, top, bottom, x, y, 0)
   corner_is_right(along, across, outline, axis, strip, word, top, bottom, x, y, 1)
 }
 
+spec fn show_gaps(
+  falling: Patch,
+  rising: Patch,
+  outline: Outline,
+  strip: Int,
+  word: Int,
+  bottom: Int,
+) -> Bool {
+  gap_layer(outline, true).is_in_patch(falling, strip, word, 0, bottom)
+    and gap_layer(outline, false).is_in_patch(rising, strip, word, 0, bottom)
+}
+
+// Whether there's a gap at either end of a pixel's left side.
+spec fn has_gap_in(gaps: Patch, axis: Axis, x: Int, y: Int) -> Bool {
+  gaps.sees(axis, x, y, 0, 0) or gaps.sees(axis, x, y, 1, 0)
+}
+
 proof fn tile_has_edges(
   along: Patch,
   across: Patch,
+  falling_gaps: Patch,
+  rising_gaps: Patch,
   straight: Tile,
   falling: Tile,
   rising: Tile,
@@ -179,11 +198,16 @@ proof fn tile_has_edges(
   require along.spans(1),
     across.spans(1),
     show_breaks(along, across, outline, axis, strip, word, -tile_height, bottom)
+  require falling_gaps.spans(1),
+    rising_gaps.spans(1),
+    show_gaps(falling_gaps, rising_gaps, outline, strip, word, bottom)
   require every y in 0..tile_height {
     every x in 0..tile_width {
       has_pixel(straight, x, y) == corner_in(along, across, axis, x, y, 0).is_straight()
-        and has_pixel(falling, x, y) == falls_in(along, across, axis, x, y)
-        and has_pixel(rising, x, y) == rises_in(along, across, axis, x, y)
+        and has_pixel(falling, x, y)
+          == (falls_in(along, across, axis, x, y) and not has_gap_in(falling_gaps, axis, x, y))
+        and has_pixel(rising, x, y)
+          == (rises_in(along, across, axis, x, y) and not has_gap_in(rising_gaps, axis, x, y))
     }
   }
 
@@ -217,5 +241,10 @@ proof fn blank_tile_has_no_edges(
   require every y in 0..tile_height { along.center()[y] == 0 and across.center()[y] == 0 }
   claim are_edges(blank, blank, blank, outline, axis, strip, word)
 
-  tile_has_edges(along, across, blank, blank, blank, outline, axis, strip, word)
+  prove every y in 0..tile_height {
+    every x in 0..tile_width {
+      (u, v) = (tile_width * word + x, tile_height * strip + y)
+      not outline.has_break(:rows, u, v) and not outline.has_break(:columns, u, v)
+    }
+  }
 }

@@ -142,13 +142,6 @@ spec fn is_within(part: Tile, whole: Tile) -> Bool {
   }
 }
 
-// The pixels that a tile has in one group.
-spec fn group_in(pixels: Tile, y: Int, part: Int) -> u16 {
-  require 0 <= y < tile_height, 0 <= part < groups_per_word
-
-  u16.wrap(pixels[y] >> (group_size * part))
-}
-
 spec fn are_groups_with(groups: Tile, pixels: Tile) -> Bool {
   every y in 0..tile_height {
     groups[y] < 16 and every part in 0..groups_per_word {
