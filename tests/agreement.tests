@@ -190,7 +190,21 @@ test "in place, each band is final when it's handed over" (seed: u64) {
 
 data DisplayBusy {}
 
-test "a band that fails stops the frame there, and doesn't spoil the next frame" {
+test "a band that fails is the last to be handed over, and the frame is still smoothed" {
+  (drawn, refused) = (pictures.two_lines(224), each(0, 1, 3))
+  var smoother = Smoother(16, 4), frame = copy drawn.pixels, tops = List<Int>()
+  expect smoother.smooth_in_bands(edit frame, 0, (top, _) => tops.push(top)) fails :bad_band
+  expect frame == drawn.pixels
+
+  expect smoother.smooth_in_bands(edit frame, 1, (top, _) => {
+    tops.push(top)
+    if top == refused { fail DisplayBusy {} }
+  }) fails DisplayBusy {}
+
+  expect tops == [0, 1, 2, 3][..refused + 1] and frame == drawn.smoothed().pixels
+}
+
+test "a band that fails doesn't spoil the next frame" {
   picture = pictures.paint(20, 30, (x, y) => if 3 * x < 2 * y { 255 } else { 0 })
   expected = picture.smoothed().pixels
   var smoother = Smoother(20, 30), frame = copy picture.pixels
@@ -198,7 +212,7 @@ test "a band that fails stops the frame there, and doesn't spoil the next frame"
     fail DisplayBusy {}
   }) fails DisplayBusy {}
 
-  expect frame == expected[..16 * 20] + picture.pixels[16 * 20..]
+  expect frame == expected
 
   frame = picture.pixels
   smoother.smooth(edit frame)
