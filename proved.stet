@@ -126,17 +126,17 @@ pub fn stop_at_row(
   require band_height >= 1, row < layout.height
   claim succeeds and result is some(band) and band.top <= row < band.top + band_height
 
-  // The band is just its own rows of the frame, which is smoothed down to there and no farther.
+  // The band is just its own rows of the frame, which is smoothed all the way down.
   claim if succeeds and result is some(band) and layout.width > 0 {
     bottom = min(band.top + band_height, layout.height)
     band.pixels == frame[band.top * layout.stride..(bottom - 1) * layout.stride + layout.width]
   }
 
-  claim if succeeds and result is some(band) and layout.width > 0 {
+  claim if succeeds and layout.width > 0 {
     every i in 0..frame.size {
       (x, y) = (i % layout.stride, i / layout.stride)
       frame[i]
-        == if x < layout.width and y < min(band.top + band_height, layout.height) {
+        == if x < layout.width and y < layout.height {
           layout.picture_in(old frame).smoothed(threshold, protected, x, y)
         } else {
           (old frame)[i]

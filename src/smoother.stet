@@ -139,13 +139,9 @@ pub fn Smoother.smooth_in_bands<E>(
     @is_at_fault(error, old frame, protected) or (error is :bad_band and band_height < 1)
   }
 
-  claim if succeeds {
+  // The frame is never left half done, even if `finished` fails.
+  claim if is_valid {
     @has_smoothed(frame, old frame, old frame, protected, 0, @layout.height)
-  }
-
-  // If `finished` fails, some rows are smoothed and the rest of the buffer is as it was.
-  claim any rows in 0..=@layout.height {
-    @has_smoothed(frame, old frame, old frame, protected, 0, rows)
   }
 
   proof nothing_is_written(self, frame, frame, protected, 0)

@@ -204,6 +204,25 @@ test "a band that fails is the last to be handed over, and the frame is still sm
   expect tops == [0, 1, 2, 3][..refused + 1] and frame == drawn.smoothed().pixels
 }
 
+data Refused { top: Int }
+
+test "so it is for any frame and bands, whichever one fails" (seed: u64) {
+  var rng = random.new(seed)
+  picture = pictures.shapes(rng.between(1, 20), rng.between(1, 150), edit rng)
+  mask = pictures.any_mask(picture, edit rng)
+  (stride, band_height) = (picture.width + rng.below(3), rng.between(1, 20))
+  refused = band_height * rng.below(picture.height.ceil_div(band_height))
+  var smoother = Smoother(picture.width, picture.height, stride: stride)
+  var frame = picture.padded(stride), bands = 0
+  expect smoother.smooth_in_bands(edit frame, band_height, (top, _) => {
+    bands += 1
+    if top >= refused { fail Refused { top } }
+  }, mask) fails Refused { top: refused }
+
+  expect bands == refused / band_height + 1
+  expect frame == picture.smoothed(mask: mask).padded(stride)
+}
+
 test "a band that fails doesn't spoil the next frame" {
   picture = pictures.paint(20, 30, (x, y) => if 3 * x < 2 * y { 255 } else { 0 })
   expected = picture.smoothed().pixels
