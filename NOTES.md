@@ -21,6 +21,7 @@
 15. After I change a smoother's threshold, a frame is smoothed just as if the smoother had been made with the new one. The change itself writes no pixel, and affects no other smoother.
 16. Changing the threshold, or asking for it, never allocates and never fails.
 17. A refresh whose threshold isn't that of its record's last refresh takes the whole frame as marked. No other does, so setting the same threshold, or changing it and back between two refreshes, marks nothing.
+18. Smoothing in place leaves my frame wholly smoothed, or untouched if the call is refused, and never in between. That holds even if my handler fails.
 
 ## Other rules that a user would notice
 - A line that's made of one-pixel stripes, such as a 1-pixel road with a 1-pixel casing, stays as jagged as it was drawn.
@@ -37,6 +38,7 @@
 - The parts of a rectangle that are outside the frame are ignored when it's protected, unprotected or marked, and when I ask what it could affect. If that leaves no pixels, it affects an empty window.
 - The rest of the buffer, such as the padding between rows, may be read, and its colors are ignored.
 - A frame with no pixels is accepted with any buffer, even if it has a stride, and takes no time or memory however long its other side is. If it has rows but no columns, its bands are still handed over, with no pixels.
+- If my handler fails with the package's own `Error`, that isn't a refusal, and the frame is smoothed.
 - An empty range of rows is accepted with any output buffer.
 - So is an empty window that's inside the frame or on its border. But its stride still can't be less than its width, and the frame and the mask still have to fit.
 - A record lists nothing until its first refresh. A refresh that's refused doesn't count as the first.

@@ -41,6 +41,8 @@ The mask is always optional. A buffer that's too short, a stride below the width
 
 Smooth a frame only once, and protect its text, since a letter's diagonal looks like any other stair. If your format has an unused channel, keep it the same in every pixel.
 
+If the closure that you give `smooth_in_bands` fails, it's given no more bands, and the call fails with its failure. But the whole frame is smoothed by then. So send the remaining rows yourself, from the top of the band that failed, and don't smooth the frame again.
+
 Two pixels *look alike* if no channel differs by more than the threshold. A line that's one pixel thick only steps where its two pixels that touch at a corner look alike. The colors on its two sides needn't match. Pixels can't always say what you meant, so that rule has two limits:
 - Shapes that look alike and touch at a corner are still taken for one line, and are blended there unless you protect them.
 - A line that changes color right at a step keeps that step.
@@ -153,7 +155,8 @@ Of the calls (src/smoother.stet):
 - **Nothing else in a buffer changes or affects the result,** such as the padding between rows.
 - **They never panic, and always end,** unless the closure that you give `smooth_in_bands` does otherwise.
 - **A valid call is accepted.** One is refused exactly when a buffer, a stride, the mask, the record, the band or the window doesn't fit. It then changes no pixel, mark or list, and its `Error` names one of the things that are wrong.
-- **`smooth_in_bands` hands over every band once,** in order, at the height that you asked for, and with its final pixels. If your closure fails, so does the call. The frame is then smoothed down to the end of that band, and unchanged below it.
+- **`smooth_in_bands` hands over every band once,** in order, at the height that you asked for, and with its final pixels. If your closure fails, it isn't called again, and the call fails with that failure.
+- **Smoothing in place leaves the frame wholly smoothed,** even if your closure fails, or else untouched if the call is refused.
 - **After `set_threshold`, you get the picture of a smoother that was made with that threshold.** It never fails, keeps the size and stride, and changes nothing if the threshold is the same. `threshold()` returns the last one that was given, and no other call changes it.
 - **These calls never allocate:** `set_threshold`, `threshold`, `smooth`, `smooth_into`, `smooth_band`, `smooth_window`, `affected_window`, `refresh`, `mark`, `changes`, `protect_rectangle` and `unprotect_rectangle`. The compiler checks this itself.
 
@@ -180,7 +183,7 @@ Of the parts:
 - They don't say that the picture looks good. That a slanted edge is smoothed, and gets closer to its line, is only tested. So is which shapes count as stairs.
 - They don't cover a rectangle that has several colors along its sides, if one of those pixels looks like an outside one that it touches. Its side can be blurred there.
 - A negative width, height or stride isn't refused with an `Error`. It panics in your own code, before the call starts.
-- `smooth_in_bands` is proved for the closures that the package itself gives it, and not for every closure. The order of its bands, and what a failure leaves, are proved for a new Smoother with a mask, and for two closures in proved.stet. One follows the bands' order, and the other fails at any band you like.
+- `smooth_in_bands` is proved for the closures that the package itself gives it, and not for every closure. The order of its bands, and what a failure leaves, are proved for a new Smoother with a mask, and for two closures in proved.stet. One follows the bands' order, and the other fails at any band you like. Nothing is promised of the frame if your closure panics.
 - That one marked rectangle gives one listed rectangle at most is only tested.
 - The proofs are about the source, and trust the compiler and std. The vector instructions that it becomes are only tested, on the processor that runs the tests, with and without AVX-512 (test/vectors.sh).
 - Many checks of indexes and sums are still compiled in, and `stet add` counts them as unproved guards. It's proved that none can fail in a smoother's, a record's or a mask's methods. But `must not panic` goes by those guards, so a file with that line can't call the package. Put `claim never panics` on your own function instead, or use `must only panic explicitly`.

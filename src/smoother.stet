@@ -123,7 +123,7 @@ pub fn Smoother.smooth(edit self, edit frame: [u32], protected: read Mask? = non
 
 // Smooths a frame in place from the top down, and calls `finished` with each band's first row
 // number and its pixels as soon as they're final. The last band may be shorter. If `finished`
-// fails, the rows after its band are left as they were.
+// fails, it isn't called again, and the call fails too once the rest of the frame is smoothed.
 pub fn Smoother.smooth_in_bands<E>(
   edit self,
   edit frame: [u32],
@@ -155,37 +155,61 @@ pub fn Smoother.smooth_in_bands<E>(
   proof layouts.buffer_shows_picture(@layout, frame)
   @blender.start(frame, @layout, Rectangle(0, 0, @layout.width, @layout.height))
   @blender.save_row(frame, @layout, protected, 0, edit @current)
-  spec (job, started) = (@job(frame, protected, 0, @layout.width), @blender)
+  spec drawn = frame
   var top = 0
-  for y in 0..@layout.height {
-    invariant @blender.has_reached(@layout, protected, min(y, @layout.height - 1))
-    invariant @current.has_room(@layout.width) and @next.has_room(@layout.width)
-    invariant y == @layout.height or @current.holds(Goal { ..job, y })
-    invariant top <= y < top + band_height and (y < @layout.height or top == y)
+  while top < @layout.height {
+    invariant @is_done_above(top, frame, drawn, protected)
+    decreases @layout.height - top
+
+    bottom = top + min(band_height, @layout.height - top)
+    @smooth_rows(edit frame, top, bottom, protected, proof_only(drawn))
+    band = @layout.band(frame, top, bottom)
+    holds(proof_only(@is_final(band, top, bottom, frame, old frame, protected)))
+    finished(top, band) catch failure {
+      @smooth_rows(edit frame, bottom, @layout.height, protected, proof_only(drawn))
+      fail failure
+    }
+
+    top = bottom
+  }
+}
+
+// Carries on smoothing a frame in place, with the rows from `top` up to `bottom`.
+fn Smoother.smooth_rows(
+  edit self,
+  edit frame: [u32],
+  top: Size,
+  bottom: Size,
+  protected: read Mask?,
+  drawn: ProofOnly<List<u32>>,
+) {
+  proved require @is_done_above(top, frame, drawn, protected), top <= bottom <= @layout.height
+  claim never panics
+  claim terminates
+  claim @layout == old @layout and @threshold() == (old self).threshold()
+  claim @is_done_above(bottom, frame, drawn, protected)
+  claim @has_smoothed(frame, drawn, drawn, protected, 0, bottom)
+  claim every i in 0..min(top * @layout.stride, frame.size) { frame[i] == (old frame)[i] }
+
+  spec job = @job(drawn, protected, 0, @layout.width)
+  for y in top..bottom {
+    invariant @is_done_above(y, frame, drawn, protected)
+    invariant every i in 0..min(top * @layout.stride, frame.size) { frame[i] == (old frame)[i] }
 
     // A row is written only once the next has been blended, which is the last that reads it. So
     // every color that's mixed is an original one.
-    proof later_rows_are_original(@layout, job, frame, old frame, y)
-    is_last = y + 1 == @layout.height
-    if not is_last {
+    proof later_rows_are_original(@layout, job, frame, drawn, y)
+    if y + 1 < @layout.height {
       @blender.save_row(frame, @layout, protected, y + 1, edit @next)
     }
 
     spec before = frame
     @current.write_at(edit frame, @layout, y, @blender.goal(protected, y))
-    proof one_more_row(@layout, job, frame, before, old frame, 0, y)
+    proof one_more_row(@layout, job, frame, before, drawn, 0, y)
     swap(edit @current, edit @next)
-
-    if is_last or y + 1 - top == band_height {
-      band = @layout.band(frame, top, y + 1)
-      proof rows_are_smoothed(self, frame, old frame, old frame, protected, 0, y + 1)
-      holds(proof_only(@is_final(band, top, y + 1, frame, old frame, protected)))
-      finished(top, band)
-      top = y + 1
-    }
   }
 
-  proof rows_are_smoothed(self, frame, old frame, old frame, protected, 0, @layout.height)
+  proof rows_are_smoothed(self, frame, drawn, drawn, protected, 0, bottom)
 }
 
 // Writes the smoothed frame to `output`, which has the same stride.

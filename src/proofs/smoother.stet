@@ -35,6 +35,27 @@ spec fn has_rows(
   }
 }
 
+// Whether a frame has been smoothed in place down to row y, whose new colors are saved.
+spec fn Smoother.is_done_above(
+  self,
+  y: Int,
+  frame: [u32],
+  drawn: [u32],
+  protected: read Mask?,
+) -> Bool {
+  job = @job(drawn, protected, 0, @layout.width)
+  0 <= y <= @layout.height
+    and not @layout.is_empty()
+    and suits(protected, @layout)
+    and @layout.shows(drawn, job.picture, 0)
+    and has_rows(@layout, job, frame, drawn, 0, y)
+    and @blender.picture() == job.picture
+    and @blender.has_columns(0, @layout.width)
+    and @blender.covers(@layout.height - 1)
+    and @blender.has_reached(@layout, protected, min(y, @layout.height - 1))
+    and (y == @layout.height or @current.holds(Goal { ..job, y }))
+}
+
 proof fn rows_are_smoothed(
   smoother: Smoother,
   output: [u32],
