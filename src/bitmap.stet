@@ -14,19 +14,37 @@ type Pitch = Int where 1 <= it <= 1 << 51
 // Only the bits of a strip's number that are in `wrap` choose its place.
 pub type Bitmap { tiles: List<Tile>, pitch: Pitch, wrap: u8 }
   claim Int(@wrap) & (Int(@wrap) + 1) == 0
-  claim @tiles.size == (@wrap + 1) * @pitch + 1
+  claim @tiles.size >= (@wrap + 1) * @pitch + 1
   claim every place in 0..@wrap + 2 { @tiles[place * @pitch] == blank }
 
 // Makes a blank bitmap that holds any run of so many strips.
 pub fn Bitmap.new(width: Size, strips: Size) -> Bitmap {
   require 1 <= strips <= 256
-  claim result.has_room(width, strips)
+  claim result.can_hold(width, strips)
 
   size = 1 << (strips - 1).bit_width()
 
   // Neighboring strips share the blank tile between them.
   pitch = width.ceil_div(tile_width) + 1
   Bitmap { tiles: List.filled(size * pitch + 1, blank), pitch, wrap: u8(size - 1) }
+}
+
+// Changes its width, to no more than it was made with. Its strips then have to be written again.
+internal fn Bitmap.resize(edit self, width: Size) {
+  proved require @can_hold(width, 1)
+  claim never panics
+  claim terminates
+  claim @is_resized(old self, width)
+
+  pitch = width.ceil_div(tile_width) + 1
+  edit tiles = @tiles[..(Int(@wrap) + 1) * pitch + 1]
+  for place in 0..Int(@wrap) + 2 {
+    invariant every done in 0..place { tiles[done * pitch] == blank }
+
+    tiles[place * pitch] = blank
+  }
+
+  @pitch = pitch
 }
 
 pub inline fn Bitmap.words(self) -> Size { @pitch - 1 }
@@ -153,6 +171,17 @@ pub spec fn Bitmap.has_room(self, width: Int, strips: Int) -> Bool {
   @words() == width.ceil_div(tile_width) and @wrap + 1 >= strips
 }
 
+// Whether it would have room if it were resized.
+pub spec fn Bitmap.can_hold(self, width: Int, strips: Int) -> Bool {
+  width.ceil_div(tile_width) < (@tiles.size - 1) / (@wrap + 1) and @wrap + 1 >= strips
+}
+
+pub spec fn Bitmap.is_resized(self, before: Bitmap, width: Int) -> Bool {
+  @words() == width.ceil_div(tile_width)
+    and @wrap == before.wrap
+    and @tiles.size == before.tiles.size
+}
+
 // Whether it has the right tiles in the strips from `first` up to `end`.
 pub spec fn Bitmap.holds(self, layer: Layer, first: Int, end: Int) -> Bool {
   every strip in first..end { layer.is_in_strip(@tiles_of(strip), strip) }
@@ -162,6 +191,7 @@ pub spec fn Bitmap.holds(self, layer: Layer, first: Int, end: Int) -> Bool {
 pub spec fn Bitmap.keeps_all_but(self, before: Bitmap, strip: Int) -> Bool {
   @pitch == before.pitch
     and @wrap == before.wrap
+    and @tiles.size == before.tiles.size
     and every other in strip - @wrap..strip + @wrap + 1 {
       other == strip or @tiles_of(other) == before.tiles_of(other)
     }

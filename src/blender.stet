@@ -2,8 +2,12 @@
 //
 // Each step works on a strip of rows, and runs some strips ahead of the next step. So only the
 // strips in between are kept, and their pixels are still in the cache when they're mixed.
+//
+// Only the columns near a window can affect it. So those are taken as a narrower frame, called the
+// part, and the steps that find its weights see nothing else.
 part proofs/blender
 
+import ./areas { max_tread }
 import ./breaks { Breaks }
 import ./gaps { Gaps }
 import ./layout as layouts { Layout }
@@ -17,12 +21,12 @@ import ./saved_row { SavedRow }
 import ./scene as scenes { Scene, reach }
 import ./stairs
 import ./sweep { Sweep }
-import ./tile { tile_height }
+import ./tile { tile_height, tile_width }
 import ./turns { Edges }
 import ./weights { StripWeights }
 
 // The band is in the strips from `first` up to `end`, and the weights are those of `current`.
-// They're only right in the columns from `left` up to `right`.
+// They're only right in the columns from `left` up to `right`. The part starts at `offset`.
 pub type Blender {
   breaks: Breaks,
   gaps: Gaps,
@@ -35,8 +39,11 @@ pub type Blender {
   end: Int = 0,
   left: Size = 0,
   right: Size = 0,
+  offset: Size = 0,
+  part: Layout = Layout { width: 0, height: 0, stride: 0 },
   current: Int = 0,
   ahead: Prefetcher = Prefetcher {},
+  whole: ProofOnly<Picture> = proof_only(Picture { width: 0, height: 0, rows: [] }),
 }
 
 pub fn Blender.new(width: Size, height: Size, threshold: u8) -> Blender {
@@ -73,23 +80,28 @@ internal fn Blender.start(edit self, pixels: [u32], layout: Layout, window: Rect
   (@first, @end) = (window.y / tile_height, window.bottom().ceil_div(tile_height))
   (@left, @right) = (window.x, window.right())
   @current = @first - 1
+  @crop(layout)
+  @whole = proof_only(layout.picture_in(pixels))
   @breaks.scene = proof_only(
     Scene {
-      picture: layout.picture_in(pixels),
+      picture: @whole.cropped(@offset, @part.width),
       threshold: @breaks.threshold,
       first: @first,
       end: @end,
-      left: @left,
-      right: @right,
     }
   )
   (@rows.outline, @columns.outline) =
     (proof_only(@breaks.scene.seen()), proof_only(@breaks.scene.seen()))
-  proof layouts.buffer_shows_picture(layout, pixels)
-  @scan_above(pixels, layout)
+  proof {
+    layouts.buffer_shows_picture(layout, pixels)
+    layouts.part_shows_picture(layout, @part, pixels, @whole, @offset, 0)
+  }
+
+  part = pixels[@offset..]
+  @scan_above(part)
 
   // Stairs that start above the band may reach into it, so the sweep starts there too.
-  @margin.restart(@left, @right)
+  @margin.restart(@part.width)
   @sweep.restart(max(@first - sweep.lead, 0))
   highest = max(@first - reach, 0)
   proof { margin.starts_beside_band(@margin, @breaks.scene, @end) }
@@ -97,30 +109,51 @@ internal fn Blender.start(edit self, pixels: [u32], layout: Layout, window: Rect
   for strip in highest - reach..@first {
     invariant @is_ahead_of(strip) and @sweep.holds(@columns.outline, strip)
 
-    @look_ahead(pixels, layout, strip)
-    proof columns_are_known(self, layout, strip)
+    @look_ahead(part, strip)
+    proof columns_are_known(self, strip)
     @sweep.skip_strip(@columns, strip)
   }
 }
 
-// Scans the strips above the band, going up.
-inline fn Blender.scan_above(edit self, pixels: [u32], layout: Layout) {
+// Chooses the part, in whole words, and fits each step's memory to it.
+fn Blender.crop(edit self, layout: Layout) {
+  proved require @is_ready(layout.width, layout.height), @left < @right <= layout.width
+  claim never panics
+  claim terminates
+  claim @is_ready(layout.width, layout.height)
+    and @is_cropped(layout.width, layout.height)
+    and @part.stride == layout.stride
+  claim @threshold() == (old self).threshold()
+
+  first = max(@left - max_tread, 0) / tile_width
+  @offset = tile_width * first
+  width = min((@right + max_tread).round_up(tile_width), layout.width) - @offset
+  @part = Layout { ..layout, width }
+  @breaks.resize(width)
+  @gaps.resize(width)
+  @rows.resize(width)
+  @columns.resize(width)
+  @weights.move_to(first, width)
+}
+
+// Scans the strips above the band, going up. Here and in the next few, `pixels` are the part's.
+inline fn Blender.scan_above(edit self, pixels: [u32]) {
   spec scene = (old self).breaks.scene
-  proved require @is_set_up(layout), layout.shows(pixels, scene.picture, 0)
-  claim @has_same_band(old self) and @is_set_up(layout) and @current == old @current
+  proved require @is_set_up(), @part.shows(pixels, scene.picture, 0)
+  claim @has_same_band(old self) and @is_set_up() and @current == old @current
   claim @breaks.holds(scene.highest() - 1, @first)
     and @columns.holds(:columns, scene.highest() - 1, scene.highest())
 
   // The strips just outside the ones that matter are made blank.
   highest = max(@first - reach, 0)
   @clear_strip(highest - 1)
-  @margin.restart(@left, @right)
+  @margin.restart(@part.width)
   for strip in reverse highest..@first {
     invariant @breaks.holds(highest - 1, highest)
       and @breaks.holds(strip, @first)
       and @margin.follows(scene, strip - 1)
 
-    @margin.scan(edit @breaks, pixels, layout, strip)
+    @margin.scan(edit @breaks, pixels, @part, strip)
   }
 }
 
@@ -143,21 +176,21 @@ inline fn Blender.clear_strip(edit self, strip: Int) {
 }
 
 // Does the steps that run ahead of a strip.
-fn Blender.look_ahead(edit self, pixels: [u32], layout: Layout, strip: Int) {
+fn Blender.look_ahead(edit self, pixels: [u32], strip: Int) {
   spec scene = (old self).breaks.scene
-  proved require @is_set_up(layout), @is_ahead_of(strip), @sweep.holds(@columns.outline, strip)
+  proved require @is_set_up(), @is_ahead_of(strip), @sweep.holds(@columns.outline, strip)
   proved require scene.highest() - reach <= strip < @end,
-    layout.shows(pixels, scene.picture, tile_height * (strip + reach) - 1)
+    @part.shows(pixels, scene.picture, tile_height * (strip + reach) - 1)
   claim never panics
   claim terminates
-  claim @has_same_band(old self) and @is_set_up(layout) and @current == old @current
+  claim @has_same_band(old self) and @is_set_up() and @current == old @current
   claim @is_ahead_of(strip + 1) and @sweep.holds(@columns.outline, strip)
   claim if strip >= @first { @rows.holds(:rows, strip, strip + 2) }
 
-  @scan_ahead(pixels, layout, strip + reach)
-  strips = layout.height.ceil_div(tile_height)
+  @scan_ahead(pixels, strip + reach)
+  strips = @part.height.ceil_div(tile_height)
   if max(@first - sweep.lead, 0) <= strip + sweep.lead < min(@end + sweep.lead, strips) {
-    proof columns_are_known(self, layout, strip)
+    proof columns_are_known(self, strip)
     @sweep.find(@columns, strip + sweep.lead)
   }
 
@@ -171,21 +204,21 @@ fn Blender.look_ahead(edit self, pixels: [u32], layout: Layout, strip: Int) {
 
 // Finds the next strip's breaks, unless it's above the band, and then its gaps and its columns'
 // edges.
-inline fn Blender.scan_ahead(edit self, pixels: [u32], layout: Layout, strip: Int) {
+inline fn Blender.scan_ahead(edit self, pixels: [u32], strip: Int) {
   spec scene = (old self).breaks.scene
-  proved require @is_set_up(layout), @has_scanned(strip), scene.highest() <= strip < @end + reach
-  proved require layout.shows(pixels, scene.picture, tile_height * strip - 1)
-  claim @has_same_band(old self) and @is_set_up(layout) and @has_scanned(strip + 1)
+  proved require @is_set_up(), @has_scanned(strip), scene.highest() <= strip < @end + reach
+  proved require @part.shows(pixels, scene.picture, tile_height * strip - 1)
+  claim @has_same_band(old self) and @is_set_up() and @has_scanned(strip + 1)
 
-  past_lowest = min(@end + reach, layout.height.ceil_div(tile_height))
+  past_lowest = min(@end + reach, @part.height.ceil_div(tile_height))
   if strip < past_lowest {
     if strip >= @end {
-      @margin.scan(edit @breaks, pixels, layout, strip)
+      @margin.scan(edit @breaks, pixels, @part, strip)
     } else if strip >= @first {
-      @breaks.scan(pixels, layout, strip, @left, @right)
+      @breaks.scan(pixels, @part, strip)
     }
 
-    @gaps.find(@breaks, pixels, layout, strip)
+    @gaps.find(@breaks, pixels, @part, strip)
     @columns.find(@breaks, @gaps, :columns, strip)
   } else if strip == past_lowest {
     @clear_strip(strip)
@@ -243,37 +276,46 @@ internal fn Blender.write_row(
 }
 
 fn Blender.next_strip(edit self, pixels: [u32], layout: Layout, protected: read Mask?) {
-  spec scene = (old self).breaks.scene
   proved require @is_between_strips(layout), @current + 1 < @end, suits(protected, layout)
-  proved require layout.shows(
-    pixels,
-    scene.picture,
-    min(tile_height * (@current + 2), layout.height) - 1,
-  )
+  proved require layout.shows(pixels, @whole, min(tile_height * (@current + 2), layout.height) - 1)
   claim never panics
   claim terminates
   claim @has_same_band(old self) and @is_between_strips(layout) and @current == old @current + 1
-  claim @weights.has_shares_between(scene.whole(), protected, @current, @left, @right)
+  claim @weights.has_shares_between(
+    @whole.outline(@threshold()),
+    protected,
+    @current,
+    @left,
+    @right,
+  )
 
   @current += 1
-  @look_ahead(pixels, layout, @current)
+  proof layouts.part_shows_picture(
+    layout,
+    @part,
+    pixels,
+    @whole,
+    @offset,
+    min(tile_height * (@current + 1), layout.height) - 1,
+  )
+  @look_ahead(pixels[@offset..], @current)
 
   // A short band has been scanned by now, and the next one is likely to start where it ends.
   upcoming = @current + min(reach + 1, @end - @first + 1)
-  prove layout.shows_row(pixels, scene.picture, layout.height - 1)
+  prove layout.shows_row(pixels, @whole, layout.height - 1)
   @ahead.next = layout.start_of(min(tile_height * upcoming, layout.height))
-  proof columns_are_known(self, layout, @current)
+  proof columns_are_known(self, @current)
   @weights.set_short_ramps(@rows, @columns, @current, pixels, edit @ahead)
   @weights.add_long_rows(@rows, @current)
   @weights.add_long_columns(edit @sweep, @columns, @current)
   if protected is some(given) { @weights.leave_out(given, @current, @rows.outline) }
-  proof band_has_its_shares(@weights, scene, protected, @current)
+  proof band_has_its_shares(self, protected)
 }
 
 // For proofs, says what row y should become.
 pub inline fn Blender.goal(self, protected: read Mask?, y: Size) -> ProofOnly<Goal> {
   claim result == Goal {
-    picture: @breaks.scene.picture,
+    picture: @whole,
     threshold: @breaks.scene.threshold,
     protected,
     y,
@@ -283,7 +325,7 @@ pub inline fn Blender.goal(self, protected: read Mask?, y: Size) -> ProofOnly<Go
 
   proof_only(
     Goal {
-      picture: @breaks.scene.picture,
+      picture: @whole,
       threshold: @breaks.scene.threshold,
       protected,
       y,

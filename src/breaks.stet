@@ -2,7 +2,6 @@
 part proofs/breaks
 
 import masks
-import ./areas { max_tread }
 import ./bitmap { Bitmap }
 import ./color { Group, bytes_of, group_at, group_size }
 import ./layers { Layer }
@@ -23,9 +22,19 @@ pub data Breaks {
 // Makes room for so many strips at a time.
 internal fn Breaks.new(width: Size, strips: Size, threshold: u8) -> Breaks {
   proved require 1 <= strips <= 256
-  claim result.has_room(width, strips) and result.threshold == threshold
+  claim result.can_hold(width, strips) and result.threshold == threshold
 
   Breaks { threshold, top: Bitmap(width, strips), left: Bitmap(width, strips) }
+}
+
+internal fn Breaks.resize(edit self, width: Size) {
+  proved require @can_hold(width, 1)
+  claim never panics
+  claim terminates
+  claim @top.is_resized(old @top, width) and @left.is_resized(old @left, width)
+
+  @top.resize(width)
+  @left.resize(width)
 }
 
 pub fn Breaks.clear(edit self, strip: Int) {
@@ -38,29 +47,16 @@ pub fn Breaks.clear(edit self, strip: Int) {
   @left.clear(strip)
 }
 
-// Records the breaks in one of the band's strips, in the tiles that matter to the columns from
-// `left` up to `right`. The rest are made blank.
-internal fn Breaks.scan(
-  edit self,
-  pixels: [u32],
-  layout: Layout,
-  strip: Size,
-  left: Size,
-  right: Size,
-) {
+// Records the breaks in one of the band's strips.
+internal fn Breaks.scan(edit self, pixels: [u32], layout: Layout, strip: Size) {
   proved require @can_scan(pixels, layout, strip), @scene.first <= strip < @scene.end
-  proved require left == @scene.left, right == @scene.right, left < right <= layout.width
   claim never panics
   claim terminates
   claim @keeps_all_but(old self, strip) and @holds(strip, strip + 1)
 
-  first = max(left - max_tread, 0) / tile_width
-  end = min((right + max_tread).ceil_div(tile_width), @top.words())
-  if end - first < @top.words() or tile_height * (strip + 1) > layout.height { @clear(strip) }
-  if first < end { @scan_words(pixels, layout, strip, first, end) }
-  prove every word in 0..@top.words() {
-    if @scene.is_scanned(strip, word) { @has_scanned(strip, word) } else { @is_blank(strip, word) }
-  } by {
+  if tile_height * (strip + 1) > layout.height { @clear(strip) }
+  if @top.words() > 0 { @scan_words(pixels, layout, strip, 0, @top.words()) }
+  prove every word in 0..@top.words() { @scene.is_scanned(strip, word) } by {
     scene.near_tile_is_scanned(@scene, strip, word)
   }
 

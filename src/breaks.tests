@@ -30,7 +30,7 @@ test "the bitmaps hold exactly the borders between pixels that differ" {
   // Each strip takes the place of the one before.
   var breaks = Breaks(width, 1, threshold)
   for y in 0..height.round_up(8) {
-    if y % 8 == 0 { breaks.scan(pixels, layout, y / 8, 0, layout.width) }
+    if y % 8 == 0 { breaks.scan(pixels, layout, y / 8) }
     for x in 0..width + 64 {
       at = y * layout.stride + x
       is_inside = x < width and y < height

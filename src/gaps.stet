@@ -27,9 +27,19 @@ pub data Gaps {
 // Makes room for so many strips at a time.
 internal fn Gaps.new(width: Size, strips: Size) -> Gaps {
   proved require 1 <= strips <= 256
-  claim result.has_room(width, strips)
+  claim result.can_hold(width, strips)
 
   Gaps { falling: Bitmap(width, strips), rising: Bitmap(width, strips) }
+}
+
+internal fn Gaps.resize(edit self, width: Size) {
+  proved require @can_hold(width, 1)
+  claim never panics
+  claim terminates
+  claim @falling.is_resized(old @falling, width) and @rising.is_resized(old @rising, width)
+
+  @falling.resize(width)
+  @rising.resize(width)
 }
 
 // Stands in for `find` in a strip that has no breaks.

@@ -77,6 +77,30 @@ pub proof fn buffer_shows_picture(layout: Layout, pixels: [u32]) {
   claim layout.shows(pixels, layout.picture_in(pixels), 0)
 }
 
+// Some of a frame's columns are a frame too, with the same stride.
+pub proof fn part_shows_picture(
+  layout: Layout,
+  part: Layout,
+  pixels: [u32],
+  picture: Picture,
+  offset: Int,
+  top: Int,
+) {
+  require layout.shows(pixels, picture, top), top < layout.height, layout.height > 0
+  require 0 <= offset <= layout.width - part.width,
+    part.height == layout.height,
+    part.stride == layout.stride
+  claim offset <= pixels.size
+    and part.shows(pixels[offset..], picture.cropped(offset, part.width), top)
+
+  prove layout.shows_row(pixels, picture, layout.height - 1)
+  prove every y in max(top, 0)..part.height {
+    part.shows_row(pixels[offset..], picture.cropped(offset, part.width), y)
+  } by {
+    unfold layout.shows_row(pixels, picture, y)
+  }
+}
+
 pub proof fn pixel_is_in_picture(layout: Layout, pixels: [u32], x: Int, y: Int) {
   require 0 <= x < layout.width, 0 <= y < layout.height, y * layout.stride + x < pixels.size
   claim layout.picture_in(pixels).at(x, y) == pixels[y * layout.stride + x]

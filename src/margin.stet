@@ -8,32 +8,31 @@ part proofs/margin
 import ./bitmap
 import ./breaks { Breaks, holds_strip }
 import ./layout { Layout }
-import ./scene { Scene, carries_on, followed_column_is_seen, reach, side_columns, spare_columns }
+import ./scene { Scene, carries_on, followed_column_is_seen, reach, spare_columns }
 import ./layers { Layer }
-import ./tile { Patch, bits_between, has_pixel, tile_height, tile_width }
+import ./tile { Patch, has_pixel, tile_height, tile_width }
 import ./turns
 
-// Has a bit for each such column, and a blank word at each end.
-pub type Margin { columns: List<u64> }
-  claim @columns.size >= 2 and @columns[0] == 0 and @columns[@columns.size - 1] == 0
+// Has a bit for each such column, in so many words, and a blank word at each end.
+pub type Margin { columns: List<u64>, words: Size = 0 }
+  claim @columns.size >= @words + 2 and @columns[0] == 0 and @columns[@words + 1] == 0
 
 pub fn Margin.new(width: Size) -> Margin {
-  claim result.has_room(width)
+  claim result.can_hold(width)
 
   Margin { columns: List.filled(width.ceil_div(tile_width) + 2, u64(0)) }
 }
 
-// Starts again at the edge of a band, of which the columns from `left` up to `right` are wanted.
-pub fn Margin.restart(edit self, left: Size, right: Size) {
+// Starts again at the edge of a band that's so wide.
+internal fn Margin.restart(edit self, width: Size) {
+  proved require @can_hold(width)
   claim never panics
-  claim @columns.size == old @columns.size and @starts_at(left, right)
+  claim @columns.size == old @columns.size and @has_room(width) and @follows_all()
 
-  words = @columns.size - 2
-  for word in 0..words {
-    (first, end) =
-      (left - side_columns - tile_width * word, right + side_columns - tile_width * word)
-    @columns[word + 1] = if first < tile_width and end > 0 { bits_between(first, end) } else { 0 }
-  }
+  words = width.ceil_div(tile_width)
+  @columns[1..words + 1].fill(u64.max_value())
+  @columns[words + 1] = 0
+  @words = words
 }
 
 // Scans the tiles of a strip that matter, and makes the rest blank. It has to be called for each
@@ -57,7 +56,7 @@ internal simd fn Margin.scan(
   claim @follows(scene, if strip < scene.first { strip - 1 } else { strip + 1 })
 
   breaks.clear(strip)
-  words = @columns.size - 2
+  words = @words
   var start = 0
   for end in 0..words + 1 {
     invariant breaks.keeps_all_but(old breaks, strip)
@@ -95,7 +94,7 @@ inline fn Margin.follow(edit self, breaks: Breaks, strip: Size) {
   claim never panics
   claim @follows(scene, next)
 
-  words = @columns.size - 2
+  words = @words
   (lefts, tops) = (breaks.left.around(strip, words), breaks.top.around(strip, words))
   spec left_layer = Layer { outline: scene.seen(), axis: :columns, kind: :breaks }
   spec top_layer = Layer { outline: scene.seen(), axis: :rows, kind: :breaks }
@@ -105,7 +104,10 @@ inline fn Margin.follow(edit self, breaks: Breaks, strip: Size) {
   }
 
   for word in 0..words {
-    invariant @columns.size == words + 2 and @columns[0] == 0 and @columns[words + 1] == 0
+    invariant @columns.size == old @columns.size
+      and @words == words
+      and @columns[0] == 0
+      and @columns[words + 1] == 0
     invariant every k in 0..words {
       are_followed(@columns[k + 1], scene, if k < word { next } else { strip }, k)
     }

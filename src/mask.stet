@@ -151,22 +151,22 @@ pub fn Mask.clear(edit self) {
   @tiles.fill(blank)
 }
 
-// Returns the protected pixels in a strip and around it.
-internal inline fn surroundings(mask: Mask, strip: Int, words: Size) -> Patch {
-  proved require 0 < words == mask.width().ceil_div(tile_width),
+// Returns the protected pixels in so many of a strip's tiles, from `first` on, and around them.
+internal inline fn surroundings(mask: Mask, strip: Int, first: Size, words: Size) -> Patch {
+  proved require 0 < words <= mask.width().ceil_div(tile_width) - first,
     0 <= tile_height * strip < mask.height()
   claim result.spans(words)
   claim every y in -1..tile_height + 1 {
-    every x in 0..mask.width() {
+    every x in 0..min(tile_width * words, mask.width() - tile_width * first) {
       if 0 <= tile_height * strip + y < mask.height() {
-        result.has(x, y) == mask.is_protected(x, tile_height * strip + y)
+        result.has(x, y) == mask.is_protected(tile_width * first + x, tile_height * strip + y)
       }
     }
   }
 
   Patch {
-    above: mask.tiles[mask.index(strip - 1, -1)..][..words + 2],
-    own: mask.tiles[mask.index(strip, -1)..][..words + 2],
-    below: mask.tiles[mask.index(strip + 1, -1)..][..words + 2],
+    above: mask.tiles[mask.index(strip - 1, first - 1)..][..words + 2],
+    own: mask.tiles[mask.index(strip, first - 1)..][..words + 2],
+    below: mask.tiles[mask.index(strip + 1, first - 1)..][..words + 2],
   }
 }

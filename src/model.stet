@@ -21,6 +21,19 @@ pub spec fn Picture.at(self, x: Int, y: Int) -> u32 {
   if 0 <= y < @rows.size and 0 <= x < @rows[y].size { @rows[y][x] } else { 0 }
 }
 
+// So many of its columns, from `left` on.
+pub spec fn Picture.cropped(self, left: Int, width: Int) -> Picture {
+  opaque
+
+  claim result.width == width and result.height == @height
+
+  Picture {
+    width,
+    height: @height,
+    rows: range_list(0, @height).map(y => range_list(0, width).map(x => @at(left + x, y))),
+  }
+}
+
 // A pixel's sides are numbered in the order above, below, left and right.
 pub spec fn beside_x(x: Int, side: Int) -> Int { x - Int(side == 2) + Int(side == 3) }
 
@@ -66,8 +79,12 @@ pub spec fn Picture.mean(
 
 // How much of a neighbor's color a pixel takes, in 256ths.
 pub spec fn Outline.share(self, protected: read Mask?, x: Int, y: Int, side: Int) -> Int {
-  is_closed = protects(protected, x, y) or protects(protected, beside_x(x, side), beside_y(y, side))
-  if is_closed { 0 } else { @side_weight(x, y, side) }
+  if closes(protected, x, y, side) { 0 } else { @side_weight(x, y, side) }
+}
+
+// Whether a pixel is protected, or its neighbor on one side is.
+pub spec fn closes(protected: read Mask?, x: Int, y: Int, side: Int) -> Bool {
+  protects(protected, x, y) or protects(protected, beside_x(x, side), beside_y(y, side))
 }
 
 pub spec fn protects(protected: read Mask?, x: Int, y: Int) -> Bool {

@@ -14,19 +14,12 @@ pub const reach = max_tread / tile_height
 // How a column's edge carries on depends on breaks that are no more than this many columns away.
 pub const spare_columns = 2
 
-// A row's treads matter for `max_tread` columns on each side of a window. Those are all scanned if
-// this many are followed.
-pub const side_columns = max_tread - spare_columns
-
-// A band of a picture, which is in the strips from `first` up to `end`. Only its columns from
-// `left` up to `right` are wanted.
+// A band of a picture, which is in the strips from `first` up to `end`.
 pub spec data Scene {
   picture: Picture = Picture { width: 0, height: 0, rows: [] },
   threshold: u8 = 0,
   first: Int = 0,
   end: Int = 0,
-  left: Int = 0,
-  right: Int = 0,
 }
 
 pub spec fn Scene.words(self) -> Int { @picture.width.ceil_div(tile_width) }
@@ -71,13 +64,12 @@ pub spec fn Scene.is_scanned(self, strip: Int, word: Int) -> Bool {
     }
 }
 
-// Whether a column is near the wanted ones, and its edge carries on through all the strips between
-// this one and the band, leaving out the first row of each.
+// Whether a column's edge carries on through all the strips between this one and the band, leaving
+// out the first row of each.
 pub spec fn Scene.is_followed(self, x: Int, strip: Int) -> Bool {
   opaque
 
-  @left - side_columns <= x < @right + side_columns
-    and (every above in strip + 1..@first { @carries_through(x, above) })
+  (every above in strip + 1..@first { @carries_through(x, above) })
     and (every below in @end..strip { @carries_through(x, below) })
 }
 

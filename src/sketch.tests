@@ -24,7 +24,7 @@ pub fn trace_edges(rows: [Str], axis: Axis, visit: fn(Edges, Int, Int)) -> Edges
   var breaks = Breaks(width, 4, 0), gaps = Gaps(width, 4), edges = Edges(width, 4 * lead)
   for strip in 0..=strips + lead {
     if strip < strips {
-      breaks.scan(pixels, layout, strip, 0, layout.width)
+      breaks.scan(pixels, layout, strip)
       gaps.find(breaks, pixels, layout, strip)
     } else {
       breaks.clear(strip)

@@ -35,13 +35,26 @@ pub data Edges {
 // Makes room for so many strips at a time.
 internal fn Edges.new(width: Size, strips: Size) -> Edges {
   proved require 1 <= strips <= 256
-  claim result.has_room(width, strips)
+  claim result.can_hold(width, strips)
 
   Edges {
     straight: Bitmap(width, strips),
     falling: Bitmap(width, strips),
     rising: Bitmap(width, strips),
   }
+}
+
+internal fn Edges.resize(edit self, width: Size) {
+  proved require @can_hold(width, 1)
+  claim never panics
+  claim terminates
+  claim @straight.is_resized(old @straight, width)
+    and @falling.is_resized(old @falling, width)
+    and @rising.is_resized(old @rising, width)
+
+  @straight.resize(width)
+  @falling.resize(width)
+  @rising.resize(width)
 }
 
 // Stands in for `find` in a strip that has no breaks.

@@ -4,7 +4,7 @@ part proofs/weights, proofs/long_weights, proofs/masked_weights
 import ./color { Group, Weights, channel, group_size, no_weights }
 import ./long_ramps { long_ramp, weight_from }
 import ./mask { Mask }
-import ./model { Outline, axis_of, beside_x, beside_y }
+import ./model { Outline, axis_of, beside_x, beside_y, closes }
 import ./prefetcher { Prefetcher }
 import ./short_ramps { Codes, LongRisers, Nearby, Risers, Spot, code_at }
 import ./spread
@@ -20,16 +20,34 @@ import ./turns { Edges }
 // A tile's groups are numbered row by row. `touched` has a bit for each group, where other tiles
 // have one for each pixel, so each of its tiles covers 16 words. If a group's bit is clear, all of
 // its weights are 0.
-pub type StripWeights { tiles: List<[Weights; groups_per_tile]>, touched: List<Tile> }
-  claim @touched.size == @tiles.size.ceil_div(16)
+//
+// Only the first `words` tiles are in use, and they start at the frame's word `first`. Positions
+// count from there, except in `visit_row`.
+pub type StripWeights {
+  tiles: List<[Weights; groups_per_tile]>,
+  touched: List<Tile>,
+  first: Size = 0,
+  words: Size = 0,
+}
+  claim @touched.size == @tiles.size.ceil_div(16) and @first + @words <= @tiles.size
 
 pub fn StripWeights.new(width: Size) -> StripWeights {
-  claim result.is_ready(width)
+  claim result.can_hold(width)
 
   StripWeights {
     tiles: List.filled(width.ceil_div(tile_width), [no_weights; groups_per_tile]),
     touched: List.filled(width.ceil_div(64 * group_size), blank),
   }
+}
+
+// Gets ready for so many of the frame's columns, from the start of a word on.
+internal fn StripWeights.move_to(edit self, first: Size, width: Size) {
+  proved require @can_hold(tile_width * first + width)
+  claim never panics
+  claim @is_ready(width) and @offset() == tile_width * first and @tiles.size == old @tiles.size
+
+  (@first, @words) = (first, width.ceil_div(tile_width))
+  proof unfold (old self).is_tidy()
 }
 
 // Replaces all of the weights with those of a strip's short ramps. That leaves memory idle, so it
@@ -50,7 +68,7 @@ internal simd fn StripWeights.set_short_ramps(
   claim @is_ready(rows.outline.width)
   claim @is_short(rows.outline, strip, :rows) and @is_short(rows.outline, strip, :columns)
 
-  words = @tiles.size
+  words = @words
   (row_edges, column_edges) =
     (Nearby(rows, :rows, strip, words), Nearby(columns, :columns, strip, words))
   for word in 0..words {
@@ -217,13 +235,13 @@ internal simd fn StripWeights.add_long_rows(edit self, rows: Edges, strip: Int) 
 
 inline fn StripWeights.add_along_row(edit self, stair: Stair, row: Int) {
   proved require @is_tidy(), @is_light(), 0 <= row < tile_height
-  proved require stair.before <= stair.at <= tile_width * @tiles.size - stair.after
+  proved require stair.before <= stair.at <= tile_width * @words - stair.after
   claim @is_tidy() and @adds(old self, stair, :rows, row)
 
   first = stair.start() >> 4
   for group in first..((stair.end() - 1) >> 4) + 1 {
     invariant every y in 0..tile_height {
-      every x in 0..tile_width * @tiles.size {
+      every x in 0..tile_width * @words {
         every side in 0..4 {
           @weight(x, y, side)
             == (old self).weight(x, y, side)
@@ -306,7 +324,7 @@ internal simd fn StripWeights.add_long_columns(
 }
 
 inline fn StripWeights.add_down_column(edit self, stair: Stair, x: Int) {
-  proved require @is_tidy(), @is_light(), 0 <= x < tile_width * @tiles.size, -32 <= stair.at <= 48
+  proved require @is_tidy(), @is_light(), 0 <= x < tile_width * @words, -32 <= stair.at <= 48
   claim @is_tidy() and @adds(old self, stair, :columns, x)
 
   added = long_ramps.weights_from(stair, :columns, 0)
@@ -366,15 +384,15 @@ internal simd fn StripWeights.leave_out(
   proved require @is_ready(outline.width),
     @is_whole(outline, strip, :rows),
     @is_whole(outline, strip, :columns)
-  proved require 0 < protected.width() == outline.width,
+  proved require 0 < outline.width <= protected.width() - @offset(),
     protected.height() == outline.height,
     0 <= tile_height * strip < outline.height
   claim never panics
   claim terminates
   claim @is_ready(outline.width) and @has_shares(outline, protected, strip)
 
-  words = @tiles.size
-  surroundings = mask.surroundings(protected, strip, words)
+  words = @words
+  surroundings = mask.surroundings(protected, strip, @first, words)
   for word in 0..words {
     invariant every done in 0..word {
       is_left_out(@tiles[done], (old @tiles)[done], surroundings, done)
@@ -382,7 +400,6 @@ internal simd fn StripWeights.leave_out(
 
     invariant every later in word..words { @tiles[later] == (old @tiles)[later] }
 
-    // Most of a strip has no weights if only a narrow window was scanned.
     if is_blank(@touched_in(word)) {
       proof untouched_tile_is_empty(self, word)
       prove is_left_out(@tiles[word], (old @tiles)[word], surroundings, word)
@@ -520,7 +537,8 @@ inline fn close_side(weights: Group, pixels: u16, side: Int) -> Group {
 }
 
 // Calls `visit` with the position and the weights of each group in a row that may have any, from
-// the group `first` up to `end`. For proofs, `done` is the group after the last that was visited.
+// the frame's group `first` up to `end`. For proofs, `done` is the group after the last that was
+// visited.
 internal inline fn StripWeights.visit_row(
   self,
   row: Int,
@@ -530,33 +548,35 @@ internal inline fn StripWeights.visit_row(
   visit: fn(Size, Weights),
 ) {
   require 0 <= row < tile_height
-  proved require 0 <= done <= first < end, @has_groups(end), @are_untouched(row, done, first)
+  proved require 0 <= done <= first < end, @has_groups(first, end), @are_untouched(row, done, first)
 
-  for chunk in first / 64..end.ceil_div(64) {
-    invariant 0 <= done <= min(max(64 * chunk, first), end)
-      and @are_untouched(row, done, min(max(64 * chunk, first), end))
+  skipped = groups_per_word * @first
+  for chunk in (first - skipped) / 64..(end - skipped).ceil_div(64) {
+    invariant 0 <= done <= min(max(skipped + 64 * chunk, first), end)
+      and @are_untouched(row, done, min(max(skipped + 64 * chunk, first), end))
 
-    bits = @touched[chunk][row] & bits_between(first - 64 * chunk, end - 64 * chunk)
-    prove every group in 64 * chunk..64 * (chunk + 1) {
-      has_bit(bits, group - 64 * chunk)
-        == (first <= group < end and is_touched(@touched, group, row))
+    start = skipped + 64 * chunk
+    bits = @touched[chunk][row] & bits_between(first - start, end - start)
+    prove every group in start..start + 64 {
+      has_bit(bits, group - start)
+        == (first <= group < end and is_touched(@touched, group - skipped, row))
     } by {
-      unfold is_touched(@touched, group, row)
+      unfold is_touched(@touched, group - skipped, row)
     }
 
     tiles = @tiles[16 * chunk..]
     var bits_done = nothing_done()
     each_position(bits, edit bits_done, bit => {
-      invariant 0 <= done <= max(64 * chunk + bits_done, first)
+      invariant 0 <= done <= max(start + bits_done, first)
         and done <= end
-        and @are_untouched(row, done, min(max(64 * chunk + bits_done, first), end))
+        and @are_untouched(row, done, min(max(start + bits_done, first), end))
 
-      group = 64 * chunk + bit
+      group = start + bit
       weights = tiles[bit >> 2][groups_per_word * row + (bit & 3)]
       prove first <= group < end
         and done <= group
         and @are_untouched(row, done, group)
-        and weights == @group(group, row)
+        and weights == @frame_group(group, row)
       visit(group_size * group, weights)
       pass_group(edit done, group)
     })

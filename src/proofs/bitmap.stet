@@ -32,6 +32,7 @@ pub spec fn Bitmap.differs_only_in(self, before: Bitmap, strip: Int) -> Bool {
   start = @place_of(strip) * @pitch + 1
   @pitch == before.pitch
     and @wrap == before.wrap
+    and @tiles.size == before.tiles.size
     and @tiles[..start] == before.tiles[..start]
     and @tiles[start + @words()..] == before.tiles[start + @words()..]
 }

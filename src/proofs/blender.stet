@@ -2,7 +2,7 @@
 part of blender
 
 // The picture that it was last started on.
-pub spec fn Blender.picture(self) -> Picture { @breaks.scene.picture }
+pub spec fn Blender.picture(self) -> Picture { @whole }
 
 pub spec fn Blender.has_columns(self, left: Int, right: Int) -> Bool {
   @left == left and @right == right
@@ -14,27 +14,39 @@ spec fn ring_size(height: Int) -> Int { min(2 * reach, height.ceil_div(tile_heig
 
 // This is all that a call needs of the one before it.
 pub spec fn Blender.is_ready(self, width: Int, height: Int) -> Bool {
-  @breaks.has_room(width, ring_size(height))
-    and @gaps.has_room(width, min(reach, ring_size(height)))
-    and @columns.has_room(width, ring_size(height))
-    and @rows.has_room(width, 2)
-    and @margin.has_room(width)
+  @breaks.can_hold(width, ring_size(height))
+    and @gaps.can_hold(width, min(reach, ring_size(height)))
+    and @columns.can_hold(width, ring_size(height))
+    and @rows.can_hold(width, 2)
+    and @margin.can_hold(width)
     and @sweep.has_room(width, height)
-    and @weights.is_ready(width)
+    and @weights.can_hold(width)
 }
 
-// Whether all of its parts are working on the same band.
-spec fn Blender.is_set_up(self, layout: Layout) -> Bool {
+// Whether the part has all of a frame's columns that matter to the window, and each step fits it.
+spec fn Blender.is_cropped(self, width: Int, height: Int) -> Bool {
+  @left < @right <= width
+    and @offset <= max(@left - max_tread, 0)
+    and min(@right + max_tread, width) <= @offset + @part.width <= width
+    and @part.height == height
+    and @breaks.has_room(@part.width, 1)
+    and @gaps.has_room(@part.width, 1)
+    and @columns.has_room(@part.width, 1)
+    and @rows.has_room(@part.width, 1)
+    and @sweep.has_room(@part.width, height)
+    and @weights.is_ready(@part.width)
+    and @weights.offset() == @offset
+}
+
+// Whether all of its steps are working on the same band.
+spec fn Blender.is_set_up(self) -> Bool {
   scene = @breaks.scene
-  @is_ready(layout.width, layout.height)
-    and scene.picture.width == layout.width
-    and scene.picture.height == layout.height
+  @is_ready(@whole.width, @whole.height)
+    and @is_cropped(@whole.width, @whole.height)
+    and scene.picture == @whole.cropped(@offset, @part.width)
     and scene.threshold == @breaks.threshold
     and scene.first == @first
     and scene.end == @end
-    and scene.left == @left
-    and scene.right == @right
-    and @left < @right <= layout.width
     and 0 <= @first < @end <= scene.strips()
     and @rows.outline == scene.seen()
     and @columns.outline == scene.seen()
@@ -42,6 +54,9 @@ spec fn Blender.is_set_up(self, layout: Layout) -> Bool {
 
 pub spec fn Blender.has_same_band(self, before: Blender) -> Bool {
   @breaks.scene == before.breaks.scene
+    and @whole == before.whole
+    and @offset == before.offset
+    and @part == before.part
     and @threshold() == before.threshold()
     and @first == before.first
     and @end == before.end
@@ -69,7 +84,10 @@ spec fn Blender.is_ahead_of(self, strip: Int) -> Bool {
 }
 
 spec fn Blender.is_between_strips(self, layout: Layout) -> Bool {
-  @is_set_up(layout)
+  @is_set_up()
+    and @whole.width == layout.width
+    and @whole.height == layout.height
+    and @part.stride == layout.stride
     and @first - 1 <= @current < @end
     and @is_ahead_of(@current + 1)
     and @sweep.holds(@columns.outline, @current + 1)
@@ -86,7 +104,13 @@ pub spec fn Blender.covers(self, y: Int) -> Bool { y >> 3 < @end }
 pub spec fn Blender.has_reached(self, layout: Layout, protected: read Mask?, y: Int) -> Bool {
   @is_between_strips(layout)
     and @current == y >> 3
-    and @weights.has_shares_between(@breaks.scene.whole(), protected, @current, @left, @right)
+    and @weights.has_shares_between(
+      @whole.outline(@threshold()),
+      protected,
+      @current,
+      @left,
+      @right,
+    )
 }
 
 pub spec fn Blender.can_blend(
@@ -111,8 +135,8 @@ pub spec fn suits(protected: read Mask?, layout: Layout) -> Bool {
   }
 }
 
-proof fn columns_are_known(blender: Blender, layout: Layout, strip: Int) {
-  require blender.is_set_up(layout), blender.has_scanned(strip + reach + 1)
+proof fn columns_are_known(blender: Blender, strip: Int) {
+  require blender.is_set_up(), blender.has_scanned(strip + reach + 1)
   claim stairs.knows(blender.columns, strip - sweep.lead, strip + reach + 1)
 
   scene = blender.breaks.scene
@@ -127,24 +151,27 @@ proof fn columns_are_known(blender: Blender, layout: Layout, strip: Int) {
   }
 }
 
-proof fn band_has_its_shares(
-  strip_weights: StripWeights,
-  scene: Scene,
-  protected: read Mask?,
-  strip: Int,
-) {
-  require strip_weights.has_shares(scene.seen(), protected, strip), scene.first <= strip < scene.end
-  require 0 <= scene.left < scene.right <= scene.picture.width
-  claim strip_weights.has_shares_between(scene.whole(), protected, strip, scene.left, scene.right)
+proof fn band_has_its_shares(blender: Blender, protected: read Mask?) {
+  spec (scene, strip) = (blender.breaks.scene, blender.current)
+  spec outline = blender.whole.outline(blender.threshold())
+
+  require blender.is_set_up(), scene.first <= strip < scene.end
+  require blender.weights.has_shares(scene.seen(), protected, strip)
+
+  claim blender.weights.has_shares_between(outline, protected, strip, blender.left, blender.right)
 
   prove every row in 0..tile_height {
-    every x in scene.left..scene.right {
+    every x in blender.left..blender.right {
       every side in 0..4 {
-        strip_weights.weight(x, row, side)
-          == scene.whole().share(protected, x, tile_height * strip + row, side)
+        blender.weights.weight(x - blender.offset, row, side)
+          == outline.share(protected, x, tile_height * strip + row, side)
       }
     }
   } by {
-    scenes.band_has_its_weights(scene, x, tile_height * strip + row, side)
+    y = tile_height * strip + row
+    scenes.band_has_its_weights(scene, x - blender.offset, y, side)
+    scenes.cropping_keeps_weights(
+      blender.whole, blender.offset, blender.part.width, scene.threshold, x, y, side,
+    )
   }
 }

@@ -5,6 +5,10 @@ pub spec fn Breaks.has_room(self, width: Int, strips: Int) -> Bool {
   @top.has_room(width, strips) and @left.has_room(width, strips)
 }
 
+pub spec fn Breaks.can_hold(self, width: Int, strips: Int) -> Bool {
+  @top.can_hold(width, strips) and @left.can_hold(width, strips)
+}
+
 pub spec fn Breaks.keeps_all_but(self, before: Breaks, strip: Int) -> Bool {
   @threshold == before.threshold
     and @scene == before.scene

@@ -5,6 +5,10 @@ pub spec fn Gaps.has_room(self, width: Int, strips: Int) -> Bool {
   @falling.has_room(width, strips) and @rising.has_room(width, strips)
 }
 
+pub spec fn Gaps.can_hold(self, width: Int, strips: Int) -> Bool {
+  @falling.can_hold(width, strips) and @rising.can_hold(width, strips)
+}
+
 pub spec fn Gaps.keeps_all_but(self, before: Gaps, strip: Int) -> Bool {
   @falling.keeps_all_but(before.falling, strip) and @rising.keeps_all_but(before.rising, strip)
 }

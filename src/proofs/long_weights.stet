@@ -27,7 +27,7 @@ pub spec fn StripWeights.is_short(self, outline: Outline, strip: Int, axis: Axis
   opaque
 
   every row in 0..tile_height {
-    every x in 0..tile_width * @tiles.size {
+    every x in 0..tile_width * @words {
       every side in 0..4 {
         if axis_of(side) == axis {
           @weight(x, row, side) == short_side(outline, x, tile_height * strip + row, side)
@@ -41,7 +41,7 @@ pub spec fn StripWeights.is_whole(self, outline: Outline, strip: Int, axis: Axis
   opaque
 
   every row in 0..tile_height {
-    every x in 0..tile_width * @tiles.size {
+    every x in 0..tile_width * @words {
       every side in 0..4 {
         if axis_of(side) == axis {
           @weight(x, row, side) == outline.side_weight(x, tile_height * strip + row, side)
@@ -75,8 +75,8 @@ spec fn StripWeights.has_gathered(
 ) -> Bool {
   opaque
 
-  @tiles.size == start.tiles.size and every row in 0..tile_height {
-    every x in 0..tile_width * @tiles.size {
+  @words == start.words and every row in 0..tile_height {
+    every x in 0..tile_width * @words {
       every side in 0..4 {
         @weight(x, row, side)
           == if axis_of(side) == axis {
@@ -117,7 +117,7 @@ spec fn StripWeights.is_light(self) -> Bool {
   opaque
 
   every row in 0..tile_height {
-    every x in 0..tile_width * @tiles.size {
+    every x in 0..tile_width * @words {
       every side in 0..4 { @weight(x, row, side) < 128 }
     }
   }
@@ -127,10 +127,10 @@ spec fn StripWeights.is_light(self) -> Bool {
 spec fn StripWeights.adds(self, before: StripWeights, stair: Stair, axis: Axis, line: Int) -> Bool {
   opaque
 
-  claim if result { @tiles.size == before.tiles.size }
+  claim if result { @words == before.words }
 
-  @tiles.size == before.tiles.size and every row in 0..tile_height {
-    every x in 0..tile_width * @tiles.size {
+  @words == before.words and every row in 0..tile_height {
+    every x in 0..tile_width * @words {
       every side in 0..4 {
         @weight(x, row, side)
           == before.weight(x, row, side)
@@ -145,9 +145,7 @@ spec fn StripWeights.adds(self, before: StripWeights, stair: Stair, axis: Axis, 
 }
 
 proof fn strip_is_short(weights: StripWeights, outline: Outline, strip: Int) {
-  require every word in 0..weights.tiles.size {
-    are_short(weights.tiles[word], outline, strip, word)
-  }
+  require every word in 0..weights.words { are_short(weights.tiles[word], outline, strip, word) }
 
   claim weights.is_short(outline, strip, :rows) and weights.is_short(outline, strip, :columns)
 }
@@ -194,7 +192,7 @@ proof fn gathering_starts(
   claim weights.is_gathering(weights, outline, strip, axis, visited)
 
   prove every row in 0..tile_height {
-    every x in 0..tile_width * weights.tiles.size {
+    every x in 0..tile_width * weights.words {
       every side in 0..4 {
         weights.weight(x, row, side) < 128
           and (axis_of(side) != axis
@@ -219,7 +217,7 @@ proof fn gathering_is_light(
   claim weights.is_light()
 
   prove every row in 0..tile_height {
-    every x in 0..tile_width * weights.tiles.size {
+    every x in 0..tile_width * weights.words {
       every side in 0..4 { weights.weight(x, row, side) < 128 }
     }
   } by {
@@ -320,7 +318,7 @@ proof fn row_stair_is_gathered(
 
   after = visited.with_key((stair.at, y))
   prove every other in 0..tile_height {
-    every x in 0..tile_width * weights.tiles.size {
+    every x in 0..tile_width * weights.words {
       every side in 0..4 {
         weights.weight(x, other, side)
           == if side < 2 {
@@ -351,7 +349,7 @@ proof fn rows_are_gathered(
   claim weights.is_whole(outline, strip, :rows) and weights.is_short(outline, strip, :columns)
 
   prove every row in 0..tile_height {
-    every x in 0..tile_width * weights.tiles.size {
+    every x in 0..tile_width * weights.words {
       every side in 0..2 {
         weights.weight(x, row, side) == outline.side_weight(x, tile_height * strip + row, side)
       }
@@ -381,7 +379,8 @@ proof fn column_is_added(
 ) {
   require before.is_tidy(),
     before.is_light(),
-    0 <= x < tile_width * before.tiles.size,
+    0 <= x < tile_width * before.words,
+    weights.words == before.words,
     weights.tiles.size == before.tiles.size
   require every row in 0..tile_height {
     every side in 0..4 {
@@ -424,7 +423,7 @@ proof fn column_is_added(
 
   touching_keeps_tidy(weights, before)
   prove every row in 0..tile_height {
-    every u in 0..tile_width * weights.tiles.size {
+    every u in 0..tile_width * weights.words {
       every side in 0..4 {
         weights.weight(u, row, side)
           == before.weight(u, row, side)
@@ -456,7 +455,7 @@ proof fn column_stair_is_gathered(
 
   after = visited.with_key((x, y))
   prove every row in 0..tile_height {
-    every u in 0..tile_width * weights.tiles.size {
+    every u in 0..tile_width * weights.words {
       every side in 0..4 {
         weights.weight(u, row, side)
           == if side >= 2 {
@@ -491,7 +490,7 @@ proof fn columns_are_gathered(
   claim weights.is_whole(outline, strip, :rows) and weights.is_whole(outline, strip, :columns)
 
   prove every row in 0..tile_height {
-    every x in 0..tile_width * weights.tiles.size {
+    every x in 0..tile_width * weights.words {
       every side in 2..4 {
         weights.weight(x, row, side) == outline.side_weight(x, tile_height * strip + row, side)
       }

@@ -1,24 +1,20 @@
 // Which columns a Margin follows.
 part of margin
 
-pub spec fn Margin.has_room(self, width: Int) -> Bool {
-  @columns.size == width.ceil_div(tile_width) + 2
+pub spec fn Margin.has_room(self, width: Int) -> Bool { @words == width.ceil_div(tile_width) }
+
+pub spec fn Margin.can_hold(self, width: Int) -> Bool {
+  @columns.size >= width.ceil_div(tile_width) + 2
 }
 
-pub spec fn Margin.starts_at(self, left: Int, right: Int) -> Bool {
-  every word in 0..@columns.size - 2 { are_near(@columns[word + 1], left, right, word) }
-}
-
-spec fn are_near(columns: u64, left: Int, right: Int, word: Int) -> Bool {
-  every x in 0..tile_width {
-    has_bit(columns, x) == (left - side_columns <= tile_width * word + x < right + side_columns)
-  }
+pub spec fn Margin.follows_all(self) -> Bool {
+  every word in 0..@words { @columns[word + 1] == u64.max_value() }
 }
 
 // Whether it's ready to scan a strip.
 pub spec fn Margin.follows(self, scene: Scene, strip: Int) -> Bool {
   @has_room(scene.picture.width)
-    and every word in 0..@columns.size - 2 { are_followed(@columns[word + 1], scene, strip, word) }
+    and every word in 0..@words { are_followed(@columns[word + 1], scene, strip, word) }
 }
 
 spec fn are_followed(columns: u64, scene: Scene, strip: Int, word: Int) -> Bool {
@@ -34,7 +30,7 @@ spec fn carries_through(lefts: Patch, tops: Patch, x: Int, bottom: Int) -> Bool 
 }
 
 pub proof fn starts_beside_band(margin: Margin, scene: Scene, strip: Int) {
-  require margin.starts_at(scene.left, scene.right),
+  require margin.follows_all(),
     margin.has_room(scene.picture.width),
     scene.first - 1 <= strip <= scene.end
   claim margin.follows(scene, strip)

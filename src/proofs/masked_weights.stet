@@ -1,7 +1,7 @@
 // Why the mask drops just the weights that touch a protected pixel.
 part of weights
 
-// Whether each pixel has its final weights.
+// Whether each pixel has its final weights. The outline is of just the columns that are in use.
 pub spec fn StripWeights.has_shares(
   self,
   outline: Outline,
@@ -13,13 +13,19 @@ pub spec fn StripWeights.has_shares(
   every row in 0..tile_height {
     every x in 0..outline.width {
       every side in 0..4 {
-        @weight(x, row, side) == outline.share(protected, x, tile_height * strip + row, side)
+        y = tile_height * strip + row
+        @weight(x, row, side)
+          == if closes(protected, @offset() + x, y, side) {
+            0
+          } else {
+            outline.side_weight(x, y, side)
+          }
       }
     }
   }
 }
 
-// The same, of the columns from `left` up to `right`.
+// The same, by the whole frame's outline, of its columns from `left` up to `right`.
 pub spec fn StripWeights.has_shares_between(
   self,
   outline: Outline,
@@ -33,7 +39,8 @@ pub spec fn StripWeights.has_shares_between(
   every row in 0..tile_height {
     every x in left..right {
       every side in 0..4 {
-        @weight(x, row, side) == outline.share(protected, x, tile_height * strip + row, side)
+        @weight(x - @offset(), row, side)
+          == outline.share(protected, x, tile_height * strip + row, side)
       }
     }
   }
@@ -144,7 +151,7 @@ proof fn closed_groups_are_empty(
   }
 }
 
-// What the mask has outside the frame doesn't matter, since no weight crosses the frame's border.
+// What the mask has outside the outline doesn't matter, since no weight crosses its border.
 proof fn strip_has_shares(
   weights: StripWeights,
   before: StripWeights,
@@ -155,15 +162,16 @@ proof fn strip_has_shares(
 ) {
   require weights.is_ready(outline.width), before.is_ready(outline.width)
   require before.is_whole(outline, strip, :rows), before.is_whole(outline, strip, :columns)
-  require protected.width() == outline.width, protected.height() == outline.height
-  require every word in 0..weights.tiles.size {
+  require weights.offset() + outline.width <= protected.width(),
+    protected.height() == outline.height
+  require every word in 0..weights.words {
     is_left_out(weights.tiles[word], before.tiles[word], patch, word)
   }
 
   require every y in -1..tile_height + 1 {
-    every x in 0..protected.width() {
+    every x in 0..outline.width {
       if 0 <= tile_height * strip + y < protected.height() {
-        patch.has(x, y) == protected.is_protected(x, tile_height * strip + y)
+        patch.has(x, y) == protected.is_protected(weights.offset() + x, tile_height * strip + y)
       }
     }
   }
@@ -173,7 +181,13 @@ proof fn strip_has_shares(
   prove every row in 0..tile_height {
     every x in 0..outline.width {
       every side in 0..4 {
-        weights.weight(x, row, side) == outline.share(protected, x, tile_height * strip + row, side)
+        y = tile_height * strip + row
+        weights.weight(x, row, side)
+          == if closes(protected, weights.offset() + x, y, side) {
+            0
+          } else {
+            outline.side_weight(x, y, side)
+          }
       }
     }
   } by {
@@ -186,12 +200,26 @@ proof fn strip_has_shares(
   }
 }
 
-pub spec fn StripWeights.has_groups(self, groups: Int) -> Bool {
-  groups <= groups_per_word * @tiles.size
+// These count from the frame's first column.
+
+pub spec fn StripWeights.covers(self, left: Int, right: Int) -> Bool {
+  @offset() <= left and right <= tile_width * (@first + @words) and @is_tidy()
+}
+
+pub spec fn StripWeights.has_groups(self, first: Int, end: Int) -> Bool {
+  groups_per_word * @first <= first and end <= groups_per_word * (@first + @words)
+}
+
+pub spec fn StripWeights.frame_group(self, group: Int, row: Int) -> Weights {
+  require @has_groups(group, group + 1), 0 <= row < tile_height
+
+  @group(group - groups_per_word * @first, row)
 }
 
 pub spec fn StripWeights.are_untouched(self, row: Int, first: Int, end: Int) -> Bool {
-  every group in first..end { not is_touched(@touched, group, row) }
+  every group in first..end {
+    not is_touched(@touched, group - groups_per_word * @first, row)
+  }
 }
 
 inline fn pass_group(edit done: ProofOnly<Int>, group: Size) {
@@ -210,14 +238,14 @@ pub proof fn group_has_share(
   y: Int,
   side: Int,
 ) {
-  require weights.is_ready(outline.width),
+  require weights.covers(left, right),
     weights.has_shares_between(outline, protected, y >> 3, left, right),
     0 <= left <= x < right <= outline.width,
     0 <= side < 4
 
   spec share = outline.share(protected, x, y, side)
-  claim weights.group(x >> 4, y & 7)[4 * (x & 15) + side] == share
+  claim weights.frame_group(x >> 4, y & 7)[4 * (x & 15) + side] == share
   claim if weights.are_untouched(y & 7, x >> 4, (x >> 4) + 1) { share == 0 }
 
-  weight_is_in_group(weights, x, y & 7, side)
+  weight_is_in_group(weights, x - weights.offset(), y & 7, side)
 }

@@ -26,7 +26,7 @@ pub spec fn can_mix(
     and 0 <= y < layout.height
     and 0 <= goal.left < goal.right <= layout.width
     and layout.shows(pixels, goal.picture, y - 1)
-    and strip.is_ready(layout.width)
+    and strip.covers(goal.left, goal.right)
     and strip.has_shares_between(
       goal.picture.outline(goal.threshold),
       goal.protected,
@@ -186,7 +186,8 @@ proof fn group_is_next(
 
   require can_mix(pixels, layout, strip, y, goal),
     0 <= group_size * done <= start < goal.right,
-    start % group_size == 0
+    start % group_size == 0,
+    start + group_size > goal.left
   require strip.are_untouched(y & 7, done, start >> 4)
   require has_pixels(rows.above, at, pixels, max(y - 1, 0) * layout.stride + start, group_size)
   require has_pixels(rows.own, at, pixels, y * layout.stride + start - 1, group_size + 2)
@@ -198,7 +199,7 @@ proof fn group_is_next(
     group_size,
   )
   require every k in 0..group_size {
-    is_mixed(group[k], rows, at + k, strip.group(start >> 4, y & 7), k)
+    is_mixed(group[k], rows, at + k, strip.frame_group(start >> 4, y & 7), k)
   }
 
   claim goal.is_next(group_size * done, start, group)
@@ -225,7 +226,7 @@ proof fn pixel_is_smoothed(
 ) {
   spec (picture, y) = (goal.picture, goal.y)
 
-  require strip.is_ready(picture.width),
+  require strip.covers(goal.left, goal.right),
     strip.has_shares_between(
       picture.outline(goal.threshold),
       goal.protected,
@@ -236,7 +237,7 @@ proof fn pixel_is_smoothed(
   require picture.contains(x, y),
     0 <= goal.left <= x < goal.right <= picture.width,
     rows.show(at, picture, x, y),
-    is_mixed(mixed, rows, at, strip.group(x >> 4, y & 7), x & 15)
+    is_mixed(mixed, rows, at, strip.frame_group(x >> 4, y & 7), x & 15)
 
   claim mixed == goal.color(x)
 

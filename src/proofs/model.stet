@@ -15,6 +15,13 @@ pub proof fn area_is_small(tread: Int, distance: Int) {
   claim if 2 * distance + 1 == tread { area(tread, distance) <= 16 }
 }
 
+pub proof fn cropped_has_pixels(picture: Picture, left: Int, width: Int, x: Int, y: Int) {
+  about picture.cropped(left, width).at(x, y)
+  claim if 0 <= x < width and 0 <= y < picture.height {
+    picture.cropped(left, width).at(x, y) == picture.at(left + x, y)
+  }
+}
+
 pub proof fn outline_has_breaks(picture: Picture, threshold: u8, axis: Axis, x: Int, y: Int) {
   about picture.outline(threshold).has_break(axis, x, y)
   claim picture.outline(threshold).has_break(axis, x, y) == picture.has_break(threshold, axis, x, y)

@@ -1,4 +1,5 @@
-// Why redrawing a pixel can't change the result more than a tread's length away.
+// Why a pixel's result doesn't depend on any that's more than a tread's length away, so that those
+// may be redrawn or cropped off.
 part of scene
 
 // Whether two pictures of one size have the same color and protection at a pixel.
@@ -31,15 +32,15 @@ pub proof fn far_pixels_never_matter(
   claim a.smoothed(threshold, a_protected, x, y) == b.smoothed(threshold, b_protected, x, y)
 
   (first, second) = (a.outline(threshold), b.outline(threshold))
-  same_edges(a, b, threshold, :rows, x, y)
-  same_edges(a, b, threshold, :columns, x, y)
+  same_edges(a, b, 0, threshold, :rows, x, y)
+  same_edges(a, b, 0, threshold, :columns, x, y)
   model.shares_need_breaks(a, threshold, a_protected, x, y)
   model.shares_need_breaks(b, threshold, b_protected, x, y)
   prove every side in 0..4 {
     first.share(a_protected, x, y, side) == second.share(b_protected, x, y, side)
   } by {
     axis = model.axis_of(side)
-    same_weight(first, second, axis, line_of(axis, x, y), position_of(axis, x, y), side % 2)
+    same_weight(first, second, 0, axis, line_of(axis, x, y), position_of(axis, x, y), side % 2)
   }
 
   prove every k in 0..4 {
@@ -47,27 +48,98 @@ pub proof fn far_pixels_never_matter(
   }
 }
 
-spec fn has_same_colors(a: Picture, b: Picture, x: Int, y: Int) -> Bool {
-  a.width == b.width and a.height == b.height and every v in y - max_tread..y + max_tread + 1 {
+pub proof fn cropping_keeps_weights(
+  picture: Picture,
+  offset: Int,
+  width: Int,
+  threshold: u8,
+  x: Int,
+  y: Int,
+  side: Int,
+) {
+  spec part = picture.cropped(offset, width)
+
+  require 0 <= x < picture.width, 0 <= side < 4
+  require 0 <= offset <= max(x - max_tread, 0),
+    min(x + max_tread + 1, picture.width) <= offset + width <= picture.width
+
+  claim picture.outline(threshold).side_weight(x, y, side)
+    == part.outline(threshold).side_weight(x - offset, y, side)
+
+  axis = model.axis_of(side)
+  same_edges(picture, part, offset, threshold, axis, x, y)
+  same_weight(
+    picture.outline(threshold),
+    part.outline(threshold),
+    offset,
+    axis,
+    line_of(axis, x, y),
+    position_of(axis, x, y),
+    side % 2,
+  )
+}
+
+// The second picture starts at the column `offset` of the first.
+spec fn has_same_colors(a: Picture, b: Picture, offset: Int, x: Int, y: Int) -> Bool {
+  every v in y - max_tread..y + max_tread + 1 {
     every u in x - max_tread..x + max_tread + 1 {
-      if a.contains(u, v) { a.at(u, v) == b.at(u, v) }
+      a.contains(u, v) == b.contains(u - offset, v)
+        and (not a.contains(u, v) or a.at(u, v) == b.at(u - offset, v))
     }
   }
 }
 
-proof fn same_edges(a: Picture, b: Picture, threshold: u8, axis: Axis, x: Int, y: Int) {
+proof fn same_edges(
+  a: Picture,
+  b: Picture,
+  offset: Int,
+  threshold: u8,
+  axis: Axis,
+  x: Int,
+  y: Int,
+) {
   spec (first, second) = (a.outline(threshold), b.outline(threshold))
   spec (line, position) = (line_of(axis, x, y), position_of(axis, x, y))
 
-  require has_same_colors(a, b, x, y)
+  require has_same_colors(a, b, offset, x, y)
 
-  claim agree_around(first, second, axis, line, position)
+  claim agree_around(first, second, offset, axis, line, position)
 
+  (lines, positions) = (line_of(axis, offset, 0), position_of(axis, offset, 0))
   prove every at in position + 1 - max_tread..position + 1 + max_tread {
-    agree_at(first, second, axis, line, at)
+    agree_at(first, second, offset, axis, line, at)
   } by {
     prove every edge in line - 1..line + 3 {
-      first.corner(axis, edge, at) == second.corner(axis, edge, at)
+      first.corner(axis, edge, at) == second.corner(axis, edge - lines, at - positions)
+        and first.has_gap(axis, true, edge, at)
+          == second.has_gap(axis, true, edge - lines, at - positions)
+        and first.has_gap(axis, false, edge, at)
+          == second.has_gap(axis, false, edge - lines, at - positions)
+    } by {
+      same_corner(a, b, offset, threshold, axis, x, y, edge, at)
     }
   }
+}
+
+proof fn same_corner(
+  a: Picture,
+  b: Picture,
+  offset: Int,
+  threshold: u8,
+  axis: Axis,
+  x: Int,
+  y: Int,
+  edge: Int,
+  at: Int,
+) {
+  spec (first, second) = (a.outline(threshold), b.outline(threshold))
+  spec (b_edge, b_at) = (edge - line_of(axis, offset, 0), at - position_of(axis, offset, 0))
+
+  require has_same_colors(a, b, offset, x, y)
+  require -max_tread < edge - line_of(axis, x, y) <= max_tread,
+    -max_tread < at - position_of(axis, x, y) <= max_tread
+
+  claim first.corner(axis, edge, at) == second.corner(axis, b_edge, b_at)
+  claim first.has_gap(axis, true, edge, at) == second.has_gap(axis, true, b_edge, b_at)
+  claim first.has_gap(axis, false, edge, at) == second.has_gap(axis, false, b_edge, b_at)
 }

@@ -4,7 +4,7 @@ part of sweep
 pub spec fn Sweep.has_room(self, width: Int, height: Int) -> Bool {
   width <= max_width
     and height <= 1 << 56
-    and @pending.size == width * min(most_per_column, height / 4)
+    and @pending.size >= width * min(most_per_column, height / 4)
 }
 
 pub spec fn can_sweep(edges: Edges) -> Bool {

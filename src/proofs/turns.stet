@@ -7,6 +7,12 @@ pub spec fn Edges.has_room(self, width: Int, strips: Int) -> Bool {
     and @rising.has_room(width, strips)
 }
 
+pub spec fn Edges.can_hold(self, width: Int, strips: Int) -> Bool {
+  @straight.can_hold(width, strips)
+    and @falling.can_hold(width, strips)
+    and @rising.can_hold(width, strips)
+}
+
 pub spec fn Edges.keeps_all_but(self, before: Edges, strip: Int) -> Bool {
   @outline == before.outline
     and @straight.keeps_all_but(before.straight, strip)
