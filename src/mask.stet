@@ -1,5 +1,6 @@
 // The areas of a frame that are to be left as they were drawn.
-import ./tile { Patch, Tile, blank, tile_height, tile_width }
+import masks
+import ./tile { Patch, Tile, bits_between, blank, tile_height, tile_width }
 
 // Has a bit for each pixel of a frame, which is set if the pixel is protected. The tiles are in
 // strips, with a border of blank ones all around. Neighboring strips share the one between them.
@@ -38,6 +39,26 @@ pub fn Mask.is_protected(self, x: Int, y: Int) -> Bool {
   claim if result { 0 <= x < @width() and 0 <= y < @height() }
 
   0 <= x < @columns and 0 <= y < @rows and (@word(y, x >> 6) >> (x & 63)) & 1 == 1
+}
+
+// Returns the first protected pixel of row y from the column `left` on, or else the width.
+internal fn Mask.next_protected(self, left: Size, y: Size) -> Size {
+  proved require left <= @width(), y < @height()
+  claim never panics
+  claim terminates
+  claim left <= result <= @width() and (result == @width() or @is_protected(result, y))
+  claim every x in left..result { not @is_protected(x, y) }
+
+  for word in left / tile_width..@columns.ceil_div(tile_width) {
+    invariant every x in left..tile_width * word { not @is_protected(x, y) }
+
+    bits = @word(y, word) & bits_between(left - tile_width * word, tile_width)
+    if bits != 0 {
+      return min(tile_width * word + masks.first_set_bit(bits), @columns)
+    }
+  }
+
+  @columns
 }
 
 // Protects one pixel, if it's in the frame.

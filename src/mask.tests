@@ -26,6 +26,16 @@ test "protection adds up until the mask is cleared" {
   expect not mask.is_protected(0, 0) and not mask.is_protected(2, 0)
 }
 
+test "the next protected pixel is found in any word of its row" {
+  protected = each(0, 1, 63, 64, 128, 129)
+  var mask = Mask(130, 2)
+  mask.protect(protected, 1)
+  for left in 0..=130 {
+    expect mask.next_protected(left, 0) == 130
+    expect mask.next_protected(left, 1) == if left <= protected { protected } else { 130 }
+  }
+}
+
 test "a rectangle unprotects just its own pixels, and is clipped to the frame" {
   x = each(Int.min_value(), -3, 0, 63, 64, 129, 130, Int.max_value())
   y = each(Int.min_value(), -1, 7, Int.max_value())

@@ -132,24 +132,31 @@ internal fn Record.list(edit self, area: Rectangle) {
   @count += 1
 }
 
-// If a cell is stale, clears a block of them that has it at the top left, and returns its pixels.
+// Returns the first stale cell of a row from the column `left` on, or else the number of columns.
+// It passes over 64 at a time, since a wide frame has many.
+internal fn Record.next_stale(self, left: Size, row: Size) -> Size {
+  proved require @has_reached(left, row), left <= @columns(), row < @rows()
+  claim never panics
+  claim terminates
+  claim left <= result and @is_next(result, row)
+
+  @stale.next_protected(left, row)
+}
+
+// Clears a block of stale cells that has this one at the top left, and returns its pixels.
 // The block stops at a row that's stale any farther to a side. Going on would leave a tall, thin
 // block there, which is slow, since each row is scanned for 64 pixels past both ends.
-internal fn Record.take_window(edit self, left: Size, top: Size) -> Rectangle? {
-  proved require @has_reached(left, top), left < @columns(), top < @rows()
+internal fn Record.take_window(edit self, left: Size, top: Size) -> Rectangle {
+  proved require @is_next(left, top), left < @columns(), top < @rows()
   claim never panics
   claim terminates
   claim @has_same_size(old self) and @changes() == (old self).changes()
   claim @has_reached(left + 1, top)
-  claim if result is some(window) {
-    window.is_inside(@width, @height) and not window.is_empty() and @has_cleared(old self, window)
-  } else {
-    @has_same_marks(old self)
-  }
+  claim result.is_inside(@width, @height)
+    and not result.is_empty()
+    and @has_cleared(old self, result)
 
   right = run_end(@stale, left, top)
-  if right == left { return none }
-
   var bottom = top + 1
   while not @stale.is_protected(left - 1, bottom) and run_end(@stale, left, bottom) == right {
     invariant top < bottom <= @rows()

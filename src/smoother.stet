@@ -404,18 +404,19 @@ fn Smoother.update_stale(
   for row in 0..record.rows() {
     invariant record.has_reached(0, row) and record.changes().size <= row * record.columns()
 
-    for column in 0..record.columns() {
+    var column = record.next_stale(0, row)
+    while column < record.columns() {
       // Each cell adds one rectangle to the list at most, so there's always room.
-      invariant record.has_reached(column, row)
+      invariant record.is_next(column, row)
         and record.changes().size <= row * record.columns() + column
 
       // The windows so far are smoothed, and all that they changed is listed.
       invariant record.is_listing(old record, shown, @layout.picture_in(output))
       invariant has_cleared(@layout, job, output, old output, record, old record)
+      decreases record.columns() - column
 
       spec (last, before) = (record, output)
-      window = record.take_window(column, row) else continue
-
+      window = record.take_window(column, row)
       changed = @update_window(frame, window, edit output, protected)
       record.list(changed)
       proof {
@@ -431,6 +432,8 @@ fn Smoother.update_stale(
         )
         one_more_window(@layout, job, output, before, old output, record, last, old record, window)
       }
+
+      column = record.next_stale(column + 1, row)
     }
   }
 

@@ -31,6 +31,12 @@ internal spec fn Record.has_reached(self, column: Int, row: Int) -> Bool {
   }
 }
 
+// Whether it has, and this one is stale or is the end of its row.
+internal spec fn Record.is_next(self, column: Int, row: Int) -> Bool {
+  @has_reached(column, row)
+    and (column == @columns() or (column < @columns() and @is_cell_stale(column, row)))
+}
+
 // Whether a window was stale and no longer is, and nothing else has changed.
 internal spec fn Record.has_cleared(self, before: Record, window: Rectangle) -> Bool {
   every y in 0..@height {
