@@ -18,7 +18,7 @@ import ./tile {
 }
 import ./turns
 
-// A bit is set if there's a gap at its pixel's top left corner.
+// A bit is set if there's a gap at its pixel's top left corner, outside a checkerboard.
 pub data Gaps {
   falling: Bitmap,  // It's between the pixels at that corner's top left and bottom right.
   rising: Bitmap,   // It's between the other two.
@@ -74,7 +74,7 @@ internal simd fn Gaps.find(edit self, breaks: Breaks, pixels: [u32], layout: Lay
       Layer { outline, axis: :rows, kind: :breaks },
       tops,
       strip,
-      -1,
+      -2,
       tile_height,
     )
     bitmap.patch_has_layer(
@@ -82,7 +82,7 @@ internal simd fn Gaps.find(edit self, breaks: Breaks, pixels: [u32], layout: Lay
       Layer { outline, axis: :columns, kind: :breaks },
       lefts,
       strip,
-      -1,
+      -2,
       tile_height,
     )
   }
@@ -120,7 +120,7 @@ inline fn fill_strip(
   proved require tops.spans(falling.size),
     lefts.spans(falling.size),
     falling.size == rising.size == scene.words()
-  proved require turns.show_breaks(tops, lefts, scene.seen(), :rows, strip, 0, -1, tile_height)
+  proved require turns.show_breaks(tops, lefts, scene.seen(), :rows, strip, 0, -2, tile_height)
   proved require layout.shows(pixels, scene.picture, tile_height * strip - 1),
     tile_height * strip < layout.height,
     threshold == scene.threshold
@@ -145,12 +145,16 @@ inline fn fill_strip(
   }
 }
 
-// Returns the pixels that have four breaks at their top left corner.
+// Returns the pixels that have four breaks at their top left corner. It leaves out those inside a
+// checkerboard, where no line steps, so that dithering isn't all read twice.
 inline fn crossings(tops: Patch, lefts: Patch) -> Tile {
   proved require tops.spans(1), lefts.spans(1)
   claim are_crossings(result, tops, lefts)
 
-  both(both(tops.center(), tops.offset_by(-1, 0)), both(lefts.center(), lefts.offset_by(0, -1)))
+  level = both(tops.center(), tops.offset_by(-1, 0))
+  upright = both(lefts.center(), lefts.offset_by(0, -1))
+  checkered = both(tops.offset_by(-2, 0), lefts.offset_by(0, -2))
+  each_row(y => level[y] & upright[y] & ~checkered[y])
 }
 
 // Returns those of a tile's corners whose falling pair of pixels differs, and those whose rising

@@ -11,12 +11,20 @@ pub spec fn Layer.has(self, x: Int, y: Int) -> Bool {
   (line, position) = (line_of(@axis, x, y), position_of(@axis, x, y))
   match @kind {
     :breaks => @outline.has_break(@axis, x, y)
-    :falling_gaps => @outline.has_gap(@axis, true, line, position)
-    :rising_gaps => @outline.has_gap(@axis, false, line, position)
+    :falling_gaps =>
+      @outline.has_gap(@axis, true, line, position) and not is_checkered(@outline, x, y)
+    :rising_gaps =>
+      @outline.has_gap(@axis, false, line, position) and not is_checkered(@outline, x, y)
     :straight => @outline.is_straight(@axis, line, position)
     :falling => @outline.is_falling(@axis, line, position)
     :rising => @outline.is_rising(@axis, line, position)
   }
+}
+
+// Whether the breaks from a corner go on for two pixels both up and left, as in a checkerboard. A
+// thin line would bend after one, so a gap there makes no difference.
+pub spec fn is_checkered(outline: Outline, x: Int, y: Int) -> Bool {
+  outline.has_break(:columns, x, y - 2) and outline.has_break(:rows, x - 2, y)
 }
 
 pub spec fn Layer.is_in_tile(self, tile: Tile, strip: Int, word: Int) -> Bool {

@@ -32,7 +32,11 @@ spec fn are_crossings(corners: Tile, tops: Patch, lefts: Patch) -> Bool {
   every y in 0..tile_height {
     every x in 0..tile_width {
       has_pixel(corners, x, y)
-        == (tops.has(x - 1, y) and tops.has(x, y) and lefts.has(x, y - 1) and lefts.has(x, y))
+        == (tops.has(x - 1, y)
+          and tops.has(x, y)
+          and lefts.has(x, y - 1)
+          and lefts.has(x, y)
+          and not (tops.has(x - 2, y) and lefts.has(x, y - 2)))
     }
   }
 }
@@ -40,7 +44,9 @@ spec fn are_crossings(corners: Tile, tops: Patch, lefts: Patch) -> Bool {
 spec fn has_crossings(corners: Tile, outline: Outline, left: Int, top: Int) -> Bool {
   every y in 0..tile_height {
     every x in 0..tile_width {
-      has_pixel(corners, x, y) == outline.corner(:rows, top + y, left + x).is_crossing()
+      has_pixel(corners, x, y)
+        == (outline.corner(:rows, top + y, left + x).is_crossing()
+          and not layers.is_checkered(outline, left + x, top + y))
     }
   }
 }
@@ -95,7 +101,7 @@ proof fn crossings_are_right(
   strip: Int,
   word: Int,
 ) {
-  require turns.show_breaks(tops, lefts, outline, :rows, strip, 0, -1, tile_height)
+  require turns.show_breaks(tops, lefts, outline, :rows, strip, 0, -2, tile_height)
   require 0 <= word < tops.own.size - 2,
     tops.spans(tops.own.size - 2),
     lefts.spans(tops.own.size - 2)
