@@ -101,31 +101,35 @@ The demo draws a dashboard, and prints a picture of it before and after.
     stet build bench/main.stet -o tmp/bench && tmp/bench
     stet build bench/drive.stet -o tmp/drive && tmp/drive
 
-The last times a car's instrument cluster of 1920 by 720 pixels, half of which is a busy street map. These are for one frame and its mask, on one core of a recent x86-64 server:
+The last times a car's instrument cluster of 1920 by 720 pixels, half of which is a busy street map. These are for one frame and its mask, on one core of a recent x86-64 server, and vary by about a tenth from run to run:
 
 | Call | With AVX-512 | With AVX2 |
 |-|-|-|
-| `smooth`, or `smooth_in_bands` of 48 rows | 0.5 ms | 0.9 ms |
-| `smooth_into` | 0.65 ms | 1.1 ms |
-| `smooth_band`, 48 rows at a time | 0.85 ms | 1.4 ms |
+| `smooth`, or `smooth_in_bands` of 48 rows | 0.6 ms | 1.1 ms |
+| `smooth_into` | 0.8 ms | 1.3 ms |
+| `smooth_band`, 48 rows at a time | 1.1 ms | 1.7 ms |
 
-With AVX-512, the demo's simpler dashboard takes 0.1 ms at 800 by 480, 0.35 ms at 1920 by 1080 and 2 ms at 3840 by 2160. The time grows with the area that has stairs, and with the number of long ones. The slowest frame tried is all steep stripes with steps of 7 pixels, and takes 3.4 ms at 1920 by 720. The package starts no threads, since that would allocate.
+With AVX-512, the demo's simpler dashboard takes 0.1 ms at 800 by 480, 0.4 ms at 1920 by 1080 and 2.3 ms at 3840 by 2160. The time grows with the area that has stairs, and with the number of long ones. The slowest frame tried is all thin, steep lines with steps of 7 pixels, and takes 4.8 ms at 1920 by 720. The package starts no threads, since that would allocate.
 
     stet build bench/refresh.stet -o tmp/refresh && tmp/refresh
 
-That times refreshes of the same cluster, including their marks. These are from a slower, shared server than the times above, so each is beside that server's time for `smooth_into` of the same frames:
+That times refreshes of the same cluster, including their marks. Each is beside the time for `smooth_into` of the same frames:
 
 | What's marked | With AVX-512 | With AVX2 |
 |-|-|-|
-| Both needles' old and new boxes, over a still map | 0.57 of 2.5 ms (23%) | 0.93 of 4.2 ms (22%) |
-| The same, with two output buffers in turn | 0.69 of 2.7 ms (26%) | 0.97 of 4.3 ms (23%) |
-| Everything, with the map still | 2.7 of 2.6 ms (103%) | 4.7 of 4.4 ms (107%) |
-| Everything, with the map turning | 3.1 of 2.9 ms (107%) | 5.0 of 4.9 ms (104%) |
+| Both needles' old and new boxes, over a still map | 0.15 of 0.66 ms (23%) | 0.24 of 1.2 ms (20%) |
+| The same, with two output buffers in turn | 0.18 of 0.67 ms (27%) | 0.28 of 1.2 ms (23%) |
+| Everything, with the map still | 0.71 of 0.64 ms (110%) | 1.3 of 1.2 ms (111%) |
+| Everything, with the map turning | 0.84 of 0.73 ms (114%) | 1.3 of 1.2 ms (109%) |
 
-Even a mark of one pixel has about 160 by 160 smoothed again, and each separate window also costs a little for the rest of its rows. So about 30 scattered marks cost as much as the whole cluster. The worst scattering tried took 1.3 times the whole frame's time there, twice at 3840 by 2160, and 60 times at 200,000 by 5. If you have that many, mark the whole frame.
+Even a mark of one pixel has about 160 by 160 smoothed again. So about 30 scattered marks cost as much as the whole cluster. The worst scattering tried took 2.3 times the whole frame's time there, and 2.5 times at 3840 by 2160. If you have that many, mark the whole frame.
+
+    stet build test/wide_frames.stet -o tmp/wide && tmp/wide
+
+A window's time doesn't grow with the frame's width, and nor does a mark's. With AVX-512, a window of 16 by 16 takes 2.5 microseconds whether the frame is 320 or 200,000 wide. At 200,000 by 5, a refresh of 1,000 scattered marks takes 0.6 ms, and one of the whole frame 0.45 ms. Each refresh also looks through its record once, which is one word for every 2,048 by 32 pixels.
 
 ## How it works
-The frame is worked through in strips of 8 rows, and only the last 16 strips of each bitmap are kept. A bitmap is made of tiles of 64 by 8 pixels, so one vector operation answers a question about 512 of them. For a window, only the tiles within 64 pixels of it are scanned.
+The frame is worked through in strips of 8 rows, and only the last 16 strips of each bitmap are kept. A bitmap is made of tiles of 64 by 8 pixels, so one vector operation answers a question about 512 of them. For a window, the tiles within 64 columns of it are taken as a narrower frame, and no step sees the rest.
 
 | File in src/ | Its step |
 |-|-|
@@ -139,7 +143,7 @@ The frame is worked through in strips of 8 rows, and only the last 16 strips of 
 | weights.stet | Gathers a strip's weights, and drops those that the mask rules out. |
 | mixing.stet, color.stet | Mix a row's original colors, 16 pixels at a time. |
 | saved_row.stet | Holds a row's new colors until the next row has read the old ones. |
-| blender.stet | Runs those steps in order, each far enough ahead of the next. |
+| blender.stet | Crops the frame to a window's surroundings, and runs those steps in order, each far enough ahead of the next. |
 | rectangle.stet, record.stet | Find the cells of 32 by 32 pixels that a mark could affect, and gather them into windows. |
 | changes.stet | Compares a window's new rows with the output's, to find the box of what changed. |
 | smoother.stet | Checks each call, and writes the rows out. |
@@ -184,6 +188,7 @@ Of the parts:
 - They don't cover a rectangle that has several colors along its sides, if one of those pixels looks like an outside one that it touches. Its side can be blurred there.
 - A negative width, height or stride isn't refused with an `Error`. It panics in your own code, before the call starts.
 - `smooth_in_bands` is proved for the closures that the package itself gives it, and not for every closure. The order of its bands, and what a failure leaves, are proved for a new Smoother with a mask, and for two closures in proved.stet. One follows the bands' order, and the other fails at any band you like. Nothing is promised of the frame if your closure panics.
+- No proof is about time. That windows and marks are no slower on wide frames is only tested.
 - That one marked rectangle gives one listed rectangle at most is only tested.
 - The proofs are about the source, and trust the compiler and std. The vector instructions that it becomes are only tested, on the processor that runs the tests, with and without AVX-512 (test/vectors.sh).
 - Many checks of indexes and sums are still compiled in, and `stet add` counts them as unproved guards. It's proved that none can fail in a smoother's, a record's or a mask's methods. But `must not panic` goes by those guards, so a file with that line can't call the package. Put `claim never panics` on your own function instead, or use `must only panic explicitly`.
@@ -192,6 +197,7 @@ Of the parts:
 - On generated frames, the calls for whole frames, bands and windows give the pixels of a slow, plain version that shares no code with the package or the model (tests/plain.tests). Parts of the instrument cluster are compared with it too, and the promises above are also tested directly.
 - On a fixed set of edges, lines and discs, smoothing removes over half of the squared error against the shapes' true coverage, and usually over 70%. On generated edges and lines that are at least a pixel thick, at any offset and any angle from 3 to 45 degrees, it removes over a quarter.
 - Every rule of a refresh is checked on generated redrawings (tests/redrawing.tests), and two outputs and their displays follow the cluster's needles for 30 frames (test/needles.stet). Both are also run with a threshold that keeps changing.
+- Windows and marks take at most three times as long in a frame 200,000 wide as in a narrow one (test/wide_frames.stet).
 - Several threads can make the bands of one frame at once, and 4K frames come out the same in place, in a separate buffer, in bands, in windows and by a refresh.
 - A program that imports the package can prove that its own calls of `smooth`, `set_threshold`, `mark` and `refresh` never panic (test/importer.sh). One that makes no such claim has nothing to prove.
 
