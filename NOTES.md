@@ -1,7 +1,7 @@
 # Notes
 
 ## Open questions about the spec
-- **Should a new threshold count as marking the whole frame?** The ticket on thresholds doesn't mention refreshes. A new threshold can change a pixel anywhere, so a refresh can't both give the whole picture (rules 9 and 15) and stay near the marks that I made (rule 11). Here the picture wins, by rule 17, and that one refresh takes about a whole frame's time. Otherwise the parts that I didn't redraw would keep the old threshold until I marked them.
+None.
 
 ## What must always hold
 1. A pixel that I protected never changes, and its color doesn't spread.

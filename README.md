@@ -41,6 +41,8 @@ The mask is always optional. A buffer that's too short, a stride below the width
 
 Smooth a frame only once, and protect its text, since a letter's diagonal looks like any other stair. If your format has an unused channel, keep it the same in every pixel.
 
+Colors with alpha have to be premultiplied, since all four channels are blended alike. Otherwise see-through colors get a dark fringe. Opaque white beside a transparent 0 gives pixels such as 0x60606060, which is a see-through white only if it's premultiplied.
+
 If the closure that you give `smooth_in_bands` fails, it's given no more bands, and the call fails with its failure. But the whole frame is smoothed by then. So send the remaining rows yourself, from the top of the band that failed, and don't smooth the frame again.
 
 Two pixels *look alike* if no channel differs by more than the threshold. A line that's one pixel thick only steps where its two pixels that touch at a corner look alike. The colors on its two sides needn't match. Pixels can't always say what you meant, so that rule has two limits:
@@ -90,7 +92,7 @@ fn send(output: [u32], record: Record) {
 
 - Mark every rectangle where you changed the pixels or their protection, including the place that something moved from. Marks may overlap or leave the frame, and there can be any number of them.
 - Use the same smoother each time, and don't write to the output yourself.
-- A new threshold needs no mark. Each record's next refresh takes the whole frame as marked, and so takes about a whole frame's time. Setting the same threshold again costs nothing.
+- A new threshold needs no mark. Each record's next refresh takes the whole frame as marked, and so takes about a whole frame's time. Setting the same threshold again costs nothing. So don't follow every flicker of a light sensor, and change the threshold only once the light has really changed.
 - Each output buffer needs its own record. With two, make every mark in both. A list says what changed since that same buffer's last refresh, so it suits a display that has a copy of each.
 - The list stays as it is until the next refresh. To make marks while you go through it, loop over `0..record.changes().size`, since a `for` over the list itself would need a copy.
 

@@ -165,6 +165,23 @@ test "a letter with steps of one pixel needs the mask" {
   expect letter.smoothed() != letter and letter.smoothed(mask: mask) == letter
 }
 
+test "premultiplied colors stay premultiplied" (seed: u64) {
+  var rng = random.new(seed), picture = pictures.any_picture(edit rng)
+  for edit color in picture.pixels {
+    alpha = channel(color, 3)
+    color = u32((alpha << 24) + [0, 1, 2].sum(k => (channel(color, k) * alpha / 255) << (8 * k)))
+  }
+
+  for color in picture.smoothed().pixels {
+    expect [0, 1, 2].all(k => channel(color, k) <= channel(color, 3))
+  }
+}
+
+test "opaque white beside a transparent 0 is blended to a premultiplied white" {
+  step = paint(8, 3, (x, y) => if y + Int(x < 4) >= 2 { 0xffff_ffff } else { 0 })
+  expect step.smoothed().at(4, 1) == 0x6060_6060
+}
+
 test "no direction is favored" (seed: u64) {
   var rng = random.new(seed)
   picture = pictures.any_picture(edit rng)
