@@ -38,11 +38,7 @@ internal fn Bitmap.resize(edit self, width: Size) {
 
   pitch = width.ceil_div(tile_width) + 1
   edit tiles = @tiles[..(Int(@wrap) + 1) * pitch + 1]
-  for place in 0..Int(@wrap) + 2 {
-    invariant every done in 0..place { tiles[done * pitch] == blank }
-
-    tiles[place * pitch] = blank
-  }
+  for place in 0..Int(@wrap) + 2 { tiles[place * pitch] = blank }
 
   @pitch = pitch
 }

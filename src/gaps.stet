@@ -98,6 +98,8 @@ internal simd fn Gaps.find(edit self, breaks: Breaks, pixels: [u32], layout: Lay
     edit @rising.strip(strip)[..words],
     breaks.scene,
   )
+
+  // Only this strip of each bitmap has changed, and it's right.
   proof {
     bitmap.strip_was_written(@falling, old @falling, strip)
     bitmap.strip_was_written(@rising, old @rising, strip)
@@ -191,6 +193,8 @@ inline fn compare_at(
     }
 
     (x, y) = (left + group_size * (index % groups_per_word), top + index / groups_per_word)
+
+    // The group's row and the one above are both in the buffer.
     proof {
       group_is_inside(corners, picture, left, top, index)
       unfold layout.shows_row(pixels, picture, y - 1)

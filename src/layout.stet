@@ -92,13 +92,6 @@ pub proof fn part_shows_picture(
     part.stride == layout.stride
   claim offset <= pixels.size
     and part.shows(pixels[offset..], picture.cropped(offset, part.width), top)
-
-  prove layout.shows_row(pixels, picture, layout.height - 1)
-  prove every y in max(top, 0)..part.height {
-    part.shows_row(pixels[offset..], picture.cropped(offset, part.width), y)
-  } by {
-    unfold layout.shows_row(pixels, picture, y)
-  }
 }
 
 pub proof fn pixel_is_in_picture(layout: Layout, pixels: [u32], x: Int, y: Int) {

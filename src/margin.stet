@@ -104,10 +104,6 @@ inline fn Margin.follow(edit self, breaks: Breaks, strip: Size) {
   }
 
   for word in 0..words {
-    invariant @columns.size == old @columns.size
-      and @words == words
-      and @columns[0] == 0
-      and @columns[words + 1] == 0
     invariant every k in 0..words {
       are_followed(@columns[k + 1], scene, if k < word { next } else { strip }, k)
     }

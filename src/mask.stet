@@ -50,8 +50,6 @@ internal fn Mask.next_protected(self, left: Size, y: Size) -> Size {
   claim every x in left..result { not @is_protected(x, y) }
 
   for word in left / tile_width..@columns.ceil_div(tile_width) {
-    invariant every x in left..tile_width * word { not @is_protected(x, y) }
-
     bits = @word(y, word) & bits_between(left - tile_width * word, tile_width)
     if bits != 0 {
       return min(tile_width * word + masks.first_set_bit(bits), @columns)

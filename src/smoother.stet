@@ -159,6 +159,7 @@ pub fn Smoother.smooth_in_bands<E>(
   spec drawn = frame
   var top = 0
   while top < @layout.height {
+    // The bands so far are smoothed, and the rows below them are as they were drawn.
     invariant @is_done_above(top, frame, drawn, protected)
     decreases @layout.height - top
 
@@ -198,7 +199,6 @@ fn Smoother.smooth_rows(
   spec job = @job(drawn, protected, 0, @layout.width)
   for y in top..bottom {
     invariant @is_done_above(y, frame, drawn, protected)
-    invariant every i in 0..min(top * @layout.stride, frame.size) { frame[i] == (old frame)[i] }
 
     // A row is written only once the next has been blended, which is the last that reads it. So
     // every color that's mixed is an original one.

@@ -47,7 +47,6 @@ internal fn StripWeights.move_to(edit self, first: Size, width: Size) {
   claim @is_ready(width) and @offset() == tile_width * first and @tiles.size == old @tiles.size
 
   (@first, @words) = (first, width.ceil_div(tile_width))
-  proof unfold (old self).is_tidy()
 }
 
 // Replaces all of the weights with those of a strip's short ramps. That leaves memory idle, so it

@@ -153,16 +153,6 @@ proof fn groups_are_compared(
             == picture.differs_diagonally(threshold, false, left + x, top + y)
       }
     }
-  } by {
-    k = 4 * y + x / 16
-    prove has_bit(group_in(corners, k / 4, k % 4), x % 16)
-    unfold is_group(
-      (falling[k], rising[k]),
-      picture,
-      threshold,
-      left + group_size * (k % 4),
-      top + k / 4,
-    )
   }
 }
 

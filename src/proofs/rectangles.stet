@@ -294,12 +294,14 @@ proof fn no_ramp_along_fence(
 
   if outline.ramp(axis, line, at, position, edge) == 0 { return }
 
-  unfold outline.ramp(axis, line, at, position, edge)
+  // The tread ends at the corners, if not before.
   unfold outline.is_straight(axis, line + edge, lines.left)
   unfold outline.is_straight(axis, line + edge, lines.right)
   unfold is_fenced_at(outline, axis, lines, line + edge, lines.left)
   unfold is_fenced_at(outline, axis, lines, line + edge, lines.right)
   prove lines.left <= at <= lines.right
+
+  // These four corners decide whether there's a riser.
   unfold is_fenced_at(outline, axis, lines, line - 1, at)
   unfold is_fenced_at(outline, axis, lines, line, at)
   unfold is_fenced_at(outline, axis, lines, line + 1, at)

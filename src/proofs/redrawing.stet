@@ -115,31 +115,6 @@ proof fn same_edges(
           == second.has_gap(axis, true, edge - lines, at - positions)
         and first.has_gap(axis, false, edge, at)
           == second.has_gap(axis, false, edge - lines, at - positions)
-    } by {
-      same_corner(a, b, offset, threshold, axis, x, y, edge, at)
     }
   }
-}
-
-proof fn same_corner(
-  a: Picture,
-  b: Picture,
-  offset: Int,
-  threshold: u8,
-  axis: Axis,
-  x: Int,
-  y: Int,
-  edge: Int,
-  at: Int,
-) {
-  spec (first, second) = (a.outline(threshold), b.outline(threshold))
-  spec (b_edge, b_at) = (edge - line_of(axis, offset, 0), at - position_of(axis, offset, 0))
-
-  require has_same_colors(a, b, offset, x, y)
-  require -max_tread < edge - line_of(axis, x, y) <= max_tread,
-    -max_tread < at - position_of(axis, x, y) <= max_tread
-
-  claim first.corner(axis, edge, at) == second.corner(axis, b_edge, b_at)
-  claim first.has_gap(axis, true, edge, at) == second.has_gap(axis, true, b_edge, b_at)
-  claim first.has_gap(axis, false, edge, at) == second.has_gap(axis, false, b_edge, b_at)
 }

@@ -16,8 +16,6 @@ pub proof fn seen_has_diagonals(scene: Scene, is_falling: Bool, x: Int, y: Int) 
 pub proof fn near_tile_is_scanned(scene: Scene, strip: Int, word: Int) {
   require scene.first - 1 <= strip <= scene.end, 0 <= word < scene.words()
   claim scene.is_scanned(strip, word)
-
-  prove scene.is_followed(tile_width * word, strip)
 }
 
 pub proof fn far_strip_is_empty(scene: Scene, strip: Int) {
