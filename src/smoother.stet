@@ -1,7 +1,6 @@
 // Checks each call, and takes a frame through the blender a row at a time.
 part proofs/smoother
 
-import hint
 import ./blender { Blender, suits }
 import ./changes { bounds_changes }
 import ./layout as layouts { Layout }
@@ -192,9 +191,6 @@ fn Smoother.smooth_rows(
   claim @is_done_above(bottom, frame, drawn, protected)
   claim @has_smoothed(frame, drawn, drawn, protected, 0, bottom)
   claim every i in 0..min(top * @layout.stride, frame.size) { frame[i] == (old frame)[i] }
-
-  // Small frames take about 5% longer if this is inlined.
-  hint.no_inline()
 
   spec job = @job(drawn, protected, 0, @layout.width)
   for y in top..bottom {
