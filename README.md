@@ -126,7 +126,7 @@ That times refreshes of the same cluster, including their marks. Each is beside 
 
 Even a mark of one pixel has about 160 by 160 smoothed again. So about 30 scattered marks cost as much as the whole cluster. The worst scattering tried took 2.3 times the whole frame's time there, and 2.5 times at 3840 by 2160. If you have that many, mark the whole frame.
 
-    stet build test/wide_frames.stet -o tmp/wide && tmp/wide
+    stet build bench/wide_frames.stet -o tmp/wide && tmp/wide
 
 A window's time doesn't grow with the frame's width, and nor does a mark's. With AVX-512, a window of 16 by 16 takes 2.5 microseconds whether the frame is 320 or 200,000 wide. At 200,000 by 5, a refresh of 1,000 scattered marks takes 0.6 ms, and one of the whole frame 0.45 ms. Each refresh also looks through its record once, which is one word for every 2,048 by 32 pixels.
 
@@ -199,7 +199,7 @@ Of the parts:
 - On generated frames, the calls for whole frames, bands and windows give the pixels of a slow, plain version that shares no code with the package or the model (tests/plain.tests). Parts of the instrument cluster are compared with it too, and the promises above are also tested directly.
 - On a fixed set of edges, lines and discs, smoothing removes over half of the squared error against the shapes' true coverage, and usually over 70%. On generated edges and lines that are at least a pixel thick, at any offset and any angle from 3 to 45 degrees, it removes over a quarter.
 - Every rule of a refresh is checked on generated redrawings (tests/redrawing.tests), and two outputs and their displays follow the cluster's needles for 30 frames (test/needles.stet). Both are also run with a threshold that keeps changing.
-- Windows and marks take at most three times as long in a frame 200,000 wide as in a narrow one (test/wide_frames.stet).
+- Generated windows and marks take at most three times as long in a frame 200,000 wide as in a narrow one (test/wide_frames.sh).
 - Several threads can make the bands of one frame at once, and 4K frames come out the same in place, in a separate buffer, in bands, in windows and by a refresh.
 - A program that imports the package can prove that its own calls of `smooth`, `set_threshold`, `mark` and `refresh` never panic (test/importer.sh). One that makes no such claim has nothing to prove.
 
