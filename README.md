@@ -92,7 +92,7 @@ fn send(output: [u32], record: Record) {
 
 - Mark every rectangle where you changed the pixels or their protection, including the place that something moved from. Marks may overlap or leave the frame, and there can be any number of them.
 - Use the same smoother each time, and don't write to the output yourself.
-- A new threshold needs no mark. Each record's next refresh takes the whole frame as marked, and so takes about a whole frame's time. Setting the same threshold again costs nothing. So don't follow every flicker of a light sensor, and change the threshold only once the light has really changed.
+- A new threshold needs no mark. Each record's next refresh takes the whole frame as marked, and so takes about a whole frame's time. So don't follow every flicker of a light sensor, but wait until the light has really changed. Setting the same threshold again costs nothing.
 - Each output buffer needs its own record. With two, make every mark in both. A list says what changed since that same buffer's last refresh, so it suits a display that has a copy of each.
 - The list stays as it is until the next refresh. To make marks while you go through it, loop over `0..record.changes().size`, since a `for` over the list itself would need a copy.
 
@@ -131,7 +131,7 @@ Even a mark of one pixel has about 160 by 160 smoothed again. So about 30 scatte
 A window's time doesn't grow with the frame's width, and nor does a mark's. With AVX-512, a window of 16 by 16 takes 2.5 microseconds whether the frame is 320 or 200,000 wide. At 200,000 by 5, a refresh of 1,000 scattered marks takes 0.6 ms, and one of the whole frame 0.45 ms. Each refresh also looks through its record once, which is one word for every 2,048 by 32 pixels.
 
 ## How it works
-The frame is worked through in strips of 8 rows, and only the last 16 strips of each bitmap are kept. A bitmap is made of tiles of 64 by 8 pixels, so one vector operation answers a question about 512 of them. For a window, the tiles within 64 columns of it are taken as a narrower frame, and no step sees the rest.
+The frame is worked through in strips of 8 rows, and no more than the last 16 strips of each bitmap are kept. A bitmap is made of tiles of 64 by 8 pixels, so one vector operation answers a question about 512 of them. For a window, the tiles within 64 columns of it are taken as a narrower frame, and no step sees the rest.
 
 | File in src/ | Its step |
 |-|-|
