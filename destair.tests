@@ -49,6 +49,18 @@ test "a size that doesn't fit is refused, and nothing is written" {
   expect output == [9, 9, 9, 1, 9, 9, 9]
 }
 
+fn shown(error: Error) -> Text { "{error}" }
+
+test shown {
+  :stride_too_small  => "the stride is less than the width"
+  :frame_too_small   => "the frame's buffer is too small for its rows"
+  :output_too_small  => "the output buffer is too small for its rows"
+  :wrong_mask_size   => "the mask isn't the same size as the frame"
+  :bad_band          => "the band's rows or its height are out of range"
+  :bad_window        => "the window isn't inside the frame"
+  :wrong_record_size => "the record isn't the same size as the frame"
+}
+
 test "a frame with no pixels is accepted" {
   (width, height) = each((0, 0), (0, 5), (5, 0))
   var smoother = Smoother(width, height, stride: width + each(0, 3)), frame = List<u32>()

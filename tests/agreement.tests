@@ -237,3 +237,24 @@ test "a band that fails doesn't spoil the next frame" {
   smoother.smooth(edit frame)
   expect frame == expected
 }
+
+test "a handler that fails with the package's own error doesn't stop the frame being smoothed" {
+  step = pictures.one_step(8)
+  var smoother = Smoother(8, 3), frame = copy step.pixels, tops = List<Int>()
+  expect smoother.smooth_in_bands(edit frame, 1, (top, _) => {
+    tops.push(top)
+    if top == 0 { fail destair.Error.bad_band }
+  }) fails :bad_band
+
+  expect tops == [0] and frame == step.with_rows(1, [200, 200, 175, 125, 75, 25, 0, 0]).pixels
+}
+
+test "a frame with no columns hands over no more bands once the handler fails" {
+  var smoother = Smoother(0, 7), frame = List<u32>(), bands = List<(Int, Int)>()
+  expect smoother.smooth_in_bands(edit frame, 2, (top, pixels) => {
+    bands.push((top, pixels.size))
+    if top == 2 { fail Refused { top } }
+  }) fails Refused { top: 2 }
+
+  expect bands == [(0, 0), (2, 0)]
+}

@@ -12,6 +12,16 @@ pub fn paint(width: Size, height: Size, color_at: fn(Int, Int) -> u32) -> Pictur
   }
 }
 
+// Paints a drawing in which a period is 0, `o` is 100 and `#` is 200.
+pub fn drawing(rows: [Str]) -> Picture {
+  paint(rows[0].size, rows.size, (x, y) => match rows[y][x] {
+    '.' => 0
+    'o' => 100
+    '#' => 200
+    else => panic("a drawing has only three colors")
+  })
+}
+
 pub fn Picture.at(self, x: Int, y: Int) -> u32 { @pixels[y * @width + x] }
 
 pub fn Picture.contains(self, x: Int, y: Int) -> Bool { 0 <= x < @width and 0 <= y < @height }
@@ -20,6 +30,13 @@ pub fn Picture.transposed(self) -> Picture { paint(@height, @width, (x, y) => @a
 
 pub fn Picture.mirrored(self) -> Picture {
   paint(@width, @height, (x, y) => @at(@width - 1 - x, y))
+}
+
+// Replaces as many rows as there are pixels for, from `top` on.
+pub fn Picture.with_rows(self, top: Size, pixels: [u32]) -> Picture {
+  var changed = copy self
+  changed.pixels[top * @width..][..pixels.size].copy_from(pixels)
+  changed
 }
 
 pub fn Picture.smoothed(

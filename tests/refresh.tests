@@ -133,6 +133,35 @@ test "a refresh that's refused keeps the marks and the list" {
   expect screen.output[8..16] == [200, 200, 195, 160, 120, 66, 9, 0]
 }
 
+test "a record can't tell that it's been given another smoother or another output" {
+  var screen = Screen(pictures.one_step(8))
+  _ = screen.refresh()
+  screen.output[0] = 7
+  screen.smoother = Smoother(8, 3)
+  expect screen.refresh() == [] and screen.output[0] == 7
+
+  screen.output = List.filled(8 * 3, u32(9))
+  expect screen.refresh() == [] and screen.output == List.filled(8 * 3, u32(9))
+}
+
+test "each of two outputs lists what changed since its own last refresh" {
+  var a = Screen(pictures.one_step(8)), b = Screen(pictures.one_step(8))
+  _ = (a.refresh(), b.refresh())
+  pixel = Rectangle(4, 1, 1, 1)
+
+  a.fill(pixel, 200)
+  b.fill(pixel, 200)
+  expect a.refresh() == [Rectangle(2, 1, 5, 1)]
+
+  a.fill(pixel, 0)
+  b.fill(pixel, 0)
+  expect b.refresh() == []
+  expect a.refresh() == [Rectangle(2, 1, 5, 1)]
+
+  expected = pictures.one_step(8).with_rows(1, [200, 200, 175, 125, 75, 25, 0, 0]).pixels
+  expect a.output == expected and b.output == expected
+}
+
 test "a frame with no pixels lists nothing, and costs nothing" {
   (width, height) = each((0, 0), (0, 1 << 56), (1 << 56, 0))
   var smoother = Smoother(width, height), record = Record(width, height), output = List<u32>()

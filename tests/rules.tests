@@ -2,7 +2,7 @@
 // mistake.
 import destair { Mask }
 import random
-import ./pictures { Picture, channel, paint }
+import ./pictures { Picture, channel, drawing, paint }
 
 // Returns a pixel's color, and those of its neighbors that aren't protected.
 fn colors_near(picture: Picture, mask: Mask, x: Int, y: Int) -> List<u32> {
@@ -123,6 +123,20 @@ test "bars of one color stay sharp side by side, unless their heights differ by 
   tops = List.filled_by(6, _ => [2, 4, 7, 10, 12][rng.below(5)])
   chart = paint(6 * bar_width, 16, (x, y) => if y >= tops[x / bar_width] { 255 } else { 0 })
   expect chart.smoothed() == chart and chart.transposed().smoothed() == chart.transposed()
+}
+
+test "two bars whose heights differ by one pixel are a stair, unless it's protected" {
+  bars = drawing(["............", "..####......", "..########..", "..########..", "..########.."])
+  expect bars.smoothed() == bars.with_rows(1, [0, 0, 200, 200, 175, 125, 75, 25, 0, 0, 0, 0])
+
+  var mask = Mask(12, 5)
+  mask.protect_rectangle(2, 1, 8, 1)
+  expect bars.smoothed(mask: mask) == bars
+}
+
+test "a pixel that sticks out of an edge is softened" {
+  edge = drawing([".........", "....#....", "#########"])
+  expect edge.smoothed() == edge.with_rows(1, [0, 0, 0, 50, 175, 50, 0, 0, 0])
 }
 
 test "a square stays sharp whatever touches its corner" {

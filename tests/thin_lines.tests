@@ -45,6 +45,19 @@ test "the colors on a thin line's two sides needn't match" {
   ]))
 }
 
+test "a 1-pixel road with a 1-pixel casing stays as it's drawn" {
+  road = pictures.drawing([
+    "............",
+    "oooooo......",
+    "######oooooo",
+    "oooooo######",
+    "......oooooo",
+    "............",
+  ])
+
+  check(road, road)
+}
+
 // Replaces rows 1 and 2 of a frame that's 16 wide.
 fn with_rows(picture: Picture, rows: [u32]) -> Picture {
   paint(16, picture.height, (x, y) => if 1 <= y <= 2 {
