@@ -30,7 +30,7 @@ pub fn Bitmap.new(width: Size, strips: Size) -> Bitmap {
 }
 
 // Changes its width, to no more than it was made with. Its strips then have to be written again.
-internal fn Bitmap.resize(edit self, width: Size) {
+internal fn Bitmap.set_width(edit self, width: Size) {
   proved require @can_hold(width, 1)
   claim never panics
   claim terminates
@@ -163,19 +163,15 @@ inline fn column_of(tile: Tile, x: Int) -> u8 {
 
 // The claims on bitmaps are written in terms of these definitions.
 
-pub spec fn Bitmap.has_room(self, width: Int, strips: Int) -> Bool {
-  @words() == width.ceil_div(tile_width) and @wrap + 1 >= strips
-}
+pub spec fn Bitmap.has_width(self, width: Int) -> Bool { @words() == width.ceil_div(tile_width) }
 
-// Whether it would have room if it were resized.
+// Whether it has the memory for so many strips of this width, whatever width it's set to now.
 pub spec fn Bitmap.can_hold(self, width: Int, strips: Int) -> Bool {
   width.ceil_div(tile_width) < (@tiles.size - 1) / (@wrap + 1) and @wrap + 1 >= strips
 }
 
 pub spec fn Bitmap.is_resized(self, before: Bitmap, width: Int) -> Bool {
-  @words() == width.ceil_div(tile_width)
-    and @wrap == before.wrap
-    and @tiles.size == before.tiles.size
+  @has_width(width) and @wrap == before.wrap and @tiles.size == before.tiles.size
 }
 
 // Whether it has the right tiles in the strips from `first` up to `end`.

@@ -4,7 +4,7 @@
 // strips in between are kept, and their pixels are still in the cache when they're mixed.
 //
 // Only the columns near a window can affect it. So those are taken as a narrower frame, called the
-// part, and the steps that find its weights see nothing else.
+// *crop*, and the steps that find its weights see nothing else.
 part proofs/blender
 
 import ./areas { max_tread }
@@ -26,7 +26,7 @@ import ./turns { Edges }
 import ./weights { StripWeights }
 
 // The band is in the strips from `first` up to `end`, and the weights are those of `current`.
-// They're only right in the columns from `left` up to `right`. The part starts at `offset`.
+// They're only right in the columns from `left` up to `right`. The crop starts at `offset`.
 pub type Blender {
   breaks: Breaks,
   gaps: Gaps,
@@ -40,14 +40,14 @@ pub type Blender {
   left: Size = 0,
   right: Size = 0,
   offset: Size = 0,
-  part: Layout = Layout { width: 0, height: 0, stride: 0 },
+  crop: Layout = Layout { width: 0, height: 0, stride: 0 },
   current: Int = 0,
   ahead: Prefetcher = Prefetcher {},
   whole: ProofOnly<Picture> = proof_only(Picture { width: 0, height: 0, rows: [] }),
 }
 
 pub fn Blender.new(width: Size, height: Size, threshold: u8) -> Blender {
-  claim result.is_ready(width, height) and result.threshold() == threshold
+  claim result.can_hold(width, height) and result.threshold() == threshold
 
   // A frame needs a blank strip above it and another below.
   strips = min(2 * reach, height.ceil_div(tile_height) + 2)
@@ -71,7 +71,7 @@ internal fn Blender.set_threshold(edit self, threshold: u8) { @breaks.threshold 
 // Gets ready to blend a window of a frame. The rows that it's in are called the band.
 internal fn Blender.start(edit self, pixels: [u32], layout: Layout, window: Rectangle) {
   require window.is_inside(layout.width, layout.height), not window.is_empty()
-  proved require @is_ready(layout.width, layout.height), layout.fits(pixels)
+  proved require @can_hold(layout.width, layout.height), layout.fits(pixels)
   claim never panics
   claim terminates
   claim @is_before(layout, window.y, window.bottom()) and @threshold() == (old self).threshold()
@@ -80,11 +80,11 @@ internal fn Blender.start(edit self, pixels: [u32], layout: Layout, window: Rect
   (@first, @end) = (window.y / tile_height, window.bottom().ceil_div(tile_height))
   (@left, @right) = (window.x, window.right())
   @current = @first - 1
-  @crop(layout)
+  @choose_crop(layout)
   @whole = proof_only(layout.picture_in(pixels))
   @breaks.scene = proof_only(
     Scene {
-      picture: @whole.cropped(@offset, @part.width),
+      picture: @whole.cropped(@offset, @crop.width),
       threshold: @breaks.threshold,
       first: @first,
       end: @end,
@@ -94,14 +94,14 @@ internal fn Blender.start(edit self, pixels: [u32], layout: Layout, window: Rect
     (proof_only(@breaks.scene.seen()), proof_only(@breaks.scene.seen()))
   proof {
     layouts.buffer_shows_picture(layout, pixels)
-    layouts.part_shows_picture(layout, @part, pixels, @whole, @offset, 0)
+    layouts.crop_shows_picture(layout, @crop, pixels, @whole, @offset, 0)
   }
 
-  part = pixels[@offset..]
-  @scan_above(part)
+  cropped = pixels[@offset..]
+  @scan_above(cropped)
 
   // Stairs that start above the band may reach into it, so the sweep starts there too.
-  @margin.restart(@part.width)
+  @margin.restart()
   @sweep.restart(max(@first - sweep.lead, 0))
   highest = max(@first - reach, 0)
   proof { margin.starts_beside_band(@margin, @breaks.scene, @end) }
@@ -109,37 +109,38 @@ internal fn Blender.start(edit self, pixels: [u32], layout: Layout, window: Rect
   for strip in highest - reach..@first {
     invariant @is_ahead_of(strip) and @sweep.holds(@columns.outline, strip)
 
-    @look_ahead(part, strip)
+    @look_ahead(cropped, strip)
     proof columns_are_known(self, strip)
     @sweep.skip_strip(@columns, strip)
   }
 }
 
-// Chooses the part, in whole words, and fits each step's memory to it.
-fn Blender.crop(edit self, layout: Layout) {
-  proved require @is_ready(layout.width, layout.height), @left < @right <= layout.width
+// Chooses the crop, in whole words, and fits each step's memory to it.
+fn Blender.choose_crop(edit self, layout: Layout) {
+  proved require @can_hold(layout.width, layout.height), @left < @right <= layout.width
   claim never panics
   claim terminates
-  claim @is_ready(layout.width, layout.height)
+  claim @can_hold(layout.width, layout.height)
     and @is_cropped(layout.width, layout.height)
-    and @part.stride == layout.stride
+    and @crop.stride == layout.stride
   claim @threshold() == (old self).threshold()
 
   first = max(@left - max_tread, 0) / tile_width
   @offset = tile_width * first
   width = min((@right + max_tread).round_up(tile_width), layout.width) - @offset
-  @part = Layout { ..layout, width }
-  @breaks.resize(width)
-  @gaps.resize(width)
-  @rows.resize(width)
-  @columns.resize(width)
+  @crop = Layout { ..layout, width }
+  @breaks.set_width(width)
+  @gaps.set_width(width)
+  @margin.set_width(width)
+  @rows.set_width(width)
+  @columns.set_width(width)
   @weights.move_to(first, width)
 }
 
-// Scans the strips above the band, going up. Here and in the next few, `pixels` are the part's.
+// Scans the strips above the band, going up. Here and in the next few, `pixels` are the crop's.
 inline fn Blender.scan_above(edit self, pixels: [u32]) {
   spec scene = (old self).breaks.scene
-  proved require @is_set_up(), @part.shows(pixels, scene.picture, 0)
+  proved require @is_set_up(), @crop.shows(pixels, scene.picture, 0)
   claim @has_same_band(old self) and @is_set_up() and @current == old @current
   claim @breaks.holds(scene.highest() - 1, @first)
     and @columns.holds(:columns, scene.highest() - 1, scene.highest())
@@ -147,22 +148,22 @@ inline fn Blender.scan_above(edit self, pixels: [u32]) {
   // The strips just outside the ones that matter are made blank.
   highest = max(@first - reach, 0)
   @clear_strip(highest - 1)
-  @margin.restart(@part.width)
+  @margin.restart()
   for strip in reverse highest..@first {
     invariant @breaks.holds(highest - 1, highest)
       and @breaks.holds(strip, @first)
       and @margin.follows(scene, strip - 1)
 
-    @margin.scan(edit @breaks, pixels, @part, strip)
+    @margin.scan(edit @breaks, pixels, @crop, strip)
   }
 }
 
 inline fn Blender.clear_strip(edit self, strip: Int) {
   spec scene = (old self).breaks.scene
   proved require @columns.outline == scene.seen(),
-    @breaks.has_room(scene.picture.width, 1),
-    @gaps.has_room(scene.picture.width, 1),
-    @columns.has_room(scene.picture.width, 1)
+    @breaks.has_width(scene.picture.width),
+    @gaps.has_width(scene.picture.width),
+    @columns.has_width(scene.picture.width)
   proved require strip < scene.highest() or strip >= scene.past_lowest()
   claim @breaks.keeps_all_but(old @breaks, strip) and @breaks.holds(strip, strip + 1)
   claim @gaps.keeps_all_but(old @gaps, strip) and @gaps.holds(scene.seen(), strip, strip + 1)
@@ -180,7 +181,7 @@ fn Blender.look_ahead(edit self, pixels: [u32], strip: Int) {
   spec scene = (old self).breaks.scene
   proved require @is_set_up(), @is_ahead_of(strip), @sweep.holds(@columns.outline, strip)
   proved require scene.highest() - reach <= strip < @end,
-    @part.shows(pixels, scene.picture, tile_height * (strip + reach) - 1)
+    @crop.shows(pixels, scene.picture, tile_height * (strip + reach) - 1)
   claim never panics
   claim terminates
   claim @has_same_band(old self) and @is_set_up() and @current == old @current
@@ -188,7 +189,7 @@ fn Blender.look_ahead(edit self, pixels: [u32], strip: Int) {
   claim if strip >= @first { @rows.holds(:rows, strip, strip + 2) }
 
   @scan_ahead(pixels, strip + reach)
-  strips = @part.height.ceil_div(tile_height)
+  strips = @crop.height.ceil_div(tile_height)
   if max(@first - sweep.lead, 0) <= strip + sweep.lead < min(@end + sweep.lead, strips) {
     proof columns_are_known(self, strip)
     @sweep.find(@columns, strip + sweep.lead)
@@ -207,18 +208,18 @@ fn Blender.look_ahead(edit self, pixels: [u32], strip: Int) {
 inline fn Blender.scan_ahead(edit self, pixels: [u32], strip: Int) {
   spec scene = (old self).breaks.scene
   proved require @is_set_up(), @has_scanned(strip), scene.highest() <= strip < @end + reach
-  proved require @part.shows(pixels, scene.picture, tile_height * strip - 1)
+  proved require @crop.shows(pixels, scene.picture, tile_height * strip - 1)
   claim @has_same_band(old self) and @is_set_up() and @has_scanned(strip + 1)
 
-  past_lowest = min(@end + reach, @part.height.ceil_div(tile_height))
+  past_lowest = min(@end + reach, @crop.height.ceil_div(tile_height))
   if strip < past_lowest {
     if strip >= @end {
-      @margin.scan(edit @breaks, pixels, @part, strip)
+      @margin.scan(edit @breaks, pixels, @crop, strip)
     } else if strip >= @first {
-      @breaks.scan(pixels, @part, strip)
+      @breaks.scan(pixels, @crop, strip)
     }
 
-    @gaps.find(@breaks, pixels, @part, strip)
+    @gaps.find(@breaks, pixels, @crop, strip)
     @columns.find(@breaks, @gaps, :columns, strip)
   } else if strip == past_lowest {
     @clear_strip(strip)
@@ -235,12 +236,12 @@ internal fn Blender.save_row(
   y: Size,
   edit saved: SavedRow,
 ) {
-  proved require @can_blend(pixels, layout, protected, y), saved.has_room(layout.width)
+  proved require @can_blend(pixels, layout, protected, y), saved.has_width(layout.width)
   proved require @has_columns(0, layout.width)
   claim never panics
   claim terminates
   claim @has_same_band(old self) and @has_reached(layout, protected, y)
-  claim saved.has_room(layout.width) and saved.holds(@goal(protected, y))
+  claim saved.has_width(layout.width) and saved.holds(@goal(protected, y))
 
   if y / tile_height > @current { @next_strip(pixels, layout, protected) }
   saved.mix(pixels, layout, @weights, y, edit @ahead, @goal(protected, y))
@@ -290,9 +291,9 @@ fn Blender.next_strip(edit self, pixels: [u32], layout: Layout, protected: read 
   )
 
   @current += 1
-  proof layouts.part_shows_picture(
+  proof layouts.crop_shows_picture(
     layout,
-    @part,
+    @crop,
     pixels,
     @whole,
     @offset,

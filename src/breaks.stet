@@ -27,14 +27,14 @@ internal fn Breaks.new(width: Size, strips: Size, threshold: u8) -> Breaks {
   Breaks { threshold, top: Bitmap(width, strips), left: Bitmap(width, strips) }
 }
 
-internal fn Breaks.resize(edit self, width: Size) {
+internal fn Breaks.set_width(edit self, width: Size) {
   proved require @can_hold(width, 1)
   claim never panics
   claim terminates
   claim @top.is_resized(old @top, width) and @left.is_resized(old @left, width)
 
-  @top.resize(width)
-  @left.resize(width)
+  @top.set_width(width)
+  @left.set_width(width)
 }
 
 pub fn Breaks.clear(edit self, strip: Int) {
@@ -272,16 +272,16 @@ inline fn scan_word(own: [u32], above: [u32], threshold: u8) -> (u64, u64) {
   }
 
   var tops: u64 = 0, lefts: u64 = 0
-  for part in 0..4 {
+  for quarter in 0..4 {
     invariant every k in 0..64 {
-      has_bit(tops, k) == (k < group_size * part and differ(own[k + 1], above[k], threshold))
+      has_bit(tops, k) == (k < group_size * quarter and differ(own[k + 1], above[k], threshold))
     }
 
     invariant every k in 0..64 {
-      has_bit(lefts, k) == (k < group_size * part and differ(own[k + 1], own[k], threshold))
+      has_bit(lefts, k) == (k < group_size * quarter and differ(own[k + 1], own[k], threshold))
     }
 
-    x = group_size * part
+    x = group_size * quarter
     group = group_at(own, x + 1)
     tops |= u64(compare(group, group_at(above, x), threshold)) << x
     lefts |= u64(compare(group, group_at(own, x), threshold)) << x

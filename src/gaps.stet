@@ -32,19 +32,19 @@ internal fn Gaps.new(width: Size, strips: Size) -> Gaps {
   Gaps { falling: Bitmap(width, strips), rising: Bitmap(width, strips) }
 }
 
-internal fn Gaps.resize(edit self, width: Size) {
+internal fn Gaps.set_width(edit self, width: Size) {
   proved require @can_hold(width, 1)
   claim never panics
   claim terminates
   claim @falling.is_resized(old @falling, width) and @rising.is_resized(old @rising, width)
 
-  @falling.resize(width)
-  @rising.resize(width)
+  @falling.set_width(width)
+  @rising.set_width(width)
 }
 
 // Stands in for `find` in a strip that has no breaks.
 internal fn Gaps.clear(edit self, strip: Int, outline: ProofOnly<Outline>) {
-  proved require @has_room(outline.width, 1), layers.is_empty(outline, strip)
+  proved require @has_width(outline.width), layers.is_empty(outline, strip)
   claim never panics
   claim terminates
   claim @keeps_all_but(old self, strip) and @holds(outline, strip, strip + 1)
@@ -61,7 +61,7 @@ internal fn Gaps.clear(edit self, strip: Int, outline: ProofOnly<Outline>) {
 internal simd fn Gaps.find(edit self, breaks: Breaks, pixels: [u32], layout: Layout, strip: Size) {
   spec outline = breaks.scene.seen()
   proved require breaks.can_scan(pixels, layout, strip), breaks.holds(strip - 1, strip + 1)
-  proved require @has_room(layout.width, 1)
+  proved require @has_width(layout.width)
   claim never panics
   claim terminates
   claim @keeps_all_but(old self, strip) and @holds(outline, strip, strip + 1)

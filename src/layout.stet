@@ -78,20 +78,20 @@ pub proof fn buffer_shows_picture(layout: Layout, pixels: [u32]) {
 }
 
 // Some of a frame's columns are a frame too, with the same stride.
-pub proof fn part_shows_picture(
+pub proof fn crop_shows_picture(
   layout: Layout,
-  part: Layout,
+  crop: Layout,
   pixels: [u32],
   picture: Picture,
   offset: Int,
   top: Int,
 ) {
   require layout.shows(pixels, picture, top), top < layout.height, layout.height > 0
-  require 0 <= offset <= layout.width - part.width,
-    part.height == layout.height,
-    part.stride == layout.stride
+  require 0 <= offset <= layout.width - crop.width,
+    crop.height == layout.height,
+    crop.stride == layout.stride
   claim offset <= pixels.size
-    and part.shows(pixels[offset..], picture.cropped(offset, part.width), top)
+    and crop.shows(pixels[offset..], picture.cropped(offset, crop.width), top)
 }
 
 pub proof fn pixel_is_in_picture(layout: Layout, pixels: [u32], x: Int, y: Int) {

@@ -23,16 +23,23 @@ pub fn Margin.new(width: Size) -> Margin {
   Margin { columns: List.filled(width.ceil_div(tile_width) + 2, u64(0)) }
 }
 
-// Starts again at the edge of a band that's so wide.
-internal fn Margin.restart(edit self, width: Size) {
+// Changes its width, to no more than it was made with. It then has to be restarted.
+internal fn Margin.set_width(edit self, width: Size) {
   proved require @can_hold(width)
   claim never panics
-  claim @columns.size == old @columns.size and @has_room(width) and @follows_all()
+  claim @columns.size == old @columns.size and @has_width(width)
 
   words = width.ceil_div(tile_width)
-  @columns[1..words + 1].fill(u64.max_value())
   @columns[words + 1] = 0
   @words = words
+}
+
+// Starts again at the edge of a band.
+internal fn Margin.restart(edit self) {
+  claim never panics
+  claim @columns.size == old @columns.size and @words == old @words and @follows_all()
+
+  @columns[1..@words + 1].fill(u64.max_value())
 }
 
 // Scans the tiles of a strip that matter, and makes the rest blank. It has to be called for each
@@ -86,7 +93,7 @@ inline fn Margin.follow(edit self, breaks: Breaks, strip: Size) {
   spec scene = breaks.scene
   spec next = if strip < scene.first { strip - 1 } else { strip + 1 }
   proved require @follows(scene, strip),
-    breaks.has_room(scene.picture.width, 1),
+    breaks.has_width(scene.picture.width),
     breaks.holds(strip, strip + 1)
   proved require scene.first < scene.end, turns.is_near(strip)
   proved require scene.first - reach <= strip < scene.first

@@ -12,7 +12,7 @@ pub type SavedRow { groups: List<Group>, starts: List<Size>, count: Size }
   claim @count <= @groups.size and @starts.size == @groups.size
 
 pub fn SavedRow.new(width: Size) -> SavedRow {
-  claim result.has_room(width)
+  claim result.has_width(width)
 
   size = width.ceil_div(group_size)
   SavedRow { groups: List.filled(size, [0; group_size]), starts: List.filled(size, 0), count: 0 }
@@ -29,11 +29,11 @@ internal simd fn SavedRow.mix(
   goal: ProofOnly<Goal>,
 ) {
   proved require mixing.can_mix(pixels, layout, strip, y, goal),
-    @has_room(layout.width),
+    @has_width(layout.width),
     goal.is_whole_row()
   claim never panics
   claim terminates
-  claim @has_room(layout.width) and @holds(goal)
+  claim @has_width(layout.width) and @holds(goal)
 
   edit groups = @groups[..]
   edit starts = @starts[..groups.size]
@@ -93,7 +93,7 @@ internal inline fn SavedRow.write_at(
   @write_to(edit frame[layout.start_of(y)..][..layout.width], goal)
 }
 
-pub spec fn SavedRow.has_room(self, width: Int) -> Bool {
+pub spec fn SavedRow.has_width(self, width: Int) -> Bool {
   @groups.size == width.ceil_div(group_size)
 }
 

@@ -46,8 +46,8 @@ pub type Smoother {
   fresh: List<u32>,
 }
   claim @layout.width > 0 or @layout.stride == 0
-  claim @layout.is_empty() or @blender.is_ready(@layout.width, @layout.height)
-  claim @layout.is_empty() or (@current.has_room(@layout.width) and @next.has_room(@layout.width))
+  claim @layout.is_empty() or @blender.can_hold(@layout.width, @layout.height)
+  claim @layout.is_empty() or (@current.has_width(@layout.width) and @next.has_width(@layout.width))
   claim @layout.is_empty() or @fresh.size == @layout.width
   claim every pub method { @layout == old @layout }
   claim every pub method except [set_threshold] { @threshold() == (old self).threshold() }

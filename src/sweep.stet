@@ -33,7 +33,7 @@ const max_width = tile_width << 32
 
 pub fn Sweep.new(width: Size, height: Size) -> Sweep {
   require width <= max_width
-  claim result.has_room(width, height)
+  claim result.can_hold(width, height)
 
   unused = Pending { word: 0, column: 0, riser: 0, before: 0, after: 0 }
   Sweep { pending: List.filled(width * min(most_per_column, height / 4), unused), count: 0 }

@@ -75,11 +75,11 @@ pub inline fn bytes_of(tile: Tile) -> [u8; 64] {
   bytes
 }
 
-// The pixels that a tile has in one group.
-pub spec fn group_in(pixels: Tile, y: Int, part: Int) -> u16 {
-  require 0 <= y < tile_height, 0 <= part < groups_per_word
+// The pixels that a tile has in one group, which is a quarter of one of its rows.
+pub spec fn group_in(pixels: Tile, y: Int, quarter: Int) -> u16 {
+  require 0 <= y < tile_height, 0 <= quarter < groups_per_word
 
-  u16.wrap(pixels[y] >> (group_size * part))
+  u16.wrap(pixels[y] >> (group_size * quarter))
 }
 
 pub inline fn group_bytes(pixels: Tile) -> [u8; 64] {

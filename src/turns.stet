@@ -44,7 +44,7 @@ internal fn Edges.new(width: Size, strips: Size) -> Edges {
   }
 }
 
-internal fn Edges.resize(edit self, width: Size) {
+internal fn Edges.set_width(edit self, width: Size) {
   proved require @can_hold(width, 1)
   claim never panics
   claim terminates
@@ -52,14 +52,14 @@ internal fn Edges.resize(edit self, width: Size) {
     and @falling.is_resized(old @falling, width)
     and @rising.is_resized(old @rising, width)
 
-  @straight.resize(width)
-  @falling.resize(width)
-  @rising.resize(width)
+  @straight.set_width(width)
+  @falling.set_width(width)
+  @rising.set_width(width)
 }
 
 // Stands in for `find` in a strip that has no breaks.
 internal fn Edges.clear(edit self, strip: Int) {
-  proved require @has_room(@outline.width, 1), layers.is_empty(@outline, strip)
+  proved require @has_width(@outline.width), layers.is_empty(@outline, strip)
   claim never panics
   claim terminates
   claim @keeps_all_but(old self, strip)
@@ -79,9 +79,9 @@ internal fn Edges.clear(edit self, strip: Int) {
 // strip below too.
 internal simd fn Edges.find(edit self, breaks: Breaks, gaps: Gaps, axis: Axis, strip: Int) {
   proved require @outline == breaks.scene.seen(), is_near(strip)
-  proved require @has_room(@outline.width, 1), breaks.has_room(@outline.width, 1)
+  proved require @has_width(@outline.width), breaks.has_width(@outline.width)
   proved require breaks.holds(strip - 1, strip + 1 + Int(axis is :rows))
-  proved require gaps.has_room(@outline.width, 1),
+  proved require gaps.has_width(@outline.width),
     gaps.holds(@outline, strip, strip + 1 + Int(axis is :rows))
   claim never panics
   claim terminates
@@ -102,11 +102,11 @@ inline fn Edges.find_with(
   strip: Int,
 ) {
   spec bottom = if axis is :rows { 2 * tile_height } else { tile_height }
-  proved require is_near(strip), @has_room(@outline.width, 1)
-  proved require along.has_room(@outline.width, 1), across.has_room(@outline.width, 1)
+  proved require is_near(strip), @has_width(@outline.width)
+  proved require along.has_width(@outline.width), across.has_width(@outline.width)
   proved require along.holds(@layer(axis, :breaks), strip - 1, strip + bottom / tile_height)
   proved require across.holds(@layer(other(axis), :breaks), strip - 1, strip + bottom / tile_height)
-  proved require gaps.has_room(@outline.width, 1),
+  proved require gaps.has_width(@outline.width),
     gaps.holds(@outline, strip, strip + bottom / tile_height)
   claim never panics
   claim @keeps_all_but(old self, strip) and @holds(axis, strip, strip + 1)

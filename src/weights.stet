@@ -44,7 +44,7 @@ pub fn StripWeights.new(width: Size) -> StripWeights {
 internal fn StripWeights.move_to(edit self, first: Size, width: Size) {
   proved require @can_hold(tile_width * first + width)
   claim never panics
-  claim @is_ready(width) and @offset() == tile_width * first and @tiles.size == old @tiles.size
+  claim @has_width(width) and @offset() == tile_width * first and @tiles.size == old @tiles.size
 
   (@first, @words) = (first, width.ceil_div(tile_width))
 }
@@ -59,19 +59,19 @@ internal simd fn StripWeights.set_short_ramps(
   pixels: [u32],
   edit ahead: Prefetcher,
 ) {
-  proved require @is_ready(rows.outline.width), columns.outline == rows.outline
+  proved require @has_width(rows.outline.width), columns.outline == rows.outline
   proved require short_ramps.has_neighbors(rows, :rows, strip),
     short_ramps.has_neighbors(columns, :columns, strip)
   claim never panics
   claim terminates
-  claim @is_ready(rows.outline.width)
+  claim @has_width(rows.outline.width)
   claim @is_short(rows.outline, strip, :rows) and @is_short(rows.outline, strip, :columns)
 
   words = @words
   (row_edges, column_edges) =
     (Nearby(rows, :rows, strip, words), Nearby(columns, :columns, strip, words))
   for word in 0..words {
-    invariant @is_ready(rows.outline.width)
+    invariant @has_width(rows.outline.width)
     invariant every done in 0..word { are_short(@tiles[done], rows.outline, strip, done) }
 
     (across, down) = (row_edges.at(word), column_edges.at(word))
@@ -165,8 +165,8 @@ inline fn StripWeights.touched_in(self, word: Int) -> Tile {
   proved require 0 <= word < @tiles.size
   claim every y in 0..tile_height { result[y] < 16 }
   claim every y in 0..tile_height {
-    every part in 0..groups_per_word {
-      has_bit(result[y], part) == is_touched(@touched, groups_per_word * word + part, y)
+    every quarter in 0..groups_per_word {
+      has_bit(result[y], quarter) == is_touched(@touched, groups_per_word * word + quarter, y)
     }
   }
 
@@ -200,13 +200,13 @@ inline fn any_in_groups(pixels: Tile) -> [u8; 64] {
 // Adds the long ramps of the stairs that run along a strip's rows.
 internal simd fn StripWeights.add_long_rows(edit self, rows: Edges, strip: Int) {
   spec outline = rows.outline
-  proved require @is_ready(outline.width),
+  proved require @has_width(outline.width),
     short_ramps.has_neighbors(rows, :rows, strip),
     outline.height <= 1 << 56
   proved require @is_short(outline, strip, :rows), @is_short(outline, strip, :columns)
   claim never panics
   claim terminates
-  claim @is_ready(outline.width)
+  claim @has_width(outline.width)
     and @is_whole(outline, strip, :rows)
     and @is_short(outline, strip, :columns)
 
@@ -292,7 +292,7 @@ internal simd fn StripWeights.add_long_columns(
   strip: Int,
 ) {
   spec outline = columns.outline
-  proved require @is_ready(outline.width),
+  proved require @has_width(outline.width),
     @is_whole(outline, strip, :rows),
     @is_short(outline, strip, :columns)
   proved require sweep.holds(outline, strip), can_sweep(columns), turns.is_near(strip)
@@ -301,7 +301,7 @@ internal simd fn StripWeights.add_long_columns(
     sweep.end >= min(strip + lead + 1, outline.height.ceil_div(tile_height))
   claim never panics
   claim terminates
-  claim @is_ready(outline.width)
+  claim @has_width(outline.width)
     and @is_whole(outline, strip, :rows)
     and @is_whole(outline, strip, :columns)
   claim sweep.holds(outline, strip + 1)
@@ -342,10 +342,10 @@ inline fn StripWeights.add_down_column(edit self, stair: Stair, x: Int) {
 }
 
 // Adds to all four weights of one pixel in each row of a tile.
-inline fn add_in_rows(edit groups: Groups, part: Int, pixel: Int, added: Group) {
-  proved require 0 <= part < groups_per_word, 0 <= pixel < group_size
+inline fn add_in_rows(edit groups: Groups, quarter: Int, pixel: Int, added: Group) {
+  proved require 0 <= quarter < groups_per_word, 0 <= pixel < group_size
   claim every index in 0..groups_per_tile {
-    if index % 4 == part {
+    if index % 4 == quarter {
       adds_to_pixel(groups[index], (old groups)[index], pixel, added[index / 4])
     } else {
       groups[index] == (old groups)[index]
@@ -354,14 +354,14 @@ inline fn add_in_rows(edit groups: Groups, part: Int, pixel: Int, added: Group) 
 
   for row in 0..tile_height {
     invariant every index in 0..groups_per_tile {
-      if index % 4 == part and index / 4 < row {
+      if index % 4 == quarter and index / 4 < row {
         adds_to_pixel(groups[index], (old groups)[index], pixel, added[index / 4])
       } else {
         groups[index] == (old groups)[index]
       }
     }
 
-    add_to_pixel(edit groups[groups_per_word * row + part], pixel, added[row])
+    add_to_pixel(edit groups[groups_per_word * row + quarter], pixel, added[row])
   }
 }
 
@@ -380,7 +380,7 @@ internal simd fn StripWeights.leave_out(
   strip: Int,
   outline: ProofOnly<Outline>,
 ) {
-  proved require @is_ready(outline.width),
+  proved require @has_width(outline.width),
     @is_whole(outline, strip, :rows),
     @is_whole(outline, strip, :columns)
   proved require 0 < outline.width <= protected.width() - @offset(),
@@ -388,7 +388,7 @@ internal simd fn StripWeights.leave_out(
     0 <= tile_height * strip < outline.height
   claim never panics
   claim terminates
-  claim @is_ready(outline.width) and @has_shares(outline, protected, strip)
+  claim @has_width(outline.width) and @has_shares(outline, protected, strip)
 
   words = @words
   surroundings = mask.surroundings(protected, strip, @first, words)
@@ -497,19 +497,19 @@ inline fn close_group(weights: Weights, closed: [Tile; 4], index: Int) -> Weight
   require 0 <= index < groups_per_tile
   claim is_group_closed(result, weights, closed, index)
 
-  (row, part) = (index / groups_per_word, index % groups_per_word)
+  (row, quarter) = (index / groups_per_word, index % groups_per_word)
   var kept = color.group_of(weights)
   for side in 0..4 {
     invariant every k in 0..64 {
       channel(kept[k / 4], k % 4)
-        == if k % 4 < side and has_pixel(closed[k % 4], group_size * part + k / 4, row) {
+        == if k % 4 < side and has_pixel(closed[k % 4], group_size * quarter + k / 4, row) {
           0
         } else {
           weights[k]
         }
     }
 
-    kept = close_side(kept, u16.wrap(closed[side][row] >> (group_size * part)), side)
+    kept = close_side(kept, u16.wrap(closed[side][row] >> (group_size * quarter)), side)
   }
 
   color.bytes_of(kept)

@@ -68,7 +68,7 @@ pub proof fn patch_has_layer(
 
 // A blank strip is right if the layer's outline has no breaks there.
 pub proof fn blank_strip_has_layer(bitmap: Bitmap, layer: Layer, strip: Int) {
-  require bitmap.is_blank(strip), bitmap.has_room(layer.outline.width, 1)
+  require bitmap.is_blank(strip), bitmap.has_width(layer.outline.width)
   require layers.is_empty(layer.outline, strip)
   claim bitmap.holds(layer, strip, strip + 1)
 }

@@ -13,37 +13,38 @@ pub spec fn Blender.window_width(self) -> Int { @right - @left }
 spec fn ring_size(height: Int) -> Int { min(2 * reach, height.ceil_div(tile_height) + 2) }
 
 // This is all that a call needs of the one before it.
-pub spec fn Blender.is_ready(self, width: Int, height: Int) -> Bool {
+pub spec fn Blender.can_hold(self, width: Int, height: Int) -> Bool {
   @breaks.can_hold(width, ring_size(height))
     and @gaps.can_hold(width, min(reach, ring_size(height)))
     and @columns.can_hold(width, ring_size(height))
     and @rows.can_hold(width, 2)
     and @margin.can_hold(width)
-    and @sweep.has_room(width, height)
+    and @sweep.can_hold(width, height)
     and @weights.can_hold(width)
 }
 
-// Whether the part has all of a frame's columns that matter to the window, and each step fits it.
+// Whether the crop has all of a frame's columns that matter to the window, and each step fits it.
 spec fn Blender.is_cropped(self, width: Int, height: Int) -> Bool {
   @left < @right <= width
     and @offset <= max(@left - max_tread, 0)
-    and min(@right + max_tread, width) <= @offset + @part.width <= width
-    and @part.height == height
-    and @breaks.has_room(@part.width, 1)
-    and @gaps.has_room(@part.width, 1)
-    and @columns.has_room(@part.width, 1)
-    and @rows.has_room(@part.width, 1)
-    and @sweep.has_room(@part.width, height)
-    and @weights.is_ready(@part.width)
+    and min(@right + max_tread, width) <= @offset + @crop.width <= width
+    and @crop.height == height
+    and @breaks.has_width(@crop.width)
+    and @gaps.has_width(@crop.width)
+    and @margin.has_width(@crop.width)
+    and @columns.has_width(@crop.width)
+    and @rows.has_width(@crop.width)
+    and @sweep.can_hold(@crop.width, height)
+    and @weights.has_width(@crop.width)
     and @weights.offset() == @offset
 }
 
 // Whether all of its steps are working on the same band.
 spec fn Blender.is_set_up(self) -> Bool {
   scene = @breaks.scene
-  @is_ready(@whole.width, @whole.height)
+  @can_hold(@whole.width, @whole.height)
     and @is_cropped(@whole.width, @whole.height)
-    and scene.picture == @whole.cropped(@offset, @part.width)
+    and scene.picture == @whole.cropped(@offset, @crop.width)
     and scene.threshold == @breaks.threshold
     and scene.first == @first
     and scene.end == @end
@@ -56,7 +57,7 @@ pub spec fn Blender.has_same_band(self, before: Blender) -> Bool {
   @breaks.scene == before.breaks.scene
     and @whole == before.whole
     and @offset == before.offset
-    and @part == before.part
+    and @crop == before.crop
     and @threshold() == before.threshold()
     and @first == before.first
     and @end == before.end
@@ -87,7 +88,7 @@ spec fn Blender.is_between_strips(self, layout: Layout) -> Bool {
   @is_set_up()
     and @whole.width == layout.width
     and @whole.height == layout.height
-    and @part.stride == layout.stride
+    and @crop.stride == layout.stride
     and @first - 1 <= @current < @end
     and @is_ahead_of(@current + 1)
     and @sweep.holds(@columns.outline, @current + 1)
@@ -171,7 +172,7 @@ proof fn band_has_its_shares(blender: Blender, protected: read Mask?) {
     y = tile_height * strip + row
     scenes.band_has_its_weights(scene, x - blender.offset, y, side)
     scenes.cropping_keeps_weights(
-      blender.whole, blender.offset, blender.part.width, scene.threshold, x, y, side,
+      blender.whole, blender.offset, blender.crop.width, scene.threshold, x, y, side,
     )
   }
 }

@@ -1,8 +1,8 @@
 // What the bitmaps of breaks hold.
 part of breaks
 
-pub spec fn Breaks.has_room(self, width: Int, strips: Int) -> Bool {
-  @top.has_room(width, strips) and @left.has_room(width, strips)
+pub spec fn Breaks.has_width(self, width: Int) -> Bool {
+  @top.has_width(width) and @left.has_width(width)
 }
 
 pub spec fn Breaks.can_hold(self, width: Int, strips: Int) -> Bool {
@@ -24,7 +24,7 @@ pub spec fn Breaks.holds(self, first: Int, end: Int) -> Bool {
 
 // A strip is compared with the row above it too.
 pub spec fn Breaks.can_scan(self, pixels: [u32], layout: Layout, strip: Int) -> Bool {
-  @has_room(layout.width, 1)
+  @has_width(layout.width)
     and @threshold == @scene.threshold
     and tile_height * strip < layout.height
     and layout.shows(pixels, @scene.picture, tile_height * strip - 1)
@@ -126,7 +126,7 @@ proof fn trimmed_word_is_right(
 
 // A strip is right once the scene's tiles have been scanned, if the rest are blank.
 pub proof fn holds_strip(breaks: Breaks, strip: Int) {
-  require breaks.has_room(breaks.scene.picture.width, 1)
+  require breaks.has_width(breaks.scene.picture.width)
   require every word in 0..breaks.top.words() {
     if breaks.scene.is_scanned(strip, word) {
       breaks.has_scanned(strip, word)
@@ -162,8 +162,7 @@ pub proof fn holds_strip(breaks: Breaks, strip: Int) {
 }
 
 pub proof fn blank_strip_is_held(breaks: Breaks, strip: Int) {
-  require breaks.has_room(breaks.scene.picture.width, 1),
-    layers.is_empty(breaks.scene.seen(), strip)
+  require breaks.has_width(breaks.scene.picture.width), layers.is_empty(breaks.scene.seen(), strip)
   require breaks.top.is_blank(strip), breaks.left.is_blank(strip)
   claim breaks.holds(strip, strip + 1)
 

@@ -1,8 +1,8 @@
 // What the bitmaps of gaps hold.
 part of gaps
 
-pub spec fn Gaps.has_room(self, width: Int, strips: Int) -> Bool {
-  @falling.has_room(width, strips) and @rising.has_room(width, strips)
+pub spec fn Gaps.has_width(self, width: Int) -> Bool {
+  @falling.has_width(width) and @rising.has_width(width)
 }
 
 pub spec fn Gaps.can_hold(self, width: Int, strips: Int) -> Bool {

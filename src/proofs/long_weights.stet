@@ -60,7 +60,7 @@ spec fn StripWeights.is_gathering(
   axis: Axis,
   visited: Risers,
 ) -> Bool {
-  @is_ready(outline.width)
+  @has_width(outline.width)
     and start.is_light()
     and @has_gathered(start, outline, strip, axis, visited)
 }
@@ -180,7 +180,7 @@ proof fn gathering_starts(
   axis: Axis,
   visited: Risers,
 ) {
-  require weights.is_ready(outline.width),
+  require weights.has_width(outline.width),
     identical(visited, Risers()),
     weights.is_short(outline, strip, :columns)
   require if axis is :rows {

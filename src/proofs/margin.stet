@@ -1,7 +1,7 @@
 // Which columns a Margin follows.
 part of margin
 
-pub spec fn Margin.has_room(self, width: Int) -> Bool { @words == width.ceil_div(tile_width) }
+pub spec fn Margin.has_width(self, width: Int) -> Bool { @words == width.ceil_div(tile_width) }
 
 pub spec fn Margin.can_hold(self, width: Int) -> Bool {
   @columns.size >= width.ceil_div(tile_width) + 2
@@ -13,7 +13,7 @@ pub spec fn Margin.follows_all(self) -> Bool {
 
 // Whether it's ready to scan a strip.
 pub spec fn Margin.follows(self, scene: Scene, strip: Int) -> Bool {
-  @has_room(scene.picture.width)
+  @has_width(scene.picture.width)
     and every word in 0..@words { are_followed(@columns[word + 1], scene, strip, word) }
 }
 
@@ -31,7 +31,7 @@ spec fn carries_through(lefts: Patch, tops: Patch, x: Int, bottom: Int) -> Bool 
 
 pub proof fn starts_beside_band(margin: Margin, scene: Scene, strip: Int) {
   require margin.follows_all(),
-    margin.has_room(scene.picture.width),
+    margin.has_width(scene.picture.width),
     scene.first - 1 <= strip <= scene.end
   claim margin.follows(scene, strip)
 }

@@ -47,7 +47,7 @@ pub spec fn StripWeights.has_shares_between(
 }
 
 pub proof fn unmasked_strip_has_shares(weights: StripWeights, outline: Outline, strip: Int) {
-  require weights.is_ready(outline.width),
+  require weights.has_width(outline.width),
     weights.is_whole(outline, strip, :rows),
     weights.is_whole(outline, strip, :columns)
   claim weights.has_shares(outline, none, strip)
@@ -135,9 +135,9 @@ proof fn closed_groups_are_empty(
   require every side in 0..4 { is_within(own, closed[side]) }
   require is_marked_in(before, touched)
   require every y in 0..tile_height {
-    every part in 0..groups_per_word {
-      has_bit(groups[y], part)
-        == (has_bit(touched[y], part) and u16.wrap(~own[y] >> (group_size * part)) != 0)
+    every quarter in 0..groups_per_word {
+      has_bit(groups[y], quarter)
+        == (has_bit(touched[y], quarter) and u16.wrap(~own[y] >> (group_size * quarter)) != 0)
     }
   }
 
@@ -160,7 +160,7 @@ proof fn strip_has_shares(
   protected: Mask,
   strip: Int,
 ) {
-  require weights.is_ready(outline.width), before.is_ready(outline.width)
+  require weights.has_width(outline.width), before.has_width(outline.width)
   require before.is_whole(outline, strip, :rows), before.is_whole(outline, strip, :columns)
   require weights.offset() + outline.width <= protected.width(),
     protected.height() == outline.height

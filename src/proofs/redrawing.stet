@@ -57,20 +57,20 @@ pub proof fn cropping_keeps_weights(
   y: Int,
   side: Int,
 ) {
-  spec part = picture.cropped(offset, width)
+  spec crop = picture.cropped(offset, width)
 
   require 0 <= x < picture.width, 0 <= side < 4
   require 0 <= offset <= max(x - max_tread, 0),
     min(x + max_tread + 1, picture.width) <= offset + width <= picture.width
 
   claim picture.outline(threshold).side_weight(x, y, side)
-    == part.outline(threshold).side_weight(x - offset, y, side)
+    == crop.outline(threshold).side_weight(x - offset, y, side)
 
   axis = model.axis_of(side)
-  same_edges(picture, part, offset, threshold, axis, x, y)
+  same_edges(picture, crop, offset, threshold, axis, x, y)
   same_weight(
     picture.outline(threshold),
-    part.outline(threshold),
+    crop.outline(threshold),
     offset,
     axis,
     line_of(axis, x, y),

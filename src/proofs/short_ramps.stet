@@ -30,7 +30,7 @@ pub spec fn short_ramp(
 
 // Whether the edges of a strip are known, and those of the strips that its ramps can come from.
 pub spec fn has_neighbors(edges: Edges, axis: Axis, strip: Int) -> Bool {
-  edges.has_room(edges.outline.width, 1)
+  edges.has_width(edges.outline.width)
     and turns.is_near(strip)
     and edges.holds(axis, strip - Int(axis is :columns), strip + 2)
 }

@@ -73,7 +73,7 @@ pub spec fn can_measure(
   before: Int,
   after: Int,
 ) -> Bool {
-  edges.has_room(edges.outline.width, 1)
+  edges.has_width(edges.outline.width)
     and edges.outline.is_riser(axis, line, at)
     and edges.outline.height <= 1 << 56
     and if axis is :rows {

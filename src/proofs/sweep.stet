@@ -1,14 +1,14 @@
 // Why the sweep has each long stair once, for as long as it matters.
 part of sweep
 
-pub spec fn Sweep.has_room(self, width: Int, height: Int) -> Bool {
+pub spec fn Sweep.can_hold(self, width: Int, height: Int) -> Bool {
   width <= max_width
     and height <= 1 << 56
     and @pending.size >= width * min(most_per_column, height / 4)
 }
 
 pub spec fn can_sweep(edges: Edges) -> Bool {
-  edges.has_room(edges.outline.width, 1)
+  edges.has_width(edges.outline.width)
     and edges.outline.width <= max_width
     and edges.outline.height <= 1 << 56
 }
@@ -17,7 +17,7 @@ spec fn Sweep.waiting(self) -> [Pending] { @pending[..min(@count, @pending.size)
 
 // Whether it's ready to visit a strip, with each stair that it has taken on and not yet passed.
 pub spec fn Sweep.holds(self, outline: Outline, strip: Int) -> Bool {
-  @has_room(outline.width, outline.height)
+  @can_hold(outline.width, outline.height)
     and @first <= @end
     and are_right(@waiting(), outline, strip, @end)
     and has_all(@waiting(), outline, strip, @first, @end)
@@ -81,7 +81,7 @@ spec fn has_all(all: [Pending], outline: Outline, strip: Int, first: Int, end: I
 }
 
 pub proof fn empty_sweep_holds(sweep: Sweep, outline: Outline, strip: Int) {
-  require sweep.has_room(outline.width, outline.height), sweep.is_empty(), sweep.first == sweep.end
+  require sweep.can_hold(outline.width, outline.height), sweep.is_empty(), sweep.first == sweep.end
   claim sweep.holds(outline, strip)
 }
 

@@ -1,10 +1,8 @@
 // What the bitmaps of edges hold.
 part of turns
 
-pub spec fn Edges.has_room(self, width: Int, strips: Int) -> Bool {
-  @straight.has_room(width, strips)
-    and @falling.has_room(width, strips)
-    and @rising.has_room(width, strips)
+pub spec fn Edges.has_width(self, width: Int) -> Bool {
+  @straight.has_width(width) and @falling.has_width(width) and @rising.has_width(width)
 }
 
 pub spec fn Edges.can_hold(self, width: Int, strips: Int) -> Bool {

@@ -3,7 +3,7 @@ part of weights
 
 type Groups = [Weights; groups_per_tile]
 
-pub spec fn StripWeights.is_ready(self, width: Int) -> Bool {
+pub spec fn StripWeights.has_width(self, width: Int) -> Bool {
   @words == width.ceil_div(tile_width) and @is_tidy()
 }
 
@@ -151,8 +151,8 @@ spec fn is_within(part: Tile, whole: Tile) -> Bool {
 
 spec fn are_groups_with(groups: Tile, pixels: Tile) -> Bool {
   every y in 0..tile_height {
-    groups[y] < 16 and every part in 0..groups_per_word {
-      has_bit(groups[y], part) == (group_in(pixels, y, part) != 0)
+    groups[y] < 16 and every quarter in 0..groups_per_word {
+      has_bit(groups[y], quarter) == (group_in(pixels, y, quarter) != 0)
     }
   }
 }
