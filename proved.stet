@@ -5,11 +5,13 @@ part proved_redrawing, src/proofs/rectangles
 import ./destair { Record, Smoother }
 import ./src/blender { suits }
 import ./src/color { channel }
+import ./src/job as jobs { Job, from_corner, like_frame }
 import ./src/layout as layouts { Layout }
 import ./src/mask { Mask }
 import ./src/model { Picture, beside_x, beside_y, differ, protects }
 import ./src/rectangle as rectangles
 import ./src/scene
+import ./src/smoother as smoothers
 
 type Area = rectangles.Rectangle
 
@@ -62,6 +64,12 @@ pub fn pixel_of_band(
 
   smoother.smooth_band(frame, top, bottom, edit band, protected)
   at = (y - top) * layout.stride + x
+  proof {
+    window = layout.rows(top, bottom)
+    job = Job { picture: layout.picture_in(frame), threshold, protected }
+    jobs.window_has_pixel(job, band, frame, from_corner(window, layout.stride), window, x, y)
+  }
+
   band[at]
 }
 
@@ -151,6 +159,11 @@ pub fn stop_at_row(
 
     if row < top + band_height { fail Band { top, pixels } }
   }, protected) catch Band(band) {
+    proof {
+      job = Job { picture: layout.picture_in(old frame), threshold, protected }
+      unfold job.has_window(frame, old frame, like_frame(layout), layout.whole()) 2
+    }
+
     return band
   }
 

@@ -127,7 +127,8 @@ pub fn refresh_keeps_up(
       layout.picture_in(output).at(x, y) == b.smoothed(threshold, protected, x, y)
     }
   } by {
-    layouts.pixel_has_place(layout, output, x, y)
+    job = Job { picture: b, threshold, protected }
+    smoothers.due_pixel_is_smoothed(job, layout, output, old output, record, marked, x, y)
     if not marked.is_due(threshold, x, y) {
       unmarked_pixel_stays(threshold, marks, a, was_protected, b, protected, x, y)
     }

@@ -1,4 +1,5 @@
 import ./model { Picture }
+import ./rectangle { Rectangle }
 
 // Where a frame's rows are in its buffer. The stride is the number of pixels from the start of one
 // row to the start of the next.
@@ -13,6 +14,13 @@ pub fn Layout.fits(self, pixels: [u32]) -> Bool {
 }
 
 pub inline fn Layout.start_of(self, y: Int) -> Int { y * @stride }
+
+// Returns the window that's the rows from `top` up to `bottom`.
+pub inline fn Layout.rows(self, top: Size, bottom: Size) -> Rectangle {
+  Rectangle(0, top, @width, bottom - top)
+}
+
+pub inline fn Layout.whole(self) -> Rectangle { @rows(0, @height) }
 
 // Returns the rows from `top` up to `bottom`, without the padding after the last.
 pub fn Layout.band(self, pixels: [u32], top: Size, bottom: Size) -> [u32] {

@@ -2,10 +2,12 @@
 part proofs/mixing
 
 import ./color { Group, Neighbors, Weights, channel, group_at, group_size }
+import ./job { Job }
 import ./layout { Layout, copy_available }
 import ./mask { Mask }
 import ./model { Picture }
 import ./prefetcher { Prefetcher }
+import ./rectangle { Rectangle }
 import ./tile { done_up_to, tile_height }
 import ./weights { StripWeights }
 

@@ -81,6 +81,11 @@ pub spec fn Rectangle.contains(self, x: Int, y: Int) -> Bool {
   @x <= x < @x + @width and @y <= y < @y + @height
 }
 
+// Its rows that are above row y.
+internal spec fn Rectangle.above(self, y: Int) -> Rectangle {
+  Rectangle { ..self, height: max(min(y - @y, @height), 0) }
+}
+
 // Whether it has a pixel in a frame of this size that's within a distance of (x, y), both across
 // and down.
 pub spec fn Rectangle.is_near(

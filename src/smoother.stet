@@ -3,9 +3,9 @@ part proofs/smoother
 
 import ./blender { Blender, suits }
 import ./changes { bounds_changes }
+import ./job as jobs { Job, from_corner, like_frame }
 import ./layout as layouts { Layout }
 import ./mask { Mask }
-import ./mixing { Goal }
 import ./record as records { Record }
 import ./rectangle { Rectangle }
 import ./saved_row { SavedRow }
@@ -115,7 +115,7 @@ pub fn Smoother.smooth(edit self, edit frame: [u32], protected: read Mask? = non
   }
 
   claim if succeeds {
-    @has_smoothed(frame, old frame, old frame, protected, 0, @layout.height)
+    @job(old frame, protected).has_window(frame, old frame, like_frame(@layout), @layout.whole())
   }
 
   @smooth_in_bands(edit frame, max(@layout.height, 1), (_, _) => {}, protected)
@@ -141,10 +141,9 @@ pub fn Smoother.smooth_in_bands<E>(
 
   // The frame is never left half done, even if `finished` fails.
   claim if is_valid {
-    @has_smoothed(frame, old frame, old frame, protected, 0, @layout.height)
+    @job(old frame, protected).has_window(frame, old frame, like_frame(@layout), @layout.whole())
   }
 
-  proof nothing_is_written(self, frame, frame, protected, 0)
   @check(frame, protected)
   if band_height < 1 { fail Error.bad_band }
   if @layout.is_empty() {
@@ -153,7 +152,7 @@ pub fn Smoother.smooth_in_bands<E>(
   }
 
   proof layouts.buffer_shows_picture(@layout, frame)
-  @blender.start(frame, @layout, Rectangle(0, 0, @layout.width, @layout.height))
+  @blender.start(frame, @layout, @layout.whole())
   @blender.save_row(frame, @layout, protected, 0, edit @current)
   spec drawn = frame
   var top = 0
@@ -189,27 +188,32 @@ fn Smoother.smooth_rows(
   claim terminates
   claim @layout == old @layout and @threshold() == (old self).threshold()
   claim @is_done_above(bottom, frame, drawn, protected)
-  claim @has_smoothed(frame, drawn, drawn, protected, 0, bottom)
   claim every i in 0..min(top * @layout.stride, frame.size) { frame[i] == (old frame)[i] }
 
-  spec job = @job(drawn, protected, 0, @layout.width)
+  spec job = @job(drawn, protected)
   for y in top..bottom {
     invariant @is_done_above(y, frame, drawn, protected)
 
     // A row is written only once the next has been blended, which is the last that reads it. So
     // every color that's mixed is an original one.
-    proof later_rows_are_original(@layout, job, frame, drawn, y)
+    proof jobs.later_rows_are_original(job, @layout, frame, drawn, y)
     if y + 1 < @layout.height {
       @blender.save_row(frame, @layout, protected, y + 1, edit @next)
     }
 
     spec before = frame
     @current.write_at(edit frame, @layout, y, @blender.goal(protected, y))
-    proof one_more_row(@layout, job, frame, before, drawn, 0, y)
+    proof jobs.one_more_row(
+      job,
+      @blender.goal(protected, y),
+      frame,
+      before,
+      drawn,
+      like_frame(@layout),
+      @layout.whole(),
+    )
     swap(edit @current, edit @next)
   }
-
-  proof rows_are_smoothed(self, frame, drawn, drawn, protected, 0, bottom)
 }
 
 // Writes the smoothed frame to `output`, which has the same stride.
@@ -230,7 +234,7 @@ pub fn Smoother.smooth_into(
   }
 
   claim if succeeds {
-    @has_smoothed(output, old output, frame, protected, 0, @layout.height)
+    @job(frame, protected).has_window(output, old output, like_frame(@layout), @layout.whole())
   }
 
   @smooth_band(frame, 0, @layout.height, edit output, protected)
@@ -261,15 +265,16 @@ pub fn Smoother.smooth_band(
   }
 
   claim if succeeds {
-    @has_smoothed(output, old output, frame, protected, top, bottom)
+    window = @layout.rows(top, bottom)
+    @job(frame, protected)
+      .has_window(output, old output, from_corner(window, @layout.stride), window)
   }
 
   @check(frame, protected)
   if not (0 <= top <= bottom <= @layout.height) { fail :bad_band }
   band = Layout { ..@layout, height: bottom - top }
   if not band.fits(output) { fail :output_too_small }
-  window = Rectangle(0, top, @layout.width, bottom - top)
-  @write_window(frame, window, edit output, band, protected)
+  @write_window(frame, @layout.rows(top, bottom), edit output, band, protected)
 }
 
 // Writes one rectangle of the smoothed frame to the start of `output`, whose stride is the window's
@@ -300,7 +305,7 @@ pub fn Smoother.smooth_window(
   }
 
   claim if succeeds {
-    @has_window(output, old output, row_step, frame, protected, window)
+    @job(frame, protected).has_window(output, old output, from_corner(window, row_step), window)
   }
 
   @check(frame, protected)
@@ -350,9 +355,10 @@ pub fn Smoother.refresh(
 
   claim record.has_same_size(old record)
   claim if succeeds {
-    @has_refreshed(output, old output, frame, protected, old record) and record.is_up_to_date()
+    has_refreshed(@job(frame, protected), @layout, output, old output, record, old record)
   }
 
+  claim if succeeds { record.is_up_to_date() }
   claim if succeeds { record.last_threshold() == @threshold() }
   claim if succeeds { record.lists_only_due(old record, @threshold()) }
   claim if succeeds and (old record).is_unused() { record.lists_whole_frame() }
@@ -370,9 +376,7 @@ pub fn Smoother.refresh(
 
   record.use_threshold(@threshold())
   if record.start_refresh() {
-    whole = Rectangle(0, 0, @layout.width, @layout.height)
-    @write_window(frame, whole, edit output, @layout, protected)
-    proof whole_frame_is_refreshed(self, output, old output, frame, protected, old record)
+    @write_window(frame, @layout.whole(), edit output, @layout, protected)
     return
   }
 
@@ -394,10 +398,11 @@ fn Smoother.update_stale(
   claim never panics
   claim terminates
   claim @layout == old @layout and @threshold() == (old self).threshold()
-  claim @has_refreshed(output, old output, frame, protected, old record) and record.is_up_to_date()
+  claim has_refreshed(@job(frame, protected), @layout, output, old output, record, old record)
+  claim record.is_up_to_date()
   claim record.is_listing(old record, @layout.picture_in(old output), @layout.picture_in(output))
 
-  spec (job, shown) = (@job(frame, protected, 0, @layout.width), @layout.picture_in(output))
+  spec (job, shown) = (@job(frame, protected), @layout.picture_in(output))
   proof records.listing_starts(record, record, shown)
   if @layout.is_empty() { return }
 
@@ -412,7 +417,7 @@ fn Smoother.update_stale(
 
       // The windows so far are smoothed, and all that they changed is listed.
       invariant record.is_listing(old record, shown, @layout.picture_in(output))
-      invariant has_cleared(@layout, job, output, old output, record, old record)
+      invariant has_refreshed(job, @layout, output, old output, record, old record)
       decreases record.columns() - column
 
       spec (last, before) = (record, output)
@@ -430,14 +435,12 @@ fn Smoother.update_stale(
           @layout.picture_in(before),
           @layout.picture_in(output),
         )
-        one_more_window(@layout, job, output, before, old output, record, last, old record, window)
+        one_more_window(job, @layout, output, before, old output, record, last, old record, window)
       }
 
       column = record.next_stale(column + 1, row)
     }
   }
-
-  proof all_is_refreshed(self, output, old output, frame, protected, record, old record)
 }
 
 // Smooths a window into its own place in `output`. Returns the smallest rectangle that holds every
@@ -454,19 +457,13 @@ fn Smoother.update_window(
   claim never panics
   claim terminates
   claim @layout == old @layout and @threshold() == (old self).threshold()
-  claim has_area(
-    @layout,
-    @job(frame, protected, window.x, window.right()),
-    output,
-    old output,
-    window,
-  )
+  claim @job(frame, protected).has_window(output, old output, like_frame(@layout), window)
   claim result.is_within(window)
   claim bounds_changes(result, @layout.picture_in(old output), @layout.picture_in(output))
 
   proof layouts.buffer_shows_picture(@layout, frame)
   @blender.start(frame, @layout, window)
-  spec (job, started) = (@job(frame, protected, window.x, window.right()), @blender)
+  spec (job, started) = (@job(frame, protected), @blender)
   var changed = Rectangle(0, 0, 0, 0)
   for y in window.y..window.bottom() {
     invariant if y == window.y {
@@ -476,19 +473,24 @@ fn Smoother.update_window(
     }
 
     // The rows so far are smoothed, and `changed` is the box of what that changed.
-    invariant changed.is_within(Rectangle { ..window, height: y - window.y })
+    invariant changed.is_within(window.above(y))
     invariant bounds_changes(changed, @layout.picture_in(old output), @layout.picture_in(output))
-    invariant has_area(@layout, job, output, old output, Rectangle {
-      ..window,
-      height: y - window.y,
-    })
+    invariant job.has_window(output, old output, like_frame(@layout), window.above(y))
 
-    spec (before, last_row) = (output, @fresh)
+    spec before = output
     @blender.write_row(frame, @layout, protected, y, edit @fresh)
     in_row = changes.update_row(@fresh[..window.width], edit output, @layout, window.x, y)
     so_far = changed.joined(in_row)
     proof {
-      area_grows(@layout, job, output, before, old output, @fresh, last_row, window, y)
+      jobs.one_more_row(
+        job,
+        @blender.goal(protected, y),
+        output,
+        before,
+        old output,
+        like_frame(@layout),
+        window,
+      )
       changes.changes_add_up(
         changed,
         in_row,
@@ -521,14 +523,15 @@ fn Smoother.write_window(
   claim never panics
   claim terminates
   claim @layout == old @layout and @threshold() == (old self).threshold()
-  claim @has_window(output, old output, target.stride, frame, protected, window)
+  claim @job(frame, protected)
+    .has_window(output, old output, from_corner(window, target.stride), window)
 
   if window.is_empty() { return }
 
   proof layouts.buffer_shows_picture(@layout, frame)
   @blender.start(frame, @layout, window)
   (top, bottom) = (window.y, window.bottom())
-  spec (job, started) = (@job(frame, protected, window.x, window.right()), @blender)
+  spec (job, started) = (@job(frame, protected), @blender)
   for y in top..bottom {
     invariant if y == top {
       @blender.is_before(@layout, top, bottom)
@@ -536,15 +539,26 @@ fn Smoother.write_window(
       @blender.has_reached(@layout, protected, y - 1)
     }
 
-    invariant has_rows(target, job, output, old output, top, y)
+    invariant job.has_window(
+      output,
+      old output,
+      from_corner(window, target.stride),
+      window.above(y),
+    )
 
     spec before = output
     start = target.start_of(y - top)
     @blender.write_row(frame, @layout, protected, y, edit output[start..])
-    proof one_more_row(target, job, output, before, old output, top, y)
+    proof jobs.one_more_row(
+      job,
+      @blender.goal(protected, y),
+      output,
+      before,
+      old output,
+      from_corner(window, target.stride),
+      window,
+    )
   }
-
-  proof window_is_smoothed(self, output, old output, target, frame, protected, window)
 }
 
 fn Smoother.check(self, frame: [u32], protected: read Mask?) fails Error {
@@ -576,74 +590,26 @@ spec fn Smoother.holds(self, buffer: [u32], rows: Int) -> Bool {
   rows == 0 or @layout.width == 0 or (rows - 1) * @layout.stride + @layout.width <= buffer.size
 }
 
-// Whether `output` starts with the smoothed frame's rows from `top` up to `bottom`, and is
-// otherwise as it was before. Only the frame's pixels go into a Picture, and none of its padding.
-spec fn Smoother.has_smoothed(
-  self,
-  output: [u32],
-  before: [u32],
-  frame: [u32],
-  protected: read Mask?,
-  top: Int,
-  bottom: Int,
-) -> Bool {
-  opaque
-
-  (picture, stride) = (@layout.picture_in(frame), @layout.stride)
-  output.size == before.size and every i in 0..output.size {
-    output[i]
-      == if stride > 0 and i % stride < @layout.width and top + i / stride < bottom {
-        picture.smoothed(@threshold(), protected, i % stride, top + i / stride)
-      } else {
-        before[i]
-      }
-  }
+spec fn Smoother.job(self, frame: [u32], protected: read Mask?) -> Job {
+  Job { picture: @layout.picture_in(frame), threshold: @threshold(), protected }
 }
 
-// Whether `output` starts with a window of the smoothed frame, and is otherwise as it was before.
-spec fn Smoother.has_window(
-  self,
+// Whether `output` has the smoothed pixels that were due in the record `start`, and aren't stale
+// any more.
+spec fn has_refreshed(
+  job: Job,
+  layout: Layout,
   output: [u32],
   before: [u32],
-  stride: Int,
-  frame: [u32],
-  protected: read Mask?,
-  window: Rectangle,
-) -> Bool {
-  opaque
-
-  picture = @layout.picture_in(frame)
-  output.size == before.size and every i in 0..output.size {
-    output[i]
-      == if stride > 0 and i % stride < window.width and i / stride < window.height {
-        picture.smoothed(@threshold(), protected, window.x + i % stride, window.y + i / stride)
-      } else {
-        before[i]
-      }
-  }
-}
-
-// Whether `output` has the smoothed frame's pixels where a record had them due, and is otherwise as
-// it was before.
-spec fn Smoother.has_refreshed(
-  self,
-  output: [u32],
-  before: [u32],
-  frame: [u32],
-  protected: read Mask?,
   record: Record,
+  start: Record,
 ) -> Bool {
-  opaque
-
-  (picture, stride) = (@layout.picture_in(frame), @layout.stride)
-  output.size == before.size and every i in 0..output.size {
-    output[i]
-      == if stride > 0 and record.is_due(@threshold(), i % stride, i / stride) {
-        picture.smoothed(@threshold(), protected, i % stride, i / stride)
-      } else {
-        before[i]
-      }
-  }
+  job.has_smoothed(
+    output,
+    before,
+    like_frame(layout),
+    (x, y) => start.is_due(job.threshold, x, y) and not record.is_stale(x, y),
+  )
 }
 
 // Whether a band is some rows of a frame that has been smoothed as far as the last of them.
@@ -659,5 +625,6 @@ spec fn Smoother.is_final(
   (start, end) = (top * @layout.stride, (bottom - 1) * @layout.stride + @layout.width)
   0 <= start <= end <= frame.size
     and band == frame[start..end]
-    and @has_smoothed(frame, drawn, drawn, protected, 0, bottom)
+    and @job(drawn, protected)
+      .has_window(frame, drawn, like_frame(@layout), @layout.whole().above(bottom))
 }

@@ -13,6 +13,15 @@ pub spec data Goal {
 
 pub spec fn Goal.is_whole_row(self) -> Bool { @left == 0 and @right == @picture.width }
 
+pub spec fn Goal.is_row_of(self, job: Job, window: Rectangle) -> Bool {
+  @picture == job.picture
+    and @threshold == job.threshold
+    and identical(@protected, job.protected)
+    and @left == window.x
+    and @right == window.x + window.width
+    and window.y <= @y < window.y + window.height
+}
+
 pub spec fn Goal.color(self, x: Int) -> u32 { @picture.smoothed(@threshold, @protected, x, @y) }
 
 pub spec fn can_mix(
