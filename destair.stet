@@ -9,6 +9,7 @@ pub module
 import ./src/mask
 import ./src/record
 import ./src/rectangle
+import ./src/refusals
 import ./src/smoother
 
 // Holds the working memory for frames of one size, and smooths them.
@@ -24,6 +25,6 @@ pub type Rectangle = rectangle.Rectangle
 pub type Record = record.Record
 
 // Why a call was refused. It then changes nothing.
-pub type Error = smoother.Error
+pub type Error = refusals.Error
 
 pub const default_threshold: u8 = smoother.default_threshold

@@ -8,33 +8,10 @@ import ./layout as layouts { Layout }
 import ./mask { Mask }
 import ./record as records { Record }
 import ./rectangle { Rectangle }
+import ./refusals { Error, accepts, can_hold, check_frame, is_at_fault }
 import ./saved_row { SavedRow }
 
 pub const default_threshold: u8 = 16
-
-// Why a call was refused. It then changes nothing.
-pub type Error =
-  | stride_too_small
-  | frame_too_small
-  | output_too_small
-  | wrong_mask_size
-  | bad_band
-  | bad_window
-  | wrong_record_size
-
-Error is Shown {
-  fn text(self) -> Text {
-    match self {
-      :stride_too_small => "the stride is less than the width"
-      :frame_too_small => "the frame's buffer is too small for its rows"
-      :output_too_small => "the output buffer is too small for its rows"
-      :wrong_mask_size => "the mask isn't the same size as the frame"
-      :bad_band => "the band's rows or its height are out of range"
-      :bad_window => "the window isn't inside the frame"
-      :wrong_record_size => "the record isn't the same size as the frame"
-    }
-  }
-}
 
 // Holds the working memory for frames of one size. Only the threshold carries over from one call to
 // the next. `fresh` holds a row's new colors while a refresh compares them with the output's.
@@ -109,9 +86,9 @@ pub fn Smoother.smooth(edit self, edit frame: [u32], protected: read Mask? = non
   claim never allocates
   claim never panics
   claim terminates
-  claim fails == not @accepts(old frame, protected)
+  claim fails == not accepts(@layout, old frame, protected)
   claim if fails error {
-    frame == old frame and @is_at_fault(error, old frame, protected)
+    frame == old frame and is_at_fault(error, @layout, old frame, protected)
   }
 
   claim if succeeds {
@@ -131,12 +108,12 @@ pub fn Smoother.smooth_in_bands<E>(
   finished: fn(Int, [u32]) fails E,
   protected: read Mask? = none,
 ) fails Error | E {
-  spec is_valid = band_height >= 1 and (old self).accepts(old frame, protected)
+  spec is_valid = band_height >= 1 and accepts(old @layout, old frame, protected)
   claim never panics
   claim terminates
   claim if is_valid { never fails Error } else { fails Error and frame == old frame }
   claim if fails Error(error) {
-    @is_at_fault(error, old frame, protected) or (error is :bad_band and band_height < 1)
+    is_at_fault(error, @layout, old frame, protected) or (error is :bad_band and band_height < 1)
   }
 
   // The frame is never left half done, even if `finished` fails.
@@ -144,7 +121,7 @@ pub fn Smoother.smooth_in_bands<E>(
     @job(old frame, protected).has_window(frame, old frame, like_frame(@layout), @layout.whole())
   }
 
-  @check(frame, protected)
+  check_frame(@layout, frame, protected)
   if band_height < 1 { fail Error.bad_band }
   if @layout.is_empty() {
     for top in 0..@layout.height by band_height { finished(top, []) }
@@ -164,7 +141,7 @@ pub fn Smoother.smooth_in_bands<E>(
     bottom = top + min(band_height, @layout.height - top)
     @smooth_rows(edit frame, top, bottom, protected, proof_only(drawn))
     band = @layout.band(frame, top, bottom)
-    holds(proof_only(@is_final(band, top, bottom, frame, old frame, protected)))
+    claim_here(proof_only(@is_final(band, top, bottom, frame, old frame, protected)))
     finished(top, band) catch failure {
       @smooth_rows(edit frame, bottom, @layout.height, protected, proof_only(drawn))
       fail failure
@@ -226,11 +203,12 @@ pub fn Smoother.smooth_into(
   claim never allocates
   claim never panics
   claim terminates
-  claim fails == not (@accepts(frame, protected) and @holds(old output, @layout.height))
+  claim fails
+    == not (accepts(@layout, frame, protected) and can_hold(old output, @layout, @layout.height))
   claim if fails { output == old output }
   claim if fails error {
-    @is_at_fault(error, frame, protected)
-      or (error is :output_too_small and not @holds(output, @layout.height))
+    is_at_fault(error, @layout, frame, protected)
+      or (error is :output_too_small and not can_hold(output, @layout, @layout.height))
   }
 
   claim if succeeds {
@@ -254,14 +232,14 @@ pub fn Smoother.smooth_band(
   claim never panics
   claim terminates
   claim succeeds
-    == (@accepts(frame, protected)
+    == (accepts(@layout, frame, protected)
       and 0 <= top <= bottom <= @layout.height
-      and @holds(old output, bottom - top))
+      and can_hold(old output, @layout, bottom - top))
   claim if fails { output == old output }
   claim if fails error {
-    @is_at_fault(error, frame, protected)
+    is_at_fault(error, @layout, frame, protected)
       or (error is :bad_band and not (0 <= top <= bottom <= @layout.height))
-      or (error is :output_too_small and not @holds(output, bottom - top))
+      or (error is :output_too_small and not can_hold(output, @layout, bottom - top))
   }
 
   claim if succeeds {
@@ -270,7 +248,7 @@ pub fn Smoother.smooth_band(
       .has_window(output, old output, from_corner(window, @layout.stride), window)
   }
 
-  @check(frame, protected)
+  check_frame(@layout, frame, protected)
   if not (0 <= top <= bottom <= @layout.height) { fail :bad_band }
   band = Layout { ..@layout, height: bottom - top }
   if not band.fits(output) { fail :output_too_small }
@@ -295,10 +273,10 @@ pub fn Smoother.smooth_window(
   claim never panics
   claim terminates
   claim succeeds
-    == (@accepts(frame, protected) and is_inside and row_step >= window.width and has_room)
+    == (accepts(@layout, frame, protected) and is_inside and row_step >= window.width and has_room)
   claim if fails { output == old output }
   claim if fails error {
-    @is_at_fault(error, frame, protected)
+    is_at_fault(error, @layout, frame, protected)
       or (error is :bad_window and not is_inside)
       or (error is :stride_too_small and row_step < window.width)
       or (error is :output_too_small and not has_room)
@@ -308,7 +286,7 @@ pub fn Smoother.smooth_window(
     @job(frame, protected).has_window(output, old output, from_corner(window, row_step), window)
   }
 
-  @check(frame, protected)
+  check_frame(@layout, frame, protected)
   if not window.is_inside(@layout.width, @layout.height) { fail :bad_window }
   if (stride else window.width) < window.width { fail :stride_too_small }
   target = Layout { width: window.width, height: window.height, stride: stride else window.width }
@@ -345,11 +323,14 @@ pub fn Smoother.refresh(
   claim never allocates
   claim never panics
   claim terminates
-  claim succeeds == (@accepts(frame, protected) and @holds(old output, @layout.height) and has_size)
+  claim succeeds
+    == (accepts(@layout, frame, protected)
+      and can_hold(old output, @layout, @layout.height)
+      and has_size)
   claim if fails { output == old output and identical(record, old record) }
   claim if fails error {
-    @is_at_fault(error, frame, protected)
-      or (error is :output_too_small and not @holds(output, @layout.height))
+    is_at_fault(error, @layout, frame, protected)
+      or (error is :output_too_small and not can_hold(output, @layout, @layout.height))
       or (error is :wrong_record_size and not has_size)
   }
 
@@ -370,7 +351,7 @@ pub fn Smoother.refresh(
     )
   }
 
-  @check(frame, protected)
+  check_frame(@layout, frame, protected)
   if not @layout.fits(output) { fail :output_too_small }
   if record.width != @layout.width or record.height != @layout.height { fail :wrong_record_size }
 
@@ -391,7 +372,7 @@ fn Smoother.update_stale(
   edit record: Record,
   protected: read Mask?,
 ) {
-  proved require @accepts(frame, protected), @layout.fits(output)
+  proved require accepts(@layout, frame, protected), @layout.fits(output)
   proved require record.width == @layout.width, record.height == @layout.height
   proved require not record.is_unused(), record.changes().is_empty()
   proved require record.last_threshold() == @threshold()
@@ -452,7 +433,7 @@ fn Smoother.update_window(
   edit output: [u32],
   protected: read Mask?,
 ) -> Rectangle {
-  proved require @accepts(frame, protected), @layout.fits(output)
+  proved require accepts(@layout, frame, protected), @layout.fits(output)
   proved require window.is_inside(@layout.width, @layout.height), not window.is_empty()
   claim never panics
   claim terminates
@@ -516,7 +497,7 @@ fn Smoother.write_window(
   target: Layout,
   protected: read Mask?,
 ) {
-  proved require @accepts(frame, protected), window.is_inside(@layout.width, @layout.height)
+  proved require accepts(@layout, frame, protected), window.is_inside(@layout.width, @layout.height)
   proved require target.width == window.width,
     target.height == window.height,
     target.is_empty() or target.fits(output)
@@ -561,34 +542,12 @@ fn Smoother.write_window(
   }
 }
 
-fn Smoother.check(self, frame: [u32], protected: read Mask?) fails Error {
-  if not @layout.fits(frame) { fail :frame_too_small }
-  if protected is some(given)
-      and (given.width() != @layout.width or given.height() != @layout.height) {
-    fail :wrong_mask_size
-  }
-}
-
 // Makes a claim partway through a function, and does nothing.
-inline fn holds(fact: ProofOnly<Bool>) {
+inline fn claim_here(fact: ProofOnly<Bool>) {
   proved require fact
 }
 
 // The claims above are written in terms of these definitions, which are never compiled.
-
-spec fn Smoother.accepts(self, frame: [u32], protected: read Mask?) -> Bool {
-  @holds(frame, @layout.height) and suits(protected, @layout)
-}
-
-// Whether an error names something that really is wrong with a frame or its mask.
-spec fn Smoother.is_at_fault(self, error: Error, frame: [u32], protected: read Mask?) -> Bool {
-  (error is :frame_too_small and not @holds(frame, @layout.height))
-    or (error is :wrong_mask_size and not suits(protected, @layout))
-}
-
-spec fn Smoother.holds(self, buffer: [u32], rows: Int) -> Bool {
-  rows == 0 or @layout.width == 0 or (rows - 1) * @layout.stride + @layout.width <= buffer.size
-}
 
 spec fn Smoother.job(self, frame: [u32], protected: read Mask?) -> Job {
   Job { picture: @layout.picture_in(frame), threshold: @threshold(), protected }
