@@ -10,6 +10,7 @@ part proofs/blender
 import ./areas { max_tread }
 import ./breaks { Breaks }
 import ./gaps { Gaps }
+import ./job { Job }
 import ./layout as layouts { Layout }
 import ./margin { Margin }
 import ./mask { Mask }
@@ -75,7 +76,7 @@ internal fn Blender.start(edit self, pixels: [u32], layout: Layout, window: Rect
   claim never panics
   claim terminates
   claim @is_before(layout, window.y, window.bottom()) and @threshold() == (old self).threshold()
-  claim @picture() == layout.picture_in(pixels) and @has_columns(window.x, window.right())
+  claim @is_started_on(pixels, layout, window)
 
   (@first, @end) = (window.y / tile_height, window.bottom().ceil_div(tile_height))
   (@left, @right) = (window.x, window.right())

@@ -120,16 +120,3 @@ pub proof fn window_has_pixel(
 
   place_is_in_row(i, placement.stride, row, column, 1)
 }
-
-// Smoothing in place hasn't yet touched the rows from `top` on.
-pub proof fn later_rows_are_original(
-  job: Job,
-  layout: Layout,
-  frame: [u32],
-  drawn: [u32],
-  top: Int,
-) {
-  require job.has_window(frame, drawn, like_frame(layout), layout.whole().above(top))
-  require layout.shows(drawn, job.picture, 0), top >= 0
-  claim layout.shows(frame, job.picture, top)
-}

@@ -3,28 +3,22 @@ part proofs/smoother
 
 import ./blender { Blender, suits }
 import ./changes { bounds_changes }
+import ./in_place { InPlace }
 import ./job as jobs { Job, from_corner, like_frame }
 import ./layout as layouts { Layout }
 import ./mask { Mask }
 import ./record as records { Record }
 import ./rectangle { Rectangle }
 import ./refusals { Error, accepts, can_hold, check_frame, is_at_fault }
-import ./saved_row { SavedRow }
 
 pub const default_threshold: u8 = 16
 
 // Holds the working memory for frames of one size. Only the threshold carries over from one call to
 // the next. `fresh` holds a row's new colors while a refresh compares them with the output's.
-pub type Smoother {
-  layout: Layout,
-  blender: Blender,
-  current: SavedRow,
-  next: SavedRow,
-  fresh: List<u32>,
-}
+pub type Smoother { layout: Layout, blender: Blender, in_place: InPlace, fresh: List<u32> }
   claim @layout.width > 0 or @layout.stride == 0
   claim @layout.is_empty() or @blender.can_hold(@layout.width, @layout.height)
-  claim @layout.is_empty() or (@current.has_width(@layout.width) and @next.has_width(@layout.width))
+  claim @layout.is_empty() or @in_place.has_width(@layout.width)
   claim @layout.is_empty() or @fresh.size == @layout.width
   claim every pub method { @layout == old @layout }
   claim every pub method except [set_threshold] { @threshold() == (old self).threshold() }
@@ -55,8 +49,7 @@ pub fn Smoother.new(
   Smoother {
     layout: Layout { width, height, stride: row_step },
     blender: Blender(columns, height, threshold),
-    current: SavedRow(columns),
-    next: SavedRow(columns),
+    in_place: InPlace(columns),
     fresh: List.filled(columns, u32(0)),
   }
 }
@@ -128,68 +121,40 @@ pub fn Smoother.smooth_in_bands<E>(
     return
   }
 
-  proof layouts.buffer_shows_picture(@layout, frame)
-  @blender.start(frame, @layout, @layout.whole())
-  @blender.save_row(frame, @layout, protected, 0, edit @current)
+  @in_place.start(edit @blender, frame, @layout, protected)
   spec drawn = frame
   var top = 0
   while top < @layout.height {
     // The bands so far are smoothed, and the rows below them are as they were drawn.
-    invariant @is_done_above(top, frame, drawn, protected)
+    invariant @in_place.is_done_above(top, @blender, frame, drawn, @layout, protected)
     decreases @layout.height - top
 
     bottom = top + min(band_height, @layout.height - top)
-    @smooth_rows(edit frame, top, bottom, protected, proof_only(drawn))
+    @in_place.smooth_rows(
+      edit @blender,
+      edit frame,
+      @layout,
+      protected,
+      top,
+      bottom,
+      proof_only(drawn),
+    )
     band = @layout.band(frame, top, bottom)
     claim_here(proof_only(@is_final(band, top, bottom, frame, old frame, protected)))
     finished(top, band) catch failure {
-      @smooth_rows(edit frame, bottom, @layout.height, protected, proof_only(drawn))
+      @in_place.smooth_rows(
+        edit @blender,
+        edit frame,
+        @layout,
+        protected,
+        bottom,
+        @layout.height,
+        proof_only(drawn),
+      )
       fail failure
     }
 
     top = bottom
-  }
-}
-
-// Carries on smoothing a frame in place, with the rows from `top` up to `bottom`.
-fn Smoother.smooth_rows(
-  edit self,
-  edit frame: [u32],
-  top: Size,
-  bottom: Size,
-  protected: read Mask?,
-  drawn: ProofOnly<List<u32>>,
-) {
-  proved require @is_done_above(top, frame, drawn, protected), top <= bottom <= @layout.height
-  claim never panics
-  claim terminates
-  claim @layout == old @layout and @threshold() == (old self).threshold()
-  claim @is_done_above(bottom, frame, drawn, protected)
-  claim every i in 0..min(top * @layout.stride, frame.size) { frame[i] == (old frame)[i] }
-
-  spec job = @job(drawn, protected)
-  for y in top..bottom {
-    invariant @is_done_above(y, frame, drawn, protected)
-
-    // A row is written only once the next has been blended, which is the last that reads it. So
-    // every color that's mixed is an original one.
-    proof jobs.later_rows_are_original(job, @layout, frame, drawn, y)
-    if y + 1 < @layout.height {
-      @blender.save_row(frame, @layout, protected, y + 1, edit @next)
-    }
-
-    spec before = frame
-    @current.write_at(edit frame, @layout, y, @blender.goal(protected, y))
-    proof jobs.one_more_row(
-      job,
-      @blender.goal(protected, y),
-      frame,
-      before,
-      drawn,
-      like_frame(@layout),
-      @layout.whole(),
-    )
-    swap(edit @current, edit @next)
   }
 }
 

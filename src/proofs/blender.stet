@@ -1,8 +1,19 @@
 // How far each step has got, and which strips it still holds.
 part of blender
 
-// The picture that it was last started on.
-pub spec fn Blender.picture(self) -> Picture { @whole }
+// Whether its last `start` was on this window of this frame.
+pub spec fn Blender.is_started_on(self, pixels: [u32], layout: Layout, window: Rectangle) -> Bool {
+  not window.is_empty()
+    and @whole == layout.picture_in(pixels)
+    and layout.shows(pixels, @whole, 0)
+    and @has_columns(window.x, window.x + window.width)
+    and @covers(window.y + window.height - 1)
+}
+
+// What it's doing with that frame.
+pub spec fn Blender.job(self, protected: read Mask?) -> Job {
+  Job { picture: @whole, threshold: @threshold(), protected }
+}
 
 pub spec fn Blender.has_columns(self, left: Int, right: Int) -> Bool {
   @left == left and @right == right
@@ -124,7 +135,7 @@ pub spec fn Blender.can_blend(
   y < layout.height
     and @covers(y)
     and suits(protected, layout)
-    and layout.shows(pixels, @picture(), y - 1)
+    and layout.shows(pixels, @whole, y - 1)
     and (@is_before(layout, y, y + 1) or @has_reached(layout, protected, y - 1))
 }
 

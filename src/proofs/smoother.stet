@@ -1,27 +1,6 @@
 // Why writing a row at a time smooths a buffer, and leaves the rest of it alone.
 part of smoother
 
-// Whether a frame has been smoothed in place down to row y, whose new colors are saved.
-spec fn Smoother.is_done_above(
-  self,
-  y: Int,
-  frame: [u32],
-  drawn: [u32],
-  protected: read Mask?,
-) -> Bool {
-  job = @job(drawn, protected)
-  0 <= y <= @layout.height
-    and not @layout.is_empty()
-    and suits(protected, @layout)
-    and @layout.shows(drawn, job.picture, 0)
-    and job.has_window(frame, drawn, like_frame(@layout), @layout.whole().above(y))
-    and @blender.picture() == job.picture
-    and @blender.has_columns(0, @layout.width)
-    and @blender.covers(@layout.height - 1)
-    and @blender.has_reached(@layout, protected, min(y, @layout.height - 1))
-    and (y == @layout.height or @current.holds(@blender.goal(protected, y)))
-}
-
 proof fn one_more_window(
   job: Job,
   layout: Layout,
