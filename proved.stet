@@ -10,8 +10,8 @@ import ./src/layout as layouts { Layout }
 import ./src/mask { Mask }
 import ./src/model { Picture, beside_x, beside_y, differ, protects }
 import ./src/rectangle as rectangles
+import ./src/refresher
 import ./src/scene
-import ./src/smoother as smoothers
 
 type Area = rectangles.Rectangle
 

@@ -128,7 +128,7 @@ pub fn refresh_keeps_up(
     }
   } by {
     job = Job { picture: b, threshold, protected }
-    smoothers.due_pixel_is_smoothed(job, layout, output, old output, record, marked, x, y)
+    refresher.due_pixel_is_smoothed(job, layout, output, old output, record, marked, x, y)
     if not marked.is_due(threshold, x, y) {
       unmarked_pixel_stays(threshold, marks, a, was_protected, b, protected, x, y)
     }

@@ -53,7 +53,7 @@ internal fn InPlace.smooth_rows(
   claim @is_done_above(bottom, blender, frame, drawn, layout, protected)
   claim every i in 0..min(top * layout.stride, frame.size) { frame[i] == (old frame)[i] }
 
-  spec job = blender.job(protected)
+  spec job = blender.job(drawn, layout, protected)
   for y in top..bottom {
     invariant @is_done_above(y, blender, frame, drawn, layout, protected)
 
@@ -85,7 +85,7 @@ pub spec fn InPlace.is_done_above(
   layout: Layout,
   protected: read Mask?,
 ) -> Bool {
-  job = blender.job(protected)
+  job = blender.job(drawn, layout, protected)
   0 <= y <= layout.height
     and @has_width(layout.width)
     and suits(protected, layout)

@@ -1,25 +1,24 @@
-// Checks each call, and takes a frame through the blender a row at a time.
-part proofs/smoother
-
-import ./blender { Blender, suits }
-import ./changes { bounds_changes }
+// The calls that a user makes. Each checks its arguments, and hands the work to another module.
+import ./blender { Blender }
 import ./in_place { InPlace }
-import ./job as jobs { Job, from_corner, like_frame }
-import ./layout as layouts { Layout }
+import ./job { Job, from_corner, like_frame }
+import ./layout { Layout }
 import ./mask { Mask }
 import ./record as records { Record }
 import ./rectangle { Rectangle }
+import ./refresher { Refresher, has_refreshed }
 import ./refusals { Error, accepts, can_hold, check_frame, is_at_fault }
+import ./windows { write_window }
 
 pub const default_threshold: u8 = 16
 
 // Holds the working memory for frames of one size. Only the threshold carries over from one call to
-// the next. `fresh` holds a row's new colors while a refresh compares them with the output's.
-pub type Smoother { layout: Layout, blender: Blender, in_place: InPlace, fresh: List<u32> }
+// the next.
+pub type Smoother { layout: Layout, blender: Blender, in_place: InPlace, refresher: Refresher }
   claim @layout.width > 0 or @layout.stride == 0
   claim @layout.is_empty() or @blender.can_hold(@layout.width, @layout.height)
   claim @layout.is_empty() or @in_place.has_width(@layout.width)
-  claim @layout.is_empty() or @fresh.size == @layout.width
+  claim @layout.is_empty() or @refresher.has_width(@layout.width)
   claim every pub method { @layout == old @layout }
   claim every pub method except [set_threshold] { @threshold() == (old self).threshold() }
 
@@ -50,7 +49,7 @@ pub fn Smoother.new(
     layout: Layout { width, height, stride: row_step },
     blender: Blender(columns, height, threshold),
     in_place: InPlace(columns),
-    fresh: List.filled(columns, u32(0)),
+    refresher: Refresher(columns),
   }
 }
 
@@ -217,7 +216,15 @@ pub fn Smoother.smooth_band(
   if not (0 <= top <= bottom <= @layout.height) { fail :bad_band }
   band = Layout { ..@layout, height: bottom - top }
   if not band.fits(output) { fail :output_too_small }
-  @write_window(frame, @layout.rows(top, bottom), edit output, band, protected)
+  write_window(
+    edit @blender,
+    frame,
+    @layout,
+    protected,
+    @layout.rows(top, bottom),
+    edit output,
+    band,
+  )
 }
 
 // Writes one rectangle of the smoothed frame to the start of `output`, whose stride is the window's
@@ -256,7 +263,7 @@ pub fn Smoother.smooth_window(
   if (stride else window.width) < window.width { fail :stride_too_small }
   target = Layout { width: window.width, height: window.height, stride: stride else window.width }
   if not (target.is_empty() or target.fits(output)) { fail :output_too_small }
-  @write_window(frame, window, edit output, target, protected)
+  write_window(edit @blender, frame, @layout, protected, window, edit output, target)
 }
 
 // Returns a window that holds every pixel whose result could change if a rectangle is redrawn, or
@@ -322,189 +329,11 @@ pub fn Smoother.refresh(
 
   record.use_threshold(@threshold())
   if record.start_refresh() {
-    @write_window(frame, @layout.whole(), edit output, @layout, protected)
+    write_window(edit @blender, frame, @layout, protected, @layout.whole(), edit output, @layout)
     return
   }
 
-  @update_stale(frame, edit output, edit record, protected)
-}
-
-// Updates each block of a record's stale cells, and lists the part of it that changed.
-fn Smoother.update_stale(
-  edit self,
-  frame: [u32],
-  edit output: [u32],
-  edit record: Record,
-  protected: read Mask?,
-) {
-  proved require accepts(@layout, frame, protected), @layout.fits(output)
-  proved require record.width == @layout.width, record.height == @layout.height
-  proved require not record.is_unused(), record.changes().is_empty()
-  proved require record.last_threshold() == @threshold()
-  claim never panics
-  claim terminates
-  claim @layout == old @layout and @threshold() == (old self).threshold()
-  claim has_refreshed(@job(frame, protected), @layout, output, old output, record, old record)
-  claim record.is_up_to_date()
-  claim record.is_listing(old record, @layout.picture_in(old output), @layout.picture_in(output))
-
-  spec (job, shown) = (@job(frame, protected), @layout.picture_in(output))
-  proof records.listing_starts(record, record, shown)
-  if @layout.is_empty() { return }
-
-  for row in 0..record.rows() {
-    invariant record.has_reached(0, row) and record.changes().size <= row * record.columns()
-
-    var column = record.next_stale(0, row)
-    while column < record.columns() {
-      // Each cell adds one rectangle to the list at most, so there's always room.
-      invariant record.is_next(column, row)
-        and record.changes().size <= row * record.columns() + column
-
-      // The windows so far are smoothed, and all that they changed is listed.
-      invariant record.is_listing(old record, shown, @layout.picture_in(output))
-      invariant has_refreshed(job, @layout, output, old output, record, old record)
-      decreases record.columns() - column
-
-      spec (last, before) = (record, output)
-      window = record.take_window(column, row)
-      changed = @update_window(frame, window, edit output, protected)
-      record.list(changed)
-      proof {
-        records.window_is_listed(
-          record,
-          last,
-          old record,
-          window,
-          changed,
-          shown,
-          @layout.picture_in(before),
-          @layout.picture_in(output),
-        )
-        one_more_window(job, @layout, output, before, old output, record, last, old record, window)
-      }
-
-      column = record.next_stale(column + 1, row)
-    }
-  }
-}
-
-// Smooths a window into its own place in `output`. Returns the smallest rectangle that holds every
-// pixel that changed.
-fn Smoother.update_window(
-  edit self,
-  frame: [u32],
-  window: Rectangle,
-  edit output: [u32],
-  protected: read Mask?,
-) -> Rectangle {
-  proved require accepts(@layout, frame, protected), @layout.fits(output)
-  proved require window.is_inside(@layout.width, @layout.height), not window.is_empty()
-  claim never panics
-  claim terminates
-  claim @layout == old @layout and @threshold() == (old self).threshold()
-  claim @job(frame, protected).has_window(output, old output, like_frame(@layout), window)
-  claim result.is_within(window)
-  claim bounds_changes(result, @layout.picture_in(old output), @layout.picture_in(output))
-
-  proof layouts.buffer_shows_picture(@layout, frame)
-  @blender.start(frame, @layout, window)
-  spec (job, started) = (@job(frame, protected), @blender)
-  var changed = Rectangle(0, 0, 0, 0)
-  for y in window.y..window.bottom() {
-    invariant if y == window.y {
-      @blender.is_before(@layout, window.y, window.bottom())
-    } else {
-      @blender.has_reached(@layout, protected, y - 1)
-    }
-
-    // The rows so far are smoothed, and `changed` is the box of what that changed.
-    invariant changed.is_within(window.above(y))
-    invariant bounds_changes(changed, @layout.picture_in(old output), @layout.picture_in(output))
-    invariant job.has_window(output, old output, like_frame(@layout), window.above(y))
-
-    spec before = output
-    @blender.write_row(frame, @layout, protected, y, edit @fresh)
-    in_row = changes.update_row(@fresh[..window.width], edit output, @layout, window.x, y)
-    so_far = changed.joined(in_row)
-    proof {
-      jobs.one_more_row(
-        job,
-        @blender.goal(protected, y),
-        output,
-        before,
-        old output,
-        like_frame(@layout),
-        window,
-      )
-      changes.changes_add_up(
-        changed,
-        in_row,
-        so_far,
-        @layout.picture_in(old output),
-        @layout.picture_in(before),
-        @layout.picture_in(output),
-      )
-    }
-
-    changed = so_far
-  }
-
-  changed
-}
-
-// `target` says where the window's rows go in `output`.
-fn Smoother.write_window(
-  edit self,
-  frame: [u32],
-  window: Rectangle,
-  edit output: [u32],
-  target: Layout,
-  protected: read Mask?,
-) {
-  proved require accepts(@layout, frame, protected), window.is_inside(@layout.width, @layout.height)
-  proved require target.width == window.width,
-    target.height == window.height,
-    target.is_empty() or target.fits(output)
-  claim never panics
-  claim terminates
-  claim @layout == old @layout and @threshold() == (old self).threshold()
-  claim @job(frame, protected)
-    .has_window(output, old output, from_corner(window, target.stride), window)
-
-  if window.is_empty() { return }
-
-  proof layouts.buffer_shows_picture(@layout, frame)
-  @blender.start(frame, @layout, window)
-  (top, bottom) = (window.y, window.bottom())
-  spec (job, started) = (@job(frame, protected), @blender)
-  for y in top..bottom {
-    invariant if y == top {
-      @blender.is_before(@layout, top, bottom)
-    } else {
-      @blender.has_reached(@layout, protected, y - 1)
-    }
-
-    invariant job.has_window(
-      output,
-      old output,
-      from_corner(window, target.stride),
-      window.above(y),
-    )
-
-    spec before = output
-    start = target.start_of(y - top)
-    @blender.write_row(frame, @layout, protected, y, edit output[start..])
-    proof jobs.one_more_row(
-      job,
-      @blender.goal(protected, y),
-      output,
-      before,
-      old output,
-      from_corner(window, target.stride),
-      window,
-    )
-  }
+  @refresher.update_stale(edit @blender, frame, @layout, protected, edit output, edit record)
 }
 
 // Makes a claim partway through a function, and does nothing.
@@ -516,24 +345,6 @@ inline fn claim_here(fact: ProofOnly<Bool>) {
 
 spec fn Smoother.job(self, frame: [u32], protected: read Mask?) -> Job {
   Job { picture: @layout.picture_in(frame), threshold: @threshold(), protected }
-}
-
-// Whether `output` has the smoothed pixels that were due in the record `start`, and aren't stale
-// any more.
-spec fn has_refreshed(
-  job: Job,
-  layout: Layout,
-  output: [u32],
-  before: [u32],
-  record: Record,
-  start: Record,
-) -> Bool {
-  job.has_smoothed(
-    output,
-    before,
-    like_frame(layout),
-    (x, y) => start.is_due(job.threshold, x, y) and not record.is_stale(x, y),
-  )
 }
 
 // Whether a band is some rows of a frame that has been smoothed as far as the last of them.

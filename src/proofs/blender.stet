@@ -10,9 +10,26 @@ pub spec fn Blender.is_started_on(self, pixels: [u32], layout: Layout, window: R
     and @covers(window.y + window.height - 1)
 }
 
-// What it's doing with that frame.
-pub spec fn Blender.job(self, protected: read Mask?) -> Job {
-  Job { picture: @whole, threshold: @threshold(), protected }
+// Whether it has been started on a window, and the rows above y have been blended.
+pub spec fn Blender.is_at_row(
+  self,
+  pixels: [u32],
+  layout: Layout,
+  protected: read Mask?,
+  window: Rectangle,
+  y: Int,
+) -> Bool {
+  @is_started_on(pixels, layout, window)
+    and if y == window.y {
+      @is_before(layout, y, y + 1)
+    } else {
+      @has_reached(layout, protected, y - 1)
+    }
+}
+
+// What it would do with a frame.
+pub spec fn Blender.job(self, pixels: [u32], layout: Layout, protected: read Mask?) -> Job {
+  Job { picture: layout.picture_in(pixels), threshold: @threshold(), protected }
 }
 
 pub spec fn Blender.has_columns(self, left: Int, right: Int) -> Bool {

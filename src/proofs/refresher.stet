@@ -1,5 +1,5 @@
-// Why writing a row at a time smooths a buffer, and leaves the rest of it alone.
-part of smoother
+// Why the windows of a refresh add up to all that was due.
+part of refresher
 
 proof fn one_more_window(
   job: Job,
