@@ -4,7 +4,10 @@
 // strips in between are kept, and their pixels are still in the cache when they're mixed.
 //
 // Only the columns near a window can affect it. So those are taken as a narrower frame, called the
-// *crop*, and the steps that find its weights see nothing else.
+// *crop*, and the steps see nothing else. Their columns all count from its left.
+//
+// Each step is made with memory for the whole frame. It `can_hold` any crop, and after `set_width`
+// it `has_width` of just one.
 part proofs/blender
 
 import ./areas { max_tread }
@@ -27,7 +30,8 @@ import ./turns { Edges }
 import ./weights { StripWeights }
 
 // The band is in the strips from `first` up to `end`, and the weights are those of `current`.
-// They're only right in the columns from `left` up to `right`. The crop starts at `offset`.
+// The crop starts at the frame's column `crop_left`, and the window is the crop's columns from
+// `left` up to `right`.
 pub type Blender {
   breaks: Breaks,
   gaps: Gaps,
@@ -38,10 +42,10 @@ pub type Blender {
   weights: StripWeights,
   first: Int = 0,
   end: Int = 0,
+  crop: Layout = Layout { width: 0, height: 0, stride: 0 },
+  crop_left: Size = 0,
   left: Size = 0,
   right: Size = 0,
-  offset: Size = 0,
-  crop: Layout = Layout { width: 0, height: 0, stride: 0 },
   current: Int = 0,
   ahead: Prefetcher = Prefetcher {},
   whole: ProofOnly<Picture> = proof_only(Picture { width: 0, height: 0, rows: [] }),
@@ -79,13 +83,12 @@ internal fn Blender.start(edit self, pixels: [u32], layout: Layout, window: Rect
   claim @is_started_on(pixels, layout, window)
 
   (@first, @end) = (window.y / tile_height, window.bottom().ceil_div(tile_height))
-  (@left, @right) = (window.x, window.right())
   @current = @first - 1
-  @choose_crop(layout)
+  @crop_around(layout, window)
   @whole = proof_only(layout.picture_in(pixels))
   @breaks.scene = proof_only(
     Scene {
-      picture: @whole.cropped(@offset, @crop.width),
+      picture: @whole.cropped(@crop_left, @crop.width),
       threshold: @breaks.threshold,
       first: @first,
       end: @end,
@@ -95,10 +98,10 @@ internal fn Blender.start(edit self, pixels: [u32], layout: Layout, window: Rect
     (proof_only(@breaks.scene.seen()), proof_only(@breaks.scene.seen()))
   proof {
     layouts.buffer_shows_picture(layout, pixels)
-    layouts.crop_shows_picture(layout, @crop, pixels, @whole, @offset, 0)
+    layouts.crop_shows_picture(layout, @crop, pixels, @whole, @crop_left, 0)
   }
 
-  cropped = pixels[@offset..]
+  cropped = pixels[@crop_left..]
   @scan_above(cropped)
 
   // Stairs that start above the band may reach into it, so the sweep starts there too.
@@ -116,26 +119,27 @@ internal fn Blender.start(edit self, pixels: [u32], layout: Layout, window: Rect
   }
 }
 
-// Chooses the crop, in whole words, and fits each step's memory to it.
-fn Blender.choose_crop(edit self, layout: Layout) {
-  proved require @can_hold(layout.width, layout.height), @left < @right <= layout.width
+// Chooses the crop, in whole words, and sets each step to its width.
+fn Blender.crop_around(edit self, layout: Layout, window: Rectangle) {
+  proved require @can_hold(layout.width, layout.height)
+  proved require window.is_inside(layout.width, layout.height), not window.is_empty()
   claim never panics
   claim terminates
   claim @can_hold(layout.width, layout.height)
     and @is_cropped(layout.width, layout.height)
     and @crop.stride == layout.stride
-  claim @threshold() == (old self).threshold()
+  claim @has_columns(window.x, window.right()) and @threshold() == (old self).threshold()
 
-  first = max(@left - max_tread, 0) / tile_width
-  @offset = tile_width * first
-  width = min((@right + max_tread).round_up(tile_width), layout.width) - @offset
+  @crop_left = max(window.x - max_tread, 0) / tile_width * tile_width
+  width = min((window.right() + max_tread).round_up(tile_width), layout.width) - @crop_left
   @crop = Layout { ..layout, width }
+  (@left, @right) = (window.x - @crop_left, window.right() - @crop_left)
   @breaks.set_width(width)
   @gaps.set_width(width)
   @margin.set_width(width)
   @rows.set_width(width)
   @columns.set_width(width)
-  @weights.move_to(first, width)
+  @weights.set_width(width)
 }
 
 // Scans the strips above the band, going up. Here and in the next few, `pixels` are the crop's.
@@ -244,8 +248,8 @@ internal fn Blender.save_row(
   claim @has_same_band(old self) and @has_reached(layout, protected, y)
   claim saved.has_width(layout.width) and saved.holds(@goal(protected, y))
 
-  if y / tile_height > @current { @next_strip(pixels, layout, protected) }
-  saved.mix(pixels, layout, @weights, y, edit @ahead, @goal(protected, y))
+  cropped = @reach_row(pixels, layout, protected, y)
+  saved.mix(cropped, @crop, @weights, y, edit @ahead, @goal(protected, y))
 }
 
 // Writes the window's part of the new row y to the start of `output`.
@@ -263,10 +267,10 @@ internal fn Blender.write_row(
   claim @has_same_band(old self) and @has_reached(layout, protected, y)
   claim @goal(protected, y).is_written_over(output, old output, 0)
 
-  if y / tile_height > @current { @next_strip(pixels, layout, protected) }
+  cropped = @reach_row(pixels, layout, protected, y)
   mixing.write_row(
-    pixels,
-    layout,
+    cropped,
+    @crop,
     @weights,
     y,
     @left,
@@ -277,40 +281,53 @@ internal fn Blender.write_row(
   )
 }
 
-fn Blender.next_strip(edit self, pixels: [u32], layout: Layout, protected: read Mask?) {
+// Gets the weights of row y, and returns the crop's pixels.
+inline fn Blender.reach_row(
+  edit self,
+  pixels: [u32],
+  layout: Layout,
+  protected: read Mask?,
+  y: Size,
+) -> [u32] {
+  from pixels
+  proved require @can_blend(pixels, layout, protected, y)
+  claim @has_same_band(old self) and @has_reached(layout, protected, y)
+  claim @crop.shows(result, @breaks.scene.picture, y - 1)
+
+  proof layouts.crop_shows_picture(layout, @crop, pixels, @whole, @crop_left, y - 1)
+  cropped = pixels[@crop_left..]
+  if y / tile_height > @current { @next_strip(cropped, proof_only(layout), protected) }
+  cropped
+}
+
+// `pixels` are the crop's.
+fn Blender.next_strip(edit self, pixels: [u32], layout: ProofOnly<Layout>, protected: read Mask?) {
   proved require @is_between_strips(layout), @current + 1 < @end, suits(protected, layout)
-  proved require layout.shows(pixels, @whole, min(tile_height * (@current + 2), layout.height) - 1)
+  proved require @crop.shows(
+    pixels,
+    @breaks.scene.picture,
+    min(tile_height * (@current + 2), layout.height) - 1,
+  )
   claim never panics
   claim terminates
   claim @has_same_band(old self) and @is_between_strips(layout) and @current == old @current + 1
-  claim @weights.has_shares_between(
-    @whole.outline(@threshold()),
-    protected,
-    @current,
-    @left,
-    @right,
-  )
+  claim @has_shares(protected)
 
   @current += 1
-  proof layouts.crop_shows_picture(
-    layout,
-    @crop,
-    pixels,
-    @whole,
-    @offset,
-    min(tile_height * (@current + 1), layout.height) - 1,
-  )
-  @look_ahead(pixels[@offset..], @current)
+  @look_ahead(pixels, @current)
 
   // A short band has been scanned by now, and the next one is likely to start where it ends.
   upcoming = @current + min(reach + 1, @end - @first + 1)
-  prove layout.shows_row(pixels, @whole, layout.height - 1)
-  @ahead.next = layout.start_of(min(tile_height * upcoming, layout.height))
+  prove @crop.shows_row(pixels, @breaks.scene.picture, @crop.height - 1)
+  @ahead.next = @crop.start_of(min(tile_height * upcoming, @crop.height))
   proof columns_are_known(self, @current)
   @weights.set_short_ramps(@rows, @columns, @current, pixels, edit @ahead)
   @weights.add_long_rows(@rows, @current)
   @weights.add_long_columns(edit @sweep, @columns, @current)
-  if protected is some(given) { @weights.leave_out(given, @current, @rows.outline) }
+  if protected is some(given) {
+    @weights.leave_out(given, @crop_left, @current, @rows.outline)
+  }
+
   proof band_has_its_shares(self, protected)
 }
 
@@ -320,6 +337,7 @@ pub inline fn Blender.goal(self, protected: read Mask?, y: Size) -> ProofOnly<Go
     picture: @whole,
     threshold: @breaks.scene.threshold,
     protected,
+    crop_left: @crop_left,
     y,
     left: @left,
     right: @right,
@@ -330,6 +348,7 @@ pub inline fn Blender.goal(self, protected: read Mask?, y: Size) -> ProofOnly<Go
       picture: @whole,
       threshold: @breaks.scene.threshold,
       protected,
+      crop_left: @crop_left,
       y,
       left: @left,
       right: @right,

@@ -86,8 +86,13 @@ pub proof fn one_more_row(
   } by {
     (x, y) = (placement.left + i % placement.stride, placement.top + i / placement.stride)
     place_is_in_row(i, placement.stride, row, column, window.width)
-    prove goal.color(x) == job.color(x, goal.y)
-    prove output[i] == if y == goal.y and window.contains(x, y) { goal.color(x) } else { last[i] }
+    prove goal.color(x - goal.crop_left) == job.color(x, goal.y)
+    prove output[i]
+      == if y == goal.y and window.contains(x, y) {
+        goal.color(x - goal.crop_left)
+      } else {
+        last[i]
+      }
   }
 }
 

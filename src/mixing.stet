@@ -1,4 +1,5 @@
-// Mixes the groups of a row that have weights.
+// Mixes the groups of a row that have weights. Its pixels and its layout are the crop's, and its
+// columns count from the crop's left (blender.stet).
 part proofs/mixing
 
 import ./color { Group, Neighbors, Weights, channel, group_at, group_size }
@@ -111,7 +112,7 @@ internal simd fn write_row(
   claim terminates
   claim goal.is_written_over(output, old output, 0)
 
-  proof unfold layout.shows_row(pixels, goal.picture, y)
+  proof unfold layout.shows_row(pixels, goal.crop(layout), y)
   edit row = output[..right - left]
   row.copy_from(layout.row(pixels, y)[left..right])
   var done = done_up_to(left / group_size)

@@ -1,4 +1,5 @@
-// Gathers the weights of one strip's pixels.
+// Gathers the weights of one strip's pixels. Its columns, groups and words all count from the left
+// of the crop (blender.stet).
 part proofs/weights, proofs/long_weights, proofs/masked_weights
 
 import ./color { Group, Weights, channel, group_size, no_weights }
@@ -19,17 +20,13 @@ import ./turns { Edges }
 
 // A tile's groups are numbered row by row. `touched` has a bit for each group, where other tiles
 // have one for each pixel, so each of its tiles covers 16 words. If a group's bit is clear, all of
-// its weights are 0.
-//
-// Only the first `words` tiles are in use, and they start at the frame's word `first`. Positions
-// count from there, except in `visit_row`.
+// its weights are 0. Only the first `words` tiles are in use.
 pub type StripWeights {
   tiles: List<[Weights; groups_per_tile]>,
   touched: List<Tile>,
-  first: Size = 0,
   words: Size = 0,
 }
-  claim @touched.size == @tiles.size.ceil_div(16) and @first + @words <= @tiles.size
+  claim @touched.size == @tiles.size.ceil_div(16) and @words <= @tiles.size
 
 pub fn StripWeights.new(width: Size) -> StripWeights {
   claim result.can_hold(width)
@@ -40,13 +37,13 @@ pub fn StripWeights.new(width: Size) -> StripWeights {
   }
 }
 
-// Gets ready for so many of the frame's columns, from the start of a word on.
-internal fn StripWeights.move_to(edit self, first: Size, width: Size) {
-  proved require @can_hold(tile_width * first + width)
+// Changes its width, to no more than it was made with.
+internal fn StripWeights.set_width(edit self, width: Size) {
+  proved require @can_hold(width)
   claim never panics
-  claim @has_width(width) and @offset() == tile_width * first and @tiles.size == old @tiles.size
+  claim @has_width(width) and @tiles.size == old @tiles.size
 
-  (@first, @words) = (first, width.ceil_div(tile_width))
+  @words = width.ceil_div(tile_width)
 }
 
 // Replaces all of the weights with those of a strip's short ramps. That leaves memory idle, so it
@@ -373,25 +370,28 @@ inline fn add_to_pixel(edit weights: Weights, pixel: Int, added: u32) {
   weights.store_le32(4 * pixel, weights.load_le32(4 * pixel) +% added)
 }
 
-// Drops the weights of protected pixels, and those that would spread a protected pixel's color.
+// Drops the weights of protected pixels, and those that would spread a protected pixel's color. The
+// mask is of the whole frame, and `crop_left` is the column of it where the crop starts.
 internal simd fn StripWeights.leave_out(
   edit self,
   protected: Mask,
+  crop_left: Size,
   strip: Int,
   outline: ProofOnly<Outline>,
 ) {
   proved require @has_width(outline.width),
     @is_whole(outline, strip, :rows),
     @is_whole(outline, strip, :columns)
-  proved require 0 < outline.width <= protected.width() - @offset(),
+  proved require 0 < outline.width <= protected.width() - crop_left,
+    crop_left % tile_width == 0,
     protected.height() == outline.height,
     0 <= tile_height * strip < outline.height
   claim never panics
   claim terminates
-  claim @has_width(outline.width) and @has_shares(outline, protected, strip)
+  claim @has_width(outline.width) and @has_shares(outline, protected, crop_left, strip)
 
   words = @words
-  surroundings = mask.surroundings(protected, strip, @first, words)
+  surroundings = mask.surroundings(protected, strip, crop_left / tile_width, words)
   for word in 0..words {
     invariant every done in 0..word {
       is_left_out(@tiles[done], (old @tiles)[done], surroundings, done)
@@ -428,7 +428,7 @@ internal simd fn StripWeights.leave_out(
     @close_sides(word, closed, own)
   }
 
-  proof strip_has_shares(self, old self, surroundings, outline, protected, strip)
+  proof strip_has_shares(self, old self, surroundings, outline, protected, crop_left, strip)
 }
 
 // Drops a tile's weights for each side's closed pixels. Those in `own` are closed on every side.
@@ -536,7 +536,7 @@ inline fn close_side(weights: Group, pixels: u16, side: Int) -> Group {
 }
 
 // Calls `visit` with the position and the weights of each group in a row that may have any, from
-// the frame's group `first` up to `end`. For proofs, `done` is the group after the last that was
+// the group `first` up to `end`. For proofs, `done` is the group after the last that was
 // visited.
 internal inline fn StripWeights.visit_row(
   self,
@@ -547,20 +547,19 @@ internal inline fn StripWeights.visit_row(
   visit: fn(Size, Weights),
 ) {
   require 0 <= row < tile_height
-  proved require 0 <= done <= first < end, @has_groups(first, end), @are_untouched(row, done, first)
+  proved require 0 <= done <= first < end <= groups_per_word * @words,
+    @are_untouched(row, done, first)
 
-  skipped = groups_per_word * @first
-  for chunk in (first - skipped) / 64..(end - skipped).ceil_div(64) {
-    invariant 0 <= done <= min(max(skipped + 64 * chunk, first), end)
-      and @are_untouched(row, done, min(max(skipped + 64 * chunk, first), end))
+  for chunk in first / 64..end.ceil_div(64) {
+    invariant 0 <= done <= min(max(64 * chunk, first), end)
+      and @are_untouched(row, done, min(max(64 * chunk, first), end))
 
-    start = skipped + 64 * chunk
+    start = 64 * chunk
     bits = @touched[chunk][row] & bits_between(first - start, end - start)
     prove every group in start..start + 64 {
-      has_bit(bits, group - start)
-        == (first <= group < end and is_touched(@touched, group - skipped, row))
+      has_bit(bits, group - start) == (first <= group < end and is_touched(@touched, group, row))
     } by {
-      unfold is_touched(@touched, group - skipped, row)
+      unfold is_touched(@touched, group, row)
     }
 
     tiles = @tiles[16 * chunk..]
@@ -575,7 +574,7 @@ internal inline fn StripWeights.visit_row(
       prove first <= group < end
         and done <= group
         and @are_untouched(row, done, group)
-        and weights == @frame_group(group, row)
+        and weights == @group(group, row)
       visit(group_size * group, weights)
       pass_group(edit done, group)
     })

@@ -32,8 +32,9 @@ pub spec fn Blender.job(self, pixels: [u32], layout: Layout, protected: read Mas
   Job { picture: layout.picture_in(pixels), threshold: @threshold(), protected }
 }
 
+// Whether the window is the frame's columns from `left` up to `right`.
 pub spec fn Blender.has_columns(self, left: Int, right: Int) -> Bool {
-  @left == left and @right == right
+  @crop_left + @left == left and @crop_left + @right == right
 }
 
 pub spec fn Blender.window_width(self) -> Int { @right - @left }
@@ -53,9 +54,10 @@ pub spec fn Blender.can_hold(self, width: Int, height: Int) -> Bool {
 
 // Whether the crop has all of a frame's columns that matter to the window, and each step fits it.
 spec fn Blender.is_cropped(self, width: Int, height: Int) -> Bool {
-  @left < @right <= width
-    and @offset <= max(@left - max_tread, 0)
-    and min(@right + max_tread, width) <= @offset + @crop.width <= width
+  @left < @right <= @crop.width <= width - @crop_left
+    and @crop_left % tile_width == 0
+    and (@left >= max_tread or @crop_left == 0)
+    and (@right + max_tread <= @crop.width or @crop_left + @crop.width == width)
     and @crop.height == height
     and @breaks.has_width(@crop.width)
     and @gaps.has_width(@crop.width)
@@ -64,7 +66,6 @@ spec fn Blender.is_cropped(self, width: Int, height: Int) -> Bool {
     and @rows.has_width(@crop.width)
     and @sweep.can_hold(@crop.width, height)
     and @weights.has_width(@crop.width)
-    and @weights.offset() == @offset
 }
 
 // Whether all of its steps are working on the same band.
@@ -72,7 +73,7 @@ spec fn Blender.is_set_up(self) -> Bool {
   scene = @breaks.scene
   @can_hold(@whole.width, @whole.height)
     and @is_cropped(@whole.width, @whole.height)
-    and scene.picture == @whole.cropped(@offset, @crop.width)
+    and scene.picture == @whole.cropped(@crop_left, @crop.width)
     and scene.threshold == @breaks.threshold
     and scene.first == @first
     and scene.end == @end
@@ -84,12 +85,13 @@ spec fn Blender.is_set_up(self) -> Bool {
 pub spec fn Blender.has_same_band(self, before: Blender) -> Bool {
   @breaks.scene == before.breaks.scene
     and @whole == before.whole
-    and @offset == before.offset
+    and @crop_left == before.crop_left
     and @crop == before.crop
     and @threshold() == before.threshold()
     and @first == before.first
     and @end == before.end
-    and @has_columns(before.left, before.right)
+    and @left == before.left
+    and @right == before.right
 }
 
 // Whether `strip` is the next for `scan_ahead`. The rings hold the 16 strips before it, or 8 for
@@ -131,15 +133,19 @@ pub spec fn Blender.covers(self, y: Int) -> Bool { y >> 3 < @end }
 
 // Whether it has the weights of row y.
 pub spec fn Blender.has_reached(self, layout: Layout, protected: read Mask?, y: Int) -> Bool {
-  @is_between_strips(layout)
-    and @current == y >> 3
-    and @weights.has_shares_between(
-      @whole.outline(@threshold()),
-      protected,
-      @current,
-      @left,
-      @right,
-    )
+  @is_between_strips(layout) and @current == y >> 3 and @has_shares(protected)
+}
+
+// Whether the window's pixels in the current strip have the weights that the model gives them.
+spec fn Blender.has_shares(self, protected: read Mask?) -> Bool {
+  @weights.has_shares_between(
+    @whole.outline(@threshold()),
+    protected,
+    @crop_left,
+    @current,
+    @left,
+    @right,
+  )
 }
 
 pub spec fn Blender.can_blend(
@@ -185,22 +191,28 @@ proof fn band_has_its_shares(blender: Blender, protected: read Mask?) {
   spec outline = blender.whole.outline(blender.threshold())
 
   require blender.is_set_up(), scene.first <= strip < scene.end
-  require blender.weights.has_shares(scene.seen(), protected, strip)
+  require blender.weights.has_shares(scene.seen(), protected, blender.crop_left, strip)
 
-  claim blender.weights.has_shares_between(outline, protected, strip, blender.left, blender.right)
+  claim blender.has_shares(protected)
 
   prove every row in 0..tile_height {
     every x in blender.left..blender.right {
       every side in 0..4 {
-        blender.weights.weight(x - blender.offset, row, side)
-          == outline.share(protected, x, tile_height * strip + row, side)
+        blender.weights.weight(x, row, side)
+          == outline.share(protected, blender.crop_left + x, tile_height * strip + row, side)
       }
     }
   } by {
     y = tile_height * strip + row
-    scenes.band_has_its_weights(scene, x - blender.offset, y, side)
+    scenes.band_has_its_weights(scene, x, y, side)
     scenes.cropping_keeps_weights(
-      blender.whole, blender.offset, blender.crop.width, scene.threshold, x, y, side,
+      blender.whole,
+      blender.crop_left,
+      blender.crop.width,
+      scene.threshold,
+      blender.crop_left + x,
+      y,
+      side,
     )
   }
 }

@@ -1,11 +1,13 @@
 // Why the mask drops just the weights that touch a protected pixel.
 part of weights
 
-// Whether each pixel has its final weights. The outline is of just the columns that are in use.
+// Whether each pixel has its final weights. The outline is the crop's, and the mask is the whole
+// frame's.
 pub spec fn StripWeights.has_shares(
   self,
   outline: Outline,
   protected: read Mask?,
+  crop_left: Int,
   strip: Int,
 ) -> Bool {
   opaque
@@ -15,7 +17,7 @@ pub spec fn StripWeights.has_shares(
       every side in 0..4 {
         y = tile_height * strip + row
         @weight(x, row, side)
-          == if closes(protected, @offset() + x, y, side) {
+          == if closes(protected, crop_left + x, y, side) {
             0
           } else {
             outline.side_weight(x, y, side)
@@ -25,11 +27,12 @@ pub spec fn StripWeights.has_shares(
   }
 }
 
-// The same, by the whole frame's outline, of its columns from `left` up to `right`.
+// The same, by the whole frame's outline, of the crop's columns from `left` up to `right`.
 pub spec fn StripWeights.has_shares_between(
   self,
   outline: Outline,
   protected: read Mask?,
+  crop_left: Int,
   strip: Int,
   left: Int,
   right: Int,
@@ -39,18 +42,23 @@ pub spec fn StripWeights.has_shares_between(
   every row in 0..tile_height {
     every x in left..right {
       every side in 0..4 {
-        @weight(x - @offset(), row, side)
-          == outline.share(protected, x, tile_height * strip + row, side)
+        @weight(x, row, side)
+          == outline.share(protected, crop_left + x, tile_height * strip + row, side)
       }
     }
   }
 }
 
-pub proof fn unmasked_strip_has_shares(weights: StripWeights, outline: Outline, strip: Int) {
+pub proof fn unmasked_strip_has_shares(
+  weights: StripWeights,
+  outline: Outline,
+  crop_left: Int,
+  strip: Int,
+) {
   require weights.has_width(outline.width),
     weights.is_whole(outline, strip, :rows),
     weights.is_whole(outline, strip, :columns)
-  claim weights.has_shares(outline, none, strip)
+  claim weights.has_shares(outline, none, crop_left, strip)
 }
 
 spec fn is_closed(protected: Patch, x: Int, y: Int, side: Int) -> Bool {
@@ -158,12 +166,12 @@ proof fn strip_has_shares(
   patch: Patch,
   outline: Outline,
   protected: Mask,
+  crop_left: Size,
   strip: Int,
 ) {
   require weights.has_width(outline.width), before.has_width(outline.width)
   require before.is_whole(outline, strip, :rows), before.is_whole(outline, strip, :columns)
-  require weights.offset() + outline.width <= protected.width(),
-    protected.height() == outline.height
+  require crop_left + outline.width <= protected.width(), protected.height() == outline.height
   require every word in 0..weights.words {
     is_left_out(weights.tiles[word], before.tiles[word], patch, word)
   }
@@ -171,19 +179,19 @@ proof fn strip_has_shares(
   require every y in -1..tile_height + 1 {
     every x in 0..outline.width {
       if 0 <= tile_height * strip + y < protected.height() {
-        patch.has(x, y) == protected.is_protected(weights.offset() + x, tile_height * strip + y)
+        patch.has(x, y) == protected.is_protected(crop_left + x, tile_height * strip + y)
       }
     }
   }
 
-  claim weights.has_shares(outline, protected, strip)
+  claim weights.has_shares(outline, protected, crop_left, strip)
 
   prove every row in 0..tile_height {
     every x in 0..outline.width {
       every side in 0..4 {
         y = tile_height * strip + row
         weights.weight(x, row, side)
-          == if closes(protected, weights.offset() + x, y, side) {
+          == if closes(protected, crop_left + x, y, side) {
             0
           } else {
             outline.side_weight(x, y, side)
@@ -200,26 +208,8 @@ proof fn strip_has_shares(
   }
 }
 
-// These count from the frame's first column.
-
-pub spec fn StripWeights.covers(self, left: Int, right: Int) -> Bool {
-  @offset() <= left and right <= tile_width * (@first + @words) and @is_tidy()
-}
-
-pub spec fn StripWeights.has_groups(self, first: Int, end: Int) -> Bool {
-  groups_per_word * @first <= first and end <= groups_per_word * (@first + @words)
-}
-
-pub spec fn StripWeights.frame_group(self, group: Int, row: Int) -> Weights {
-  require @has_groups(group, group + 1), 0 <= row < tile_height
-
-  @group(group - groups_per_word * @first, row)
-}
-
 pub spec fn StripWeights.are_untouched(self, row: Int, first: Int, end: Int) -> Bool {
-  every group in first..end {
-    not is_touched(@touched, group - groups_per_word * @first, row)
-  }
+  every group in first..end { not is_touched(@touched, group, row) }
 }
 
 inline fn pass_group(edit done: ProofOnly<Int>, group: Size) {
@@ -228,24 +218,13 @@ inline fn pass_group(edit done: ProofOnly<Int>, group: Size) {
   done = proof_only(group + 1)
 }
 
-pub proof fn group_has_share(
-  weights: StripWeights,
-  outline: Outline,
-  protected: read Mask?,
-  left: Int,
-  right: Int,
-  x: Int,
-  y: Int,
-  side: Int,
-) {
-  require weights.covers(left, right),
-    weights.has_shares_between(outline, protected, y >> 3, left, right),
-    0 <= left <= x < right <= outline.width,
-    0 <= side < 4
+// A pixel's weights are in its group, and are 0 if that isn't touched.
+pub proof fn group_has_weight(weights: StripWeights, width: Int, x: Int, row: Int, side: Int) {
+  require weights.has_width(width), 0 <= x < width, 0 <= row < tile_height, 0 <= side < 4
 
-  spec share = outline.share(protected, x, y, side)
-  claim weights.frame_group(x >> 4, y & 7)[4 * (x & 15) + side] == share
-  claim if weights.are_untouched(y & 7, x >> 4, (x >> 4) + 1) { share == 0 }
+  spec weight = weights.weight(x, row, side)
+  claim weights.group(x >> 4, row)[4 * (x & 15) + side] == weight
+  claim if weights.are_untouched(row, x >> 4, (x >> 4) + 1) { weight == 0 }
 
-  weight_is_in_group(weights, x - weights.offset(), y & 7, side)
+  weight_is_in_group(weights, x, row, side)
 }

@@ -1,28 +1,49 @@
 // Why a row gets the model's colors, whatever is in the padding that's read along with it.
 part of mixing
 
-// The row that's being made, from the column `left` up to `right`.
+// The row that's being made, from the crop's column `left` up to `right`. The picture and the mask
+// are the whole frame's, in which the crop starts at the column `crop_left`.
 pub spec data Goal {
   picture: Picture,
   threshold: u8,
   protected: Mask?,
+  crop_left: Int,
   y: Int,
   left: Int,
   right: Int,
 }
 
-pub spec fn Goal.is_whole_row(self) -> Bool { @left == 0 and @right == @picture.width }
+pub spec fn Goal.is_whole_row(self) -> Bool {
+  @crop_left == 0 and @left == 0 and @right == @picture.width
+}
 
 pub spec fn Goal.is_row_of(self, job: Job, window: Rectangle) -> Bool {
   @picture == job.picture
     and @threshold == job.threshold
     and identical(@protected, job.protected)
-    and @left == window.x
-    and @right == window.x + window.width
+    and @crop_left + @left == window.x
+    and @crop_left + @right == window.x + window.width
     and window.y <= @y < window.y + window.height
 }
 
-pub spec fn Goal.color(self, x: Int) -> u32 { @picture.smoothed(@threshold, @protected, x, @y) }
+pub spec fn Goal.color(self, x: Int) -> u32 {
+  @picture.smoothed(@threshold, @protected, @crop_left + x, @y)
+}
+
+pub spec fn Goal.drawn_color(self, x: Int) -> u32 { @picture.at(@crop_left + x, @y) }
+
+spec fn Goal.crop(self, layout: Layout) -> Picture { @picture.cropped(@crop_left, layout.width) }
+
+spec fn Goal.share(self, x: Int, side: Int) -> Int {
+  @picture.outline(@threshold).share(@protected, @crop_left + x, @y, side)
+}
+
+// Whether a crop has the row's pixels, and each neighbor of theirs that's in the frame.
+spec fn Goal.is_in(self, layout: Layout) -> Bool {
+  0 <= @crop_left <= @picture.width - layout.width
+    and Int(@crop_left > 0) <= @left < @right <= layout.width
+    and (@right < layout.width or @crop_left + layout.width == @picture.width)
+}
 
 pub spec fn can_mix(
   pixels: [u32],
@@ -33,12 +54,13 @@ pub spec fn can_mix(
 ) -> Bool {
   goal.y == y
     and 0 <= y < layout.height
-    and 0 <= goal.left < goal.right <= layout.width
-    and layout.shows(pixels, goal.picture, y - 1)
-    and strip.covers(goal.left, goal.right)
+    and goal.is_in(layout)
+    and layout.shows(pixels, goal.crop(layout), y - 1)
+    and strip.has_width(layout.width)
     and strip.has_shares_between(
       goal.picture.outline(goal.threshold),
       goal.protected,
+      goal.crop_left,
       y >> 3,
       goal.left,
       goal.right,
@@ -49,7 +71,7 @@ pub spec fn can_mix(
 pub spec fn Goal.keeps(self, first: Int, end: Int) -> Bool {
   opaque
 
-  every x in max(first, @left)..min(end, @right) { @color(x) == @picture.at(x, @y) }
+  every x in max(first, @left)..min(end, @right) { @color(x) == @drawn_color(x) }
 }
 
 // Whether a group has the next pixels that change, from `first` on.
@@ -69,7 +91,7 @@ pub spec fn Goal.is_next(self, first: Int, start: Int, group: Group) -> Bool {
 // Whether a row has its new colors up to `end`, and its old ones from there on.
 pub spec fn Goal.is_written(self, row: [u32], end: Int) -> Bool {
   row.size == @right - @left and every i in 0..row.size {
-    row[i] == if @left + i < end { @color(@left + i) } else { @picture.at(@left + i, @y) }
+    row[i] == if @left + i < end { @color(@left + i) } else { @drawn_color(@left + i) }
   }
 }
 
@@ -145,10 +167,10 @@ spec fn has_pixels(part: [u32], at: Int, pixels: [u32], start: Int, count: Int) 
 }
 
 proof fn rows_are_in_buffer(pixels: [u32], layout: Layout, goal: Goal) {
-  require 0 <= goal.y < layout.height, layout.shows(pixels, goal.picture, goal.y - 1)
-  claim layout.shows_row(pixels, goal.picture, max(goal.y - 1, 0))
-  claim layout.shows_row(pixels, goal.picture, goal.y)
-  claim layout.shows_row(pixels, goal.picture, min(goal.y + 1, layout.height - 1))
+  require 0 <= goal.y < layout.height, layout.shows(pixels, goal.crop(layout), goal.y - 1)
+  claim layout.shows_row(pixels, goal.crop(layout), max(goal.y - 1, 0))
+  claim layout.shows_row(pixels, goal.crop(layout), goal.y)
+  claim layout.shows_row(pixels, goal.crop(layout), min(goal.y + 1, layout.height - 1))
   claim 0
     <= max(goal.y - 1, 0) * layout.stride
     <= goal.y * layout.stride
@@ -168,16 +190,31 @@ proof fn untouched_pixels_stay(
     strip.are_untouched(goal.y & 7, first, end)
   claim goal.keeps(group_size * first, min(group_size * end, goal.right))
 
-  outline = goal.picture.outline(goal.threshold)
   prove every x in max(group_size * first, goal.left)..min(group_size * end, goal.right) {
-    goal.color(x) == goal.picture.at(x, goal.y)
+    goal.color(x) == goal.drawn_color(x)
   } by {
-    prove every side in 0..4 { outline.share(goal.protected, x, goal.y, side) == 0 } by {
-      weights.group_has_share(
-        strip, outline, goal.protected, goal.left, goal.right, x, goal.y, side,
-      )
+    prove every side in 0..4 { goal.share(x, side) == 0 } by {
+      group_has_share(pixels, layout, strip, goal, x, side)
     }
   }
+}
+
+proof fn group_has_share(
+  pixels: [u32],
+  layout: Layout,
+  strip: StripWeights,
+  goal: Goal,
+  x: Int,
+  side: Int,
+) {
+  spec row = goal.y & 7
+
+  require can_mix(pixels, layout, strip, goal.y, goal), goal.left <= x < goal.right, 0 <= side < 4
+
+  claim strip.group(x >> 4, row)[4 * (x & 15) + side] == goal.share(x, side)
+  claim if strip.are_untouched(row, x >> 4, (x >> 4) + 1) { goal.share(x, side) == 0 }
+
+  weights.group_has_weight(strip, layout.width, x, row, side)
 }
 
 proof fn group_is_next(
@@ -208,7 +245,7 @@ proof fn group_is_next(
     group_size,
   )
   require every k in 0..group_size {
-    is_mixed(group[k], rows, at + k, strip.frame_group(start >> 4, y & 7), k)
+    is_mixed(group[k], rows, at + k, strip.group(start >> 4, y & 7), k)
   }
 
   claim goal.is_next(group_size * done, start, group)
@@ -220,12 +257,14 @@ proof fn group_is_next(
   } by {
     k = x - start
 
-    pixel_is_smoothed(strip, goal, rows, at + k, x, group[k])
+    pixel_is_smoothed(pixels, layout, strip, goal, rows, at + k, x, group[k])
   }
 }
 
 // A neighbor that isn't in the picture has no weight, and the weights are light enough to mix.
 proof fn pixel_is_smoothed(
+  pixels: [u32],
+  layout: Layout,
   strip: StripWeights,
   goal: Goal,
   rows: Rows,
@@ -235,28 +274,20 @@ proof fn pixel_is_smoothed(
 ) {
   spec (picture, y) = (goal.picture, goal.y)
 
-  require strip.covers(goal.left, goal.right),
-    strip.has_shares_between(
-      picture.outline(goal.threshold),
-      goal.protected,
-      y >> 3,
-      goal.left,
-      goal.right,
-    )
-  require picture.contains(x, y),
-    0 <= goal.left <= x < goal.right <= picture.width,
-    rows.show(at, picture, x, y),
-    is_mixed(mixed, rows, at, strip.frame_group(x >> 4, y & 7), x & 15)
+  require can_mix(pixels, layout, strip, y, goal), goal.left <= x < goal.right
+  require rows.show(at, goal.crop(layout), x, y),
+    is_mixed(mixed, rows, at, strip.group(x >> 4, y & 7), x & 15)
 
   claim mixed == goal.color(x)
 
-  outline = picture.outline(goal.threshold)
-  weights.group_has_share(strip, outline, goal.protected, goal.left, goal.right, x, y, 0)
-  weights.group_has_share(strip, outline, goal.protected, goal.left, goal.right, x, y, 1)
-  weights.group_has_share(strip, outline, goal.protected, goal.left, goal.right, x, y, 2)
-  weights.group_has_share(strip, outline, goal.protected, goal.left, goal.right, x, y, 3)
-  model.shares_need_breaks(picture, goal.threshold, goal.protected, x, y)
+  column = goal.crop_left + x
+  prove rows.show(at, picture, column, y)
+  group_has_share(pixels, layout, strip, goal, x, 0)
+  group_has_share(pixels, layout, strip, goal, x, 1)
+  group_has_share(pixels, layout, strip, goal, x, 2)
+  group_has_share(pixels, layout, strip, goal, x, 3)
+  model.shares_need_breaks(picture, goal.threshold, goal.protected, column, y)
   prove every k in 0..4 {
-    channel(mixed, k) == picture.mean(goal.threshold, goal.protected, x, y, k)
+    channel(mixed, k) == picture.mean(goal.threshold, goal.protected, column, y, k)
   }
 }

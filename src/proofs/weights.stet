@@ -11,9 +11,6 @@ pub spec fn StripWeights.can_hold(self, width: Int) -> Bool {
   @tiles.size >= width.ceil_div(tile_width) and @is_tidy()
 }
 
-// The frame's column that it starts at.
-pub spec fn StripWeights.offset(self) -> Int { tile_width * @first }
-
 // Whether every group that isn't marked as touched has no weights.
 spec fn StripWeights.is_tidy(self) -> Bool {
   opaque
