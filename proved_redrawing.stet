@@ -55,7 +55,7 @@ pub fn window_to_resend(
 }
 
 // Whether an output is a picture smoothed with its record's threshold, except where the record is
-// stale. That's true of any output whose record is new.
+// stale. That's true of any output whose record is unused.
 pub spec fn is_behind_only_where_marked(
   shown: Picture,
   record: Record,

@@ -9,8 +9,6 @@ test "a rectangle protects just its own pixels, and is clipped to the frame" {
       is_inside = x <= column < i128(x) + width and y <= row < i128(y) + 2
       expected = is_inside and 0 <= column < 130 and 0 <= row < 4
       expect mask.is_protected(column, row) == expected
-        and ((mask.word(row, min(column, 192) >> 6) >> (min(column, 192) & 63)) & 1 == 1)
-          == expected
     }
   }
 }
@@ -20,20 +18,9 @@ test "protection adds up until the mask is cleared" {
   mask.protect(0, 0)
   mask.protect(2, 0)
   for (x, y) in [(-1, 0), (4, 0), (1, -1), (1, 1)] { mask.protect(x, y) }
-  expect mask.tiles.sum(bits => bits.sum(word => word.count_ones())) == 2
   expect List.filled_by(4, x => mask.is_protected(x, 0)) == [true, false, true, false]
   mask.clear()
   expect not mask.is_protected(0, 0) and not mask.is_protected(2, 0)
-}
-
-test "the next protected pixel is found in any word of its row" {
-  protected = each(0, 1, 63, 64, 128, 129)
-  var mask = Mask(130, 2)
-  mask.protect(protected, 1)
-  for left in 0..=130 {
-    expect mask.next_protected(left, 0) == 130
-    expect mask.next_protected(left, 1) == if left <= protected { protected } else { 130 }
-  }
 }
 
 test "a rectangle unprotects just its own pixels, and is clipped to the frame" {

@@ -4,23 +4,22 @@
 // *stale* if a mark could affect any of its pixels.
 part proofs/record
 
+import ./bit_grid { BitGrid }
 import ./changes { bounds_changes, is_changed, is_tight }
-import ./mask { Mask }
 import ./model { Picture }
 import ./rectangle { Rectangle, between }
 
 // A mark affects 64 pixels around it, and a cell adds up to 31. A refresh may reach 160 in all.
 const cell_size = 32
 
-// `stale` has a bit for each cell, where other masks have one for each pixel. It's ignored while
-// the record is new, since everything is stale then. The list is the first `count` of `listed`.
-// `threshold` is the one that the last refresh used.
+// `stale` has a bit for each cell. It's ignored while the record is unused, since everything is
+// stale then. The list is the first `count` of `listed`.
 pub type Record {
   pub readonly width: Size,
   pub readonly height: Size,
-  is_new: Bool,
-  threshold: u8,
-  stale: Mask,
+  is_unused: Bool,
+  last_threshold: u8,
+  stale: BitGrid,
   listed: List<Rectangle>,
   count: Size,
 }
@@ -37,9 +36,9 @@ pub fn Record.new(width: Size, height: Size) -> Record {
   Record {
     width,
     height,
-    is_new: true,
-    threshold: 0,
-    stale: Mask(columns, rows),
+    is_unused: true,
+    last_threshold: 0,
+    stale: BitGrid(columns, rows),
     listed: List.filled(columns * rows, Rectangle(0, 0, 0, 0)),
     count: 0,
   }
@@ -68,7 +67,7 @@ pub fn Record.mark(edit self, redrawn: Rectangle) {
 
   (left, top) = (window.x / cell_size, window.y / cell_size)
   (right, bottom) = (window.right().ceil_div(cell_size), window.bottom().ceil_div(cell_size))
-  @stale.protect_rectangle(left, top, right - left, bottom - top)
+  @stale.set_rectangle(left, top, right - left, bottom - top)
 }
 
 // Returns the rectangles to send to the display, which hold every pixel that the last refresh
@@ -88,9 +87,9 @@ internal fn Record.use_threshold(edit self, threshold: u8) {
   claim @has_same_size(old self) and @is_unused() == (old self).is_unused()
   claim @last_threshold() == threshold and @marks_what_is_due(old self, threshold)
 
-  if threshold == @threshold { return }
+  if threshold == @last_threshold { return }
 
-  @threshold = threshold
+  @last_threshold = threshold
   @mark(Rectangle(0, 0, @width, @height))
 }
 
@@ -106,9 +105,9 @@ internal fn Record.start_refresh(edit self) -> Bool {
   }
 
   @count = 0
-  if not @is_new { return false }
+  if not @is_unused { return false }
 
-  @is_new = false
+  @is_unused = false
   @stale.clear()
   if @width > 0 and @height > 0 { @list(Rectangle(0, 0, @width, @height)) }
   true
@@ -140,7 +139,7 @@ internal fn Record.next_stale(self, left: Size, row: Size) -> Size {
   claim terminates
   claim left <= result and @is_next(result, row)
 
-  @stale.next_protected(left, row)
+  @stale.next_set(left, row)
 }
 
 // Clears a block of stale cells that has this one at the top left, and returns its pixels.
@@ -152,16 +151,14 @@ internal fn Record.take_window(edit self, left: Size, top: Size) -> Rectangle {
   claim terminates
   claim @has_same_size(old self) and @changes() == (old self).changes()
   claim @has_reached(left + 1, top)
-  claim result.is_inside(@width, @height)
-    and not result.is_empty()
-    and @has_cleared(old self, result)
+  claim result.is_inside(@width, @height) and not result.is_empty() and @has_taken(old self, result)
 
   right = run_end(@stale, left, top)
   var bottom = top + 1
-  while not @stale.is_protected(left - 1, bottom) and run_end(@stale, left, bottom) == right {
+  while not @stale.has(left - 1, bottom) and run_end(@stale, left, bottom) == right {
     invariant top < bottom <= @rows()
     invariant every row in top..bottom {
-      every column in left..right { @stale.is_protected(column, row) }
+      every column in left..right { @stale.has(column, row) }
     }
 
     decreases @rows() - bottom
@@ -169,7 +166,7 @@ internal fn Record.take_window(edit self, left: Size, top: Size) -> Rectangle {
     bottom += 1
   }
 
-  @stale.unprotect_rectangle(left, top, right - left, bottom - top)
+  @stale.clear_rectangle(left, top, right - left, bottom - top)
   between(
     cell_size * left,
     cell_size * top,
@@ -179,15 +176,15 @@ internal fn Record.take_window(edit self, left: Size, top: Size) -> Rectangle {
 }
 
 // Returns the first cell of a row, from `left` on, that isn't stale.
-fn run_end(stale: Mask, left: Size, row: Int) -> Int {
+fn run_end(stale: BitGrid, left: Size, row: Int) -> Int {
   claim never panics
   claim terminates
   claim result == left or (left < result <= stale.width() and 0 <= row < stale.height())
-  claim not stale.is_protected(result, row)
-  claim every column in left..result { stale.is_protected(column, row) }
+  claim not stale.has(result, row)
+  claim every column in left..result { stale.has(column, row) }
 
   var right = left
-  while stale.is_protected(right, row) {
+  while stale.has(right, row) {
     decreases stale.width() - right
 
     right += 1
@@ -199,14 +196,16 @@ fn run_end(stale: Mask, left: Size, row: Int) -> Int {
 // The claims on records are written in terms of these definitions.
 
 // Whether it has never been refreshed.
-pub spec fn Record.is_unused(self) -> Bool { @is_new }
+pub spec fn Record.is_unused(self) -> Bool { @is_unused }
 
 // The threshold of its last refresh, if it has had one.
-pub spec fn Record.last_threshold(self) -> u8 { @threshold }
+pub spec fn Record.last_threshold(self) -> u8 { @last_threshold }
 
 // Whether the next refresh will write a pixel, even if the threshold stays the same.
 pub spec fn Record.is_stale(self, x: Int, y: Int) -> Bool {
-  0 <= x < @width and 0 <= y < @height and (@is_new or @is_cell_stale(x / cell_size, y / cell_size))
+  0 <= x < @width
+    and 0 <= y < @height
+    and (@is_unused or @is_cell_stale(x / cell_size, y / cell_size))
 }
 
 // Whether a refresh with this threshold will write a pixel.
@@ -215,7 +214,7 @@ pub spec fn Record.is_due(self, threshold: u8, x: Int, y: Int) -> Bool {
 }
 
 pub spec fn Record.is_up_to_date(self) -> Bool {
-  not @is_new and every y in 0..@height {
+  not @is_unused and every y in 0..@height {
     every x in 0..@width { not @is_stale(x, y) }
   }
 }

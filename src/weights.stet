@@ -391,7 +391,7 @@ internal simd fn StripWeights.leave_out(
   claim @has_width(outline.width) and @has_shares(outline, protected, crop_left, strip)
 
   words = @words
-  surroundings = mask.surroundings(protected, strip, crop_left / tile_width, words)
+  surroundings = protected.pixels.surroundings(strip, crop_left / tile_width, words)
   for word in 0..words {
     invariant every done in 0..word {
       is_left_out(@tiles[done], (old @tiles)[done], surroundings, done)

@@ -4,7 +4,7 @@ part of record
 spec fn Record.is_cell_stale(self, column: Int, row: Int) -> Bool {
   opaque
 
-  @stale.is_protected(column, row)
+  @stale.has(column, row)
 }
 
 internal spec fn Record.has_same_size(self, other: Record) -> Bool {
@@ -12,7 +12,7 @@ internal spec fn Record.has_same_size(self, other: Record) -> Bool {
 }
 
 internal spec fn Record.has_same_marks(self, other: Record) -> Bool {
-  @has_same_size(other) and @is_new == other.is_new and identical(@stale, other.stale)
+  @has_same_size(other) and @is_unused == other.is_unused and identical(@stale, other.stale)
 }
 
 // Whether its stale pixels are just those that an earlier record had due.
@@ -24,7 +24,7 @@ internal spec fn Record.marks_what_is_due(self, before: Record, threshold: u8) -
 
 // Whether a refresh has dealt with the cells before this one.
 internal spec fn Record.has_reached(self, column: Int, row: Int) -> Bool {
-  not @is_new and every v in 0..@rows() {
+  not @is_unused and every v in 0..@rows() {
     every u in 0..@columns() {
       v > row or (v == row and u >= column) or not @is_cell_stale(u, v)
     }
@@ -37,8 +37,9 @@ internal spec fn Record.is_next(self, column: Int, row: Int) -> Bool {
     and (column == @columns() or (column < @columns() and @is_cell_stale(column, row)))
 }
 
-// Whether a window was stale and no longer is, and nothing else has changed.
-internal spec fn Record.has_cleared(self, before: Record, window: Rectangle) -> Bool {
+// Whether a window has been taken, so that it was stale and no longer is, and nothing else has
+// changed.
+internal spec fn Record.has_taken(self, before: Record, window: Rectangle) -> Bool {
   every y in 0..@height {
     every x in 0..@width {
       if window.contains(x, y) {
@@ -83,7 +84,7 @@ pub proof fn window_is_listed(
 ) {
   require last.is_listing(start, a, b), a.width == b.width, a.height == b.height
   require record.has_same_size(last),
-    record.has_cleared(last, window),
+    record.has_taken(last, window),
     window.is_inside(a.width, a.height)
   require bounds_changes(area, b, c), area.is_within(window)
   require record.changes() == if area.is_empty() { last.changes() } else { last.changes() + [area] }

@@ -15,7 +15,7 @@ proof fn one_more_window(
   require has_refreshed(job, layout, last_output, before, last, start)
   require job.has_window(output, last_output, like_frame(layout), window)
   require record.has_same_size(last),
-    record.has_cleared(last, window),
+    record.has_taken(last, window),
     window.is_inside(last.width, last.height)
   require last.is_listing(start, layout.picture_in(before), layout.picture_in(last_output))
   claim has_refreshed(job, layout, output, before, record, start)
