@@ -8,6 +8,7 @@ part proofs/gaps
 import ./bitmap { Bitmap }
 import ./breaks { Breaks, compare }
 import ./color { group_at, group_size }
+import ./direction { Direction }
 import ./layers { Layer }
 import ./layout { Layout, copy_available }
 import ./model { Outline, Picture, differ }
@@ -52,8 +53,8 @@ internal fn Gaps.clear(edit self, strip: Int, outline: ProofOnly<Outline>) {
   @falling.clear(strip)
   @rising.clear(strip)
   proof {
-    bitmap.blank_strip_has_layer(@falling, gap_layer(outline, true), strip)
-    bitmap.blank_strip_has_layer(@rising, gap_layer(outline, false), strip)
+    bitmap.blank_strip_has_layer(@falling, gap_layer(outline, :falling), strip)
+    bitmap.blank_strip_has_layer(@rising, gap_layer(outline, :rising), strip)
   }
 }
 
@@ -103,8 +104,8 @@ internal simd fn Gaps.find(edit self, breaks: Breaks, pixels: [u32], layout: Lay
   proof {
     bitmap.strip_was_written(@falling, old @falling, strip)
     bitmap.strip_was_written(@rising, old @rising, strip)
-    unfold gap_layer(outline, true).is_in_strip(@falling.tiles_of(strip), strip)
-    unfold gap_layer(outline, false).is_in_strip(@rising.tiles_of(strip), strip)
+    unfold gap_layer(outline, :falling).is_in_strip(@falling.tiles_of(strip), strip)
+    unfold gap_layer(outline, :rising).is_in_strip(@rising.tiles_of(strip), strip)
   }
 }
 
@@ -172,8 +173,8 @@ inline fn compare_at(
 ) -> (Tile, Tile) {
   proved require layout.shows(pixels, picture, top - 1), are_inside(corners, picture, left, top)
   claim never panics
-  claim are_unlike(result.0, corners, picture, threshold, true, left, top)
-  claim are_unlike(result.1, corners, picture, threshold, false, left, top)
+  claim are_unlike(result.0, corners, picture, threshold, :falling, left, top)
+  claim are_unlike(result.1, corners, picture, threshold, :rising, left, top)
 
   if is_blank(corners) { return (blank, blank) }
 

@@ -1,8 +1,9 @@
 // What a bitmap should hold, in the model's terms. None of this is compiled.
+import ./direction { Direction }
 import ./model { Outline }
 import ./tile { Axis, Patch, Tile, has_pixel, line_of, position_of, tile_height, tile_width }
 
-pub type Kind = breaks | falling_gaps | rising_gaps | straight | falling | rising
+pub type Kind = breaks | gaps(Direction) | straight | risers(Direction)
 
 // One fact about each pixel of an outline.
 pub spec data Layer { outline: Outline, axis: Axis, kind: Kind }
@@ -11,13 +12,10 @@ pub spec fn Layer.has(self, x: Int, y: Int) -> Bool {
   (line, position) = (line_of(@axis, x, y), position_of(@axis, x, y))
   match @kind {
     :breaks => @outline.has_break(@axis, x, y)
-    :falling_gaps =>
-      @outline.has_gap(@axis, true, line, position) and not is_checkered(@outline, x, y)
-    :rising_gaps =>
-      @outline.has_gap(@axis, false, line, position) and not is_checkered(@outline, x, y)
+    :gaps(direction) =>
+      @outline.has_gap(@axis, direction, line, position) and not is_checkered(@outline, x, y)
     :straight => @outline.is_straight(@axis, line, position)
-    :falling => @outline.is_falling(@axis, line, position)
-    :rising => @outline.is_rising(@axis, line, position)
+    :risers(direction) => @outline.steps(@axis, direction, line, position)
   }
 }
 

@@ -40,8 +40,8 @@ internal inline fn weights_from(stair: Stair, axis: Axis, start: Int) -> [u32; g
 
   // Before a stair that falls, pixels take from the previous line. The next line's side follows it.
   previous = Int(if axis is :rows { Side.above } else { Side.left })
-  before_shift = 8 * (previous + Int(not stair.falls))
-  after_shift = 8 * (previous + Int(stair.falls))
+  before_shift = 8 * (previous + stair.direction.edge_before())
+  after_shift = 8 * (previous + stair.direction.edge_after())
 
   var weights = [u32(0); group_size]
   for k in 0..group_size {
@@ -56,8 +56,8 @@ internal inline fn weights_from(stair: Stair, axis: Axis, start: Int) -> [u32; g
   } by {
     profile_has_areas(stair.before, riser + offset + k)
     profile_has_areas(stair.after, riser + offset + k)
-    byte_is_shifted(before[k], previous + Int(not stair.falls), side)
-    byte_is_shifted(after[k], previous + Int(stair.falls), side)
+    byte_is_shifted(before[k], previous + stair.direction.edge_before(), side)
+    byte_is_shifted(after[k], previous + stair.direction.edge_after(), side)
     unfold weight_from(stair, axis, start + k, side)
   }
 

@@ -7,6 +7,7 @@ part proofs/model
 
 import ./areas { max_ramp, max_tread }
 import ./color { channel }
+import ./direction { Direction }
 import ./mask { Mask }
 import ./tile { Axis, line_of, position_of }
 
@@ -121,11 +122,15 @@ pub spec fn Picture.has_break(self, threshold: u8, axis: Axis, x: Int, y: Int) -
 pub spec fn Picture.differs_diagonally(
   self,
   threshold: u8,
-  is_falling: Bool,
+  direction: Direction,
   x: Int,
   y: Int,
 ) -> Bool {
-  (a, b) = if is_falling { (@at(x - 1, y - 1), @at(x, y)) } else { (@at(x, y - 1), @at(x - 1, y)) }
+  (a, b) = match direction {
+    :falling => (@at(x - 1, y - 1), @at(x, y))
+    :rising => (@at(x, y - 1), @at(x - 1, y))
+  }
+
   @contains(x, y) and differ(a, b, threshold)
 }
 
@@ -152,8 +157,8 @@ pub spec fn Picture.outline(self, threshold: u8) -> Outline {
     diagonals: range_list(0, @height).map(
       y => range_list(0, @width).map(
         x => (
-          @differs_diagonally(threshold, true, x, y),
-          @differs_diagonally(threshold, false, x, y),
+          @differs_diagonally(threshold, :falling, x, y),
+          @differs_diagonally(threshold, :rising, x, y),
         )
       )
     ),
@@ -172,12 +177,12 @@ pub spec fn Outline.has_break(self, axis: Axis, x: Int, y: Int) -> Bool {
     and if axis is :rows { y > 0 and @breaks[y][x].0 } else { x > 0 and @breaks[y][x].1 }
 }
 
-pub spec fn Outline.differs_diagonally(self, is_falling: Bool, x: Int, y: Int) -> Bool {
+pub spec fn Outline.differs_diagonally(self, direction: Direction, x: Int, y: Int) -> Bool {
   opaque
 
   0 <= y < @diagonals.size
     and 0 <= x < @diagonals[y].size
-    and if is_falling { @diagonals[y][x].0 } else { @diagonals[y][x].1 }
+    and if direction is :falling { @diagonals[y][x].0 } else { @diagonals[y][x].1 }
 }
 
 // Whether there's a break on a pixel's top.
@@ -244,39 +249,40 @@ pub spec fn Outline.is_straight(self, axis: Axis, edge: Int, position: Int) -> B
   @corner(axis, edge, position).is_straight()
 }
 
-// Whether the breaks make a pixel's left side look like a riser of one kind.
-pub spec fn Outline.seems_to_step(self, axis: Axis, is_falling: Bool, line: Int, at: Int) -> Bool {
+// Whether the breaks make a pixel's left side look like a riser that goes in one direction.
+pub spec fn Outline.seems_to_step(
+  self,
+  axis: Axis,
+  direction: Direction,
+  line: Int,
+  at: Int,
+) -> Bool {
   (higher, top) = (@corner(axis, line - 1, at), @corner(axis, line, at))
   (bottom, lower) = (@corner(axis, line + 1, at), @corner(axis, line + 2, at))
-  if is_falling { falls(higher, top, bottom, lower) } else { rises(higher, top, bottom, lower) }
+  match direction {
+    :falling => falls(higher, top, bottom, lower)
+    :rising => rises(higher, top, bottom, lower)
+  }
 }
 
 // A thin line's two pixels touch at the corner where its sides cross. If they don't look alike,
 // there's a gap between them.
-pub spec fn Outline.has_gap(self, axis: Axis, is_falling: Bool, edge: Int, at: Int) -> Bool {
+pub spec fn Outline.has_gap(self, axis: Axis, direction: Direction, edge: Int, at: Int) -> Bool {
   @corner(axis, edge, at).is_crossing()
-    and @differs_diagonally(is_falling, position_of(axis, at, edge), line_of(axis, at, edge))
+    and @differs_diagonally(direction, position_of(axis, at, edge), line_of(axis, at, edge))
 }
 
-// Whether a pixel's left side is a riser of this kind.
-pub spec fn Outline.is_falling(self, axis: Axis, line: Int, at: Int) -> Bool {
+// Whether a pixel's left side is a riser that goes in one direction.
+pub spec fn Outline.steps(self, axis: Axis, direction: Direction, line: Int, at: Int) -> Bool {
   opaque
 
-  @seems_to_step(axis, true, line, at)
-    and not @has_gap(axis, true, line, at)
-    and not @has_gap(axis, true, line + 1, at)
-}
-
-pub spec fn Outline.is_rising(self, axis: Axis, line: Int, at: Int) -> Bool {
-  opaque
-
-  @seems_to_step(axis, false, line, at)
-    and not @has_gap(axis, false, line, at)
-    and not @has_gap(axis, false, line + 1, at)
+  @seems_to_step(axis, direction, line, at)
+    and not @has_gap(axis, direction, line, at)
+    and not @has_gap(axis, direction, line + 1, at)
 }
 
 pub spec fn Outline.is_riser(self, axis: Axis, line: Int, at: Int) -> Bool {
-  @is_falling(axis, line, at) or @is_rising(axis, line, at)
+  @steps(axis, :falling, line, at) or @steps(axis, :rising, line, at)
 }
 
 // How far it is from a corner to the previous one where an edge isn't straight, up to `max_tread`.
@@ -354,19 +360,19 @@ pub spec fn Outline.ramp_tread(
   edge: Int,
 ) -> Int {
   (own, other) = (line + edge, line + 1 - edge)
-  has_riser = if is_before == (edge == 0) {
-    @is_falling(axis, line, at)
-  } else {
-    @is_rising(axis, line, at)
-  }
-
-  if not has_riser {
+  if not @steps(axis, direction_of_tread(is_before, edge), line, at) {
     0
   } else if is_before {
     min(@tread_before(axis, own, at), 2 * @tread_after(axis, other, at))
   } else {
     min(@tread_after(axis, own, at), 2 * @tread_before(axis, other, at))
   }
+}
+
+// A riser falls if the tread before it is along its line's top, or the one after it is along the
+// bottom.
+pub spec fn direction_of_tread(is_before: Bool, edge: Int) -> Direction {
+  if is_before == (edge == 0) { :falling } else { :rising }
 }
 
 // How much of a pixel a tread's ramp covers, in 256ths and rounded. A ramp is a triangle that's

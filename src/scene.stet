@@ -2,6 +2,7 @@
 part proofs/scene, proofs/redrawing
 
 import ./areas { max_ramp, max_tread }
+import ./direction { Direction }
 import ./layers
 import ./mask { Mask }
 import ./model { Outline, Picture, protects }
@@ -85,6 +86,6 @@ pub spec fn Scene.carries_through(self, x: Int, strip: Int) -> Bool {
 pub spec fn carries_on(outline: Outline, axis: Axis, line: Int, at: Int) -> Bool {
   outline.is_straight(axis, line, at)
     or outline.is_straight(axis, line + 1, at)
-    or outline.seems_to_step(axis, true, line, at)
-    or outline.seems_to_step(axis, false, line, at)
+    or outline.seems_to_step(axis, :falling, line, at)
+    or outline.seems_to_step(axis, :rising, line, at)
 }

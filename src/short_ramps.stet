@@ -8,6 +8,7 @@ part proofs/short_ramps, proofs/long_risers
 import masks
 import ./areas
 import ./bitmap
+import ./direction { Direction }
 import ./layers { Layer }
 import ./model { Outline }
 import ./stairs
@@ -80,7 +81,7 @@ internal inline fn Nearby.new(edges: Edges, axis: Axis, strip: Int, words: Size)
     )
     bitmap.patch_has_layer(
       edges.falling,
-      edges.layer(axis, :falling),
+      edges.layer(axis, :risers(:falling)),
       nearby.falling,
       strip,
       top_for(axis),
@@ -88,7 +89,7 @@ internal inline fn Nearby.new(edges: Edges, axis: Axis, strip: Int, words: Size)
     )
     bitmap.patch_has_layer(
       edges.rising,
-      edges.layer(axis, :rising),
+      edges.layer(axis, :risers(:rising)),
       nearby.rising,
       strip,
       top_for(axis),
@@ -126,24 +127,27 @@ inline fn Nearby.straight_at(self, axis: Axis, edge: Int, offset: Int) -> Tile {
   @straight.look(axis, edge, offset)
 }
 
-// Returns the pixels that have a riser of one kind, some positions along.
-inline fn Nearby.risers_at(self, axis: Axis, falls: Bool, offset: Int) -> Tile {
+// Returns the pixels that have a riser that goes in one direction, some positions along.
+inline fn Nearby.risers_at(self, axis: Axis, direction: Direction, offset: Int) -> Tile {
   proved require @is_one_tile(axis), -tile_height <= offset <= tile_height
   claim every y in 0..tile_height {
     every x in 0..tile_width {
       has_pixel(result, x, y)
-        == has_riser(@spot.outline, axis, @spot.line(x, y), @spot.position(x, y) + offset, falls)
+        == @spot.outline.steps(axis, direction, @spot.line(x, y), @spot.position(x, y) + offset)
     }
   }
 
   proof {
-    unfold @spot.layer(:falling)
+    unfold @spot.layer(:risers(:falling))
       .is_in_patch(@falling, @spot.strip, @spot.word, top_for(axis), 2 * tile_height)
-    unfold @spot.layer(:rising)
+    unfold @spot.layer(:risers(:rising))
       .is_in_patch(@rising, @spot.strip, @spot.word, top_for(axis), 2 * tile_height)
   }
 
-  if falls { @falling.look(axis, 0, offset) } else { @rising.look(axis, 0, offset) }
+  match direction {
+    :falling => @falling.look(axis, 0, offset)
+    :rising => @rising.look(axis, 0, offset)
+  }
 }
 
 // Returns a tile that's blank only if no riser is close enough for a short ramp to reach the tile.
@@ -153,8 +157,8 @@ internal inline fn Nearby.risers_in_reach(self, axis: Axis) -> Tile {
 
   (first, last) = (1 - max_short_ramp, max_short_ramp)
   found = either(
-    either(@risers_at(axis, true, first), @risers_at(axis, true, last)),
-    either(@risers_at(axis, false, first), @risers_at(axis, false, last)),
+    either(@risers_at(axis, :falling, first), @risers_at(axis, :falling, last)),
+    either(@risers_at(axis, :rising, first), @risers_at(axis, :rising, last)),
   )
 
   proof no_risers_no_ramps(@spot, found)
@@ -279,8 +283,10 @@ inline fn Nearby.add_codes(
     }
   }
 
+  direction: Direction = if is_forward == (edge == 0) { :falling } else { :rising }
+
   // These are the pixels whose tread counts as at least `tread`.
-  var pixels = @risers_at(axis, is_forward == (edge == 0), corner(distance + 1, is_forward))
+  var pixels = @risers_at(axis, direction, corner(distance + 1, is_forward))
   for tread in 1..max_short + 2 {
     invariant every y in 0..tile_height {
       every x in 0..tile_width {
@@ -527,13 +533,13 @@ inline fn Nearby.long_risers(self, axis: Axis) -> Tile {
   proved require @is_one_tile(axis)
   claim @spot.has_long_risers(result)
 
-  (falling, rising) = (@risers_at(axis, true, 0), @risers_at(axis, false, 0))
+  (falling, rising) = (@risers_at(axis, :falling, 0), @risers_at(axis, :rising, 0))
   found = if is_blank(either(falling, rising)) {
     blank
   } else {
     either(
-      both(falling, @has_long_tread(axis, before: 0, after: 1)),
-      both(rising, @has_long_tread(axis, before: 1, after: 0)),
+      both(falling, @has_long_tread(axis, :falling)),
+      both(rising, @has_long_tread(axis, :rising)),
     )
   }
 
@@ -544,23 +550,32 @@ inline fn Nearby.long_risers(self, axis: Axis) -> Tile {
     }
   } by {
     prove has_pixel(falling, x, y)
-      == @spot.outline.is_falling(axis, @spot.line(x, y), @spot.position(x, y))
+      == @spot.outline.steps(axis, :falling, @spot.line(x, y), @spot.position(x, y))
   }
 
   found
 }
 
-inline fn Nearby.has_long_tread(self, axis: Axis, before: Int, after: Int) -> Tile {
-  proved require @is_one_tile(axis), 0 <= before <= 1, 0 <= after <= 1
+inline fn Nearby.has_long_tread(self, axis: Axis, direction: Direction) -> Tile {
+  proved require @is_one_tile(axis)
   claim every y in 0..tile_height {
     every x in 0..tile_width {
       has_pixel(result, x, y) == stairs.are_long(
-        @spot.outline.tread_before(axis, @spot.line(x, y) + before, @spot.position(x, y)),
-        @spot.outline.tread_after(axis, @spot.line(x, y) + after, @spot.position(x, y)),
+        @spot.outline.tread_before(
+          axis,
+          @spot.line(x, y) + direction.edge_before(),
+          @spot.position(x, y),
+        ),
+        @spot.outline.tread_after(
+          axis,
+          @spot.line(x, y) + direction.edge_after(),
+          @spot.position(x, y),
+        ),
       )
     }
   }
 
+  (before, after) = (direction.edge_before(), direction.edge_after())
   both(
     both(@runs(axis, before, -max_short_ramp), @runs(axis, after, 1)),
     either(@runs(axis, before, -max_short), @runs(axis, after, 1 + max_short_ramp)),

@@ -4,6 +4,7 @@ part proofs/stairs
 
 import ./areas { Tread, max_tread }
 import ./bitmap { Bitmap }
+import ./direction { Direction }
 import ./layers
 import ./model { Outline }
 import ./short_ramps { max_short }
@@ -12,12 +13,12 @@ import ./turns { Edges }
 
 // The riser is on the left of the pixel `at`. If the stair falls, the tread before the riser runs
 // above the line and the one after it runs below. If it rises, they're the other way around.
-pub data Stair { at: Int, falls: Bool, before: Tread, after: Tread }
+pub data Stair { at: Int, direction: Direction, before: Tread, after: Tread }
 
-pub inline fn Stair.new(at: Int, falls: Bool, before: Tread, after: Tread) -> Stair {
+pub inline fn Stair.new(at: Int, direction: Direction, before: Tread, after: Tread) -> Stair {
   // A straight line's treads are nearly equal. One that's far longer than its partner is a flat
   // side that runs into a curve, as on a rounded button, and a full ramp would bend it.
-  Stair { at, falls, before: min(before, 2 * after), after: min(after, 2 * before) }
+  Stair { at, direction, before: min(before, 2 * after), after: min(after, 2 * before) }
 }
 
 // The stair blends the pixels from `start` up to `end`.
@@ -29,21 +30,22 @@ internal inline fn measure(edges: Edges, axis: Axis, line: Int, at: Int) -> Stai
   proved require can_measure(edges, axis, line, at, max_tread, max_tread)
   claim result.at == at and result.is_at(edges.outline, axis, line, at)
 
-  falls = is_falling(edges, axis, line, at)
+  direction = direction_at(edges, axis, line, at)
   Stair(
     at,
-    falls,
-    tread_before(edges, axis, line, at, falls),
-    tread_after(edges, axis, line, at, falls, proof_only(max_tread)),
+    direction,
+    tread_before(edges, axis, line, at, direction),
+    tread_after(edges, axis, line, at, direction, proof_only(max_tread)),
   )
 }
 
-internal inline fn is_falling(edges: Edges, axis: Axis, line: Int, at: Int) -> Bool {
+internal inline fn direction_at(edges: Edges, axis: Axis, line: Int, at: Int) -> Direction {
   proved require can_measure(edges, axis, line, at, 1, 1)
-  claim result == edges.outline.is_falling(axis, line, at)
+  claim result == direction_of(edges.outline, axis, line, at)
 
   proof riser_is_held(edges, axis, line, at)
-  if axis is :rows { edges.falling.has(line, at) } else { edges.falling.has(at, line) }
+  (x, y) = if axis is :rows { (at, line) } else { (line, at) }
+  if edges.falling.has(y, x) { :falling } else { :rising }
 }
 
 // A tread runs along the top of a line, until its break ends or another one joins it.
@@ -52,13 +54,13 @@ internal inline fn tread_before(
   axis: Axis,
   line: Int,
   at: Int,
-  falls: Bool,
+  direction: Direction,
 ) -> Tread {
   proved require can_measure(edges, axis, line, at, max_tread, 1),
-    falls == edges.outline.is_falling(axis, line, at)
+    direction == direction_of(edges.outline, axis, line, at)
   claim result == length_before(edges.outline, axis, line, at)
 
-  edge = line + Int(not falls)
+  edge = line + direction.edge_before()
   length = run_before(edges.straight, axis, edge, at)
   proof run_before_is_tread(edges, axis, line, edge, at, length)
   length
@@ -70,15 +72,15 @@ internal inline fn tread_after(
   axis: Axis,
   line: Int,
   at: Int,
-  falls: Bool,
+  direction: Direction,
   limit: ProofOnly<Int>,
 ) -> Tread {
   proved require can_measure(edges, axis, line, at, 1, limit),
-    falls == edges.outline.is_falling(axis, line, at),
+    direction == direction_of(edges.outline, axis, line, at),
     limit >= 1
   claim min(result, limit) == min(length_after(edges.outline, axis, line, at), limit)
 
-  edge = line + Int(falls)
+  edge = line + direction.edge_after()
   length = run_after(edges.straight, axis, edge, at)
   proof run_after_is_tread(edges, axis, line, edge, at, length, limit)
   length

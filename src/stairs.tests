@@ -18,14 +18,14 @@ fn stairs_along(rows: [Str], axis: Axis) -> List<Stair> {
 
 test "a tread ends at the next turn, or at the frame's border" {
   expect stairs_in(["........", "...###..", "########"]) == [
-    Stair { at: 3, falls: false, before: 3, after: 3 },
-    Stair { at: 6, falls: true, before: 3, after: 2 },
+    Stair { at: 3, direction: :rising, before: 3, after: 3 },
+    Stair { at: 6, direction: :falling, before: 3, after: 2 },
   ]
 }
 
 test "a tread ends where another shape meets it" {
   expect stairs_in(["oo........", "#####.....", "#########o"])
-    == [Stair { at: 5, falls: true, before: 3, after: 4 }]
+    == [Stair { at: 5, direction: :falling, before: 3, after: 4 }]
 }
 
 test "a long tread is cut to twice its partner, or to the longest in the table" {

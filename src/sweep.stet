@@ -104,13 +104,13 @@ inline fn Pending.new(edges: Edges, strip: Int, x: Int, row: Int) -> Pending {
     and result.is_right(edges.outline, strip - lead)
 
   y = tile_height * strip + row
-  falls = stairs.is_falling(edges, :columns, x, y)
+  direction = stairs.direction_at(edges, :columns, x, y)
   Pending {
     word: u32(x >> 6),
     column: u8(x & 63),
     riser: i8(tile_height * lead + row),
-    before: u8(stairs.tread_before(edges, :columns, x, y, falls)),
-    after: u8(stairs.tread_after(edges, :columns, x, y, falls, proof_only(max_ramp))),
+    before: u8(stairs.tread_before(edges, :columns, x, y, direction)),
+    after: u8(stairs.tread_after(edges, :columns, x, y, direction, proof_only(max_ramp))),
   }
 }
 
@@ -168,7 +168,9 @@ internal inline fn Sweep.meet(
   proof next_stair_is_new(kept, all, i, outline, strip, @end, pass.visited)
   var pending = copy @pending[i]
   riser = Int(pending.riser)
-  if Stair(riser, false, pending.before, pending.after).start() >= tile_height {
+
+  // A stair starts in the same row whichever way it goes.
+  if Stair(riser, :rising, pending.before, pending.after).start() >= tile_height {
     proof one_more_is_visited(
       kept,
       all,
@@ -250,7 +252,7 @@ inline fn Pending.settle(edit self, edges: Edges, strip: Int) -> Stair {
   }
 
   (x, riser) = (@x(), Int(@riser))
-  falls = stairs.is_falling(edges, :columns, x, tile_height * strip + riser)
+  direction = stairs.direction_at(edges, :columns, x, tile_height * strip + riser)
 
   // When the stair was found, the scan had only gone far enough to settle its upper ramp.
   if @after >= max_ramp and 0 <= riser < tile_height {
@@ -260,11 +262,11 @@ inline fn Pending.settle(edit self, edges: Edges, strip: Int) -> Stair {
         :columns,
         x,
         tile_height * strip + riser,
-        falls,
+        direction,
         proof_only(max_tread),
       )
     )
   }
 
-  Stair(riser, falls, @before, @after)
+  Stair(riser, direction, @before, @after)
 }

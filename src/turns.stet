@@ -27,7 +27,7 @@ import ./tile {
 // The treads and risers of one axis.
 pub data Edges {
   straight: Bitmap,  // A tread passes the pixel's top left corner, and nothing joins it there.
-  falling: Bitmap,   // The pixel's left side is a riser of this kind.
+  falling: Bitmap,   // The pixel's left side is a riser that goes in this direction.
   rising: Bitmap,
   outline: ProofOnly<Outline> = proof_only(Outline { width: 0, height: 0 }),
 }
@@ -70,8 +70,8 @@ internal fn Edges.clear(edit self, strip: Int) {
   @rising.clear(strip)
   prove every axis: Axis { @holds(axis, strip, strip + 1) } by {
     bitmap.blank_strip_has_layer(@straight, @layer(axis, :straight), strip)
-    bitmap.blank_strip_has_layer(@falling, @layer(axis, :falling), strip)
-    bitmap.blank_strip_has_layer(@rising, @layer(axis, :rising), strip)
+    bitmap.blank_strip_has_layer(@falling, @layer(axis, :risers(:falling)), strip)
+    bitmap.blank_strip_has_layer(@rising, @layer(axis, :risers(:rising)), strip)
   }
 }
 
@@ -116,8 +116,15 @@ inline fn Edges.find_with(
   (falling_gaps, rising_gaps) =
     (gaps.falling.around(strip, words), gaps.rising.around(strip, words))
   proof {
-    bitmap.patch_has_layer(gaps.falling, gap_layer(@outline, true), falling_gaps, strip, 0, bottom)
-    bitmap.patch_has_layer(gaps.rising, gap_layer(@outline, false), rising_gaps, strip, 0, bottom)
+    bitmap.patch_has_layer(
+      gaps.falling,
+      gap_layer(@outline, :falling),
+      falling_gaps,
+      strip,
+      0,
+      bottom,
+    )
+    bitmap.patch_has_layer(gaps.rising, gap_layer(@outline, :rising), rising_gaps, strip, 0, bottom)
     bitmap.patch_has_layer(along, @layer(axis, :breaks), along_strips, strip, -tile_height, bottom)
     bitmap.patch_has_layer(
       across,
@@ -146,8 +153,8 @@ inline fn Edges.find_with(
     bitmap.strip_was_written(@falling, old @falling, strip)
     bitmap.strip_was_written(@rising, old @rising, strip)
     unfold @layer(axis, :straight).is_in_strip(@straight.tiles_of(strip), strip)
-    unfold @layer(axis, :falling).is_in_strip(@falling.tiles_of(strip), strip)
-    unfold @layer(axis, :rising).is_in_strip(@rising.tiles_of(strip), strip)
+    unfold @layer(axis, :risers(:falling)).is_in_strip(@falling.tiles_of(strip), strip)
+    unfold @layer(axis, :risers(:rising)).is_in_strip(@rising.tiles_of(strip), strip)
   }
 }
 

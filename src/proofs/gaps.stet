@@ -15,17 +15,17 @@ pub spec fn Gaps.keeps_all_but(self, before: Gaps, strip: Int) -> Bool {
 
 // Whether it has an outline's gaps in the strips from `first` up to `end`.
 pub spec fn Gaps.holds(self, outline: Outline, first: Int, end: Int) -> Bool {
-  @falling.holds(gap_layer(outline, true), first, end)
-    and @rising.holds(gap_layer(outline, false), first, end)
+  @falling.holds(gap_layer(outline, :falling), first, end)
+    and @rising.holds(gap_layer(outline, :rising), first, end)
 }
 
-pub spec fn gap_layer(outline: Outline, falls: Bool) -> Layer {
-  Layer { outline, axis: :rows, kind: if falls { :falling_gaps } else { :rising_gaps } }
+pub spec fn gap_layer(outline: Outline, direction: Direction) -> Layer {
+  Layer { outline, axis: :rows, kind: :gaps(direction) }
 }
 
 spec fn are_gaps(falling: Tile, rising: Tile, outline: Outline, strip: Int, word: Int) -> Bool {
-  gap_layer(outline, true).is_in_tile(falling, strip, word)
-    and gap_layer(outline, false).is_in_tile(rising, strip, word)
+  gap_layer(outline, :falling).is_in_tile(falling, strip, word)
+    and gap_layer(outline, :rising).is_in_tile(rising, strip, word)
 }
 
 spec fn are_crossings(corners: Tile, tops: Patch, lefts: Patch) -> Bool {
@@ -68,7 +68,7 @@ spec fn are_unlike(
   corners: Tile,
   picture: Picture,
   threshold: u8,
-  is_falling: Bool,
+  direction: Direction,
   left: Int,
   top: Int,
 ) -> Bool {
@@ -76,7 +76,7 @@ spec fn are_unlike(
     every x in 0..tile_width {
       has_pixel(found, x, y)
         == (has_pixel(corners, x, y)
-          and picture.differs_diagonally(threshold, is_falling, left + x, top + y))
+          and picture.differs_diagonally(threshold, direction, left + x, top + y))
     }
   }
 }
@@ -87,8 +87,8 @@ spec fn is_group(bits: (u16, u16), picture: Picture, threshold: u8, x: Int, y: I
 
   every k in 0..group_size {
     if 0 < x + k < picture.width {
-      has_bit(bits.0, k) == picture.differs_diagonally(threshold, true, x + k, y)
-        and has_bit(bits.1, k) == picture.differs_diagonally(threshold, false, x + k, y)
+      has_bit(bits.0, k) == picture.differs_diagonally(threshold, :falling, x + k, y)
+        and has_bit(bits.1, k) == picture.differs_diagonally(threshold, :rising, x + k, y)
     }
   }
 }
@@ -141,16 +141,16 @@ proof fn groups_are_compared(
     }
   }
 
-  claim are_unlike(found.0, corners, picture, threshold, true, left, top)
-  claim are_unlike(found.1, corners, picture, threshold, false, left, top)
+  claim are_unlike(found.0, corners, picture, threshold, :falling, left, top)
+  claim are_unlike(found.1, corners, picture, threshold, :rising, left, top)
 
   prove every y in 0..tile_height {
     every x in 0..tile_width {
       if has_pixel(corners, x, y) {
         has_bit(falling[4 * y + x / 16], x % 16)
-            == picture.differs_diagonally(threshold, true, left + x, top + y)
+            == picture.differs_diagonally(threshold, :falling, left + x, top + y)
           and has_bit(rising[4 * y + x / 16], x % 16)
-            == picture.differs_diagonally(threshold, false, left + x, top + y)
+            == picture.differs_diagonally(threshold, :rising, left + x, top + y)
       }
     }
   }
@@ -167,8 +167,8 @@ proof fn tile_has_gaps(
   spec (left, top) = (tile_width * word, tile_height * strip)
 
   require has_crossings(corners, scene.seen(), left, top)
-  require are_unlike(falling, corners, scene.picture, scene.threshold, true, left, top)
-  require are_unlike(rising, corners, scene.picture, scene.threshold, false, left, top)
+  require are_unlike(falling, corners, scene.picture, scene.threshold, :falling, left, top)
+  require are_unlike(rising, corners, scene.picture, scene.threshold, :rising, left, top)
 
   claim are_gaps(falling, rising, scene.seen(), strip, word)
 }

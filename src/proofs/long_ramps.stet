@@ -12,7 +12,9 @@ pub spec fn weight_from(stair: Stair, axis: Axis, position: Int, side: Int) -> I
 
   is_before = position < stair.at
   tread = if is_before { stair.before } else { stair.after }
-  if axis_of(side) == axis and stair.falls == (is_before == (side % 2 == 0)) and tread > max_short {
+  if axis_of(side) == axis
+      and stair.direction == model.direction_of_tread(is_before, side % 2)
+      and tread > max_short {
     area(tread, model.distance(stair.at, position))
   } else {
     0

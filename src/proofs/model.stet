@@ -30,18 +30,18 @@ pub proof fn outline_has_breaks(picture: Picture, threshold: u8, axis: Axis, x: 
 pub proof fn outline_has_diagonals(
   picture: Picture,
   threshold: u8,
-  is_falling: Bool,
+  direction: Direction,
   x: Int,
   y: Int,
 ) {
-  about picture.outline(threshold).differs_diagonally(is_falling, x, y)
-  claim picture.outline(threshold).differs_diagonally(is_falling, x, y)
-    == picture.differs_diagonally(threshold, is_falling, x, y)
+  about picture.outline(threshold).differs_diagonally(direction, x, y)
+  claim picture.outline(threshold).differs_diagonally(direction, x, y)
+    == picture.differs_diagonally(threshold, direction, x, y)
 }
 
-// A riser ends the treads on both edges of its line, and is of only one kind.
+// A riser ends the treads on both edges of its line, and goes in only one direction.
 pub proof fn riser_ends_treads(outline: Outline, axis: Axis, line: Int, at: Int) {
-  claim not (outline.is_falling(axis, line, at) and outline.is_rising(axis, line, at))
+  claim not (outline.steps(axis, :falling, line, at) and outline.steps(axis, :rising, line, at))
   claim if outline.is_riser(axis, line, at) {
     outline.across(axis, line, at)
       and not outline.is_straight(axis, line, at)

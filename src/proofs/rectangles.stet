@@ -225,10 +225,10 @@ spec fn is_fenced_at(outline: Outline, axis: Axis, lines: Rectangle, edge: Int, 
       and (corner.right or top_right == bottom_right)
       and (corner.up or top_left == top_right)
       and (corner.down or bottom_left == bottom_right)
-      and (outline.has_gap(axis, true, edge, at)
+      and (outline.has_gap(axis, :falling, edge, at)
         or not corner.is_crossing()
         or top_left == bottom_right)
-      and (outline.has_gap(axis, false, edge, at)
+      and (outline.has_gap(axis, :rising, edge, at)
         or not corner.is_crossing()
         or top_right == bottom_left))
 }

@@ -111,10 +111,10 @@ proof fn same_edges(
   } by {
     prove every edge in line - 1..line + 3 {
       first.corner(axis, edge, at) == second.corner(axis, edge - lines, at - positions)
-        and first.has_gap(axis, true, edge, at)
-          == second.has_gap(axis, true, edge - lines, at - positions)
-        and first.has_gap(axis, false, edge, at)
-          == second.has_gap(axis, false, edge - lines, at - positions)
+        and first.has_gap(axis, :falling, edge, at)
+          == second.has_gap(axis, :falling, edge - lines, at - positions)
+        and first.has_gap(axis, :rising, edge, at)
+          == second.has_gap(axis, :rising, edge - lines, at - positions)
     }
   }
 }

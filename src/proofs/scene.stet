@@ -6,10 +6,10 @@ pub proof fn seen_has_breaks(scene: Scene, axis: Axis, x: Int, y: Int) {
   claim scene.seen().has_break(axis, x, y) == scene.sees_break(axis, x, y)
 }
 
-pub proof fn seen_has_diagonals(scene: Scene, is_falling: Bool, x: Int, y: Int) {
-  about scene.seen().differs_diagonally(is_falling, x, y)
-  claim scene.seen().differs_diagonally(is_falling, x, y)
-    == scene.whole().differs_diagonally(is_falling, x, y)
+pub proof fn seen_has_diagonals(scene: Scene, direction: Direction, x: Int, y: Int) {
+  about scene.seen().differs_diagonally(direction, x, y)
+  claim scene.seen().differs_diagonally(direction, x, y)
+    == scene.whole().differs_diagonally(direction, x, y)
 }
 
 // The band and the strip on each side of it are scanned in full.
@@ -29,8 +29,8 @@ pub spec fn agree_at(a: Outline, b: Outline, offset: Int, axis: Axis, line: Int,
   (b_line, b_at) = (line - line_of(axis, offset, 0), at - position_of(axis, offset, 0))
   a.is_straight(axis, line, at) == b.is_straight(axis, b_line, b_at)
     and a.is_straight(axis, line + 1, at) == b.is_straight(axis, b_line + 1, b_at)
-    and a.is_falling(axis, line, at) == b.is_falling(axis, b_line, b_at)
-    and a.is_rising(axis, line, at) == b.is_rising(axis, b_line, b_at)
+    and a.steps(axis, :falling, line, at) == b.steps(axis, :falling, b_line, b_at)
+    and a.steps(axis, :rising, line, at) == b.steps(axis, :rising, b_line, b_at)
 }
 
 proof fn break_near_column_is_seen(scene: Scene, column: Int, x: Int, y: Int) {

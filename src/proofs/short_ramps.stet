@@ -79,15 +79,13 @@ pub spec fn Nearby.is_right(self, words: Int) -> Bool {
     and @falling.spans(words)
     and @rising.spans(words)
     and @spot.layer(:straight).is_in_patch(@straight, @spot.strip, @spot.word, top, 2 * tile_height)
-    and @spot.layer(:falling).is_in_patch(@falling, @spot.strip, @spot.word, top, 2 * tile_height)
-    and @spot.layer(:rising).is_in_patch(@rising, @spot.strip, @spot.word, top, 2 * tile_height)
+    and @spot.layer(:risers(:falling))
+      .is_in_patch(@falling, @spot.strip, @spot.word, top, 2 * tile_height)
+    and @spot.layer(:risers(:rising))
+      .is_in_patch(@rising, @spot.strip, @spot.word, top, 2 * tile_height)
 }
 
 pub spec fn Nearby.is_one_tile(self, axis: Axis) -> Bool { @spot.axis == axis and @is_right(1) }
-
-spec fn has_riser(outline: Outline, axis: Axis, line: Int, at: Int, falls: Bool) -> Bool {
-  if falls { outline.is_falling(axis, line, at) } else { outline.is_rising(axis, line, at) }
-}
 
 pub spec fn code_at(codes: Codes, x: Int, y: Int) -> u8 {
   opaque
@@ -144,12 +142,11 @@ spec fn tread_toward(
   opaque
 
   claim 0 <= result <= max_short + 1
-  claim (result > 0) == has_riser(
-    outline,
+  claim (result > 0) == outline.steps(
     axis,
+    model.direction_of_tread(is_forward, edge),
     line,
     riser_toward(position, is_forward, distance),
-    is_forward == (edge == 0),
   )
 
   min(

@@ -1,13 +1,18 @@
 // Why a measured stair is the model's.
 part of stairs
 
+// The direction of a riser, if there is one.
+pub spec fn direction_of(outline: Outline, axis: Axis, line: Int, at: Int) -> Direction {
+  if outline.steps(axis, :falling, line, at) { :falling } else { :rising }
+}
+
 // The treads on the two sides of a riser, before they're cut to fit each other.
 pub spec fn length_before(outline: Outline, axis: Axis, line: Int, at: Int) -> Int {
-  outline.tread_before(axis, line + Int(not outline.is_falling(axis, line, at)), at)
+  outline.tread_before(axis, line + direction_of(outline, axis, line, at).edge_before(), at)
 }
 
 pub spec fn length_after(outline: Outline, axis: Axis, line: Int, at: Int) -> Int {
-  outline.tread_after(axis, line + Int(outline.is_falling(axis, line, at)), at)
+  outline.tread_after(axis, line + direction_of(outline, axis, line, at).edge_after(), at)
 }
 
 // Whether either of a riser's treads counts as long, once they're cut.
@@ -51,7 +56,7 @@ pub spec fn Stair.is_at(self, outline: Outline, axis: Axis, line: Int, at: Int) 
 
 pub spec fn Stair.starts_right(self, outline: Outline, axis: Axis, line: Int, at: Int) -> Bool {
   outline.is_riser(axis, line, at)
-    and @falls == outline.is_falling(axis, line, at)
+    and @direction == direction_of(outline, axis, line, at)
     and @before
       == min(length_before(outline, axis, line, at), 2 * length_after(outline, axis, line, at))
 }
@@ -122,13 +127,13 @@ proof fn riser_is_held(edges: Edges, axis: Axis, line: Int, at: Int) {
   require can_measure(edges, axis, line, at, 1, 1)
   claim 0 <= line < position_of(axis, edges.outline.height, edges.outline.width)
   claim 0 < at < position_of(axis, edges.outline.width, edges.outline.height)
-  claim edges.falling.bit_at(axis, line, at) == edges.outline.is_falling(axis, line, at)
+  claim edges.falling.bit_at(axis, line, at) == edges.outline.steps(axis, :falling, line, at)
 
   model.riser_ends_treads(edges.outline, axis, line, at)
   if axis is :rows {
-    bitmap.has_layer_bit(edges.falling, edges.layer(axis, :falling), at, line)
+    bitmap.has_layer_bit(edges.falling, edges.layer(axis, :risers(:falling)), at, line)
   } else {
-    bitmap.has_layer_bit(edges.falling, edges.layer(axis, :falling), line, at)
+    bitmap.has_layer_bit(edges.falling, edges.layer(axis, :risers(:falling)), line, at)
   }
 }
 

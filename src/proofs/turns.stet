@@ -25,8 +25,8 @@ pub spec fn Edges.layer(self, axis: Axis, kind: Kind) -> Layer {
 // Whether it has the outline's edges in the strips from `first` up to `end`.
 pub spec fn Edges.holds(self, axis: Axis, first: Int, end: Int) -> Bool {
   @straight.holds(@layer(axis, :straight), first, end)
-    and @falling.holds(@layer(axis, :falling), first, end)
-    and @rising.holds(@layer(axis, :rising), first, end)
+    and @falling.holds(@layer(axis, :risers(:falling)), first, end)
+    and @rising.holds(@layer(axis, :risers(:rising)), first, end)
 }
 
 // No frame has so many strips that sums of their rows' numbers could overflow.
@@ -62,8 +62,8 @@ spec fn are_edges(
   word: Int,
 ) -> Bool {
   Layer { outline, axis, kind: :straight }.is_in_tile(straight, strip, word)
-    and Layer { outline, axis, kind: :falling }.is_in_tile(falling, strip, word)
-    and Layer { outline, axis, kind: :rising }.is_in_tile(rising, strip, word)
+    and Layer { outline, axis, kind: :risers(:falling) }.is_in_tile(falling, strip, word)
+    and Layer { outline, axis, kind: :risers(:rising) }.is_in_tile(rising, strip, word)
 }
 
 // The corner that's some lines on from a pixel of a patch.
@@ -159,8 +159,8 @@ pub proof fn pixel_has_edges(
   claim corner_in(along, across, axis, x, y, 0).is_straight() == outline.is_straight(axis, line, at)
   claim corner_in(along, across, axis, x, y, 1).is_straight()
     == outline.is_straight(axis, line + 1, at)
-  claim falls_in(along, across, axis, x, y) == outline.seems_to_step(axis, true, line, at)
-  claim rises_in(along, across, axis, x, y) == outline.seems_to_step(axis, false, line, at)
+  claim falls_in(along, across, axis, x, y) == outline.seems_to_step(axis, :falling, line, at)
+  claim rises_in(along, across, axis, x, y) == outline.seems_to_step(axis, :rising, line, at)
 
   corner_is_right(along, across, outline, axis, strip, word, top, bottom, x, y, -1)
   corner_is_right(along, across, outline, axis, strip, word, top, bottom, x, y, 0)
@@ -175,8 +175,8 @@ spec fn show_gaps(
   word: Int,
   bottom: Int,
 ) -> Bool {
-  gap_layer(outline, true).is_in_patch(falling, strip, word, 0, bottom)
-    and gap_layer(outline, false).is_in_patch(rising, strip, word, 0, bottom)
+  gap_layer(outline, :falling).is_in_patch(falling, strip, word, 0, bottom)
+    and gap_layer(outline, :rising).is_in_patch(rising, strip, word, 0, bottom)
 }
 
 // Whether there's a gap at either end of a pixel's left side.
@@ -221,8 +221,8 @@ proof fn tile_has_edges(
     every x in 0..tile_width {
       (u, v) = (tile_width * word + x, tile_height * strip + y)
       has_pixel(straight, x, y) == Layer { outline, axis, kind: :straight }.has(u, v)
-        and has_pixel(falling, x, y) == Layer { outline, axis, kind: :falling }.has(u, v)
-        and has_pixel(rising, x, y) == Layer { outline, axis, kind: :rising }.has(u, v)
+        and has_pixel(falling, x, y) == Layer { outline, axis, kind: :risers(:falling) }.has(u, v)
+        and has_pixel(rising, x, y) == Layer { outline, axis, kind: :risers(:rising) }.has(u, v)
     }
   } by {
     pixel_has_edges(along, across, outline, axis, strip, word, -tile_height, bottom, x, y)
