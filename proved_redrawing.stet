@@ -3,7 +3,7 @@ part of proved
 
 // Whether two frames have the same pixels and protection, except in some rectangles.
 pub spec fn differ_only_in(
-  marks: [Area],
+  marks: [Rectangle],
   before: Picture,
   was_protected: read Mask?,
   after: Picture,
@@ -25,8 +25,8 @@ pub fn window_to_resend(
   was_protected: read Mask?,
   frame: [u32],
   protected: read Mask?,
-  redrawn: Area,
-) -> Area {
+  redrawn: Rectangle,
+) -> Rectangle {
   spec a = layout.picture_in(before)
   spec b = layout.picture_in(frame)
   proved require differ_only_in([redrawn], a, was_protected, b, protected)
@@ -81,7 +81,7 @@ pub fn refresh_keeps_up(
   was_protected: read Mask?,
   frame: [u32],
   protected: read Mask?,
-  marks: [Area],
+  marks: [Rectangle],
   edit output: [u32],
   edit record: Record,
 ) {
@@ -135,7 +135,7 @@ pub fn refresh_keeps_up(
   }
 }
 
-spec fn has_marks(record: Record, start: Record, marks: [Area]) -> Bool {
+spec fn has_marks(record: Record, start: Record, marks: [Rectangle]) -> Bool {
   (width, height) = (record.width, record.height)
   every y in 0..height {
     every x in 0..width {
@@ -151,7 +151,7 @@ spec fn has_marks(record: Record, start: Record, marks: [Area]) -> Bool {
 
 proof fn unmarked_pixel_stays(
   threshold: u8,
-  marks: [Area],
+  marks: [Rectangle],
   before: Picture,
   was_protected: read Mask?,
   after: Picture,

@@ -12,12 +12,12 @@ proof fn no_weight_crosses_rim(
   y: Int,
   side: Int,
 ) {
-  require rectangle.is_drawn_in(picture, threshold), 0 <= side < 4
+  require is_drawn_in(rectangle, picture, threshold), 0 <= side < 4
   require rectangle.contains(x, y) != rectangle.contains(beside_x(x, side), beside_y(y, side))
   claim picture.outline(threshold).side_weight(x, y, side) == 0
 
   (outline, axis) = (picture.outline(threshold), axis_of(side))
-  lines = rectangle.along(axis)
+  lines = as_lines(rectangle, axis)
   (line, position, edge) = (line_of(axis, x, y), position_of(axis, x, y), side % 2)
   rectangle_has_plain_sides(picture, threshold, rectangle, axis, lines)
   no_ramp_along(
@@ -43,26 +43,26 @@ proof fn no_weight_crosses_rim(
 // Whether a rectangle of lines and positions has breaks all around it, except at the frame's
 // border, and none between its rim and the rest of it.
 spec fn has_plain_sides(outline: Outline, axis: Axis, lines: Rectangle) -> Bool {
-  lines.top + 2 <= lines.bottom
-    and lines.left + 2 <= lines.right
-    and (every line in lines.top..lines.bottom { is_plain_line(outline, axis, lines, line) })
+  lines.y + 2 <= bottom_of(lines)
+    and lines.x + 2 <= right_of(lines)
+    and (every line in lines.y..bottom_of(lines) { is_plain_line(outline, axis, lines, line) })
 }
 
 spec fn is_plain_line(outline: Outline, axis: Axis, lines: Rectangle, line: Int) -> Bool {
   opaque
 
-  (every at in lines.left..lines.right {
-    not lines.is_on_rim(at, line) or is_plain_pixel(outline, axis, lines, line, at)
+  (every at in lines.x..right_of(lines) {
+    not is_on_rim(lines, at, line) or is_plain_pixel(outline, axis, lines, line, at)
   })
-    and (outline.across(axis, line, lines.left) or is_border(outline, axis, lines.left))
-    and (outline.across(axis, line, lines.right) or is_border(outline, axis, lines.right))
+    and (outline.across(axis, line, lines.x) or is_border(outline, axis, lines.x))
+    and (outline.across(axis, line, right_of(lines)) or is_border(outline, axis, right_of(lines)))
 }
 
 spec fn is_plain_pixel(outline: Outline, axis: Axis, lines: Rectangle, line: Int, at: Int) -> Bool {
-  outline.along(axis, line, at) == (line == lines.top and line > 0)
+  outline.along(axis, line, at) == (line == lines.y and line > 0)
     and outline.along(axis, line + 1, at)
-      == (line + 1 == lines.bottom and line + 1 < line_of(axis, outline.width, outline.height))
-    and (at == lines.left or not outline.across(axis, line, at))
+      == (line + 1 == bottom_of(lines) and line + 1 < line_of(axis, outline.width, outline.height))
+    and (at == lines.x or not outline.across(axis, line, at))
 }
 
 spec fn is_border(outline: Outline, axis: Axis, at: Int) -> Bool {
@@ -76,14 +76,14 @@ proof fn rectangle_has_plain_sides(
   axis: Axis,
   lines: Rectangle,
 ) {
-  require rectangle.is_drawn_in(picture, threshold)
-  require lines == rectangle.along(axis)
+  require is_drawn_in(rectangle, picture, threshold)
+  require lines == as_lines(rectangle, axis)
   claim has_plain_sides(picture.outline(threshold), axis, lines)
 
   outline = picture.outline(threshold)
-  prove every line in lines.top..lines.bottom { is_plain_line(outline, axis, lines, line) } by {
-    prove every at in lines.left..lines.right {
-      if lines.is_on_rim(at, line) { is_plain_pixel(outline, axis, lines, line, at) }
+  prove every line in lines.y..bottom_of(lines) { is_plain_line(outline, axis, lines, line) } by {
+    prove every at in lines.x..right_of(lines) {
+      if is_on_rim(lines, at, line) { is_plain_pixel(outline, axis, lines, line, at) }
     } by {
       breaks_around(
         picture,
@@ -98,29 +98,30 @@ proof fn rectangle_has_plain_sides(
       picture,
       threshold,
       rectangle,
-      position_of(axis, lines.left, line),
-      line_of(axis, lines.left, line),
+      position_of(axis, lines.x, line),
+      line_of(axis, lines.x, line),
     )
     breaks_around(
       picture,
       threshold,
       rectangle,
-      position_of(axis, lines.right - 1, line),
-      line_of(axis, lines.right - 1, line),
+      position_of(axis, right_of(lines) - 1, line),
+      line_of(axis, right_of(lines) - 1, line),
     )
   }
 }
 
 proof fn breaks_around(picture: Picture, threshold: u8, rectangle: Rectangle, x: Int, y: Int) {
-  require rectangle.is_drawn_in(picture, threshold), rectangle.contains(x, y)
-  require rectangle.is_on_rim(x, y)
+  require is_drawn_in(rectangle, picture, threshold), rectangle.contains(x, y)
+  require is_on_rim(rectangle, x, y)
 
   spec outline = picture.outline(threshold)
-  claim outline.has_break(:rows, x, y) == (y == rectangle.top and y > 0)
-  claim outline.has_break(:rows, x, y + 1) == (y + 1 == rectangle.bottom and y + 1 < picture.height)
-  claim outline.has_break(:columns, x, y) == (x == rectangle.left and x > 0)
+  claim outline.has_break(:rows, x, y) == (y == rectangle.y and y > 0)
+  claim outline.has_break(:rows, x, y + 1)
+    == (y + 1 == bottom_of(rectangle) and y + 1 < picture.height)
+  claim outline.has_break(:columns, x, y) == (x == rectangle.x and x > 0)
   claim outline.has_break(:columns, x + 1, y)
-    == (x + 1 == rectangle.right and x + 1 < picture.width)
+    == (x + 1 == right_of(rectangle) and x + 1 < picture.width)
 
   prove every side in 0..4 {
     (u, v) = (beside_x(x, side), beside_y(y, side))
@@ -142,22 +143,22 @@ proof fn no_ramp_along(
   edge: Int,
 ) {
   require has_plain_sides(outline, axis, lines), 0 <= edge <= 1
-  require lines.left <= position < lines.right,
-    line + edge == lines.top or line + edge == lines.bottom
+  require lines.x <= position < right_of(lines),
+    line + edge == lines.y or line + edge == bottom_of(lines)
   claim outline.ramp(axis, line, at, position, edge) == 0
 
-  inside = min(line + edge, lines.bottom - 1)
+  inside = min(line + edge, bottom_of(lines) - 1)
   model.ramp_needs_break(outline, axis, line, at, position, edge)
   unfold outline.ramp(axis, line, at, position, edge)
   unfold is_plain_line(outline, axis, lines, inside)
-  unfold is_plain_line(outline, axis, lines, lines.top + 1)
-  unfold is_plain_line(outline, axis, lines, lines.bottom - 2)
-  unfold outline.is_straight(axis, line + edge, lines.left)
-  unfold outline.is_straight(axis, line + edge, lines.right)
+  unfold is_plain_line(outline, axis, lines, lines.y + 1)
+  unfold is_plain_line(outline, axis, lines, bottom_of(lines) - 2)
+  unfold outline.is_straight(axis, line + edge, lines.x)
+  unfold outline.is_straight(axis, line + edge, right_of(lines))
 
   // A ramp would have to lie along the top or the bottom, and come from a riser at a corner. But
   // the side carries on past the next line there, so it's no riser.
-  if outline.ramp(axis, line, at, position, edge) != 0 { prove lines.left <= at <= lines.right }
+  if outline.ramp(axis, line, at, position, edge) != 0 { prove lines.x <= at <= right_of(lines) }
 }
 
 proof fn no_weight_crosses_side(
@@ -168,15 +169,15 @@ proof fn no_weight_crosses_side(
   y: Int,
   side: Int,
 ) {
-  require rectangle.stands_out_in(picture, threshold), 0 <= side < 4
+  require stands_out_in(rectangle, picture, threshold), 0 <= side < 4
   require rectangle.contains(x, y) != rectangle.contains(beside_x(x, side), beside_y(y, side))
   claim picture.outline(threshold).side_weight(x, y, side) == 0
 
   (outline, axis) = (picture.outline(threshold), axis_of(side))
   (line, position, edge) = (line_of(axis, x, y), position_of(axis, x, y), side % 2)
-  lines = rectangle.along(axis)
+  lines = as_lines(rectangle, axis)
   prove every other in line - 1..line + 3 {
-    every at in lines.left..lines.right + 1 { is_fenced_at(outline, axis, lines, other, at) }
+    every at in lines.x..right_of(lines) + 1 { is_fenced_at(outline, axis, lines, other, at) }
   } by {
     corner_is_fenced(picture, threshold, rectangle, axis, other, at)
   }
@@ -202,11 +203,11 @@ proof fn no_weight_crosses_side(
 }
 
 // The same rectangle, with positions for x and lines for y.
-spec fn Rectangle.along(self, axis: Axis) -> Rectangle {
+spec fn as_lines(rectangle: Rectangle, axis: Axis) -> Rectangle {
   if axis is :rows {
-    self
+    rectangle
   } else {
-    Rectangle { left: @top, top: @left, right: @bottom, bottom: @right }
+    Rectangle { x: rectangle.y, y: rectangle.x, width: rectangle.height, height: rectangle.width }
   }
 }
 
@@ -241,8 +242,8 @@ proof fn corner_is_fenced(
   edge: Int,
   at: Int,
 ) {
-  require rectangle.stands_out_in(picture, threshold)
-  claim is_fenced_at(picture.outline(threshold), axis, rectangle.along(axis), edge, at)
+  require stands_out_in(rectangle, picture, threshold)
+  claim is_fenced_at(picture.outline(threshold), axis, as_lines(rectangle, axis), edge, at)
 
   (x, y) = (position_of(axis, at, edge), line_of(axis, at, edge))
   pair_differs(picture, threshold, rectangle, x - 1, y - 1, x - 1, y)
@@ -262,7 +263,7 @@ proof fn pair_differs(
   u: Int,
   v: Int,
 ) {
-  require rectangle.stands_out_in(picture, threshold), (u - x).abs() <= 1, (v - y).abs() <= 1
+  require stands_out_in(rectangle, picture, threshold), (u - x).abs() <= 1, (v - y).abs() <= 1
   claim if picture.contains(x, y)
       and picture.contains(u, v)
       and rectangle.contains(x, y) != rectangle.contains(u, v) {
@@ -285,7 +286,7 @@ proof fn no_ramp_along_fence(
   require 0 <= edge <= 1,
     lines.contains(position, line + edge - 1) != lines.contains(position, line + edge)
   require every other in line - 1..line + 3 {
-    every corner in lines.left..lines.right + 1 {
+    every corner in lines.x..right_of(lines) + 1 {
       is_fenced_at(outline, axis, lines, other, corner)
     }
   }
@@ -295,11 +296,11 @@ proof fn no_ramp_along_fence(
   if outline.ramp(axis, line, at, position, edge) == 0 { return }
 
   // The tread ends at the corners, if not before.
-  unfold outline.is_straight(axis, line + edge, lines.left)
-  unfold outline.is_straight(axis, line + edge, lines.right)
-  unfold is_fenced_at(outline, axis, lines, line + edge, lines.left)
-  unfold is_fenced_at(outline, axis, lines, line + edge, lines.right)
-  prove lines.left <= at <= lines.right
+  unfold outline.is_straight(axis, line + edge, lines.x)
+  unfold outline.is_straight(axis, line + edge, right_of(lines))
+  unfold is_fenced_at(outline, axis, lines, line + edge, lines.x)
+  unfold is_fenced_at(outline, axis, lines, line + edge, right_of(lines))
+  prove lines.x <= at <= right_of(lines)
 
   // These four corners decide whether there's a riser.
   unfold is_fenced_at(outline, axis, lines, line - 1, at)
