@@ -61,6 +61,24 @@ pub proof fn no_color_is_invented_or_spread(
   model.smoothed_has_means(picture, threshold, protected, x, y)
 }
 
+// There are promises for two kinds of upright rectangle, since neither kind includes the other.
+//
+// A *plain* one has a rim of one color, and is at least 2 by 2 pixels. It only has to differ from
+// the pixels along its sides, so it may touch its own color at a corner. Its rim never changes at
+// all.
+//
+// One that *stands out* can have any colors and any size, but has to differ from every pixel that
+// it touches, even at a corner. Its rim may be blended with the rest of it, but not with what's
+// outside.
+//
+//     ##..                       .......
+//     ##..                       .#o#oo.
+//     ..##                       .......
+//     ..##
+//
+//     These are plain, and       This stands out, and
+//     don't stand out.           isn't plain.
+
 // The first column after a rectangle, and the first row below it.
 pub spec fn right_of(rectangle: Rectangle) -> Int { rectangle.x + rectangle.width }
 
@@ -89,9 +107,9 @@ pub spec fn is_plain_at(
   }
 }
 
-// Whether a rectangle of at least 2 by 2 pixels is drawn in a picture. It may touch the frame's
-// border, and have anything drawn on it that keeps clear of its rim.
-pub spec fn is_drawn_in(rectangle: Rectangle, picture: Picture, threshold: u8) -> Bool {
+// A plain rectangle may touch the frame's border, and have anything drawn on it that keeps clear of
+// its rim.
+pub spec fn is_plain(rectangle: Rectangle, picture: Picture, threshold: u8) -> Bool {
   0 <= rectangle.x
     and rectangle.x + 2 <= right_of(rectangle) <= picture.width
     and 0 <= rectangle.y
@@ -103,7 +121,7 @@ pub spec fn is_drawn_in(rectangle: Rectangle, picture: Picture, threshold: u8) -
     }
 }
 
-pub proof fn rectangle_never_changes(
+pub proof fn plain_rectangle_never_changes(
   picture: Picture,
   threshold: u8,
   protected: read Mask?,
@@ -111,7 +129,7 @@ pub proof fn rectangle_never_changes(
   x: Int,
   y: Int,
 ) {
-  require is_drawn_in(rectangle, picture, threshold), rectangle.contains(x, y)
+  require is_plain(rectangle, picture, threshold), rectangle.contains(x, y)
   require is_on_rim(rectangle, x, y) or is_plain_at(rectangle, picture, threshold, x, y)
   claim picture.smoothed(threshold, protected, x, y) == picture.at(x, y)
 
@@ -120,15 +138,15 @@ pub proof fn rectangle_never_changes(
   model.shares_need_breaks(picture, threshold, protected, x, y)
   prove every side in 0..4 { picture.outline(threshold).share(protected, x, y, side) == 0 } by {
     if not rectangle.contains(beside_x(x, side), beside_y(y, side)) {
-      no_weight_crosses_rim(picture, threshold, rectangle, x, y, side)
+      no_weight_crosses_plain_rim(picture, threshold, rectangle, x, y, side)
     }
   }
 
   model.unshared_pixel_stays(picture, threshold, protected, x, y)
 }
 
-// A pixel beside a rectangle stays within the colors that are outside it.
-pub proof fn rectangle_never_spreads(
+// A pixel beside a plain rectangle stays within the colors that are outside it.
+pub proof fn plain_rectangle_never_spreads(
   picture: Picture,
   threshold: u8,
   protected: read Mask?,
@@ -139,7 +157,7 @@ pub proof fn rectangle_never_spreads(
   low: Int,
   high: Int,
 ) {
-  require is_drawn_in(rectangle, picture, threshold), not rectangle.contains(x, y)
+  require is_plain(rectangle, picture, threshold), not rectangle.contains(x, y)
   require 0 <= k < 4, low <= channel(picture.at(x, y), k) <= high
   require every side in 0..4 {
     (u, v) = (beside_x(x, side), beside_y(y, side))
@@ -155,7 +173,7 @@ pub proof fn rectangle_never_spreads(
       picture.outline(threshold).side_weight(x, y, side) == 0
     }
   } by {
-    no_weight_crosses_rim(picture, threshold, rectangle, x, y, side)
+    no_weight_crosses_plain_rim(picture, threshold, rectangle, x, y, side)
   }
 
   model.shares_need_breaks(picture, threshold, protected, x, y)
@@ -163,9 +181,8 @@ pub proof fn rectangle_never_spreads(
   model.smoothed_has_means(picture, threshold, protected, x, y)
 }
 
-// Whether none of its pixels looks like an outside one that it touches, even at a corner. It may be
-// of any size, and anything may be in it or around it.
-pub spec fn stands_out_in(rectangle: Rectangle, picture: Picture, threshold: u8) -> Bool {
+// Whether none of its pixels looks like an outside one that it touches, even at a corner.
+pub spec fn stands_out(rectangle: Rectangle, picture: Picture, threshold: u8) -> Bool {
   every y in rectangle.y..bottom_of(rectangle) {
     every x in rectangle.x..right_of(rectangle) {
       every v in y - 1..y + 2 {
@@ -181,7 +198,7 @@ pub spec fn stands_out_in(rectangle: Rectangle, picture: Picture, threshold: u8)
 
 // No pixel takes any color from across its sides, and so each stays within the colors of its
 // neighbors on its own side. A level or upright line is such a rectangle too.
-pub proof fn no_color_crosses_rectangle(
+pub proof fn no_color_crosses_rectangle_that_stands_out(
   picture: Picture,
   threshold: u8,
   protected: read Mask?,
@@ -192,7 +209,7 @@ pub proof fn no_color_crosses_rectangle(
   low: Int,
   high: Int,
 ) {
-  require stands_out_in(rectangle, picture, threshold)
+  require stands_out(rectangle, picture, threshold)
   require 0 <= k < 4, low <= channel(picture.at(x, y), k) <= high
   require every side in 0..4 {
     (u, v) = (beside_x(x, side), beside_y(y, side))
@@ -214,7 +231,7 @@ pub proof fn no_color_crosses_rectangle(
       picture.outline(threshold).side_weight(x, y, side) == 0
     }
   } by {
-    no_weight_crosses_side(picture, threshold, rectangle, x, y, side)
+    no_weight_crosses_rim_that_stands_out(picture, threshold, rectangle, x, y, side)
   }
 
   model.shares_need_breaks(picture, threshold, protected, x, y)

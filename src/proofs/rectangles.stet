@@ -1,10 +1,13 @@
-// Why no stair runs along a rectangle's side.
+// Why no stair runs along the side of either kind of rectangle (proved_picture.stet), or comes to a
+// square corner. Each kind has its own reason.
 part of proved
 
 import ../model { Outline, axis_of }
 import ../tile { Axis, line_of, position_of }
 
-proof fn no_weight_crosses_rim(
+// A riser at the end of a side would be at a corner. But the next side carries on from there for at
+// least 2 pixels, with no other break beside it, so that's no riser.
+proof fn no_weight_crosses_plain_rim(
   picture: Picture,
   threshold: u8,
   rectangle: Rectangle,
@@ -12,7 +15,7 @@ proof fn no_weight_crosses_rim(
   y: Int,
   side: Int,
 ) {
-  require is_drawn_in(rectangle, picture, threshold), 0 <= side < 4
+  require is_plain(rectangle, picture, threshold), 0 <= side < 4
   require rectangle.contains(x, y) != rectangle.contains(beside_x(x, side), beside_y(y, side))
   claim picture.outline(threshold).side_weight(x, y, side) == 0
 
@@ -76,7 +79,7 @@ proof fn rectangle_has_plain_sides(
   axis: Axis,
   lines: Rectangle,
 ) {
-  require is_drawn_in(rectangle, picture, threshold)
+  require is_plain(rectangle, picture, threshold)
   require lines == as_lines(rectangle, axis)
   claim has_plain_sides(picture.outline(threshold), axis, lines)
 
@@ -112,7 +115,7 @@ proof fn rectangle_has_plain_sides(
 }
 
 proof fn breaks_around(picture: Picture, threshold: u8, rectangle: Rectangle, x: Int, y: Int) {
-  require is_drawn_in(rectangle, picture, threshold), rectangle.contains(x, y)
+  require is_plain(rectangle, picture, threshold), rectangle.contains(x, y)
   require is_on_rim(rectangle, x, y)
 
   spec outline = picture.outline(threshold)
@@ -161,7 +164,9 @@ proof fn no_ramp_along(
   if outline.ramp(axis, line, at, position, edge) != 0 { prove lines.x <= at <= right_of(lines) }
 }
 
-proof fn no_weight_crosses_side(
+// Here the rim may have breaks of its own, and may be one pixel thick, so a side can seem to be a
+// thin line's that steps. But the two pixels that touch there don't look alike, so it has a gap.
+proof fn no_weight_crosses_rim_that_stands_out(
   picture: Picture,
   threshold: u8,
   rectangle: Rectangle,
@@ -169,7 +174,7 @@ proof fn no_weight_crosses_side(
   y: Int,
   side: Int,
 ) {
-  require stands_out_in(rectangle, picture, threshold), 0 <= side < 4
+  require stands_out(rectangle, picture, threshold), 0 <= side < 4
   require rectangle.contains(x, y) != rectangle.contains(beside_x(x, side), beside_y(y, side))
   claim picture.outline(threshold).side_weight(x, y, side) == 0
 
@@ -242,7 +247,7 @@ proof fn corner_is_fenced(
   edge: Int,
   at: Int,
 ) {
-  require stands_out_in(rectangle, picture, threshold)
+  require stands_out(rectangle, picture, threshold)
   claim is_fenced_at(picture.outline(threshold), axis, as_lines(rectangle, axis), edge, at)
 
   (x, y) = (position_of(axis, at, edge), line_of(axis, at, edge))
@@ -263,7 +268,7 @@ proof fn pair_differs(
   u: Int,
   v: Int,
 ) {
-  require stands_out_in(rectangle, picture, threshold), (u - x).abs() <= 1, (v - y).abs() <= 1
+  require stands_out(rectangle, picture, threshold), (u - x).abs() <= 1, (v - y).abs() <= 1
   claim if picture.contains(x, y)
       and picture.contains(u, v)
       and rectangle.contains(x, y) != rectangle.contains(u, v) {
