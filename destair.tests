@@ -1,9 +1,12 @@
+import ./tests/pictures
+
 // Smooths a drawing in which # is 255 and a period is 0, and returns the rows.
 fn smoothed(rows: [Str]) -> List<List<u32>> {
-  frame = rows.flat_map(row => row.bytes.map(symbol => u32(if symbol == '#' { 255 } else { 0 })))
-  var output = List.filled(frame.size, u32(1)), smoother = Smoother(rows[0].size, rows.size)
-  smoother.smooth_into(frame, edit output)
-  output.chunks(rows[0].size).map(row => copy row)
+  picture = pictures.drawing(rows, ink: 255)
+  var output = List.filled(picture.pixels.size, u32(1))
+  var smoother = Smoother(picture.width, picture.height)
+  smoother.smooth_into(picture.pixels, edit output)
+  output.chunks(picture.width).map(row => copy row)
 }
 
 test "a shallow stair becomes an even slope" {

@@ -3,6 +3,7 @@ import destair { Smoother }
 import random
 import ./pictures
 import ./plain
+import ./separate_bands { smooth_in_separate_bands }
 
 test "a separate output matches the plain version" (seed: u64, threshold: u8) {
   var rng = random.new(seed)
@@ -45,9 +46,7 @@ test "so do thin lines that change color, in place and in bands" (seed: u64) {
     var smoother = Smoother(picture.width, picture.height, stride: stride)
     var in_place = copy drawn, banded = copy drawn
     smoother.smooth(edit in_place)
-    for top in 0..picture.height by 11 {
-      smoother.smooth_band(drawn, top, min(top + 11, picture.height), edit banded[top * stride..])
-    }
+    smooth_in_separate_bands(edit smoother, drawn, edit banded, picture.height, stride, 11)
 
     expected = plain.smoothed(picture, 16).padded(stride)
     expect in_place == expected and banded == expected
@@ -141,15 +140,7 @@ test "a band sees a steep edge on either side of a word's boundary" (seed: u64) 
     }
 
     band_height = [5, 8, 24][rng.below(3)]
-    for top in 0..160 by band_height {
-      smoother.smooth_band(
-        picture.pixels,
-        top,
-        min(top + band_height, 160),
-        edit output[72 * top..],
-      )
-    }
-
+    smooth_in_separate_bands(edit smoother, picture.pixels, edit output, 160, 72, band_height)
     expect output == picture.smoothed().pixels
   }
 }

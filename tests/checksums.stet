@@ -1,6 +1,7 @@
 // Prints a checksum for each way of smoothing many generated frames, for test/vectors.sh.
 import destair { Mask, Record, Rectangle, Smoother }
 import random { Rng }
+import ./separate_bands { smooth_in_separate_bands }
 
 fn main() {
   var rng = random.new(1)
@@ -23,11 +24,7 @@ fn main() {
     var in_place = copy drawn, banded = copy drawn
     smoother.smooth(edit in_place, mask)
     band_height = rng.between(1, 50)
-    for top in 0..height by band_height {
-      bottom = min(top + band_height, height)
-      smoother.smooth_band(drawn, top, bottom, edit banded[top * stride..], mask)
-    }
-
+    smooth_in_separate_bands(edit smoother, drawn, edit banded, height, stride, band_height, mask)
     Console.print("{width} by {height}: {checksum(in_place)} {checksum(banded)}")
 
     // The window is written in the wrong place, so that the second refresh has something to mend.

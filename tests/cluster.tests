@@ -3,6 +3,7 @@ import destair { Mask, Smoother }
 import ../bench/cluster
 import ./pictures
 import ./plain
+import ./separate_bands { smooth_in_separate_bands }
 
 test "a car's instrument cluster matches the plain version, in place and in bands" {
   set_time_limit(120s)
@@ -20,10 +21,7 @@ test "a car's instrument cluster matches the plain version, in place and in band
     expected = plain.smoothed(picture, 16, mask).pixels
     var in_place = copy picture.pixels, banded = List.filled(expected.size, u32(0))
     smoother.smooth(edit in_place, mask)
-    for y in 0..height by 20 {
-      smoother.smooth_band(picture.pixels, y, min(y + 20, height), edit banded[y * width..], mask)
-    }
-
+    smooth_in_separate_bands(edit smoother, picture.pixels, edit banded, height, width, 20, mask)
     expect in_place == expected and banded == expected and expected != picture.pixels
   }
 }

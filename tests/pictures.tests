@@ -12,12 +12,12 @@ pub fn paint(width: Size, height: Size, color_at: fn(Int, Int) -> u32) -> Pictur
   }
 }
 
-// Paints a drawing in which a period is 0, `o` is 100 and `#` is 200.
-pub fn drawing(rows: [Str]) -> Picture {
+// Paints a drawing in which a period is 0, `o` is 100 and `#` is the ink's color.
+pub fn drawing(rows: [Str], ink: u32 = 200) -> Picture {
   paint(rows[0].size, rows.size, (x, y) => match rows[y][x] {
     '.' => 0
     'o' => 100
-    '#' => 200
+    '#' => ink
     else => panic("a drawing has only three colors")
   })
 }
@@ -62,6 +62,12 @@ pub fn Picture.padded(self, stride: Size) -> List<u32> {
 // Returns three rows, with an edge that steps down halfway along the middle one.
 pub fn one_step(width: Size) -> Picture {
   paint(width, 3, (x, y) => if y + Int(x < width / 2) >= 2 { 200 } else { 0 })
+}
+
+// The same step as it's drawn at night, whose edge shows at a threshold of 8 and not of 16.
+pub fn dim_step(width: Size) -> Picture {
+  day = one_step(width)
+  Picture { ..day, pixels: day.pixels.map(color => min(color, 12)) }
 }
 
 // Returns a frame of 16 by 4, with two level lines whose ends touch at a corner. The first is 240.

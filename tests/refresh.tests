@@ -191,14 +191,9 @@ test "the list can be read while new marks are made" {
   expect screen.refresh() == [Rectangle(2, 1, 5, 1)]
 }
 
-// Its edge shows at a threshold of 8 and not of 16. The step is far from both ends.
-fn wide_night() -> Picture {
-  day = pictures.one_step(600)
-  Picture { ..day, pixels: day.pixels.map(color => min(color, 12)) }
-}
-
+// The step is far from both ends of the frame, and so from the mark.
 test "a new threshold reaches the whole frame, and just what it changed is listed" {
-  var screen = Screen(wide_night())
+  var screen = Screen(pictures.dim_step(600))
   _ = screen.refresh()
   is_marked = each(false, true)
   for threshold in [u8(8), 16] {
@@ -211,7 +206,7 @@ test "a new threshold reaches the whole frame, and just what it changed is liste
 }
 
 test "it does so once, and not at all if the threshold ends up as it was" {
-  var screen = Screen(wide_night())
+  var screen = Screen(pictures.dim_step(600))
   _ = screen.refresh()
   screen.smoother.set_threshold(8)
   _ = screen.refresh()
@@ -222,7 +217,7 @@ test "it does so once, and not at all if the threshold ends up as it was" {
 }
 
 test "a threshold that's set before the first refresh is used by it" {
-  var screen = Screen(wide_night())
+  var screen = Screen(pictures.dim_step(600))
   threshold: u8 = each(0, 8, 255)
   screen.smoother.set_threshold(threshold)
   expect screen.refresh() == [Rectangle(0, 0, 600, 3)]
@@ -233,7 +228,7 @@ test "a threshold that's set before the first refresh is used by it" {
 }
 
 test "a new threshold isn't used up by a refusal, another call or another output" {
-  var screen = Screen(wide_night())
+  var screen = Screen(pictures.dim_step(600))
   _ = screen.refresh()
   var other_output = copy screen.output, other_record = copy screen.record
   (frame, expected) = (copy screen.drawn.pixels, screen.drawn.smoothed(8).pixels)
@@ -255,7 +250,7 @@ test "a new threshold isn't used up by a refusal, another call or another output
 }
 
 test "a smoother that's made with another threshold counts as a change of threshold" {
-  var screen = Screen(wide_night())
+  var screen = Screen(pictures.dim_step(600))
   _ = screen.refresh()
   screen.smoother = Smoother(600, 3, 8)
   expect screen.refresh() == [Rectangle(271, 1, 58, 1)]

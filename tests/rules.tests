@@ -162,7 +162,7 @@ test "upright letters, rules and dithering stay sharp with no mask" {
     "...............................",
   ]
 
-  letters = paint(31, 7, (x, y) => if rows[y][x] == '#' { 255 } else { 0 })
+  letters = drawing(rows, ink: 255)
   expect letters.smoothed() == letters
   dither = paint(70, 70, (x, y) => u32(255 * ((x + y) % 2)))
   expect dither.smoothed() == dither
@@ -170,7 +170,7 @@ test "upright letters, rules and dithering stay sharp with no mask" {
 
 test "a letter with steps of one pixel needs the mask" {
   rows = [".....", ".###.", "..#..", "..#..", "..#..", "....."]
-  letter = paint(5, 6, (x, y) => if rows[y][x] == '#' { 255 } else { 0 })
+  letter = drawing(rows, ink: 255)
   var mask = Mask(5, 6)
   for i, color in letter.pixels {
     if color != 0 { mask.protect(i % 5, i / 5) }

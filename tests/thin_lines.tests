@@ -1,6 +1,7 @@
 // A line that's one pixel thick only steps where its two pixels that touch at a corner look alike.
 import destair { Record, Rectangle, Smoother }
 import ./pictures { Picture, paint, two_lines }
+import ./separate_bands { smooth_in_separate_bands }
 
 test "a see-through panel's side stays straight where a thin road passes behind it" {
   panel = paint(16, 8, (x, y) => {
@@ -19,7 +20,7 @@ test "two level lines that don't look alike stay as they are where their ends to
 test "two that look alike are one line" {
   check(
     two_lines(224),
-    with_rows(two_lines(224), [
+    two_lines(224).with_rows(1, [
       240, 240, 240, 240, 233, 218, 203, 188, 166, 153, 140, 127, 120, 120, 120, 120,
       120, 120, 120, 120, 128, 143, 158, 173, 179, 192, 205, 218, 224, 224, 224, 224,
     ]),
@@ -29,7 +30,7 @@ test "two that look alike are one line" {
 test "that goes by the threshold as it is now" {
   check(
     two_lines(223),
-    with_rows(two_lines(223), [
+    two_lines(223).with_rows(1, [
       240, 240, 240, 240, 233, 218, 203, 188, 165, 152, 139, 126, 120, 120, 120, 120,
       120, 120, 120, 120, 128, 143, 158, 173, 178, 191, 204, 217, 223, 223, 223, 223,
     ]),
@@ -39,7 +40,7 @@ test "that goes by the threshold as it is now" {
 
 test "the colors on a thin line's two sides needn't match" {
   outlined = paint(16, 4, (x, y) => if y > 1 + x / 8 { 0 } else { two_lines(240).at(x, y) })
-  check(outlined, with_rows(outlined, [
+  check(outlined, outlined.with_rows(1, [
     240, 240, 240, 240, 233, 218, 203, 188, 173, 158, 143, 128, 120, 120, 120, 120,
     0,   0,   0,   0,   15,  45,  75,  105, 135, 165, 195, 225, 240, 240, 240, 240,
   ]))
@@ -56,15 +57,6 @@ test "a 1-pixel road with a 1-pixel casing stays as it's drawn" {
   ])
 
   check(road, road)
-}
-
-// Replaces rows 1 and 2 of a frame that's 16 wide.
-fn with_rows(picture: Picture, rows: [u32]) -> Picture {
-  paint(16, picture.height, (x, y) => if 1 <= y <= 2 {
-    rows[16 * (y - 1) + x]
-  } else {
-    picture.at(x, y)
-  })
 }
 
 // Smooths a frame in every way, and also mirrored and with its rows and columns swapped.
@@ -88,8 +80,8 @@ fn check_every_way(drawn: Picture, expected: [u32], threshold: u8) {
   smoother.smooth_in_bands(edit outputs[1], 1, (_, _) => {})
   smoother.smooth_into(drawn.pixels, edit outputs[2])
   smoother.refresh(drawn.pixels, edit outputs[3], edit record)
+  smooth_in_separate_bands(edit smoother, drawn.pixels, edit outputs[4], height, width, 1)
   for y in 0..height {
-    smoother.smooth_band(drawn.pixels, y, y + 1, edit outputs[4][y * width..])
     for x in 0..width {
       smoother.smooth_window(drawn.pixels, Rectangle(x, y, 1, 1), edit outputs[5][y * width + x..])
     }
