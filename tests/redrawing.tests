@@ -5,8 +5,7 @@ import ./pictures { Picture }
 
 test "a refresh follows any redrawing of a long, thin frame" (seed: u64) {
   var rng = random.new(seed)
-  (long, short) = (rng.between(1, 600), rng.between(1, 6))
-  (width, height) = if rng.chance(0.5) { (long, short) } else { (short, long) }
+  (width, height) = long_and_thin(edit rng)
   redraw_and_check(width, height, 4, edit rng)
 }
 
@@ -15,16 +14,14 @@ test "and of one that has room for marks to overlap in any shape" {
   redraw_and_check(470, 390, 6, edit rng)
 }
 
-test "and changes of threshold along with it" (seed: u64) {
-  var rng = random.new(seed)
+pub fn long_and_thin(edit rng: Rng) -> (Size, Size) {
   (long, short) = (rng.between(1, 600), rng.between(1, 6))
-  (width, height) = if rng.chance(0.5) { (long, short) } else { (short, long) }
-  redraw_and_check(width, height, 4, edit rng, changes_threshold: true)
+  if rng.chance(0.5) { (long, short) } else { (short, long) }
 }
 
 fn any_threshold(edit rng: Rng) -> u8 { u8([0, 16, 100][rng.below(3)]) }
 
-fn redraw_and_check(
+pub fn redraw_and_check(
   width: Size,
   height: Size,
   turns: Int,

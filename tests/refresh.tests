@@ -1,34 +1,7 @@
 // A refresh keeps an output buffer, and a display, the same as the whole frame smoothed.
 import destair { Mask, Record, Rectangle, Smoother }
 import ./pictures { Picture }
-
-// A frame as it's drawn, with all that it takes to refresh one output.
-type Screen { drawn: Picture, mask: Mask, smoother: Smoother, record: Record, output: List<u32> }
-
-fn Screen.new(take drawn: Picture) -> Screen {
-  (width, height) = (drawn.width, drawn.height)
-  Screen {
-    drawn,
-    mask: Mask(width, height),
-    smoother: Smoother(width, height),
-    record: Record(width, height),
-    output: List.filled(width * height, u32(0)),
-  }
-}
-
-fn Screen.refresh(edit self) -> List<Rectangle> {
-  @smoother.refresh(@drawn.pixels, edit @output, edit @record, @mask)
-  copy @record.changes()
-}
-
-// Fills a rectangle, and marks it.
-fn Screen.fill(edit self, area: Rectangle, color: u32) {
-  for y in area.y..area.y + area.height {
-    @drawn.pixels[y * @drawn.width + area.x..][..area.width].fill(color)
-  }
-
-  @record.mark(area)
-}
+import ./screen as screens { Screen }
 
 test "the first refresh lists the whole frame, and the next just what changed" {
   var screen = Screen(pictures.one_step(8))
@@ -170,10 +143,6 @@ test "a frame with no pixels lists nothing, and costs nothing" {
     expect record.changes() == []
     record.mark(Rectangle(0, 0, 1 << 56, 1 << 56))
   }
-
-  smoother.set_threshold(8)
-  smoother.refresh([], edit output, edit record)
-  expect record.changes() == []
 }
 
 fn mark_the_changes(edit record: Record) {
@@ -189,70 +158,4 @@ test "the list can be read while new marks are made" {
   mark_the_changes(edit screen.record)
   expect screen.record.changes() == [Rectangle(0, 0, 8, 3)]
   expect screen.refresh() == [Rectangle(2, 1, 5, 1)]
-}
-
-// The step is far from both ends of the frame, and so from the mark.
-test "a new threshold reaches the whole frame, and just what it changed is listed" {
-  var screen = Screen(pictures.dim_step(600))
-  _ = screen.refresh()
-  is_marked = each(false, true)
-  for threshold in [u8(8), 16] {
-    before = copy screen.output
-    if is_marked { screen.record.mark(Rectangle(0, 0, 1, 1)) }
-    screen.smoother.set_threshold(threshold)
-    expect screen.refresh() == [Rectangle(271, 1, 58, 1)]
-    expect screen.output == screen.drawn.smoothed(threshold).pixels and screen.output != before
-  }
-}
-
-test "it does so once, and not at all if the threshold ends up as it was" {
-  var screen = Screen(pictures.dim_step(600))
-  _ = screen.refresh()
-  screen.smoother.set_threshold(8)
-  _ = screen.refresh()
-
-  screen.output[0] = 7
-  for threshold in each(List<u8>(), [8], [16, 8]) { screen.smoother.set_threshold(threshold) }
-  expect screen.refresh() == [] and screen.output[0] == 7
-}
-
-test "a threshold that's set before the first refresh is used by it" {
-  var screen = Screen(pictures.dim_step(600))
-  threshold: u8 = each(0, 8, 255)
-  screen.smoother.set_threshold(threshold)
-  expect screen.refresh() == [Rectangle(0, 0, 600, 3)]
-  expect screen.output == screen.drawn.smoothed(threshold).pixels
-
-  screen.output[0] = 7
-  expect screen.refresh() == [] and screen.output[0] == 7
-}
-
-test "a new threshold isn't used up by a refusal, another call or another output" {
-  var screen = Screen(pictures.dim_step(600))
-  _ = screen.refresh()
-  var other_output = copy screen.output, other_record = copy screen.record
-  (frame, expected) = (copy screen.drawn.pixels, screen.drawn.smoothed(8).pixels)
-  edit smoother = screen.smoother
-  smoother.set_threshold(8)
-
-  expect smoother.refresh(
-    frame,
-    edit screen.output[1..],
-    edit screen.record,
-  ) fails :output_too_small
-  expect screen.record.changes() == [Rectangle(0, 0, 600, 3)] and screen.output == frame
-
-  smoother.refresh(frame, edit other_output, edit other_record)
-  expect other_output == expected
-  smoother.smooth_into(frame, edit other_output)
-
-  expect screen.refresh() == other_record.changes() and screen.output == expected
-}
-
-test "a smoother that's made with another threshold counts as a change of threshold" {
-  var screen = Screen(pictures.dim_step(600))
-  _ = screen.refresh()
-  screen.smoother = Smoother(600, 3, 8)
-  expect screen.refresh() == [Rectangle(271, 1, 58, 1)]
-  expect screen.output == screen.drawn.smoothed(8).pixels
 }
