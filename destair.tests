@@ -15,7 +15,7 @@ test "a shallow stair becomes an even slope" {
   expect rows[2] == [255, 255, 255, 255, 255, 255, 223, 159, 96, 32, 0, 0]
 }
 
-test "a steep stair does too" {
+test "a steep stair becomes an even slope" {
   rows = smoothed(["#..", "#..", "#..", "#..", "##.", "##.", "##.", "##."])
   expect rows.map(row => row[1]) == [0, 0, 32, 96, 159, 223, 255, 255]
 }
@@ -52,9 +52,9 @@ test "a size that doesn't fit is refused, and nothing is written" {
   expect output == [9, 9, 9, 1, 9, 9, 9]
 }
 
-fn shown(error: Error) -> Text { "{error}" }
+fn text_of_error(error: Error) -> Text { "{error}" }
 
-test shown {
+test text_of_error {
   :stride_too_small  => "the stride is less than the width"
   :frame_too_small   => "the frame's buffer is too small for its rows"
   :output_too_small  => "the output buffer is too small for its rows"
@@ -76,7 +76,7 @@ test "a frame with no pixels is accepted" {
   expect bands == [(0, 0), (3, 0)][..height.ceil_div(3)]
 }
 
-test "so is one that's all padding" {
+test "a frame that's all padding is accepted, and isn't written" {
   var smoother = Smoother(0, 30, stride: 3), frame = List.filled(87, u32(1))
   expect smoother.smooth(edit frame) succeeds
   expect smoother.smooth_band(List.filled(87, u32(2)), 20, 22, edit frame) succeeds

@@ -38,7 +38,7 @@ test "a slanted edge loses most of its error" {
   expect left < if degrees <= 40.0 { 0.3 } else { 0.5 }
 }
 
-test "so does a thin line" {
+test "a slanted thin line loses most of its error" {
   degrees = each(2.0, 10.0, 25.0, 40.0)
   thickness = each(1.0, 1.5, 3.0)
   slope = degrees.to_radians().tan()
@@ -50,7 +50,7 @@ test "so does a thin line" {
   expect left < 0.3
 }
 
-test "so does a disc" {
+test "a disc loses most of its error" {
   radius = each(5.0, 12.0, 40.0)
   left = error_left(90, 90, (x, y) => (x - 45.2).powi(2) + (y - 44.6).powi(2) < radius * radius)
   expect left < 0.33

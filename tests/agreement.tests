@@ -13,13 +13,13 @@ test "a separate output matches the plain version" (seed: u64, threshold: u8) {
   expect picture.smoothed(threshold, mask) == plain.smoothed(picture, threshold, mask)
 }
 
-test "so does a frame that's several words long in both directions" {
+test "a frame that's several words long in both directions matches the plain version" {
   var rng = random.new(each(0..6))
   picture = pictures.shapes(150, 135, edit rng)
   expect picture.smoothed(16) == plain.smoothed(picture, 16)
 }
 
-test "so does every frame of 3 by 4 pixels in two colors" {
+test "every frame of 3 by 4 pixels in two colors matches the plain version" {
   (width, height) = each((3, 4), (4, 3))
   for bits in 0..1 << 12 {
     picture = pictures.paint(width, height, (x, y) => u32(255 * ((bits >> (y * width + x)) & 1)))
@@ -27,7 +27,7 @@ test "so does every frame of 3 by 4 pixels in two colors" {
   }
 }
 
-test "so does a staircase, whether its treads are short, long or nearly either" (seed: u64) {
+test "a staircase with treads of any length matches the plain version" (seed: u64) {
   var rng = random.new(seed)
   treads = List.filled_by(4, _ => rng.between(1, [9, 9, 20, 80][rng.below(4)]))
   length = [64, 128, 192, 200][rng.below(4)]
@@ -37,7 +37,7 @@ test "so does a staircase, whether its treads are short, long or nearly either" 
   }
 }
 
-test "so do thin lines that change color, in place and in bands" (seed: u64) {
+test "thin lines that change color match the plain version, in place and in bands" (seed: u64) {
   var rng = random.new(seed)
   level = pictures.thin_lines([2, 17, 64, 65, 140][rng.below(5)], rng.between(2, 20), edit rng)
   for picture in [level, level.transposed()] {
@@ -53,7 +53,7 @@ test "so do thin lines that change color, in place and in bands" (seed: u64) {
   }
 }
 
-test "so does a long tread that ends with the last word of its row" {
+test "a long tread that ends with the last word of its row matches the plain version" {
   (riser, tread) = (each(3, 11), each(16, 17, 33, 49, 64))
   level = pictures.paint(128, 16, (x, y) => if y + Int(x < 128 - tread) > riser { 255 } else { 0 })
   for picture in [level, level.transposed()] {
@@ -61,7 +61,7 @@ test "so does a long tread that ends with the last word of its row" {
   }
 }
 
-test "so does a frame whose columns are packed with long stairs" {
+test "a frame whose columns are packed with long stairs matches the plain version" {
   (long, short) = each((7, 4), (7, 7), (8, 4))
   offset = each(0..11)
   zigzags = pictures.paint(12, 100, (x, y) => {

@@ -43,7 +43,7 @@ test "a band that fails is the last to be handed over, and the frame is still sm
   expect tops == [0, 1, 2, 3][..refused + 1] and frame == drawn.smoothed().pixels
 }
 
-test "so it is for any frame and bands, whichever one fails" (seed: u64) {
+test "any frame is still smoothed, and no later band is handed over, whichever fails" (seed: u64) {
   var rng = random.new(seed)
   picture = pictures.shapes(rng.between(1, 20), rng.between(1, 150), edit rng)
   mask = pictures.any_mask(picture, edit rng)

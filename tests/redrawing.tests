@@ -9,7 +9,7 @@ test "a refresh follows any redrawing of a long, thin frame" (seed: u64) {
   redraw_and_check(width, height, 4, edit rng)
 }
 
-test "and of one that has room for marks to overlap in any shape" {
+test "a refresh follows any redrawing of a frame that has room for marks to overlap in any shape" {
   var rng = random.new(each(0..4))
   redraw_and_check(470, 390, 6, edit rng)
 }

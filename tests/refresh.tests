@@ -28,7 +28,7 @@ test "one redrawn pixel changes another that's 63 away" {
   expect level.output[200 + 131] == 0 and steep.output[3 * 131 + 1] == 0
 }
 
-test "a pixel that's no longer protected is smoothed, and so is its neighbor" {
+test "a refresh smooths a pixel's neighbor once that pixel is no longer protected" {
   var screen = Screen(pictures.one_step(8))
   screen.mask.protect(4, 2)
   _ = screen.refresh()
@@ -48,7 +48,7 @@ test "a thin line's step is sharp again once half of it is redrawn in another co
   expect screen.output == pictures.two_lines(0).pixels
 }
 
-test "the pixels between two distant marks are left alone" {
+test "a refresh leaves alone the pixels between two distant marks" {
   var screen = Screen(Picture { width: 1920, height: 720, pixels: List.filled(1920 * 720, u32(0)) })
   expect screen.refresh() == [Rectangle(0, 0, 1920, 720)]
   screen.output[360 * 1920 + 960] = 7
@@ -60,7 +60,7 @@ test "the pixels between two distant marks are left alone" {
   expect screen.output == screen.drawn.pixels
 }
 
-test "nothing is listed if nothing was redrawn, whatever was marked" {
+test "a refresh lists nothing if nothing was redrawn, whatever was marked" {
   var screen = Screen(pictures.one_step(8))
   _ = screen.refresh()
   expect screen.refresh() == []
@@ -135,7 +135,7 @@ test "each of two outputs lists what changed since its own last refresh" {
   expect a.output == expected and b.output == expected
 }
 
-test "a frame with no pixels lists nothing, and costs nothing" {
+test "refreshing a frame with no pixels lists nothing, and costs nothing" {
   (width, height) = each((0, 0), (0, 1 << 56), (1 << 56, 0))
   var smoother = Smoother(width, height), record = Record(width, height), output = List<u32>()
   for _ in 0..2 {
@@ -151,7 +151,7 @@ fn mark_the_changes(edit record: Record) {
   for i in 0..record.changes().size { record.mark(record.changes()[i]) }
 }
 
-test "the list can be read while new marks are made" {
+test "a record's list can be read while new marks are made" {
   var screen = Screen(pictures.one_step(8))
   _ = screen.refresh()
   screen.drawn.pixels[12] = 200

@@ -68,7 +68,7 @@ test "an upright rectangle stays sharp on any background" (seed: u64) {
   }
 }
 
-test "so does a panel with shapes drawn on it" (seed: u64) {
+test "a panel with shapes drawn on it stays sharp on any background" (seed: u64) {
   var rng = random.new(seed)
   (width, height) = (rng.between(8, 90), rng.between(8, 30))
   shapes = pictures.shapes(width, height, edit rng)
@@ -196,7 +196,7 @@ test "opaque white beside a transparent 0 is blended to a premultiplied white" {
   expect step.smoothed().at(4, 1) == 0x6060_6060
 }
 
-test "no direction is favored" (seed: u64) {
+test "a mirrored or transposed frame gives the same result, mirrored or transposed" (seed: u64) {
   var rng = random.new(seed)
   picture = pictures.any_picture(edit rng)
   expect picture.mirrored().smoothed() == picture.smoothed().mirrored()

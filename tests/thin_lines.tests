@@ -16,7 +16,7 @@ test "two level lines that don't look alike stay as they are where their ends to
   check_every_way(lines, lines)
 }
 
-test "two that look alike are one line" {
+test "two level lines that look alike are one line where their ends touch" {
   check_every_way(
     two_lines(224),
     two_lines(224).with_rows(1, [

@@ -38,7 +38,7 @@ test "an edge has to differ by more than the new threshold, and setting it again
   }
 }
 
-test "the smoother keeps its stride, and writes no padding" {
+test "after a change of threshold, a smoother keeps its stride and writes no padding" {
   var smoother = Smoother(8, 3, stride: 10)
   smoother.set_threshold(8)
   frame = dim_step(8).padded(10)
@@ -57,7 +57,7 @@ test "the smoother keeps its stride, and writes no padding" {
   expect band == smoothed_dim_row + [9, 9]
 }
 
-test "a mask that was made earlier still fits" {
+test "a mask that was made before a change of threshold still fits" {
   var smoother = Smoother(8, 3), mask = Mask(8, 3), window = List.filled(4, u32(9))
   mask.protect(4, 2)
   smoother.set_threshold(8)
@@ -65,7 +65,7 @@ test "a mask that was made earlier still fits" {
   expect window == [11, 8, 0, 2]
 }
 
-test "only the last of several changes counts" {
+test "only the last of several changes of threshold counts" {
   var smoother = Smoother(8, 3)
   for threshold in [255, 0, 200] { smoother.set_threshold(u8(threshold)) }
   expect smoother.threshold() == 200
@@ -76,7 +76,7 @@ test "only the last of several changes counts" {
     == one_step(8).with_rows(1, [200, 200, 175, 125, 75, 25, 0, 0])
 }
 
-test "other smoothers aren't affected" {
+test "changing one smoother's threshold doesn't affect another" {
   var first = Smoother(8, 3, 16), second = Smoother(8, 3, 16)
   first.set_threshold(8)
   expect first.threshold() == 8 and second.threshold() == 16
@@ -104,7 +104,7 @@ test "a smoother that's been used matches the plain version after a change" (
   expect in_place(edit smoother, picture) == plain.smoothed(picture, after)
 }
 
-test "that goes by the threshold as it is now" {
+test "whether two touching lines look alike goes by the new threshold" {
   check_every_way(
     two_lines(223),
     two_lines(223).with_rows(1, [
@@ -129,7 +129,7 @@ test "a new threshold reaches the whole frame, and just what it changed is liste
   }
 }
 
-test "it does so once, and not at all if the threshold ends up as it was" {
+test "a new threshold marks the frame once, and not at all if it ends up as it was" {
   var screen = Screen(dim_step(600))
   _ = screen.refresh()
   screen.smoother.set_threshold(8)

@@ -61,7 +61,7 @@ test "any window matches the same part of the plain version" (seed: u64) {
   check_windows(picture, mask, plain.smoothed(picture, 16, mask), edit rng)
 }
 
-test "so does one of a frame that's several words long in both directions" {
+test "a window of a frame that's several words long both ways matches the whole frame" {
   var rng = random.new(each(0..4))
   picture = pictures.shapes(330, 200, edit rng)
   mask = pictures.any_mask(picture, edit rng)
