@@ -126,31 +126,9 @@ That times refreshes of the same cluster, including their marks. Each is beside 
 
 Even a mark of one pixel has about 160 by 160 smoothed again. So about 30 scattered marks cost as much as the whole cluster. The worst scattering tried took 2.3 times the whole frame's time there, and 2.5 times at 3840 by 2160. If you have that many, mark the whole frame.
 
-    stet build bench/wide_frames.stet -o tmp/wide && tmp/wide
+    stet build test/programs/wide_frames.stet -o tmp/wide && tmp/wide
 
 A window's time doesn't grow with the frame's width, and nor does a mark's. With AVX-512, a window of 16 by 16 takes 2.5 microseconds whether the frame is 320 or 200,000 wide. At 200,000 by 5, a refresh of 1,000 scattered marks takes 0.6 ms, and one of the whole frame 0.45 ms. Each refresh also looks through its record once, which is one word for every 2,048 by 32 pixels.
-
-## How it works
-The frame is worked through in strips of 8 rows, and no more than the last 16 strips of each bitmap are kept. A bitmap is made of tiles of 64 by 8 pixels, so one vector operation answers a question about 512 of them. For a window, the tiles within 64 columns of it are taken as a narrower frame, and no step sees the rest.
-
-| File in src/ | Its step |
-|-|-|
-| breaks.stet | Records the color breaks in packed bitmaps. |
-| margin.stet | Chooses which tiles to scan above and below a band. |
-| gaps.stet | Compares the pixels that touch at a corner, wherever a thin line seems to step. |
-| turns.stet | Classifies the turns at both ends of each step, along the rows and down the columns. An edge that moves over by one pixel and carries on is a stair. |
-| areas.stet | Tabulates how much of each pixel the implied line cuts off. |
-| short_ramps.stet, spread.stet | Measure all of a tile's treads of up to 6 pixels at once, and look up their weights. |
-| stairs.stet, sweep.stet, long_ramps.stet | Measure each longer tread with word scans, and look up its weights. |
-| weights.stet | Gathers a strip's weights, and drops those that the mask rules out. |
-| mixing.stet, color.stet | Mix a row's original colors, 16 pixels at a time. |
-| saved_row.stet | Holds a row's new colors until the next row has read the old ones. |
-| blender.stet | Crops the frame to a window's surroundings, and runs those steps in order, each far enough ahead of the next. |
-| rectangle.stet, record.stet | Find the cells of 32 by 32 pixels that a mark could affect, and gather them into windows. |
-| changes.stet | Compares a window's new rows with the output's, to find the box of what changed. |
-| smoother.stet | Checks each call, and writes the rows out. |
-| model.stet | Says what the result should be, a pixel at a time. It's never compiled. |
-| scene.stet, layers.stet, proofs/ | Say what each step should hold, and prove that it does. |
 
 ## What's proved, and what's tested
 ### Proved
