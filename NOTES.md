@@ -21,6 +21,8 @@ None.
 ## Other rules that a user would notice
 Of the picture:
 - A line that's made of one-pixel stripes, such as a 1-pixel road with a 1-pixel casing, stays as jagged as it was drawn.
+- The colors on a thin line's two sides needn't match.
+- A rectangle of one color may be shaded, if its own neighboring pixels look alike. I may draw anything on it that stays 2 pixels in from its sides, and then only the pixels along those shapes' edges can change.
 - Two bars of one color whose heights differ by one pixel are a stair, so the corner where they join is blended unless it's protected.
 - All four channels are compared and blended as they're stored, with no gamma curve.
 - A step is blended for half its length, and for at most 32 pixels on each side, so a line within about one degree of level keeps some flat stretches.
@@ -35,9 +37,13 @@ Of the calls:
 - The rest of the buffer, such as the padding between rows, may be read, and its colors are ignored.
 - A frame with no pixels is accepted with any buffer, even if it has a stride, and takes no time or memory however long its other side is. If it has rows but no columns, its bands are still handed over, with no pixels.
 - An empty range of rows is accepted with any output buffer. So is an empty window that's inside the frame or on its border. But its stride still can't be less than its width, and the frame and the mask still have to fit.
+- A band's height has to be at least 1, and the last band may be shorter.
+- An `Error` names one of the things that are wrong with a call.
 - If my handler fails with the package's own `Error`, that isn't a refusal, and the frame is smoothed.
 
 Of refreshing:
 - A record lists nothing until its first refresh. A refresh that's refused doesn't count as the first, and doesn't use up a change of threshold.
+- There can be any number of marks, and they may overlap. A refresh clears them.
+- The list stays as it is until the next refresh. To make marks while I go through it, I loop over its indexes, since a `for` over the list itself would need a copy.
 - A record fits any smoother of its width and height. It can't tell that it's been given another output buffer, or another smoother with the same threshold. One with a different threshold counts as a change of threshold.
 - A list says what changed in its own output buffer. One display that's fed from two buffers in turn can be left with a pixel that changed and then changed back.
