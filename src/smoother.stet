@@ -239,19 +239,22 @@ pub fn Smoother.smooth_window(
 ) fails Error {
   spec row_step = stride else window.width
   spec is_inside = window.is_inside(old @layout.width, old @layout.height)
-  spec has_room =
+  spec is_large_enough =
     window.is_empty() or (window.height - 1) * row_step + window.width <= old output.size
   claim never allocates
   claim never panics
   claim terminates
   claim succeeds
-    == (accepts(@layout, frame, protected) and is_inside and row_step >= window.width and has_room)
+    == (accepts(@layout, frame, protected)
+      and is_inside
+      and row_step >= window.width
+      and is_large_enough)
   claim if fails { output == old output }
   claim if fails error {
     is_at_fault(error, @layout, frame, protected)
       or (error is :bad_window and not is_inside)
       or (error is :stride_too_small and row_step < window.width)
-      or (error is :output_too_small and not has_room)
+      or (error is :output_too_small and not is_large_enough)
   }
 
   claim if succeeds {
