@@ -85,14 +85,7 @@ pub proof fn one_more_row(
     output[i] == if window.above(goal.y + 1).contains(x, y) { job.color(x, y) } else { before[i] }
   } by {
     (x, y) = (placement.left + i % placement.stride, placement.top + i / placement.stride)
-    place_is_in_row(i, placement.stride, row, column, window.width)
     prove goal.color(x - goal.crop_left) == job.color(x, goal.y)
-    prove output[i]
-      == if y == goal.y and window.contains(x, y) {
-        goal.color(x - goal.crop_left)
-      } else {
-        last[i]
-      }
   }
 }
 

@@ -106,8 +106,9 @@ fn Refresher.update_window(
   var changed = Rectangle(0, 0, 0, 0)
   blender.start(frame, layout, window)
   for y in window.y..window.bottom() {
-    // The rows so far are smoothed, and `changed` is the box of what that changed.
     invariant blender.is_at_row(frame, layout, protected, window, y)
+
+    // The rows so far are smoothed, and `changed` is the box of what that changed.
     invariant job.has_window(output, old output, like_frame(layout), window.above(y))
     invariant changed.is_within(window.above(y))
     invariant bounds_changes(changed, shown, layout.picture_in(output))

@@ -35,6 +35,8 @@ internal fn write_window(
   blender.start(frame, layout, window)
   for y in window.y..window.bottom() {
     invariant blender.is_at_row(frame, layout, protected, window, y)
+
+    // The rows so far are smoothed, and the rest of the output is as it was.
     invariant job.has_window(output, old output, placement, window.above(y))
 
     spec before = output

@@ -225,6 +225,4 @@ pub proof fn group_has_weight(weights: StripWeights, width: Int, x: Int, row: In
   spec weight = weights.weight(x, row, side)
   claim weights.group(x >> 4, row)[4 * (x & 15) + side] == weight
   claim if weights.are_untouched(row, x >> 4, (x >> 4) + 1) { weight == 0 }
-
-  weight_is_in_group(weights, x, row, side)
 }

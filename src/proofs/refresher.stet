@@ -42,5 +42,4 @@ pub proof fn due_pixel_is_smoothed(
     }
 
   layouts.pixel_has_place(layout, output, x, y)
-  layouts.pixel_has_place(layout, before, x, y)
 }
