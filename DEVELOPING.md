@@ -46,7 +46,7 @@ Keep the model, the other spec functions and tests/plain.tests apart from the co
 | destair.tests | The first examples of the calls, their errors, and frames with no pixels. |
 | tests/ | Any other test of the public calls, with a file for each subject. The helpers that they share are in pictures.tests, plain.tests, every_way.tests, screen.tests and separate_bands.stet. |
 | test/ | A script, for what only a built program shows, such as real vector instructions, large frames and times. `stet test --scripts` runs each file that's directly in this folder. |
-| test/programs/ | A program that one of those scripts builds. |
+| tests/programs/ | A program that one of those scripts builds. It would be taken for a script if it were under test/. |
 | bench/ | A program that only reports times, and is run by hand. Tests also use the frames that bench/cluster.stet and demo/dashboard.stet draw. |
 
 A test's name should say what's expected without help from the test above it.

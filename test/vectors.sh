@@ -7,7 +7,7 @@ out=$(mktemp -d)
 trap 'rm -rf "$out"' EXIT
 
 checksums() {
-  stet build test/programs/checksums.stet -o "$out/checksums" "$@" >&2
+  stet build tests/programs/checksums.stet -o "$out/checksums" "$@" >&2
   "$out/checksums"
 }
 

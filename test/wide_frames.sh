@@ -5,5 +5,5 @@ set -e
 out=$(mktemp -d)
 trap 'rm -rf "$out"' EXIT
 
-stet build test/programs/wide_frames.stet -o "$out/wide_frames" >&2
+stet build tests/programs/wide_frames.stet -o "$out/wide_frames" >&2
 "$out/wide_frames"
