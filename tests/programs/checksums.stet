@@ -1,7 +1,7 @@
 // Prints a checksum for each way of smoothing many generated frames, for test/vectors.sh.
 import destair { Mask, Record, Rectangle, Smoother }
 import random { Rng }
-import ../../tests/separate_bands { smooth_in_separate_bands }
+import ../separate_bands { smooth_in_separate_bands }
 
 fn main() {
   var rng = random.new(1)
